@@ -1,0 +1,119 @@
+// The arithmetic of a vote: what it takes to carry, and when a vote can't be trusted.
+
+pub type Votes = Int where 0 <= it < 1 << 32
+
+// A fraction to reach, or with `must_exceed` to pass. Hundredths allow for percentages.
+pub data Share { numerator: Int, denominator: Int, must_exceed: Bool = false }
+  where 1 <= numerator <= denominator <= 100
+
+pub const majority = Share { numerator: 1, denominator: 2, must_exceed: true }
+
+// What a threshold is a share of. An abstention isn't a vote cast.
+pub table Base | label: Str {
+  cast         | "votes cast"
+  present      | "those present"
+  members      | "all members"
+}
+
+pub data Threshold { share: Share = majority, base: Base = :cast }
+pub type Quorum = fixed(Votes) | of_members(Share)
+
+pub data Tally { ayes: Votes, noes: Votes, abstentions: Votes = 0 }
+pub type Outcome = carried | lost
+
+// What the clerk recorded of a vote.
+pub type Ballot =
+  | counted(tally: Tally, declared: Outcome?)
+  | unanimous(Outcome)
+  | uncounted(Outcome)
+
+// The numbers that a vote is checked against.
+pub data House { present: Size, members: Size, quorum: Int }
+
+pub data Verdict {
+  outcome: Outcome,
+  ayes_needed: Int,
+  exceeds_present: Bool,
+  lacks_quorum: Bool,
+  // The clerk wrote one outcome, and the numbers give the other.
+  is_misdeclared: Bool,
+}
+
+// Nothing is reached by nobody, not even two thirds of no votes.
+pub spec fn reaches(count: Int, share: Share, whole: Int) -> Bool {
+  count >= 1
+    and if share.must_exceed {
+      count * share.denominator > whole * share.numerator
+    } else {
+      count * share.denominator >= whole * share.numerator
+    }
+}
+
+// Returns the fewest people who make up this share of `whole`.
+pub fn Share.fewest_of(self, whole: Size) -> Int {
+  claim every count: Int { (count >= result) == reaches(count, self, whole) }
+
+  product = whole * @numerator
+  if @must_exceed { product / @denominator + 1 } else { max(product.ceil_div(@denominator), 1) }
+}
+
+pub fn Quorum.fewest_of(self, members: Size) -> Int {
+  match self {
+    :fixed(count) => count
+    :of_members(share) => share.fewest_of(members)
+  }
+}
+
+pub fn Tally.total(self) -> Size { @ayes + @noes + @abstentions }
+
+pub fn Threshold.ayes_needed(self, cast: Size, house: House) -> Int {
+  @share.fewest_of(match @base {
+    :cast => cast
+    :present => house.present
+    :members => house.members
+  })
+}
+
+pub fn judge(ballot: Ballot, threshold: Threshold, house: House) -> Verdict {
+  claim result.lacks_quorum == (house.present < house.quorum)
+  claim result.exceeds_present
+    == (ballot is :counted(tally, _)
+      and tally.ayes + tally.noes + tally.abstentions > house.present)
+
+  claim if ballot is :counted(tally, _) {
+    (result.outcome is :carried) == reaches(tally.ayes, threshold.share, match threshold.base {
+      :cast => tally.ayes + tally.noes
+      :present => house.present
+      :members => house.members
+    })
+  }
+
+  claim if ballot is :counted(_, some(declared)) {
+    result.is_misdeclared == (declared != result.outcome)
+  }
+
+  // No tally carries without a vote in favor, and a tie never passes for a majority unflagged.
+  claim if ballot is :counted(tally, _) and result.outcome is :carried {
+    tally.ayes > 0
+      and if threshold.share == majority and house.present <= house.members {
+        tally.ayes > tally.noes or result.exceeds_present
+      }
+  }
+
+  // Without a count, all that can be checked is whether everyone present would have been enough.
+  (ayes, cast, stated): (Size, Size, Outcome?) = match ballot {
+    :counted(tally, declared) => (tally.ayes, tally.ayes + tally.noes, declared)
+    :unanimous(declared) | :uncounted(declared) =>
+      (if declared is :carried { house.present } else { 0 }, house.present, declared)
+  }
+
+  ayes_needed = threshold.ayes_needed(cast, house)
+  outcome: Outcome = if ayes >= ayes_needed { :carried } else { :lost }
+  Verdict {
+    outcome,
+    ayes_needed,
+    exceeds_present: ballot is :counted(tally, _) and tally.total() > house.present,
+    lacks_quorum: house.present < house.quorum,
+    is_misdeclared: stated is some(declared) and declared != outcome,
+  }
+}
