@@ -1,0 +1,91 @@
+// The questions that are before the meeting. No other module can change their words.
+import ./wording { Action, Word }
+
+pub type Kind =
+  // The category, such as "budget", picks a threshold. It's empty for an ordinary motion.
+  | motion(category: Text)
+  | amendment(Action)
+  // An amendment that can't be read or is out of turn. It changes nothing, but it takes its place,
+  // so that the vote on it isn't mistaken for a vote on the motion.
+  | void_amendment
+
+// `moved_at` is the offset in the minutes of the sentence that moved it.
+pub data Question { kind: Kind, words: List<Word>, mover: Text?, moved_at: Size }
+
+// The innermost question is the last. An amendment applies to the question just before it.
+pub type Floor { pub readonly questions: List<Question> = [] }
+
+pub fn Floor.new() -> Floor {
+  claim result.questions.is_empty()
+
+  Floor {}
+}
+
+// How deep the question at this index is: 0 for a motion, 1 for an amendment to it, and so on.
+pub fn Floor.degree(self, index: Size) -> Size {
+  require index < @questions.size
+
+  motion = @questions[..index + 1].find_last_where(question => question.kind is :motion(_))
+  index - (motion else panic("`open` puts a motion under every amendment"))
+}
+
+pub fn Floor.innermost_degree(self) -> Size? {
+  if @questions.is_empty() { none } else { @degree(@questions.size - 1) }
+}
+
+pub fn Floor.open(edit self, take question: Question) {
+  require question.kind is :motion(_) or not @questions.is_empty()
+
+  claim @questions == old @questions + [question]
+
+  @questions.push(question)
+}
+
+// `after` is `before` without its innermost question. Nothing else differs, except that an
+// amendment that carried and fits has been applied to the question that it amends.
+pub spec fn is_settled(before: [Question], has_carried: Bool, after: [Question]) -> Bool {
+  inner = before.size - 1
+  inner >= 0
+    and after.size == inner
+    and if has_carried
+        and inner > 0
+        and before[inner].kind is :amendment(action)
+        and wording.fits(before[inner - 1].words, action, before[inner].words) {
+          after[..inner - 1] == before[..inner - 1]
+            and after[inner - 1] == Question { ..before[inner - 1], words: after[inner - 1].words }
+            and wording.is_amended(
+              before[inner - 1].words,
+              action,
+              before[inner].words,
+              after[inner - 1].words,
+            )
+        } else {
+          after == before[..inner]
+        }
+}
+
+// Takes the innermost question off the floor, and returns it.
+pub fn Floor.settle(edit self, has_carried: Bool) -> Question {
+  require not @questions.is_empty()
+
+  claim result == (old @questions).last()
+  claim is_settled(old @questions, has_carried, @questions)
+
+  question = @questions.remove(@questions.size - 1)
+  if has_carried and question.kind is :amendment(action) and not @questions.is_empty() {
+    edit target = @questions[@questions.size - 1]
+
+    // There's no safe guess at where a misfit belongs. The caller reports it, by `misfit`.
+    target.words = wording.amended(target.words, action, question.words) catch _ { return question }
+  }
+
+  question
+}
+
+// Returns why the innermost question couldn't be applied, if it's an amendment that doesn't fit.
+pub fn Floor.misfit(self) -> wording.Misfit? {
+  [.., target, question] = @questions else return none
+  :amendment(action) = question.kind else return none
+  _ = wording.amended(target.words, action, question.words) catch misfit { return misfit }
+  none
+}
