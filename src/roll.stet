@@ -1,0 +1,100 @@
+// Who belongs to the committee, and which of them are in the room.
+import ./names { Name }
+
+pub data Member { written: Text, name: Name, is_present: Bool = false }
+
+// The lists at the head of the minutes.
+pub type Heading = members | present | absent
+pub type Movement = arrived | left
+
+pub type Problem =
+  | unknown(Text)
+  | ambiguous(Text)
+  | listed_twice(Text)
+  | already_here(Text)
+  | not_here(Text)
+
+pub Problem is Shown {
+  fn text(self) -> Text {
+    match self {
+      :unknown(name) => "“{name}” isn't listed as a member"
+      :ambiguous(name) => "“{name}” could be more than one member"
+      :listed_twice(name) => "{name} is listed twice"
+      :already_here(name) => "{name} is already present"
+      :not_here(name) => "{name} isn't present"
+    }
+  }
+}
+
+pub type Roll { pub readonly members: List<Member> = [], headings_seen: List<Heading> = [] }
+
+pub fn Roll.new() -> Roll { Roll {} }
+
+pub fn Roll.present_count(self) -> Size { @members.count(member => member.is_present) }
+
+pub fn Roll.find(self, written: Str) -> Size {
+  claim if succeeds { result < @members.size }
+
+  name = Name(written)
+  if @members.find_where(member => member.name == name) is some(exact) { return exact }
+
+  first = @members.find_where(member => name.can_stand_for(member.name))
+    else fail Problem.unknown(written)
+  if @members[first + 1..].any(member => name.can_stand_for(member.name)) {
+    fail Problem.ambiguous(written)
+  }
+
+  first
+}
+
+pub fn Roll.check_present(self, written: Str) {
+  member = @members[@find(written)]
+  if not member.is_present { fail Problem.not_here(member.written) }
+}
+
+pub fn Roll.record(edit self, movement: Movement, written: Str) {
+  claim if fails { self == old self }
+  claim if succeeds {
+    @present_count() == (old self).present_count() + if movement is :arrived { 1 } else { -1 }
+  }
+
+  index = @find(written)
+  edit member = @members[index]
+  match movement {
+    :arrived => if member.is_present { fail Problem.already_here(member.written) }
+    :left => if not member.is_present { fail Problem.not_here(member.written) }
+  }
+
+  member.is_present = movement is :arrived
+}
+
+// A list of those present is a roll call, so whoever it leaves out is absent.
+pub fn Roll.take_list(edit self, heading: Heading, listed: [Text]) -> List<Problem> {
+  // Where there's no list of members, the first lists of those present and absent stand in for it.
+  may_enroll = not @headings_seen.has(:members) and not @headings_seen.has(heading)
+  @headings_seen.push_unique(heading)
+  if heading is :present {
+    for edit member in @members { member.is_present = false }
+  }
+
+  var problems = List<Problem>()
+  for written in listed {
+    {
+      index = if may_enroll or heading is :members { @enroll(written) } else { @find(written) }
+      edit member = @members[index]
+      if member.is_present { fail Problem.listed_twice(member.written) }
+      member.is_present = heading is :present
+    } catch problem {
+      problems.push(problem)
+    }
+  }
+
+  problems
+}
+
+fn Roll.enroll(edit self, written: Str) -> Size {
+  name = Name(written)
+  if @members.any(member => member.name == name) { fail Problem.listed_twice(written) }
+  @members.push(Member { written, name })
+  @members.size - 1
+}

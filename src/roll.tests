@@ -1,0 +1,37 @@
+fn committee() -> Roll {
+  var roll = Roll.new()
+  expect roll.take_list(:members, ["Ana Ruiz", "Ben Lee", "Mei Lee"]).is_empty()
+  expect roll.take_list(:present, ["Ruiz", "Mei"]).is_empty()
+  roll
+}
+
+test "arrivals and departures change the count" {
+  var roll = committee()
+  roll.record(:arrived, "ben")
+  expect roll.present_count() == 3
+  roll.record(:left, "Cllr Ruiz")
+  expect roll.present_count() == 2
+}
+
+test "nobody is counted in or out twice, and no name is guessed" {
+  var roll = committee()
+  expect roll.record(:arrived, "Ana") fails :already_here("Ana Ruiz")
+  expect roll.record(:left, "Ben") fails :not_here("Ben Lee")
+  expect roll.record(:left, "Lee") fails :ambiguous("Lee")
+  expect roll.record(:arrived, "Coffee") fails :unknown("Coffee")
+  expect roll.check_present("Ben") fails :not_here("Ben Lee")
+}
+
+test "a later roll call replaces the attendance, and adds no members" {
+  var roll = committee()
+  expect roll.take_list(:present, ["Ben", "Ben Lee", "Ruis"])
+    == [:listed_twice("Ben Lee"), :unknown("Ruis")]
+  expect roll.present_count() == 1 and roll.members.size == 3
+}
+
+test "without a list of members, those present and absent make up the committee" {
+  var roll = Roll.new()
+  expect roll.take_list(:present, ["Mr Smith", "Ann Lee"]).is_empty()
+  expect roll.take_list(:absent, ["Mrs Smith", "ann lee"]) == [:listed_twice("ann lee")]
+  expect roll.present_count() == 2 and roll.members.size == 3
+}
