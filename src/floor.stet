@@ -44,24 +44,19 @@ pub fn Floor.open(edit self, take question: Question) {
 // `after` is `before` without its innermost question. Nothing else differs, except that an
 // amendment that carried and fits has been applied to the question that it amends.
 pub spec fn is_settled(before: [Question], has_carried: Bool, after: [Question]) -> Bool {
-  inner = before.size - 1
-  inner >= 0
-    and after.size == inner
-    and if has_carried
-        and inner > 0
-        and before[inner].kind is :amendment(action)
-        and wording.fits(before[inner - 1].words, action, before[inner].words) {
-          after[..inner - 1] == before[..inner - 1]
-            and after[inner - 1] == Question { ..before[inner - 1], words: after[inner - 1].words }
-            and wording.is_amended(
-              before[inner - 1].words,
-              action,
-              before[inner].words,
-              after[inner - 1].words,
-            )
-        } else {
-          after == before[..inner]
-        }
+  question = before.last() else return false
+  rest = before[..before.size - 1]
+  target = rest.last() else return after == rest
+  :amendment(action) = question.kind else return after == rest
+  if not has_carried or not wording.fits(target.words, action, question.words) {
+    return after == rest
+  }
+
+  at = rest.size - 1
+  after.size == rest.size
+    and after[..at] == rest[..at]
+    and after[at] == Question { ..target, words: after[at].words }
+    and wording.is_amended(target.words, action, question.words, after[at].words)
 }
 
 // Takes the innermost question off the floor, and returns it.
