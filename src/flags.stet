@@ -1,0 +1,59 @@
+// Everything that the clerk can be warned about, and the words for it.
+import ./roll
+import ./voting { Outcome }
+import ./wording
+
+// A sentence that looks like one of the phrases, but can't be read as it.
+pub table Unclear | advice: Str {
+  movement        | "give each arrival or departure its own sentence, as in “Ruiz left at 8:15.”"
+  quorum          | "write the quorum as in “Quorum: 5” or “Quorum: one third of members”"
+  threshold       | "write a threshold as in “Motions need two thirds of those present.”"
+  motion          | "give the wording, as in: Ruiz moved that …, or Ruiz moved \"…\""
+  wording_end     | "it isn't clear where the wording ends. Keep it on one line, and end with a full stop"
+  amendment       | "say how it amends: by striking \"…\", replacing \"…\" with \"…\", inserting \"…\" after \"…\", adding \"…\" or substituting \"…\""
+  vote            | "write a vote as in “Vote: 5 for, 2 against, 1 abstention.” or “Carried 5-2.”"
+}
+
+pub type Flag =
+  | unclear(Unclear)
+  | attendance(roll.Problem)
+  | misfit(wording.Misfit)
+  | unknown_category(Text)
+  | nothing_pending
+  // These are degrees: 0 for a motion, 1 for its amendment, and so on.
+  | out_of_turn(named: Size, innermost: Size)
+  | exceeds_present(total: Size, present: Size)
+  | no_quorum(present: Size, quorum: Int)
+  | misdeclared(actual: Outcome, ayes_needed: Int)
+
+pub fn question_name(degree: Size) -> Text {
+  match degree {
+    0 => "motion"
+    1 => "amendment"
+    2 => "amendment to the amendment"
+    else => "amendment at depth {degree}"
+  }
+}
+
+pub Flag is Shown {
+  fn text(self) -> Text {
+    match self {
+      :unclear(unclear) => "Not understood: {unclear.advice}"
+      :attendance(problem) => "{problem}"
+      :misfit(:missing(phrase)) => "Changes nothing: “{phrase}” isn't in the words that it amends"
+      :misfit(:repeated(phrase)) =>
+        "Changes nothing: “{phrase}” occurs more than once, so quote more"
+      :unknown_category(category) => "No threshold is given for {category} motions"
+      :nothing_pending => "No question is before the meeting"
+      :out_of_turn(named, innermost) if named < innermost =>
+        "Out of turn: the {question_name(innermost)} has to be settled first"
+      :out_of_turn(_, innermost) =>
+        "Out of turn: the question now is the {question_name(innermost)}"
+      :exceeds_present(total, present) => "Too many votes: {total} counted, but {present} present"
+      :no_quorum(present, quorum) => "No quorum: {present} present, {quorum} needed"
+      :misdeclared(:carried, needed) =>
+        "Recorded as lost, but it has the {needed} in favor that it needs"
+      :misdeclared(:lost, needed) => "Recorded as carried, but it needs {needed} in favor"
+    }
+  }
+}

@@ -1,0 +1,192 @@
+// The state of the meeting at one point in the minutes, and what each statement does to it.
+import ./flags { Flag }
+import ./floor { Floor, Kind, Question }
+import ./roll { Roll }
+import ./standing_orders { Rule, StandingOrders }
+import ./voting { Ballot, House, Threshold, Verdict }
+import ./wording { Word }
+
+// What a sentence of the minutes says. `about` is the degree of the question that it names, such
+// as 0 for "the motion". It's none where the sentence leaves that unsaid.
+pub type Statement =
+  | list(roll.Heading, names: List<Text>)
+  | movement(roll.Movement, names: List<Text>)
+  | rule(Rule)
+  | proposal(Proposal)
+  | vote(about: Size?, Ballot)
+  | dropped(about: Size?, Reason)
+  | unclear(flags.Unclear)
+
+pub data Proposal {
+  kind: Kind,
+  words: List<Word>,
+  mover: Text? = none,
+  about: Size? = none,
+  unclear: flags.Unclear? = none,
+}
+
+// Why a question left the floor without a vote.
+pub table Reason | label: Str {
+  withdrawn      | "withdrawn"
+  out_of_order   | "ruled out of order"
+  not_seconded   | "not seconded"
+  deferred       | "deferred"
+}
+
+pub data Vote { ballot: Ballot, threshold: Threshold, house: House, verdict: Verdict }
+pub type Fate = voted(Vote) | dropped(Reason)
+pub data Settlement { question: Question, degree: Size, fate: Fate }
+
+// What came of one statement.
+pub data Effect { flags: List<Flag> = [], settlement: Settlement? = none }
+
+pub fn Settlement.has_carried(self) -> Bool {
+  @fate is :voted(vote) and vote.verdict.outcome is :carried
+}
+
+pub type Meeting {
+  pub readonly roll: Roll,
+  pub readonly orders: StandingOrders,
+  pub readonly floor: Floor,
+}
+
+pub fn Meeting.new() -> Meeting {
+  Meeting { roll: Roll.new(), orders: StandingOrders {}, floor: Floor.new() }
+}
+
+pub fn Meeting.house(self) -> House {
+  claim result.present == @roll.members.count(member => member.is_present)
+  claim result.members == @roll.members.size
+  claim (result.present >= result.quorum) == match @orders.quorum {
+    :fixed(count) => result.present >= count
+    :of_members(share) => voting.reaches(result.present, share, @roll.members.size)
+  }
+
+  members = @roll.members.size
+  House { present: @roll.present_count(), members, quorum: @orders.quorum.fewest_of(members) }
+}
+
+// `offset` is where the statement stands in the minutes.
+pub fn Meeting.apply(edit self, statement: Statement, offset: Size) -> Effect {
+  // Only the innermost question is ever settled, in the words that it had, and the words of the
+  // others change only by an amendment that carried.
+  claim if result.settlement is some(settlement) {
+    settlement.question == (old @floor).questions.last()
+      and floor.is_settled((old @floor).questions, settlement.has_carried(), @floor.questions)
+  } else {
+    @floor.questions.first_items((old @floor).questions.size) == (old @floor).questions
+  }
+
+  // Nothing carries but by a vote, judged by the threshold for that question and those now present.
+  claim if result.settlement is some(settlement) {
+    settlement.has_carried()
+      == (statement is :vote(_, ballot)
+        and voting.judge(ballot, @orders.threshold(settlement.question.kind), @house()).outcome
+          is :carried)
+  }
+
+  claim if statement is :vote(about, ballot) {
+    @roll == old @roll
+      and (result.settlement is not none) == (old self).is_in_turn(about)
+      and is_checked(ballot, @house(), result.flags)
+  }
+
+  match statement {
+    :list(heading, names) => Effect {
+      flags: @roll.take_list(heading, names).map(problem => Flag.attendance(problem)),
+    }
+    :movement(movement, names) => Effect { flags: record_each(edit @roll, movement, names) }
+    :rule(rule) => {
+      @orders.adopt(rule)
+      Effect {}
+    }
+    :proposal(proposal) => Effect { flags: @propose(proposal, offset) }
+    :vote(about, ballot) => @vote(about, ballot)
+    :dropped(about, reason) => @settle(about, :dropped(reason))
+    :unclear(unclear) => Effect { flags: [:unclear(unclear)] }
+  }
+}
+
+pub spec fn is_checked(ballot: Ballot, house: House, raised: [Flag]) -> Bool {
+  is_excessive =
+    ballot is :counted(tally, _) and tally.ayes + tally.noes + tally.abstentions > house.present
+  raised.any(flag => flag is :exceeds_present(..)) == is_excessive
+    and raised.any(flag => flag is :no_quorum(..)) == (house.present < house.quorum)
+}
+
+fn record_each(edit attendance: Roll, movement: roll.Movement, names: [Text]) -> List<Flag> {
+  var raised = List<Flag>()
+  for name in names {
+    attendance.record(movement, name) catch problem { raised.push(:attendance(problem)) }
+  }
+
+  raised
+}
+
+pub fn Meeting.is_in_turn(self, about: Size?) -> Bool {
+  not @floor.questions.is_empty() and (about is none or about == @floor.innermost_degree())
+}
+
+// Says why a statement that isn't in turn can't be taken now.
+fn Meeting.turn_flag(self, about: Size?) -> Flag {
+  (some(named), some(innermost)) = (about, @floor.innermost_degree()) else return :nothing_pending
+  :out_of_turn(named, innermost)
+}
+
+// What's wrong with the innermost question itself. It's asked again at the vote, because an
+// amendment that fitted when it was moved may have been amended since.
+fn Meeting.defect(self) -> Flag? {
+  if @floor.misfit() is some(misfit) { return :misfit(misfit) }
+  :unknown_category(try @orders.unknown_category(try @floor.questions.last()?.kind))
+}
+
+fn Meeting.propose(edit self, proposal: Proposal, offset: Size) -> List<Flag> {
+  var raised = List<Flag>(), kind = proposal.kind
+  if kind is not :motion(_) and not @is_in_turn(proposal.about) {
+    raised.push(@turn_flag(proposal.about))
+    if @floor.questions.is_empty() { return raised }
+    kind = :void_amendment
+  }
+
+  @floor.open(Question { kind, words: proposal.words, mover: proposal.mover, moved_at: offset })
+  if proposal.unclear is some(unclear) { raised.push(:unclear(unclear)) }
+  if @defect() is some(defect) { raised.push(defect) }
+  if proposal.mover is some(mover) {
+    @roll.check_present(mover) catch problem { raised.push(:attendance(problem)) }
+  }
+
+  raised
+}
+
+fn Meeting.vote(edit self, about: Size?, ballot: Ballot) -> Effect {
+  house = @house()
+  threshold = @orders.threshold(@floor.questions.last()?.kind else :motion(""))
+  verdict = voting.judge(ballot, threshold, house)
+
+  // Attendance is checked even for a vote that's out of turn, and so settles nothing.
+  var raised = List<Flag>()
+  if verdict.exceeds_present and ballot is :counted(tally, _) {
+    raised.push(:exceeds_present(tally.total(), house.present))
+  }
+
+  if verdict.lacks_quorum { raised.push(:no_quorum(house.present, house.quorum)) }
+  if @is_in_turn(about) {
+    if verdict.is_misdeclared {
+      raised.push(:misdeclared(verdict.outcome, verdict.ayes_needed))
+    }
+
+    if @defect() is some(defect) { raised.push(defect) }
+  }
+
+  var effect = @settle(about, :voted(Vote { ballot, threshold, house, verdict }))
+  effect.flags += raised
+  effect
+}
+
+fn Meeting.settle(edit self, about: Size?, fate: Fate) -> Effect {
+  if not @is_in_turn(about) { return Effect { flags: [@turn_flag(about)] } }
+
+  degree = @floor.degree(@floor.questions.size - 1)
+  question = @floor.settle(fate is :voted(vote) and vote.verdict.outcome is :carried)
+  Effect { settlement: Settlement { question, degree, fate } }
+}
