@@ -1,0 +1,189 @@
+// Splits a line of the minutes into sentences, and those into tokens.
+import unicode
+
+pub type TokenKind = word | quotation | mark
+
+// `key` is a word in lower case, or a mark. A quotation has none, so that nothing inside quotes is
+// ever taken for a phrase. `start` and `end` are offsets in the line.
+pub data Token { kind: TokenKind, key: Text, start: Size, end: Size }
+
+// A sentence, or a run of tokens from one.
+pub data Span { line: Str, tokens: [Token] }
+
+const byte_order_mark = '\u{feff}'
+
+// A full stop after one of these never ends a sentence.
+const titles = vocabulary("mr mrs ms mx dr prof rev cllr cllrs cr e.g i.e vs")
+
+// A full stop after one of these ends a sentence only if a capital follows.
+const abbreviations = vocabulary(
+  "a.m p.m etc no nos approx ltd inc co corp dept st rd ave para art sec max min incl excl"
+    + " jan feb apr aug sep sept oct nov dec"
+)
+
+// A single letter after one of these is a label, as in "Option B", and not someone's initial.
+const labeled_things = vocabulary(
+  "option plan appendix annex schedule item part section exhibit route site zone phase block"
+)
+
+pub fn vocabulary(words: Str) -> Set<Text> {
+  var set = Set<Text>()
+  for word in words.words() { set.add(word) }
+  set
+}
+
+fn is_word_char(char: Char) -> Bool {
+  not char.is_space() and not unicode.is_punctuation_or_symbol(char)
+}
+
+fn first_char(text: Str) -> Char? {
+  var rest = text
+  rest.next_char()
+}
+
+fn starts_word(text: Str) -> Bool { first_char(text) is some(char) and is_word_char(char) }
+
+pub fn is_capitalized(text: Str) -> Bool {
+  first_char(text) is some(char) and unicode.is_letter(char) and not unicode.is_lower(char)
+}
+
+// "O'Neill", "sub-amendment", "7:45" and "2/3" are one word each, but "5-2" is two numbers.
+fn word_size(text: Str) -> Size {
+  var previous: Char = ' '
+  for (at, char) in unicode.char_indices(text) {
+    joiners = if previous.is_digit() { "./:" } else { ".-'’" }
+    is_joiner = joiners.contains("{char}") and starts_word(text[at + char.utf8_size()..])
+    if not is_word_char(char) and not is_joiner { return at }
+    previous = char
+  }
+
+  text.size
+}
+
+// Quotations may nest. Returns none if this one is never closed.
+fn quotation_size(text: Str) -> Size? {
+  var depth = 0, may_open = true
+  for (at, char) in unicode.char_indices(text) {
+    end = at + char.utf8_size()
+    opens =
+      at == 0 or char == '“' or (char == '"' and may_open and starts_quoted_words(text[end..]))
+    if opens {
+      depth += 1
+    } else if char is '"' | '”' {
+      depth -= 1
+      if depth == 0 { return end }
+    }
+
+    may_open = opens or char.is_space() or char == '('
+  }
+
+  none
+}
+
+fn starts_quoted_words(text: Str) -> Bool {
+  first_char(text) is some(char) and not char.is_space() and char is not '.' | ',' | ';'
+}
+
+pub fn tokenize(line: Str) -> List<Token> {
+  var tokens = List<Token>(), start: Size = 0
+  while first_char(line[start..]) is some(char) {
+    if char.is_space() or char == byte_order_mark {
+      start += char.utf8_size()
+      continue
+    }
+
+    // A quote that touches the word before it means inches, and opens nothing.
+    follows_word = tokens.last() is some(last) and last.kind is :word and last.end == start
+    (kind, size): (TokenKind, Size) = if is_word_char(char) {
+      (:word, word_size(line[start..]))
+    } else if char is '"' | '“'
+        and not follows_word
+        and quotation_size(line[start..]) is some(whole) {
+      (:quotation, whole)
+    } else {
+      (:mark, char.utf8_size())
+    }
+
+    key = if kind is :quotation { "" } else { line[start..start + size].lower_ascii() }
+    tokens.push(Token { kind, key, start, end: start + size })
+    start += size
+  }
+
+  tokens
+}
+
+pub fn Span.size(self) -> Size { @tokens.size }
+pub fn Span.is_empty(self) -> Bool { @tokens.is_empty() }
+pub fn Span.before(self, at: Size) -> Span { Span { line: @line, tokens: @tokens[..at] } }
+pub fn Span.from(self, at: Size) -> Span { Span { line: @line, tokens: @tokens[at..] } }
+
+// Returns "" beyond either end, so that a phrase can look around itself freely.
+pub fn Span.key(self, at: Int) -> Str {
+  if 0 <= at < @tokens.size { @tokens[at].key } else { "" }
+}
+
+pub fn Span.find(self, keys: Set<Text>) -> Size? {
+  @tokens.find_where(token => keys.has(token.key))
+}
+
+pub fn Span.has(self, key: Str) -> Bool { @tokens.any(token => token.key == key) }
+
+// Drops any of these keys from the front.
+pub fn Span.skip(self, keys: Set<Text>) -> Span {
+  @from(@tokens.find_where(token => not keys.has(token.key)) else @size())
+}
+
+pub fn Span.without_stop(self) -> Span {
+  if @key(@size() - 1) is "." | "!" { @before(@size() - 1) } else { self }
+}
+
+// The span exactly as it was typed.
+pub fn Span.written(self) -> Str {
+  (some(first), some(last)) = (@tokens.first(), @tokens.last()) else return ""
+  @line[first.start..last.end]
+}
+
+// Returns what's between the quotes, if the token here is a quotation.
+pub fn Span.quoted(self, at: Int) -> Str? {
+  token = try @tokens.get(at)
+  if token.kind is not :quotation { return none }
+
+  var inside = @line[token.start..token.end]
+  _ = inside.next_char()
+  _ = inside.next_back()
+  inside
+}
+
+fn Span.ends_sentence_at(self, at: Size) -> Bool {
+  next = @tokens.get(at + 1) else return true
+  if next.start == @tokens[at].end { return false }
+
+  is_before_capital = is_capitalized(@line[next.start..])
+  if @quoted(at) is some(inside) { return inside.ends_with(".") and is_before_capital }
+
+  previous = @key(at - 1)
+  match @key(at) {
+    "." if titles.has(previous) => false
+    "." if abbreviations.has(previous) => is_before_capital
+    "." if is_initials(previous) => labeled_things.has(@key(at - 2))
+    "." | "!" | "?" => true
+    ")" => previous == "."
+    else => false
+  }
+}
+
+fn is_initials(key: Str) -> Bool {
+  key.split('.').all(part => part.char_list() is [char] and unicode.is_letter(char))
+}
+
+pub fn Span.sentences(self) -> List<Span> {
+  var sentences = List<Span>(), first: Size = 0
+  for at in 0..@size() {
+    if @ends_sentence_at(at) {
+      sentences.push(@before(at + 1).from(first))
+      first = at + 1
+    }
+  }
+
+  sentences
+}
