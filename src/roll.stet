@@ -4,7 +4,7 @@ import ./names { Name }
 pub data Member { written: Text, name: Name, is_present: Bool = false }
 
 // The lists at the head of the minutes.
-pub type Heading = members | present | absent
+pub type Heading = members | present | absent | apologies
 pub type Movement = arrived | left
 
 pub type Problem =

@@ -122,6 +122,8 @@ pub fn Span.key(self, at: Int) -> Str {
   if 0 <= at < @tokens.size { @tokens[at].key } else { "" }
 }
 
+pub fn Span.last_key(self) -> Str { @key(@size() - 1) }
+
 pub fn Span.find(self, keys: Set<Text>) -> Size? {
   @tokens.find_where(token => keys.has(token.key))
 }
@@ -134,7 +136,7 @@ pub fn Span.skip(self, keys: Set<Text>) -> Span {
 }
 
 pub fn Span.without_stop(self) -> Span {
-  if @key(@size() - 1) is "." | "!" { @before(@size() - 1) } else { self }
+  if @last_key() is "." | "!" { @before(@size() - 1) } else { self }
 }
 
 // The span exactly as it was typed.

@@ -1,0 +1,66 @@
+// Reads "Present: …", "Ruiz arrived." and "Chen and Lee left at 8."
+import ../meeting { Statement }
+import ../roll { Heading, Movement }
+import ../sentences { Span, vocabulary }
+import ./people
+
+const places = vocabulary("meeting room chamber hall call session")
+const prepositions = vocabulary("to from in with")
+const determiners = vocabulary("the a an his her their its it this that item")
+
+const circumstances = vocabulary(
+  ", ; ( - – — at about around early late before after during for and again briefly shortly"
+    + " while when owing due because by via online remotely"
+)
+
+table heading(words: Str) -> Heading? {
+  "members"                    => :members
+  "present" or "members present" or "roll call" => :present
+  "absent" or "members absent" => :absent
+  "apologies" or "apologies for absence" or "regrets" => :apologies
+  else                         => none
+}
+
+table movement(verb: Str, next: Str) -> Movement? {
+  "arrived" or "returned" or "joined" or "rejoined" or "entered" | _ => :arrived
+  "came"               | "in" or "back"       => :arrived
+  "left" or "departed" | _                    => :left
+  "stepped"            | "out"                => :left
+  "withdrew"           | "from" or "at" or "" => :left
+  _                    | _                    => none
+}
+
+pub fn read_list(sentence: Span) -> Statement? {
+  colon = try sentence.tokens.find_where(token => token.key == ":")
+  kind = try heading(sentence.before(colon).written().lower_ascii())
+  list = sentence.from(colon + 1)
+  if list.size() == 1 and list.key(0) == "none" { return :list(kind, []) }
+  :list(kind, people.split_list(list).map(name => copy name.written()))
+}
+
+pub fn find_verb(sentence: Span) -> (Size, Movement)? {
+  for at in 0..sentence.size() {
+    if movement(sentence.key(at), sentence.key(at + 1)) is some(found) { return (at, found) }
+  }
+
+  none
+}
+
+pub fn read_movement(sentence: Span) -> Statement? {
+  (verb, direction) = try find_verb(sentence)
+  names = people.subjects(sentence.before(verb))
+  if names.is_empty() { return none }
+
+  rest = sentence.from(verb + if sentence.key(verb) is "came" | "stepped" { 2 } else { 1 })
+  object = rest.skip(prepositions)
+  is_about_the_room = rest.is_empty()
+    or circumstances.has(rest.key(0))
+    or rest.key(0).get(0) is some('0'..='9')
+    or places.has(object.skip(determiners).key(0))
+    or (direction is :left and rest.key(0) is "to" | "of")
+
+  // "Ruiz left the report with the clerk" and "Chen returned to the budget" are ordinary prose.
+  if not is_about_the_room and determiners.has(object.key(0)) { return none }
+  if not is_about_the_room or find_verb(rest) is not none { return :unclear(:movement) }
+  :movement(direction, names)
+}

@@ -1,0 +1,42 @@
+import ./helpers { statement }
+
+test "a list is read without its asides" {
+  expect statement("Present: Dr. A. Ruiz (chair, East), Chen and Jan van Dijk.")
+    == :list(:present, ["Dr. A. Ruiz", "Chen", "Jan van Dijk"])
+  expect statement("Apologies: none") == :list(:apologies, [])
+}
+
+test "a departure can be written in many ways" {
+  line = each(
+    "Ruiz left",
+    "Ruiz left the meeting at 8:15 p.m.",
+    "At 8:15 pm, Ruiz stepped out.",
+    "20:15 Ruiz then departed.",
+    "Item 4: Ruiz left to catch a train.",
+    "Having declared an interest, Ruiz withdrew from the room.",
+    "Ruiz declared an interest and left.",
+    "Ruiz thanked Chen and Lee and left.",
+    "Ruiz, who had a train to catch, left early.",
+  )
+  expect statement(line) == :movement(:left, ["Ruiz"])
+}
+
+test "several can arrive together" {
+  verb = each("arrived late", "came back", "joined the call", "returned to the room")
+  expect statement("Ruiz, chen and Lee {verb}.") == :movement(:arrived, ["Ruiz", "chen", "Lee"])
+}
+
+test "prose that uses the same verbs moves nobody" {
+  line = each(
+    "Ruiz left the report with the clerk.",
+    "Chen returned to the question of fares.",
+    "Ruiz and Chen said that the last bus left at 6.",
+    `Lee read out "Ruiz left at 8" from the last minutes.`,
+  )
+  expect statement(line) is none
+}
+
+test "a movement that can't be read is never passed over" {
+  line = each("Ruiz left at 8 and returned at 9.", "Ruiz left; Chen arrived.", "Ruiz left angrily.")
+  expect statement(line) == :unclear(:movement)
+}

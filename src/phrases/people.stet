@@ -1,0 +1,72 @@
+// Finds the names in a sentence. Whether they're members is for the roll to say.
+import ../sentences { Span, is_capitalized, vocabulary }
+
+const separators = vocabulary(", ; and &")
+const times_and_bullets = vocabulary("at about then later am pm a.m p.m . , ) [ ] - – — * •")
+const adverbs = vocabulary("then also later both all has have had briefly formally")
+
+const clause_openers =
+  vocabulary("after before during following having on when while with in as who")
+
+// Splits "Ruiz (chair), Chen and Lee" into its names, leaving out what's in parentheses.
+pub fn split_list(list: Span) -> List<Span> {
+  var parts = List<Span>(), first: Size = 0, is_aside = false
+  for at in 0..list.size() {
+    key = list.key(at)
+    is_aside = is_aside or (key == "(" and list.from(at).has(")"))
+    if is_aside or separators.has(key) {
+      if first < at { parts.push(list.before(at).from(first)) }
+      first = at + 1
+    }
+
+    if key == ")" { is_aside = false }
+  }
+
+  if first < list.size() { parts.push(list.from(first)) }
+  parts
+}
+
+// Drops an opening such as "4.2", "At 7:45 pm," or "After a short debate,".
+pub fn without_lead_in(sentence: Span) -> Span {
+  first = sentence.tokens.find_where(token => {
+    not times_and_bullets.has(token.key) and token.key.get(0) is not some('0'..='9')
+  })
+
+  rest = sentence.from(first else sentence.size())
+  comma = rest.tokens.find_where(token => token.key == ",") else return rest
+  if clause_openers.has(rest.key(0)) { rest.from(comma + 1) } else { rest }
+}
+
+// Returns who the words before a verb name. That's nobody if they read like a clause of their own,
+// as in "Residents said that the last bus (left)".
+pub fn subjects(before_verb: Span) -> List<Text> {
+  label = before_verb.tokens.find_last_where(token => token.key == ":")
+  var subject = without_lead_in(before_verb.from(label.map(colon => colon + 1) else 0))
+  while adverbs.has(subject.last_key()) { subject = subject.before(subject.size() - 1) }
+  if subject.last_key() == "and" { subject = leading_names(subject) }
+
+  parts = split_list(subject)
+  last = parts.last() else return []
+  if subject.last_key() != "," and not could_be_name(last) { return [] }
+
+  var names = List<Text>()
+  for at, part in parts {
+    if at == 0 or not clause_openers.has(part.key(0)) { names.push(copy part.written()) }
+  }
+
+  names
+}
+
+// Returns "Ruiz and Chen" from "Ruiz and Chen declared an interest and".
+fn leading_names(clause: Span) -> Span {
+  for at in 1..clause.size() {
+    is_name = clause.tokens[at].kind is :mark or is_capitalized(clause.from(at).written())
+    if not is_name and clause.key(at) != "and" { return clause.before(at) }
+  }
+
+  clause
+}
+
+fn could_be_name(part: Span) -> Bool {
+  part.size() <= 3 or is_capitalized(part.from(part.size() - 1).written())
+}

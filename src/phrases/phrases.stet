@@ -1,0 +1,11 @@
+// Recognizes the sentences that matter. One that comes close to a phrase but can't be read is
+// reported as unclear, because passing over it would silently change every later count.
+import ../meeting { Statement }
+import ../sentences { Span }
+import ./attendance
+
+// Returns none for ordinary prose.
+pub fn recognize(sentence: Span) -> Statement? {
+  words = sentence.without_stop()
+  attendance.read_list(words) else attendance.read_movement(words)
+}

@@ -1,0 +1,46 @@
+// Reads the minutes from top to bottom. Nothing is carried over from an earlier reading, so a
+// correction anywhere rechecks everything after it.
+import ./meeting { Effect, Meeting, Statement }
+import ./phrases/phrases
+import ./sentences { Span }
+
+// A sentence that was recognized. Lines count from 0, and the offsets are in the whole text.
+pub data Entry { line: Size, start: Size, end: Size, statement: Statement, effect: Effect }
+
+pub type Review { pub readonly entries: List<Entry>, pub readonly at_end: Meeting }
+
+pub fn Review.new(minutes: Str) -> Review {
+  var entries = List<Entry>(), current = Meeting.new(), line_start: Size = 0
+  for line_index, line in minutes.split_inclusive('\n') {
+    tokens = sentences.tokenize(line)
+    for sentence in Span { line, tokens }.sentences() {
+      // "Note:" is the clerk's way to keep the rest of a line from being read.
+      if sentence.key(0) == "note" and sentence.key(1) == ":" { break }
+
+      statement = phrases.recognize(sentence) else continue
+      start = line_start + sentence.tokens[0].start
+      effect = current.apply(statement, start)
+      end = start + sentence.written().size
+      entries.push(Entry { line: line_index, start, end, statement, effect })
+    }
+
+    line_start += line.size
+  }
+
+  Review { entries, at_end: current }
+}
+
+// Returns the entries that begin from `start` up to, but not including, `end`.
+pub fn Review.between(self, start: Size, end: Size) -> [Entry] {
+  later = @entries[@entries.partition_point(entry => entry.start < start)..]
+  later[..later.partition_point(entry => entry.start < end)]
+}
+
+// A sentence counts as soon as the caret is past its first letter.
+pub fn Review.meeting_at(self, caret: Size) -> Meeting {
+  var current = Meeting.new()
+  for entry in @between(0, caret) { _ = current.apply(entry.statement, entry.start) }
+  current
+}
+
+pub fn Review.flag_count(self) -> Int { @entries.sum(entry => entry.effect.flags.size) }
