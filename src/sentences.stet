@@ -139,6 +139,13 @@ pub fn Span.without_stop(self) -> Span {
   if @last_key() is "." | "!" { @before(@size() - 1) } else { self }
 }
 
+pub fn Span.is_finished(self) -> Bool {
+  @last_key() is "." | "!" or (@quoted(@size() - 1) is some(inside) and inside.ends_with("."))
+}
+
+// The span in lower case, with single spaces.
+pub fn Span.normalized(self) -> Text { @tokens.map(token => token.key).join(" ") }
+
 // The span exactly as it was typed.
 pub fn Span.written(self) -> Str {
   (some(first), some(last)) = (@tokens.first(), @tokens.last()) else return ""

@@ -32,7 +32,7 @@ table movement(verb: Str, next: Str) -> Movement? {
 
 pub fn read_list(sentence: Span) -> Statement? {
   colon = try sentence.tokens.find_where(token => token.key == ":")
-  kind = try heading(sentence.before(colon).written().lower_ascii())
+  kind = try heading(sentence.before(colon).normalized())
   list = sentence.from(colon + 1)
   if list.size() == 1 and list.key(0) == "none" { return :list(kind, []) }
   :list(kind, people.split_list(list).map(name => copy name.written()))

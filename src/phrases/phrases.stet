@@ -3,9 +3,12 @@
 import ../meeting { Statement }
 import ../sentences { Span }
 import ./attendance
+import ./motions
 
 // Returns none for ordinary prose.
 pub fn recognize(sentence: Span) -> Statement? {
   words = sentence.without_stop()
-  attendance.read_list(words) else attendance.read_movement(words)
+  attendance.read_list(words)
+    else motions.read_proposal(sentence)
+    else attendance.read_movement(words)
 }

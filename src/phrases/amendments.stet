@@ -1,0 +1,85 @@
+// Reads what follows "moved" in an amendment, such as: to amend the amendment by striking "red".
+import ../floor { Kind }
+import ../meeting { Proposal }
+import ../sentences { Span, vocabulary }
+import ../wording { Action, Word }
+import ./questions
+
+pub const nouns = vocabulary("amendment sub-amendment subamendment")
+const linking_words = vocabulary("that be further amend by :")
+const fillers = vocabulary("out the word words figure and , : at end in its their place instead")
+
+table base_verb(key: Str) -> Str? {
+  "strike" or "striking" or "delete" or "deleting" or "omit" or "omitting" => "strike"
+  "insert" or "inserting" or "add" or "adding" => "insert"
+  "replace" or "replacing"                     => "replace"
+  "substitute" or "substituting"               => "substitute"
+  else                                         => none
+}
+
+pub fn is_amendment(body: Span) -> Bool {
+  match body.key(0) {
+    "to" => body.key(1) is "amend" | "further" | "strike" | "insert" | "substitute"
+      or (base_verb(body.key(1)) is not none and body.from(2).skip(fillers).quoted(0) is not none)
+    "that" => {
+      rest = body.from(1).skip(questions.naming_words)
+      rest.key(0) is "word" | "words" or (rest.key(0) == "be" and rest.key(1) == "amended")
+    }
+    else => nouns.has(body.key(0))
+  }
+}
+
+pub fn read_amendment(body: Span) -> Proposal {
+  void = Proposal {
+    kind: :void_amendment,
+    words: wording.split(body.written()),
+    unclear: :amendment,
+  }
+
+  verb = body.tokens.find_where(token => base_verb(token.key) is not none) else return void
+  head = body.before(verb)
+  if not head.tokens.all(
+    token => questions.naming_words.has(token.key) or linking_words.has(token.key)
+  ) {
+    return void
+  }
+
+  (action, words) = read_action(body.from(verb)) else return void
+  Proposal { kind: Kind.amendment(action), words, about: target_degree(head) }
+}
+
+// In "an amendment to the amendment", the first noun is what's moved, and the rest is its target.
+fn target_degree(head: Span) -> Size? {
+  match head.key(0) {
+    "amendment" => questions.named_degree(head.from(1))
+    "sub-amendment" | "subamendment" => 1
+    else => questions.named_degree(head)
+  }
+}
+
+fn read_action(phrase: Span) -> (Action, List<Word>)? {
+  var shape = List<Str>(), quotations = List<List<Word>>()
+  for at in 0..phrase.size() {
+    if phrase.quoted(at) is some(inside) {
+      shape.push("_")
+      quotations.push(wording.split(inside))
+    } else if not fillers.has(phrase.key(at)) {
+      shape.push(base_verb(phrase.key(at)) else phrase.key(at))
+    }
+  }
+
+  if quotations.any(words => words.is_empty()) { return none }
+
+  is_at_end = phrase.key(0) is "add" | "adding" or phrase.has("end")
+  match (shape.join(" "), quotations) {
+    ("strike _", [words]) => (:strike, words)
+    ("replace _ with _" | "strike _ insert _" | "strike _ substitute _", [struck, words])
+      if not is_at_end => (:replace(struck), words)
+    ("substitute _ for _", [words, struck]) => (:replace(struck), words)
+    ("insert _ before _", [words, anchor]) => (:insert_before(anchor), words)
+    ("insert _ after _", [words, anchor]) => (:insert_after(anchor), words)
+    ("insert _", [words]) if is_at_end => (:add, words)
+    ("substitute _", [words]) => (:substitute, words)
+    else => none
+  }
+}

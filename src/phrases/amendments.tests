@@ -1,0 +1,46 @@
+import ./helpers { proposal }
+
+test "each kind of amendment is read" {
+  anchor = wording.split("a")
+  (phrase, action): (Str, Action) = each(
+    (`to amend by striking out the words "b"`, :strike),
+    (`to delete "b", seconded by Lee`, :strike),
+    (`to amend by replacing "a" with "b"`, :replace(anchor)),
+    (`an amendment to strike "a" and insert "b" in its place`, :replace(anchor)),
+    (`to substitute "b" for "a"`, :replace(anchor)),
+    (`to insert "b" before "a"`, :insert_before(anchor)),
+    (`to amend it by adding "b" after the word "a"`, :insert_after(anchor)),
+    (`to amend by adding "b" at the end`, :add),
+    (`to substitute "b"`, :substitute),
+  )
+  expect proposal("Chen moved {phrase}.")
+    == Proposal { kind: :amendment(action), words: wording.split("b"), mover: "Chen" }
+}
+
+test "an amendment can say which question it amends" {
+  (phrase, degree) = each(
+    ("to amend the motion by", 0),
+    ("that the motion be amended by", 0),
+    ("to amend the amendment by", 1),
+    ("an amendment to the amendment,", 1),
+    ("a sub-amendment:", 1),
+    ("to amend the amendment to the amendment by", 2),
+  )
+  expect proposal("Chen moved {phrase} striking \"b\".").about == degree
+}
+
+test "an amendment that doesn't give exact words and a place is void" {
+  phrase = each(
+    "to amend",
+    "to amend the date to June",
+    "to strike the last clause",
+    `to insert "b"`,
+    `to strike ""`,
+    `to strike "a" and "b"`,
+    `to strike "a" and add "b" at the end`,
+    `to amend paragraph 2 by striking "b"`,
+    `that the words "b" be struck`,
+  )
+  moved = proposal("Chen moved {phrase}.")
+  expect moved.kind is :void_amendment and moved.unclear == :amendment
+}

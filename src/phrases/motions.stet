@@ -1,0 +1,99 @@
+// Reads "Ruiz moved that …", "Moved by Ruiz, seconded by Chen, to …" and "Chen moved to amend …".
+import ../meeting { Proposal, Statement }
+import ../sentences { Span, is_capitalized, vocabulary }
+import ../wording
+import ./amendments
+import ./attendance
+import ./people
+
+const verbs = vocabulary("moved moves")
+const nouns = vocabulary("motion resolution recommendation recommendations")
+const body_openers = vocabulary("that to approval adoption acceptance adjournment \" “")
+const credit_openers = vocabulary(", : ( by and seconded")
+const articles = vocabulary("as a an the his her their following main ordinary")
+const things_that_move_on = vocabulary("discussion debate meeting committee business attention")
+
+pub fn read_proposal(sentence: Span) -> Statement? {
+  is_labeled = sentence.key(0) == "motion" and sentence.key(1) is "by" | ":"
+  verb = if is_labeled { 0 } else { try sentence.find(verbs) }
+  (subject, rest) = (sentence.before(verb), sentence.from(verb + 1))
+  body_start = rest.tokens.find_where(token => {
+    token.kind is :quotation or body_openers.has(token.key) or amendments.nouns.has(token.key)
+  }) else rest.size()
+
+  (preamble, body) = (rest.before(body_start), rest.from(body_start))
+  if is_other_sense(subject, preamble, body) { return none }
+
+  var proposal = if amendments.is_amendment(body) or subject.find(amendments.nouns) is not none {
+    amendments.read_amendment(without_seconder(body.without_stop()))
+  } else {
+    read_motion(category(preamble), body)
+  }
+
+  proposal.mover = mover(subject, preamble)
+  if attendance.find_verb(subject) is not none { proposal.unclear = :movement }
+  :proposal(proposal)
+}
+
+// Tells a motion from "Discussion moved to parking" and "The stop was moved to Elm Street".
+fn is_other_sense(subject: Span, preamble: Span, body: Span) -> Bool {
+  if preamble.find(nouns) is not none { return false }
+
+  credits = preamble.skip(articles)
+  if body.is_empty() or not (credits.is_empty() or credit_openers.has(credits.key(0))) {
+    return true
+  }
+
+  if body.key(0) != "to" or amendments.is_amendment(body) { return false }
+
+  things_that_move_on.has(subject.last_key())
+    or (is_passive(subject) and not subject.has("it") and subject.find(nouns) is none)
+    or articles.has(body.key(1))
+    or body.key(1) == "item"
+    or body.key(1).get(0) is some('0'..='9')
+    or is_capitalized(body.from(1).written())
+}
+
+fn is_passive(subject: Span) -> Bool { subject.last_key() is "was" | "were" | "is" | "be" | "been" }
+
+fn mover(subject: Span, preamble: Span) -> Text? {
+  if preamble.key(0) == "by" {
+    names = people.split_list(preamble.from(1).without_stop())
+    name = try names.first()
+    return copy name.before(name.find(credit_openers) else name.size()).written()
+  }
+
+  if is_passive(subject) { none } else { copy try people.subjects(subject).first() }
+}
+
+// Returns "budget" from "as a budget motion".
+fn category(preamble: Span) -> Text {
+  before_noun = preamble.before(preamble.find(nouns) else return "")
+  article = before_noun.tokens.find_last_where(token => articles.has(token.key)) else return ""
+  before_noun.from(article + 1).normalized()
+}
+
+fn read_motion(category: Str, body: Span) -> Proposal {
+  words = without_seconder(body.without_stop())
+  quotation = if words.size() == 1 { words.quoted(0) } else { none }
+  text = quotation else words.written()
+
+  // Wording with no full stop may go on in the next line, where it would be missed.
+  has_clear_end =
+    quotation is not none or (body.is_finished() and not words.has("\"") and not words.has("“"))
+  Proposal {
+    kind: :motion(category),
+    words: wording.split(text),
+    unclear: if text.is_blank() { :motion } else if has_clear_end { none } else { :wording_end },
+  }
+}
+
+// Drops a closing ", seconded by Chen", but not the end of "that an officer be seconded by May".
+fn without_seconder(body: Span) -> Span {
+  at = body.tokens.find_last_where(token => token.key == "seconded") else return body
+  if body.key(at + 1) == "by" and body.key(at - 1) is "," | ";" | "(" {
+    body.before(at - 1)
+  } else {
+    body
+  }
+}

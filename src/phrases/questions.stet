@@ -1,0 +1,19 @@
+// Reads which question a sentence names.
+import ../sentences { Span, vocabulary }
+
+// The words of "the main motion, as amended", "her amendment to the amendment" and the like.
+pub const naming_words = vocabulary(
+  "the a an his her their this it main original substantive motion resolution proposal question"
+    + " amendment sub-amendment subamendment to as amended ,"
+)
+
+// Returns 0 for "the motion", 1 for "the amendment" and 2 for "the amendment to the amendment".
+pub fn named_degree(words: Span) -> Size? {
+  degree = words.tokens.sum(token => match token.key {
+    "amendment" => 1
+    "sub-amendment" | "subamendment" => 2
+    else => 0
+  })
+
+  if degree > 0 or words.has("motion") or words.has("resolution") { degree } else { none }
+}
