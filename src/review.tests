@@ -13,3 +13,21 @@ test "a stranger is flagged, unless the line is a note" {
   expect flags_of("Present: Ana\nThe auditor arrived.\nNote: Tea arrived. Pat left.")
     == ["2: “The auditor” isn't listed as a member"]
 }
+
+test "correcting an earlier departure rechecks every later vote" {
+  minutes = """
+    Present: Ana, Ben, Cy, Di. Absent: Ed.
+    Cy and Di left.
+    Ana moved that we meet in May. Vote: 2-0.
+    Ana moved that we meet at six. Vote: 2-1.
+    Ana moved that we adjourn. Vote: 4-0.
+    """
+  expect flags_of(minutes) == [
+    "3: No quorum: 2 present, 3 needed",
+    "4: Too many votes: 3 counted, but 2 present",
+    "4: No quorum: 2 present, 3 needed",
+    "5: Too many votes: 4 counted, but 2 present",
+    "5: No quorum: 2 present, 3 needed",
+  ]
+  expect flags_of(minutes.replace("Cy and ", "")) == ["5: Too many votes: 4 counted, but 3 present"]
+}

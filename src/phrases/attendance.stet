@@ -2,6 +2,7 @@
 import ../meeting { Statement }
 import ../roll { Heading, Movement }
 import ../sentences { Span, vocabulary }
+import ./numbers
 import ./people
 
 const places = vocabulary("meeting room chamber hall call session")
@@ -55,7 +56,7 @@ pub fn read_movement(sentence: Span) -> Statement? {
   object = rest.skip(prepositions)
   is_about_the_room = rest.is_empty()
     or circumstances.has(rest.key(0))
-    or rest.key(0).get(0) is some('0'..='9')
+    or numbers.starts_with_digit(rest.key(0))
     or places.has(object.skip(determiners).key(0))
     or (direction is :left and rest.key(0) is "to" | "of")
 

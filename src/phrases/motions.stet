@@ -4,7 +4,9 @@ import ../sentences { Span, is_capitalized, vocabulary }
 import ../wording
 import ./amendments
 import ./attendance
+import ./numbers
 import ./people
+import ./votes
 
 const verbs = vocabulary("moved moves")
 const nouns = vocabulary("motion resolution recommendation recommendations")
@@ -50,7 +52,7 @@ fn is_other_sense(subject: Span, preamble: Span, body: Span) -> Bool {
     or (is_passive(subject) and not subject.has("it") and subject.find(nouns) is none)
     or articles.has(body.key(1))
     or body.key(1) == "item"
-    or body.key(1).get(0) is some('0'..='9')
+    or numbers.starts_with_digit(body.key(1))
     or is_capitalized(body.from(1).written())
 }
 
@@ -79,8 +81,11 @@ fn read_motion(category: Str, body: Span) -> Proposal {
   text = quotation else words.written()
 
   // Wording with no full stop may go on in the next line, where it would be missed.
-  has_clear_end =
-    quotation is not none or (body.is_finished() and not words.has("\"") and not words.has("“"))
+  has_clear_end = quotation is not none
+    or (body.is_finished()
+      and not words.has("\"")
+      and not words.has("“")
+      and not votes.resembles_vote(body))
   Proposal {
     kind: :motion(category),
     words: wording.split(text),

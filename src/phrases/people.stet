@@ -1,5 +1,6 @@
 // Finds the names in a sentence. Whether they're members is for the roll to say.
 import ../sentences { Span, is_capitalized, vocabulary }
+import ./numbers
 
 const separators = vocabulary(", ; and &")
 const times_and_bullets = vocabulary("at about then later am pm a.m p.m . , ) [ ] - – — * •")
@@ -29,7 +30,7 @@ pub fn split_list(list: Span) -> List<Span> {
 // Drops an opening such as "4.2", "At 7:45 pm," or "After a short debate,".
 pub fn without_lead_in(sentence: Span) -> Span {
   first = sentence.tokens.find_where(token => {
-    not times_and_bullets.has(token.key) and token.key.get(0) is not some('0'..='9')
+    not times_and_bullets.has(token.key) and not numbers.starts_with_digit(token.key)
   })
 
   rest = sentence.from(first else sentence.size())

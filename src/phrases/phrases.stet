@@ -4,11 +4,14 @@ import ../meeting { Statement }
 import ../sentences { Span }
 import ./attendance
 import ./motions
+import ./votes
 
 // Returns none for ordinary prose.
 pub fn recognize(sentence: Span) -> Statement? {
   words = sentence.without_stop()
   attendance.read_list(words)
     else motions.read_proposal(sentence)
+    else votes.read_dropped(words)
+    else votes.read_vote(words)
     else attendance.read_movement(words)
 }

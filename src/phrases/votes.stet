@@ -1,0 +1,194 @@
+// Reads how a question was settled: "Vote: 5 for, 2 against.", "The amendment was withdrawn."
+import ../meeting { Reason, Statement }
+import ../sentences { Span, vocabulary }
+import ../voting { Ballot, Outcome, Tally, Votes }
+import ./attendance
+import ./numbers
+import ./people
+import ./questions { named_degree, naming_words }
+
+type Column = ayes | noes | abstentions
+
+// The parts of a tally. A dash joins two numbers, as in "5-2" or "5 votes to 2".
+type Item = number(Votes) | label(Column) | dash
+
+// What the words of a sentence amount to, if it's taken as a vote.
+type Reading {
+  items: List<Item> = [],
+  outcomes: List<Outcome> = [],
+  is_unanimous: Bool = false,
+  has_other_words: Bool = false,
+}
+
+const vote_words = vocabulary("vote votes voted voting")
+const dashes = vocabulary("- – — to")
+const auxiliaries = vocabulary("was is then")
+
+const fillers = vocabulary(
+  "was were is then therefore duly declared put being taken result on by of with in and , ; : ( )"
+    + " show hands voice roll call committee members at am pm a.m p.m"
+)
+
+table outcome(key: Str) -> Outcome? {
+  "carried" or "carries" or "passed" or "passes" or "adopted" or "agreed" or "approved" => :carried
+  "lost" or "failed" or "fails" or "defeated" or "rejected" or "fell" => :lost
+  else => none
+}
+
+table column(key: Str) -> Column? {
+  "for" or "favor" or "favour" or "aye" or "ayes" or "yes" or "yeas" => :ayes
+  "against" or "opposed" or "no" or "noes" or "nay" or "nays" => :noes
+  "abstention" or "abstentions" or "abstain" or "abstained" or "abstaining" => :abstentions
+  else => none
+}
+
+pub fn read_vote(sentence: Span) -> Statement? {
+  // A tally begins like a time or an item's number, so the whole sentence is tried first.
+  for words in [sentence, people.without_lead_in(sentence)] {
+    reading = Reading(words)
+    if not reading.has_other_words
+        and reading.suggests_vote(words)
+        and reading.ballot() is some(ballot) {
+      if attendance.find_verb(sentence) is not none { return :unclear(:movement) }
+      return :vote(named_degree(words) else lead_in_degree(sentence), ballot)
+    }
+  }
+
+  if resembles_vote(sentence) { :unclear(:vote) } else { none }
+}
+
+// "On the motion to buy a bus, …" names a question, and "After debating the amendment, …" doesn't.
+fn lead_in_degree(sentence: Span) -> Size? {
+  if sentence.key(0) == "on" { named_degree(sentence) } else { none }
+}
+
+pub fn resembles_vote(words: Span) -> Bool { Reading(words).suggests_vote(words) }
+
+fn Reading.new(words: Span) -> Reading {
+  var reading = Reading {}
+  keys = keys_without_names(words)
+  for at, key in keys {
+    follows_number = at > 0 and numbers.count(keys[at - 1]) is not none
+    next = if at + 1 < keys.size { keys[at + 1] } else { "" }
+    if numbers.count(key) is some(count) {
+      reading.items.push(:number(count))
+    } else if key == "no" and not follows_number and column(next) is not none {
+      reading.items.push(:number(0))
+    } else if column(key) is some(label) {
+      reading.items.push(:label(label))
+    } else if dashes.has(key) {
+      if follows_number and numbers.count(next) is not none { reading.items.push(:dash) }
+    } else if outcome(key) is some(stated) {
+      reading.outcomes.push_unique(if at > 0 and keys[at - 1] == "not" { :lost } else { stated })
+    } else if key is "unanimous" | "unanimously" {
+      reading.is_unanimous = true
+    } else if not is_filler(key) and not (key == "not" and outcome(next) == :carried) {
+      reading.has_other_words = true
+    }
+  }
+
+  reading
+}
+
+fn is_filler(key: Str) -> Bool {
+  is_time = numbers.starts_with_digit(key) and key.has(':')
+  fillers.has(key) or naming_words.has(key) or is_time
+}
+
+// Leaves out "votes", and an aside that only says who voted, as in "2 against (Lee and Chen)".
+fn keys_without_names(words: Span) -> List<Str> {
+  var keys = List<Str>(), aside_start: Size? = none
+  for at in 0..words.size() {
+    key = words.key(at)
+    if key == "(" and column(words.key(at - 1)) is not none { aside_start = keys.size }
+    if numbers.count(key) is not none or column(key) is not none { aside_start = none }
+    if not vote_words.has(key) { keys.push(key) }
+    if key == ")" and aside_start.take() is some(start) { keys.truncate(start) }
+  }
+
+  keys
+}
+
+fn Reading.suggests_vote(self, words: Span) -> Bool {
+  has_number = @items.any(item => item is :number(_))
+  has_score = @items.has(:dash)
+  if has_number and @items.has(:label(:ayes)) and @items.has(:label(:noes)) { return true }
+  if not @outcomes.is_empty() {
+    return has_score
+      or not @has_other_words
+      or named_degree(words) is not none
+      or outcome(words.key(0)) is not none
+  }
+
+  words.find(vote_words) is not none
+    and (has_score or words.key(1) == ":" or (has_number and not @has_other_words))
+}
+
+fn Reading.ballot(self) -> Ballot? {
+  if @outcomes.size > 1 { return none }
+  if not @items.is_empty() { return :counted(try tally(@items), @outcomes.first()) }
+
+  declared = try @outcomes.first()
+  if @is_unanimous { :unanimous(declared) } else { :uncounted(declared) }
+}
+
+fn tally(items: [Item]) -> Tally? {
+  match items {
+    [:number(ayes), :dash, :number(noes)] => Tally { ayes, noes }
+    [:number(ayes), :dash, :number(noes), :dash, :number(abstentions)]
+      | [:number(ayes), :dash, :number(noes), :number(abstentions), :label(:abstentions)] => Tally {
+        ayes,
+        noes,
+        abstentions,
+      }
+    else => labeled_tally(items)
+  }
+}
+
+fn labeled_tally(items: [Item]) -> Tally? {
+  var counts = Map<Column, Votes>()
+  for pair in items.chunks(2) {
+    [:number(count), :label(label)] | [:label(label), :number(count)] = pair else return none
+    if counts.has(label) { return none }
+    counts[label] = count
+  }
+
+  Tally {
+    ayes: try counts.get(:ayes),
+    noes: try counts.get(:noes),
+    abstentions: counts.get(:abstentions) else 0,
+  }
+}
+
+// Reads a sentence that takes a question off the floor without a vote.
+pub fn read_dropped(sentence: Span) -> Statement? {
+  words = people.without_lead_in(sentence)
+  degree = try named_degree(words)
+  :dropped(degree, try (passive_reason(words) else active_reason(words)))
+}
+
+fn passive_reason(words: Span) -> Reason? {
+  predicate = words.skip(naming_words).skip(auxiliaries)
+  match predicate.key(0) {
+    "withdrawn" => :withdrawn
+    "deferred" | "postponed" | "referred" => :deferred
+    "ruled" if predicate.key(1) == "out" => :out_of_order
+    "not" if predicate.key(1) == "seconded" => :not_seconded
+    "failed" | "fell" | "lapsed" | "died" if predicate.last_key() is "second" | "seconder" =>
+      :not_seconded
+    else => none
+  }
+}
+
+// Reads "Chen withdrew her amendment" and "The chair ruled the motion out of order".
+fn active_reason(words: Span) -> Reason? {
+  verb = try words.tokens.find_where(token => token.key is "withdrew" | "ruled")
+  object = words.from(verb + 1)
+  if named_degree(object) is none { return none }
+
+  match (words.key(verb), object.skip(naming_words).normalized()) {
+    ("withdrew", "") => :withdrawn
+    ("ruled", "out of order") => :out_of_order
+    else => none
+  }
+}

@@ -1,0 +1,66 @@
+import ./helpers { proposal, statement }
+
+test "a tally can be written in many ways" {
+  line = each(
+    "Vote: 5 for, 2 against, 1 abstention.",
+    "5 for, 2 against (Lee and Chen), 1 abstained",
+    "Against: 2; for: 5; abstaining: 1.",
+    "Five in favour, two opposed and one abstention.",
+    "Vote: 5 yes, 2 no, 1 abstain",
+    "20:15 The committee voted 5–2–1.",
+    "After a long debate, the vote was 5 votes to 2, with 1 abstention.",
+  )
+  expect statement(line) == :vote(none, :counted(Tally { ayes: 5, noes: 2, abstentions: 1 }, none))
+}
+
+test "a vote can name its question and its outcome" {
+  expect statement("The motion, as amended, was carried (7 for, none against, no abstentions).")
+    == :vote(0, :counted(Tally { ayes: 7, noes: 0 }, :carried))
+  expect statement("The amendment to the amendment was not carried, 3-4.")
+    == :vote(2, :counted(Tally { ayes: 3, noes: 4 }, :lost))
+  expect statement("On the motion to buy a bus, the vote was 3-4.")
+    == :vote(0, :counted(Tally { ayes: 3, noes: 4 }, none))
+  expect statement("Carried unanimously.") == :vote(none, :unanimous(:carried))
+  expect statement("The amendment was lost on a show of hands.") == :vote(1, :uncounted(:lost))
+}
+
+test "a tally is never guessed at" {
+  line = each(
+    "Vote: 5 for",
+    "Vote: 5 for, 2 for, 1 against.",
+    "Vote: 1,000 for, 2 against.",
+    "Vote: 5 for, 2 agianst.",
+    "Vote: 5 for, 2 against (Lee abstained).",
+    "Carried 99999999999999999999-2.",
+    "Motion 3 carried 5-2.",
+    "The motion nearly carried.",
+    "The motion carried and was lost.",
+    "The motion carried 5-2 and Ruiz left.",
+  )
+  expect statement(line) == :unclear(:vote)
+}
+
+test "a vote doesn't hide a departure, and a motion doesn't hide a vote" {
+  expect statement("After Ruiz left, the motion carried 5-2.") == :unclear(:movement)
+  expect proposal("Ruiz moved that we wait, which carried 5-2.").unclear == :wording_end
+}
+
+test "numbers and verbs in prose aren't votes" {
+  line = each(
+    "2027-01-08",
+    "4.",
+    "The motion was put to the vote.",
+    "The survey was carried out in May.",
+    "Spending was 400 against a budget of 500.",
+    "Chen withdrew her objection to the motion.",
+  )
+  expect statement(line) is none
+}
+
+test "a question can end without a vote" {
+  expect statement("The amendment was withdrawn by Chen.") == :dropped(1, :withdrawn)
+  expect statement("Chen withdrew her motion.") == :dropped(0, :withdrawn)
+  expect statement("The chair ruled the amendment out of order.") == :dropped(1, :out_of_order)
+  expect statement("The motion failed for lack of a second.") == :dropped(0, :not_seconded)
+  expect statement("The motion was deferred to March.") == :dropped(0, :deferred)
+}
