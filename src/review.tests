@@ -31,3 +31,20 @@ test "correcting an earlier departure rechecks every later vote" {
   ]
   expect flags_of(minutes.replace("Cy and ", "")) == ["5: Too many votes: 4 counted, but 3 present"]
 }
+
+test "each kind of question is held to its own threshold" {
+  minutes = """
+    Present: Ana, Ben, Cy, Di, Ed. Budget motions need two thirds of those present.
+    Ana moved a budget motion that we spend £9 now.
+    Ben moved to strike "now". Carried 3-2.
+    Carried 3-2.
+    Ana moved that we wait. Carried 3-2.
+    Ana moved a bugdet motion that we spend £5.
+    Carried 3-2.
+    """
+  expect flags_of(minutes) == [
+    "4: Recorded as carried, but it needs 4 in favor",
+    "6: No threshold is given for bugdet motions",
+    "7: No threshold is given for bugdet motions",
+  ]
+}

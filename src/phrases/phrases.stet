@@ -4,6 +4,7 @@ import ../meeting { Statement }
 import ../sentences { Span }
 import ./attendance
 import ./motions
+import ./thresholds
 import ./votes
 
 // Returns none for ordinary prose.
@@ -13,5 +14,7 @@ pub fn recognize(sentence: Span) -> Statement? {
     else motions.read_proposal(sentence)
     else votes.read_dropped(words)
     else votes.read_vote(words)
+    else thresholds.read_quorum(words)
+    else thresholds.read_threshold(words)
     else attendance.read_movement(words)
 }

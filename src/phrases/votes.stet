@@ -120,8 +120,8 @@ fn Reading.suggests_vote(self, words: Span) -> Bool {
       or outcome(words.key(0)) is not none
   }
 
-  words.find(vote_words) is not none
-    and (has_score or words.key(1) == ":" or (has_number and not @has_other_words))
+  if vote_words.has(words.key(0)) and words.key(1) == ":" { return true }
+  words.find(vote_words) is not none and (has_score or (has_number and not @has_other_words))
 }
 
 fn Reading.ballot(self) -> Ballot? {

@@ -1,0 +1,92 @@
+// Reads "Quorum: 5" and "Budget motions need two thirds of those present."
+import ../meeting { Statement }
+import ../sentences { Span, vocabulary }
+import ../voting { Base, Quorum, Share, Threshold }
+import ./numbers
+
+const articles = vocabulary("the a an all other ordinary main")
+const needs = vocabulary("need needs require requires :")
+const quorum_verbs = vocabulary(": = is was shall be")
+const fillers = vocabulary("the a an all those at least simple vote whole")
+const share_words = vocabulary("majority half unanimity")
+
+table denominator(word: Str) -> Int? {
+  "half"              => 2
+  "third" or "thirds" => 3
+  "quarter" or "quarters" or "fourth" or "fourths" => 4
+  "fifth" or "fifths" => 5
+  else                => none
+}
+
+table base(words: Str) -> Base? {
+  "votes" or "votes cast" or "voting" or "present and voting" => :cast
+  "members voting" or "members present and voting" => :cast
+  "present" or "members present"           => :present
+  "members" or "membership" or "committee" => :members
+  else                                     => none
+}
+
+pub fn read_quorum(sentence: Span) -> Statement? {
+  words = sentence.skip(articles)
+  if words.key(0) != "quorum" or not quorum_verbs.has(words.key(1)) { return none }
+
+  amount = plain(words.from(1).skip(quorum_verbs))
+  if quorum(amount) is some(stated) { return :rule(:quorum(stated)) }
+  if has_quantity(amount) or words.key(1) == ":" { :unclear(:quorum) } else { none }
+}
+
+pub fn read_threshold(sentence: Span) -> Statement? {
+  verb = try sentence.find(needs)
+  noun = sentence.key(verb - 1)
+  if noun is not "motion" | "motions" | "amendment" | "amendments" { return none }
+
+  amount = plain(sentence.from(verb + 1))
+  if not has_quantity(amount) { return none }
+
+  // "This motion needs…" mustn't be taken as a rule for every motion after it.
+  category = sentence.before(verb - 1).skip(articles).normalized()
+  match (noun, threshold(amount)) {
+    ("motions", some(stated)) => :rule(:motions(category, stated))
+    ("amendments", some(stated)) if category.is_empty() => :rule(:amendments(stated))
+    else => :unclear(:threshold)
+  }
+}
+
+// Turns "at least two-thirds of the members" into "two thirds of members".
+fn plain(words: Span) -> Text {
+  words.normalized().replace("-", " ").words().filter(word => not fillers.has(word)).join(" ")
+}
+
+fn has_quantity(amount: Str) -> Bool {
+  amount.words().any(word => {
+    share_words.has(word) or numbers.starts_with_digit(word) or numbers.count(word) is not none
+  })
+}
+
+fn quorum(amount: Str) -> Quorum? {
+  (portion, whole) = amount.cut_text(" of ")
+  if numbers.count(portion.trim_suffix(" members")) is some(count) { return :fixed(count) }
+  if base(whole else "members") != :members { return none }
+  :of_members(try share(portion))
+}
+
+fn threshold(amount: Str) -> Threshold? {
+  (portion, whole) = amount.cut_text(" of ")
+  Threshold { share: try share(portion), base: try base(whole else "votes cast") }
+}
+
+fn share(portion: Str) -> Share? {
+  if portion == "majority" { return voting.majority }
+
+  fraction = portion.trim_prefix("more than ").trim_suffix(" majority").replace("/", " / ")
+  (numerator, parts): (Int, Int) = match fraction.words().list() {
+    [part] => (1, try denominator(part))
+    [count, "%" | "percent"] => (try numbers.count(count), 100)
+    [count, part] => (try numbers.count(count), try denominator(part))
+    [count, "/", whole] => (try numbers.count(count), try numbers.count(whole))
+    else => return none
+  }
+
+  if not (1 <= numerator <= parts <= 100) { return none }
+  Share { numerator, denominator: parts, must_exceed: portion.starts_with("more than ") }
+}
