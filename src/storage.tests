@@ -1,0 +1,52 @@
+import sim
+import system { FakeDisk, FakeLog }
+import tasks
+
+with Fs, Disk, FileInfo, FileControl = FakeDisk.new(), Log = FakeLog.new()
+
+fn open_minutes() -> MinutesFile { MinutesFile.open("minutes.txt") }
+
+test "someone else's changes are replaced only on request" {
+  var ours = open_minutes(), theirs = open_minutes()
+  theirs.save("theirs")
+  expect ours.save("ours") fails ChangedElsewhere {}
+  expect open_minutes().saved == "theirs" and not ours.holds("ours")
+  ours.save("ours", may_overwrite: true)
+  expect open_minutes().saved == "ours" and ours.holds("ours")
+}
+
+test "of two clerks who save at once, one who is told that it's saved is right" {
+  opened = open_minutes()
+  texts: List<Text> = ["first", "second"]
+  is_saved = simulate(() => tasks.map(texts, text => {
+    var file = copy opened
+    file.save(text) catch _ {}
+    file.holds(text)
+  }))
+
+  for at, text in texts {
+    if is_saved[at] { expect open_minutes().saved == text }
+  }
+}
+
+test "after a failing disk recovers, the next save goes through" {
+  var file = open_minutes()
+  simulate(
+    () => for text in ["a", "ab", "abc"] {
+      file.save(text) catch io.Error(_) {}
+    }
+  )
+  file.save("a")
+  expect open_minutes().saved == "a"
+}
+
+test "a crash or a power cut leaves the old minutes or the new, and never a part" {
+  io.save("minutes.txt", "old")
+  simulate(() => sim.with_crashes(() => {
+    var file = open_minutes() catch _ { return }
+    file.save("old and new") catch _ {}
+  }))
+
+  Disk.restart(Sim.below(9))
+  expect open_minutes().saved is "old" | "old and new"
+}
