@@ -5,6 +5,7 @@ import ./review { Entry }
 pub const plain = Style {}
 pub const muted = Style { dim: true }
 pub const strong = Style { bold: true }
+pub const bar = Style { reverse: true }
 pub const heading = Style { color: :cyan, bold: true }
 pub const warning = Style { color: :red, bold: true }
 
