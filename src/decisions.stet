@@ -1,18 +1,12 @@
 // The list of decisions: each motion that carried, in the wording that it had by then.
 import ./describe
 import ./meeting { Settlement }
+import ./paragraphs { Paragraph, blank }
 import ./review { Entry, Review }
 
 // `flagged_lines` count from 1. They run from the moving of the motion to the vote on it, because a
 // doubtful vote on an amendment makes the wording doubtful too.
 pub data Decision { settlement: Settlement, line: Size, flagged_lines: List<Size> }
-
-pub type Tone = heading | wording | detail | warning
-
-// The text hangs to the right of its marker, which is a number or an indent.
-pub data Paragraph { tone: Tone, marker: Text = "", text: Text }
-
-const blank = Paragraph { tone: :detail, text: "" }
 
 fn adopted_motion(entry: Entry) -> Settlement? {
   claim result
@@ -57,12 +51,12 @@ fn flagged_lines(entries: [Entry]) -> List<Size> {
 }
 
 pub fn report(minutes: Review) -> List<Paragraph> {
-  var paragraphs: List<Paragraph> = [Paragraph { tone: :heading, text: "Decisions" }]
+  var listed: List<Paragraph> = [Paragraph { tone: :heading, text: "Decisions" }]
   decisions = adopted(minutes)
-  if decisions.is_empty() { paragraphs.push(Paragraph { tone: :detail, text: "None." }) }
-  for index, decision in decisions { paragraphs += decision.paragraphs(index + 1) }
+  if decisions.is_empty() { listed.push(Paragraph { tone: :detail, text: "None." }) }
+  for index, decision in decisions { listed += decision.paragraphs(index + 1) }
 
-  paragraphs + section("Still pending", pending(minutes)) + section("Flags", warnings(minutes))
+  listed + section("Still pending", pending(minutes)) + section("Flags", warnings(minutes))
 }
 
 pub fn report_text(minutes: Review) -> Text {
@@ -72,7 +66,7 @@ pub fn report_text(minutes: Review) -> Text {
 fn Decision.paragraphs(self, number: Int) -> List<Paragraph> {
   marker = "{number}. "
   indent = " ".repeat(marker.size)
-  var paragraphs: List<Paragraph> = [
+  var listed: List<Paragraph> = [
     blank,
     Paragraph { tone: :wording, marker, text: describe.question(@settlement.question) },
     Paragraph {
@@ -83,10 +77,10 @@ fn Decision.paragraphs(self, number: Int) -> List<Paragraph> {
   ]
   if not @flagged_lines.is_empty() {
     lines = @flagged_lines.map(line => "line {line}").join(", ")
-    paragraphs.push(Paragraph { tone: :warning, marker: indent, text: "FLAGGED: see {lines}" })
+    listed.push(Paragraph { tone: :warning, marker: indent, text: "FLAGGED: see {lines}" })
   }
 
-  paragraphs
+  listed
 }
 
 fn section(heading: Str, body: List<Paragraph>) -> List<Paragraph> {

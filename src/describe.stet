@@ -28,7 +28,13 @@ pub fn title(moved: Question, degree: Size) -> Text {
   if moved.mover is some(mover) { "{capitalized} ({mover})" } else { capitalized }
 }
 
-pub fn threshold(rule: Threshold) -> Text {
+// The number is given only where it doesn't depend on how many will vote.
+pub fn requirement(rule: Threshold, house: voting.House) -> Text {
+  if rule.base is :cast { return "Needs {threshold(rule)}" }
+  "Needs {rule.ayes_needed(cast: 0, house: house)} in favor: {threshold(rule)}"
+}
+
+fn threshold(rule: Threshold) -> Text {
   share = rule.share
   if share == voting.majority { return "a majority of {rule.base.label}" }
 

@@ -1,9 +1,10 @@
 // Wraps the lines near the caret into rows, with results and flags under the line that they're
 // from.
 import unicode
-import extra/tui { Run, Style, StyledRange }
+import extra/tui { Run, StyledRange }
 import ./describe
 import ./document { Document }
+import ./paragraphs { Paragraph }
 import ./review { Entry }
 import ./styles
 
@@ -74,23 +75,16 @@ fn text_rows(line: Str, line_start: Size, number: Int, entries: [Entry], width: 
 }
 
 fn remarks(entry: Entry, width: Size) -> List<Row> {
-  var rows = List<Row>()
+  var said = List<Paragraph>()
   if entry.effect.settlement is some(settlement) {
-    rows += remark("= ", describe.settlement(settlement), styles.muted, width)
+    said.push(Paragraph { tone: :aside, marker: "= ", text: describe.settlement(settlement) })
   }
 
-  for flag in entry.effect.flags { rows += remark("! ", "{flag}", styles.warning, width) }
-  rows
-}
-
-fn remark(marker: Str, text: Str, style: Style, width: Size) -> List<Row> {
-  var rows = List<Row>()
-  for index, runs in tui.wrap([Run { text, style }], max(width - marker.size, 1)) {
-    indent = Run { text: if index == 0 { marker } else { " ".repeat(marker.size) }, style }
-    rows.push(Row { runs: [indent] + runs })
+  for flag in entry.effect.flags {
+    said.push(Paragraph { tone: :warning, marker: "! ", text: "{flag}" })
   }
 
-  rows
+  said.flat_map(remark => remark.rows(width)).map(runs => Row { runs })
 }
 
 // Scrolls as little as it can from `top`, to keep the caret in view.

@@ -2,9 +2,11 @@
 import extra/term_ui as ui
 import ./app { App }
 import ./editor_pane
+import ./panels
 import ./styles
 
 const save_interval = 1s
+const min_columns_side_by_side = 72
 
 pub fn show(edit app: App) {
   if ui.every("save", save_interval) { app.save() }
@@ -16,7 +18,7 @@ pub fn show(edit app: App) {
   if ui.is_pressed(:char('q'), mods: :ctrl, help: "quit") { ui.quit() }
 
   title_bar(app)
-  editor_pane.show(edit app.document, edit app.viewport)
+  workspace(edit app)
   if app.save_failure is some(reason) { ui.text("NOT SAVED: {reason}", style: styles.warning) }
   ui.key_help()
 }
@@ -26,5 +28,20 @@ fn title_bar(app: App) {
     ui.label(app.name, width: :fill)
     ui.label(app.document.review.flag_count().with_noun("flag", "flags"))
     ui.label(if app.is_saved() { "  saved" } else { "unsaved" })
+  })
+}
+
+fn workspace(edit app: App) {
+  ui.with_size((columns, rows) => {
+    if columns < min_columns_side_by_side {
+      editor_pane.show(edit app.document, edit app.viewport)
+      panels.before_the_meeting(app.document.at_caret.value, :fill, :percent(60))
+    } else {
+      ui.row(() => {
+        editor_pane.show(edit app.document, edit app.viewport)
+        current = app.document.at_caret.value
+        panels.before_the_meeting(current, :fixed(panels.side_width(current, columns, rows)), :fill)
+      })
+    }
   })
 }

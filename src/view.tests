@@ -68,3 +68,56 @@ test "only Ctrl-O overwrites a file that someone else has changed" {
   expect not desk.press("\x0f").text().contains("NOT SAVED")
   expect io.read_text("minutes.txt") == "Ours."
 }
+
+const debate = """
+  Present: Ana, Ben, Cy. Motions need two thirds of those present.
+  Ana moved that we buy a bus.
+  Ben moved to replace "a bus" with "two red trams".
+  Cy moved to strike "red".
+  Carried 2-1.
+  Carried 2-1.
+  """
+
+fn shows_in_order(frame: tui.Frame, texts: [Str]) -> Bool {
+  screen = frame.text()
+  var rest: Str = screen
+  for text in texts { rest = rest.cut_text(text).1 else return false }
+  true
+}
+
+test "the panel shows the questions that are pending at the caret, innermost first" {
+  var desk = Desk(debate, each((120, 30), (70, 34)))
+  expect shows_in_order(desk.press(""), [
+    "NOW: Motion (Ana)",
+    "“that we buy two trams”",
+    "Needs 2 in favor: 2/3 of those present",
+  ])
+  expect shows_in_order(desk.press(up), [
+    "NOW: Amendment (Ben)",
+    "Replace “a bus” with “two trams”",
+    "Then: Motion (Ana)",
+    "“that we buy a bus”",
+    "If carried, the motion becomes:",
+    "“that we buy two trams”",
+  ])
+  expect shows_in_order(desk.press(up), [
+    "NOW: Amendment to the amendment (Cy)",
+    "Strike “red”",
+    "Then: Amendment (Ben)",
+    "Replace “a bus” with “two red trams”",
+    "Then: Motion (Ana)",
+  ])
+  expect desk.press("{up}{up}{home}").text().contains("No question is pending.")
+}
+
+test "the panel warns as soon as the quorum is lost" {
+  var desk = Desk(debate)
+  expect desk.press(" Cy left.").text().contains("2 of 3 present, quorum 2")
+  expect shows_in_order(desk.press(" Ben left."), ["NO QUORUM", "Here: Ana", "Away: Ben, Cy"])
+}
+
+test "the panel widens to show all of a long motion" {
+  var desk =
+    Desk("Present: Ana. Ana moved that we{" talk and talk".repeat(50)} till dawn.", (80, 24))
+  expect desk.press("").text().contains("dawn”")
+}
