@@ -2,6 +2,7 @@
 import io
 import ./document { Document }
 import ./editor_pane { Viewport }
+import ./pages { Page }
 import ./storage { MinutesFile }
 
 pub data App {
@@ -9,6 +10,8 @@ pub data App {
   file: MinutesFile,
   document: Document,
   viewport: Viewport = Viewport {},
+  // With none, the editor is shown.
+  page: Page? = none,
   save_failure: Text? = none,
 }
 

@@ -4,7 +4,18 @@ import ./flags
 import ./meeting { Meeting }
 import ./paragraphs { Paragraph, blank }
 
-pub fn head_count(current: Meeting) -> Paragraph {
+pub fn essentials(current: Meeting) -> List<Paragraph> {
+  [head_count(current), blank] + questions(current)
+}
+
+pub fn in_full(current: Meeting) -> List<Paragraph> {
+  essentials(current)
+    + preview(current)
+    + members(current, "Here", true)
+    + members(current, "Away", false)
+}
+
+fn head_count(current: Meeting) -> Paragraph {
   house = current.house()
   if house.members == 0 {
     return Paragraph { tone: :aside, text: "Begin with “Present: Ana Ruiz, …”" }
@@ -19,7 +30,7 @@ pub fn head_count(current: Meeting) -> Paragraph {
 }
 
 // Lists the pending questions in the order that they have to be settled.
-pub fn questions(current: Meeting) -> List<Paragraph> {
+fn questions(current: Meeting) -> List<Paragraph> {
   pending = current.floor.questions
   if pending.is_empty() {
     return [Paragraph { tone: :aside, text: "No question is pending." }]
@@ -48,11 +59,6 @@ pub fn questions(current: Meeting) -> List<Paragraph> {
   }
 
   listed
-}
-
-// What's shown after the questions, if there's room.
-pub fn extras(current: Meeting) -> List<Paragraph> {
-  preview(current) + members(current, "Here", true) + members(current, "Away", false)
 }
 
 // Settles a copy of the floor, so that the preview can't differ from what a vote would do.

@@ -84,7 +84,7 @@ fn remarks(entry: Entry, width: Size) -> List<Row> {
     said.push(Paragraph { tone: :warning, marker: "! ", text: "{flag}" })
   }
 
-  said.flat_map(remark => remark.rows(width)).map(runs => Row { runs })
+  paragraphs.rows_of(said, width).map(runs => Row { runs })
 }
 
 // Scrolls as little as it can from `top`, to keep the caret in view.

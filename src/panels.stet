@@ -3,25 +3,17 @@ import extra/term_ui as ui
 import extra/tui { Run }
 import ./briefing
 import ./meeting { Meeting }
-import ./paragraphs { Paragraph, blank }
+import ./paragraphs { rows_of }
 import ./styles
 
 // What the panel's border and padding take.
 const frame_columns = 4
 const frame_rows = 2
 
-fn rows_of(shown: [Paragraph], width: Size) -> List<List<Run>> {
-  shown.flat_map(paragraph => paragraph.rows(width))
-}
-
-fn essentials(current: Meeting) -> List<Paragraph> {
-  [briefing.head_count(current), blank] + briefing.questions(current)
-}
-
 // The panel takes more of the screen when the wording wouldn't otherwise fit.
 pub fn side_width(current: Meeting, columns: Size, rows: Size) -> Size {
   usual = columns * 9 / 20
-  fits = rows_of(essentials(current), usual - frame_columns).size + frame_rows < rows
+  fits = rows_of(briefing.essentials(current), usual - frame_columns).size + frame_rows < rows
   if fits { usual } else { columns * 13 / 20 }
 }
 
@@ -30,10 +22,10 @@ pub fn side_width(current: Meeting, columns: Size, rows: Size) -> Size {
 pub fn before_the_meeting(current: Meeting, width: ui.Length, height: ui.Length) {
   ui.panel("Before the meeting", width: width, height: height, padding: (1, 0), () => {
     ui.canvas((edit frame) => {
-      var rows = rows_of(essentials(current) + briefing.extras(current), frame.columns)
+      var rows = rows_of(briefing.in_full(current), frame.columns)
       if rows.size > frame.rows > 0 {
         rows.truncate(frame.rows - 1)
-        rows.push([Run { text: "…", style: styles.bar }])
+        rows.push([Run { text: "… F3 shows the rest", style: styles.bar }])
       }
 
       for at, row in rows { frame.put_row(0, at, row) }

@@ -11,11 +11,16 @@ pub data Paragraph { tone: Tone, marker: Text = "", text: Text, earlier: Text? =
 
 pub const blank = Paragraph { tone: :detail, text: "" }
 
-pub fn Paragraph.rows(self, width: Size) -> List<List<Run>> {
+pub fn rows_of(shown: [Paragraph], width: Size) -> List<List<Run>> {
+  shown.flat_map(paragraph => paragraph.rows(width))
+}
+
+fn Paragraph.rows(self, width: Size) -> List<List<Run>> {
   style = styles.of_tone(@tone)
   var rows = tui.wrap(@runs(style), max(width - @marker.size, 1))
   if rows.is_empty() { rows.push([]) }
   for index, edit row in rows {
+    tui.trim_row_end(edit row)
     row.insert(0, Run { text: if index == 0 { @marker } else { " ".repeat(@marker.size) }, style })
   }
 

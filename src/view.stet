@@ -2,6 +2,7 @@
 import extra/term_ui as ui
 import ./app { App }
 import ./editor_pane
+import ./pages { Page }
 import ./panels
 import ./styles
 
@@ -9,6 +10,20 @@ const save_interval = 1s
 const min_columns_side_by_side = 72
 
 pub fn show(edit app: App) {
+  handle_shortcuts(edit app)
+  title_bar(app)
+  if app.page is some(page) { page_in_place_of_editor(edit app, page) } else { workspace(edit app) }
+  if app.save_failure is some(reason) { ui.text("NOT SAVED: {reason}", style: styles.warning) }
+  ui.key_help()
+}
+
+fn handle_shortcuts(edit app: App) {
+  for page in Page.all {
+    if ui.is_pressed(:function(page.function_key), help: page.name) {
+      app.page = if app.page == page { none } else { page }
+    }
+  }
+
   if ui.every("save", save_interval) { app.save() }
   if ui.is_pressed(:char('s'), mods: :ctrl) { app.save() }
   if app.save_failure is not none and ui.is_pressed(:char('o'), mods: :ctrl, help: "overwrite") {
@@ -16,11 +31,18 @@ pub fn show(edit app: App) {
   }
 
   if ui.is_pressed(:char('q'), mods: :ctrl, help: "quit") { ui.quit() }
+}
 
-  title_bar(app)
-  workspace(edit app)
-  if app.save_failure is some(reason) { ui.text("NOT SAVED: {reason}", style: styles.warning) }
-  ui.key_help()
+fn page_in_place_of_editor(edit app: App, page: Page) {
+  pages.show(page, app.document)
+  if ui.is_pressed(:escape, help: "back") { app.page = none }
+
+  // A clerk who starts typing without looking up loses nothing.
+  ui.on_event(event => {
+    if event is not :key(:char(_), :plain) | :paste(_) { return false }
+    app.page = none
+    app.document.apply(:input(event))
+  })
 }
 
 fn title_bar(app: App) {

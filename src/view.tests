@@ -11,6 +11,10 @@ const home = "\x1b[H"
 const end = "\x1b[F"
 const page_up = "\x1b[5~"
 const ctrl_home = "\x1b[1;5H"
+const f1 = "\x1bOP"
+const f2 = "\x1bOQ"
+const f3 = "\x1bOR"
+const escape = "\x1b"
 
 type Desk { app: App, session: ui.Session }
 
@@ -120,4 +124,30 @@ test "the panel widens to show all of a long motion" {
   var desk =
     Desk("Present: Ana. Ana moved that we{" talk and talk".repeat(50)} till dawn.", (80, 24))
   expect desk.press("").text().contains("dawn”")
+}
+
+test "F3 shows wording that's too long for the panel" {
+  var desk = Desk("Present: Ana. Ana moved that we{" talk".repeat(900)} till dawn.", (80, 24))
+  expect desk.press("").text().contains("F3 shows the rest")
+  expect desk.press("{f3}{end}").text().contains("dawn”")
+}
+
+test "F2 lists the decisions, wherever the caret is" {
+  var desk = Desk("{debate} Carried 3-0.")
+  expect desk.press("{ctrl_home}{f2}").text().contains("1. “that we buy two trams”")
+  expect desk.press(each(f2, escape)).text().contains("No question is pending.")
+}
+
+test "typing on a page goes into the minutes" {
+  var desk = Desk("")
+  expect desk.press(f1).text().contains("Thresholds")
+  desk.press(" Tea.")
+  expect desk.app.page is none and desk.app.document.text == " Tea."
+}
+
+test "every screen can be drawn, and typed on, at any size" (columns: u8, rows: u8) {
+  var desk = Desk(debate, (Int(columns), Int(rows) / 4))
+  desk.press("{up}{up}{each("", f1, f2, f3)}")
+  desk.press("x")
+  expect desk.app.document.text.size == debate.size + 1
 }

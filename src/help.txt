@@ -1,0 +1,42 @@
+Write ordinary minutes. Sentences like these are recognized, and turn to color.
+
+# Thresholds
+  Quorum: 3
+  Quorum: one third of members
+  Motions need a majority of votes cast.
+  Amendments need a majority of those present.
+  Budget motions need two thirds of all members.
+
+# Attendance
+  Present: Ana Ruiz (chair), Mei Chen, Sam Patel and Ida Berg.
+  Absent: Tom Lee.
+  Lee arrived at 7:10.
+  Berg and Patel left the room. Patel returned.
+
+# Motions
+  Ruiz moved that we buy a red bus.
+  Lee moved a budget motion "That we pay £900. The clerk will sign."
+
+# Amendments, each of which amends the innermost question
+  Chen moved to amend by replacing "£900" with "up to £800".
+  Lee moved to amend the amendment by inserting "in cash" after "£800".
+  Ruiz moved to add "or by card".
+  Patel moved to substitute "only if asked".
+  Chen moved to strike "if asked".
+
+# Votes, each of which settles the innermost question
+  Vote: 3 for, 0 against, 1 abstention.
+  Lost 1-3.
+  Carried unanimously.
+  The amendment to the amendment was withdrawn.
+  The amendment was ruled out of order.
+  The motion carried 4-0.
+
+# A sentence that was recognized by mistake
+  Note: Tea arrived. The rest of a line that says “Note:” is never read.
+
+# Keys
+  Arrows, Home, End, PgUp, PgDn, Ctrl-Home and Ctrl-End move the caret.
+  Ctrl-Z undoes, and Ctrl-R redoes.
+  Ctrl-K and Ctrl-U cut to the end or start of the line. Ctrl-Y puts it back.
+  Ctrl-S saves at once. The minutes are also saved every second.
