@@ -20,6 +20,14 @@ pub fn App.open(path: Path) -> App {
   App { name: "{path.display()}", document: Document(file.saved), file }
 }
 
+// The caret stops just before the sentence, where the panel shows what it was checked against.
+pub fn App.go_to_next_flag(edit self) {
+  start = @document.review.next_flagged(@document.caret)?.start else return
+  @document.apply(:move_to(start))
+  @viewport.goal_column = none
+  @page = none
+}
+
 pub fn App.is_saved(self) -> Bool { @file.holds(@document.text) }
 
 // The meeting won't wait for a full disk, so a failure is only shown, and typing goes on.

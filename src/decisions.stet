@@ -43,7 +43,7 @@ pub fn adopted(minutes: Review) -> List<Decision> {
 fn flagged_lines(entries: [Entry]) -> List<Size> {
   var lines = List<Size>()
   for entry in entries {
-    if not entry.effect.flags.is_empty() { lines.push(entry.line + 1) }
+    if entry.is_flagged() { lines.push(entry.line + 1) }
   }
 
   lines.dedup()

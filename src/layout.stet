@@ -4,7 +4,7 @@ import unicode
 import extra/tui { Run, StyledRange }
 import ./describe
 import ./document { Document }
-import ./paragraphs { Paragraph }
+import ./paragraphs { Paragraph, Tone }
 import ./review { Entry }
 import ./styles
 
@@ -31,7 +31,7 @@ pub fn Layout.new(minutes: Document, width: Size, height: Size) -> Layout {
     if (index - caret_line).abs() <= height {
       entries = minutes.review.between(start, start + line.size)
       rows += text_rows(line.trim_suffix("\r"), start, index + 1, entries, width)
-      for entry in entries { rows += remarks(entry, width) }
+      for entry in entries { rows += remarks(entry, flag_tone(entry, minutes), width) }
     }
 
     start += line.size + 1
@@ -74,15 +74,21 @@ fn text_rows(line: Str, line_start: Size, number: Int, entries: [Entry], width: 
   rows
 }
 
-fn remarks(entry: Entry, width: Size) -> List<Row> {
+// While a sentence is still being typed, its flags are only hints.
+fn flag_tone(entry: Entry, minutes: Document) -> Tone {
+  is_unfinished = entry.end <= minutes.caret
+    and minutes.text[entry.end..minutes.caret] is "" | " "
+    and not minutes.text[..entry.end].ends_with(".")
+  if is_unfinished and entry.statement is :proposal(_) | :unclear(_) { :aside } else { :warning }
+}
+
+fn remarks(entry: Entry, tone: Tone, width: Size) -> List<Row> {
   var said = List<Paragraph>()
   if entry.effect.settlement is some(settlement) {
     said.push(Paragraph { tone: :aside, marker: "= ", text: describe.settlement(settlement) })
   }
 
-  for flag in entry.effect.flags {
-    said.push(Paragraph { tone: :warning, marker: "! ", text: "{flag}" })
-  }
+  for flag in entry.effect.flags { said.push(Paragraph { tone, marker: "! ", text: "{flag}" }) }
 
   paragraphs.rows_of(said, width).map(runs => Row { runs })
 }

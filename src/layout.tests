@@ -33,3 +33,10 @@ test "in any text, the caret is in view and can move" (text: Text, caret: u8, wi
   expect layout.window(Size(top), 3).caret_row < 3
   expect layout.offset_at(text, each(-1, 1), layout.caret_column) <= text.size
 }
+
+test "a half-typed amendment gets a hint, which becomes a warning if it's left that way" {
+  (ending, style): (Str, tui.Style) =
+    each((" ", styles.muted), (".", styles.warning), ("\n", styles.warning))
+  layout = Layout(Document("Ana moved to amend by{ending}"), 80, 9)
+  expect layout.rows[1].runs[0].style == style
+}

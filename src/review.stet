@@ -7,6 +7,8 @@ import ./sentences { Span }
 // A sentence that was recognized. Lines count from 0, and the offsets are in the whole text.
 pub data Entry { line: Size, start: Size, end: Size, statement: Statement, effect: Effect }
 
+pub fn Entry.is_flagged(self) -> Bool { not @effect.flags.is_empty() }
+
 pub type Review { pub readonly entries: List<Entry>, pub readonly at_end: Meeting }
 
 pub fn Review.new(minutes: Str) -> Review {
@@ -44,3 +46,9 @@ pub fn Review.meeting_at(self, caret: Size) -> Meeting {
 }
 
 pub fn Review.flag_count(self) -> Int { @entries.sum(entry => entry.effect.flags.size) }
+
+// Returns the first flagged sentence after the caret, going round to the top if there's none.
+pub fn Review.next_flagged(self, caret: Size) -> read Entry? {
+  @entries.first_where(entry => entry.is_flagged() and entry.start > caret)
+    else @entries.first_where(entry => entry.is_flagged())
+}

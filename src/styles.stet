@@ -26,5 +26,5 @@ pub fn of_entry(entry: Entry) -> Style {
     :unclear(_) => :usual
   }
 
-  Style { color, underline: not entry.effect.flags.is_empty() }
+  Style { color, underline: entry.is_flagged() }
 }

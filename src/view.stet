@@ -24,6 +24,8 @@ fn handle_shortcuts(edit app: App) {
     }
   }
 
+  if ui.is_pressed(:function(4), help: "next flag") { app.go_to_next_flag() }
+
   if ui.every("save", save_interval) { app.save() }
   if ui.is_pressed(:char('s'), mods: :ctrl) { app.save() }
   if app.save_failure is not none and ui.is_pressed(:char('o'), mods: :ctrl, help: "overwrite") {

@@ -14,6 +14,7 @@ const ctrl_home = "\x1b[1;5H"
 const f1 = "\x1bOP"
 const f2 = "\x1bOQ"
 const f3 = "\x1bOR"
+const f4 = "\x1bOS"
 const escape = "\x1b"
 
 type Desk { app: App, session: ui.Session }
@@ -150,4 +151,13 @@ test "every screen can be drawn, and typed on, at any size" (columns: u8, rows: 
   desk.press("{up}{up}{each("", f1, f2, f3)}")
   desk.press("x")
   expect desk.app.document.text.size == debate.size + 1
+}
+
+test "F4 goes round the flagged sentences" {
+  var desk = Desk("Present: Ana.\nPat left.\nTea.\nCarried.")
+  for expected in ["Pat left.", "Carried.", "Pat left."] {
+    desk.press("{f2}{f4}")
+    expect desk.app.page is none
+    expect desk.app.document.text[desk.app.document.caret..].starts_with(expected)
+  }
 }
