@@ -1,0 +1,25 @@
+#!/bin/sh
+# One departure at the top of a megabyte of minutes flags all of the 10,000 votes after it.
+set -e
+
+write_minutes() {
+  echo "Present: Ana Ruiz, Mei Chen, Tom Lee. $1"
+  awk 'BEGIN {
+    for (n = 1; n <= 5000; n++) {
+      print "The officers reported, and members asked about the cost of the scheme."
+      print "Ruiz moved that we fund route " n " in May. Lee seconded."
+      print "Chen moved to replace \"May\" with \"June\". Carried 2-1. The motion carried 3-0."
+    }
+  }'
+}
+
+write_minutes "" > minutes.txt
+"$PROGRAM" --decisions minutes.txt > decisions.txt
+grep -q '^5000\. “that we fund route 5000 in June”$' decisions.txt
+
+write_minutes "Lee left." > minutes.txt
+status=0
+"$PROGRAM" --decisions minutes.txt > decisions.txt || status=$?
+test "$status" -eq 1
+test "$(grep -c 'Too many votes: 3 counted, but 2 present' decisions.txt)" -eq 10000
+test "$(grep -c FLAGGED decisions.txt)" -eq 5000
