@@ -5,12 +5,12 @@ import ./wording
 
 // A sentence that looks like one of the phrases, but can't be read as it.
 pub table Unclear | advice: Str {
-  movement        | "give each arrival or departure its own sentence, as in “Ruiz left at 8:15.”"
+  movement        | "give each arrival or departure its own sentence, as in “Lee left at 8.”"
   quorum          | "write the quorum as in “Quorum: 5” or “Quorum: one third of members”"
   threshold       | "write a threshold as in “Motions need two thirds of those present.”"
-  motion          | "give the wording, as in: Ruiz moved that …, or Ruiz moved \"…\""
-  wording_end     | "it isn't clear where the wording ends. Keep it on one line, and end with a full stop"
-  amendment       | "say how it amends: by striking \"…\", replacing \"…\" with \"…\", inserting \"…\" after \"…\", adding \"…\" or substituting \"…\""
+  motion          | "give the wording, as in “Ruiz moved that …”"
+  wording_end     | "show where the wording ends, by a single full stop or else by quotes"
+  amendment       | `write strike "…", replace "…" with "…", insert "…" after "…" or add "…"`
   vote            | "write a vote as in “Vote: 5 for, 2 against, 1 abstention.” or “Carried 5-2.”"
 }
 

@@ -132,5 +132,7 @@ test "no jumble of the phrases' words causes a panic" (choices: List<u8>) {
 const help: Str = embed "help.txt"
 
 test "every phrase can be read at each letter as it's typed" {
-  for size in 0..=help.size { _ = decisions.report_text(Review(help.first_bytes(size))) }
+  for size in 0..=help.size {
+    expect decisions.report_text(Review(help.first_bytes(size))).starts_with("Decisions\n")
+  }
 }

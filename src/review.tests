@@ -48,3 +48,14 @@ test "each kind of question is held to its own threshold" {
     "7: No threshold is given for bugdet motions",
   ]
 }
+
+test "wording whose end is a guess is flagged, until it's put in quotes" {
+  text = each(
+    "that we close the stop at St. Mary's",
+    "that we fund Corridor B. Ana left",
+    "that we use the amt. agreed in May",
+    "that we act as follows: 1. Buy a bus",
+  )
+  expect flags_of("Present: Ana. Ana moved {text}.")[0].contains("where the wording ends")
+  expect flags_of("Present: Ana. Ana moved \"{text}\".").is_empty()
+}

@@ -181,6 +181,30 @@ fn Span.ends_sentence_at(self, at: Size) -> Bool {
   }
 }
 
+pub fn Span.ends_with_abbreviation(self) -> Bool {
+  @last_key() == "." and abbreviations.has(@key(@size() - 2))
+}
+
+// Whether ending here was a guess, as it is in "the stop at St. Mary's" or "as follows: 1. Buy".
+pub fn Span.may_be_cut_short(self) -> Bool {
+  last = @tokens.last() else return false
+  rest = @line[last.end..].trim()
+  is_odd_case = is_capitalized(@line) and not is_capitalized(rest.trim_prefix("("))
+  not rest.is_empty() and (@ends_with_abbreviation() or @key(@size() - 3) == ":" or is_odd_case)
+}
+
+// Whether something was guessed to be an initial, as in "fund Corridor B. Lee left".
+pub fn Span.may_be_two_sentences(self) -> Bool {
+  for at in 1..@size() {
+    if @key(at) != "." or not is_initials(@key(at - 1)) { continue }
+
+    has_title = titles.has(@key(at - 2)) or titles.has(@key(at - 3))
+    if not has_title and is_capitalized(@from(at + 1).written()) { return true }
+  }
+
+  false
+}
+
 fn is_initials(key: Str) -> Bool {
   key.split('.').all(part => part.char_list() is [char] and unicode.is_letter(char))
 }

@@ -76,21 +76,26 @@ fn category(preamble: Span) -> Text {
 }
 
 fn read_motion(category: Str, body: Span) -> Proposal {
-  words = without_seconder(body.without_stop())
+  words = without_seconder(if body.ends_with_abbreviation() { body } else { body.without_stop() })
   quotation = if words.size() == 1 { words.quoted(0) } else { none }
   text = quotation else words.written()
-
-  // Wording with no full stop may go on in the next line, where it would be missed.
-  has_clear_end = quotation is not none
-    or (body.is_finished()
-      and not words.has("\"")
-      and not words.has("“")
-      and not votes.resembles_vote(body))
+  is_clear = quotation is not none or has_clear_end(body, words)
   Proposal {
     kind: :motion(category),
     words: wording.split(text),
-    unclear: if text.is_blank() { :motion } else if has_clear_end { none } else { :wording_end },
+    unclear: if text.is_blank() { :motion } else if is_clear { none } else { :wording_end },
   }
+}
+
+// Wording that isn't in quotes ends with its sentence, so any doubt about that end is reported.
+// With no full stop, it may go on in the next line.
+fn has_clear_end(body: Span, words: Span) -> Bool {
+  has_open_quote = words.has("\"") or words.has("“")
+  body.is_finished()
+    and not body.may_be_cut_short()
+    and not words.may_be_two_sentences()
+    and not has_open_quote
+    and not votes.resembles_vote(body)
 }
 
 // Drops a closing ", seconded by Chen", but not the end of "that an officer be seconded by May".

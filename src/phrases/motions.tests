@@ -50,3 +50,8 @@ test "a motion whose wording is missing or may be cut short is pending, but uncl
   expect proposal(`Ruiz moved "that we buy a bus.`).unclear == :wording_end
   expect proposal("After Chen left, Ruiz moved that we wait.").unclear == :movement
 }
+
+test "an abbreviation at the end keeps its full stop" {
+  moved = proposal("Ruiz moved that we meet Dr. A. Lee at 7 p.m.")
+  expect wording.join(moved.words) == "that we meet Dr. A. Lee at 7 p.m." and moved.unclear is none
+}
