@@ -44,3 +44,8 @@ test "an amendment that doesn't give exact words and a place is void" {
   moved = proposal("Chen moved {phrase}.")
   expect moved.kind is :void_amendment and moved.unclear == :amendment
 }
+
+test "an amendment that's worded loosely isn't missed, or its vote would adopt the motion" {
+  opening = each("proposed an amendment", "proposed", "moved a friendly amendment")
+  expect proposal("Chen {opening} to strike \"b\".").kind == :amendment(:strike)
+}

@@ -9,6 +9,7 @@ import ./people
 import ./votes
 
 const verbs = vocabulary("moved moves")
+const loose_verbs = vocabulary("proposed proposes offered")
 const nouns = vocabulary("motion resolution recommendation recommendations")
 const body_openers = vocabulary("that to approval adoption acceptance adjournment \" “")
 const credit_openers = vocabulary(", : ( by and seconded")
@@ -17,7 +18,7 @@ const things_that_move_on = vocabulary("discussion debate meeting committee busi
 
 pub fn read_proposal(sentence: Span) -> Statement? {
   is_labeled = sentence.key(0) == "motion" and sentence.key(1) is "by" | ":"
-  verb = if is_labeled { 0 } else { try sentence.find(verbs) }
+  verb = if is_labeled { 0 } else { try (sentence.find(verbs) else sentence.find(loose_verbs)) }
   (subject, rest) = (sentence.before(verb), sentence.from(verb + 1))
   body_start = rest.tokens.find_where(token => {
     token.kind is :quotation or body_openers.has(token.key) or amendments.nouns.has(token.key)
@@ -25,6 +26,7 @@ pub fn read_proposal(sentence: Span) -> Statement? {
 
   (preamble, body) = (rest.before(body_start), rest.from(body_start))
   if is_other_sense(subject, preamble, body) { return none }
+  if loose_verbs.has(sentence.key(verb)) and not is_formal(preamble, body) { return none }
 
   var proposal = if amendments.is_amendment(body) or subject.find(amendments.nouns) is not none {
     amendments.read_amendment(without_seconder(body.without_stop()))
@@ -39,7 +41,7 @@ pub fn read_proposal(sentence: Span) -> Statement? {
 
 // Tells a motion from "Discussion moved to parking" and "The stop was moved to Elm Street".
 fn is_other_sense(subject: Span, preamble: Span, body: Span) -> Bool {
-  if preamble.find(nouns) is not none { return false }
+  if preamble.find(nouns) is not none or amendments.nouns.has(body.key(0)) { return false }
 
   credits = preamble.skip(articles)
   if body.is_empty() or not (credits.is_empty() or credit_openers.has(credits.key(0))) {
@@ -50,10 +52,22 @@ fn is_other_sense(subject: Span, preamble: Span, body: Span) -> Bool {
 
   things_that_move_on.has(subject.last_key())
     or (is_passive(subject) and not subject.has("it") and subject.find(nouns) is none)
+    or (not subject.is_empty() and not is_passive(subject) and people.subjects(subject).is_empty())
     or articles.has(body.key(1))
     or body.key(1) == "item"
     or numbers.starts_with_digit(body.key(1))
     or is_capitalized(body.from(1).written())
+}
+
+// "Chen proposed an amendment" moves one. "Chen proposed that we wait" is only talk, and so is
+// "Lee opposed the proposed amendment".
+fn is_formal(preamble: Span, body: Span) -> Bool {
+  if preamble.is_empty() {
+    return body.key(0) is "to" | "that" and amendments.is_amendment(body)
+  }
+
+  articles.has(preamble.key(0))
+    and (preamble.find(nouns) is not none or amendments.is_amendment(body))
 }
 
 fn is_passive(subject: Span) -> Bool { subject.last_key() is "was" | "were" | "is" | "be" | "been" }

@@ -39,6 +39,9 @@ test "other things move too" {
     "The chair moved to the next item.",
     "The stop was moved to make room.",
     "The depot moved to Leeds.",
+    "Chen said that residents had moved to avoid the noise.",
+    "Chen proposed that we wait.",
+    "Lee opposed the proposed amendment.",
     "Ruiz moved the table to make room.",
   )
   expect statement(line) is none

@@ -116,12 +116,31 @@ fn Reading.suggests_vote(self, words: Span) -> Bool {
   if not @outcomes.is_empty() {
     return has_score
       or not @has_other_words
-      or named_degree(words) is not none
+      or is_outcome_of_question(words)
       or outcome(words.key(0)) is not none
   }
 
   if vote_words.has(words.key(0)) and words.key(1) == ":" { return true }
   words.find(vote_words) is not none and (has_score or (has_number and not @has_other_words))
+}
+
+// True of "The motion to wait failed" and "Councillors rejected the amendment", but not of "Berg
+// opposed the motion, as the trial had failed".
+fn is_outcome_of_question(words: Span) -> Bool {
+  if starts_with_question(people.without_lead_in(words)) { return true }
+
+  for at in 1..words.size() {
+    if outcome(words.key(at)) is none { continue }
+    if starts_with_question(words.from(at - 1)) or starts_with_question(words.from(at + 1)) {
+      return true
+    }
+  }
+
+  false
+}
+
+fn starts_with_question(words: Span) -> Bool {
+  named_degree(words.before(words.size() - words.skip(naming_words).size())) is not none
 }
 
 fn Reading.ballot(self) -> Ballot? {
@@ -164,7 +183,12 @@ fn labeled_tally(items: [Item]) -> Tally? {
 pub fn read_dropped(sentence: Span) -> Statement? {
   words = people.without_lead_in(sentence)
   degree = try named_degree(words)
-  :dropped(degree, try (passive_reason(words) else active_reason(words)))
+  if active_reason(words) is some(reason) { return :dropped(degree, reason) }
+
+  reason = try passive_reason(words)
+  if attendance.find_verb(sentence) is not none { return :unclear(:movement) }
+  if reason is not :not_seconded and resembles_vote(words) { return :unclear(:vote) }
+  :dropped(degree, reason)
 }
 
 fn passive_reason(words: Span) -> Reason? {

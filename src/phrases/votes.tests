@@ -34,6 +34,8 @@ test "a tally is never guessed at" {
     "Carried 99999999999999999999-2.",
     "Motion 3 carried 5-2.",
     "The motion nearly carried.",
+    "Councillors rejected the amendment.",
+    "The amendment was withdrawn and the motion carried 5-2.",
     "The motion carried and was lost.",
     "The motion carried 5-2 and Ruiz left.",
   )
@@ -42,6 +44,7 @@ test "a tally is never guessed at" {
 
 test "a vote doesn't hide a departure, and a motion doesn't hide a vote" {
   expect statement("After Ruiz left, the motion carried 5-2.") == :unclear(:movement)
+  expect statement("The motion was withdrawn and Ruiz left.") == :unclear(:movement)
   expect proposal("Ruiz moved that we wait, which carried 5-2.").unclear == :wording_end
 }
 
@@ -49,6 +52,8 @@ test "numbers and verbs in prose aren't votes" {
   line = each(
     "2027-01-08",
     "4.",
+    "Patel agreed with the motion.",
+    "Berg spoke against the motion, saying the scheme had failed.",
     "The motion was put to the vote.",
     "The survey was carried out in May.",
     "Spending was 400 against a budget of 500.",
