@@ -92,6 +92,8 @@ pub fn judge(ballot: Ballot, threshold: Threshold, house: House) -> Verdict {
     result.is_misdeclared == (declared != result.outcome)
   }
 
+  claim if ballot is :unanimous(:lost) | :uncounted(:lost) { result.outcome is :lost }
+
   // No tally carries without a vote in favor, and a tie never passes for a majority unflagged.
   claim if ballot is :counted(tally, _) and result.outcome is :carried {
     tally.ayes > 0
