@@ -18,3 +18,34 @@
    later vote.
 6. A decision is listed in the wording that it had when it was put to the vote.
 7. What I type isn't lost, and doesn't silently replace what someone else saved.
+
+## Other rules
+- The members are those listed after "Members:". Without that list, they're those in the first
+  "Present:", "Absent:" and "Apologies:" lists. A later "Present:" is a new roll call.
+- Any part of a name will do if it fits one member. A name that fits none or several is flagged, and
+  changes no count.
+- A mover who isn't a member in the room is flagged, but the question is still pending. Seconders
+  aren't checked.
+- A quorum or a threshold applies to the votes after it. "Motions need…" doesn't cover amendments.
+- A motion of a kind that has no threshold is flagged, and held to the ordinary one.
+- Abstentions count toward a vote's total, but aren't votes cast. Nothing carries with no vote for it.
+- A tie isn't a majority, and there's no casting vote. Record one as "Carried.", and give the
+  numbers after "Note:".
+- A vote with no tally goes as it's declared, unless all those present couldn't have carried it.
+- A vote or a withdrawal that names any question but the innermost is flagged, and settles nothing.
+  "The amendment" always means an amendment to the motion itself.
+- Amendments stack to any depth. A motion that's moved while others are pending, as one to adjourn
+  may be, goes on top of them, and its result doesn't affect them.
+- A question that's withdrawn, ruled out of order, not seconded or deferred leaves with no decision.
+- An amendment has to quote whole words, in the same case, that occur exactly once. One that doesn't,
+  can't be read or is out of turn is flagged. It still takes its vote, but changes nothing.
+- An amendment to an amendment changes the words that it would put in, or if it only strikes, the
+  words that it would strike.
+- Everything inside quotes is wording, even a final full stop. Only the spacing is tidied. Words
+  added at the end go before a final full stop, unless they have their own.
+- Wording without quotes runs to the end of its sentence, and is flagged if that end is in doubt.
+  A line break always ends a sentence.
+- A decision is marked FLAGGED if any sentence is flagged from its moving to its vote.
+- A sentence counts at the caret once the caret is past its first letter.
+- If someone else changes the file, saving stops until Ctrl-O overwrites it. Minutes that can't be
+  saved at the end are printed.
