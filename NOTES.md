@@ -1,14 +1,5 @@
 # Notes
 
-## Open questions
-- **Does a flagged vote still count?** The spec only says that it's flagged. Here its tally still
-  settles the question, since minutes record what the meeting did. The motion that it touches is
-  marked FLAGGED in the list of decisions, even if the vote was only on one of its amendments.
-- **What if the clerk writes "carried" and the tally falls short?** The tally decides, and the vote
-  is flagged.
-- **What if the committee states no thresholds?** A question needs a majority of the votes cast, and
-  the quorum is a majority of the members.
-
 ## Rules that must always hold
 1. Only an amendment that carried changes any wording, and it changes only the words that it names.
 2. The innermost question is settled first.
@@ -26,11 +17,15 @@
   changes no count.
 - A mover who isn't a member in the room is flagged, but the question is still pending. Seconders
   aren't checked.
+- If the committee states no thresholds, a question needs a majority of the votes cast, and the
+  quorum is a majority of the members.
 - A quorum or a threshold applies to the votes after it. "Motions need…" doesn't cover amendments.
 - A motion of a kind that has no threshold is flagged, and held to the ordinary one.
 - Abstentions count toward a vote's total, but aren't votes cast. Nothing carries with no vote for it.
 - A tie isn't a majority, and there's no casting vote. Record one as "Carried.", and give the
   numbers after "Note:".
+- A flagged vote still settles its question, since minutes record what the meeting did.
+- Where the written outcome and the tally disagree, the tally decides, and the vote is flagged.
 - A vote with no tally goes as it's declared, unless all those present couldn't have carried it.
 - A vote or a withdrawal that names any question but the innermost is flagged, and settles nothing.
   "The amendment" always means an amendment to the motion itself.
@@ -45,7 +40,8 @@
   added at the end go before a final full stop, unless they have their own.
 - Wording without quotes runs to the end of its sentence, and is flagged if that end is in doubt.
   A line break always ends a sentence.
-- A decision is marked FLAGGED if any sentence is flagged from its moving to its vote.
+- A decision is marked FLAGGED if any sentence is flagged from its moving to its vote, even a vote
+  on one of its amendments.
 - A sentence counts at the caret once the caret is past its first letter.
 - If someone else changes the file, saving stops until Ctrl-O overwrites it. Minutes that can't be
   saved at the end are printed.
