@@ -45,3 +45,55 @@ test "a flagged vote on an amendment marks its own motion, and no other" {
     """
   expect adopted(Review(minutes)).map(decision => decision.flagged_lines) == [[], [3], []]
 }
+
+// An amendment is pending, and what's added to this begins on line 4.
+const red_bus = """
+  Present: Ana Ruiz, Ben Okafor, Mei Chen, Sam Patel, Ida Berg.
+  Ruiz moved that we buy a red bus.
+  Chen moved to strike "red".
+
+  """
+
+test "a tally and then its outcome settle only the amendment" {
+  first = "{red_bus}Vote: 3 for, 2 against. Carried."
+  minutes = Review("{first}\nVote: 1 for, 4 against.")
+  expect minutes.meeting_at(first.size).floor.questions.map(question => describe.question(question))
+    == ["“that we buy a bus”"]
+  expect report_text(minutes) == "Decisions\nNone.\n"
+}
+
+test "an outcome and then its tally settle only the amendment" {
+  expect report_text(Review("{red_bus}The amendment carried.\nVote: 3 for, 2 against.")) == """
+    Decisions
+    None.
+
+    Still pending
+    Motion (Ruiz): “that we buy a bus”
+
+    """
+}
+
+test "an outcome is checked against the tally beside it" {
+  minutes = "{red_bus}Vote: 2 for, 3 against. Carried.\nThe motion carried 5-0."
+  expect report_text(Review(minutes)) == """
+    Decisions
+
+    1. “that we buy a red bus”
+       Motion (Ruiz) carried 5–0 (3 needed), line 5
+       FLAGGED: see line 4
+
+    Flags
+    Line 4: Recorded as carried, but it needs 3 in favor
+
+    """
+}
+
+test "an outcome that names another question is a vote of its own" {
+  expect report_text(Review("{red_bus}Vote: 3 for, 2 against. The motion carried.")) == """
+    Decisions
+
+    1. “that we buy a bus”
+       Motion (Ruiz) carried without a count, line 4
+
+    """
+}

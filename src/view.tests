@@ -161,3 +161,18 @@ test "F4 goes round the flagged sentences" {
     expect desk.app.document.text[desk.app.document.caret..].starts_with(expected)
   }
 }
+
+test "a vote in two sentences is shown once, under its tally" {
+  var desk = Desk("""
+    Present: Ana Ruiz, Ben Okafor, Mei Chen, Sam Patel, Ida Berg.
+    Ruiz moved that we buy a red bus.
+    Chen moved to strike "red".
+    The amendment carried.
+    Vote: 3 for, 2 against.
+    """)
+  frame = desk.press("")
+  expect shows_in_order(frame, ["5 Vote: 3 for, 2 against.", "= Amendment (Chen) carried 3–2"])
+  expect shows_in_order(frame, ["0 flags", "NOW: Motion (Ruiz)", "“that we buy a bus”"])
+  expect frame.text().count("= ") == 1
+  expect desk.press(up).text().contains("NOW: Amendment (Chen)")
+}
