@@ -1,5 +1,5 @@
 // Writes the minutes of a random meeting, while a plain model works out what they should come to.
-// The model follows SPEC.md, and calls none of the program's code.
+// The model follows SPEC.md and README.md, and calls none of the program's code.
 import ./decisions
 import ./review { Review }
 import ./wording
@@ -13,8 +13,20 @@ type Step =
   | insert(Few)
   | replace(Few)
   | strike(Few)
-  | vote(Few, Few, Few)
+  | vote(Few, Few, Few, Writing)
   | withdraw
+
+// How the clerk writes a vote down. The outcome that's declared may not be the tally's.
+type Writing { form: Form, is_declared_carried: Bool, names_question: (Bool, Bool), gap: Gap }
+type Form = tally | outcome | both | tally_then_outcome | outcome_then_tally
+
+table Gap     | text: Str {
+  space       | " "
+  line_break  | "\n"
+  blank_lines | "\r\n \r\n\n"
+}
+
+type Check { line: Size, has_too_many_votes: Bool, lacks_quorum: Bool, is_misdeclared: Bool }
 
 type Kind = motion | edit_at | strike
 
@@ -27,8 +39,9 @@ type Model {
   away: Set<Person> = Set(),
   pending: List<Pending> = [],
   adopted: List<Text> = [],
-  // For each vote, whether it had too many votes, and whether too few members were there.
-  checks: List<(Bool, Bool)> = [],
+  checks: List<Check> = [],
+  // The form of the last vote, the depth of its question, and where it ends in the minutes.
+  last_vote: (Form, Size?, Size)? = none,
 }
 
 fn Model.take_step(edit self, step: Step) {
@@ -42,9 +55,9 @@ fn Model.take_step(edit self, step: Step) {
       @away.add(person)
       @minutes.add("{person.name} left.\n")
     }
-    :vote(ayes, noes, abstentions) => @vote(ayes, noes / 2, abstentions / 3)
+    :vote(ayes, noes, abstentions, writing) => @vote(ayes, noes / 2, abstentions / 3, writing)
     :withdraw => {
-      depth = @pending.reversed().find_where(question => question.kind is :motion) else return
+      depth = @depth() else return
       @minutes.add("The {"amendment to the ".repeat(depth)}motion was withdrawn. ")
       _ = @pending.pop()
     }
@@ -70,17 +83,78 @@ fn Model.take_step(edit self, step: Step) {
   }
 }
 
-fn Model.vote(edit self, ayes: Int, noes: Int, abstentions: Int) {
-  @minutes.add("Vote: {ayes} for, {noes} against, {abstentions} abstaining.\n")
-  present = 5 - @away.size
-  @checks.push((ayes + noes + abstentions > present, present < 4))
-  question = @pending.pop() else return
-  if question.kind is :motion {
-    if ayes > 0 and 3 * ayes >= 2 * present { @adopted.push(question.words.join(" ")) }
-    return
+fn Model.depth(self) -> Size? {
+  @pending.reversed().find_where(question => question.kind is :motion)
+}
+
+// A clerk has to part two votes that would read as one: by naming another question, or else by a
+// sentence between them.
+fn Model.part_from_last_vote(edit self, writing: Writing) {
+  (form, depth, end) = @last_vote else return
+  completes_it = (form, writing.form) is (:tally, :outcome | :outcome_then_tally)
+    | (:outcome, :tally | :tally_then_outcome)
+  if end == @minutes.size
+      and completes_it
+      and not (writing.names_question.0 and @depth() is not none and @depth() != depth) {
+    @minutes.add(if writing.gap is :space { "There was a pause. " } else { "Note: a pause.\n" })
+  }
+}
+
+// Returns the line of the tally, or of the outcome if there's no tally.
+fn Model.write_vote(edit self, tally: Str, writing: Writing) -> Size {
+  @part_from_last_vote(writing)
+  outcome = if writing.is_declared_carried { "carried" } else { "lost" }
+  parts: List<Text> = match writing.form {
+    :tally => [tally]
+    :outcome => [outcome]
+    :both => ["{outcome}: {tally}"]
+    :tally_then_outcome => [tally, outcome]
+    :outcome_then_tally => [outcome, tally]
   }
 
-  if ayes <= noes { return }
+  var line: Size = 0
+  for at, part in parts {
+    if at == 0 or part == tally { line = @minutes.count("\n") }
+    is_named = if at == 0 { writing.names_question.0 } else { writing.names_question.1 }
+    if is_named and @depth() is some(depth) {
+      @minutes.add("The {"amendment to the ".repeat(depth)}motion: ")
+    }
+
+    @minutes.add("{part}.{writing.gap.text}")
+  }
+
+  @last_vote = (writing.form, @depth(), @minutes.size)
+  line
+}
+
+// However it's written, a vote settles one question at most.
+fn Model.vote(edit self, ayes: Int, noes: Int, abstentions: Int, writing: Writing) {
+  line = @write_vote("Vote: {ayes} for, {noes} against, {abstentions} abstaining", writing)
+  present = 5 - @away.size
+  is_counted = writing.form is not :outcome
+  has_carried = if not is_counted {
+    writing.is_declared_carried and present > 0
+  } else if @depth() == 0 {
+    ayes > 0 and 3 * ayes >= 2 * present
+  } else {
+    ayes > noes
+  }
+
+  @checks.push(Check {
+    line,
+    has_too_many_votes: is_counted and ayes + noes + abstentions > present,
+    lacks_quorum: present < 4,
+    is_misdeclared: not @pending.is_empty()
+      and writing.form is not :tally
+      and writing.is_declared_carried != has_carried,
+  })
+
+  question = @pending.pop() else return
+  if not has_carried { return }
+  if question.kind is :motion {
+    @adopted.push(question.words.join(" "))
+    return
+  }
 
   edit words = @pending[@pending.size - 1].words
   if question.kind is :edit_at {
@@ -107,12 +181,12 @@ test "the minutes come to what the model says" (steps: List<Step>) {
   expect adopted.map(decision => wording.join(decision.settlement.question.words)) == model.adopted
 
   votes = minutes.entries.filter(entry => entry.statement is :vote(..))
-  expect model.checks == votes.map(
-    entry => (
-      entry.effect.flags.any(flag => flag is :exceeds_present(..)),
-      entry.effect.flags.any(flag => flag is :no_quorum(..)),
-    )
-  )
+  expect model.checks == votes.map(entry => Check {
+    line: entry.line,
+    has_too_many_votes: entry.effect.flags.any(flag => flag is :exceeds_present(..)),
+    lacks_quorum: entry.effect.flags.any(flag => flag is :no_quorum(..)),
+    is_misdeclared: entry.effect.flags.any(flag => flag is :misdeclared(..)),
+  })
 }
 
 const fragments =
