@@ -9,6 +9,7 @@
    later vote.
 6. A decision is listed in the wording that it had when it was put to the vote.
 7. What I type isn't lost, and doesn't silently replace what someone else saved.
+8. One vote settles one question at most, whether I write it in one sentence or two.
 
 ## Other rules
 - The members are those listed after "Members:". Without that list, they're those in the first
@@ -42,6 +43,7 @@
   A line break always ends a sentence.
 - A decision is marked FLAGGED if any sentence is flagged from its moving to its vote, even a vote
   on one of its amendments.
-- A sentence counts at the caret once the caret is past its first letter.
+- A sentence counts at the caret once the caret is past its first letter. A vote in two sentences
+  counts at its tally, even where the outcome comes first.
 - If someone else changes the file, saving stops until Ctrl-O overwrites it. Minutes that can't be
   saved at the end are printed.

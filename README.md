@@ -36,9 +36,18 @@ if it should have one. F1 shows the phrases, which are also in [src/help.txt](sr
 | Ctrl-Z, Ctrl-R | Undo and redo |
 | Ctrl-Q | Quits. The minutes are saved then, every second, and at Ctrl-S. |
 
+## Writing a vote
+A tally with no outcome and an outcome with no tally are one vote when they're neighboring
+sentences, in either order, as in "Vote: 3 for, 2 against. Carried."
+- Line breaks and blank lines don't part them. Any other sentence does.
+- They're two votes if the second names a question other than the one that the first is about. With
+  an amendment pending, "Vote: 3 for, 2 against. The motion carried." settles both.
+- They're paired from the top, each sentence once at most.
+- The one vote is checked and shown as "Carried 3-2." would be, on the tally's line.
+
 ## What's proved
-These hold for the statements that were recognized. Recognizing them in your sentences, and
-splitting wording into words and joining it again, is only tested.
+These hold for the statements that were recognized. Recognizing them in your sentences, pairing a
+tally with its outcome, and splitting wording into words and joining it again, are only tested.
 - Only the innermost question is ever settled, in the words that it has at that moment.
 - A pending question's words change only when the amendment to it carries, and then only as that
   amendment says.
@@ -49,6 +58,7 @@ splitting wording into words and joining it again, is only tested.
 
 ## What's only tested
 Random meetings are compared with a plain model, from the typed text to the pending questions, the
-flags on votes and the list of decisions. Examples cover matching names to members, refusing a vote
-that names an outer question, the screen and the keys. Saving is simulated with crashes, failing
-disks and two clerks at once.
+flags on votes and the list of decisions. Their votes are written in one sentence or two.
+
+Examples cover matching names to members, refusing a vote that names an outer question, the screen
+and the keys. Saving is simulated with crashes, failing disks and two clerks at once.

@@ -32,6 +32,9 @@ Write ordinary minutes. Sentences like these are recognized, and turn to color.
   The amendment was ruled out of order.
   The motion carried 4-0.
 
+# A tally and an outcome side by side, which are one vote
+  Vote: 3 for, 1 against. Carried.
+
 # A sentence that was recognized by mistake
   Note: Tea arrived. The rest of a line that says “Note:” is never read.
 

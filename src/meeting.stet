@@ -14,6 +14,8 @@ pub type Statement =
   | rule(Rule)
   | proposal(Proposal)
   | vote(about: Size?, Ballot)
+  // An outcome that's part of the vote in the sentence beside it, and does nothing by itself.
+  | outcome_of_tally
   | dropped(about: Size?, Reason)
   | unclear(flags.Unclear)
 
@@ -102,6 +104,7 @@ pub fn Meeting.apply(edit self, statement: Statement, offset: Size) -> Effect {
     }
     :proposal(proposal) => Effect { flags: @propose(proposal, offset) }
     :vote(about, ballot) => @vote(about, ballot)
+    :outcome_of_tally => Effect {}
     :dropped(about, reason) => @settle(about, :dropped(reason))
     :unclear(unclear) => Effect { flags: [:unclear(unclear)] }
   }

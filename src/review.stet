@@ -3,6 +3,7 @@
 import ./meeting { Effect, Meeting, Statement }
 import ./phrases/phrases
 import ./sentences { Span }
+import ./split_votes
 
 // A sentence that was recognized. Lines count from 0, and the offsets are in the whole text.
 pub data Entry { line: Size, start: Size, end: Size, statement: Statement, effect: Effect }
@@ -12,7 +13,30 @@ pub fn Entry.is_flagged(self) -> Bool { not @effect.flags.is_empty() }
 pub type Review { pub readonly entries: List<Entry>, pub readonly at_end: Meeting }
 
 pub fn Review.new(minutes: Str) -> Review {
-  var entries = List<Entry>(), current = Meeting.new(), line_start: Size = 0
+  var entries = recognized(minutes), current = Meeting.new()
+  for at in 0..entries.size {
+    if entries.get(at + 1) is some(next)
+        and split_votes.join(entries[at].statement, next.statement, current.floor)
+          is some((first, second))
+        and are_neighbors(entries[at], next, minutes) {
+      entries[at].statement = first
+      entries[at + 1].statement = second
+    }
+
+    entries[at].effect = current.apply(entries[at].statement, entries[at].start)
+  }
+
+  Review { entries, at_end: current }
+}
+
+// Any sentence parts two others, even one that isn't recognized.
+fn are_neighbors(first: Entry, second: Entry, minutes: Str) -> Bool {
+  sentences.tokenize(minutes[first.end..second.start]).is_empty()
+}
+
+// Reads each sentence by itself, and leaves its effect to be filled in.
+fn recognized(minutes: Str) -> List<Entry> {
+  var entries = List<Entry>(), line_start: Size = 0
   for line_index, line in minutes.split_inclusive('\n') {
     tokens = sentences.tokenize(line)
     for sentence in Span { line, tokens }.sentences() {
@@ -21,15 +45,14 @@ pub fn Review.new(minutes: Str) -> Review {
 
       statement = phrases.recognize(sentence) else continue
       start = line_start + sentence.tokens[0].start
-      effect = current.apply(statement, start)
       end = start + sentence.written().size
-      entries.push(Entry { line: line_index, start, end, statement, effect })
+      entries.push(Entry { line: line_index, start, end, statement, effect: Effect {} })
     }
 
     line_start += line.size
   }
 
-  Review { entries, at_end: current }
+  entries
 }
 
 // Returns the entries that begin from `start` up to, but not including, `end`.

@@ -1,3 +1,5 @@
+import ./describe
+
 fn flags_of(minutes: Str) -> List<Text> {
   Review(minutes).entries
     .flat_map(entry => entry.effect.flags.map(flag => "{entry.line + 1}: {flag}"))
@@ -58,4 +60,43 @@ test "wording whose end is a guess is flagged, until it's put in quotes" {
   )
   expect flags_of("Present: Ana. Ana moved {text}.")[0].contains("where the wording ends")
   expect flags_of("Present: Ana. Ana moved \"{text}\".").is_empty()
+}
+
+// Returns what's shown for these sentences, when an amendment is pending.
+fn remarks_on(votes: Str) -> List<Text> {
+  opening = `Present: Ana, Ben, Cy, Di, Ed. Ana moved that we go now. Ben moved to strike "now".`
+  Review("{opening} {votes}").entries.flat_map(entry => {
+    flags = entry.effect.flags.map(flag => "{flag}")
+    if entry.effect.settlement is some(settled) {
+      [describe.settlement(settled)] + flags
+    } else {
+      flags
+    }
+  })
+}
+
+test "tallies and outcomes are paired from the top, each once at most" {
+  amendment = "Amendment (Ben) carried 3–2 (3 needed)"
+  expect remarks_on("Vote: 3-2. Carried. Vote: 1-4.")
+    == [amendment, "Motion (Ana) lost 1–4 (3 needed)"]
+  expect remarks_on("Carried. Vote: 3-2. Lost.") == [amendment, "Motion (Ana) lost without a count"]
+  expect remarks_on("Vote: 3-2. The motion carried. Vote: 4-1.")
+    == [amendment, "Motion (Ana) carried 4–1 (3 needed)"]
+}
+
+test "a vote that was unanimous can have a tally too" {
+  votes = each("Carried unanimously. Vote: 5-0.", "Vote: 5-0. Carried unanimously.")
+  expect remarks_on(votes) == ["Amendment (Ben) carried 5–0 (3 needed)"]
+}
+
+test "any sentence parts a tally from an outcome" {
+  between = each("There was a pause.", "Note: a pause.\n", "Quorum: 2.", "\n4.\n")
+  expect remarks_on("Vote: 3-2. {between} Carried.")
+    == ["Amendment (Ben) carried 3–2 (3 needed)", "Motion (Ana) carried without a count"]
+}
+
+test "a vote that's out of turn settles nothing by its second sentence" {
+  votes =
+    each("The motion carried. Vote: 3-2.", "On the motion, the vote was 3-2. The motion carried.")
+  expect remarks_on(votes) == ["Out of turn: the amendment has to be settled first"]
 }

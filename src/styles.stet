@@ -22,7 +22,7 @@ pub fn of_entry(entry: Entry) -> Style {
     :list(..) | :movement(..) => :yellow
     :rule(_) => :magenta
     :proposal(_) => :cyan
-    :vote(..) | :dropped(..) => :green
+    :vote(..) | :outcome_of_tally | :dropped(..) => :green
     :unclear(_) => :usual
   }
 
