@@ -176,3 +176,31 @@ test "a vote in two sentences is shown once, under its tally" {
   expect frame.text().count("= ") == 1
   expect desk.press(up).text().contains("NOW: Amendment (Chen)")
 }
+
+test "offices and the public aren't counted as present" {
+  minutes = """
+    Present: Ana Ruiz, Chair; Mei Chen, Vice-Chair; Tom Lee and 2 members of the public.
+    Ruiz moved that we buy a bus. Carried 4-0.
+    """
+  var desk = Desk(minutes, (160, 30))
+  frame = desk.press("")
+  expect frame.text().contains("3 of 3 present")
+  expect shows_in_order(frame, [
+    "2 flags",
+    "! “2 members of the public”",
+    "2 Ruiz moved",
+    "! Too many votes: 4 counted, but 3 present",
+  ])
+}
+
+test "no apologies don't raise the quorum" {
+  var desk = Desk("""
+    Present: Ana Ruiz, Mei Chen, Tom Lee.
+    Apologies: none received.
+    Lee left.
+    Ruiz moved that we buy a bus. Carried 2-0.
+    """)
+  expect shows_in_order(desk.press(""), ["0 flags", "2 of 3 present, quorum 2"])
+  screen = desk.press(f2).text()
+  expect screen.contains("1. “that we buy a bus”") and not screen.contains("FLAGGED")
+}
