@@ -1,0 +1,123 @@
+// Writes the attendance of a random committee in the ways that README.md allows. However the lists
+// are dressed, the roll has to hold the real people, and votes have to be checked against them.
+import ./review { Review }
+
+table Office  | text: Str {
+  chair       | "Chair"
+  chairman    | "Chairman"
+  chairwoman  | "Chairwoman"
+  chairperson | "Chairperson"
+  president   | "President"
+  secretary   | "Secretary"
+  treasurer   | "Treasurer"
+  clerk       | "Clerk"
+}
+
+table Rank   | text: Str {
+  full       | ""
+  vice       | "Vice "
+  hyphenated | "Vice-"
+  deputy     | "Deputy "
+}
+
+// Relatives differ only by a suffix, and some names come close to an office or a number.
+table Person | name: Str        | suffix: Str {
+  ruiz       | "Ana Ruiz"       | ""
+  lee        | "Tom Lee"        | ""
+  lee_junior | "Tom Lee"        | "Jr"
+  lee_senior | "Tom Lee"        | "Sr"
+  clerk      | "Ida Clerk"      | ""
+  tenney     | "Tenney"         | ""
+  nilsson    | "Nilsson"        | ""
+  chen       | "Chair Mei Chen" | ""
+}
+
+table Crowd | text: Str {
+  figures   | "2 members of the public"
+  word      | "Three visitors"
+  large     | "thirty residents"
+  compound  | "twenty-five residents"
+  hundred   | "a hundred residents"
+}
+
+table Separator | text: Str {
+  comma         | ", "
+  semicolon     | "; "
+  word          | " and "
+}
+
+table Nobody | text: Str {
+  bare       | "None"
+  received   | "none received"
+  nil        | "NIL, as all had replied"
+}
+
+type Style { is_upper_case: Bool, has_stop: Bool, separator: Separator }
+
+type Seat {
+  person: Person,
+  is_present: Bool,
+  offices: List<(Rank, Office)>,
+  crowd_after: Crowd?,
+  style: Style,
+}
+
+fn Style.appended(self, entry: Str) -> Text {
+  ", {if @is_upper_case { entry.upper_ascii() } else { copy entry }}"
+}
+
+fn Seat.written(self) -> Text {
+  var text = copy @person.name
+  if not @person.suffix.is_empty() {
+    text += @style.appended(@person.suffix) + if @style.has_stop { "." } else { "" }
+  }
+
+  for (rank, office) in @offices {
+    has_ranks = office is not :secretary | :treasurer | :clerk
+    text += @style.appended("{if has_ranks { rank.text } else { "" }}{office.text}")
+  }
+
+  if @crowd_after is some(crowd) { text += "{@style.separator.text}{crowd.text}" }
+  text
+}
+
+fn list(seats: [Seat], nobody: Nobody) -> Text {
+  if seats.is_empty() { return "{nobody.text}." }
+
+  var text = ""
+  for seat in seats {
+    if not text.is_empty() { text += seat.style.separator.text }
+    text += seat.written()
+  }
+
+  "{text.trim_suffix(".")}."
+}
+
+test "only real people are counted" (drawn: List<Seat>, nobody: Nobody, has_members_list: Bool) {
+  var seats = List<Seat>()
+  for seat in drawn {
+    if not seats.any(taken => taken.person == seat.person) { seats.push(seat) }
+  }
+
+  here = seats.filter(seat => seat.is_present)
+  minutes = Review("""
+    {if has_members_list { "Members: {list(seats, nobody)}" } else { "" }}
+    Present: {list(here, nobody)}
+    {each("Absent", "Apologies")}: {list(seats.filter(seat => not seat.is_present), nobody)}
+    In attendance: Pat Day, Clerk, and 2 members of the public.
+    Vote: {here.size} for, 0 against.
+    Vote: {here.size} for, 1 against.
+    """)
+
+  house = minutes.at_end.house()
+  expect (house.present, house.members) == (here.size, seats.size)
+
+  crowds = seats.count(seat => seat.crowd_after is not none)
+  lists = minutes.entries.filter(entry => entry.statement is :list(..))
+  expect lists.sum(entry => entry.effect.flags.size)
+    == crowds * if has_members_list { 2 } else { 1 }
+
+  votes = minutes.entries.filter(entry => entry.statement is :vote(..))
+  expect votes.map(entry => entry.effect.flags.any(flag => flag is :exceeds_present(..)))
+    == [false, true]
+}
