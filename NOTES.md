@@ -3,7 +3,8 @@
 ## Rules that must always hold
 1. Only an amendment that carried changes any wording, and it changes only the words that it names.
 2. The innermost question is settled first.
-3. A vote is flagged if its total exceeds those present, or if too few members are there.
+3. A vote is flagged if its total exceeds the members who are really listed as present, or if too
+   few members are there.
 4. A tally carries exactly when it meets the committee's own threshold.
 5. What I see follows from the minutes as they stand: correcting an earlier departure rechecks every
    later vote.
@@ -16,6 +17,11 @@
   "Present:", "Absent:" and "Apologies:" lists. A later "Present:" is a new roll call.
 - Any part of a name will do if it fits one member. A name that fits none or several is flagged, and
   changes no count.
+- A suffix is part of the name wherever I write it, so "Tom Lee, Jr." and "Tom Lee, Sr." are two
+  members. An office isn't, so "Chair left" is flagged after "Present: Ana Ruiz, Chair".
+- Several offices can follow one name. An office that follows no name counts as a member, as both do
+  in "Present: Chair, Secretary".
+- Later in a list, an entry that begins with "none" or "nil" is taken to begin with a number.
 - A mover who isn't a member in the room is flagged, but the question is still pending. Seconders
   aren't checked.
 - If the committee states no thresholds, a question needs a majority of the votes cast, and the

@@ -36,6 +36,18 @@ if it should have one. F1 shows the phrases, which are also in [src/help.txt](sr
 | Ctrl-Z, Ctrl-R | Undo and redo |
 | Ctrl-Q | Quits. The minutes are saved then, every second, and at Ctrl-S. |
 
+## Listing who's there
+In a list after "Members:", "Present:", "Absent:" or "Apologies:":
+- An entry that's only an office or a suffix, and follows a name, belongs to that name, as in
+  "Ana Ruiz, Chair". Those are Chair, Chairman, Chairwoman, Chairperson and President, each also
+  with Vice or Deputy before it, and Secretary, Treasurer, Clerk, Jr and Sr. Case, hyphens and full
+  stops don't matter.
+- A list that begins with the word "none" or "nil" is empty.
+- An entry that begins with a number, in figures or words, is flagged and counts as nobody.
+
+**Every other entry counts as a member.** So put staff and visitors on a line of their own, such as
+"In attendance: Pat Day and 2 members of the public."
+
 ## Writing a vote
 A tally with no outcome and an outcome with no tally are one vote when they're neighboring
 sentences, in either order, as in "Vote: 3 for, 2 against. Carried."
@@ -52,13 +64,15 @@ tally with its outcome, and splitting wording into words and joining it again, a
 - A pending question's words change only when the amendment to it carries, and then only as that
   amendment says.
 - A vote is flagged for too many votes exactly when its total exceeds the members marked present,
-  and for no quorum exactly when too few are marked present.
+  and for no quorum exactly when too few are marked present. Reading the lists that say who those
+  are is only tested.
 - A tally carries exactly when it reaches its threshold. Choosing the threshold is only tested.
 - After any edit, the checks and the questions at the caret are those of reading the text afresh.
 
 ## What's only tested
 Random meetings are compared with a plain model, from the typed text to the pending questions, the
-flags on votes and the list of decisions. Their votes are written in one sentence or two.
+flags on votes and the list of decisions. Their votes are written in one sentence or two. Random
+attendance lists are compared with the people who are really in them.
 
 Examples cover matching names to members, refusing a vote that names an outer question, the screen
 and the keys. Saving is simulated with crashes, failing disks and two clerks at once.

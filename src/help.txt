@@ -9,9 +9,12 @@ Write ordinary minutes. Sentences like these are recognized, and turn to color.
 
 # Attendance
   Present: Ana Ruiz (chair), Mei Chen, Sam Patel and Ida Berg.
-  Absent: Tom Lee.
+  Absent: Tom Lee, Treasurer.
+  Apologies: none received.
   Lee arrived at 7:10.
   Berg and Patel left the room. Patel returned.
+
+Put staff and visitors on a line of their own, such as “In attendance: Pat Day.”
 
 # Motions
   Ruiz moved that we buy a red bus.

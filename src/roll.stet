@@ -1,5 +1,6 @@
 // Who belongs to the committee, and which of them are in the room.
 import ./names { Name }
+import ./phrases/numbers
 
 pub data Member { written: Text, name: Name, is_present: Bool = false }
 
@@ -10,6 +11,7 @@ pub type Movement = arrived | left
 pub type Problem =
   | unknown(Text)
   | ambiguous(Text)
+  | head_count(Text)
   | listed_twice(Text)
   | already_here(Text)
   | not_here(Text)
@@ -19,6 +21,7 @@ pub Problem is Shown {
     match self {
       :unknown(name) => "“{name}” isn't listed as a member"
       :ambiguous(name) => "“{name}” could be more than one member"
+      :head_count(entry) => "“{entry}” isn't a name, so it counts as nobody"
       :listed_twice(name) => "{name} is listed twice"
       :already_here(name) => "{name} is already present"
       :not_here(name) => "{name} isn't present"
@@ -80,6 +83,7 @@ pub fn Roll.take_list(edit self, heading: Heading, listed: [Text]) -> List<Probl
   var problems = List<Problem>()
   for written in listed {
     {
+      if numbers.starts_with_number(written) { fail Problem.head_count(written) }
       index = if may_enroll or heading is :members { @enroll(written) } else { @find(written) }
       edit member = @members[index]
       if member.is_present { fail Problem.listed_twice(member.written) }

@@ -21,6 +21,9 @@ const abbreviations = vocabulary(
     + " jan feb apr aug sep sept oct nov dec"
 )
 
+// These end a name. A full stop after one ends a sentence only if a capital or a figure follows.
+pub const name_suffixes = vocabulary("jr sr")
+
 // A single letter after one of these is a label, as in "Option B", and not someone's initial.
 const labeled_things = vocabulary(
   "option plan appendix annex schedule item part section exhibit route site zone phase block"
@@ -174,6 +177,7 @@ fn Span.ends_sentence_at(self, at: Size) -> Bool {
   match @key(at) {
     "." if titles.has(previous) => false
     "." if abbreviations.has(previous) => is_before_capital
+    "." if name_suffixes.has(previous) => is_before_capital or @line[next.start].is_digit()
     "." if is_initials(previous) => labeled_things.has(@key(at - 2))
     "." | "!" | "?" => true
     ")" => previous == "."

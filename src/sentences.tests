@@ -15,6 +15,11 @@ test "titles, initials, abbreviations and decimals don't end a sentence" {
   expect split(line) == [line]
 }
 
+test "a suffix's full stop ends a sentence only if a new one seems to begin" {
+  expect split("Present: Lee, Jr. and Day, Sr. Lee Jr. thanked Day Sr. 7:10 Day left.")
+    == ["Present: Lee, Jr. and Day, Sr.", "Lee Jr. thanked Day Sr.", "7:10 Day left."]
+}
+
 test "a quotation is one token, whatever it holds" {
   expect split(`Ruiz moved "Go. Name it "Elm". Stop." Chen left.`)
     == [`Ruiz moved "Go. Name it "Elm". Stop."`, "Chen left."]

@@ -34,9 +34,14 @@ table movement(verb: Str, next: Str) -> Movement? {
 pub fn read_list(sentence: Span) -> Statement? {
   colon = try sentence.tokens.find_where(token => token.key == ":")
   kind = try heading(sentence.before(colon).normalized())
-  list = sentence.from(colon + 1)
-  if list.size() == 1 and list.key(0) == "none" { return :list(kind, []) }
-  :list(kind, people.split_list(list).map(name => copy name.written()))
+  entries = people.split_list(sentence.from(colon + 1))
+  if entries.first() is some(first) and says_nobody(first) { return :list(kind, []) }
+  :list(kind, people.listed(entries))
+}
+
+fn says_nobody(entry: Span) -> Bool {
+  entry.tokens.first_where(token => token.kind is :word) is some(word)
+    and word.key is "none" | "nil"
 }
 
 pub fn find_verb(sentence: Span) -> (Size, Movement)? {

@@ -6,6 +6,32 @@ test "a list is read without its asides" {
   expect statement("Apologies: none") == :list(:apologies, [])
 }
 
+test "an office belongs to the name before it, however it's written" {
+  office = each(
+    "Vice Chair",
+    "vice-chairman",
+    "Vice - President.",
+    "DEPUTY CHAIR",
+    "Clerk.",
+    "Secretary and Treasurer",
+  )
+  expect statement("Present: Ruiz (East), {office}; Chen.") == :list(:present, ["Ruiz", "Chen"])
+}
+
+test "any other entry is kept" {
+  entry = each("Deputy Clerk", "Vice", "Chair Lee", "the Chair", "A. Dozen", "Tenney")
+  expect statement("Present: Ruiz, {entry}.") == :list(:present, ["Ruiz", entry])
+  expect not numbers.starts_with_number(entry)
+  expect statement("Present: Chair, Secretary.") == :list(:present, ["Chair", "Secretary"])
+}
+
+test "a suffix stays with its name" {
+  expect statement("Present: Lee, Chair, Sr. and Lee, Jr.")
+    == :list(:present, ["Lee Sr.", "Lee Jr"])
+  expect statement("Ruiz and Tom Lee, Jr., arrived.")
+    == :movement(:arrived, ["Ruiz", "Tom Lee Jr."])
+}
+
 test "a departure can be written in many ways" {
   line = each(
     "Ruiz left",

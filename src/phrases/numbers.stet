@@ -1,4 +1,5 @@
 // Reads a count, in figures or in words.
+import ../sentences { vocabulary }
 import ../voting { Votes }
 
 const in_words: List<Text> = [
@@ -7,12 +8,25 @@ const in_words: List<Text> = [
   "twenty",
 ]
 
+const tens = vocabulary("thirty forty fifty sixty seventy eighty ninety")
+const large_numbers = vocabulary("dozen hundred thousand")
+
 pub fn count(key: Str) -> Votes? {
   if key is "none" | "nil" { return 0 }
   Votes.of(try (key.to_int() else in_words.find_where(word => word == key)))
 }
 
 pub fn starts_with_digit(key: Str) -> Bool { key.get(0) is some('0'..='9') }
+
+// True of "2 visitors", "twenty-five residents" and "a hundred others".
+pub fn starts_with_number(text: Str) -> Bool {
+  tokens = sentences.tokenize(text)
+  if tokens is [article, next, ..] and article.key == "a" { return large_numbers.has(next.key) }
+
+  first = tokens.first_where(token => token.kind is :word) else return false
+  (key, _) = first.key.cut('-')
+  starts_with_digit(key) or count(key) is not none or tens.has(key) or large_numbers.has(key)
+}
 
 expect count("twelve") == 12 and count("12") == 12 and count("none") == 0
 expect count("4294967296") is none and count("2.5") is none

@@ -1,5 +1,5 @@
 // Finds the names in a sentence. Whether they're members is for the roll to say.
-import ../sentences { Span, is_capitalized, vocabulary }
+import ../sentences { Span, is_capitalized, name_suffixes, vocabulary }
 import ./numbers
 
 const separators = vocabulary(", ; and &")
@@ -8,6 +8,9 @@ const adverbs = vocabulary("then also later both all has have had briefly formal
 
 const clause_openers =
   vocabulary("after before during following having on when while with in as who")
+
+const chairs = vocabulary("chair chairman chairwoman chairperson president")
+const officers = vocabulary("secretary treasurer clerk")
 
 // Splits "Ruiz (chair), Chen and Lee" into its names, leaving out what's in parentheses.
 pub fn split_list(list: Span) -> List<Span> {
@@ -25,6 +28,42 @@ pub fn split_list(list: Span) -> List<Span> {
 
   if first < list.size() { parts.push(list.from(first)) }
   parts
+}
+
+// Returns the entries of an attendance list, without the offices that follow a name. A suffix stays
+// with its name, since it may be all that tells two members apart.
+pub fn listed(entries: [Span]) -> List<Text> {
+  var names = List<Text>(), follows_name = false
+  for entry in entries {
+    is_addition = is_office(entry) or is_suffix(entry)
+    if not (follows_name and is_addition) {
+      names.push(copy entry.written())
+      follows_name = not is_addition and not numbers.starts_with_number(entry.written())
+    } else if is_suffix(entry) {
+      names[names.size - 1] += " {entry.written()}"
+    }
+  }
+
+  names
+}
+
+fn is_office(entry: Span) -> Bool {
+  office = run_together(entry)
+  officers.has(office) or chairs.has(office.strip_prefix("vice") else office.trim_prefix("deputy"))
+}
+
+fn is_suffix(entry: Span) -> Bool { name_suffixes.has(run_together(entry)) }
+
+// Turns "Vice-Chair." and "vice chair" into "vicechair".
+fn run_together(entry: Span) -> Text {
+  var letters = ""
+  for char in entry.written().chars {
+    if not char.is_space() and char is not '.' | '-' | '‐' | '‑' | '–' {
+      letters.push_char(char.lower_ascii())
+    }
+  }
+
+  letters
 }
 
 // Drops an opening such as "4.2", "At 7:45 pm," or "After a short debate,".
@@ -52,7 +91,11 @@ pub fn subjects(before_verb: Span) -> List<Text> {
 
   var names = List<Text>()
   for at, part in parts {
-    if at == 0 or not clause_openers.has(part.key(0)) { names.push(copy part.written()) }
+    if at > 0 and is_suffix(part) {
+      names[names.size - 1] += " {part.written()}"
+    } else if at == 0 or not clause_openers.has(part.key(0)) {
+      names.push(copy part.written())
+    }
   }
 
   names
