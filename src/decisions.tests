@@ -97,3 +97,16 @@ test "an outcome that names another question is a vote of its own" {
 
     """
 }
+
+test "an amendment that was defeated by four votes to one changes nothing" {
+  minutes = Review("{red_bus}The amendment was defeated by 4 votes to 1.\nThe motion carried 5-0.")
+  expect minutes.entries[3].effect.settlement.map(settled => describe.settlement(settled))
+    == "Amendment (Chen) lost 1–4 (3 needed)"
+  expect report_text(minutes) == """
+    Decisions
+
+    1. “that we buy a red bus”
+       Motion (Ruiz) carried 5–0 (3 needed), line 5
+
+    """
+}
