@@ -1,4 +1,5 @@
 import ./describe
+import ./voting
 
 fn flags_of(minutes: Str) -> List<Text> {
   Review(minutes).entries
@@ -99,4 +100,64 @@ test "a vote that's out of turn settles nothing by its second sentence" {
   votes =
     each("The motion carried. Vote: 3-2.", "On the motion, the vote was 3-2. The motion carried.")
   expect remarks_on(votes) == ["Out of turn: the amendment has to be settled first"]
+}
+
+table Defeat  | text: Str {
+  lost        | "was lost"
+  failed      | "failed"
+  fails       | "fails"
+  defeated    | "was defeated"
+  rejected    | "was rejected by the committee"
+  fell        | "fell on a show of hands"
+  not_carried | "was not carried"
+  not_agreed  | "was not agreed"
+}
+
+type Few = Int where 0 <= it <= 5
+
+fn written(count: Few, is_in_words: Bool) -> Text {
+  if is_in_words { copy ["none", "one", "two", "three", "four", "five"][count] } else { "{count}" }
+}
+
+test "what was defeated by one number to another changes nothing" (
+  defeat: Defeat,
+  first: Few,
+  second: Few,
+  is_in_words: Bool,
+) {
+  // A line break ends a sentence, and then only "votes" makes the rest a tally.
+  (gap, noun) = each((" ", " "), (" ", " votes "), ("\n", " votes "))
+  (ending, abstentions) = each(("", 0), (", with 1 abstention", 1))
+  minutes = Review("""
+    Present: Ana, Ben, Cy, Di, Ed, Flo, Gus, Hal, Ida, Jo, Kit.
+    Ana moved that we go now. Ben moved to strike "now".
+    The amendment {defeat.text}{gap}by {written(first, is_in_words)}{noun}to {written(second, is_in_words)}{ending}.
+    """)
+
+  tally = voting.Tally { ayes: min(first, second), noes: max(first, second), abstentions }
+  expect minutes.entries.any(entry => entry.statement == :vote(1, :counted(tally, :lost)))
+  expect minutes.at_end.floor.questions.map(question => describe.question(question))
+    == ["“that we go now”"]
+  expect minutes.flag_count() == 0
+}
+
+test "every other form gives the votes in favor first" (first: Few, second: Few) {
+  form = each(
+    "Lost N-M.",
+    "Lost by N-M.",
+    "Lost, N votes to M.",
+    "Lost by a vote of N to M.",
+    "Lost by N for, M against.",
+    "By N votes to M, the amendment was lost.",
+    "Lost. The vote was N votes to M.",
+    "The committee voted by N votes to M. Lost.",
+    "The committee voted by N votes to M.",
+    "Carried by N votes to M.",
+    "Carried. By N votes to M.",
+  )
+  minutes = Review(form.replace("N", "{first}").replace("M", "{second}"))
+  tally = voting.Tally { ayes: first, noes: second }
+  expect minutes.entries.any(
+    entry => entry.statement is :vote(_, :counted(found, _)) and found == tally
+  )
 }
