@@ -33,6 +33,8 @@
   numbers after "Note:".
 - A flagged vote still settles its question, since minutes record what the meeting did.
 - Where the written outcome and the tally disagree, the tally decides, and the vote is flagged.
+- In a defeat "by 4 votes to 1", those words can come anywhere after the outcome, even in the second
+  sentence of the same vote.
 - A vote with no tally goes as it's declared, unless all those present couldn't have carried it.
 - A vote or a withdrawal that names any question but the innermost is flagged, and settles nothing.
   "The amendment" always means an amendment to the motion itself.

@@ -57,6 +57,9 @@ sentences, in either order, as in "Vote: 3 for, 2 against. Carried."
 - They're paired from the top, each sentence once at most.
 - The one vote is checked and shown as "Carried 3-2." would be, on the tally's line.
 
+Where an outcome that means lost is followed by "by N votes to M" or "by N to M", the larger number
+is the votes against. Every other form, such as "Lost 4-1", gives the votes in favor first.
+
 ## What's proved
 These hold for the statements that were recognized. Recognizing them in your sentences, pairing a
 tally with its outcome, and splitting wording into words and joining it again, are only tested.
@@ -72,7 +75,8 @@ tally with its outcome, and splitting wording into words and joining it again, a
 ## What's only tested
 Random meetings are compared with a plain model, from the typed text to the pending questions, the
 flags on votes and the list of decisions. Their votes are written in one sentence or two. Random
-attendance lists are compared with the people who are really in them.
+attendance lists are compared with the people who are really in them, and random tallies with the
+sides that they mean.
 
 Examples cover matching names to members, refusing a vote that names an outer question, the screen
 and the keys. Saving is simulated with crashes, failing disks and two clerks at once.

@@ -15,23 +15,14 @@ pub type Review { pub readonly entries: List<Entry>, pub readonly at_end: Meetin
 pub fn Review.new(minutes: Str) -> Review {
   var entries = recognized(minutes), current = Meeting.new()
   for at in 0..entries.size {
-    if entries.get(at + 1) is some(next)
-        and split_votes.join(entries[at].statement, next.statement, current.floor)
-          is some((first, second))
-        and are_neighbors(entries[at], next, minutes) {
-      entries[at].statement = first
-      entries[at + 1].statement = second
+    if at + 1 < entries.size {
+      split_votes.join(edit entries[at], edit entries[at + 1], minutes, current.floor)
     }
 
     entries[at].effect = current.apply(entries[at].statement, entries[at].start)
   }
 
   Review { entries, at_end: current }
-}
-
-// Any sentence parts two others, even one that isn't recognized.
-fn are_neighbors(first: Entry, second: Entry, minutes: Str) -> Bool {
-  sentences.tokenize(minutes[first.end..second.start]).is_empty()
 }
 
 // Reads each sentence by itself, and leaves its effect to be filled in.

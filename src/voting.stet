@@ -66,12 +66,24 @@ pub fn Quorum.fewest_of(self, members: Size) -> Int {
 
 pub fn Tally.total(self) -> Size { @ayes + @noes + @abstentions }
 
+// "Defeated by 4 votes to 1" and "defeated by 1 vote to 4" both have four against.
+pub fn Tally.as_defeat(self) -> Tally {
+  claim result.total() == @total()
+
+  Tally { ..self, ayes: min(@ayes, @noes), noes: max(@ayes, @noes) }
+}
+
 pub fn Threshold.ayes_needed(self, cast: Size, house: House) -> Int {
   @share.fewest_of(match @base {
     :cast => cast
     :present => house.present
     :members => house.members
   })
+}
+
+// What was defeated by one number to another never passes for a majority of the votes cast.
+claim every tally: Tally, house: House {
+  judge(:counted(tally.as_defeat(), :lost), Threshold {}, house).outcome is :lost
 }
 
 pub fn judge(ballot: Ballot, threshold: Threshold, house: House) -> Verdict {

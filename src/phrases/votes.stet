@@ -48,7 +48,7 @@ pub fn read_vote(sentence: Span) -> Statement? {
     reading = Reading(words)
     if not reading.has_other_words
         and reading.suggests_vote(words)
-        and reading.ballot() is some(ballot) {
+        and reading.ballot(words) is some(ballot) {
       if attendance.find_verb(sentence) is not none { return :unclear(:movement) }
       return :vote(named_degree(words) else lead_in_degree(sentence), ballot)
     }
@@ -143,12 +143,38 @@ fn starts_with_question(words: Span) -> Bool {
   named_degree(words.before(words.size() - words.skip(naming_words).size())) is not none
 }
 
-fn Reading.ballot(self) -> Ballot? {
+fn Reading.ballot(self, words: Span) -> Ballot? {
   if @outcomes.size > 1 { return none }
-  if not @items.is_empty() { return :counted(try tally(@items), @outcomes.first()) }
 
-  declared = try @outcomes.first()
-  if @is_unanimous { :unanimous(declared) } else { :uncounted(declared) }
+  declared = @outcomes.first() else return :counted(try tally(@items), none)
+  if @items.is_empty() {
+    return if @is_unanimous { :unanimous(declared) } else { :uncounted(declared) }
+  }
+
+  verb = try words.tokens.find_where(token => outcome(token.key) is not none)
+  declared_ballot(declared, try tally(@items), words.from(verb + 1))
+}
+
+// Puts an outcome together with its tally, whose numbers are in the order that they were written.
+// That's the votes in favor first, except in a defeat "by 4 votes to 1".
+pub fn declared_ballot(declared: Outcome, written: Tally, after_outcome: Span) -> Ballot {
+  is_defeat = declared is :lost and has_margin(after_outcome)
+  :counted(if is_defeat { written.as_defeat() } else { written }, declared)
+}
+
+// Looks for "by N votes to M" or "by N to M".
+fn has_margin(words: Span) -> Bool {
+  for at in 0..words.size() {
+    to = at + if words.key(at + 2) is "vote" | "votes" { 3 } else { 2 }
+    if words.key(at) == "by"
+        and numbers.count(words.key(at + 1)) is not none
+        and words.key(to) == "to"
+        and numbers.count(words.key(to + 1)) is not none {
+      return true
+    }
+  }
+
+  false
 }
 
 fn tally(items: [Item]) -> Tally? {
