@@ -110,3 +110,22 @@ test "an amendment that was defeated by four votes to one changes nothing" {
 
     """
 }
+
+test "a seconder is no part of a motion or an amendment" {
+  minutes = """
+    Present: Ana Ruiz, Mei Chen, Tom Lee.
+    Ruiz moved that we buy a red bus and Chen seconded.
+    Chen moved to strike "red", Lee seconded. Carried 3-0. Carried 2-1.
+    Lee moved that an officer be seconded. Carried 3-0.
+    """
+  expect report_text(Review(minutes)) == """
+    Decisions
+
+    1. “that we buy a bus”
+       Motion (Ruiz) carried 2–1 (2 needed), line 3
+
+    2. “that an officer be seconded”
+       Motion (Lee) carried 3–0 (2 needed), line 4
+
+    """
+}
