@@ -58,3 +58,35 @@ test "an abbreviation at the end keeps its full stop" {
   moved = proposal("Ruiz moved that we meet Dr. A. Lee at 7 p.m.")
   expect wording.join(moved.words) == "that we meet Dr. A. Lee at 7 p.m." and moved.unclear is none
 }
+
+// Wording that's made of these comes close to a seconder in every way, without ending in one.
+const pieces: List<Text> = [
+  " buy a bus",
+  " thank Lee",
+  " and Berg",
+  ", Ida Berg",
+  "; Patel",
+  " be seconded",
+  " and the clerk seconded",
+  " and Lee seconded it",
+  ` "and Lee seconded"`,
+]
+
+fn drawn_wording(choices: [u8]) -> Text {
+  "that we{choices.first_items(6).map(choice => pieces[choice % pieces.size]).join("")}"
+}
+
+test "what's moved is the same whoever seconded it" (choices: List<u8>) {
+  text = drawn_wording(choices)
+  body = each(text, "\"{text}\"", "to strike \"{text}\"", "to insert \"now\" after \"{text}\"")
+  link = each(" and", ",", ";", ", and")
+  name = each("Chen", "Cllr. Dara O'Neill", "M. Chen", "Jan van Dijk", "Tom Lee, Jr.", "Éva")
+  expect proposal("Ruiz moved {body}{link} {name} seconded.") == proposal("Ruiz moved {body}.")
+}
+
+test "wording that doesn't end in a seconder keeps all its words" (choices: List<u8>) {
+  text = each(drawn_wording(choices), drawn_wording(choices) + " AND LEE BE SECONDED")
+  expect wording.join(proposal("Ruiz moved {text}.").words) == text
+  expect wording.join(proposal("Ruiz moved \"{text} and Lee seconded\".").words)
+    == "{text} and Lee seconded"
+}
