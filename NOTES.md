@@ -49,6 +49,9 @@
   added at the end go before a final full stop, unless they have their own.
 - Wording without quotes runs to the end of its sentence, and is flagged if that end is in doubt.
   A line break always ends a sentence.
+- A seconder's name can have a title, initials, a suffix or a word such as "van". It's dropped, but
+  the motion is flagged, if an initial in it could have ended the wording, as in "routes A and B.
+  Lee seconded".
 - A decision is marked FLAGGED if any sentence is flagged from its moving to its vote, even a vote
   on one of its amendments.
 - A sentence counts at the caret once the caret is past its first letter. A vote in two sentences

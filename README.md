@@ -48,6 +48,11 @@ In a list after "Members:", "Present:", "Absent:" or "Apologies:":
 **Every other entry counts as a member.** So put staff and visitors on a line of their own, such as
 "In attendance: Pat Day and 2 members of the public."
 
+## Naming a seconder
+Outside quotes, an ending of "and", a comma or a semicolon, then a capitalized name, then "seconded",
+is no part of a motion or an amendment. So "Ruiz moved that we buy a bus and Chen seconded." moves
+“that we buy a bus”, while "that an officer be seconded" keeps all its words.
+
 ## Writing a vote
 A tally with no outcome and an outcome with no tally are one vote when they're neighboring
 sentences, in either order, as in "Vote: 3 for, 2 against. Carried."
@@ -75,8 +80,8 @@ tally with its outcome, and splitting wording into words and joining it again, a
 ## What's only tested
 Random meetings are compared with a plain model, from the typed text to the pending questions, the
 flags on votes and the list of decisions. Their votes are written in one sentence or two. Random
-attendance lists are compared with the people who are really in them, and random tallies with the
-sides that they mean.
+attendance lists are compared with the people who are really in them, random tallies with the
+sides that they mean, and random wording with the same wording and a seconder.
 
 Examples cover matching names to members, refusing a vote that names an outer question, the screen
 and the keys. Saving is simulated with crashes, failing disks and two clerks at once.

@@ -209,7 +209,7 @@ pub fn Span.may_be_two_sentences(self) -> Bool {
   false
 }
 
-fn is_initials(key: Str) -> Bool {
+pub fn is_initials(key: Str) -> Bool {
   key.split('.').all(part => part.char_list() is [char] and unicode.is_letter(char))
 }
 

@@ -1,6 +1,6 @@
 // Reads "Ruiz moved that …", "Moved by Ruiz, seconded by Chen, to …" and "Chen moved to amend …".
 import ../meeting { Proposal, Statement }
-import ../sentences { Span, is_capitalized, vocabulary }
+import ../sentences { Span, is_capitalized, is_initials, vocabulary }
 import ../wording
 import ./amendments
 import ./attendance
@@ -13,6 +13,7 @@ const loose_verbs = vocabulary("proposed proposes offered")
 const nouns = vocabulary("motion resolution recommendation recommendations")
 const body_openers = vocabulary("that to approval adoption acceptance adjournment \" “")
 const credit_openers = vocabulary(", : ( by and seconded")
+const seconder_links = vocabulary("and , ;")
 const articles = vocabulary("as a an the his her their following main ordinary")
 const things_that_move_on = vocabulary("discussion debate meeting committee business attention")
 
@@ -108,16 +109,30 @@ fn has_clear_end(body: Span, words: Span) -> Bool {
   body.is_finished()
     and not body.may_be_cut_short()
     and not words.may_be_two_sentences()
+    and not may_have_lost_label(words, body.from(words.size()))
     and not has_open_quote
     and not votes.resembles_vote(body)
 }
 
-// Drops a closing ", seconded by Chen", but not the end of "that an officer be seconded by May".
+// In "that we fund routes A and B. Lee seconded" and "that we use Elm Street and Avenue B. Lee
+// seconded", what was dropped as the seconder's initial may have been the end of the wording.
+fn may_have_lost_label(words: Span, ending: Span) -> Bool {
+  name = ending.without_stop().skip(seconder_links)
+  name.last_key() == "seconded"
+    and name.may_be_two_sentences()
+    and (is_initials(words.last_key()) or not is_initials(name.key(0)))
+}
+
+// Drops a closing ", seconded by Chen" or "and Chen seconded", but not the end of "that an officer
+// be seconded" or "that an officer be seconded by May".
 fn without_seconder(body: Span) -> Span {
   at = body.tokens.find_last_where(token => token.key == "seconded") else return body
-  if body.key(at + 1) == "by" and body.key(at - 1) is "," | ";" | "(" {
-    body.before(at - 1)
-  } else {
-    body
-  }
+  if body.key(at + 1) == "by" and body.key(at - 1) is "," | ";" | "(" { return body.before(at - 1) }
+  if at + 1 < body.size() { return body }
+
+  words = people.without_suffix(body.before(at))
+  link = words.tokens.find_last_where(token => seconder_links.has(token.key)) else return body
+  name = words.from(link + 1)
+  if not people.is_capitalized_name(name) or is_passive(name) { return body }
+  body.before(if body.key(link - 1) is "," | ";" { link - 1 } else { link })
 }

@@ -54,6 +54,11 @@ test "a motion whose wording is missing or may be cut short is pending, but uncl
   expect proposal("After Chen left, Ruiz moved that we wait.").unclear == :movement
 }
 
+test "wording is unclear if its end could be the seconder's initial" {
+  text = each("that we fund routes A and B", "that we use Elm Street and Avenue B")
+  expect proposal("Ruiz moved {text}. Lee seconded.").unclear == :wording_end
+}
+
 test "an abbreviation at the end keeps its full stop" {
   moved = proposal("Ruiz moved that we meet Dr. A. Lee at 7 p.m.")
   expect wording.join(moved.words) == "that we meet Dr. A. Lee at 7 p.m." and moved.unclear is none

@@ -9,6 +9,7 @@ const adverbs = vocabulary("then also later both all has have had briefly formal
 const clause_openers =
   vocabulary("after before during following having on when while with in as who")
 
+const particles = vocabulary("van von der den de del della da di du dos la le al bin ibn")
 const chairs = vocabulary("chair chairman chairwoman chairperson president")
 const officers = vocabulary("secretary treasurer clerk")
 
@@ -109,6 +110,22 @@ fn leading_names(clause: Span) -> Span {
   }
 
   clause
+}
+
+// True of "Chen", "Cllr. M. Chen" and "Jan van Dijk".
+pub fn is_capitalized_name(words: Span) -> Bool {
+  for at in 0..words.size() {
+    is_inside = words.key(at) == "." or (particles.has(words.key(at)) and at + 1 < words.size())
+    if not is_inside and not is_capitalized(words.from(at).written()) { return false }
+  }
+
+  not words.is_empty()
+}
+
+// Drops a closing ", Jr.".
+pub fn without_suffix(words: Span) -> Span {
+  comma = words.tokens.find_last_where(token => token.key == ",") else return words
+  if is_suffix(words.from(comma + 1)) { words.before(comma) } else { words }
 }
 
 fn could_be_name(part: Span) -> Bool {
