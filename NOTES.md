@@ -17,8 +17,8 @@
   "Present:", "Absent:" and "Apologies:" lists. A later "Present:" is a new roll call.
 - Any part of a name will do if it fits one member. A name that fits none or several is flagged, and
   changes no count.
-- A suffix is part of the name wherever I write it, so "Tom Lee, Jr." and "Tom Lee, Sr." are two
-  members. An office isn't, so "Chair left" is flagged after "Present: Ana Ruiz, Chair".
+- A suffix is part of the name, in a list or as in "Lee, Jr., left". So "Tom Lee, Jr." and "Tom Lee,
+  Sr." are two members. An office isn't, so "Chair left" is flagged after "Present: Ruiz, Chair".
 - Several offices can follow one name. An office that follows no name counts as a member, as both do
   in "Present: Chair, Secretary".
 - Later in a list, an entry that begins with "none" or "nil" is taken to begin with a number.

@@ -49,9 +49,9 @@ In a list after "Members:", "Present:", "Absent:" or "Apologies:":
 "In attendance: Pat Day and 2 members of the public."
 
 ## Naming a seconder
-Outside quotes, an ending of "and", a comma or a semicolon, then a capitalized name, then "seconded",
-is no part of a motion or an amendment. So "Ruiz moved that we buy a bus and Chen seconded." moves
-“that we buy a bus”, while "that an officer be seconded" keeps all its words.
+Outside quotes, an ending of "and", a comma or a semicolon, then a capitalized name, then
+"seconded", is no part of a motion or an amendment. So "Ruiz moved that we buy a bus and Chen
+seconded." moves “that we buy a bus”, while "that an officer be seconded" keeps all its words.
 
 ## Writing a vote
 A tally with no outcome and an outcome with no tally are one vote when they're neighboring
