@@ -129,3 +129,68 @@ test "a seconder is no part of a motion or an amendment" {
 
     """
 }
+
+const three_present = "Present: Ana Ruiz, Mei Chen, Tom Lee.\n"
+
+test "a tally in a column is checked, at its last count" {
+  first = "{three_present}Ruiz moved that we buy a bus.\nAyes: 4"
+  minutes = Review("{first}\nNoes: 2\nMotion carried.")
+  expect minutes.meeting_at(first.size).floor.questions.size == 1
+  expect report_text(minutes) == """
+    Decisions
+
+    1. “that we buy a bus”
+       Motion (Ruiz) carried 4–2 (4 needed), line 4
+       FLAGGED: see line 4
+
+    Flags
+    Line 4: Too many votes: 6 counted, but 3 present
+
+    """
+}
+
+test "an outcome is checked against the counts after it" {
+  minutes = "{three_present}Ruiz moved that we buy a bus.\nMotion carried. Noes: 2. Ayes: 1."
+  expect report_text(Review(minutes)) == """
+    Decisions
+    None.
+
+    Flags
+    Line 3: Recorded as carried, but it needs 2 in favor
+
+    """
+}
+
+test "counts with no outcome settle their question" {
+  minutes = "{three_present}Ruiz moved that we buy a bus. Ayes: 1. Noes: 2. Abstentions: 0."
+  expect report_text(Review(minutes)) == "Decisions\nNone.\n"
+}
+
+test "a second count of one kind begins the next tally" {
+  minutes = Review("{red_bus}For: 3\nAgainst: 2\n\nFor: 4\nAgainst: none\nAbstentions: one")
+  expect report_text(minutes) == """
+    Decisions
+
+    1. “that we buy a bus”
+       Motion (Ruiz) carried 4–0, 1 abstaining (3 needed), line 9
+
+    """
+}
+
+test "counts that lack a side are flagged once, and settle nothing" {
+  minutes = Review("{red_bus}Ayes: 3\nAbstentions: 0\nThere was a pause.\nNoes: 2")
+  advice = "write a vote as in “Vote: 5 for, 2 against, 1 abstention.” or “Carried 5-2.”"
+  expect report_text(minutes) == """
+    Decisions
+    None.
+
+    Still pending
+    Motion (Ruiz): “that we buy a red bus”
+    Amendment (Chen): Strike “red”
+
+    Flags
+    Line 5: Not understood: {advice}
+    Line 7: Not understood: {advice}
+
+    """
+}

@@ -204,3 +204,21 @@ test "no apologies don't raise the quorum" {
   screen = desk.press(f2).text()
   expect screen.contains("1. “that we buy a bus”") and not screen.contains("FLAGGED")
 }
+
+test "a tally in a column is shown once, under its last count" {
+  var desk = Desk("""
+    Present: Ana Ruiz, Ben Okafor, Mei Chen, Sam Patel, Ida Berg.
+    Ruiz moved that we buy a red bus.
+    Chen moved to strike "red".
+    """)
+  frame = desk.press("\rFor: 3\rAgainst: 2\r\rFor: 4\rAgainst: none\rAbstentions: one")
+  expect shows_in_order(frame, [
+    "0 flags",
+    "5 Against: 2",
+    "= Amendment (Chen) carried 3–2",
+    "7 For: 4",
+    "9 Abstentions: one",
+    "= Motion (Ruiz) carried 4–0, 1 abstaining",
+  ])
+  expect frame.text().count("= ") == 2
+}
