@@ -17,13 +17,27 @@ type Step =
   | withdraw
 
 // How the clerk writes a vote down. The outcome that's declared may not be the tally's.
-type Writing { form: Form, is_declared_carried: Bool, names_question: (Bool, Bool), gap: Gap }
+type Writing {
+  form: Form,
+  is_in_counts: Bool,
+  is_declared_carried: Bool,
+  names_question: (Bool, Bool),
+  gap: Gap,
+}
+
 type Form = tally | outcome | both | tally_then_outcome | outcome_then_tally
 
 table Gap     | text: Str {
   space       | " "
   line_break  | "\n"
   blank_lines | "\r\n \r\n\n"
+}
+
+// Whether the vote's first or second part names the question. A count can't.
+fn Writing.is_named(self, part: Size) -> Bool {
+  is_tally = (@form, part) is (:tally | :tally_then_outcome, 0) | (:outcome_then_tally, 1)
+  if is_tally and @is_in_counts { return false }
+  if part == 0 { @names_question.0 } else { @names_question.1 }
 }
 
 type Check { line: Size, has_too_many_votes: Bool, lacks_quorum: Bool, is_misdeclared: Bool }
@@ -95,7 +109,7 @@ fn Model.part_from_last_vote(edit self, writing: Writing) {
     | (:outcome, :tally | :tally_then_outcome)
   if end == @minutes.size
       and completes_it
-      and not (writing.names_question.0 and @depth() is not none and @depth() != depth) {
+      and not (writing.is_named(0) and @depth() is not none and @depth() != depth) {
     @minutes.add(if writing.gap is :space { "There was a pause. " } else { "Note: a pause.\n" })
   }
 }
@@ -115,8 +129,7 @@ fn Model.write_vote(edit self, tally: Str, writing: Writing) -> Size {
   var line: Size = 0
   for at, part in parts {
     if at == 0 or part == tally { line = @minutes.count("\n") }
-    is_named = if at == 0 { writing.names_question.0 } else { writing.names_question.1 }
-    if is_named and @depth() is some(depth) {
+    if writing.is_named(at) and @depth() is some(depth) {
       @minutes.add("The {"amendment to the ".repeat(depth)}motion: ")
     }
 
@@ -129,7 +142,13 @@ fn Model.write_vote(edit self, tally: Str, writing: Writing) -> Size {
 
 // However it's written, a vote settles one question at most.
 fn Model.vote(edit self, ayes: Int, noes: Int, abstentions: Int, writing: Writing) {
-  line = @write_vote("Vote: {ayes} for, {noes} against, {abstentions} abstaining", writing)
+  tally = if writing.is_in_counts and writing.form is not :both {
+    ["Noes: {noes}", "Ayes: {ayes}", "Abstentions: {abstentions}"].join(".{writing.gap.text}")
+  } else {
+    "Vote: {ayes} for, {noes} against, {abstentions} abstaining"
+  }
+
+  line = @write_vote(tally, writing)
   present = 5 - @away.size
   is_counted = writing.form is not :outcome
   has_carried = if not is_counted {

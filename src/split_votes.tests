@@ -1,0 +1,109 @@
+// Writes random counts among other sentences twice: a sentence for each count, and a sentence for
+// each tally. The grouping follows README.md, and calls none of the program's code.
+import ./describe
+import ./review { Review }
+
+table Side   | labels: Str {
+  in_favor   | "For/Aye/AYES/Yes/Yeas/In favor/in favour/Votes for/Yes votes/Members in favor"
+  against    | "Against/Opposed/No/noes/Nay/Nays/Votes against/No votes/Voting against"
+  abstaining | "Abstention/Abstentions/Abstain/abstained/Abstaining"
+}
+
+table Number | text: Str {
+  nobody     | "none"
+  nil        | "Nil"
+  zero       | "0"
+  one        | "one"
+  two        | "2"
+  three      | "Three"
+  four       | "4"
+}
+
+table Gap     | text: Str {
+  full_stop   | ". "
+  line_break  | "\n"
+  blank_lines | ".\r\n \r\n\n\t"
+}
+
+table Other      | text: Str {
+  carried        | "Carried"
+  lost           | "Lost"
+  motion_carried | "The motion carried unanimously"
+  amendment_lost | "The amendment was lost"
+  whole_tally    | "Vote: 3 for, 1 against"
+  motion         | "Ana moved \"that we go now\""
+  amendment      | "Ben moved to strike \"now\""
+  departure      | "Cy, Di and Ed left"
+  prose          | "There was a pause"
+  note           | "Note: a pause\n4"
+}
+
+type Count { side: Side, label: u8, number: Number, gap: Gap }
+type Passage = counts(List<Count>) | other(Other, Gap)
+
+fn Count.text(self) -> Text {
+  labels = @side.labels.split('/').list()
+  "{labels[@label % labels.size]}: {@number.text}"
+}
+
+// `open` holds the counts that have yet to be written in `together`.
+type Copies { apart: Text, together: Text, open: List<Count> = [] }
+
+fn Copies.add_count(edit self, count: Count) {
+  if @open.any(earlier => earlier.side == count.side) { @close_tally() }
+  @open.push(count)
+  @apart.add("{count.text()}{count.gap.text}")
+}
+
+// The one sentence goes on the line of the last count.
+fn Copies.close_tally(edit self) {
+  last = @open.last() else return
+  line_breaks = @open[..@open.size - 1].sum(count => count.gap.text.count("\n"))
+  @together.add("\n".repeat(line_breaks))
+  @together.add("{@open.map(count => count.text()).join(", ")}{last.gap.text}")
+  @open.clear()
+}
+
+fn remarks(minutes: Str) -> List<Text> {
+  var said = List<Text>()
+  for entry in Review(minutes).entries {
+    if entry.effect.settlement is some(settled) {
+      words = describe.question(settled.question)
+      said.push("{entry.line}: {words} {describe.settlement(settled)}")
+    }
+
+    for flag in entry.effect.flags { said.push("{entry.line}: {flag}") }
+  }
+
+  said
+}
+
+const opening =
+  `Present: Ana, Ben, Cy, Di, Ed. Ana moved that we go now. Ben moved to strike "now". `
+
+test "a tally comes to the same in one sentence or several" (passages: List<Passage>) {
+  var copies = Copies { apart: opening, together: opening }
+  for passage in passages {
+    match passage {
+      :counts(counts) => for count in counts.first_items(5) { copies.add_count(count) }
+      :other(sentence, gap) => {
+        copies.close_tally()
+        copies.apart.add("{sentence.text}{gap.text}")
+        copies.together.add("{sentence.text}{gap.text}")
+      }
+    }
+  }
+
+  copies.close_tally()
+  expect remarks(copies.apart) == remarks(copies.together)
+}
+
+test "a count is never passed over" (count: Count) {
+  expect remarks("{opening}{count.text()}{count.gap.text}") is [flag]
+    and flag.starts_with("0: Not understood: write a vote")
+}
+
+test "a sentence with more or less than a label, a colon and a number isn't a count" {
+  line = each("For the record: 3", "Item no: 4", "For: 3 buses", "For: Ana", "Against 2", "No:")
+  expect remarks("{opening}{line}.").is_empty()
+}
