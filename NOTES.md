@@ -10,7 +10,8 @@
    later vote.
 6. A decision is listed in the wording that it had when it was put to the vote.
 7. What I type isn't lost, and doesn't silently replace what someone else saved.
-8. One vote settles one question at most, whether I write it in one sentence or two.
+8. One vote settles one question at most, whether I write it in one sentence or several.
+9. A tally gets the same result and flags whether its counts are in one sentence or several.
 
 ## Other rules
 - The members are those listed after "Members:". Without that list, they're those in the first
@@ -35,6 +36,8 @@
 - Where the written outcome and the tally disagree, the tally decides, and the vote is flagged.
 - In a defeat "by 4 votes to 1", those words can come anywhere after the outcome, even in the second
   sentence of the same vote.
+- Counts that lack a side are flagged in one sentence too, as in "Ayes: 3, Abstentions: 0". Either
+  way they pair with no outcome, so a "Carried." beside them is a vote with no tally.
 - A vote with no tally goes as it's declared, unless all those present couldn't have carried it.
 - A vote or a withdrawal that names any question but the innermost is flagged, and settles nothing.
   "The amendment" always means an amendment to the motion itself.

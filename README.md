@@ -65,9 +65,28 @@ sentences, in either order, as in "Vote: 3 for, 2 against. Carried."
 Where an outcome that means lost is followed by "by N votes to M" or "by N to M", the larger number
 is the votes against. Every other form, such as "Lost 4-1", gives the votes in favor first.
 
+## Writing a tally in a column
+    Ayes: 4
+    Noes: none
+    Abstentions: one
+
+A count is a sentence that's only a label, a colon and a number. The labels and numbers are those of
+a tally in one sentence, such as "For", "In favor", "Votes against", "Nays", "12", "two" and "nil".
+- Neighboring counts are one tally, in any order, read as if commas joined them. Line breaks and
+  blank lines don't part them. Any other sentence does.
+- A count of a kind (for, against or abstaining) that the tally already has begins the next tally.
+- The tally takes effect at its last count, and its result and flags are on that line.
+- It pairs with an outcome just before or after it, as any tally does.
+- Counts that lack the votes for or the votes against get one flag, at the last of them, and settle
+  nothing.
+
+**A sentence with anything more in it isn't a count.** That goes for a bullet, a closing comma, the
+voters' names, as in "Noes: 1 (Lee)", and the question's, as in "For the motion: 3".
+
 ## What's proved
-These hold for the statements that were recognized. Recognizing them in your sentences, pairing a
-tally with its outcome, and splitting wording into words and joining it again, are only tested.
+These hold for the statements that were recognized. Recognizing them in your sentences, joining counts
+into a tally, pairing a tally with its outcome, and splitting wording into words and joining it
+again, are only tested.
 - Only the innermost question is ever settled, in the words that it has at that moment.
 - A pending question's words change only when the amendment to it carries, and then only as that
   amendment says.
@@ -79,9 +98,10 @@ tally with its outcome, and splitting wording into words and joining it again, a
 
 ## What's only tested
 Random meetings are compared with a plain model, from the typed text to the pending questions, the
-flags on votes and the list of decisions. Their votes are written in one sentence or two. Random
+flags on votes and the list of decisions. Their votes are written in one sentence or several. Random
 attendance lists are compared with the people who are really in them, random tallies with the
-sides that they mean, and random wording with the same wording and a seconder.
+sides that they mean, random counts with the same counts in one sentence, and random wording with
+the same wording and a seconder.
 
 Examples cover matching names to members, refusing a vote that names an outer question, the screen
 and the keys. Saving is simulated with crashes, failing disks and two clerks at once.

@@ -38,6 +38,13 @@ Put staff and visitors on a line of their own, such as “In attendance: Pat Day
 # A tally and an outcome side by side, which are one vote
   Vote: 3 for, 1 against. Carried.
 
+# A tally in a column, which needs both sides and takes effect at its last count
+  Lee moved that we adjourn.
+  Ayes: 2
+  Noes: 1
+  Abstentions: none
+  Motion carried.
+
 # A sentence that was recognized by mistake
   Note: Tea arrived. The rest of a line that says “Note:” is never read.
 

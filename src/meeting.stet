@@ -3,7 +3,7 @@ import ./flags { Flag }
 import ./floor { Floor, Kind, Question }
 import ./roll { Roll }
 import ./standing_orders { Rule, StandingOrders }
-import ./voting { Ballot, House, Threshold, Verdict }
+import ./voting { Ballot, Column, House, Threshold, Verdict, Votes }
 import ./wording { Word }
 
 // What a sentence of the minutes says. `about` is the degree of the question that it names, such
@@ -16,6 +16,8 @@ pub type Statement =
   | vote(about: Size?, Ballot)
   // An outcome that's part of the vote in the sentence beside it, and does nothing by itself.
   | outcome_of_tally
+  // A sentence such as "Ayes: 4". It does nothing by itself: a tally's last count becomes its vote.
+  | count(Column, Votes)
   | dropped(about: Size?, Reason)
   | unclear(flags.Unclear)
 
@@ -104,7 +106,7 @@ pub fn Meeting.apply(edit self, statement: Statement, offset: Size) -> Effect {
     }
     :proposal(proposal) => Effect { flags: @propose(proposal, offset) }
     :vote(about, ballot) => @vote(about, ballot)
-    :outcome_of_tally => Effect {}
+    :outcome_of_tally | :count(..) => Effect {}
     :dropped(about, reason) => @settle(about, :dropped(reason))
     :unclear(unclear) => Effect { flags: [:unclear(unclear)] }
   }

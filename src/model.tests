@@ -114,7 +114,7 @@ fn Model.part_from_last_vote(edit self, writing: Writing) {
   }
 }
 
-// Returns the line of the tally, or of the outcome if there's no tally.
+// Returns the line where the tally ends, or that of the outcome if there's no tally.
 fn Model.write_vote(edit self, tally: Str, writing: Writing) -> Size {
   @part_from_last_vote(writing)
   outcome = if writing.is_declared_carried { "carried" } else { "lost" }
@@ -128,7 +128,7 @@ fn Model.write_vote(edit self, tally: Str, writing: Writing) -> Size {
 
   var line: Size = 0
   for at, part in parts {
-    if at == 0 or part == tally { line = @minutes.count("\n") }
+    if at == 0 or part == tally { line = @minutes.count("\n") + part.count("\n") }
     if writing.is_named(at) and @depth() is some(depth) {
       @minutes.add("The {"amendment to the ".repeat(depth)}motion: ")
     }

@@ -14,11 +14,9 @@ pub type Review { pub readonly entries: List<Entry>, pub readonly at_end: Meetin
 
 pub fn Review.new(minutes: Str) -> Review {
   var entries = recognized(minutes), current = Meeting.new()
+  split_votes.join_counts(edit entries, minutes)
   for at in 0..entries.size {
-    if at + 1 < entries.size {
-      split_votes.join(edit entries[at], edit entries[at + 1], minutes, current.floor)
-    }
-
+    split_votes.join_outcome(edit entries[at..], minutes, current.floor)
     entries[at].effect = current.apply(entries[at].statement, entries[at].start)
   }
 

@@ -146,6 +146,11 @@ test "typing on a page goes into the minutes" {
   expect desk.app.page is none and desk.app.document.text == " Tea."
 }
 
+test "F1 shows a tally in a column" {
+  var desk = Desk("", (100, 70))
+  expect shows_in_order(desk.press(f1), ["in a column", "Ayes: 2", "Noes: 1", "Abstentions: none"])
+}
+
 test "every screen can be drawn, and typed on, at any size" (columns: u8, rows: u8) {
   var desk = Desk(debate, (Int(columns), Int(rows) / 4))
   desk.press("{up}{up}{each("", f1, f2, f3)}")

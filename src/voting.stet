@@ -19,6 +19,7 @@ pub data Threshold { share: Share = majority, base: Base = :cast }
 pub type Quorum = fixed(Votes) | of_members(Share)
 
 pub data Tally { ayes: Votes, noes: Votes, abstentions: Votes = 0 }
+pub type Column = ayes | noes | abstentions
 pub type Outcome = carried | lost
 
 // What the clerk recorded of a vote.

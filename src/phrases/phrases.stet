@@ -13,6 +13,7 @@ pub fn recognize(sentence: Span) -> Statement? {
   attendance.read_list(words)
     else motions.read_proposal(sentence)
     else votes.read_dropped(words)
+    else votes.read_count(words)
     else votes.read_vote(words)
     else thresholds.read_quorum(words)
     else thresholds.read_threshold(words)

@@ -1,13 +1,11 @@
 // Reads how a question was settled: "Vote: 5 for, 2 against.", "The amendment was withdrawn."
 import ../meeting { Reason, Statement }
 import ../sentences { Span, vocabulary }
-import ../voting { Ballot, Outcome, Tally, Votes }
+import ../voting { Ballot, Column, Outcome, Tally, Votes }
 import ./attendance
 import ./numbers
 import ./people
 import ./questions { named_degree, naming_words }
-
-type Column = ayes | noes | abstentions
 
 // The parts of a tally. A dash joins two numbers, as in "5-2" or "5 votes to 2".
 type Item = number(Votes) | label(Column) | dash
@@ -23,6 +21,9 @@ type Reading {
 const vote_words = vocabulary("vote votes voted voting")
 const dashes = vocabulary("- – — to")
 const auxiliaries = vocabulary("was is then")
+
+// What a label can have besides its column, as in "In favor" and "Votes against".
+const label_fillers = vocabulary("in votes voted voting members")
 
 const fillers = vocabulary(
   "was were is then therefore duly declared put being taken result on by of with in and , ; : ( )"
@@ -42,6 +43,16 @@ table column(key: Str) -> Column? {
   else => none
 }
 
+// Reads a sentence that's only a label, a colon and a number.
+pub fn read_count(sentence: Span) -> Statement? {
+  colon = sentence.size() - 2
+  if sentence.key(colon) != ":" { return none }
+
+  words = sentence.before(colon).tokens.filter(token => not label_fillers.has(token.key))
+  [label] = words else return none
+  :count(try column(label.key), try numbers.count(sentence.last_key()))
+}
+
 pub fn read_vote(sentence: Span) -> Statement? {
   // A tally begins like a time or an item's number, so the whole sentence is tried first.
   for words in [sentence, people.without_lead_in(sentence)] {
@@ -54,7 +65,13 @@ pub fn read_vote(sentence: Span) -> Statement? {
     }
   }
 
-  if resembles_vote(sentence) { :unclear(:vote) } else { none }
+  if resembles_vote(sentence) or is_list_of_counts(sentence) { :unclear(:vote) } else { none }
+}
+
+// True of "Ayes: 3, Abstentions: 0", which has to be flagged just as it is in two sentences.
+fn is_list_of_counts(sentence: Span) -> Bool {
+  sentence.key(sentence.size() - 2) == ":"
+    and people.split_list(sentence).all(part => read_count(part) is not none)
 }
 
 // "On the motion to buy a bus, …" names a question, and "After debating the amendment, …" doesn't.
@@ -198,6 +215,11 @@ fn labeled_tally(items: [Item]) -> Tally? {
     counts[label] = count
   }
 
+  tally_of(counts)
+}
+
+// Returns none without both the votes for and the votes against.
+pub fn tally_of(counts: Map<Column, Votes>) -> Tally? {
   Tally {
     ayes: try counts.get(:ayes),
     noes: try counts.get(:noes),
