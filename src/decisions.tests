@@ -194,3 +194,55 @@ test "counts that lack a side are flagged once, and settle nothing" {
 
     """
 }
+
+test "a seconder who is said to second the question is no part of it" {
+  minutes = """
+    {three_present}Ruiz moved that we buy a red bus and Chen seconded the motion.
+    Chen moved to strike "red" and Lee seconded the amendment. Carried 3-0. Carried 2-1.
+    """
+  expect report_text(Review(minutes)) == """
+    Decisions
+
+    1. “that we buy a bus”
+       Motion (Ruiz) carried 2–1 (2 needed), line 3
+
+    """
+}
+
+fn adopted_words(minutes: Review) -> List<Text> {
+  adopted(minutes).map(decision => describe.question(decision.settlement.question))
+}
+
+test "a decision doesn't say who it was seconded by" {
+  minutes = Review("""
+    {three_present}Ruiz moved "that we buy a bus", which was seconded by Chen. Carried 3-0.
+    Lee moved that we paint it, and it was seconded by Ana Ruiz. Carried 2-1.
+    """)
+  expect adopted_words(minutes) == ["“that we buy a bus”", "“that we paint it”"]
+  expect minutes.flag_count() == 0
+}
+
+test "a seconder in shorthand is no part of a decision" {
+  minutes = Review("""
+    {three_present}Ruiz moved to approve the minutes, second by Chen. Carried 3-0.
+    Lee moved that we buy a bus (seconded Chen). Carried 3-0.
+    """)
+  expect adopted_words(minutes) == ["“to approve the minutes”", "“that we buy a bus”"]
+  expect minutes.flag_count() == 0
+}
+
+test "a decision that may hold its seconder keeps all its words, and is flagged" {
+  minutes = Review("""
+    {three_present}Ruiz moved that we buy a bus, a course that Chen warmly seconded. Carried 3-0.
+    Lee moved that an officer be seconded by Kent. Carried 3-0.
+    Chen moved "that we thank the seconded officer". Carried 3-0.
+    """)
+  expect adopted_words(minutes) == [
+    "“that we buy a bus, a course that Chen warmly seconded”",
+    "“that an officer be seconded by Kent”",
+    "“that we thank the seconded officer”",
+  ]
+  expect adopted(minutes).map(decision => decision.flagged_lines) == [[2], [], []]
+  expect minutes.flag_count() == 1
+  expect report_text(minutes).contains("Line 2: Not understood: put the wording in quotes")
+}
