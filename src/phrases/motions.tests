@@ -73,7 +73,9 @@ const pieces: List<Text> = [
   "; Patel",
   " be seconded",
   " and the clerk seconded",
-  " and Lee seconded it",
+  " and Lee seconded it warmly",
+  " be approved",
+  " (in May)",
   ` "and Lee seconded"`,
 ]
 
@@ -81,11 +83,82 @@ fn drawn_wording(choices: [u8]) -> Text {
   "that we{choices.first_items(6).map(choice => pieces[choice % pieces.size]).join("")}"
 }
 
+// Every ending that README.md gives, in every place that it can have.
+fn endings(name: Str) -> List<Text> {
+  var clauses: List<Text> = [
+    "{name} seconded",
+    "which {name} seconded",
+    "was seconded by {name}",
+    "which was seconded by {name}",
+  ]
+  for question in ["it", "this", "the motion", "the amendment"] {
+    clauses += ["{name} seconded {question}", "{question} was seconded by {name}"]
+  }
+
+  shorthand: List<Text> = ["seconded by {name}", "seconded {name}", "second by {name}"]
+  var placed = List<Text>()
+  for clause in clauses { placed += [" and {clause}", ", and {clause}"] }
+  for form in clauses + shorthand { placed += [", {form}", "; {form}", " ({form})", " [{form}]"] }
+  placed
+}
+
+const names: List<Text> = [
+  "Chen", "Cllr. Dara O'Neill", "M. Chen", "Jan van Dijk", "Tom Lee, Jr.", "Éva",
+]
+
+test "what's moved is the same however it was seconded" (choices: List<u8>, who: u8) {
+  text = drawn_wording(choices)
+  body = each(text, "\"{text}\"", "to strike \"{text}\"", "{text}, seconded by Berg")
+  alone = proposal("Ruiz moved {body}.")
+  for ending in endings(names[who % names.size]) {
+    expect (ending, proposal("Ruiz moved {body}{ending}.")) == (ending, alone)
+  }
+}
+
+// None of these is an ending, though each comes close to one.
+const near_endings: List<Text> = [
+  " Chen seconded",
+  " seconded by Chen",
+  " and seconded by Chen",
+  ", and seconded Chen",
+  " which was seconded by Chen",
+  ", who was seconded by Kent",
+  " and Chen was seconded",
+  " and Chen seconded the officer",
+  ` and Chen seconded "it"`,
+  `, "it" seconded by Chen`,
+  ", which Chen seconded it",
+  " — seconded by Chen",
+  ", seconded",
+  ", seconded by",
+  ", seconded to Kent",
+  ", seconded by the county",
+  ", seconded by Kent until May",
+  ", seconded by Chen and carried",
+  ", seconded by Chen and CARRIED",
+  ", which was seconded by Mei C. Carried",
+  " (a red one, seconded by Chen)",
+  " (seconded by Chen) and Berg",
+]
+
+test "wording with any other “seconded” keeps all its words, and is flagged" (choices: List<u8>) {
+  in_the_middle = endings("Chen")
+    .filter(ending => ending.contains("seconded"))
+    .map(ending => "{ending}, and that we paint it")
+  for ending in near_endings + in_the_middle {
+    text = "{drawn_wording(choices)} act{ending}"
+    moved = proposal("Ruiz moved {text}.")
+    expect (wording.join(moved.words), moved.unclear is none) == (text, false)
+    quoted = proposal("Ruiz moved “{text}”.")
+    expect (wording.join(quoted.words), quoted.unclear is none) == (text, true)
+  }
+}
+
 test "what's moved is the same whoever seconded it" (choices: List<u8>) {
   text = drawn_wording(choices)
   body = each(text, "\"{text}\"", "to strike \"{text}\"", "to insert \"now\" after \"{text}\"")
   link = each(" and", ",", ";", ", and")
-  name = each("Chen", "Cllr. Dara O'Neill", "M. Chen", "Jan van Dijk", "Tom Lee, Jr.", "Éva")
+  name = each(names)
   expect proposal("Ruiz moved {body}{link} {name} seconded.") == proposal("Ruiz moved {body}.")
 }
 
