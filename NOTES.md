@@ -12,6 +12,7 @@
 7. What I type isn't lost, and doesn't silently replace what someone else saved.
 8. One vote settles one question at most, whether I write it in one sentence or several.
 9. A tally gets the same result and flags whether its counts are in one sentence or several.
+10. What's moved is the same with any of the seconder endings as with none.
 
 ## Other rules
 - The members are those listed after "Members:". Without that list, they're those in the first
@@ -55,6 +56,12 @@
 - A seconder's name can have a title, initials, a suffix or a word such as "van". It's dropped, but
   the motion is flagged, if an initial in it could have ended the wording, as in "routes A and B.
   Lee seconded".
+- After a plain ", seconded by" or "(seconded by", there can also be several names, an office such
+  as "the treasurer", an aside in parentheses, or a name of one or two words in lower case.
+- An ending's brackets can be round or square. Several endings in a row are all dropped.
+- A name that may hold a vote, as in "seconded by Mei C. Carried", makes no ending.
+- An ending doesn't clear a doubt about where its sentence ends. So "seconded by Max. Carried." is
+  flagged, since "Max." may be an abbreviation, though the seconder is dropped.
 - A decision is marked FLAGGED if any sentence is flagged from its moving to its vote, even a vote
   on one of its amendments.
 - A sentence counts at the caret once the caret is past its first letter. A vote in two sentences

@@ -49,9 +49,22 @@ In a list after "Members:", "Present:", "Absent:" or "Apologies:":
 "In attendance: Pat Day and 2 members of the public."
 
 ## Naming a seconder
-Outside quotes, an ending of "and", a comma or a semicolon, then a capitalized name, then
-"seconded", is no part of a motion or an amendment. So "Ruiz moved that we buy a bus and Chen
-seconded." moves “that we buy a bus”, while "that an officer be seconded" keeps all its words.
+Outside quotes, these endings are no part of a motion or an amendment. So "Ruiz moved that we buy a
+bus and Chen seconded the motion." moves “that we buy a bus”.
+- After "and", a comma or a semicolon, or in brackets: "Chen seconded", alone, or with "which"
+  before it, or with "it", "this", "the motion" or "the amendment" after it.
+- In the same places: "was seconded by Chen", alone, or after "which", "it", "this", "the motion" or
+  "the amendment".
+- After a comma or a semicolon, or in brackets: "seconded by Chen", "seconded Chen" and "second by
+  Chen".
+
+Chen stands for any capitalized name, and the ending has to close its sentence. Wording that only
+happens to end like one needs quotes, as "that we rank bids first by Price, second by Quality" does.
+
+If a motion still has the word "seconded" outside quotes, it keeps all its words and is pending as
+usual, but it's flagged until you put the wording in quotes. The one exception is "be seconded", as
+in "that an officer be seconded". An amendment with such words left over is flagged, and changes
+nothing. The word "second" alone raises no flag.
 
 ## Writing a vote
 A tally with no outcome and an outcome with no tally are one vote when they're neighboring
@@ -101,7 +114,7 @@ Random meetings are compared with a plain model, from the typed text to the pend
 flags on votes and the list of decisions. Their votes are written in one sentence or several. Random
 attendance lists are compared with the people who are really in them, random tallies with the
 sides that they mean, random counts with the same counts in one sentence, and random wording with
-the same wording and a seconder.
+the same wording and each seconder ending. With a near miss instead, it has to be kept and flagged.
 
 Examples cover matching names to members, refusing a vote that names an outer question, the screen
 and the keys. Saving is simulated with crashes, failing disks and two clerks at once.

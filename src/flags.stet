@@ -10,6 +10,7 @@ pub table Unclear | advice: Str {
   threshold       | "write a threshold as in “Motions need two thirds of those present.”"
   motion          | "give the wording, as in “Ruiz moved that …”"
   wording_end     | "show where the wording ends, by a single full stop or else by quotes"
+  seconder        | "put the wording in quotes, and any seconder in a sentence of their own"
   amendment       | `write strike "…", replace "…" with "…", insert "…" after "…" or add "…"`
   vote            | "write a vote as in “Vote: 5 for, 2 against, 1 abstention.” or “Carried 5-2.”"
 }

@@ -39,7 +39,7 @@ Put staff and visitors on a line of their own, such as “In attendance: Pat Day
   Vote: 3 for, 1 against. Carried.
 
 # A tally in a column, which needs both sides and takes effect at its last count
-  Lee moved that we adjourn.
+  Lee moved that we adjourn, and Chen seconded the motion.
   Ayes: 2
   Noes: 1
   Abstentions: none

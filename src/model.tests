@@ -211,7 +211,7 @@ test "the minutes come to what the model says" (steps: List<Step>) {
 const fragments =
   `Ana Ben É left came in stepped out and , . : ( ) " “ ” "bus" "" moved that to amend by`
     + " Motion motions the amendment striking insert after with seconded was withdrawn not carried"
-    + " Vote for against no 5 0 - 2/3 % need of Quorum Present After"
+    + " Vote for against no 5 0 - 2/3 % need of Quorum Present After second which it [ ] Jr"
 
 test "no jumble of the phrases' words causes a panic" (choices: List<u8>) {
   words = fragments.words().list()

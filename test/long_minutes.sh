@@ -23,3 +23,12 @@ status=0
 test "$status" -eq 1
 test "$(grep -c 'Too many votes: 3 counted, but 2 present' decisions.txt)" -eq 10000
 test "$(grep -c FLAGGED decisions.txt)" -eq 5000
+
+# An unbroken column of 10,000 counts settles 5,000 motions, and none keeps its seconder.
+awk 'BEGIN {
+  print "Present: Ana Ruiz, Mei Chen, Tom Lee."
+  for (n = 1; n <= 5000; n++) print "Ruiz moved that we fund route " n " and Lee seconded it."
+  for (n = 1; n <= 5000; n++) print "Ayes: 2\nNoes: 1"
+}' > minutes.txt
+"$PROGRAM" --decisions minutes.txt > decisions.txt
+test "$(grep -c '“that we fund route [0-9]*”$' decisions.txt)" -eq 5000

@@ -18,6 +18,7 @@ test "a motion can be written in many ways" {
 test "the wording is kept as it was typed, whatever phrases it holds" {
   text = each(
     "to add a stop",
+    "to vote at 8",
     "approval of the minutes",
     "that the bylaws be amended",
     "that an officer be seconded by May",
@@ -56,7 +57,24 @@ test "a motion whose wording is missing or may be cut short is pending, but uncl
 
 test "wording is unclear if its end could be the seconder's initial" {
   text = each("that we fund routes A and B", "that we use Elm Street and Avenue B")
-  expect proposal("Ruiz moved {text}. Lee seconded.").unclear == :wording_end
+  object = each("", " it", " the motion")
+  expect proposal("Ruiz moved {text}. Lee seconded{object}.").unclear == :wording_end
+}
+
+test "a plain “seconded by” can name people loosely" {
+  name = each("Chen and Lee", "Mei Chen, Vice-Chair", "Chen (Kent)", "the treasurer", "mei chen")
+  ending = each(", seconded by {name}", " (seconded by {name})")
+  expect proposal("Ruiz moved that we go{ending}.") == proposal("Ruiz moved that we go.")
+}
+
+test "a seconder doesn't hide a vote" {
+  vote = each(", carried 3-0", " (carried 3-0)", " MOTION CARRIED", "; Carried")
+  expect proposal("Ruiz moved that we go, seconded by Chen{vote}.").unclear is not none
+}
+
+test "an amendment that goes on after its seconder is void, and isn't cut short" {
+  moved = proposal(`Chen moved to strike "red", seconded by Lee, and insert "blue".`)
+  expect moved.kind is :void_amendment and moved.unclear == :amendment
 }
 
 test "an abbreviation at the end keeps its full stop" {

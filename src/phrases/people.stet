@@ -122,6 +122,28 @@ pub fn is_capitalized_name(words: Span) -> Bool {
   not words.is_empty()
 }
 
+// Looser than a capitalized name: true of "Chen and Lee", "Chen (Kent)", "the treasurer" and
+// "chen".
+pub fn names_only_people(words: Span) -> Bool {
+  entries = split_list(words)
+  if entries.is_empty() { return false }
+
+  is_name_in_lower_case(words) or entries.all(entry => {
+    name = if entry.key(0) == "the" { entry.from(1) } else { entry }
+    is_office(name) or is_capitalized_name(name)
+  })
+}
+
+fn is_name_in_lower_case(words: Span) -> Bool {
+  words.size() <= 2
+    and words.tokens.all(token => token.kind is :word and token.key != "the")
+    and not is_capitalized(words.written())
+}
+
+pub fn is_passive(subject: Span) -> Bool {
+  subject.last_key() is "was" | "were" | "is" | "be" | "been"
+}
+
 // Drops a closing ", Jr.".
 pub fn without_suffix(words: Span) -> Span {
   comma = words.tokens.find_last_where(token => token.key == ",") else return words
