@@ -35,7 +35,8 @@ pub fn join_counts(edit entries: [Entry], minutes: Str) {
 // run. `before` is the floor as the first entry finds it.
 pub fn join_outcome(edit entries: [Entry], minutes: Str, before: Floor) {
   [first, next, ..] = entries else return
-  if first.statement is not :vote(..) or not are_neighbors(first, next, minutes) { return }
+  if first.statement is not :vote(..) or next.statement is not :vote(..) | :count(..) { return }
+  if not are_neighbors(first, next, minutes) { return }
 
   after_counts = entries[1..].find_where(entry => entry.statement is not :count(..))
     else panic("`join_counts` replaces the last count of every tally")
