@@ -9,12 +9,57 @@ type Few = Int where 0 <= it <= 5
 
 type Step =
   | come_or_go(Person)
-  | move
+  | state(Rule)
+  | move(Category)
   | insert(Few)
   | replace(Few)
   | strike(Few)
   | vote(Few, Few, Few, Writing)
   | withdraw
+
+type Rule =
+  | fixed_quorum(Few)
+  | quorum_of_members(Fraction)
+  | for_motions(Category, Fraction, Whole)
+  | for_amendments(Fraction, Whole)
+
+type Category = ordinary | budget | procedural
+
+table Fraction | text: Str {
+  majority     | "a majority"
+  half         | "half"
+  third        | "one third"
+  two_thirds   | "2/3"
+  quarters     | "three quarters"
+  over_sixty   | "more than 60%"
+}
+
+table Whole | text: Str {
+  cast      | "votes cast"
+  present   | "those present"
+  members   | "all members"
+}
+
+fn Fraction.is_reached(self, count: Int, whole: Int) -> Bool {
+  count > 0 and match self {
+    :majority => 2 * count > whole
+    :half => 2 * count >= whole
+    :third => 3 * count >= whole
+    :two_thirds => 3 * count >= 2 * whole
+    :quarters => 4 * count >= 3 * whole
+    :over_sixty => 5 * count > 3 * whole
+  }
+}
+
+fn Rule.text(self) -> Text {
+  match self {
+    :fixed_quorum(count) => "Quorum: {count}"
+    :quorum_of_members(fraction) => "Quorum: {fraction.text} of members"
+    :for_motions(category, fraction, whole) =>
+      "All {category.name} motions need {fraction.text} of {whole.text}"
+    :for_amendments(fraction, whole) => "Amendments need {fraction.text} of {whole.text}"
+  }
+}
 
 // How the clerk writes a vote down. The outcome that's declared may not be the tally's.
 type Writing {
@@ -42,14 +87,15 @@ fn Writing.is_named(self, part: Size) -> Bool {
 
 type Check { line: Size, has_too_many_votes: Bool, lacks_quorum: Bool, is_misdeclared: Bool }
 
-type Kind = motion | edit_at | strike
+type Kind = motion(Category) | edit_at | strike
 
 // Every word is unique. An amendment puts `words` at `at` in its target, in place of `removed`
 // words. One that strikes looks for its own `words` instead.
 type Pending { kind: Kind, words: List<Text>, at: Size = 0, removed: Size = 0 }
 
 type Model {
-  minutes: Text = "Present: Ana, Ben, Cy, Di, Ed. Quorum: 4. Motions need 2/3 of those present.\n",
+  minutes: Text = "Present: Ana, Ben, Cy, Di, Ed.\n",
+  rules: List<Rule> = [],
   away: Set<Person> = Set(),
   pending: List<Pending> = [],
   adopted: List<Text> = [],
@@ -68,6 +114,10 @@ fn Model.take_step(edit self, step: Step) {
     } else {
       @away.add(person)
       @minutes.add("{person.name} left.\n")
+    }
+    :state(rule) => {
+      @minutes.add("{rule.text()}. ")
+      @rules.push(rule)
     }
     :vote(ayes, noes, abstentions, writing) => @vote(ayes, noes / 2, abstentions / 3, writing)
     :withdraw => {
@@ -91,14 +141,51 @@ fn Model.take_step(edit self, step: Step) {
       @pending.push(Pending { kind: :strike, words: [word] })
     }
     else => {
-      @minutes.add("Ana moved \"{words}\". There was a debate.\n")
-      @pending.push(Pending { kind: :motion, words: fresh })
+      category: Category = if step is :move(chosen) { chosen } else { :ordinary }
+      label = if category is :ordinary { "" } else { "a {category.name} motion " }
+      @minutes.add("Ana moved {label}\"{words}\". There was a debate.\n")
+      @pending.push(Pending { kind: :motion(category), words: fresh })
     }
   }
 }
 
 fn Model.depth(self) -> Size? {
-  @pending.reversed().find_where(question => question.kind is :motion)
+  @pending.reversed().find_where(question => question.kind is :motion(_))
+}
+
+fn Model.present(self) -> Int { 5 - @away.size }
+
+fn Model.has_quorum(self) -> Bool {
+  for rule in reverse @rules {
+    if rule is :fixed_quorum(count) { return @present() >= count }
+    if rule is :quorum_of_members(fraction) { return fraction.is_reached(@present(), 5) }
+  }
+
+  @present() >= 3
+}
+
+// The latest rule for this very kind of question.
+fn Model.stated_threshold(self, kind: Kind) -> (Fraction, Whole)? {
+  for rule in reverse @rules {
+    match rule {
+      :for_motions(category, fraction, whole) if kind == :motion(category) =>
+        return (fraction, whole)
+      :for_amendments(fraction, whole) if kind is not :motion(_) => return (fraction, whole)
+      else => {}
+    }
+  }
+
+  none
+}
+
+fn Model.is_enough(self, kind: Kind, ayes: Int, noes: Int) -> Bool {
+  ordinary = if kind is :motion(_) { @stated_threshold(:motion(:ordinary)) } else { none }
+  (fraction, whole) = @stated_threshold(kind) else ordinary else (Fraction.majority, Whole.cast)
+  fraction.is_reached(ayes, match whole {
+    :cast => ayes + noes
+    :present => @present()
+    :members => 5
+  })
 }
 
 // A clerk has to part two votes that would read as one: by naming another question, or else by a
@@ -149,20 +236,18 @@ fn Model.vote(edit self, ayes: Int, noes: Int, abstentions: Int, writing: Writin
   }
 
   line = @write_vote(tally, writing)
-  present = 5 - @away.size
   is_counted = writing.form is not :outcome
-  has_carried = if not is_counted {
-    writing.is_declared_carried and present > 0
-  } else if @depth() == 0 {
-    ayes > 0 and 3 * ayes >= 2 * present
-  } else {
-    ayes > noes
-  }
+  has_carried = @pending.last() is some(put)
+    and if is_counted {
+      @is_enough(put.kind, ayes, noes)
+    } else {
+      writing.is_declared_carried and @is_enough(put.kind, @present(), 0)
+    }
 
   @checks.push(Check {
     line,
-    has_too_many_votes: is_counted and ayes + noes + abstentions > present,
-    lacks_quorum: present < 4,
+    has_too_many_votes: is_counted and ayes + noes + abstentions > @present(),
+    lacks_quorum: not @has_quorum(),
     is_misdeclared: not @pending.is_empty()
       and writing.form is not :tally
       and writing.is_declared_carried != has_carried,
@@ -170,7 +255,7 @@ fn Model.vote(edit self, ayes: Int, noes: Int, abstentions: Int, writing: Writin
 
   question = @pending.pop() else return
   if not has_carried { return }
-  if question.kind is :motion {
+  if question.kind is :motion(_) {
     @adopted.push(question.words.join(" "))
     return
   }
@@ -183,8 +268,10 @@ fn Model.vote(edit self, ayes: Int, noes: Int, abstentions: Int, writing: Writin
   }
 }
 
-test "the minutes come to what the model says" (steps: List<Step>) {
+test "the minutes come to what the model says" (rules: List<Rule>, steps: List<Step>) {
   var model = Model {}, moments = List<(Size, List<Text>)>()
+  strict: List<Rule> = [:fixed_quorum(4), :for_motions(:ordinary, :two_thirds, :present)]
+  for rule in each(rules, strict) { model.take_step(:state(rule)) }
   for step in steps {
     model.take_step(step)
     moments.push((model.minutes.size, model.pending.map(question => question.words.join(" "))))
