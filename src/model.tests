@@ -6,6 +6,7 @@ import ./wording
 
 type Person = ana | ben | cy | di | ed
 type Few = Int where 0 <= it <= 5
+type Depth = Int where 0 <= it <= 2
 
 type Step =
   | come_or_go(Person)
@@ -15,6 +16,9 @@ type Step =
   | replace(Few)
   | strike(Few)
   | vote(Few, Few, Few, Writing)
+  // These two name the question at this depth, whichever is innermost.
+  | vote_on(Depth, Few, Few, Writing)
+  | withdraw_at(Depth)
   | withdraw
 
 type Rule =
@@ -85,7 +89,21 @@ fn Writing.is_named(self, part: Size) -> Bool {
   if part == 0 { @names_question.0 } else { @names_question.1 }
 }
 
-type Check { line: Size, has_too_many_votes: Bool, lacks_quorum: Bool, is_misdeclared: Bool }
+fn Writing.named_first(self) -> Writing {
+  Writing {
+    ..self,
+    is_in_counts: @is_in_counts and @form is :outcome_then_tally,
+    names_question: (true, @names_question.1),
+  }
+}
+
+type Check {
+  line: Size,
+  has_too_many_votes: Bool,
+  lacks_quorum: Bool,
+  is_misdeclared: Bool,
+  is_refused: Bool,
+}
 
 type Kind = motion(Category) | edit_at | strike
 
@@ -100,7 +118,7 @@ type Model {
   pending: List<Pending> = [],
   adopted: List<Text> = [],
   checks: List<Check> = [],
-  // The form of the last vote, the depth of its question, and where it ends in the minutes.
+  // The form of the last vote, the depth that it's about, and where it ends in the minutes.
   last_vote: (Form, Size?, Size)? = none,
 }
 
@@ -119,12 +137,11 @@ fn Model.take_step(edit self, step: Step) {
       @minutes.add("{rule.text()}. ")
       @rules.push(rule)
     }
-    :vote(ayes, noes, abstentions, writing) => @vote(ayes, noes / 2, abstentions / 3, writing)
-    :withdraw => {
-      depth = @depth() else return
-      @minutes.add("The {"amendment to the ".repeat(depth)}motion was withdrawn. ")
-      _ = @pending.pop()
-    }
+    :vote(ayes, noes, abstentions, writing) =>
+      @vote(@depth(), ayes, noes / 2, abstentions / 3, writing)
+    :vote_on(depth, ayes, noes, writing) => @vote(depth, ayes, noes / 2, 0, writing.named_first())
+    :withdraw_at(depth) => @withdraw(depth)
+    :withdraw => if @depth() is some(depth) { @withdraw(depth) }
     :insert(choice) if not target.is_empty() => {
       at = choice % target.size
       @minutes.add("Ben moved to insert \"{words}\" before \"{target[at]}\".\n")
@@ -151,6 +168,11 @@ fn Model.take_step(edit self, step: Step) {
 
 fn Model.depth(self) -> Size? {
   @pending.reversed().find_where(question => question.kind is :motion(_))
+}
+
+fn Model.withdraw(edit self, about: Size) {
+  @minutes.add("The {"amendment to the ".repeat(about)}motion was withdrawn. ")
+  if about == @depth() { _ = @pending.pop() }
 }
 
 fn Model.present(self) -> Int { 5 - @away.size }
@@ -190,20 +212,20 @@ fn Model.is_enough(self, kind: Kind, ayes: Int, noes: Int) -> Bool {
 
 // A clerk has to part two votes that would read as one: by naming another question, or else by a
 // sentence between them.
-fn Model.part_from_last_vote(edit self, writing: Writing) {
+fn Model.part_from_last_vote(edit self, about: Size?, writing: Writing) {
   (form, depth, end) = @last_vote else return
   completes_it = (form, writing.form) is (:tally, :outcome | :outcome_then_tally)
     | (:outcome, :tally | :tally_then_outcome)
   if end == @minutes.size
       and completes_it
-      and not (writing.is_named(0) and @depth() is not none and @depth() != depth) {
+      and not (writing.is_named(0) and about is not none and about != depth) {
     @minutes.add(if writing.gap is :space { "There was a pause. " } else { "Note: a pause.\n" })
   }
 }
 
 // Returns the line where the tally ends, or that of the outcome if there's no tally.
-fn Model.write_vote(edit self, tally: Str, writing: Writing) -> Size {
-  @part_from_last_vote(writing)
+fn Model.write_vote(edit self, about: Size?, tally: Str, writing: Writing) -> Size {
+  @part_from_last_vote(about, writing)
   outcome = if writing.is_declared_carried { "carried" } else { "lost" }
   parts: List<Text> = match writing.form {
     :tally => [tally]
@@ -216,26 +238,27 @@ fn Model.write_vote(edit self, tally: Str, writing: Writing) -> Size {
   var line: Size = 0
   for at, part in parts {
     if at == 0 or part == tally { line = @minutes.count("\n") + part.count("\n") }
-    if writing.is_named(at) and @depth() is some(depth) {
+    if writing.is_named(at) and about is some(depth) {
       @minutes.add("The {"amendment to the ".repeat(depth)}motion: ")
     }
 
     @minutes.add("{part}.{writing.gap.text}")
   }
 
-  @last_vote = (writing.form, @depth(), @minutes.size)
+  @last_vote = (writing.form, about, @minutes.size)
   line
 }
 
 // However it's written, a vote settles one question at most.
-fn Model.vote(edit self, ayes: Int, noes: Int, abstentions: Int, writing: Writing) {
+fn Model.vote(edit self, about: Size?, ayes: Int, noes: Int, abstentions: Int, writing: Writing) {
   tally = if writing.is_in_counts and writing.form is not :both {
     ["Noes: {noes}", "Ayes: {ayes}", "Abstentions: {abstentions}"].join(".{writing.gap.text}")
   } else {
     "Vote: {ayes} for, {noes} against, {abstentions} abstaining"
   }
 
-  line = @write_vote(tally, writing)
+  line = @write_vote(about, tally, writing)
+  is_in_turn = about is not none and about == @depth()
   is_counted = writing.form is not :outcome
   has_carried = @pending.last() is some(put)
     and if is_counted {
@@ -248,12 +271,15 @@ fn Model.vote(edit self, ayes: Int, noes: Int, abstentions: Int, writing: Writin
     line,
     has_too_many_votes: is_counted and ayes + noes + abstentions > @present(),
     lacks_quorum: not @has_quorum(),
-    is_misdeclared: not @pending.is_empty()
+    is_misdeclared: is_in_turn
       and writing.form is not :tally
       and writing.is_declared_carried != has_carried,
+    is_refused: not is_in_turn,
   })
 
-  question = @pending.pop() else return
+  if not is_in_turn { return }
+
+  question = @pending.remove(@pending.size - 1)
   if not has_carried { return }
   if question.kind is :motion(_) {
     @adopted.push(question.words.join(" "))
@@ -268,11 +294,13 @@ fn Model.vote(edit self, ayes: Int, noes: Int, abstentions: Int, writing: Writin
   }
 }
 
-test "the minutes come to what the model says" (rules: List<Rule>, steps: List<Step>) {
+test "the minutes come to what the model says" (rules: List<Rule>, agenda: List<List<Step>>) {
   var model = Model {}, moments = List<(Size, List<Text>)>()
   strict: List<Rule> = [:fixed_quorum(4), :for_motions(:ordinary, :two_thirds, :present)]
   for rule in each(rules, strict) { model.take_step(:state(rule)) }
-  for step in steps {
+
+  // Several lists are joined, since one is seldom long enough to stack amendments and settle them.
+  for step in agenda.flat_map(steps => copy steps) {
     model.take_step(step)
     moments.push((model.minutes.size, model.pending.map(question => question.words.join(" "))))
   }
@@ -292,6 +320,7 @@ test "the minutes come to what the model says" (rules: List<Rule>, steps: List<S
     has_too_many_votes: entry.effect.flags.any(flag => flag is :exceeds_present(..)),
     lacks_quorum: entry.effect.flags.any(flag => flag is :no_quorum(..)),
     is_misdeclared: entry.effect.flags.any(flag => flag is :misdeclared(..)),
+    is_refused: entry.effect.flags.any(flag => flag is :out_of_turn(..) | :nothing_pending),
   })
 }
 
