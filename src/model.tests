@@ -105,18 +105,30 @@ type Check {
   is_refused: Bool,
 }
 
+fn Check.is_flagged(self) -> Bool {
+  @has_too_many_votes or @lacks_quorum or @is_misdeclared or @is_refused
+}
+
 type Kind = motion(Category) | edit_at | strike
 
 // Every word is unique. An amendment puts `words` at `at` in its target, in place of `removed`
 // words. One that strikes looks for its own `words` instead.
-type Pending { kind: Kind, words: List<Text>, at: Size = 0, removed: Size = 0 }
+type Pending {
+  kind: Kind,
+  words: List<Text>,
+  at: Size = 0,
+  removed: Size = 0,
+  flagged_lines: List<Size> = [],
+}
+
+type Adopted { words: Text, line: Size, flagged_lines: List<Size> }
 
 type Model {
   minutes: Text = "Present: Ana, Ben, Cy, Di, Ed.\n",
   rules: List<Rule> = [],
   away: Set<Person> = Set(),
   pending: List<Pending> = [],
-  adopted: List<Text> = [],
+  adopted: List<Adopted> = [],
   checks: List<Check> = [],
   // The form of the last vote, the depth that it's about, and where it ends in the minutes.
   last_vote: (Form, Size?, Size)? = none,
@@ -144,24 +156,23 @@ fn Model.take_step(edit self, step: Step) {
     :withdraw => if @depth() is some(depth) { @withdraw(depth) }
     :insert(choice) if not target.is_empty() => {
       at = choice % target.size
-      @minutes.add("Ben moved to insert \"{words}\" before \"{target[at]}\".\n")
-      @pending.push(Pending { kind: :edit_at, words: fresh, at })
+      question = Pending { kind: :edit_at, words: fresh, at }
+      @move(:ben, question, "to insert \"{words}\" before \"{target[at]}\".\n")
     }
     :replace(choice) if not target.is_empty() => {
       at = choice % target.size
-      @minutes.add("Cy moved to amend by replacing \"{target[at]}\" with \"{words}\". ")
-      @pending.push(Pending { kind: :edit_at, words: fresh, at, removed: 1 })
+      question = Pending { kind: :edit_at, words: fresh, at, removed: 1 }
+      @move(:cy, question, "to amend by replacing \"{target[at]}\" with \"{words}\". ")
     }
     :strike(choice) if not target.is_empty() => {
       word = target[choice % target.size]
-      @minutes.add("Di moved to strike \"{word}\". ")
-      @pending.push(Pending { kind: :strike, words: [word] })
+      @move(:di, Pending { kind: :strike, words: [word] }, "to strike \"{word}\". ")
     }
     else => {
       category: Category = if step is :move(chosen) { chosen } else { :ordinary }
       label = if category is :ordinary { "" } else { "a {category.name} motion " }
-      @minutes.add("Ana moved {label}\"{words}\". There was a debate.\n")
-      @pending.push(Pending { kind: :motion(category), words: fresh })
+      question = Pending { kind: :motion(category), words: fresh }
+      @move(:ana, question, "{label}\"{words}\". There was a debate.\n")
     }
   }
 }
@@ -170,9 +181,30 @@ fn Model.depth(self) -> Size? {
   @pending.reversed().find_where(question => question.kind is :motion(_))
 }
 
+// A flag marks every question that's pending. Lines are given from 0, and shown from 1.
+fn Model.flag(edit self, line: Size) {
+  for edit question in @pending { question.flagged_lines.push_unique(line + 1) }
+}
+
+// Whether the innermost question has no threshold of its own, or strikes what isn't there.
+fn Model.has_defect(self) -> Bool {
+  question = @pending.last() else return false
+  match question.kind {
+    :motion(category) => category is not :ordinary and @stated_threshold(question.kind) is none
+    :strike => not (question.words is [word] and @pending[@pending.size - 2].words.has(word))
+    :edit_at => false
+  }
+}
+
+fn Model.move(edit self, mover: Person, question: Pending, rest_of_sentence: Str) {
+  @pending.push(question)
+  if @away.has(mover) or @has_defect() { @flag(@minutes.count("\n")) }
+  @minutes.add("Cllr {mover.name} moved {rest_of_sentence}")
+}
+
 fn Model.withdraw(edit self, about: Size) {
   @minutes.add("The {"amendment to the ".repeat(about)}motion was withdrawn. ")
-  if about == @depth() { _ = @pending.pop() }
+  if about == @depth() { _ = @pending.pop() } else { @flag(@minutes.count("\n")) }
 }
 
 fn Model.present(self) -> Int { 5 - @away.size }
@@ -267,7 +299,7 @@ fn Model.vote(edit self, about: Size?, ayes: Int, noes: Int, abstentions: Int, w
       writing.is_declared_carried and @is_enough(put.kind, @present(), 0)
     }
 
-  @checks.push(Check {
+  check = Check {
     line,
     has_too_many_votes: is_counted and ayes + noes + abstentions > @present(),
     lacks_quorum: not @has_quorum(),
@@ -275,14 +307,17 @@ fn Model.vote(edit self, about: Size?, ayes: Int, noes: Int, abstentions: Int, w
       and writing.form is not :tally
       and writing.is_declared_carried != has_carried,
     is_refused: not is_in_turn,
-  })
+  }
 
+  @checks.push(check)
+  if check.is_flagged() or @has_defect() { @flag(line) }
   if not is_in_turn { return }
 
   question = @pending.remove(@pending.size - 1)
   if not has_carried { return }
   if question.kind is :motion(_) {
-    @adopted.push(question.words.join(" "))
+    words = question.words.join(" ")
+    @adopted.push(Adopted { words, line: line + 1, flagged_lines: question.flagged_lines })
     return
   }
 
@@ -311,8 +346,21 @@ test "the minutes come to what the model says" (rules: List<Rule>, agenda: List<
     expect pending.map(question => wording.join(question.words)) == expected
   }
 
-  adopted = decisions.adopted(minutes)
-  expect adopted.map(decision => wording.join(decision.settlement.question.words)) == model.adopted
+  expect model.adopted == decisions.adopted(minutes).map(decision => Adopted {
+    words: wording.join(decision.settlement.question.words),
+    line: decision.line,
+    flagged_lines: decision.flagged_lines,
+  })
+
+  printed = decisions.report_text(minutes)
+  blocks = printed.split_text("\n\n")
+  for at, adopted in model.adopted {
+    lines = blocks[at + 1].lines()
+    flagged = adopted.flagged_lines.map(line => "line {line}").join(", ")
+    expect lines[0] == "{at + 1}. “{adopted.words}”"
+    expect lines[2..].join("").trim()
+      == if flagged.is_empty() { "" } else { "FLAGGED: see {flagged}" }
+  }
 
   votes = minutes.entries.filter(entry => entry.statement is :vote(..))
   expect model.checks == votes.map(entry => Check {
