@@ -29,7 +29,8 @@
 - If the committee states no thresholds, a question needs a majority of the votes cast, and the
   quorum is a majority of the members.
 - A quorum or a threshold applies to the votes after it. "Motions need…" doesn't cover amendments.
-- A motion of a kind that has no threshold is flagged, and held to the ordinary one.
+- A motion's kind is the words between "a" or "the" and "motion", in "moved a budget motion" or "A
+  budget motion was moved". One that has no threshold is flagged, and held to the ordinary one.
 - Abstentions count toward a vote's total, but aren't votes cast. Nothing carries with no vote for it.
 - A tie isn't a majority, and there's no casting vote. Record one as "Carried.", and give the
   numbers after "Note:".

@@ -52,6 +52,18 @@ test "each kind of question is held to its own threshold" {
   ]
 }
 
+test "a motion's kind counts even if it's given before “moved”" {
+  opening = "Present: Ana, Ben, Cy, Di, Ed. Budget motions need two thirds of those present.\n"
+  moved = each("was moved by Ana", "was moved", "was then moved", "has been moved")
+  expect flags_of("{opening}A budget motion {moved} that we spend £9. Carried 3-2.")
+    == ["2: Recorded as carried, but it needs 4 in favor"]
+
+  ordinary = each("A motion", "The following motion", "After the budget debate, motion")
+  expect flags_of("{opening}{ordinary} {moved} that we wait. Carried 3-2.").is_empty()
+  expect flags_of("{opening}Ana opposed a budget motion and moved that we wait. Carried 3-2.")
+    .is_empty()
+}
+
 test "wording whose end is a guess is flagged, until it's put in quotes" {
   text = each(
     "that we close the stop at St. Mary's",

@@ -33,7 +33,7 @@ pub fn read_proposal(sentence: Span) -> Statement? {
   var proposal = if amendments.is_amendment(body) or subject.find(amendments.nouns) is not none {
     amendments.read_amendment(seconders.without_endings(body.without_stop()))
   } else {
-    read_motion(category(preamble), body)
+    read_motion(category(preamble) else passive_category(subject) else "", body)
   }
 
   proposal.mover = mover(subject, preamble)
@@ -85,10 +85,19 @@ fn mover(subject: Span, preamble: Span) -> Text? {
 }
 
 // Returns "budget" from "as a budget motion".
-fn category(preamble: Span) -> Text {
-  before_noun = preamble.before(preamble.find(nouns) else return "")
-  article = before_noun.tokens.find_last_where(token => articles.has(token.key)) else return ""
+fn category(words: Span) -> Text? {
+  before_noun = words.before(try words.find(nouns))
+  article = try before_noun.tokens.find_last_where(token => articles.has(token.key))
   before_noun.from(article + 1).normalized()
+}
+
+// Returns "budget" from "After a debate, a budget motion was then".
+fn passive_category(subject: Span) -> Text? {
+  mark = subject.tokens.find_last_where(token => token.key is "," | ";" | ":")
+  clause = subject.from(mark.map(at => at + 1) else 0)
+  noun = try clause.find(nouns)
+  auxiliaries = clause.from(noun + 1)
+  if people.is_passive(auxiliaries) and auxiliaries.size() <= 2 { category(clause) } else { none }
 }
 
 fn read_motion(category: Str, body: Span) -> Proposal {

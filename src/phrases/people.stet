@@ -141,7 +141,8 @@ fn is_name_in_lower_case(words: Span) -> Bool {
 }
 
 pub fn is_passive(subject: Span) -> Bool {
-  subject.last_key() is "was" | "were" | "is" | "be" | "been"
+  subject.tokens.last_where(token => not adverbs.has(token.key)) is some(last)
+    and last.key is "was" | "were" | "is" | "be" | "been"
 }
 
 // Drops a closing ", Jr.".
