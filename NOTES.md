@@ -15,8 +15,9 @@
 10. What's moved is the same with any of the seconder endings as with none.
 
 ## Other rules
-- The members are those listed after "Members:". Without that list, they're those in the first
-  "Present:", "Absent:" and "Apologies:" lists. A later "Present:" is a new roll call.
+- The members are those listed after "Members:". Until that list, they're those in the first
+  "Present:", "Absent:" and "Apologies:" lists, and it's flagged if it leaves one of those out. A
+  later "Present:" is a new roll call.
 - Any part of a name will do if it fits one member. A name that fits none or several is flagged, and
   changes no count.
 - A suffix is part of the name, in a list or as in "Lee, Jr., left". So "Tom Lee, Jr." and "Tom Lee,

@@ -100,10 +100,14 @@ test "only real people are counted" (drawn: List<Seat>, nobody: Nobody, has_memb
   }
 
   here = seats.filter(seat => seat.is_present)
+  away = seats.filter(seat => not seat.is_present)
+  var head: List<Text> = [
+    "Present: {list(here, nobody)}",
+    "{each("Absent", "Apologies")}: {list(away, nobody)}",
+  ]
+  if has_members_list { head.insert(each(0..=2), "Members: {list(seats, nobody)}") }
   minutes = Review("""
-    {if has_members_list { "Members: {list(seats, nobody)}" } else { "" }}
-    Present: {list(here, nobody)}
-    {each("Absent", "Apologies")}: {list(seats.filter(seat => not seat.is_present), nobody)}
+    {head.join("\n")}
     In attendance: Pat Day, Clerk, and 2 members of the public.
     Vote: {here.size} for, 0 against.
     Vote: {here.size} for, 1 against.

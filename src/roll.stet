@@ -75,6 +75,12 @@ pub fn Roll.record(edit self, movement: Movement, written: Str) {
 pub fn Roll.take_list(edit self, heading: Heading, listed: [Text]) -> List<Problem> {
   // Where there's no list of members, the first lists of those present and absent stand in for it.
   may_enroll = not @headings_seen.has(:members) and not @headings_seen.has(heading)
+  stand_ins: List<Member> = if may_enroll and heading is :members {
+    replace(edit @members, [])
+  } else {
+    []
+  }
+
   @headings_seen.push_unique(heading)
   if heading is :present {
     for edit member in @members { member.is_present = false }
@@ -85,15 +91,23 @@ pub fn Roll.take_list(edit self, heading: Heading, listed: [Text]) -> List<Probl
     {
       if numbers.starts_with_number(written) { fail Problem.head_count(written) }
       index = if may_enroll or heading is :members { @enroll(written) } else { @find(written) }
-      edit member = @members[index]
-      if member.is_present { fail Problem.listed_twice(member.written) }
-      member.is_present = heading is :present
+      @mark(index, heading is :present)
     } catch problem {
       problems.push(problem)
     }
   }
 
+  for earlier in stand_ins {
+    @mark(@find(earlier.written), earlier.is_present) catch problem { problems.push(problem) }
+  }
+
   problems
+}
+
+fn Roll.mark(edit self, index: Size, is_present: Bool) {
+  edit member = @members[index]
+  if member.is_present { fail Problem.listed_twice(member.written) }
+  member.is_present = is_present
 }
 
 fn Roll.enroll(edit self, written: Str) -> Size {

@@ -35,3 +35,10 @@ test "without a list of members, those present and absent make up the committee"
   expect roll.take_list(:absent, ["Mrs Smith", "ann lee"]) == [:listed_twice("ann lee")]
   expect roll.present_count() == 2 and roll.members.size == 3
 }
+
+test "a list of members replaces the lists that stood in for it" {
+  var roll = Roll.new()
+  expect roll.take_list(:present, ["Ruiz", "Mei", "Pat Day"]).is_empty()
+  expect roll.take_list(:members, ["Ana Ruiz", "Ben Lee", "Mei Lee"]) == [:unknown("Pat Day")]
+  expect roll.members == committee().members
+}
