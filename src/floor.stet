@@ -14,6 +14,7 @@ pub data Question { kind: Kind, words: List<Word>, mover: Text?, moved_at: Size 
 
 // The innermost question is the last. An amendment applies to the question just before it.
 pub type Floor { pub readonly questions: List<Question> = [] }
+  claim @questions.is_empty() or @questions[0].kind is :motion(_)
 
 pub fn Floor.new() -> Floor {
   claim result.questions.is_empty()
@@ -22,8 +23,17 @@ pub fn Floor.new() -> Floor {
 }
 
 // How deep the question at this index is: 0 for a motion, 1 for an amendment to it, and so on.
+pub spec fn has_degree(questions: [Question], index: Int, degree: Int) -> Bool {
+  0 <= degree <= index < questions.size
+    and questions[index - degree].kind is :motion(_)
+    and every at in index - degree + 1..=index { questions[at].kind is not :motion(_) }
+}
+
 pub fn Floor.degree(self, index: Size) -> Size {
   require index < @questions.size
+
+  claim never panics
+  claim has_degree(@questions, index, result)
 
   motion = @questions[..index + 1].find_last_where(question => question.kind is :motion(_))
   index - (motion else panic("`open` puts a motion under every amendment"))

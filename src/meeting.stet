@@ -81,6 +81,30 @@ pub fn Meeting.apply(edit self, statement: Statement, offset: Size) -> Effect {
     @floor.questions.first_items((old @floor).questions.size) == (old @floor).questions
   }
 
+  claim if result.settlement is some(settlement) {
+    floor.has_degree((old @floor).questions, @floor.questions.size, settlement.degree)
+  }
+
+  // A question is opened by its proposal, and leaves by a vote or a withdrawal that's in turn.
+  claim match statement {
+    :proposal(proposal) => result.settlement is none
+      and is_opened((old @floor).questions, proposal, offset, @floor.questions)
+    :vote(about, _) | :dropped(about, _) => (result.settlement is not none)
+        == means_innermost((old @floor).questions, about)
+      and (result.settlement is not none or @floor == old @floor)
+    else => result.settlement is none and @floor == old @floor
+  }
+
+  // Whatever is out of turn, or couldn't be read, is flagged.
+  claim if result.flags.is_empty() {
+    match statement {
+      :proposal(proposal) => proposal.unclear is none
+        and (proposal.kind is :motion(_) or means_innermost((old @floor).questions, proposal.about))
+      :vote(..) | :dropped(..) => result.settlement is not none
+      else => statement is not :unclear(_)
+    }
+  }
+
   // Nothing carries but by a vote, judged by the threshold for that question and those now present.
   claim if result.settlement is some(settlement) {
     settlement.has_carried()
@@ -112,6 +136,32 @@ pub fn Meeting.apply(edit self, statement: Statement, offset: Size) -> Effect {
   }
 }
 
+pub spec fn means_innermost(pending: [Question], about: Size?) -> Bool {
+  if about is some(degree) {
+    floor.has_degree(pending, pending.size - 1, degree)
+  } else {
+    pending.size > 0
+  }
+}
+
+// `after` is `before` and then just the question that was moved. An amendment that's out of turn is
+// void, and one with nothing to amend opens nothing.
+pub spec fn is_opened(
+  before: [Question],
+  moved: Proposal,
+  offset: Size,
+  after: [Question],
+) -> Bool {
+  question = Question { kind: moved.kind, words: moved.words, mover: moved.mover, moved_at: offset }
+  if moved.kind is :motion(_) or means_innermost(before, moved.about) {
+    after == before + [question]
+  } else if before.size > 0 {
+    after == before + [Question { ..question, kind: :void_amendment }]
+  } else {
+    after == before
+  }
+}
+
 pub spec fn is_checked(ballot: Ballot, house: House, raised: [Flag]) -> Bool {
   is_excessive =
     ballot is :counted(tally, _) and tally.ayes + tally.noes + tally.abstentions > house.present
@@ -129,6 +179,8 @@ fn record_each(edit attendance: Roll, movement: roll.Movement, names: [Text]) ->
 }
 
 pub fn Meeting.is_in_turn(self, about: Size?) -> Bool {
+  claim result == means_innermost(@floor.questions, about)
+
   not @floor.questions.is_empty() and (about is none or about == @floor.innermost_degree())
 }
 
