@@ -55,6 +55,10 @@ pub type Meeting {
 }
 
 pub fn Meeting.new() -> Meeting {
+  claim result.roll.members.is_empty() and result.floor.questions.is_empty()
+  claim result.orders.quorum is :of_members(share) and voting.is_majority(share)
+  claim every kind: Kind { voting.is_simple_majority(result.orders.threshold(kind)) }
+
   Meeting { roll: Roll.new(), orders: StandingOrders {}, floor: Floor.new() }
 }
 
@@ -103,6 +107,30 @@ pub fn Meeting.apply(edit self, statement: Statement, offset: Size) -> Effect {
       :vote(..) | :dropped(..) => result.settlement is not none
       else => statement is not :unclear(_)
     }
+  }
+
+  // The quorum and the thresholds change only as a rule says.
+  claim if statement is :rule(rule) {
+    standing_orders.is_adopted(old @orders, rule, @orders)
+  } else {
+    identical(@orders, old @orders)
+  }
+
+  // No motion of a special kind is put to the ordinary threshold without a flag.
+  claim if statement is :vote(..)
+      and result.flags.is_empty()
+      and result.settlement is some(settlement)
+      and settlement.question.kind is :motion(category) {
+    category.is_empty() or @orders.by_category.has(category)
+  }
+
+  // The vote on record is the one that was taken, and it's flagged if the clerk wrote otherwise.
+  claim if statement is :vote(_, ballot) and result.settlement is some(settlement) {
+    settlement.fate is :voted(vote)
+      and vote.ballot == ballot
+      and vote.verdict
+        == voting.judge(ballot, @orders.threshold(settlement.question.kind), @house())
+      and result.flags.any(flag => flag is :misdeclared(..)) == vote.verdict.is_misdeclared
   }
 
   // Nothing carries but by a vote, judged by the threshold for that question and those now present.

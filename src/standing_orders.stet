@@ -10,7 +10,22 @@ pub data StandingOrders {
   amendments: Threshold = Threshold {},
 }
 
+// `after` has this rule in place of any other of its kind, and nothing else differs.
+pub spec fn is_adopted(before: StandingOrders, rule: Rule, after: StandingOrders) -> Bool {
+  after.quorum == (if rule is :quorum(stated) { stated } else { before.quorum })
+    and after.amendments == (if rule is :amendments(stated) { stated } else { before.amendments })
+    and every category: Text {
+      if rule is :motions(named, stated) and named == category {
+        after.by_category.get(category) == stated
+      } else {
+        after.by_category.get(category) == before.by_category.get(category)
+      }
+    }
+}
+
 pub fn StandingOrders.adopt(edit self, rule: Rule) {
+  claim is_adopted(old self, rule, self)
+
   match rule {
     :quorum(quorum) => @quorum = quorum
     :motions(category, threshold) => @by_category[category] = threshold
@@ -20,6 +35,13 @@ pub fn StandingOrders.adopt(edit self, rule: Rule) {
 
 // A motion whose category has no threshold is treated as an ordinary one.
 pub fn StandingOrders.threshold(self, kind: Kind) -> Threshold {
+  claim match kind {
+    :motion(category) if @by_category.has(category) => result == @by_category[category]
+    :motion(_) if @by_category.has("") => result == @by_category[""]
+    :motion(_) => voting.is_simple_majority(result)
+    :amendment(_) | :void_amendment => result == @amendments
+  }
+
   :motion(category) = kind else return @amendments
   @by_category.get(category) else @by_category.get("") else Threshold {}
 }

@@ -50,6 +50,14 @@ pub spec fn reaches(count: Int, share: Share, whole: Int) -> Bool {
     }
 }
 
+pub spec fn is_majority(share: Share) -> Bool {
+  share.must_exceed and share.denominator == 2 * share.numerator
+}
+
+pub spec fn is_simple_majority(threshold: Threshold) -> Bool {
+  is_majority(threshold.share) and threshold.base is :cast
+}
+
 // Returns the fewest people who make up this share of `whole`.
 pub fn Share.fewest_of(self, whole: Size) -> Int {
   claim every count: Int { (count >= result) == reaches(count, self, whole) }
@@ -101,8 +109,16 @@ pub fn judge(ballot: Ballot, threshold: Threshold, house: House) -> Verdict {
     })
   }
 
-  claim if ballot is :counted(_, some(declared)) {
-    result.is_misdeclared == (declared != result.outcome)
+  claim result.is_misdeclared == match ballot {
+    :counted(_, some(declared)) | :unanimous(declared) | :uncounted(declared) =>
+      declared != result.outcome
+    :counted(_, none) => false
+  }
+
+  // With no tally, what's declared carried does carry, unless all those present are too few.
+  claim if ballot is :unanimous(:carried) | :uncounted(:carried) {
+    whole = if threshold.base is :members { house.members } else { house.present }
+    (result.outcome is :carried) == reaches(house.present, threshold.share, whole)
   }
 
   claim if ballot is :unanimous(:lost) | :uncounted(:lost) { result.outcome is :lost }
