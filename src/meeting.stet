@@ -109,6 +109,13 @@ pub fn Meeting.apply(edit self, statement: Statement, offset: Size) -> Effect {
     }
   }
 
+  // An arrival or a departure moves just those whom it names. Only a list can change the roll too.
+  claim match statement {
+    :movement(movement, names) =>
+      roll.have_moved((old @roll).members, movement, names, @roll.members)
+    else => statement is :list(..) or @roll == old @roll
+  }
+
   // The quorum and the thresholds change only as a rule says.
   claim if statement is :rule(rule) {
     standing_orders.is_adopted(old @orders, rule, @orders)
@@ -198,8 +205,12 @@ pub spec fn is_checked(ballot: Ballot, house: House, raised: [Flag]) -> Bool {
 }
 
 fn record_each(edit attendance: Roll, movement: roll.Movement, names: [Text]) -> List<Flag> {
+  claim roll.have_moved((old attendance).members, movement, names, attendance.members)
+
   var raised = List<Flag>()
-  for name in names {
+  for at, name in names {
+    invariant roll.have_moved((old attendance).members, movement, names[..at], attendance.members)
+
     attendance.record(movement, name) catch problem { raised.push(:attendance(problem)) }
   }
 

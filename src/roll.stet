@@ -30,13 +30,43 @@ pub Problem is Shown {
 }
 
 pub type Roll { pub readonly members: List<Member> = [], headings_seen: List<Heading> = [] }
+  // Nobody is on the roll twice under one name.
+  claim every at, member in @members {
+    every earlier in 0..at { @members[earlier].name != member.name }
+  }
 
 pub fn Roll.new() -> Roll { Roll {} }
 
 pub fn Roll.present_count(self) -> Size { @members.count(member => member.is_present) }
 
+// A name means the member who has exactly that name, or else the only one that it can stand for.
+pub spec fn is_meant(members: [Member], name: Name, at: Int) -> Bool {
+  0 <= at < members.size
+    and (members[at].name == name
+      or every other, member in members { name.can_stand_for(member.name) == (other == at) })
+}
+
+// Those who are named are now in or out of the room, and nothing else differs.
+pub spec fn have_moved(
+  before: [Member],
+  movement: Movement,
+  named: [Text],
+  after: [Member],
+) -> Bool {
+  after.size == before.size and every at, member in before {
+    is_named = any written in named { is_meant(before, Name(written), at) }
+    after[at] == Member {
+      ..member,
+      is_present: if is_named { movement is :arrived } else { member.is_present },
+    }
+  }
+}
+
 pub fn Roll.find(self, written: Str) -> Size {
   claim if succeeds { result < @members.size }
+  claim every at in 0..@members.size {
+    is_meant(@members, Name(written), at) == (succeeds and result == at)
+  }
 
   name = Name(written)
   if @members.find_where(member => member.name == name) is some(exact) { return exact }
@@ -59,6 +89,11 @@ pub fn Roll.record(edit self, movement: Movement, written: Str) {
   claim if fails { self == old self }
   claim if succeeds {
     @present_count() == (old self).present_count() + if movement is :arrived { 1 } else { -1 }
+  }
+
+  claim have_moved(old @members, movement, [written], @members)
+  claim succeeds == any at, member in old @members {
+    is_meant(old @members, Name(written), at) and member.is_present != (movement is :arrived)
   }
 
   index = @find(written)
