@@ -109,11 +109,13 @@ pub fn Meeting.apply(edit self, statement: Statement, offset: Size) -> Effect {
     }
   }
 
-  // An arrival or a departure moves just those whom it names. Only a list can change the roll too.
+  // The roll changes only as an arrival, a departure or a list says.
   claim match statement {
     :movement(movement, names) =>
       roll.have_moved((old @roll).members, movement, names, @roll.members)
-    else => statement is :list(..) or @roll == old @roll
+    :list(heading, names) =>
+      roll.follows_list(old @roll, heading, names, not result.flags.is_empty(), @roll)
+    else => @roll == old @roll
   }
 
   // The quorum and the thresholds change only as a rule says.

@@ -106,8 +106,42 @@ pub fn Roll.record(edit self, movement: Movement, written: Str) {
   member.is_present = movement is :arrived
 }
 
-// A list of those present is a roll call, so whoever it leaves out is absent.
+// A list of those present is a roll call, so whoever it leaves out is absent. No other list brings
+// anyone in. The count can fall short only if the list has a problem.
+pub spec fn follows_list(
+  before: Roll,
+  heading: Heading,
+  listed: [Text],
+  has_problem: Bool,
+  after: Roll,
+) -> Bool {
+  expected = if heading is :present {
+    listed.size
+  } else {
+    before.members.count(member => member.is_present)
+  }
+
+  present = after.members.count(member => member.is_present)
+  (present == expected or (has_problem and present < expected))
+    and if heading is :present {
+      every member in after.members {
+        if member.is_present {
+          any written in listed { Name(written).can_stand_for(member.name) }
+        }
+      }
+    }
+}
+
 pub fn Roll.take_list(edit self, heading: Heading, listed: [Text]) -> List<Problem> {
+  claim follows_list(old self, heading, listed, not result.is_empty(), self)
+
+  // The first list of members is the whole committee, and no list of another kind adds to it.
+  claim if (old @headings_seen).has(:members) {
+    heading is :members or @members.size == (old @members).size
+  } else if heading is :members {
+    @members.size == listed.size or (not result.is_empty() and @members.size < listed.size)
+  }
+
   // Where there's no list of members, the first lists of those present and absent stand in for it.
   may_enroll = not @headings_seen.has(:members) and not @headings_seen.has(heading)
   stand_ins: List<Member> = if may_enroll and heading is :members {
@@ -122,7 +156,15 @@ pub fn Roll.take_list(edit self, heading: Heading, listed: [Text]) -> List<Probl
   }
 
   var problems = List<Problem>()
-  for written in listed {
+  spec before = self
+  for at, written in listed {
+    invariant follows_list(before, heading, listed[..at], not problems.is_empty(), self)
+    invariant if may_enroll or heading is :members {
+      @members.size + problems.size == before.members.size + at
+    } else {
+      @members.size == before.members.size
+    }
+
     {
       if numbers.starts_with_number(written) { fail Problem.head_count(written) }
       index = if may_enroll or heading is :members { @enroll(written) } else { @find(written) }
@@ -132,7 +174,19 @@ pub fn Roll.take_list(edit self, heading: Heading, listed: [Text]) -> List<Probl
     }
   }
 
-  for earlier in stand_ins {
+  spec enrolled = self
+  spec had_problem = not problems.is_empty()
+  for at, earlier in stand_ins {
+    invariant @members.size == enrolled.members.size
+    invariant if had_problem { not problems.is_empty() }
+    invariant if at == 0 { self == enrolled }
+    invariant @present_count()
+      <= enrolled.present_count() + stand_ins[..at].count(member => member.is_present)
+    invariant if problems.is_empty() {
+      @present_count()
+        == enrolled.present_count() + stand_ins[..at].count(member => member.is_present)
+    }
+
     @mark(@find(earlier.written), earlier.is_present) catch problem { problems.push(problem) }
   }
 
