@@ -35,6 +35,8 @@ pub fn vocabulary(words: Str) -> Set<Text> {
   set
 }
 
+pub fn is_blank(char: Char) -> Bool { char.is_space() or char == byte_order_mark }
+
 fn is_word_char(char: Char) -> Bool {
   not char.is_space() and not unicode.is_punctuation_or_symbol(char)
 }
@@ -90,7 +92,7 @@ fn starts_quoted_words(text: Str) -> Bool {
 pub fn tokenize(line: Str) -> List<Token> {
   var tokens = List<Token>(), start: Size = 0
   while first_char(line[start..]) is some(char) {
-    if char.is_space() or char == byte_order_mark {
+    if is_blank(char) {
       start += char.utf8_size()
       continue
     }

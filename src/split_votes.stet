@@ -1,19 +1,81 @@
 // Joins a vote that's written as several sentences, as in "Ayes: 3. Noes: 2. Carried."
 import ./floor { Floor }
+import ./meeting { Statement }
 import ./phrases/votes
 import ./review { Entry }
 import ./sentences { Span, tokenize }
-import ./voting { Column, Votes }
+import ./voting { Column, Tally, Votes }
+
+pub spec fn has_blank_between(first: Entry, second: Entry, minutes: Str) -> Bool {
+  minutes.slice(first.end, second.start) is some(gap)
+    and every char in gap.chars { sentences.is_blank(char) }
+}
 
 // Any sentence parts two entries, even one that isn't recognized.
 fn are_neighbors(first: Entry, second: Entry, minutes: Str) -> Bool {
-  tokenize(minutes[first.end..second.start]).is_empty()
+  claim result == has_blank_between(first, second, minutes)
+
+  minutes[first.end..second.start].chars.all(char => sentences.is_blank(char))
+}
+
+// The number that the counts from `first` up to, but not including, `end` give for this column.
+pub spec fn number_in(entries: [Entry], first: Int, end: Int, column: Column) -> Votes? {
+  if not (0 <= first < end <= entries.size) { return none }
+  if entries[end - 1].statement is :count(found, number) and found == column { return number }
+  number_in(entries, first, end - 1, column)
+}
+
+// Where the tally that this entry belongs to begins. Anything but a count stands alone.
+pub spec fn tally_start(entries: [Entry], minutes: Str, at: Int) -> Int {
+  claim min(at, 0) <= result <= at
+
+  if not (0 < at < entries.size) or entries[at - 1].statement is not :count(..) { return at }
+
+  :count(column, _) = entries[at].statement else return at
+  first = tally_start(entries, minutes, at - 1)
+  goes_on = number_in(entries, first, at, column) is none
+    and has_blank_between(entries[at - 1], entries[at], minutes)
+  if goes_on { first } else { at }
+}
+
+// A tally's last count becomes its vote, or is flagged if a side is missing. Nothing else changes.
+pub spec fn is_tallied(before: [Entry], minutes: Str, at: Int, after: Entry) -> Bool {
+  entry = before.get(at) else return false
+  if entry.statement is not :count(..) or tally_start(before, minutes, at + 1) <= at {
+    return after == entry
+  }
+
+  if after != (Entry { ..entry, statement: after.statement }) { return false }
+
+  first = tally_start(before, minutes, at)
+  (some(ayes), some(noes)) = (
+    number_in(before, first, at + 1, :ayes),
+    number_in(before, first, at + 1, :noes),
+  ) else return after.statement is :unclear(:vote)
+  abstentions = number_in(before, first, at + 1, :abstentions) else 0
+  after.statement == :vote(none, :counted(Tally { ayes, noes, abstentions }, none))
 }
 
 // Gives each tally that's written as counts to the last of them.
 pub fn join_counts(edit entries: [Entry], minutes: Str) {
+  claim every at, entry in entries { is_tallied(old entries, minutes, at, entry) }
+
+  // No count is a vote all by itself.
+  claim every at, entry in entries {
+    if (old entries)[at].statement is :count(..) and entry.statement is :vote(..) {
+      at > 0 and entries[at - 1].statement is :count(..)
+    }
+  }
+
   var counts = Map<Column, Votes>()
   for at in 0..entries.size {
+    invariant every later in at..entries.size { entries[later] == (old entries)[later] }
+    invariant every done in 0..at { is_tallied(old entries, minutes, done, entries[done]) }
+    invariant every column: Column {
+      counts.get(column)
+        == number_in(old entries, tally_start(old entries, minutes, at), at, column)
+    }
+
     :count(column, number) = entries[at].statement else continue
     counts[column] = number
     goes_on = entries.get(at + 1) is some(next)
