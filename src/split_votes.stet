@@ -1,5 +1,5 @@
 // Joins a vote that's written as several sentences, as in "Ayes: 3. Noes: 2. Carried."
-import ./floor { Floor }
+import ./floor { Floor, Question }
 import ./meeting { Statement }
 import ./phrases/votes
 import ./review { Entry }
@@ -93,9 +93,73 @@ pub fn join_counts(edit entries: [Entry], minutes: Str) {
   }
 }
 
+pub spec fn are_halves(tally: Statement, outcome: Statement) -> Bool {
+  tally is :vote(_, :counted(_, none)) and outcome is :vote(_, :unanimous(_) | :uncounted(_))
+}
+
+// A tally and an outcome, in either order, have only counts between them, and the second names no
+// other question. `pending` is what the first finds on the floor.
+pub spec fn are_one_vote(
+  entries: [Entry],
+  minutes: Str,
+  at: Int,
+  partner: Int,
+  pending: [Question],
+) -> Bool {
+  if not (0 <= at < partner < entries.size) { return false }
+
+  (first, second) = (entries[at].statement, entries[partner].statement)
+  (:vote(first_about, _), :vote(second_about, _)) = (first, second) else return false
+  (are_halves(first, second) or are_halves(second, first))
+    and has_blank_between(entries[at], entries[at + 1], minutes)
+    and every between in at + 1..partner { entries[between].statement is :count(..) }
+    and (second_about is none
+      or second_about == first_about
+      or (first_about is none and meeting.means_innermost(pending, second_about)))
+}
+
+// The tally has become the whole vote, and the outcome does nothing.
+pub spec fn are_merged(
+  tally: Statement,
+  outcome: Statement,
+  vote: Statement,
+  rest: Statement,
+) -> Bool {
+  tally is :vote(tally_about, :counted(written, none))
+    and outcome is :vote(outcome_about, :unanimous(declared) | :uncounted(declared))
+    and vote is :vote(about, :counted(counted, some(stated)))
+    and about == (tally_about else outcome_about)
+    and stated == declared
+    and (counted == written or (declared is :lost and counted == written.as_defeat()))
+    and rest is :outcome_of_tally
+}
+
+pub spec fn are_joined(before: [Entry], at: Int, partner: Int, after: [Entry]) -> Bool {
+  if not (0 <= at < partner < before.size and before.size == after.size) { return false }
+
+  (first, second) = (before[at].statement, before[partner].statement)
+  are_merged(first, second, after[at].statement, after[partner].statement)
+    or are_merged(second, first, after[partner].statement, after[at].statement)
+}
+
 // Pairs the first of these entries with the outcome or the tally after it, once `join_counts` has
 // run. `before` is the floor as the first entry finds it.
 pub fn join_outcome(edit entries: [Entry], minutes: Str, before: Floor) {
+  claim every at, entry in entries {
+    entry == Entry { ..(old entries)[at], statement: entry.statement }
+  }
+
+  claim every partner in 0..entries.size {
+    if are_one_vote(old entries, minutes, 0, partner, before.questions) {
+      are_joined(old entries, 0, partner, entries)
+        and every at in 1..entries.size { at == partner or entries[at] == (old entries)[at] }
+    }
+  }
+
+  claim entries == old entries or any partner in 0..entries.size {
+    are_one_vote(old entries, minutes, 0, partner, before.questions)
+  }
+
   [first, next, ..] = entries else return
   if first.statement is not :vote(..) or next.statement is not :vote(..) | :count(..) { return }
   if not are_neighbors(first, next, minutes) { return }
