@@ -10,7 +10,15 @@ pub data Entry { line: Size, start: Size, end: Size, statement: Statement, effec
 
 pub fn Entry.is_flagged(self) -> Bool { not @effect.flags.is_empty() }
 
+// No entry is empty, and each ends before any later one starts.
+pub spec fn are_in_order(entries: [Entry]) -> Bool {
+  every at, entry in entries {
+    entry.start < entry.end and every earlier in 0..at { entries[earlier].end <= entry.start }
+  }
+}
+
 pub type Review { pub readonly entries: List<Entry>, pub readonly at_end: Meeting }
+  claim are_in_order(@entries)
 
 pub fn Review.new(minutes: Str) -> Review {
   var entries = recognized(minutes), current = Meeting.new()
@@ -25,10 +33,20 @@ pub fn Review.new(minutes: Str) -> Review {
 
 // Reads each sentence by itself, and leaves its effect to be filled in.
 fn recognized(minutes: Str) -> List<Entry> {
+  claim are_in_order(result)
+
   var entries = List<Entry>(), line_start: Size = 0
   for line_index, line in minutes.split_inclusive('\n') {
+    invariant are_in_order(entries) and every entry in entries { entry.end <= line_start }
+
     tokens = sentences.tokenize(line)
-    for sentence in Span { line, tokens }.sentences() {
+    on_line = Span { line, tokens }.sentences()
+    for at, sentence in on_line {
+      invariant are_in_order(entries)
+      invariant every entry in entries {
+        entry.end <= line_start + if at == 0 { 0 } else { on_line[at - 1].end() }
+      }
+
       // "Note:" is the clerk's way to keep the rest of a line from being read.
       if sentence.key(0) == "note" and sentence.key(1) == ":" { break }
 
@@ -46,6 +64,8 @@ fn recognized(minutes: Str) -> List<Entry> {
 
 // Returns the entries that begin from `start` up to, but not including, `end`.
 pub fn Review.between(self, start: Size, end: Size) -> [Entry] {
+  claim result == @entries.filter(entry => start <= entry.start < end)
+
   later = @entries[@entries.partition_point(entry => entry.start < start)..]
   later[..later.partition_point(entry => entry.start < end)]
 }

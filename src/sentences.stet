@@ -54,6 +54,8 @@ pub fn is_capitalized(text: Str) -> Bool {
 
 // "O'Neill", "sub-amendment", "7:45" and "2/3" are one word each, but "5-2" is two numbers.
 fn word_size(text: Str) -> Size {
+  claim if starts_word(text) { result > 0 }
+
   var previous: Char = ' '
   for (at, char) in unicode.char_indices(text) {
     joiners = if previous.is_digit() { "./:" } else { ".-'’" }
@@ -89,9 +91,22 @@ fn starts_quoted_words(text: Str) -> Bool {
   first_char(text) is some(char) and not char.is_space() and char is not '.' | ',' | ';'
 }
 
+// No token is empty, and each ends before any later one starts.
+pub spec fn are_in_order(tokens: [Token], line_size: Int) -> Bool {
+  every at, token in tokens {
+    token.start < token.end <= line_size
+      and every earlier in 0..at { tokens[earlier].end <= token.start }
+  }
+}
+
 pub fn tokenize(line: Str) -> List<Token> {
+  claim are_in_order(result, line.size)
+
   var tokens = List<Token>(), start: Size = 0
   while first_char(line[start..]) is some(char) {
+    // The prover can find this by itself, but only by a long search.
+    invariant start <= line.size and are_in_order(tokens, start)
+
     if is_blank(char) {
       start += char.utf8_size()
       continue
@@ -215,9 +230,25 @@ pub fn is_initials(key: Str) -> Bool {
   key.split('.').all(part => part.char_list() is [char] and unicode.is_letter(char))
 }
 
+pub spec fn Span.start(self) -> Int { @tokens.first()?.start else 0 }
+pub spec fn Span.end(self) -> Int { @tokens.last()?.end else 0 }
+
 pub fn Span.sentences(self) -> List<Span> {
+  claim if are_in_order(@tokens, @line.size) {
+    every at, sentence in result {
+      sentence.line == @line
+        and sentence.start() < sentence.end() <= @line.size
+        and every earlier in 0..at { result[earlier].end() <= sentence.start() }
+    }
+  }
+
   var sentences = List<Span>(), first: Size = 0
   for at in 0..@size() {
+    invariant first <= at
+    invariant if are_in_order(@tokens, @line.size) {
+      every sentence in sentences { first > 0 and sentence.end() <= @tokens[first - 1].end }
+    }
+
     if @ends_sentence_at(at) {
       sentences.push(@before(at + 1).from(first))
       first = at + 1
