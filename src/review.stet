@@ -17,18 +17,49 @@ pub spec fn are_in_order(entries: [Entry]) -> Bool {
   }
 }
 
-pub type Review { pub readonly entries: List<Entry>, pub readonly at_end: Meeting }
+// `Meeting.apply` in a form that a claim can call. To a claim, it's none if the call doesn't
+// return.
+pub fn applied(before: Meeting, statement: Statement, offset: Size) -> (Effect, Meeting)? {
+  var after = copy before
+  effect = after.apply(statement, offset)
+  (effect, after)
+}
+
+pub spec fn leads_to(before: Meeting, entry: Entry, after: Meeting) -> Bool {
+  applied(before, entry.statement, entry.start) is some((effect, next))
+    and identical(effect, entry.effect)
+    and identical(next, after)
+}
+
+pub type Review {
+  pub readonly entries: List<Entry>,
+  pub readonly at_end: Meeting,
+  // The meeting as each entry finds it, and then as the last one leaves it.
+  pub readonly history: ProofOnly<List<Meeting>>,
+}
   claim are_in_order(@entries)
+
+  // Every entry's result and flags come from all the statements above it, and from nothing else.
+  claim @history.size == @entries.size + 1
+    and identical(@history[0], Meeting.new())
+    and every at, entry in @entries { leads_to(@history[at], entry, @history[at + 1]) }
+    and identical(@history[@entries.size], @at_end)
 
 pub fn Review.new(minutes: Str) -> Review {
   var entries = recognized(minutes), current = Meeting.new()
   split_votes.join_counts(edit entries, minutes)
+  spec var history: List<Meeting> = [current]
   for at in 0..entries.size {
+    invariant history.size == at + 1 and identical(history[at], current)
+    invariant identical(history[0], Meeting.new())
+    invariant every done in 0..at { leads_to(history[done], entries[done], history[done + 1]) }
+
     split_votes.join_outcome(edit entries[at..], minutes, current.floor)
     entries[at].effect = current.apply(entries[at].statement, entries[at].start)
+    spec history += [current]
   }
 
-  Review { entries, at_end: current }
+  Review { entries, at_end: current, history: proof_only(history) }
 }
 
 // Reads each sentence by itself, and leaves its effect to be filled in.
@@ -72,8 +103,15 @@ pub fn Review.between(self, start: Size, end: Size) -> [Entry] {
 
 // A sentence counts as soon as the caret is past its first letter.
 pub fn Review.meeting_at(self, caret: Size) -> Meeting {
+  claim identical(result, @history[@entries.count(entry => entry.start < caret)])
+
   var current = Meeting.new()
-  for entry in @between(0, caret) { _ = current.apply(entry.statement, entry.start) }
+  for at, entry in @between(0, caret) {
+    invariant identical(current, @history[at])
+
+    _ = current.apply(entry.statement, entry.start)
+  }
+
   current
 }
 
