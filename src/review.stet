@@ -46,20 +46,40 @@ pub type Review {
     and identical(@history[@entries.size], @at_end)
 
 pub fn Review.new(minutes: Str) -> Review {
-  var entries = recognized(minutes), current = Meeting.new()
-  split_votes.join_counts(edit entries, minutes)
+  claim split_votes.are_paired(tallied(minutes), minutes, result.history, result.entries)
+
+  // No tally and its outcome are left as two votes, which could settle two questions.
+  claim split_votes.has_no_split_vote(result.entries, minutes, result.history)
+
+  var entries = tallied(minutes), current = Meeting.new()
+  spec unpaired = entries
   spec var history: List<Meeting> = [current]
   for at in 0..entries.size {
     invariant history.size == at + 1 and identical(history[at], current)
     invariant identical(history[0], Meeting.new())
     invariant every done in 0..at { leads_to(history[done], entries[done], history[done + 1]) }
+    invariant split_votes.are_paired(unpaired, minutes, history, entries)
+    invariant split_votes.has_no_split_vote(entries, minutes, history)
 
-    split_votes.join_outcome(edit entries[at..], minutes, current.floor)
+    spec before = entries
+    split_votes.join_outcome(edit entries, at, minutes, current.floor)
     entries[at].effect = current.apply(entries[at].statement, entries[at].start)
+    proof split_votes.pairing_goes_on(unpaired, minutes, history, current, before, entries)
     spec history += [current]
   }
 
   Review { entries, at_end: current, history: proof_only(history) }
+}
+
+fn tallied(minutes: Str) -> List<Entry> {
+  claim are_in_order(result) and result.size == recognized(minutes).size
+  claim every at, entry in result {
+    split_votes.is_tallied(recognized(minutes), minutes, at, entry)
+  }
+
+  var entries = recognized(minutes)
+  split_votes.join_counts(edit entries, minutes)
+  entries
 }
 
 // Reads each sentence by itself, and leaves its effect to be filled in.

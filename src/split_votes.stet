@@ -1,6 +1,8 @@
 // Joins a vote that's written as several sentences, as in "Ayes: 3. Noes: 2. Carried."
+part proofs/split_votes
+
 import ./floor { Floor, Question }
-import ./meeting { Statement }
+import ./meeting { Meeting, Statement }
 import ./phrases/votes
 import ./review { Entry }
 import ./sentences { Span, tokenize }
@@ -142,31 +144,76 @@ pub spec fn are_joined(before: [Entry], at: Int, partner: Int, after: [Entry]) -
     or are_merged(second, first, after[partner].statement, after[at].statement)
 }
 
-// Pairs the first of these entries with the outcome or the tally after it, once `join_counts` has
-// run. `before` is the floor as the first entry finds it.
-pub fn join_outcome(edit entries: [Entry], minutes: Str, before: Floor) {
-  claim every at, entry in entries {
-    entry == Entry { ..(old entries)[at], statement: entry.statement }
-  }
+// These two were one vote, and have been joined. Here and below, `history` has the meeting that
+// each entry finds, as far as they've been read.
+pub spec fn is_pair(
+  before: [Entry],
+  minutes: Str,
+  history: [Meeting],
+  at: Int,
+  partner: Int,
+  after: [Entry],
+) -> Bool {
+  opaque
 
-  claim every partner in 0..entries.size {
-    if are_one_vote(old entries, minutes, 0, partner, before.questions) {
-      are_joined(old entries, 0, partner, entries)
-        and every at in 1..entries.size { at == partner or entries[at] == (old entries)[at] }
+  0 <= at < history.size
+    and are_one_vote(before, minutes, at, partner, history[at].floor.questions)
+    and are_joined(before, at, partner, after)
+}
+
+// Every entry says what it did before, unless it's one of a pair.
+pub spec fn are_paired(before: [Entry], minutes: Str, history: [Meeting], after: [Entry]) -> Bool {
+  after.size == before.size and every at, entry in after {
+    entry == Entry { ..before[at], statement: entry.statement, effect: entry.effect }
+      and (entry.statement == before[at].statement or any other in 0..after.size {
+        is_pair(before, minutes, history, at, other, after)
+          or is_pair(before, minutes, history, other, at, after)
+      })
+  }
+}
+
+pub spec fn has_no_split_vote(entries: [Entry], minutes: Str, history: [Meeting]) -> Bool {
+  every at in 0..history.size - 1 {
+    every partner in 0..entries.size {
+      not are_one_vote(entries, minutes, at, partner, history[at].floor.questions)
     }
   }
+}
 
-  claim entries == old entries or any partner in 0..entries.size {
-    are_one_vote(old entries, minutes, 0, partner, before.questions)
+// The entry at this index has been joined to its other half, if it has one. No other statement
+// differs.
+pub spec fn is_paired_at(
+  before: [Entry],
+  minutes: Str,
+  at: Int,
+  pending: [Question],
+  after: [Entry],
+) -> Bool {
+  after.size == before.size and every other, entry in after {
+    entry == Entry { ..before[other], statement: entry.statement, effect: entry.effect }
+      and if are_one_vote(before, minutes, at, other, pending) {
+        are_joined(before, at, other, after)
+      } else {
+        entry.statement == before[other].statement
+          or (other == at and any partner in 0..before.size {
+            are_one_vote(before, minutes, at, partner, pending)
+          })
+      }
   }
+}
 
-  [first, next, ..] = entries else return
+// Pairs the entry at this index with the outcome or the tally after it, once `join_counts` has run.
+// `before` is the floor as that entry finds it.
+pub fn join_outcome(edit entries: [Entry], at: Size, minutes: Str, before: Floor) {
+  claim is_paired_at(old entries, minutes, at, before.questions, entries)
+
+  [first, next, ..] = entries[at..] else return
   if first.statement is not :vote(..) or next.statement is not :vote(..) | :count(..) { return }
   if not are_neighbors(first, next, minutes) { return }
 
-  after_counts = entries[1..].find_where(entry => entry.statement is not :count(..))
+  counts = entries[at + 1..].find_where(entry => entry.statement is not :count(..))
     else panic("`join_counts` replaces the last count of every tally")
-  join(edit entries[0], edit entries[1..][after_counts], minutes, before)
+  entries.edit_two(at, at + 1 + counts, (one, other) => join(edit one, edit other, minutes, before))
 }
 
 // If the two are one vote, gives all of it to the tally's sentence, so that neither can be joined
