@@ -1,5 +1,6 @@
 // The list of decisions: each motion that carried, in the wording that it had by then.
 import ./describe
+import ./guarantees
 import ./meeting { Settlement }
 import ./paragraphs { Paragraph, blank }
 import ./review { Entry, Review }
@@ -22,13 +23,42 @@ fn adopted_motion(entry: Entry) -> Settlement? {
   if settlement.degree == 0 and settlement.has_carried() { settlement } else { none }
 }
 
+// The decision's lines are that of this vote, and those of just the flagged sentences from the
+// moving of its motion to the vote.
+pub spec fn has_lines_of(decision: Decision, vote: Entry, entries: [Entry]) -> Bool {
+  decision.line == vote.line + 1 and every line: Size {
+    decision.flagged_lines.has(line) == any entry in entries {
+      decision.settlement.question.moved_at <= entry.start <= vote.start
+        and entry.effect.flags.size > 0
+        and entry.line + 1 == line
+    }
+  }
+}
+
 pub fn adopted(minutes: Review) -> List<Decision> {
   claim result.map(decision => decision.settlement)
     == minutes.entries.filter_map(entry => adopted_motion(entry))
 
+  claim every decision in result {
+    any vote in minutes.entries {
+      vote.effect.settlement == decision.settlement
+        and has_lines_of(decision, vote, minutes.entries)
+    }
+  }
+
+  // No amendment is listed as a decision, and none whose vote was flagged passes for sound.
+  claim every decision in result {
+    decision.settlement.question.kind is :motion(_) and any vote in minutes.entries {
+      vote.effect.settlement == decision.settlement
+        and (vote.effect.flags.is_empty() or decision.flagged_lines.has(decision.line))
+    }
+  }
+
   var decisions = List<Decision>()
-  for entry in minutes.entries {
+  for at, entry in minutes.entries {
     settlement = adopted_motion(entry) else continue
+    proof guarantees.every_question_was_moved(minutes, at)
+    prove settlement.question.moved_at <= entry.start and settlement.question.kind is :motion(_)
     debate = minutes.between(settlement.question.moved_at, entry.end)
     decisions.push(Decision {
       settlement,
@@ -41,6 +71,11 @@ pub fn adopted(minutes: Review) -> List<Decision> {
 }
 
 fn flagged_lines(entries: [Entry]) -> List<Size> {
+  claim every line: Size {
+    result.has(line)
+      == any entry in entries { entry.effect.flags.size > 0 and entry.line + 1 == line }
+  }
+
   var lines = List<Size>()
   for entry in entries {
     if entry.is_flagged() { lines.push(entry.line + 1) }
