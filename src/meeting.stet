@@ -99,12 +99,13 @@ pub fn Meeting.apply(edit self, statement: Statement, offset: Size) -> Effect {
     else => result.settlement is none and @floor == old @floor
   }
 
-  // Whatever is out of turn, or couldn't be read, is flagged.
+  // Whatever is out of turn, has a stranger come or go, or couldn't be read is flagged.
   claim if result.flags.is_empty() {
     match statement {
       :proposal(proposal) => proposal.unclear is none
         and (proposal.kind is :motion(_) or means_innermost((old @floor).questions, proposal.about))
       :vote(..) | :dropped(..) => result.settlement is not none
+      :movement(_, names) => roll.are_members(@roll.members, names)
       else => statement is not :unclear(_)
     }
   }
@@ -131,6 +132,13 @@ pub fn Meeting.apply(edit self, statement: Statement, offset: Size) -> Effect {
       and result.settlement is some(settlement)
       and settlement.question.kind is :motion(category) {
     category.is_empty() or @orders.by_category.has(category)
+  }
+
+  // An amendment that can't be applied is never voted on without a flag.
+  claim if statement is :vote(..)
+      and (old @floor).questions is [.., target, innermost]
+      and innermost.kind is :amendment(action) {
+    wording.fits(target.words, action, innermost.words) or not result.flags.is_empty()
   }
 
   // The vote on record is the one that was taken, and it's flagged if the clerk wrote otherwise.
@@ -208,10 +216,12 @@ pub spec fn is_checked(ballot: Ballot, house: House, raised: [Flag]) -> Bool {
 
 fn record_each(edit attendance: Roll, movement: roll.Movement, names: [Text]) -> List<Flag> {
   claim roll.have_moved((old attendance).members, movement, names, attendance.members)
+  claim if result.is_empty() { roll.are_members(attendance.members, names) }
 
   var raised = List<Flag>()
   for at, name in names {
     invariant roll.have_moved((old attendance).members, movement, names[..at], attendance.members)
+    invariant if raised.is_empty() { roll.are_members(attendance.members, names[..at]) }
 
     attendance.record(movement, name) catch problem { raised.push(:attendance(problem)) }
   }

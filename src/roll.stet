@@ -46,6 +46,12 @@ pub spec fn is_meant(members: [Member], name: Name, at: Int) -> Bool {
       or every other, member in members { name.can_stand_for(member.name) == (other == at) })
 }
 
+pub spec fn are_members(members: [Member], named: [Text]) -> Bool {
+  every written in named {
+    any at in 0..members.size { is_meant(members, Name(written), at) }
+  }
+}
+
 // Those who are named are now in or out of the room, and nothing else differs.
 pub spec fn have_moved(
   before: [Member],

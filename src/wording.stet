@@ -84,10 +84,9 @@ pub spec fn is_amended(before: [Word], action: Action, words: [Word], after: [Wo
     :replace(phrase) => is_replaced(before, phrase, words, after)
     :insert_before(phrase) => is_replaced(before, phrase, words + phrase, after)
     :insert_after(phrase) => is_replaced(before, phrase, phrase + words, after)
+    :add if before.last() is some(stop) and stop.text == "." and words.last()?.text != "." =>
+      after == before[..before.size - 1] + words + [stop]
     :add => after == before + words
-      or before.last() is some(stop)
-        and stop.text == "."
-        and after == before[..before.size - 1] + words + [stop]
     :substitute => after == words
   }
 }
