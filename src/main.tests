@@ -1,6 +1,7 @@
 // These tests run the real main on a fake terminal. Time is simulated, so waiting takes no time.
 import sockets { FakeSignals }
 import system { FakeDisk, FakeEnv, FakeLog, FakeStdin, FakeStdout }
+import tasks
 import unix { FakeTerminal }
 
 with Env = FakeEnv { vars: Map(), arguments: ["minutes.txt"] },
@@ -36,6 +37,22 @@ test "minutes that can't be saved are printed at the end" {
   Stdin.after(2s, "\x11")
   expect main() == 2
   expect Stdout.out.contains("NOT SAVED") and Stdout.out.ends_with("Tea was served.\n")
+}
+
+test "quitting replaces nobody else's changes, and prints what was typed" {
+  run_as_written()
+  Stdin.after(300ms, "Tea.")
+  Stdin.after(each(400ms, 3s), each("\x11", "\x03"))
+  (exit_code, _) = tasks.all(
+    () => main(),
+    () => {
+      _ = tasks.sleep(200ms)
+      io.save("minutes.txt", "theirs")
+    },
+  )
+
+  expect exit_code == 2 and Stdout.out.ends_with("Tea.\n")
+  expect io.read_text("minutes.txt") == "theirs"
 }
 
 test "a file that isn't text is left alone" {

@@ -50,3 +50,19 @@ test "a crash or a power cut leaves the old minutes or the new, and never a part
   Disk.restart(Sim.below(9))
   expect open_minutes().saved is "old" | "old and new"
 }
+
+test "a save that failed doesn't let the next one replace someone else's" {
+  var file = open_minutes()
+  simulate(() => file.save("ours") catch io.Error(_) {})
+  io.save("minutes.txt", "theirs")
+  expect file.save("ours, and more") fails ChangedElsewhere {}
+  expect open_minutes().saved == "theirs"
+}
+
+test "an edit that's undone is saved again, in case its failed save reached the disk" {
+  var file = open_minutes()
+  file.save("right")
+  simulate(() => file.save("wrong") catch io.Error(_) {})
+  file.save("right")
+  expect open_minutes().saved == "right"
+}
