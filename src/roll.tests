@@ -42,3 +42,10 @@ test "a list of members replaces the lists that stood in for it" {
   expect roll.take_list(:members, ["Ana Ruiz", "Ben Lee", "Mei Lee"]) == [:unknown("Pat Day")]
   expect roll.members == committee().members
 }
+
+test "a later roll call adds no members even without a list of them" {
+  var roll = Roll.new()
+  expect roll.take_list(:present, ["Ana Ruiz", "Ben Lee"]).is_empty()
+  expect roll.take_list(:present, ["Ruiz", "Pat Day"]) == [:unknown("Pat Day")]
+  expect roll.members.map(member => member.is_present) == [true, false]
+}

@@ -13,6 +13,7 @@ test "a threshold has a share and a base" {
     ("more than half of the members", Threshold { base: :members }),
     ("a two-thirds majority of those present and voting", Threshold { share: two_thirds }),
     ("at least two thirds of those present", Threshold { share: two_thirds, base: :present }),
+    ("four fifths of members voting", Threshold { share: Share { numerator: 4, denominator: 5 } }),
     ("60% of votes cast", Threshold { share: Share { numerator: 60, denominator: 100 } }),
   )
   expect statement("All other motions need {words}.") == :rule(:motions("", expected))

@@ -67,5 +67,6 @@ test "a question can end without a vote" {
   expect statement("Chen withdrew her motion.") == :dropped(0, :withdrawn)
   expect statement("The chair ruled the amendment out of order.") == :dropped(1, :out_of_order)
   expect statement("The motion failed for lack of a second.") == :dropped(0, :not_seconded)
+  expect statement("The amendment was not seconded.") == :dropped(1, :not_seconded)
   expect statement("The motion was deferred to March.") == :dropped(0, :deferred)
 }
