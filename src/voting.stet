@@ -78,6 +78,8 @@ pub fn Tally.total(self) -> Size { @ayes + @noes + @abstentions }
 // "Defeated by 4 votes to 1" and "defeated by 1 vote to 4" both have four against.
 pub fn Tally.as_defeat(self) -> Tally {
   claim result.total() == @total()
+  claim result.ayes <= result.noes
+  claim result == self or (result.ayes, result.noes) == (@noes, @ayes)
 
   Tally { ..self, ayes: min(@ayes, @noes), noes: max(@ayes, @noes) }
 }
