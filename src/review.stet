@@ -117,8 +117,26 @@ fn recognized(minutes: Str) -> List<Entry> {
 pub fn Review.between(self, start: Size, end: Size) -> [Entry] {
   claim result == @entries.filter(entry => start <= entry.start < end)
 
-  later = @entries[@entries.partition_point(entry => entry.start < start)..]
-  later[..later.partition_point(entry => entry.start < end)]
+  first = @entries.partition_point(entry => entry.start < start)
+  later = @entries[first..]
+  count = later.partition_point(entry => entry.start < end)
+  proof middle_is_filter(@entries[..first], later[..count], later[count..], start, end)
+
+  // The two searches have cut the entries in three.
+  prove @entries == @entries[..first] + later[..count] + later[count..]
+  later[..count]
+}
+
+proof fn middle_is_filter(above: [Entry], middle: [Entry], below: [Entry], start: Size, end: Size) {
+  require every entry in above { entry.start < start }
+  require every entry in middle { start <= entry.start < end }
+  require every entry in below { entry.start >= end }
+
+  claim (above + middle + below).filter(entry => start <= entry.start < end) == middle
+
+  filter_none(above, entry => start <= entry.start < end)
+  filter_all(middle, entry => start <= entry.start < end)
+  filter_none(below, entry => start <= entry.start < end)
 }
 
 // A sentence counts as soon as the caret is past its first letter.
