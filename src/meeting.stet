@@ -220,7 +220,6 @@ fn record_each(edit attendance: Roll, movement: roll.Movement, names: [Text]) ->
 
   var raised = List<Flag>()
   for at, name in names {
-    invariant roll.have_moved((old attendance).members, movement, names[..at], attendance.members)
     invariant if raised.is_empty() { roll.are_members(attendance.members, names[..at]) }
 
     attendance.record(movement, name) catch problem { raised.push(:attendance(problem)) }

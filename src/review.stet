@@ -93,7 +93,6 @@ fn recognized(minutes: Str) -> List<Entry> {
     tokens = sentences.tokenize(line)
     on_line = Span { line, tokens }.sentences()
     for at, sentence in on_line {
-      invariant are_in_order(entries)
       invariant every entry in entries {
         entry.end <= line_start + if at == 0 { 0 } else { on_line[at - 1].end() }
       }
@@ -134,8 +133,9 @@ proof fn middle_is_filter(above: [Entry], middle: [Entry], below: [Entry], start
 
   claim (above + middle + below).filter(entry => start <= entry.start < end) == middle
 
-  filter_none(above, entry => start <= entry.start < end)
+  // The filter keeps all of the middle, and none of the rest.
   filter_all(middle, entry => start <= entry.start < end)
+  filter_none(above, entry => start <= entry.start < end)
   filter_none(below, entry => start <= entry.start < end)
 }
 

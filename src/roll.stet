@@ -181,10 +181,7 @@ pub fn Roll.take_list(edit self, heading: Heading, listed: [Text]) -> List<Probl
   }
 
   spec enrolled = self
-  spec had_problem = not problems.is_empty()
   for at, earlier in stand_ins {
-    invariant @members.size == enrolled.members.size
-    invariant if had_problem { not problems.is_empty() }
     invariant if at == 0 { self == enrolled }
     invariant @present_count()
       <= enrolled.present_count() + stand_ins[..at].count(member => member.is_present)

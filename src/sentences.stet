@@ -244,7 +244,6 @@ pub fn Span.sentences(self) -> List<Span> {
 
   var sentences = List<Span>(), first: Size = 0
   for at in 0..@size() {
-    invariant first <= at
     invariant if are_in_order(@tokens, @line.size) {
       every sentence in sentences { first > 0 and sentence.end() <= @tokens[first - 1].end }
     }

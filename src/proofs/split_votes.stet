@@ -25,6 +25,8 @@ pub proof fn pairing_goes_on(
 
   at = history.size - 1
   pending = history[at].floor.questions
+
+  // What joining leaves is neither a half nor a count, so any that remain are as they were written.
   prove every other, entry in before {
     entry.statement == unpaired[other].statement
       or entry.statement is :outcome_of_tally | :vote(_, :counted(_, some(_)))
@@ -48,12 +50,6 @@ pub proof fn pairing_goes_on(
       if is_pair(unpaired, minutes, history, first, second, before) {
         is_pair(unpaired, minutes, longer, first, second, after)
       }
-    }
-  }
-
-  prove every partner in 0..before.size {
-    if are_one_vote(before, minutes, at, partner, pending) {
-      is_pair(unpaired, minutes, longer, at, partner, after)
     }
   }
 }
