@@ -1,5 +1,13 @@
 # Notes
 
+## Open questions
+- Without a "Members:" list, are "Ana Ruiz" and a later "Ruiz" in the first lists one person? Today
+  they're two members, with no flag, since every entry counts.
+- Does "moved budget motion that…", with no "a" or "the", name a kind of motion? Today it's an
+  ordinary one, with no flag, as "moved staff recommendation that…" is.
+- Should "Motions need a unanimous vote" set a threshold? Today it stays plain, and has no effect.
+  "100% of those present" works.
+
 ## Rules that must always hold
 1. Only an amendment that carried changes any wording, and it changes only the words that it names.
 2. The innermost question is settled first.

@@ -97,24 +97,54 @@ a tally in one sentence, such as "For", "In favor", "Votes against", "Nays", "12
 voters' names, as in "Noes: 1 (Lee)", and the question's, as in "For the motion: 3".
 
 ## What's proved
-These hold for the statements that were recognized. Recognizing them in your sentences, joining counts
-into a tally, pairing a tally with its outcome, and splitting wording into words and joining it
-again, are only tested.
-- Only the innermost question is ever settled, in the words that it has at that moment.
+The proofs start from the sentences that were recognized, and stop before anything is drawn or
+printed. They don't rule out a crash.
+
+**Questions**
+- A proposal opens just the question that was moved, and no other sentence opens one. An amendment
+  that's out of turn is flagged and void, or opens nothing if nothing is pending.
+- Only the innermost question is ever settled, in the words that it has at that moment. A vote or a
+  withdrawal that names another is flagged, and settles nothing.
 - A pending question's words change only when the amendment to it carries, and then only as that
-  amendment says.
+  amendment says. A vote on one that doesn't fit is flagged. Splitting wording into words, and
+  joining it again, are only tested.
+
+**Attendance**
+- An arrival or a departure moves just the members whom it names, and that lasts until the opposite
+  movement or the next list. A name that means no one member is flagged.
+- A roll call marks a member present only if a name in it fits them. Unless it's flagged, it marks as
+  many as it lists. No other list raises the number present.
+- Whether a name fits a member, and who the lists make members, are only tested.
+
+**Votes**
 - A vote is flagged for too many votes exactly when its total exceeds the members marked present,
-  and for no quorum exactly when too few are marked present. Reading the lists that say who those
-  are is only tested.
-- A tally carries exactly when it reaches its threshold. Choosing the threshold is only tested.
-- After any edit, the checks and the questions at the caret are those of reading the text afresh.
+  and for no quorum exactly when too few are marked present.
+- A tally carries exactly when it reaches its threshold. A vote that settles a question is flagged
+  if the written outcome isn't the real one.
+- The threshold is the one last stated for that kind of question. Failing that, it's the ordinary
+  one for a motion, and then a majority of the votes cast. Reading a rule, or a motion's kind, is
+  only tested.
+- Neighboring counts become one vote with their own numbers, or one flag if a side is missing.
+- A tally and an outcome that "Writing a vote" makes one are never left as two votes, and nothing
+  else is paired. So they settle one question at most. That pairing goes from the top, and whether a
+  defeat's larger number is taken as the votes against, are only tested.
+
+**The whole minutes**
+- After any edit, each sentence's result and flags follow from all the sentences above it, as they
+  now stand. So correcting a departure rechecks every later vote. The questions and the attendance
+  at the caret follow in the same way from the sentences before it.
+- The decisions are just the motions that carried, in order. A decision's FLAGGED lines are just
+  those of the flagged sentences from its moving to its vote. Numbering the lines is only tested.
 
 ## What's only tested
 Random meetings are compared with a plain model, from the typed text to the pending questions, the
-flags on votes and the list of decisions. Their votes are written in one sentence or several. Random
-attendance lists are compared with the people who are really in them, random tallies with the
-sides that they mean, random counts with the same counts in one sentence, and random wording with
-the same wording and each seconder ending. With a near miss instead, it has to be kept and flagged.
+flags on votes and the printed decisions with their FLAGGED lines. Their quorums and thresholds
+change on the way, and their votes are written in one sentence or several, and may name the wrong
+question. Random attendance lists are compared with the people who are really in them, random
+tallies with the sides that they mean, random counts with the same counts in one sentence, and
+random wording with the same wording and each seconder ending. With a near miss instead, it has to
+be kept and flagged. Random jumbles of the phrases have to cause no crash.
 
-Examples cover matching names to members, refusing a vote that names an outer question, the screen
-and the keys. Saving is simulated with crashes, failing disks and two clerks at once.
+Examples cover matching names to members, the screen and the keys. Nothing about saving is proved.
+It's simulated with crashes, failing disks and two clerks at once, and each save checks at run time
+that nobody else has changed the file.
