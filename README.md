@@ -126,8 +126,9 @@ printed. They don't rule out a crash.
   only tested.
 - Neighboring counts become one vote with their own numbers, or one flag if a side is missing.
 - A tally and an outcome that "Writing a vote" makes one are never left as two votes, and nothing
-  else is paired. So they settle one question at most. That pairing goes from the top, and whether a
-  defeat's larger number is taken as the votes against, are only tested.
+  else is paired. So they settle one question at most. That pairing goes from the top, which
+  characters count as blank between sentences, and when a defeat's larger number is taken as the
+  votes against, are only tested.
 
 **The whole minutes**
 - After any edit, each sentence's result and flags follow from all the sentences above it, as they
@@ -147,4 +148,4 @@ be kept and flagged. Random jumbles of the phrases have to cause no crash.
 
 Examples cover matching names to members, the screen and the keys. Nothing about saving is proved.
 It's simulated with crashes, failing disks and two clerks at once, and each save checks at run time
-that nobody else has changed the file.
+that nobody else has changed the file, unless you press Ctrl-O.
