@@ -246,3 +246,15 @@ test "a decision that may hold its seconder keeps all its words, and is flagged"
   expect minutes.flag_count() == 1
   expect report_text(minutes).contains("Line 2: Not understood: put the wording in quotes")
 }
+
+test "a decision keeps the words before its first “to” or “that”, and is flagged" {
+  (opening, moved) = each(
+    ("Ruiz moved a motion", "not to buy a bus"),
+    ("Moved by Ruiz, seconded by Chen,", "not to buy a bus"),
+    ("Motion:", "reject the plan to close the depot"),
+    ("Ruiz moved", "rejection of the recommendation that we close the depot"),
+  )
+  minutes = Review("{three_present}{opening} {moved}. Carried 3-0.")
+  expect adopted_words(minutes) == ["“{moved}”"]
+  expect adopted(minutes).map(decision => decision.flagged_lines) == [[2]]
+}
