@@ -186,3 +186,49 @@ test "wording that doesn't end in a seconder keeps all its words" (choices: List
   expect wording.join(proposal("Ruiz moved \"{text} and Lee seconded\".").words)
     == "{text} and Lee seconded"
 }
+
+// Each of these says only who moved a motion, and of what kind it is.
+const formalities: List<Text> = [
+  "Ruiz moved a motion",
+  "Ruiz moved a no confidence motion",
+  "Ruiz moved as a finance and audit motion",
+  "Ruiz moved staff recommendation",
+  "Ruiz moved Resolution 2027-4,",
+  "Ruiz moved the following resolution:",
+  "Ruiz moved a motion as follows:",
+  "Ruiz moved a motion, which Chen seconded,",
+  "Ruiz moved and Chen seconded a motion",
+  "Ruiz moved, seconded by the treasurer,",
+  "Ruiz moved, seconded by mei chen,",
+  "Ruiz moved (seconded by Chen)",
+  "It was moved by Cllr. A. Ruiz (east ward) and duly seconded by Jan van Dijk",
+  "Moved by Ruiz, Vice Chair, second by Tom Lee, Jr.,",
+  "Moved: Ruiz, seconded: Chen,",
+  "Motion by Ruiz:",
+  "Motion: Ruiz moved",
+  "Motion:",
+]
+
+table FirstWords | text: Str {
+  negation       | "not"
+  shouted        | "NOT"
+  order          | "Refuse"
+  verb           | "reject the plan"
+  noun           | "rejection of the recommendation"
+  clause         | "The committee opposes plans"
+  condition      | "if funds allow,"
+}
+
+test "only formalities are left out of a motion" (first: FirstWords, more: List<FirstWords>) {
+  opening = each(formalities)
+  rest = each("to sell the depot", "that we sell the depot", `"Sell the depot"`)
+  plain = proposal("{opening} {rest}.")
+  expect (plain.words, plain.unclear) == (proposal("Ruiz moved {rest}.").words, none)
+
+  // Straight after a name, nothing could tell a capitalized word from a surname.
+  link = if opening.ends_with("Dijk") { "," } else { "" }
+  text = "{([first] + more.first_items(2)).map(words => words.text).join(" ")} {rest}"
+  moved = proposal("{opening}{link} {text}.")
+  expect moved.unclear is not none
+  expect wording.join(moved.words).ends_with(text)
+}
