@@ -61,6 +61,9 @@
   words that it would strike.
 - Everything inside quotes is wording, even a final full stop. Only the spacing is tidied. Words
   added at the end go before a final full stop, unless they have their own.
+- Wording begins at "that", "to", a quotation or a word such as "approval". If anything but the kind,
+  a number, the mover, the seconder or an aside in parentheses comes between "moved" and that, it's
+  kept as wording, and the motion is flagged.
 - Wording without quotes runs to the end of its sentence, and is flagged if that end is in doubt.
   A line break always ends a sentence.
 - A seconder's name can have a title, initials, a suffix or a word such as "van". It's dropped, but

@@ -9,6 +9,7 @@ pub table Unclear | advice: Str {
   quorum          | "write the quorum as in “Quorum: 5” or “Quorum: one third of members”"
   threshold       | "write a threshold as in “Motions need two thirds of those present.”"
   motion          | "give the wording, as in “Ruiz moved that …”"
+  wording_start   | "show where the wording begins, by putting it in quotes straight after “moved”"
   wording_end     | "show where the wording ends, by a single full stop or else by quotes"
   seconder        | "put the wording in quotes, and any seconder in a sentence of their own"
   amendment       | `write strike "…", replace "…" with "…", insert "…" after "…" or add "…"`

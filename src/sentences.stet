@@ -155,6 +155,20 @@ pub fn Span.skip(self, keys: Set<Text>) -> Span {
   @from(@tokens.find_where(token => not keys.has(token.key)) else @size())
 }
 
+// If a parenthesis opens here and is closed, returns the position just after it. They may nest.
+pub fn Span.aside_end(self, start: Size) -> Size? {
+  if @key(start) != "(" { return none }
+
+  var depth = 0
+  for at in start..@size() {
+    if @key(at) == "(" { depth += 1 }
+    if @key(at) == ")" { depth -= 1 }
+    if depth == 0 { return at + 1 }
+  }
+
+  none
+}
+
 pub fn Span.without_stop(self) -> Span {
   if @last_key() is "." | "!" { @before(@size() - 1) } else { self }
 }

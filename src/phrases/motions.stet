@@ -7,15 +7,14 @@ import ./amendments
 import ./attendance
 import ./numbers
 import ./people
+import ./preambles { articles, nouns }
 import ./seconders
 import ./votes
 
 const verbs = vocabulary("moved moves")
 const loose_verbs = vocabulary("proposed proposes offered")
-const nouns = vocabulary("motion resolution recommendation recommendations")
 const body_openers = vocabulary("that to approval adoption acceptance adjournment \" “")
 const credit_openers = vocabulary(", : ( by and seconded")
-const articles = vocabulary("as a an the his her their following main ordinary")
 const things_that_move_on = vocabulary("discussion debate meeting committee business attention")
 
 pub fn read_proposal(sentence: Span) -> Statement? {
@@ -30,10 +29,18 @@ pub fn read_proposal(sentence: Span) -> Statement? {
   if is_other_sense(subject, preamble, body) { return none }
   if loose_verbs.has(sentence.key(verb)) and not is_formal(preamble, body) { return none }
 
-  var proposal = if amendments.is_amendment(body) or subject.find(amendments.nouns) is not none {
-    amendments.read_amendment(seconders.without_endings(body.without_stop()))
+  other_words = if amendments.nouns.has(body.key(0)) {
+    none
   } else {
-    read_motion(category(preamble) else passive_category(subject) else "", body)
+    preambles.find_other_words(preamble)
+  }
+
+  moved = rest.from(other_words else body_start)
+  var proposal = if amendments.is_amendment(body) or subject.find(amendments.nouns) is not none {
+    amendments.read_amendment(seconders.without_endings(moved.without_stop()))
+  } else {
+    kind = preambles.kind(preamble) else passive_kind(subject)
+    read_motion(kind?.normalized() else "", moved, has_clear_start: other_words is none)
   }
 
   proposal.mover = mover(subject, preamble)
@@ -84,23 +91,20 @@ fn mover(subject: Span, preamble: Span) -> Text? {
   if people.is_passive(subject) { none } else { copy try people.subjects(subject).first() }
 }
 
-// Returns "budget" from "as a budget motion".
-fn category(words: Span) -> Text? {
-  before_noun = words.before(try words.find(nouns))
-  article = try before_noun.tokens.find_last_where(token => articles.has(token.key))
-  before_noun.from(article + 1).normalized()
-}
-
 // Returns "budget" from "After a debate, a budget motion was then".
-fn passive_category(subject: Span) -> Text? {
+fn passive_kind(subject: Span) -> Span? {
   mark = subject.tokens.find_last_where(token => token.key is "," | ";" | ":")
   clause = subject.from(mark.map(at => at + 1) else 0)
   noun = try clause.find(nouns)
   auxiliaries = clause.from(noun + 1)
-  if people.is_passive(auxiliaries) and auxiliaries.size() <= 2 { category(clause) } else { none }
+  if people.is_passive(auxiliaries) and auxiliaries.size() <= 2 {
+    preambles.kind(clause)
+  } else {
+    none
+  }
 }
 
-fn read_motion(category: Str, body: Span) -> Proposal {
+fn read_motion(category: Str, body: Span, has_clear_start: Bool) -> Proposal {
   words = seconders.without_endings(
     if body.ends_with_abbreviation() { body } else { body.without_stop() }
   )
@@ -108,6 +112,8 @@ fn read_motion(category: Str, body: Span) -> Proposal {
   text = quotation else words.written()
   unclear: Unclear? = if text.is_blank() {
     :motion
+  } else if not has_clear_start {
+    :wording_start
   } else if seconders.may_be_in(words) {
     :seconder
   } else if quotation is none and not has_clear_end(body, words) {

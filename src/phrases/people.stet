@@ -36,10 +36,9 @@ pub fn split_list(list: Span) -> List<Span> {
 pub fn listed(entries: [Span]) -> List<Text> {
   var names = List<Text>(), follows_name = false
   for entry in entries {
-    is_addition = is_office(entry) or is_suffix(entry)
-    if not (follows_name and is_addition) {
+    if not (follows_name and is_addition(entry)) {
       names.push(copy entry.written())
-      follows_name = not is_addition and not numbers.starts_with_number(entry.written())
+      follows_name = not is_addition(entry) and not numbers.starts_with_number(entry.written())
     } else if is_suffix(entry) {
       names[names.size - 1] += " {entry.written()}"
     }
@@ -47,6 +46,8 @@ pub fn listed(entries: [Span]) -> List<Text> {
 
   names
 }
+
+pub fn is_addition(entry: Span) -> Bool { is_office(entry) or is_suffix(entry) }
 
 fn is_office(entry: Span) -> Bool {
   office = run_together(entry)

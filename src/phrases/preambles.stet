@@ -1,0 +1,64 @@
+// Reads what stands between "moved" and the wording, such as ", seconded by Chen, a budget motion".
+import ../sentences { Span, vocabulary }
+import ./numbers
+import ./people
+
+pub const nouns = vocabulary("motion resolution recommendation recommendations")
+pub const articles = vocabulary("as a an the his her their following main ordinary")
+const credits = vocabulary("by moved moves proposed second seconded seconding")
+
+const links =
+  vocabulary(", ; : - – — & / and as it was which duly follows reading resolved stating")
+
+const number_signs = vocabulary("no number . #")
+const negations = vocabulary("no not never")
+
+// Returns "budget" from "as a budget motion".
+pub fn kind(words: Span) -> Span? {
+  before_noun = words.before(try words.find(nouns))
+  article = try before_noun.tokens.find_last_where(token => articles.has(token.key))
+  before_noun.from(article + 1)
+}
+
+// Finds the first words that give neither the kind, the mover nor the seconder. They may be part of
+// the wording, as in "a motion not (to buy a bus)".
+pub fn find_other_words(preamble: Span) -> Size? {
+  noun = preamble.find(nouns) else 0
+  kind_start = noun - (kind(preamble)?.size() else 0)
+  var start: Size = 0
+  for at in 0..=preamble.size() {
+    if at < start { continue }
+
+    aside_end = preamble.aside_end(at)
+    is_gap = at == preamble.size() or kind_start <= at < noun or is_set_word(preamble, at)
+    if not is_gap and aside_end is none { continue }
+    if not is_formality(preamble, start, at) { return start }
+    start = aside_end else (at + 1)
+  }
+
+  none
+}
+
+fn is_set_word(preamble: Span, at: Size) -> Bool {
+  key = preamble.key(at)
+  is_in_number = key is "-" and numbers.starts_with_digit(preamble.key(at + 1))
+  nouns.has(key) or credits.has(key) or (links.has(key) and not is_in_number)
+}
+
+// Whether the words from `start` to `end` are only an article, a motion's number or its authors.
+fn is_formality(preamble: Span, start: Size, end: Size) -> Bool {
+  words = preamble.before(end).from(start)
+  (previous, next) = (preamble.key(start - 1), preamble.key(end))
+  if words.skip(articles).without_stop().is_empty() { return true }
+  if nouns.has(previous) and words.skip(number_signs).tokens.all(token => is_figure(token.key)) {
+    return true
+  }
+
+  if next.starts_with("recommendation") { return words.normalized() is "staff" | "officer" }
+  if words.find(negations) is not none { return false }
+  if credits.has(previous) or credits.has(next) { return people.names_only_people(words) }
+  people.is_addition(words)
+    or (people.is_capitalized_name(words) and (previous is "and" | "/" or next is "," | ";" | "/"))
+}
+
+fn is_figure(key: Str) -> Bool { key is "-" | "." or numbers.starts_with_digit(key) }
