@@ -64,6 +64,13 @@ test "a motion's kind counts even if it's given before “moved”" {
     .is_empty()
 }
 
+test "a budget motion needs its own threshold, with or without an article" {
+  opening = "Present: Ana, Ben, Cy, Di, Ed. Budget motions need two thirds of those present.\n"
+  moved = each("Ana moved budget motion", "Budget motion moved by Ana", "Budget motion: Ana moved")
+  expect flags_of("{opening}{moved} that we spend £9. Carried 3-2.")
+    == ["2: Recorded as carried, but it needs 4 in favor"]
+}
+
 test "wording whose end is a guess is flagged, until it's put in quotes" {
   text = each(
     "that we close the stop at St. Mary's",
