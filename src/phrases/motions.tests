@@ -232,3 +232,38 @@ test "only formalities are left out of a motion" (first: FirstWords, more: List<
   expect moved.unclear is not none
   expect wording.join(moved.words).ends_with(text)
 }
+
+table Category | text: Str {
+  ordinary     | ""
+  budget       | "budget "
+  orders       | "Standing Orders "
+  confidence   | "no confidence "
+  audit        | "finance and audit "
+}
+
+table Article | text: Str {
+  absent      | ""
+  indefinite  | "a "
+  following   | "the following "
+  this        | "this "
+}
+
+test "a motion's kind is read wherever it's given" (category: Category, article: Article) {
+  named = "{article.text}{category.text}{each("motion", "resolution")}"
+  opening = each("", "4.2 ", "- ", "After the travel motion, ")
+  for form in [
+    "Ruiz moved _",
+    "Ruiz moved, seconded by Chen, _",
+    "Moved by Ruiz as _",
+    "_ moved by Ruiz",
+    "_, moved by Ruiz,",
+    "_ was duly moved by Ruiz",
+    "_ has now been moved by Ruiz",
+    "_: Ruiz moved",
+  ] {
+    line = "{opening}{form.replace("_", named)} that we pay."
+    moved = proposal(line)
+    expect (line, moved.kind) == (line, :motion(category.text.trim().lower_ascii()))
+    expect (wording.join(moved.words), moved.unclear) == ("that we pay", none)
+  }
+}
