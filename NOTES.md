@@ -3,8 +3,6 @@
 ## Open questions
 - Without a "Members:" list, are "Ana Ruiz" and a later "Ruiz" in the first lists one person? Today
   they're two members, with no flag, since every entry counts.
-- Does "moved budget motion that…", with no "a" or "the", name a kind of motion? Today it's an
-  ordinary one, with no flag, as "moved staff recommendation that…" is.
 - Should "Motions need a unanimous vote" set a threshold? Today it stays plain, and has no effect.
   "100% of those present" works.
 
@@ -38,8 +36,9 @@
 - If the committee states no thresholds, a question needs a majority of the votes cast, and the
   quorum is a majority of the members.
 - A quorum or a threshold applies to the votes after it. "Motions need…" doesn't cover amendments.
-- A motion's kind is the words between "a" or "the" and "motion", in "moved a budget motion" or "A
-  budget motion was moved". One that has no threshold is flagged, and held to the ordinary one.
+- A motion's kind is the words just before "motion", as in "moved a budget motion", "Budget motion
+  moved by" or "Budget motion: Ruiz moved". One that has no threshold is flagged, and held to the
+  ordinary one. "Moved staff recommendation" names no kind.
 - Abstentions count toward a vote's total, but aren't votes cast. Nothing carries with no vote for it.
 - A tie isn't a majority, and there's no casting vote. Record one as "Carried.", and give the
   numbers after "Note:".

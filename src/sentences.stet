@@ -155,6 +155,11 @@ pub fn Span.skip(self, keys: Set<Text>) -> Span {
   @from(@tokens.find_where(token => not keys.has(token.key)) else @size())
 }
 
+// Drops everything up to the last of these keys, and that too.
+pub fn Span.after_last(self, keys: Set<Text>) -> Span {
+  @from(@tokens.find_last_where(token => keys.has(token.key)).map(at => at + 1) else 0)
+}
+
 // If a parenthesis opens here and is closed, returns the position just after it. They may nest.
 pub fn Span.aside_end(self, start: Size) -> Size? {
   if @key(start) != "(" { return none }

@@ -39,7 +39,7 @@ pub fn read_proposal(sentence: Span) -> Statement? {
   var proposal = if amendments.is_amendment(body) or subject.find(amendments.nouns) is not none {
     amendments.read_amendment(seconders.without_endings(moved.without_stop()))
   } else {
-    kind = preambles.kind(preamble) else passive_kind(subject)
+    kind = preambles.kind(preamble) else preambles.kind_in_subject(subject)
     read_motion(kind?.normalized() else "", moved, has_clear_start: other_words is none)
   }
 
@@ -89,19 +89,6 @@ fn mover(subject: Span, preamble: Span) -> Text? {
   }
 
   if people.is_passive(subject) { none } else { copy try people.subjects(subject).first() }
-}
-
-// Returns "budget" from "After a debate, a budget motion was then".
-fn passive_kind(subject: Span) -> Span? {
-  mark = subject.tokens.find_last_where(token => token.key is "," | ";" | ":")
-  clause = subject.from(mark.map(at => at + 1) else 0)
-  noun = try clause.find(nouns)
-  auxiliaries = clause.from(noun + 1)
-  if people.is_passive(auxiliaries) and auxiliaries.size() <= 2 {
-    preambles.kind(clause)
-  } else {
-    none
-  }
 }
 
 fn read_motion(category: Str, body: Span, has_clear_start: Bool) -> Proposal {

@@ -1,10 +1,12 @@
-// Reads what stands between "moved" and the wording, such as ", seconded by Chen, a budget motion".
+// Reads what comes before the wording, as in "Ruiz moved, seconded by Chen, a budget motion".
 import ../sentences { Span, vocabulary }
 import ./numbers
 import ./people
 
 pub const nouns = vocabulary("motion resolution recommendation recommendations")
-pub const articles = vocabulary("as a an the his her their following main ordinary")
+pub const articles = vocabulary("as a an the this another his her their following main ordinary")
+const auxiliaries = vocabulary("was is has had been then also now later duly formally")
+const clause_marks = vocabulary(", ; : ( ) – —")
 const credits = vocabulary("by moved moves proposed second seconded seconding")
 
 const links =
@@ -13,12 +15,26 @@ const links =
 const number_signs = vocabulary("no number . #")
 const negations = vocabulary("no not never")
 
-// Returns "budget" from "as a budget motion".
+// Returns "budget" from "as a budget motion" or ", budget motion".
 pub fn kind(words: Span) -> Span? {
-  before_noun = words.before(try words.find(nouns))
-  article = try before_noun.tokens.find_last_where(token => articles.has(token.key))
-  before_noun.from(article + 1)
+  noun = try words.find(nouns)
+  before_noun = words.before(noun)
+  if before_noun.find(articles) is none and is_recommendation(words.key(noun)) { return none }
+  before_noun.after_last(articles).after_last(clause_marks)
 }
+
+// Returns "budget" from what comes before "moved", as in "After a debate, a budget motion was then"
+// or "Budget motion: Ruiz". Someone who "opposed a budget motion and" moved another names no kind.
+pub fn kind_in_subject(subject: Span) -> Span? {
+  words = people.without_lead_in(subject)
+  noun = try words.tokens.find_last_where(token => nouns.has(token.key))
+  clause = words.before(noun + 1).after_last(clause_marks)
+  rest = words.from(noun + 1)
+  stands_alone = clause_marks.has(rest.key(0)) and clause.skip(articles).find(articles) is none
+  if stands_alone or rest.skip(auxiliaries).is_empty() { kind(clause) } else { none }
+}
+
+fn is_recommendation(key: Str) -> Bool { key is "recommendation" | "recommendations" }
 
 // Finds the first words that give neither the kind, the mover nor the seconder. They may be part of
 // the wording, as in "a motion not (to buy a bus)".
@@ -54,7 +70,7 @@ fn is_formality(preamble: Span, start: Size, end: Size) -> Bool {
     return true
   }
 
-  if next.starts_with("recommendation") { return words.normalized() is "staff" | "officer" }
+  if is_recommendation(next) { return words.normalized() is "staff" | "officer" }
   if words.find(negations) is not none { return false }
   if credits.has(previous) or credits.has(next) { return people.names_only_people(words) }
   people.is_addition(words)
