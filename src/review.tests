@@ -180,3 +180,21 @@ test "every other form gives the votes in favor first" (first: Few, second: Few)
     entry => entry.statement is :vote(_, :counted(found, _)) and found == tally
   )
 }
+
+test "no part of a vote is passed over" {
+  vote = each(
+    "With 2 abstentions, the motion carried 4-1.",
+    "On a recorded vote of 9 to 2, the motion carried.",
+    "* 9-2, carried.",
+    "Carried 9:2.",
+    "Vote: 4 for, 1 against (motion lost).",
+  )
+  expect flags_of("Present: Ana, Ben, Cy, Di, Ed. Ana moved that we go.\n{vote}") is [flag]
+    and flag.starts_with("2: Not understood: write a vote")
+}
+
+test "an amendment's end isn't passed over for the vote after it" {
+  ending = each("was lost", "fell", "was withdrawn")
+  expect remarks_on("After the amendment {ending}, carried 5-0.") is [flag]
+    and flag.starts_with("Not understood: write a vote")
+}
