@@ -70,3 +70,52 @@ test "a question can end without a vote" {
   expect statement("The amendment was not seconded.") == :dropped(1, :not_seconded)
   expect statement("The motion was deferred to March.") == :dropped(0, :deferred)
 }
+
+type Few = Int where 0 <= it <= 9
+
+const frames: List<Text> = [
+  "With _, ",
+  "After a recorded vote of _, ",
+  "Following a _ ballot, ",
+  "* _, ",
+  "4.2 _ ",
+  "_: ",
+]
+
+fn is_whole_or_flagged(line: Str, whole: Tally) -> Bool {
+  match statement(line) {
+    some(:vote(_, ballot)) => ballot == :counted(whole, :carried)
+    some(:unclear(:vote)) => true
+    else => false
+  }
+}
+
+test "a vote is read with all of its numbers, or is flagged" (
+  ayes: Few,
+  noes: Few,
+  abstentions: Few,
+) {
+  frame = each(frames)
+  sides = each(
+    "{ayes}-{noes}",
+    "{ayes}:{noes}",
+    "{ayes} votes to {noes}",
+    "{ayes} for and {noes} against",
+    "ayes {ayes} noes {noes}",
+  )
+  expect is_whole_or_flagged("{frame.replace("_", sides)}the motion carried.", Tally { ayes, noes })
+
+  rest = "{abstentions} abstaining"
+  for (first, second) in [(sides, rest), (rest, sides)] {
+    line = "{frame.replace("_", first)}the motion carried, {second}."
+    expect is_whole_or_flagged(line, Tally { ayes, noes, abstentions })
+  }
+}
+
+test "a number that's no part of the tally can open a vote" {
+  opening = each("4.2", "At 7:45 pm,", "On the 2027-28 budget,", "After 2 members spoke against,")
+  expect statement("{opening} the motion carried 4-1.")
+    == :vote(0, :counted(Tally { ayes: 4, noes: 1 }, :carried))
+  expect statement("After a debate for 10 minutes, carried at 8:05.")
+    == :vote(none, :uncounted(:carried))
+}
