@@ -48,6 +48,9 @@
   sentence of the same vote.
 - Counts that lack a side are flagged in one sentence too, as in "Ayes: 3, Abstentions: 0". Either
   way they pair with no outcome, so a "Carried." beside them is a vote with no tally.
+- A vote is flagged, and settles nothing, if its opening seems to hold a part of it that can't be
+  read, as in "With 2 abstentions, carried 4-1", or ends another question. "Carried 12:10" gives a
+  time, and no tally.
 - A vote with no tally goes as it's declared, unless all those present couldn't have carried it.
 - A vote or a withdrawal that names any question but the innermost is flagged, and settles nothing.
   "The amendment" always means an amendment to the motion itself.

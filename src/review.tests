@@ -187,10 +187,14 @@ test "no part of a vote is passed over" {
     "On a recorded vote of 9 to 2, the motion carried.",
     "* 9-2, carried.",
     "Carried 9:2.",
-    "Vote: 4 for, 1 against (motion lost).",
   )
   expect flags_of("Present: Ana, Ben, Cy, Di, Ed. Ana moved that we go.\n{vote}") is [flag]
     and flag.starts_with("2: Not understood: write a vote")
+}
+
+test "an outcome in an aside is checked against the tally" {
+  expect flags_of("Present: Ana, Ben. Ana moved that we go. Vote: 2 for, 0 against (motion lost).")
+    == ["1: Recorded as lost, but it has the 2 in favor that it needs"]
 }
 
 test "an amendment's end isn't passed over for the vote after it" {

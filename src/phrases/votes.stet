@@ -61,11 +61,34 @@ pub fn read_vote(sentence: Span) -> Statement? {
         and reading.suggests_vote(words)
         and reading.ballot(words) is some(ballot) {
       if attendance.find_verb(sentence) is not none { return :unclear(:movement) }
+
+      lead_in = sentence.before(sentence.size() - words.size())
+      if may_add_to(ballot, lead_in) or settles_another(lead_in) { return :unclear(:vote) }
       return :vote(named_degree(words) else lead_in_degree(sentence), ballot)
     }
   }
 
   if resembles_vote(sentence) or is_list_of_counts(sentence) { :unclear(:vote) } else { none }
+}
+
+// True of "With 2 abstentions,", and of "After a 9-2 vote," if the ballot has no tally of its own.
+fn may_add_to(ballot: Ballot, lead_in: Span) -> Bool {
+  items = Reading(lead_in).items
+  if items.has(:label(:abstentions)) { return true }
+  if ballot is :counted(..) { return false }
+
+  for at in 0..items.size {
+    if items[at..] is [:number(_), :dash | :label(_), ..] { return true }
+  }
+
+  lead_in.tokens.any(token => has_colon_in_figures(token.key) and not is_time(token.key))
+}
+
+// True of "After the amendment was lost,", but not of "On the motion that it be approved,".
+fn settles_another(lead_in: Span) -> Bool {
+  lead_in_degree(lead_in) is none
+    and named_degree(lead_in) is not none
+    and (lead_in.has("withdrawn") or not Reading(lead_in).outcomes.is_empty())
 }
 
 // True of "Ayes: 3, Abstentions: 0", which has to be flagged just as it is in two sentences.
@@ -107,9 +130,15 @@ fn Reading.new(words: Span) -> Reading {
   reading
 }
 
-fn is_filler(key: Str) -> Bool {
-  is_time = numbers.starts_with_digit(key) and key.has(':')
-  fillers.has(key) or naming_words.has(key) or is_time
+fn is_filler(key: Str) -> Bool { fillers.has(key) or naming_words.has(key) or is_time(key) }
+
+fn has_colon_in_figures(key: Str) -> Bool { numbers.starts_with_digit(key) and key.has(':') }
+
+// "9:20" is a time, but "9:2" may be a tally.
+fn is_time(key: Str) -> Bool {
+  has_colon_in_figures(key)
+    and key.cut(':').1 is some(minutes)
+    and minutes.get(1) is some('0'..='9')
 }
 
 // Leaves out "votes", and an aside that only says who voted, as in "2 against (Lee and Chen)".
@@ -118,7 +147,10 @@ fn keys_without_names(words: Span) -> List<Str> {
   for at in 0..words.size() {
     key = words.key(at)
     if key == "(" and column(words.key(at - 1)) is not none { aside_start = keys.size }
-    if numbers.count(key) is not none or column(key) is not none { aside_start = none }
+    if numbers.count(key) is not none or column(key) is not none or outcome(key) is not none {
+      aside_start = none
+    }
+
     if not vote_words.has(key) { keys.push(key) }
     if key == ")" and aside_start.take() is some(start) { keys.truncate(start) }
   }
