@@ -258,3 +258,13 @@ test "a decision keeps the words before its first “to” or “that”, and is
   expect adopted_words(minutes) == ["“{moved}”"]
   expect adopted(minutes).map(decision => decision.flagged_lines) == [[2]]
 }
+
+test "talk of an amendment doesn't settle it, so its vote doesn't adopt the motion" {
+  talk = each(
+    "The committee agreed to put the amendment to a vote.",
+    "The amendment referred to the color of the bus.",
+  )
+  minutes = Review("{red_bus}{talk} Berg spoke. Vote: 4-1.")
+  expect adopted_words(minutes).is_empty()
+  expect pending(minutes).map(paragraph => paragraph.text) == ["Motion (Ruiz): “that we buy a bus”"]
+}
