@@ -119,3 +119,57 @@ test "a number that's no part of the tally can open a vote" {
   expect statement("After a debate for 10 minutes, carried at 8:05.")
     == :vote(none, :uncounted(:carried))
 }
+
+table Verb | outcome: Outcome {
+  carried  | :carried
+  passed   | :carried
+  adopted  | :carried
+  agreed   | :carried
+  approved | :carried
+  lost     | :lost
+  failed   | :lost
+  rejected | :lost
+}
+
+table Named | text: Str                        | degree: Size {
+  motion    | "the motion"                     | 0
+  amended   | "the motion as amended"          | 0
+  amendment | "the amendment"                  | 1
+  inner     | "the amendment to the amendment" | 2
+}
+
+test "an outcome settles a question only if it's said of the question" (verb: Verb, named: Named) {
+  (question, done) = (named.text, verb.name)
+  manner = each("a roll call", "a show of hands", "a voice vote")
+  for line in [
+    "{question} was {done} on {manner}.",
+    "On {manner} {question} was {done}.",
+    "{question} was put to {manner} and {done}.",
+    "The committee {done} {question} by {manner}.",
+    "{question} was {done} to ({manner}).",
+  ] {
+    expect (line, statement(line)) == (line, :vote(named.degree, :uncounted(verb.outcome)))
+  }
+
+  for line in [
+    "The committee {done} to put {question} to {manner}.",
+    "It was {done} to vote on {question}.",
+    "Members {done} {manner} on {question}.",
+    "{manner} was {done}.",
+    "The call was {done} at 8:15.",
+    "{question} was {done} to the committee.",
+    "Members agreed with {question}.",
+  ] {
+    expect (line, statement(line)) == (line, :unclear(:vote))
+  }
+}
+
+test "a question is put off only if that's done to it" (named: Named) {
+  verb = each("deferred", "postponed", "referred")
+  expect statement("{named.text} was {verb} to the May meeting.")
+    == :dropped(named.degree, :deferred)
+  expect statement("{named.text.trim_prefix("the ")} {verb} to May.")
+    == :dropped(named.degree, :deferred)
+  expect statement("{named.text} {verb} {each("the cost", "to the May meeting")}.") is none
+  expect statement("{named.text} was referred to {each("by Chen", "in the report")}.") is none
+}
