@@ -155,6 +155,9 @@ pub fn Span.skip(self, keys: Set<Text>) -> Span {
   @from(@tokens.find_where(token => not keys.has(token.key)) else @size())
 }
 
+// Stops before the first of these keys, if there is one.
+pub fn Span.up_to(self, keys: Set<Text>) -> Span { @before(@find(keys) else @size()) }
+
 // Drops everything up to the last of these keys, and that too.
 pub fn Span.after_last(self, keys: Set<Text>) -> Span {
   @from(@tokens.find_last_where(token => keys.has(token.key)).map(at => at + 1) else 0)

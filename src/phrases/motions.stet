@@ -85,7 +85,7 @@ fn mover(subject: Span, preamble: Span) -> Text? {
   if preamble.key(0) == "by" {
     names = people.split_list(preamble.from(1).without_stop())
     name = try names.first()
-    return copy name.before(name.find(credit_openers) else name.size()).written()
+    return copy name.up_to(credit_openers).written()
   }
 
   if people.is_passive(subject) { none } else { copy try people.subjects(subject).first() }

@@ -30,6 +30,11 @@ const fillers = vocabulary(
     + " show hands voice roll call committee members at am pm a.m p.m"
 )
 
+// These fillers can say how a question was decided and by whom, but not what was decided.
+const manners = vocabulary("put show voice call")
+const voters = vocabulary("committee members")
+const phrase_breaks = vocabulary("on by with in at and , ; : ( ) - – —")
+
 table outcome(key: Str) -> Outcome? {
   "carried" or "carries" or "passed" or "passes" or "adopted" or "agreed" or "approved" => :carried
   "lost" or "failed" or "fails" or "defeated" or "rejected" or "fell" => :lost
@@ -196,12 +201,24 @@ fn Reading.ballot(self, words: Span) -> Ballot? {
   if @outcomes.size > 1 { return none }
 
   declared = @outcomes.first() else return :counted(try tally(@items), none)
-  if @items.is_empty() {
-    return if @is_unanimous { :unanimous(declared) } else { :uncounted(declared) }
+  verb = try words.tokens.find_where(token => outcome(token.key) is not none)
+  if not @items.is_empty() {
+    return declared_ballot(declared, try tally(@items), words.from(verb + 1))
   }
 
-  verb = try words.tokens.find_where(token => outcome(token.key) is not none)
-  declared_ballot(declared, try tally(@items), words.from(verb + 1))
+  if is_only_talk(words, verb) { return none }
+  if @is_unanimous { :unanimous(declared) } else { :uncounted(declared) }
+}
+
+// True of "Members agreed to vote", "A roll call was agreed" and "Members agreed with the motion",
+// though a vote can have each of their words.
+fn is_only_talk(words: Span, verb: Size) -> Bool {
+  subject = words.before(verb).after_last(phrase_breaks)
+  rest = words.from(verb + 1)
+  object = rest.up_to(phrase_breaks)
+  (subject.find(manners) is not none and named_degree(subject) is none)
+    or (object.find(manners) else object.find(voters) else object.find(vote_words)) is not none
+    or (words.key(verb), rest.key(0)) == ("agreed", "with")
 }
 
 // Puts an outcome together with its tally, whose numbers are in the order that they were written.
@@ -275,13 +292,23 @@ fn passive_reason(words: Span) -> Reason? {
   predicate = words.skip(naming_words).skip(auxiliaries)
   match predicate.key(0) {
     "withdrawn" => :withdrawn
-    "deferred" | "postponed" | "referred" => :deferred
+    "deferred" | "postponed" | "referred" if is_put_off(words, predicate) => :deferred
     "ruled" if predicate.key(1) == "out" => :out_of_order
     "not" if predicate.key(1) == "seconded" => :not_seconded
     "failed" | "fell" | "lapsed" | "died" if predicate.last_key() is "second" | "seconder" =>
       :not_seconded
     else => none
   }
+}
+
+// Tells "The motion was referred to Finance" and "Motion referred to Finance" from "The motion
+// referred to the report" and "The motion was referred to by Chen".
+fn is_put_off(words: Span, predicate: Span) -> Bool {
+  subject = words.before(words.size() - predicate.size())
+  is_passive = subject.has("was") or subject.has("is")
+  is_shorthand = predicate.size() == 1
+    or subject.key(0) is not "the" | "a" | "an" | "this" | "his" | "her" | "their"
+  (is_passive or is_shorthand) and (predicate.key(1), predicate.key(2)) is not ("to", "by" | "in")
 }
 
 // Reads "Chen withdrew her amendment" and "The chair ruled the motion out of order".
