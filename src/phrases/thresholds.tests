@@ -31,3 +31,36 @@ test "a rule that can't be read is reported" {
 test "prose about the rules changes none" {
   expect statement(each("A quorum was present.", "Motions need a seconder.")) is none
 }
+
+table Opening | text: Str                  | is_numbering: Bool {
+  nothing     | ""                         | true
+  bullet      | "- "                       | true
+  number      | "2.1 "                     | true
+  bracket     | "3) "                      | true
+  time        | "7:05 pm "                 | true
+  label       | "Standing orders: "        | false
+  source      | "Under standing order 4, " | false
+  speech      | "Ruiz said that "          | false
+  scope       | "Tonight all "             | false
+  ordinary    | "Ordinary and "            | false
+  both        | "Amendments and "          | false
+  target      | "Amendments to "           | false
+}
+
+test "no opening becomes part of a rule's kind" (opening: Opening) {
+  kind = each("", "budget", "no confidence", "finance and audit")
+  found = statement("{opening.text}{kind} motions need two thirds.")
+  if opening.is_numbering {
+    expect found == :rule(:motions(kind, Threshold { share: two_thirds }))
+    expect statement("{opening.text}Quorum: 5") == :rule(:quorum(:fixed(5)))
+  } else {
+    expect found == :unclear(:threshold)
+  }
+}
+
+test "no opening or share makes a rule pass for prose" (opening: Opening) {
+  amount =
+    each("a third", "a quarter", "a unanimous vote", "unanimity", "a supermajority", "consensus")
+  rule = "{each("motions", "amendments")} need {amount}{each("", " of the members")}."
+  expect statement("{opening.text}{rule}") is some(:rule(_) | :unclear(:threshold))
+}
