@@ -3,8 +3,8 @@
 ## Open questions
 - Without a "Members:" list, are "Ana Ruiz" and a later "Ruiz" in the first lists one person? Today
   they're two members, with no flag, since every entry counts.
-- Should "Motions need a unanimous vote" set a threshold? Today it stays plain, and has no effect.
-  "100% of those present" works.
+- Does "Motions need a unanimous vote" allow abstentions? Today it's flagged, and sets nothing.
+  "100% of votes cast" and "100% of those present" both work.
 
 ## Rules that must always hold
 1. Only an amendment that carried changes any wording, and it changes only the words that it names.
@@ -36,6 +36,8 @@
 - If the committee states no thresholds, a question needs a majority of the votes cast, and the
   quorum is a majority of the members.
 - A quorum or a threshold applies to the votes after it. "Motions need…" doesn't cover amendments.
+- A rule can follow a bullet, a number or a time. A threshold that follows a clause, as in "Ruiz said
+  that motions need…", or is for "amendments and motions", is flagged and sets nothing.
 - A motion's kind is the words just before "motion", as in "moved a budget motion", "Budget motion
   moved by" or "Budget motion: Ruiz moved". One that has no threshold is flagged, and held to the
   ordinary one. "Moved staff recommendation" names no kind.

@@ -68,13 +68,18 @@ fn run_together(entry: Span) -> Text {
   letters
 }
 
-// Drops an opening such as "4.2", "At 7:45 pm," or "After a short debate,".
-pub fn without_lead_in(sentence: Span) -> Span {
+// Drops a bullet, a paragraph's number or a time, such as "4.2" or "At 7:45 pm,".
+pub fn without_numbering(sentence: Span) -> Span {
   first = sentence.tokens.find_where(token => {
     not times_and_bullets.has(token.key) and not numbers.starts_with_digit(token.key)
   })
 
-  rest = sentence.from(first else sentence.size())
+  sentence.from(first else sentence.size())
+}
+
+// Drops the numbering, and an opening such as "After a short debate,".
+pub fn without_lead_in(sentence: Span) -> Span {
+  rest = without_numbering(sentence)
   comma = rest.tokens.find_where(token => token.key == ",") else return rest
   if clause_openers.has(rest.key(0)) { rest.from(comma + 1) } else { rest }
 }

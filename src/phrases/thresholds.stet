@@ -3,12 +3,15 @@ import ../meeting { Statement }
 import ../sentences { Span, vocabulary }
 import ../voting { Base, Quorum, Share, Threshold }
 import ./numbers
+import ./people
 
-const articles = vocabulary("the a an all other ordinary main")
+const articles = vocabulary("the a an all any other ordinary main")
+const nouns = vocabulary("motion motions amendment amendments")
 const needs = vocabulary("need needs require requires :")
 const quorum_verbs = vocabulary(": = is was shall be")
 const fillers = vocabulary("the a an all those at least simple vote whole")
-const share_words = vocabulary("majority half unanimity")
+const share_words = vocabulary("majority supermajority half unanimity unanimous consensus")
+const never_in_a_kind = vocabulary("that amendments motions resolutions , ; : . ( ) – —")
 
 table denominator(word: Str) -> Int? {
   "half"              => 2
@@ -27,7 +30,7 @@ table base(words: Str) -> Base? {
 }
 
 pub fn read_quorum(sentence: Span) -> Statement? {
-  words = sentence.skip(articles)
+  words = people.without_numbering(sentence).skip(articles)
   if words.key(0) != "quorum" or not quorum_verbs.has(words.key(1)) { return none }
 
   amount = plain(words.from(1).skip(quorum_verbs))
@@ -36,20 +39,31 @@ pub fn read_quorum(sentence: Span) -> Statement? {
 }
 
 pub fn read_threshold(sentence: Span) -> Statement? {
-  verb = try sentence.find(needs)
-  noun = sentence.key(verb - 1)
-  if noun is not "motion" | "motions" | "amendment" | "amendments" { return none }
-
+  verb = try find_verb(sentence)
   amount = plain(sentence.from(verb + 1))
-  if not has_quantity(amount) { return none }
+  if not has_quantity(amount) and threshold(amount) is none { return none }
 
   // "This motion needs…" mustn't be taken as a rule for every motion after it.
-  category = sentence.before(verb - 1).skip(articles).normalized()
-  match (noun, threshold(amount)) {
-    ("motions", some(stated)) => :rule(:motions(category, stated))
-    ("amendments", some(stated)) if category.is_empty() => :rule(:amendments(stated))
+  kind = people.without_numbering(sentence.before(verb - 1)).skip(articles)
+  match (sentence.key(verb - 1), threshold(amount)) {
+    ("motions", some(stated)) if could_be_kind(kind) => :rule(:motions(kind.normalized(), stated))
+    ("amendments", some(stated)) if kind.is_empty() => :rule(:amendments(stated))
     else => :unclear(:threshold)
   }
+}
+
+fn find_verb(sentence: Span) -> Size? {
+  for at in 1..sentence.size() {
+    if nouns.has(sentence.key(at - 1)) and needs.has(sentence.key(at)) { return at }
+  }
+
+  none
+}
+
+// A rule for "Ruiz said that" motions would look recognized, and never apply.
+fn could_be_kind(words: Span) -> Bool {
+  (words.find(articles) else words.find(never_in_a_kind)) is none
+    and words.key(0) is not "and" | "or"
 }
 
 // Turns "at least two-thirds of the members" into "two thirds of members".
