@@ -213,3 +213,11 @@ test "a stated threshold is applied or flagged" {
   raised = flags_of("Present: Ana, Ben, Cy, Di, Ed. {rule}\nAna moved that we go. Carried 3-2.")
   expect raised is [only] and only.starts_with(flag)
 }
+
+test "a withdrawal hides no departure and no vote" {
+  (first, flag) = each(
+    ("After Cy left,", "Not understood: give each arrival or departure"),
+    ("The motion carried 9-0 and", "Not understood: write a vote"),
+  )
+  expect remarks_on("{first} Ben withdrew his amendment.") is [only] and only.starts_with(flag)
+}
