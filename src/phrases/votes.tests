@@ -173,3 +173,29 @@ test "a question is put off only if that's done to it" (named: Named) {
   expect statement("{named.text} {verb} {each("the cost", "to the May meeting")}.") is none
   expect statement("{named.text} was referred to {each("by Chen", "in the report")}.") is none
 }
+
+// Each way that a question can end. It goes in place of the underscore.
+table Ending   | form: Str {
+  carried      | "_ carried"
+  counted      | "_ was lost 1-4"
+  withdrawn    | "_ was withdrawn"
+  withdrew     | "Chen withdrew _"
+  ruled_out    | "_ was ruled out of order"
+  ruled        | "the chair ruled _ out of order"
+  deferred     | "_ was deferred"
+  not_seconded | "_ was not seconded"
+  lapsed       | "_ failed for lack of a second"
+}
+
+fn Ending.of(self, named: Named) -> Text { @form.replace("_", named.text) }
+
+test "two events in one sentence are flagged" (ending: Ending, named: Named) {
+  event = each("Lee left", "Lee arrived", "the amendment carried 3-2")
+  for line in [
+    "After {event}, {ending.of(named)}.",
+    "{event} and {ending.of(named)}.",
+    "{event}; {ending.of(named)}.",
+  ] {
+    expect (line, statement(line) is some(:unclear(_))) == (line, true)
+  }
+}
