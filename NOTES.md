@@ -61,6 +61,8 @@
 - Amendments stack to any depth. A motion that's moved while others are pending, as one to adjourn
   may be, goes on top of them, and its result doesn't affect them.
 - A question that's withdrawn, ruled out of order, not seconded or deferred leaves with no decision.
+  A sentence that seems to say so in other words, or holds a vote or a departure too, is flagged and
+  does nothing.
 - An amendment has to quote whole words, in the same case, that occur exactly once. One that doesn't,
   can't be read or is out of turn is flagged. It still takes its vote, but changes nothing.
 - An amendment to an amendment changes the words that it would put in, or if it only strikes, the

@@ -7,6 +7,8 @@ pub const naming_words = vocabulary(
     + " amendment sub-amendment subamendment to as amended ,"
 )
 
+const nouns = vocabulary("motion resolution amendment sub-amendment subamendment")
+
 // Returns 0 for "the motion", 1 for "the amendment" and 2 for "the amendment to the amendment".
 pub fn named_degree(words: Span) -> Size? {
   degree = words.tokens.sum(token => match token.key {
@@ -16,4 +18,12 @@ pub fn named_degree(words: Span) -> Size? {
   })
 
   if degree > 0 or words.has("motion") or words.has("resolution") { degree } else { none }
+}
+
+// True of "The amendment carried and the motion carried".
+pub fn names_two(words: Span) -> Bool {
+  first = words.from(words.find(nouns) else words.size())
+  rest = first.skip(naming_words)
+  named_degree(rest) is some(later)
+    and named_degree(first.before(first.size() - rest.size())) != later
 }

@@ -21,6 +21,7 @@ type Reading {
 const vote_words = vocabulary("vote votes voted voting")
 const dashes = vocabulary("- – — to")
 const auxiliaries = vocabulary("was is then")
+const before_outcome = vocabulary("was is has been then duly not as amended ,")
 
 // What a label can have besides its column, as in "In favor" and "Votes against".
 const label_fillers = vocabulary("in votes voted voting members")
@@ -68,7 +69,10 @@ pub fn read_vote(sentence: Span) -> Statement? {
       if attendance.find_verb(sentence) is not none { return :unclear(:movement) }
 
       lead_in = sentence.before(sentence.size() - words.size())
-      if may_add_to(ballot, lead_in) or settles_another(lead_in) { return :unclear(:vote) }
+      if may_add_to(ballot, lead_in) or settles_another(lead_in) or questions.names_two(words) {
+        return :unclear(:vote)
+      }
+
       return :vote(named_degree(words) else lead_in_degree(sentence), ballot)
     }
   }
@@ -93,7 +97,7 @@ fn may_add_to(ballot: Ballot, lead_in: Span) -> Bool {
 fn settles_another(lead_in: Span) -> Bool {
   lead_in_degree(lead_in) is none
     and named_degree(lead_in) is not none
-    and (lead_in.has("withdrawn") or not Reading(lead_in).outcomes.is_empty())
+    and not Reading(lead_in).outcomes.is_empty()
 }
 
 // True of "Ayes: 3, Abstentions: 0", which has to be flagged just as it is in two sentences.
@@ -185,7 +189,10 @@ fn is_outcome_of_question(words: Span) -> Bool {
 
   for at in 1..words.size() {
     if outcome(words.key(at)) is none { continue }
-    if starts_with_question(words.from(at - 1)) or starts_with_question(words.from(at + 1)) {
+
+    subject =
+      words.before(at).tokens.find_last_where(token => not before_outcome.has(token.key)) else 0
+    if starts_with_question(words.from(subject)) or starts_with_question(words.from(at + 1)) {
       return true
     }
   }
@@ -279,13 +286,37 @@ pub fn tally_of(counts: Map<Column, Votes>) -> Tally? {
 // Reads a sentence that takes a question off the floor without a vote.
 pub fn read_dropped(sentence: Span) -> Statement? {
   words = people.without_lead_in(sentence)
-  degree = try named_degree(words)
-  if active_reason(words) is some(reason) { return :dropped(degree, reason) }
+  reason = active_reason(words) else passive_reason(words)
+  if named_degree(sentence) is none or (reason is none and not resembles_dropping(sentence)) {
+    return none
+  }
 
-  reason = try passive_reason(words)
   if attendance.find_verb(sentence) is not none { return :unclear(:movement) }
-  if reason is not :not_seconded and resembles_vote(words) { return :unclear(:vote) }
-  :dropped(degree, reason)
+
+  // "Failed for lack of a second" resembles a vote by itself.
+  lead_in = sentence.before(sentence.size() - words.size())
+  if resembles_vote(if reason == :not_seconded { lead_in } else { sentence }) {
+    return :unclear(:vote)
+  }
+
+  (some(degree), some(stated)) = (named_degree(words), reason) else return :unclear(:withdrawal)
+  :dropped(degree, stated)
+}
+
+fn resembles_dropping(words: Span) -> Bool {
+  for at in 0..words.size() {
+    is_found = match (words.key(at - 1), words.key(at)) {
+      ("be" | "not", "withdrawn") => false
+      (_, "withdrawn") | ("not", "seconded") | ("was" | "been", "deferred" | "postponed") => true
+      (_, "withdrew") => starts_with_question(words.from(at + 1))
+      (_, "ruled") => words.from(at).normalized().contains("out of order")
+      else => false
+    }
+
+    if is_found { return true }
+  }
+
+  false
 }
 
 fn passive_reason(words: Span) -> Reason? {

@@ -190,7 +190,7 @@ table Ending   | form: Str {
 fn Ending.of(self, named: Named) -> Text { @form.replace("_", named.text) }
 
 test "two events in one sentence are flagged" (ending: Ending, named: Named) {
-  event = each("Lee left", "Lee arrived", "the amendment carried 3-2")
+  event = each("Lee left", "Lee arrived", "the amendment to {named.text} carried 3-2")
   for line in [
     "After {event}, {ending.of(named)}.",
     "{event} and {ending.of(named)}.",
