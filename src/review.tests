@@ -221,3 +221,12 @@ test "a withdrawal hides no departure and no vote" {
   )
   expect remarks_on("{first} Ben withdrew his amendment.") is [only] and only.starts_with(flag)
 }
+
+test "what's said of the motion isn't done to its amendment" {
+  line = each(
+    `An amendment to the motion was moved by Cy to add "by bus".`,
+    "The motion was deferred with its amendment.",
+    "4.2 On the motion to go now, the vote was 5-0.",
+  )
+  expect remarks_on(line) == ["Out of turn: the amendment has to be settled first"]
+}
