@@ -199,3 +199,27 @@ test "two events in one sentence are flagged" (ending: Ending, named: Named) {
     expect (line, statement(line) is some(:unclear(_))) == (line, true)
   }
 }
+
+fn about(line: Str) -> Size? {
+  match try statement(line) {
+    :vote(degree, _) | :dropped(degree, _) => degree
+    :proposal(moved) => moved.about
+    else => none
+  }
+}
+
+test "a sentence is about the question that it names" (ending: Ending, named: Named, other: Named) {
+  opening = each("", "4.2 ", "At 8:15, ", "* ")
+  for line in [
+    "{ending.of(named)}.",
+    "After debating {other.text}, {ending.of(named)}.",
+    "On {named.text} about buses, the vote was 3-2.",
+    "{named.text} was withdrawn in view of {other.text}.",
+    "Chen, who preferred {other.text}, withdrew {named.text}.",
+    "Chen moved an amendment to {named.text} to strike \"red\".",
+    "An amendment to {named.text} was moved by Chen to strike \"red\".",
+    "After debating {other.text}, an amendment to {named.text} was moved to strike \"red\".",
+  ] {
+    expect (line, about("{opening}{line}")) == (line, some(named.degree))
+  }
+}
