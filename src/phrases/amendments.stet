@@ -3,6 +3,8 @@ import ../floor { Kind }
 import ../meeting { Proposal }
 import ../sentences { Span, vocabulary }
 import ../wording { Action, Word }
+import ./people
+import ./preambles
 import ./questions
 
 pub const nouns = vocabulary("amendment sub-amendment subamendment")
@@ -55,6 +57,12 @@ fn target_degree(head: Span) -> Size? {
     "sub-amendment" | "subamendment" => 1
     else => questions.named_degree(head)
   }
+}
+
+// Returns 0 from the words before "moved" in "An amendment to the motion was moved".
+pub fn target_in_subject(subject: Span) -> Size? {
+  words = people.without_lead_in(subject).skip(preambles.articles)
+  if nouns.has(words.key(0)) { target_degree(words) } else { none }
 }
 
 fn read_action(phrase: Span) -> (Action, List<Word>)? {

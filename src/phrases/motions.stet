@@ -43,6 +43,7 @@ pub fn read_proposal(sentence: Span) -> Statement? {
     read_motion(kind?.normalized() else "", moved, has_clear_start: other_words is none)
   }
 
+  proposal.about = proposal.about else amendments.target_in_subject(subject)
   proposal.mover = mover(subject, preamble)
   if attendance.find_verb(subject) is not none { proposal.unclear = :movement }
   :proposal(proposal)

@@ -23,7 +23,10 @@ pub fn named_degree(words: Span) -> Size? {
 // True of "The amendment carried and the motion carried".
 pub fn names_two(words: Span) -> Bool {
   first = words.from(words.find(nouns) else words.size())
-  rest = first.skip(naming_words)
-  named_degree(rest) is some(later)
-    and named_degree(first.before(first.size() - rest.size())) != later
+  named_degree(first.skip(naming_words)) is some(later) and leading_degree(first) != later
+}
+
+// The degree of the question that these words begin with, whatever others they go on to mention.
+pub fn leading_degree(words: Span) -> Size? {
+  named_degree(words.before(words.size() - words.skip(naming_words).size()))
 }

@@ -5,7 +5,7 @@ import ../voting { Ballot, Column, Outcome, Tally, Votes }
 import ./attendance
 import ./numbers
 import ./people
-import ./questions { named_degree, naming_words }
+import ./questions { leading_degree, named_degree, naming_words }
 
 // The parts of a tally. A dash joins two numbers, as in "5-2" or "5 votes to 2".
 type Item = number(Votes) | label(Column) | dash
@@ -21,6 +21,7 @@ type Reading {
 const vote_words = vocabulary("vote votes voted voting")
 const dashes = vocabulary("- – — to")
 const auxiliaries = vocabulary("was is then")
+const dropping_verbs = vocabulary("withdrew ruled")
 const before_outcome = vocabulary("was is has been then duly not as amended ,")
 
 // What a label can have besides its column, as in "In favor" and "Votes against".
@@ -108,7 +109,7 @@ fn is_list_of_counts(sentence: Span) -> Bool {
 
 // "On the motion to buy a bus, …" names a question, and "After debating the amendment, …" doesn't.
 fn lead_in_degree(sentence: Span) -> Size? {
-  if sentence.key(0) == "on" { named_degree(sentence) } else { none }
+  if people.without_numbering(sentence).key(0) == "on" { named_degree(sentence) } else { none }
 }
 
 pub fn resembles_vote(words: Span) -> Bool { Reading(words).suggests_vote(words) }
@@ -200,9 +201,7 @@ fn is_outcome_of_question(words: Span) -> Bool {
   false
 }
 
-fn starts_with_question(words: Span) -> Bool {
-  named_degree(words.before(words.size() - words.skip(naming_words).size())) is not none
-}
+fn starts_with_question(words: Span) -> Bool { leading_degree(words) is not none }
 
 fn Reading.ballot(self, words: Span) -> Ballot? {
   if @outcomes.size > 1 { return none }
@@ -299,7 +298,9 @@ pub fn read_dropped(sentence: Span) -> Statement? {
     return :unclear(:vote)
   }
 
-  (some(degree), some(stated)) = (named_degree(words), reason) else return :unclear(:withdrawal)
+  question = if active_reason(words) is none { words } else { words.after_last(dropping_verbs) }
+  (some(degree), some(stated)) =
+    (leading_degree(question), reason) else return :unclear(:withdrawal)
   :dropped(degree, stated)
 }
 
@@ -344,7 +345,7 @@ fn is_put_off(words: Span, predicate: Span) -> Bool {
 
 // Reads "Chen withdrew her amendment" and "The chair ruled the motion out of order".
 fn active_reason(words: Span) -> Reason? {
-  verb = try words.tokens.find_where(token => token.key is "withdrew" | "ruled")
+  verb = try words.find(dropping_verbs)
   object = words.from(verb + 1)
   if named_degree(object) is none { return none }
 
