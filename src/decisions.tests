@@ -268,3 +268,13 @@ test "talk of an amendment doesn't settle it, so its vote doesn't adopt the moti
   expect adopted_words(minutes).is_empty()
   expect pending(minutes).map(paragraph => paragraph.text) == ["Motion (Ruiz): “that we buy a bus”"]
 }
+
+test "substituting one word doesn't replace the whole motion" {
+  minutes = Review("""
+    {three_present}Ruiz moved that we buy a bus.
+    Chen moved to substitute the word "tram" at the end. Carried 3-0.
+    Carried 3-0.
+    """)
+  expect adopted_words(minutes) == ["“that we buy a bus”"]
+  expect adopted(minutes).map(decision => decision.flagged_lines) == [[3]]
+}
