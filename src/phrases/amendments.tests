@@ -49,3 +49,21 @@ test "an amendment that's worded loosely isn't missed, or its vote would adopt t
   opening = each("proposed an amendment", "proposed", "moved a friendly amendment")
   expect proposal("Chen {opening} to strike \"b\".").kind == :amendment(:strike)
 }
+
+type Verb = substitute | add | insert
+
+table Hint   | form: Str {
+  word       | "the word _ instead"
+  figure     | "the figure _ in its place"
+  at_the_end | "_ instead at the end"
+}
+
+test "an amendment that replaces a part has to quote that part" (verb: Verb, hint: Hint) {
+  phrase = "{verb.name} {hint.form.replace("_", `"b"`)}"
+  moved = proposal("Chen moved {each("", "an amendment ")}to {phrase}.")
+  expect moved.kind is :void_amendment and moved.unclear == :amendment
+  if hint is not :at_the_end {
+    expect proposal("Chen moved to strike \"a\" and {phrase}.").kind
+      == :amendment(:replace(wording.split("a")))
+  }
+}
