@@ -65,6 +65,8 @@
   does nothing.
 - An amendment has to quote whole words, in the same case, that occur exactly once. One that doesn't,
   can't be read or is out of turn is flagged. It still takes its vote, but changes nothing.
+- "Substitute" with one quotation replaces the whole question. With "the word", "the figure" or "at
+  the end" it can't be read, and neither can "add … instead".
 - An amendment to an amendment changes the words that it would put in, or if it only strikes, the
   words that it would strike.
 - Everything inside quotes is wording, even a final full stop. Only the spacing is tidied. Words

@@ -79,6 +79,8 @@ fn read_action(phrase: Span) -> (Action, List<Word>)? {
   if quotations.any(words => words.is_empty()) { return none }
 
   is_at_end = phrase.key(0) is "add" | "adding" or phrase.has("end")
+  is_replacement = phrase.has("instead") or phrase.has("place")
+  is_for_a_part = phrase.has("word") or phrase.has("figure") or phrase.has("end")
   match (shape.join(" "), quotations) {
     ("strike _", [words]) => (:strike, words)
     ("replace _ with _" | "strike _ insert _" | "strike _ substitute _", [struck, words])
@@ -86,8 +88,8 @@ fn read_action(phrase: Span) -> (Action, List<Word>)? {
     ("substitute _ for _", [words, struck]) => (:replace(struck), words)
     ("insert _ before _", [words, anchor]) => (:insert_before(anchor), words)
     ("insert _ after _", [words, anchor]) => (:insert_after(anchor), words)
-    ("insert _", [words]) if is_at_end => (:add, words)
-    ("substitute _", [words]) => (:substitute, words)
+    ("insert _", [words]) if is_at_end and not is_replacement => (:add, words)
+    ("substitute _", [words]) if not is_for_a_part => (:substitute, words)
     else => none
   }
 }
