@@ -230,3 +230,14 @@ test "what's said of the motion isn't done to its amendment" {
   )
   expect remarks_on(line) == ["Out of turn: the amendment has to be settled first"]
 }
+
+test "an aside or a second list adds nobody to those present" {
+  list = each(
+    "Ana (Annie) Ruiz, Mei Chen",
+    "Ana Ruiz (chair (acting), East), Mei Chen",
+    "Ana Ruiz, Mei Chen; Absent: Tom Lee",
+    "Ana R., Mei C. Absent: Tom L., Ida Berg",
+  )
+  expect flags_of("Present: {list}.\nAna moved that we go. Carried 3-0.")
+    .any(flag => flag.starts_with("2: Too many votes"))
+}
