@@ -52,7 +52,14 @@ table Nobody | text: Str {
   nil        | "NIL, as all had replied"
 }
 
-type Style { is_upper_case: Bool, has_stop: Bool, separator: Separator }
+table Aside | text: Str {
+  missing   | ""
+  nickname  | " (Al)"
+  list      | " (East, West and Kent)"
+  nested    | " (chair (acting), East)"
+}
+
+type Style { is_upper_case: Bool, has_stop: Bool, separator: Separator, aside: Aside }
 
 type Seat {
   person: Person,
@@ -67,7 +74,7 @@ fn Style.appended(self, entry: Str) -> Text {
 }
 
 fn Seat.written(self) -> Text {
-  var text = copy @person.name
+  var text = @person.name.replace(" ", "{@style.aside.text} ") + @style.aside.text
   if not @person.suffix.is_empty() {
     text += @style.appended(@person.suffix) + if @style.has_stop { "." } else { "" }
   }
@@ -124,4 +131,11 @@ test "only real people are counted" (drawn: List<Seat>, nobody: Nobody, has_memb
   votes = minutes.entries.filter(entry => entry.statement is :vote(..))
   expect votes.map(entry => entry.effect.flags.any(flag => flag is :exceeds_present(..)))
     == [false, true]
+}
+
+test "a list that runs into another is flagged, and brings nobody in" (first: Seat, second: Seat) {
+  heading = each("Absent", "Apologies", "Apologies for absence", "Regrets", "In attendance")
+  gap = each(" ", first.style.separator.text)
+  minutes = Review("Present: {first.person.name}{gap}{heading}: {second.written()}")
+  expect minutes.at_end.house().present == 0 and minutes.flag_count() == 1
 }
