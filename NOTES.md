@@ -24,6 +24,8 @@
 - The members are those listed after "Members:". Until that list, they're those in the first
   "Present:", "Absent:" and "Apologies:" lists, and it's flagged if it leaves one of those out. A
   later "Present:" is a new roll call.
+- What's in parentheses in a list is ignored. A list that runs into another in one sentence, as in
+  "Present: Ruiz; Absent: Lee", is flagged and has no effect.
 - Any part of a name will do if it fits one member. A name that fits none or several is flagged, and
   changes no count.
 - A suffix is part of the name, in a list or as in "Lee, Jr., left". So "Tom Lee, Jr." and "Tom Lee,

@@ -5,6 +5,7 @@ import ./wording
 
 // A sentence that looks like one of the phrases, but can't be read as it.
 pub table Unclear | advice: Str {
+  list            | "give each list, such as “Absent: …”, its own line"
   movement        | "give each arrival or departure its own sentence, as in “Lee left at 8.”"
   quorum          | "write the quorum as in “Quorum: 5” or “Quorum: one third of members”"
   threshold       | "write a threshold as in “Motions need two thirds of those present.”"

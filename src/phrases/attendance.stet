@@ -5,6 +5,7 @@ import ../sentences { Span, vocabulary }
 import ./numbers
 import ./people
 
+const heading_ends = vocabulary("present absent apologies absence regrets excused attendance")
 const places = vocabulary("meeting room chamber hall call session")
 const prepositions = vocabulary("to from in with")
 const determiners = vocabulary("the a an his her their its it this that item")
@@ -34,9 +35,20 @@ table movement(verb: Str, next: Str) -> Movement? {
 pub fn read_list(sentence: Span) -> Statement? {
   colon = try sentence.tokens.find_where(token => token.key == ":")
   kind = try heading(sentence.before(colon).normalized())
-  entries = people.split_list(sentence.from(colon + 1))
+  list = sentence.from(colon + 1)
+  if has_heading(list) { return :unclear(:list) }
+
+  entries = people.split_list(list)
   if entries.first() is some(first) and says_nobody(first) { return :list(kind, []) }
   :list(kind, people.listed(entries))
+}
+
+fn has_heading(list: Span) -> Bool {
+  for at in 1..list.size() {
+    if heading_ends.has(list.key(at - 1)) and list.key(at) == ":" { return true }
+  }
+
+  false
 }
 
 fn says_nobody(entry: Span) -> Bool {

@@ -3,6 +3,7 @@ import ../sentences { Span, is_capitalized, name_suffixes, vocabulary }
 import ./numbers
 
 const separators = vocabulary(", ; and &")
+const closing_parenthesis = vocabulary(")")
 const times_and_bullets = vocabulary("at about then later am pm a.m p.m . , ) [ ] - – — * •")
 const adverbs = vocabulary("then also later both all has have had briefly formally")
 
@@ -13,22 +14,34 @@ const particles = vocabulary("van von der den de del della da di du dos la le al
 const chairs = vocabulary("chair chairman chairwoman chairperson president")
 const officers = vocabulary("secretary treasurer clerk")
 
-// Splits "Ruiz (chair), Chen and Lee" into its names, leaving out what's in parentheses.
+// Splits "Ruiz (chair), Chen and Lee" into its names, leaving out an aside at either end of one.
 pub fn split_list(list: Span) -> List<Span> {
-  var parts = List<Span>(), first: Size = 0, is_aside = false
-  for at in 0..list.size() {
-    key = list.key(at)
-    is_aside = is_aside or (key == "(" and list.from(at).has(")"))
-    if is_aside or separators.has(key) {
-      if first < at { parts.push(list.before(at).from(first)) }
-      first = at + 1
+  var parts = List<Span>(), first: Size? = none, end: Size = 0, at: Size = 0
+  while at <= list.size() {
+    aside_end = list.aside_end(at)
+    if at == list.size() or separators.has(list.key(at)) {
+      if first.take() is some(start) { parts.push(list.before(end).from(start)) }
+    } else if aside_end is none {
+      (first, end) = (first else at, at + 1)
     }
 
-    if key == ")" { is_aside = false }
+    at = aside_end else (at + 1)
   }
 
-  if first < list.size() { parts.push(list.from(first)) }
   parts
+}
+
+// Returns "Ana Ruiz" from "Ana (Annie) Ruiz".
+fn name_in(entry: Span) -> Text {
+  var name = "", start: Size = 0
+  for at in 0..entry.size() {
+    if at >= start and entry.aside_end(at) is some(end) {
+      if start < at { name += "{entry.before(at).from(start).written()} " }
+      start = end
+    }
+  }
+
+  name + entry.from(start).written()
 }
 
 // Returns the entries of an attendance list, without the offices that follow a name. A suffix stays
@@ -37,7 +50,7 @@ pub fn listed(entries: [Span]) -> List<Text> {
   var names = List<Text>(), follows_name = false
   for entry in entries {
     if not (follows_name and is_addition(entry)) {
-      names.push(copy entry.written())
+      names.push(name_in(entry))
       follows_name = not is_addition(entry) and not numbers.starts_with_number(entry.written())
     } else if is_suffix(entry) {
       names[names.size - 1] += " {entry.written()}"
@@ -101,7 +114,7 @@ pub fn subjects(before_verb: Span) -> List<Text> {
     if at > 0 and is_suffix(part) {
       names[names.size - 1] += " {part.written()}"
     } else if at == 0 or not clause_openers.has(part.key(0)) {
-      names.push(copy part.written())
+      names.push(name_in(part))
     }
   }
 
@@ -158,5 +171,6 @@ pub fn without_suffix(words: Span) -> Span {
 }
 
 fn could_be_name(part: Span) -> Bool {
-  part.size() <= 3 or is_capitalized(part.from(part.size() - 1).written())
+  part.after_last(closing_parenthesis).size() <= 3
+    or is_capitalized(part.from(part.size() - 1).written())
 }
