@@ -74,6 +74,16 @@ test "only Ctrl-O overwrites a file that someone else has changed" {
   expect io.read_text("minutes.txt") == "Ours."
 }
 
+test "saved minutes that someone then replaces aren't called saved" {
+  var desk = Desk("")
+  desk.press("Ours.\x13")
+  io.save("minutes.txt", "Theirs.")
+  expect shows_in_order(desk.wait(1s), ["unsaved", "NOT SAVED: the file was changed"])
+  expect io.read_text("minutes.txt") == "Theirs."
+  desk.press("\x0f")
+  expect io.read_text("minutes.txt") == "Ours."
+}
+
 const debate = """
   Present: Ana, Ben, Cy. Motions need two thirds of those present.
   Ana moved that we buy a bus.
