@@ -66,3 +66,35 @@ test "an edit that's undone is saved again, in case its failed save reached the 
   file.save("right")
   expect open_minutes().saved == "right"
 }
+
+type Version = blank | draft | corrected
+type Step = save(Version, may_overwrite: Bool) | replace(Version) | remove
+
+fn Version.text(self) -> Str {
+  if self is :blank { "" } else { @name }
+}
+
+test "whatever others do, a save leaves the clerk's work in the file, or fails" (
+  steps: List<Step>,
+) {
+  var file = open_minutes(), has_saved_work = false, is_theirs = false
+  for step in steps {
+    match step {
+      :replace(version) => io.save("minutes.txt", "their {version.name}")
+      :remove => io.remove("minutes.txt")
+      :save(version, may_overwrite) => {
+        before = open_minutes().saved
+        file.save(version.text(), may_overwrite) catch ChangedElsewhere(_) {
+          expect is_theirs and not may_overwrite and open_minutes().saved == before
+          continue
+        }
+
+        has_saved_work = has_saved_work or version is not :blank
+        expect open_minutes().saved == if has_saved_work { version.text() } else { before }
+        expect may_overwrite or not (is_theirs and has_saved_work)
+      }
+    }
+
+    is_theirs = open_minutes().saved.starts_with("their")
+  }
+}
