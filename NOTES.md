@@ -91,5 +91,5 @@
   on one of its amendments.
 - A sentence counts at the caret once the caret is past its first letter. A vote in two sentences
   counts at its tally, even where the outcome comes first.
-- If someone else changes the file, saving stops until Ctrl-O overwrites it. Minutes that can't be
-  saved at the end are printed.
+- If someone else changes the file once I've typed, saving stops until Ctrl-O overwrites it. If they
+  remove it, it's written again. Minutes that can't be saved at the end are printed.

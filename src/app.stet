@@ -28,7 +28,7 @@ pub fn App.go_to_next_flag(edit self) {
   @page = none
 }
 
-pub fn App.is_saved(self) -> Bool { @file.holds(@document.text) }
+pub fn App.is_saved(self) -> Bool { @save_failure is none and @file.holds(@document.text) }
 
 // The meeting won't wait for a full disk, so a failure is only shown, and typing goes on.
 pub fn App.save(edit self, may_overwrite: Bool = false) {

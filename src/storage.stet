@@ -5,7 +5,12 @@ pub data ChangedElsewhere {}
 
 // `saved` is what the file held when we last read or wrote it. A save that fails may still have
 // reached the disk, so its text is kept in `attempted`, and isn't taken for someone else's.
-pub type MinutesFile { path: Path, pub readonly saved: Text, attempted: Text? = none }
+pub type MinutesFile {
+  path: Path,
+  pub readonly saved: Text,
+  attempted: Text? = none,
+  has_written: Bool = false,
+}
 
 // A file that's missing is created by the first save.
 pub fn MinutesFile.open(path: Path) -> MinutesFile {
@@ -15,7 +20,8 @@ pub fn MinutesFile.open(path: Path) -> MinutesFile {
 pub fn MinutesFile.holds(self, text: Str) -> Bool { @attempted is none and @saved == text }
 
 pub fn MinutesFile.save(edit self, text: Str, may_overwrite: Bool = false) {
-  if @holds(text) { return }
+  // Someone who has only read the minutes has nothing to lose.
+  if @holds(text) and (not @has_written or @is_intact()) { return }
 
   io.update(@path, wait: 1s, found => {
     if found is some(bytes) and bytes != @saved.bytes {
@@ -30,5 +36,10 @@ pub fn MinutesFile.save(edit self, text: Str, may_overwrite: Bool = false) {
     copy text.bytes
   })
 
-  (@saved, @attempted) = (text, none)
+  (@saved, @attempted, @has_written) = (text, none, true)
+}
+
+fn MinutesFile.is_intact(self) -> Bool {
+  found = io.read(@path) catch io.Error { reason: :missing, .. } { return false }
+  found == @saved.bytes
 }
