@@ -156,6 +156,12 @@ test "typing on a page goes into the minutes" {
   expect desk.app.page is none and desk.app.document.text == " Tea."
 }
 
+test "Enter on a page begins a new line of the minutes" {
+  var desk = Desk("Carried 3-0")
+  desk.press("{f2}\rLee left.")
+  expect desk.app.document.text == "Carried 3-0\nLee left."
+}
+
 test "F1 shows a tally in a column" {
   var desk = Desk("", (100, 70))
   expect shows_in_order(desk.press(f1), ["in a column", "Ayes: 2", "Noes: 1", "Abstentions: none"])
