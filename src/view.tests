@@ -162,6 +162,14 @@ test "Enter on a page begins a new line of the minutes" {
   expect desk.app.document.text == "Carried 3-0\nLee left."
 }
 
+test "what's typed on a page is what would be typed in the editor" {
+  keys = each("é", "L", " ", "\r", "\n", "\x1b[200~Tea.\x1b[201~") + "x"
+  var on_page = Desk("Ana", (60, 12)), in_editor = Desk("Ana", (60, 12))
+  on_page.press("{each(f1, f2, f3)}{keys}")
+  in_editor.press(keys)
+  expect on_page.app.document.text == in_editor.app.document.text
+}
+
 test "F1 shows a tally in a column" {
   var desk = Desk("", (100, 70))
   expect shows_in_order(desk.press(f1), ["in a column", "Ayes: 2", "Noes: 1", "Abstentions: none"])
