@@ -55,7 +55,12 @@ fn rows_moved(event: tui.Event, height: Size) -> Int? {
   }
 }
 
-fn edit_for(event: tui.Event, text_size: Size) -> Edit {
+// A line feed arrives as Ctrl-J.
+pub fn is_typing(event: tui.Event) -> Bool {
+  event is :key(:char(_), :plain) | :key(:enter, _) | :key(:char('j'), :ctrl) | :paste(_)
+}
+
+pub fn edit_for(event: tui.Event, text_size: Size) -> Edit {
   match event {
     :key(:enter, _) => :new_line
     :key(:home, :ctrl) => :move_to(0)

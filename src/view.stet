@@ -41,9 +41,9 @@ fn page_in_place_of_editor(edit app: App, page: Page) {
 
   // A clerk who starts typing without looking up loses nothing.
   ui.on_event(event => {
-    if event is not :key(:char(_), :plain) | :paste(_) { return false }
+    if not editor_pane.is_typing(event) { return false }
     app.page = none
-    app.document.apply(:input(event))
+    app.document.apply(editor_pane.edit_for(event, app.document.text.size))
   })
 }
 
