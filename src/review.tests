@@ -241,3 +241,12 @@ test "an aside or a second list adds nobody to those present" {
   expect flags_of("Present: {list}.\nAna moved that we go. Carried 3-0.")
     .any(flag => flag.starts_with("2: Too many votes"))
 }
+
+test "a member who has gone isn't silently counted" {
+  movement = each(
+    "Cy left the council chamber at 8.",
+    "Cy returned the keys and left.",
+    "Cy left. Cy returned a call.",
+  )
+  expect not flags_of("Present: Ana, Ben, Cy. {movement} Ana moved to go. Carried 3-0.").is_empty()
+}
