@@ -66,3 +66,25 @@ test "a movement that can't be read is never passed over" {
   line = each("Ruiz left at 8 and returned at 9.", "Ruiz left; Chen arrived.", "Ruiz left angrily.")
   expect statement(line) == :unclear(:movement)
 }
+
+type Place = meeting | room | chamber | hall | building | call | session
+
+table Verb | text: Str        | direction: Movement {
+  left     | "left"           | :left
+  withdrew | "withdrew from"  | :left
+  stepped  | "stepped out of" | :left
+  joined   | "joined"         | :arrived
+  returned | "returned to"    | :arrived
+}
+
+test "a movement that may be about the room is read or flagged" (verb: Verb, place: Place) {
+  ending = each("", " at 8", " (8:15)", " to take a call", " temporarily", " having spoken")
+  (opening, noun) = ("Ruiz {verb.text}", place.name)
+  for room in [noun, "{noun} room"] {
+    expect statement("{opening} the {room}{ending}.") == :movement(verb.direction, ["Ruiz"])
+  }
+
+  for doubtful in ["the council {noun}", "the {noun} papers", "a {noun}", "the queue and left"] {
+    expect statement("{opening} {doubtful}{ending}.") == :unclear(:movement)
+  }
+}
