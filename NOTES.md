@@ -28,6 +28,8 @@
   "Present: Ruiz; Absent: Lee", is flagged and has no effect.
 - Any part of a name will do if it fits one member. A name that fits none or several is flagged, and
   changes no count.
+- A member can leave or join the meeting, room, chamber, hall, building, call or session. Anything
+  that only resembles one, such as "the council chamber" or "a call", is flagged and moves nobody.
 - A suffix is part of the name, in a list or as in "Lee, Jr., left". So "Tom Lee, Jr." and "Tom Lee,
   Sr." are two members. An office isn't, so "Chair left" is flagged after "Present: Ruiz, Chair".
 - Several offices can follow one name. An office that follows no name counts as a member, as both do

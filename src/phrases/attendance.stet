@@ -6,8 +6,9 @@ import ./numbers
 import ./people
 
 const heading_ends = vocabulary("present absent apologies absence regrets excused attendance")
-const places = vocabulary("meeting room chamber hall call session")
-const prepositions = vocabulary("to from in with")
+const places = vocabulary("meeting room chamber hall building call session")
+const prepositions = vocabulary("to from in with of")
+const noun_ends = vocabulary("as but following having just on prior so until without")
 const determiners = vocabulary("the a an his her their its it this that item")
 
 const circumstances = vocabulary(
@@ -71,14 +72,32 @@ pub fn read_movement(sentence: Span) -> Statement? {
 
   rest = sentence.from(verb + if sentence.key(verb) is "came" | "stepped" { 2 } else { 1 })
   object = rest.skip(prepositions)
+  noun = noun_phrase(object.skip(determiners))
+  is_the_room = not noun.is_empty() and noun.skip(places).is_empty() and object.key(0) != "a"
   is_about_the_room = rest.is_empty()
     or circumstances.has(rest.key(0))
     or numbers.starts_with_digit(rest.key(0))
-    or places.has(object.skip(determiners).key(0))
-    or (direction is :left and rest.key(0) is "to" | "of")
+    or is_the_room
+    or (direction is :left and rest.key(0) == "to")
+
+  if find_verb(rest) is not none { return :unclear(:movement) }
+  if is_about_the_room { return :movement(direction, names) }
 
   // "Ruiz left the report with the clerk" and "Chen returned to the budget" are ordinary prose.
-  if not is_about_the_room and determiners.has(object.key(0)) { return none }
-  if not is_about_the_room or find_verb(rest) is not none { return :unclear(:movement) }
-  :movement(direction, names)
+  is_prose = determiners.has(object.key(0)) and noun.find(places) is none and rest.key(0) != "of"
+  if is_prose { none } else { :unclear(:movement) }
+}
+
+// Returns "council chamber" from "council chamber briefly at 8".
+fn noun_phrase(words: Span) -> Span {
+  end = words.tokens.find_where(token => {
+    token.kind is not :word
+      or numbers.starts_with_digit(token.key)
+      or circumstances.has(token.key)
+      or prepositions.has(token.key)
+      or noun_ends.has(token.key)
+      or token.key.ends_with("ly")
+  })
+
+  words.before(end else words.size())
 }
