@@ -278,3 +278,15 @@ test "substituting one word doesn't replace the whole motion" {
   expect adopted_words(minutes) == ["“that we buy a bus”"]
   expect adopted(minutes).map(decision => decision.flagged_lines) == [[3]]
 }
+
+test "the vote on an amendment that wasn't read doesn't adopt the motion unflagged" {
+  moved = each(`An amendment to strike "red" was moved by Chen`, `Amendment by Chen: strike "red"`)
+  minutes = Review("{three_present}Ruiz moved that we buy a red bus.\n{moved}. Carried 3-0.")
+  expect adopted(minutes).map(decision => decision.flagged_lines) == [[3]]
+}
+
+test "counts with bullets or voters' names aren't passed over" {
+  counts = each("- Ayes: 4\n- Noes: 1", "Ayes: 4,\nNoes: 1 (Lee)")
+  minutes = Review("{three_present}Ruiz moved that we buy a bus.\n{counts}\nCarried.")
+  expect adopted(minutes).map(decision => decision.flagged_lines) == [[3, 4]]
+}
