@@ -1,0 +1,41 @@
+import ./helpers { statement }
+
+table Numbering | text: Str {
+  nothing       | ""
+  dash          | "- "
+  bullet        | "• "
+  number        | "4.2 "
+}
+
+test "no way of saying that something was moved passes for prose" (numbering: Numbering) {
+  noun = each("motion", "budget motion", "amendment", "sub-amendment")
+  body = each("", " to adjourn", " that we wait", ` to strike "red"`)
+  for line in [
+    "A {noun}{body} was moved by Chen.",
+    "A {noun}{body} was then proposed.",
+    "A {noun} was proposed by Chen{body}.",
+    "Chen made a {noun}{body}.",
+    "{noun} by Chen: Strike \"red\".",
+  ] {
+    expect (line, statement("{numbering.text}{line}") is some(:proposal(_) | :unclear(_)))
+      == (line, true)
+  }
+}
+
+test "talk of what was moved earlier is prose" {
+  line = each(
+    "The motion was moved by Ruiz and seconded by Chen.",
+    "A member asked why the amendment was moved.",
+    "The amendment by Chen was debated.",
+    "Lee made a speech on the motion.",
+  )
+  expect statement(line) is none
+}
+
+test "a count with more around it is flagged" (numbering: Numbering, number: u8) {
+  label = each("Ayes", "Votes against", "Abstentions")
+  ending = each(",", ";", " (Lee and Chen)", " (Lee),")
+  for line in ["{numbering.text}{label}: {number}{ending}", "* {label}: {number}"] {
+    expect statement(line) == :unclear(:vote)
+  }
+}
