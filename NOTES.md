@@ -75,6 +75,8 @@
   words that it would strike.
 - Everything inside quotes is wording, even a final full stop. Only the spacing is tidied. Words
   added at the end go before a final full stop, unless they have their own.
+- "An amendment to… was moved by Chen", "Amendment by Chen: …" and "Chen made a motion…" are flagged,
+  and open nothing.
 - Wording begins at "that", "to", a quotation or a word such as "approval". If anything but the kind,
   a number, the mover, the seconder or an aside in parentheses comes between "moved" and that, it's
   kept as wording, and the motion is flagged.

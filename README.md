@@ -94,7 +94,8 @@ a tally in one sentence, such as "For", "In favor", "Votes against", "Nays", "12
   nothing.
 
 **A sentence with anything more in it isn't a count.** That goes for a bullet, a closing comma, the
-voters' names, as in "Noes: 1 (Lee)", and the question's, as in "For the motion: 3".
+voters' names, as in "Noes: 1 (Lee)", and the question's, as in "For the motion: 3". Each of those
+is flagged.
 
 ## What's proved
 The proofs start from the sentences that were recognized, and stop before anything is drawn or

@@ -9,6 +9,7 @@ pub table Unclear | advice: Str {
   movement        | "give each arrival or departure its own sentence, as in “Lee left at 8.”"
   quorum          | "write the quorum as in “Quorum: 5” or “Quorum: one third of members”"
   threshold       | "write a threshold as in “Motions need two thirds of those present.”"
+  proposal        | "begin with the mover, as in “Ruiz moved that …” or “Chen moved to strike …”"
   motion          | "give the wording, as in “Ruiz moved that …”"
   wording_start   | "show where the wording begins, by putting it in quotes straight after “moved”"
   wording_end     | "show where the wording ends, by a single full stop or else by quotes"

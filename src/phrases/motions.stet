@@ -8,11 +8,13 @@ import ./attendance
 import ./numbers
 import ./people
 import ./preambles { articles, nouns }
+import ./questions
 import ./seconders
 import ./votes
 
 const verbs = vocabulary("moved moves")
 const loose_verbs = vocabulary("proposed proposes offered")
+const making_verbs = vocabulary("made makes")
 const body_openers = vocabulary("that to approval adoption acceptance adjournment \" “")
 const credit_openers = vocabulary(", : ( by and seconded")
 const things_that_move_on = vocabulary("discussion debate meeting committee business attention")
@@ -47,6 +49,21 @@ pub fn read_proposal(sentence: Span) -> Statement? {
   proposal.mover = mover(subject, preamble)
   if attendance.find_verb(subject) is not none { proposal.unclear = :movement }
   :proposal(proposal)
+}
+
+// Flags "An amendment to strike it was moved", "Amendment by Chen: …" and "Chen made a motion". If
+// one were passed over, its vote would settle the question under it.
+pub fn read_near_miss(sentence: Span) -> Statement? {
+  words = people.without_lead_in(sentence)
+  noun = try words.find(questions.nouns)
+  opening = words.before(noun)
+  is_passive = (words.find(verbs) else words.find(loose_verbs)) is some(verb)
+    and people.is_passive(words.before(verb))
+  is_labeled = noun <= 1 and words.key(noun + 1) == "by" and words.has(":")
+  is_made = opening.find(making_verbs) is not none
+  article = opening.after_last(making_verbs)
+  is_new = article.key(0) is "a" | "an" and article.size() <= 2
+  if is_labeled or (is_new and (is_passive or is_made)) { :unclear(:proposal) } else { none }
 }
 
 // Tells a motion from "Discussion moved to parking" and "The stop was moved to Elm Street".

@@ -18,4 +18,5 @@ pub fn recognize(sentence: Span) -> Statement? {
     else thresholds.read_quorum(words)
     else thresholds.read_threshold(words)
     else attendance.read_movement(words)
+    else motions.read_near_miss(words)
 }

@@ -7,7 +7,7 @@ pub const naming_words = vocabulary(
     + " amendment sub-amendment subamendment to as amended ,"
 )
 
-const nouns = vocabulary("motion resolution amendment sub-amendment subamendment")
+pub const nouns = vocabulary("motion resolution amendment sub-amendment subamendment")
 
 // Returns 0 for "the motion", 1 for "the amendment" and 2 for "the amendment to the amendment".
 pub fn named_degree(words: Span) -> Size? {

@@ -101,10 +101,13 @@ fn settles_another(lead_in: Span) -> Bool {
     and not Reading(lead_in).outcomes.is_empty()
 }
 
-// True of "Ayes: 3, Abstentions: 0", which has to be flagged just as it is in two sentences.
+// True of "Ayes: 3, Abstentions: 0", which has to be flagged just as it is in two sentences, and of
+// "- Noes: 1 (Lee),", which is no count but would leave its vote unchecked.
 fn is_list_of_counts(sentence: Span) -> Bool {
-  sentence.key(sentence.size() - 2) == ":"
-    and people.split_list(sentence).all(part => read_count(part) is not none)
+  if not sentence.has(":") { return false }
+
+  parts = people.split_list(people.without_numbering(sentence))
+  not parts.is_empty() and parts.all(part => read_count(part) is not none)
 }
 
 // "On the motion to buy a bus, …" names a question, and "After debating the amendment, …" doesn't.
