@@ -8,7 +8,7 @@ import ./people
 const heading_ends = vocabulary("present absent apologies absence regrets excused attendance")
 const places = vocabulary("meeting room chamber hall building call session")
 const prepositions = vocabulary("to from in with of")
-const noun_ends = vocabulary("as but following having just on prior so until without")
+const noun_ends = vocabulary("as but following having just on prior so until whilst without")
 const determiners = vocabulary("the a an his her their its it this that item")
 
 const circumstances = vocabulary(

@@ -78,7 +78,15 @@ table Verb | text: Str        | direction: Movement {
 }
 
 test "a movement that may be about the room is read or flagged" (verb: Verb, place: Place) {
-  ending = each("", " at 8", " (8:15)", " to take a call", " temporarily", " having spoken")
+  ending = each(
+    "",
+    " at 8",
+    " (8:15)",
+    " to take a call",
+    " temporarily",
+    " having spoken",
+    " whilst we met",
+  )
   (opening, noun) = ("Ruiz {verb.text}", place.name)
   for room in [noun, "{noun} room"] {
     expect statement("{opening} the {room}{ending}.") == :movement(verb.direction, ["Ruiz"])

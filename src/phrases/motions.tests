@@ -201,6 +201,8 @@ const formalities: List<Text> = [
   "Ruiz moved, seconded by the treasurer,",
   "Ruiz moved, seconded by mei chen,",
   "Ruiz moved (seconded by Chen)",
+  "Ruiz moves, Chen seconds,",
+  "Moved by Ruiz, seconded by Chen and unanimously resolved",
   "It was moved by Cllr. A. Ruiz (east ward) and duly seconded by Jan van Dijk",
   "Moved by Ruiz, Vice Chair, second by Tom Lee, Jr.,",
   "Moved: Ruiz, seconded: Chen,",
@@ -266,4 +268,9 @@ test "a motion's kind is read wherever it's given" (category: Category, article:
     expect (line, moved.kind) == (line, :motion(category.text.trim().lower_ascii()))
     expect (wording.join(moved.words), moved.unclear) == ("that we pay", none)
   }
+}
+
+test "a heading isn't a motion's kind" {
+  heading = each("Item 4 Motion", "Item 4 - Motion", "Notice of motion", "Motion 1")
+  expect proposal("{heading}: Ruiz moved that we go.") == proposal("Ruiz moved that we go.")
 }

@@ -6,11 +6,12 @@ import ./people
 pub const nouns = vocabulary("motion resolution recommendation recommendations")
 pub const articles = vocabulary("as a an the this another his her their following main ordinary")
 const auxiliaries = vocabulary("was is has had been then also now later duly formally")
-const clause_marks = vocabulary(", ; : ( ) – —")
-const credits = vocabulary("by moved moves proposed second seconded seconding")
+const clause_marks = vocabulary(", ; : ( ) - – —")
+const credits = vocabulary("by moved moves proposed second seconds seconded seconding")
 
-const links =
-  vocabulary(", ; : - – — & / and as it was which duly follows reading resolved stating")
+const links = vocabulary(
+  ", ; : - – — & / and as it was which duly follows reading resolved stating unanimously"
+)
 
 const number_signs = vocabulary("no number . #")
 const negations = vocabulary("no not never")
@@ -24,11 +25,14 @@ pub fn kind(words: Span) -> Span? {
 }
 
 // Returns "budget" from what comes before "moved", as in "After a debate, a budget motion was then"
-// or "Budget motion: Ruiz". Someone who "opposed a budget motion and" moved another names no kind.
+// or "Budget motion: Ruiz". Someone who "opposed a budget motion and" moved another names no kind,
+// and neither do the headings "Item 4 motion" and "Notice of motion".
 pub fn kind_in_subject(subject: Span) -> Span? {
   words = people.without_lead_in(subject)
   noun = try words.tokens.find_last_where(token => nouns.has(token.key))
   clause = words.before(noun + 1).after_last(clause_marks)
+  if clause.size() == 3 and clause.key(0) is "item" | "notice" { return none }
+
   rest = words.from(noun + 1)
   stands_alone = clause_marks.has(rest.key(0)) and clause.skip(articles).find(articles) is none
   if stands_alone or rest.skip(auxiliaries).is_empty() { kind(clause) } else { none }

@@ -84,6 +84,7 @@ pub fn read_vote(sentence: Span) -> Statement? {
 // True of "With 2 abstentions,", and of "After a 9-2 vote," if the ballot has no tally of its own.
 fn may_add_to(ballot: Ballot, lead_in: Span) -> Bool {
   items = Reading(lead_in).items
+  if items is [:number(0), :label(:noes | :abstentions)] { return false }
   if items.has(:label(:abstentions)) { return true }
   if ballot is :counted(..) { return false }
 
@@ -225,7 +226,7 @@ fn is_only_talk(words: Span, verb: Size) -> Bool {
   subject = words.before(verb).after_last(phrase_breaks)
   rest = words.from(verb + 1)
   object = rest.up_to(phrase_breaks)
-  (subject.find(manners) is not none and named_degree(subject) is none)
+  (subject.find(manners) is not none and named_degree(subject) is none and not subject.has("it"))
     or (object.find(manners) else object.find(voters) else object.find(vote_words)) is not none
     or (words.key(verb), rest.key(0)) == ("agreed", "with")
 }

@@ -20,6 +20,7 @@ test "a vote can name its question and its outcome" {
     == :vote(2, :counted(Tally { ayes: 3, noes: 4 }, :lost))
   expect statement("On the motion to buy a bus, the vote was 3-4.")
     == :vote(0, :counted(Tally { ayes: 3, noes: 4 }, none))
+  expect statement("On being put to the vote it was carried.") == :vote(none, :uncounted(:carried))
   expect statement("Carried unanimously.") == :vote(none, :unanimous(:carried))
   expect statement("The amendment was lost on a show of hands.") == :vote(1, :uncounted(:lost))
 }
@@ -113,7 +114,13 @@ test "a vote is read with all of its numbers, or is flagged" (
 }
 
 test "a number that's no part of the tally can open a vote" {
-  opening = each("4.2", "At 7:45 pm,", "On the 2027-28 budget,", "After 2 members spoke against,")
+  opening = each(
+    "4.2",
+    "At 7:45 pm,",
+    "On the 2027-28 budget,",
+    "After 2 members spoke against,",
+    "With no abstentions,",
+  )
   expect statement("{opening} the motion carried 4-1.")
     == :vote(0, :counted(Tally { ayes: 4, noes: 1 }, :carried))
   expect statement("After a debate for 10 minutes, carried at 8:05.")
