@@ -103,7 +103,8 @@ printed. They don't rule out a crash.
 
 **Questions**
 - A proposal opens just the question that was moved, and no other sentence opens one. An amendment
-  that's out of turn is flagged and void, or opens nothing if nothing is pending.
+  that's out of turn is flagged and void, or opens nothing if nothing is pending. A mover who
+  isn't a member in the room is flagged.
 - Only the innermost question is ever settled, in the words that it has at that moment. A vote or a
   withdrawal that names another is flagged, and settles nothing.
 - A pending question's words change only when the amendment to it carries, and then only as that
@@ -114,14 +115,15 @@ printed. They don't rule out a crash.
 - An arrival or a departure moves just the members whom it names, and that lasts until the opposite
   movement or the next list. A name that means no one member is flagged.
 - A roll call marks a member present only if a name in it fits them. Unless it's flagged, it marks as
-  many as it lists. No other list raises the number present.
+  many as it lists. No other list raises the number present, and a list of absences or apologies
+  changes nobody who is already on the roll.
 - Whether a name fits a member, and who the lists make members, are only tested.
 
 **Votes**
 - A vote is flagged for too many votes exactly when its total exceeds the members marked present,
-  and for no quorum exactly when too few are marked present.
-- A tally carries exactly when it reaches its threshold. A vote that settles a question is flagged
-  if the written outcome isn't the real one.
+  and for no quorum exactly when too few are marked present. Those flags hold the real numbers.
+- A tally carries exactly when it reaches its threshold, and the number needed is the fewest that
+  would. A vote that settles a question is flagged if the written outcome isn't the real one.
 - The threshold is the one last stated for that kind of question. Failing that, it's the ordinary
   one for a motion, and then a majority of the votes cast. Reading a rule, or a motion's kind, is
   only tested.

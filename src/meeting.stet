@@ -110,6 +110,11 @@ pub fn Meeting.apply(edit self, statement: Statement, offset: Size) -> Effect {
     }
   }
 
+  // Nobody moves a question from outside the room without a flag.
+  claim if statement is :proposal(proposal) and proposal.mover is some(mover) {
+    roll.is_here(@roll.members, mover) or not result.flags.is_empty()
+  }
+
   // The roll changes only as an arrival, a departure or a list says.
   claim match statement {
     :movement(movement, names) =>
@@ -212,6 +217,14 @@ pub spec fn is_checked(ballot: Ballot, house: House, raised: [Flag]) -> Bool {
     ballot is :counted(tally, _) and tally.ayes + tally.noes + tally.abstentions > house.present
   raised.any(flag => flag is :exceeds_present(..)) == is_excessive
     and raised.any(flag => flag is :no_quorum(..)) == (house.present < house.quorum)
+    and every flag in raised {
+      match flag {
+        :exceeds_present(total, present) =>
+          present == house.present and ballot is :counted(tally, _) and total == tally.total()
+        :no_quorum(present, quorum) => present == house.present and quorum == house.quorum
+        else => true
+      }
+    }
 }
 
 fn record_each(edit attendance: Roll, movement: roll.Movement, names: [Text]) -> List<Flag> {

@@ -52,6 +52,10 @@ pub spec fn are_members(members: [Member], named: [Text]) -> Bool {
   }
 }
 
+pub spec fn is_here(members: [Member], written: Str) -> Bool {
+  any at, member in members { member.is_present and is_meant(members, Name(written), at) }
+}
+
 // Those who are named are now in or out of the room, and nothing else differs.
 pub spec fn have_moved(
   before: [Member],
@@ -87,6 +91,8 @@ pub fn Roll.find(self, written: Str) -> Size {
 }
 
 pub fn Roll.check_present(self, written: Str) {
+  claim succeeds == is_here(@members, written)
+
   member = @members[@find(written)]
   if not member.is_present { fail Problem.not_here(member.written) }
 }
@@ -113,7 +119,8 @@ pub fn Roll.record(edit self, movement: Movement, written: Str) {
 }
 
 // A list of those present is a roll call, so whoever it leaves out is absent. No other list brings
-// anyone in. The count can fall short only if the list has a problem.
+// anyone in, and one of absences only adds to the roll. The count can fall short only if the list
+// has a problem.
 pub spec fn follows_list(
   before: Roll,
   heading: Heading,
@@ -129,6 +136,8 @@ pub spec fn follows_list(
 
   present = after.members.count(member => member.is_present)
   (present == expected or (has_problem and present < expected))
+    and (heading is :members | :present
+      or after.members.first_items(before.members.size) == before.members)
     and if heading is :present {
       every member in after.members {
         if member.is_present {

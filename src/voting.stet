@@ -111,6 +111,15 @@ pub fn judge(ballot: Ballot, threshold: Threshold, house: House) -> Verdict {
     })
   }
 
+  // The number that's shown as needed is the fewest that would have been enough.
+  claim every count: Int {
+    (count >= result.ayes_needed) == reaches(count, threshold.share, match threshold.base {
+      :cast => if ballot is :counted(tally, _) { tally.ayes + tally.noes } else { house.present }
+      :present => house.present
+      :members => house.members
+    })
+  }
+
   claim result.is_misdeclared == match ballot {
     :counted(_, some(declared)) | :unanimous(declared) | :uncounted(declared) =>
       declared != result.outcome
