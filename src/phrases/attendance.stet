@@ -73,7 +73,9 @@ pub fn read_movement(sentence: Span) -> Statement? {
   rest = sentence.from(verb + if sentence.key(verb) is "came" | "stepped" { 2 } else { 1 })
   object = rest.skip(prepositions)
   noun = noun_phrase(object.skip(determiners))
-  is_the_room = not noun.is_empty() and noun.skip(places).is_empty() and object.key(0) != "a"
+  is_the_room = object.key(0) != "a"
+    and places.has(noun.key(0))
+    and noun.skip(places).tokens.all(adverb => adverb.key.ends_with("ly"))
   is_about_the_room = rest.is_empty()
     or circumstances.has(rest.key(0))
     or numbers.starts_with_digit(rest.key(0))
@@ -96,7 +98,6 @@ fn noun_phrase(words: Span) -> Span {
       or circumstances.has(token.key)
       or prepositions.has(token.key)
       or noun_ends.has(token.key)
-      or token.key.ends_with("ly")
   })
 
   words.before(end else words.size())

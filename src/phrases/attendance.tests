@@ -92,7 +92,13 @@ test "a movement that may be about the room is read or flagged" (verb: Verb, pla
     expect statement("{opening} the {room}{ending}.") == :movement(verb.direction, ["Ruiz"])
   }
 
-  for doubtful in ["the council {noun}", "the {noun} papers", "a {noun}", "the queue and left"] {
+  for doubtful in [
+    "the council {noun}",
+    "the assembly {noun}",
+    "the {noun} papers",
+    "a {noun}",
+    "the queue and left",
+  ] {
     expect statement("{opening} {doubtful}{ending}.") == :unclear(:movement)
   }
 }

@@ -313,7 +313,8 @@ fn resembles_dropping(words: Span) -> Bool {
     is_found = match (words.key(at - 1), words.key(at)) {
       ("be" | "not", "withdrawn") => false
       (_, "withdrawn") | ("not", "seconded") | ("was" | "been", "deferred" | "postponed") => true
-      (_, "withdrew") => starts_with_question(words.from(at + 1))
+      ("withdrew", _) =>
+        starts_with_question(words.from(at)) or questions.nouns.has(words.key(at + 1))
       (_, "ruled") => words.from(at).normalized().contains("out of order")
       else => false
     }

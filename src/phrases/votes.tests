@@ -230,3 +230,8 @@ test "a sentence is about the question that it names" (ending: Ending, named: Na
     expect (line, about("{opening}{line}")) == (line, some(named.degree))
   }
 }
+
+test "an ending of someone's amendment is never passed over" (ending: Ending) {
+  line = ending.form.replace("_", "Chen's amendment").replace("was", each("was", "has been"))
+  expect (line, statement(line) is some(:unclear(_))) == (line, true)
+}
