@@ -6,13 +6,14 @@ import ./attendance
 import ./motions
 import ./thresholds
 import ./votes
+import ./withdrawals
 
 // Returns none for ordinary prose.
 pub fn recognize(sentence: Span) -> Statement? {
   words = sentence.without_stop()
   attendance.read_list(words)
     else motions.read_proposal(sentence)
-    else votes.read_dropped(words)
+    else withdrawals.read_dropped(words)
     else votes.read_count(words)
     else votes.read_vote(words)
     else thresholds.read_quorum(words)

@@ -30,3 +30,5 @@ pub fn names_two(words: Span) -> Bool {
 pub fn leading_degree(words: Span) -> Size? {
   named_degree(words.before(words.size() - words.skip(naming_words).size()))
 }
+
+pub fn starts_with_question(words: Span) -> Bool { leading_degree(words) is not none }

@@ -1,4 +1,4 @@
-// Reads how a question was settled: "Vote: 5 for, 2 against.", "The amendment was withdrawn."
+// Reads a vote, such as "Vote: 5 for, 2 against." or "The amendment was lost."
 import ../meeting { Reason, Statement }
 import ../sentences { Span, vocabulary }
 import ../voting { Ballot, Column, Outcome, Tally, Votes }
@@ -20,8 +20,6 @@ type Reading {
 
 const vote_words = vocabulary("vote votes voted voting")
 const dashes = vocabulary("- – — to")
-const auxiliaries = vocabulary("was is then")
-const dropping_verbs = vocabulary("withdrew ruled")
 const before_outcome = vocabulary("was is has been then duly not as amended ,")
 
 // What a label can have besides its column, as in "In favor" and "Votes against".
@@ -190,22 +188,21 @@ fn Reading.suggests_vote(self, words: Span) -> Bool {
 // True of "The motion to wait failed" and "Councillors rejected the amendment", but not of "Berg
 // opposed the motion, as the trial had failed".
 fn is_outcome_of_question(words: Span) -> Bool {
-  if starts_with_question(people.without_lead_in(words)) { return true }
+  if questions.starts_with_question(people.without_lead_in(words)) { return true }
 
   for at in 1..words.size() {
     if outcome(words.key(at)) is none { continue }
 
     subject =
       words.before(at).tokens.find_last_where(token => not before_outcome.has(token.key)) else 0
-    if starts_with_question(words.from(subject)) or starts_with_question(words.from(at + 1)) {
+    if questions.starts_with_question(words.from(subject))
+        or questions.starts_with_question(words.from(at + 1)) {
       return true
     }
   }
 
   false
 }
-
-fn starts_with_question(words: Span) -> Bool { leading_degree(words) is not none }
 
 fn Reading.ballot(self, words: Span) -> Ballot? {
   if @outcomes.size > 1 { return none }
@@ -283,80 +280,5 @@ pub fn tally_of(counts: Map<Column, Votes>) -> Tally? {
     ayes: try counts.get(:ayes),
     noes: try counts.get(:noes),
     abstentions: counts.get(:abstentions) else 0,
-  }
-}
-
-// Reads a sentence that takes a question off the floor without a vote.
-pub fn read_dropped(sentence: Span) -> Statement? {
-  words = people.without_lead_in(sentence)
-  reason = active_reason(words) else passive_reason(words)
-  if named_degree(sentence) is none or (reason is none and not resembles_dropping(sentence)) {
-    return none
-  }
-
-  if attendance.find_verb(sentence) is not none { return :unclear(:movement) }
-
-  // "Failed for lack of a second" resembles a vote by itself.
-  lead_in = sentence.before(sentence.size() - words.size())
-  if resembles_vote(if reason == :not_seconded { lead_in } else { sentence }) {
-    return :unclear(:vote)
-  }
-
-  question = if active_reason(words) is none { words } else { words.after_last(dropping_verbs) }
-  (some(degree), some(stated)) =
-    (leading_degree(question), reason) else return :unclear(:withdrawal)
-  :dropped(degree, stated)
-}
-
-fn resembles_dropping(words: Span) -> Bool {
-  for at in 0..words.size() {
-    is_found = match (words.key(at - 1), words.key(at)) {
-      ("be" | "not", "withdrawn") => false
-      (_, "withdrawn") | ("not", "seconded") | ("was" | "been", "deferred" | "postponed") => true
-      ("withdrew", _) =>
-        starts_with_question(words.from(at)) or questions.nouns.has(words.key(at + 1))
-      (_, "ruled") => words.from(at).normalized().contains("out of order")
-      else => false
-    }
-
-    if is_found { return true }
-  }
-
-  false
-}
-
-fn passive_reason(words: Span) -> Reason? {
-  predicate = words.skip(naming_words).skip(auxiliaries)
-  match predicate.key(0) {
-    "withdrawn" => :withdrawn
-    "deferred" | "postponed" | "referred" if is_put_off(words, predicate) => :deferred
-    "ruled" if predicate.key(1) == "out" => :out_of_order
-    "not" if predicate.key(1) == "seconded" => :not_seconded
-    "failed" | "fell" | "lapsed" | "died" if predicate.last_key() is "second" | "seconder" =>
-      :not_seconded
-    else => none
-  }
-}
-
-// Tells "The motion was referred to Finance" and "Motion referred to Finance" from "The motion
-// referred to the report" and "The motion was referred to by Chen".
-fn is_put_off(words: Span, predicate: Span) -> Bool {
-  subject = words.before(words.size() - predicate.size())
-  is_passive = subject.has("was") or subject.has("is")
-  is_shorthand = predicate.size() == 1
-    or subject.key(0) is not "the" | "a" | "an" | "this" | "his" | "her" | "their"
-  (is_passive or is_shorthand) and (predicate.key(1), predicate.key(2)) is not ("to", "by" | "in")
-}
-
-// Reads "Chen withdrew her amendment" and "The chair ruled the motion out of order".
-fn active_reason(words: Span) -> Reason? {
-  verb = try words.find(dropping_verbs)
-  object = words.from(verb + 1)
-  if named_degree(object) is none { return none }
-
-  match (words.key(verb), object.skip(naming_words).normalized()) {
-    ("withdrew", "") => :withdrawn
-    ("ruled", "out of order") => :out_of_order
-    else => none
   }
 }
