@@ -1,8 +1,23 @@
 # Notes
 
 ## Open questions
-- Without a "Members:" list, are "Ana Ruiz" and a later "Ruiz" in the first lists one person? Today
-  they're two members, with no flag, since every entry counts.
+- Which other phrases should be read, or flagged? These stay plain and have no effect, so the next
+  vote can settle the wrong question or pass unchecked, and `--decisions` gives no sign of it:
+  - "Withdrawn.", "There was no seconder", "The amendment did not carry", "The motion was tabled"
+  - "Lee was excused", "Lee leaves", "- Present: …"
+  - "Chen moved we adjourn", "CHEN MOVED TO ADJOURN"
+  - "Result: 9-2", "Ayes 9", "Two members abstained"
+  - "Motions shall require two thirds", "The quorum for this committee is 6"
+- Are `moved to remove "red"`, `to change "red" to "blue"` and `to delete 'red'` amendments? Today
+  each is a new motion, with no flag, and leaves the one under it as it was.
+- Should a list flag an entry that may be nobody new? Every entry counts, as README.md says. So with
+  no "Members:" list, "Ana Ruiz" and a later "Ruiz" are two members, as is "Ruiz, Ana", and
+  "Apologies: N/A" adds one.
+- Should "Present: Lee (from 7:30)" be flagged? Today Lee counts from the start.
+- Is the full stop wording in `replace "red" with "blue."`? Today it is, which gives “a blue. bus”.
+- Should a threshold for a kind that's never moved be flagged? Today "Substantive motions need two
+  thirds" applies only to one that's moved as "a substantive motion".
+- Should "Carried unanimously 4-1" be flagged? Today it's just 4–1.
 - Does "Motions need a unanimous vote" allow abstentions? Today it's flagged, and sets nothing.
   "100% of votes cast" and "100% of those present" both work.
 
@@ -19,6 +34,7 @@
 8. One vote settles one question at most, whether I write it in one sentence or several.
 9. A tally gets the same result and flags whether its counts are in one sentence or several.
 10. What's moved is the same with any of the seconder endings as with none.
+11. No words of a motion and no numbers of a vote are dropped from a recognized sentence unflagged.
 
 ## Other rules
 - The members are those listed after "Members:". Until that list, they're those in the first
@@ -26,6 +42,7 @@
   later "Present:" is a new roll call.
 - What's in parentheses in a list is ignored. A list that runs into another in one sentence, as in
   "Present: Ruiz; Absent: Lee", is flagged and has no effect.
+- Listing someone who is present as absent is flagged, and isn't a departure.
 - Any part of a name will do if it fits one member. A name that fits none or several is flagged, and
   changes no count.
 - A member can leave or join the meeting, room, chamber, hall, building, call or session. Anything

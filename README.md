@@ -149,6 +149,10 @@ tallies with the sides that they mean, random counts with the same counts in one
 random wording with the same wording and each seconder ending. With a near miss instead, it has to
 be kept and flagged. Random jumbles of the phrases have to cause no crash.
 
+Reading a sentence is only tested, so check the wording and the result that are shown for it.
+Motions, votes, rules, withdrawals and movements are drawn with many openings and in many orders,
+and each has to be read whole or be flagged.
+
 Examples cover matching names to members, the screen and the keys. Nothing about saving is proved.
-It's simulated with crashes, failing disks and two clerks at once, and each save checks at run time
-that nobody else has changed the file, unless you press Ctrl-O.
+It's simulated with crashes, failing disks, two clerks at once and a file that's replaced or removed.
+Each save checks at run time that nobody else has changed the file, unless you press Ctrl-O.
