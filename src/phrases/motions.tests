@@ -274,3 +274,7 @@ test "a heading isn't a motion's kind" {
   heading = each("Item 4 Motion", "Item 4 - Motion", "Notice of motion", "Motion 1")
   expect proposal("{heading}: Ruiz moved that we go.") == proposal("Ruiz moved that we go.")
 }
+
+test "a capitalized word straight after “moved” isn't taken for the mover" {
+  expect proposal("Motion: Ruiz moved Refuse to sell the depot.").unclear == :wording_start
+}

@@ -76,7 +76,10 @@ fn is_formality(preamble: Span, start: Size, end: Size) -> Bool {
 
   if is_recommendation(next) { return words.normalized() is "staff" | "officer" }
   if words.find(negations) is not none { return false }
-  if credits.has(previous) or credits.has(next) { return people.names_only_people(words) }
+  if previous is "by" | "second" | "seconded" or credits.has(next) {
+    return people.names_only_people(words)
+  }
+
   people.is_addition(words)
     or (people.is_capitalized_name(words) and (previous is "and" | "/" or next is "," | ";" | "/"))
 }
