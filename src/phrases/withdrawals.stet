@@ -1,19 +1,18 @@
 // Reads how a question ended without a vote, as in "The amendment was withdrawn."
-import ../meeting
-import ../sentences
+import ../meeting { Reason, Statement }
+import ../sentences { Span, vocabulary }
 import ./attendance
 import ./people
-import ./questions
+import ./questions { named_degree, naming_words }
 import ./votes
 
-const auxiliaries = sentences.vocabulary("was is then")
-const dropping_verbs = sentences.vocabulary("withdrew ruled")
+const auxiliaries = vocabulary("was is then")
+const dropping_verbs = vocabulary("withdrew ruled")
 
-pub fn read_dropped(sentence: sentences.Span) -> meeting.Statement? {
+pub fn read_dropped(sentence: Span) -> Statement? {
   words = people.without_lead_in(sentence)
   reason = active_reason(words) else passive_reason(words)
-  if questions.named_degree(sentence) is none
-      or (reason is none and not resembles_dropping(sentence)) {
+  if named_degree(sentence) is none or (reason is none and not resembles_dropping(sentence)) {
     return none
   }
 
@@ -31,7 +30,7 @@ pub fn read_dropped(sentence: sentences.Span) -> meeting.Statement? {
   :dropped(degree, stated)
 }
 
-fn resembles_dropping(words: sentences.Span) -> Bool {
+fn resembles_dropping(words: Span) -> Bool {
   for at in 0..words.size() {
     is_found = match (words.key(at - 1), words.key(at)) {
       ("be" | "not", "withdrawn") => false
@@ -48,8 +47,8 @@ fn resembles_dropping(words: sentences.Span) -> Bool {
   false
 }
 
-fn passive_reason(words: sentences.Span) -> meeting.Reason? {
-  predicate = words.skip(questions.naming_words).skip(auxiliaries)
+fn passive_reason(words: Span) -> Reason? {
+  predicate = words.skip(naming_words).skip(auxiliaries)
   match predicate.key(0) {
     "withdrawn" => :withdrawn
     "deferred" | "postponed" | "referred" if is_put_off(words, predicate) => :deferred
@@ -63,7 +62,7 @@ fn passive_reason(words: sentences.Span) -> meeting.Reason? {
 
 // Tells "The motion was referred to Finance" and "Motion referred to Finance" from "The motion
 // referred to the report" and "The motion was referred to by Chen".
-fn is_put_off(words: sentences.Span, predicate: sentences.Span) -> Bool {
+fn is_put_off(words: Span, predicate: Span) -> Bool {
   subject = words.before(words.size() - predicate.size())
   is_passive = subject.has("was") or subject.has("is")
   is_shorthand = predicate.size() == 1
@@ -72,12 +71,12 @@ fn is_put_off(words: sentences.Span, predicate: sentences.Span) -> Bool {
 }
 
 // Reads "Chen withdrew her amendment" and "The chair ruled the motion out of order".
-fn active_reason(words: sentences.Span) -> meeting.Reason? {
+fn active_reason(words: Span) -> Reason? {
   verb = try words.find(dropping_verbs)
   object = words.from(verb + 1)
-  if questions.named_degree(object) is none { return none }
+  if named_degree(object) is none { return none }
 
-  match (words.key(verb), object.skip(questions.naming_words).normalized()) {
+  match (words.key(verb), object.skip(naming_words).normalized()) {
     ("withdrew", "") => :withdrawn
     ("ruled", "out of order") => :out_of_order
     else => none
