@@ -290,3 +290,36 @@ test "counts with bullets or voters' names aren't passed over" {
   minutes = Review("{three_present}Ruiz moved that we buy a bus.\n{counts}\nCarried.")
   expect adopted(minutes).map(decision => decision.flagged_lines) == [[3, 4]]
 }
+
+const bus_moved = "{three_present}Ruiz moved that we buy a red bus.\n"
+
+test "an amendment that failed or was dropped leaves the next vote to the motion" {
+  minutes = """
+    {bus_moved}Chen moved to strike "red". The amendment did not carry.
+    Lee moved to add "today". Withdrawn.
+    Lee moved to replace "bus" with "tram". There was no seconder.
+    Carried 3-0.
+    """
+  expect report_text(Review(minutes)) == """
+    Decisions
+
+    1. “that we buy a red bus”
+       Motion (Ruiz) carried 3–0 (2 needed), line 6
+
+    """
+}
+
+test "a question that was tabled or lapsed is flagged, and stays pending" {
+  minutes = "{bus_moved}The motion {each("was tabled", "lapsed")}."
+  expect report_text(Review(minutes)) == """
+    Decisions
+    None.
+
+    Still pending
+    Motion (Ruiz): “that we buy a red bus”
+
+    Flags
+    Line 3: Not understood: say just how the question ended, as in “The amendment was withdrawn.”
+
+    """
+}
