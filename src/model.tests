@@ -19,7 +19,15 @@ type Step =
   // These two name the question at this depth, whichever is innermost.
   | vote_on(Depth, Few, Few, Writing)
   | withdraw_at(Depth)
-  | withdraw
+  | withdraw(Dropping)
+
+// How the clerk ends the innermost question without naming it.
+table Dropping | text: Str {
+  withdrawn    | "Withdrawn"
+  not_seconded | "Not seconded"
+  no_seconder  | "No seconder"
+  in_full      | "There was no seconder"
+}
 
 type Rule =
   | fixed_quorum(Few)
@@ -70,11 +78,19 @@ type Writing {
   form: Form,
   is_in_counts: Bool,
   is_declared_carried: Bool,
+  defeat: Defeat,
   names_question: (Bool, Bool),
   gap: Gap,
 }
 
 type Form = tally | outcome | both | tally_then_outcome | outcome_then_tally
+
+table Defeat      | text: Str {
+  lost            | "lost"
+  did_not_carry   | "did not carry"
+  did_not_pass    | "did not pass"
+  failed_to_carry | "failed to carry"
+}
 
 table Gap     | text: Str {
   space       | " "
@@ -153,7 +169,7 @@ fn Model.take_step(edit self, step: Step) {
       @vote(@depth(), ayes, noes / 2, abstentions / 3, writing)
     :vote_on(depth, ayes, noes, writing) => @vote(depth, ayes, noes / 2, 0, writing.named_first())
     :withdraw_at(depth) => @withdraw(depth)
-    :withdraw => if @depth() is some(depth) { @withdraw(depth) }
+    :withdraw(dropping) => if @pending.pop() is not none { @minutes.add("{dropping.text}. ") }
     :insert(choice) if not target.is_empty() => {
       at = choice % target.size
       question = Pending { kind: :edit_at, words: fresh, at }
@@ -258,7 +274,7 @@ fn Model.part_from_last_vote(edit self, about: Size?, writing: Writing) {
 // Returns the line where the tally ends, or that of the outcome if there's no tally.
 fn Model.write_vote(edit self, about: Size?, tally: Str, writing: Writing) -> Size {
   @part_from_last_vote(about, writing)
-  outcome = if writing.is_declared_carried { "carried" } else { "lost" }
+  outcome = if writing.is_declared_carried { "carried" } else { writing.defeat.text }
   parts: List<Text> = match writing.form {
     :tally => [tally]
     :outcome => [outcome]

@@ -235,3 +235,45 @@ test "an ending of someone's amendment is never passed over" (ending: Ending) {
   line = ending.form.replace("_", "Chen's amendment").replace("was", each("was", "has been"))
   expect (line, statement(line) is some(:unclear(_))) == (line, true)
 }
+
+test "an ending that names no question has to be the whole sentence" {
+  ending = each("Withdrawn", "Not seconded", "No seconder", "There was no seconder")
+  reason: Reason = if ending == "Withdrawn" { :withdrawn } else { :not_seconded }
+  for line in [
+    copy ending,
+    "{ending}.",
+    "{ending.upper_ascii()}!",
+    "- {ending}.",
+    "4.2 {ending}.",
+  ] {
+    expect (line, statement(line)) == (line, :dropped(none, reason))
+  }
+
+  for line in ["{ending} last year.", "Route 9: {ending}.", "3 {ending}.", "{ending}?"] {
+    expect (line, statement(line) is none) == (line, true)
+  }
+}
+
+test "a question that's only said to be tabled or lapsed is flagged" (named: Named) {
+  verb = each("was tabled", "has been tabled", "was then tabled until May", "lapsed", "had lapsed")
+  for subject in [
+    copy named.text,
+    "4.2 {named.text}",
+    "After a debate, {named.text}",
+    "{named.text} to buy a bus",
+    "Chen's amendment",
+    "The question",
+  ] {
+    expect (subject, statement("{subject} {verb}.")) == (subject, :unclear(:withdrawal))
+  }
+
+  for subject in ["The permit", "Lee, opposing {named.text}, said that the permit"] {
+    expect statement("{subject} {verb}.") is none
+  }
+
+  expect statement("{named.text} concerns a permit that {verb}.") is none
+  expect statement("{named.text} on the lapsed permit was debated.") is none
+  expect statement("After {named.text} {verb}, Lee left.") == :movement(:left, ["Lee"])
+  expect statement("{named.text} lapsed for want of a seconder.")
+    == :dropped(named.degree, :not_seconded)
+}

@@ -1,0 +1,73 @@
+// README.md says that some phrases are read as others are. Each is put in many sentences here, and
+// those in minutes, which have to come to the same whichever of the two is written.
+import ./describe
+import ./review { Review }
+
+table Setting | text: Str {
+  no_question | ""
+  motion      | "Ruiz moved that we buy a red bus."
+  amendment   | `Ruiz moved that we buy a red bus. Chen moved to add "today".`
+}
+
+table Neighbor | text: Str {
+  nothing      | ""
+  tally        | "Vote: 2-1."
+  count        | "Ayes: 2."
+  outcome      | "Carried."
+  whole_vote   | "Carried 3-0."
+}
+
+table Numbering | text: Str {
+  nothing       | ""
+  bullet        | "- "
+  number        | "4.2 "
+  bracket       | "3) "
+}
+
+type Context { setting: Setting, before: Neighbor, numbering: Numbering, after: Neighbor }
+
+// Returns each result and flag, and then who is present and what's pending.
+fn Context.remarks(self, sentence: Str) -> List<Text> {
+  minutes = Review("""
+    Present: Ana Ruiz, Mei Chen, Tom Lee. Absent: Ida Berg.
+    {@setting.text} {@before.text}
+    {@numbering.text}{sentence}
+    {@after.text}
+    """)
+
+  var said = List<Text>()
+  for entry in minutes.entries {
+    if entry.effect.settlement is some(settled) {
+      said.push("{entry.line}: {describe.settlement(settled)}")
+    }
+
+    for flag in entry.effect.flags { said.push("{entry.line}: {flag}") }
+  }
+
+  said.push("{minutes.at_end.house()}")
+  said + minutes.at_end.floor.questions.map(question => describe.question(question))
+}
+
+// The phrases go in place of each form's underscore.
+fn Context.expect_same(self, phrase: Str, known: Str, forms: [Str]) {
+  for form in forms {
+    sentence = form.replace("_", phrase)
+    expect (sentence, @remarks(sentence)) == (sentence, @remarks(form.replace("_", known)))
+  }
+}
+
+test "each way to say “was not carried” is read as that is" (context: Context) {
+  phrase = each("did not carry", "did not pass", "failed to carry", "FAILED TO CARRY")
+  context.expect_same(phrase, "was not carried", [
+    "_.",
+    "The amendment _.",
+    "The motion, as amended, _, 1-2.",
+    "It _ by 2 votes to 1.",
+    "The motion _ 2-1.",
+    "The motion moved by Ruiz _.",
+    "Chen's amendment _.",
+    "After the amendment _, carried 3-0.",
+    "After Lee left, the motion _.",
+    "The bus _ anyone.",
+  ])
+}
