@@ -3,7 +3,6 @@
 ## Open questions
 - Which other phrases should be read, or flagged? These stay plain and have no effect, so the next
   vote can settle the wrong question or pass unchecked, and `--decisions` gives no sign of it:
-  - "Withdrawn.", "There was no seconder", "The amendment did not carry", "The motion was tabled"
   - "Lee was excused", "Lee leaves", "- Present: …"
   - "Chen moved we adjourn", "CHEN MOVED TO ADJOURN"
   - "Result: 9-2", "Ayes 9", "Two members abstained"
@@ -35,6 +34,9 @@
 9. A tally gets the same result and flags whether its counts are in one sentence or several.
 10. What's moved is the same with any of the seconder endings as with none.
 11. No words of a motion and no numbers of a vote are dropped from a recognized sentence unflagged.
+12. A question that I record as lost or withdrawn, in any of the phrases, changes no wording and
+    takes no later vote. Rule 4 comes first if its own tally says that it carried, which is flagged.
+13. A phrase gives the same results and flags as the phrase that it's read as.
 
 ## Other rules
 - The members are those listed after "Members:". Until that list, they're those in the first
@@ -84,6 +86,8 @@
 - A question that's withdrawn, ruled out of order, not seconded or deferred leaves with no decision.
   A sentence that seems to say so in other words, or holds a vote or a departure too, is flagged and
   does nothing.
+- "Withdrawn." and the like can follow a bullet or a number, but "3 withdrawn." is prose. So are
+  "Tabled." and "It was tabled.", which may be said of a report.
 - An amendment has to quote whole words, in the same case, that occur exactly once. One that doesn't,
   can't be read or is out of turn is flagged. It still takes its vote, but changes nothing.
 - "Substitute" with one quotation replaces the whole question. With "the word", "the figure" or "at

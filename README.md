@@ -78,6 +78,13 @@ sentences, in either order, as in "Vote: 3 for, 2 against. Carried."
 Where an outcome that means lost is followed by "by N votes to M" or "by N to M", the larger number
 is the votes against. Every other form, such as "Lost 4-1", gives the votes in favor first.
 
+"Did not carry", "did not pass" and "failed to carry" are read as "was not carried" is.
+
+## Ending a question without a vote
+Name it, as in "The amendment was withdrawn.", or end the innermost question by one of these whole
+sentences: "Withdrawn.", "Not seconded.", "No seconder." and "There was no seconder." Saying only
+that a question "was tabled" or "lapsed" is flagged, and does nothing.
+
 ## Writing a tally in a column
     Ayes: 4
     Noes: none

@@ -35,6 +35,11 @@ Put staff and visitors on a line of their own, such as “In attendance: Pat Day
   The amendment was ruled out of order.
   The motion carried 4-0.
 
+# Other ways for a question to end
+  Lee moved that we buy a tram. The motion did not carry.
+  Lee moved that we buy a boat. There was no seconder.
+  Lee moved that we walk. Withdrawn.
+
 # A tally and an outcome side by side, which are one vote
   Vote: 3 for, 1 against. Carried.
 

@@ -5,6 +5,7 @@ import ./numbers
 const separators = vocabulary(", ; and &")
 const closing_parenthesis = vocabulary(")")
 const times_and_bullets = vocabulary("at about then later am pm a.m p.m . , ) [ ] - – — * •")
+const item_marks = vocabulary(". ( ) [ ] - – — * •")
 const adverbs = vocabulary("then also later both all has have had briefly formally")
 
 const clause_openers =
@@ -85,6 +86,15 @@ fn run_together(entry: Span) -> Text {
 pub fn without_numbering(sentence: Span) -> Span {
   first = sentence.tokens.find_where(token => {
     not times_and_bullets.has(token.key) and not numbers.starts_with_digit(token.key)
+  })
+
+  sentence.from(first else sentence.size())
+}
+
+// Drops only a bullet or a number, for phrases whose sense a word such as "Later" would change.
+pub fn without_bullet(sentence: Span) -> Span {
+  first = sentence.tokens.find_where(token => {
+    not item_marks.has(token.key) and not numbers.starts_with_digit(token.key)
   })
 
   sentence.from(first else sentence.size())

@@ -4,12 +4,18 @@ import ../meeting { Statement }
 import ../sentences { Span }
 import ./attendance
 import ./motions
+import ./synonyms
 import ./thresholds
 import ./votes
 import ./withdrawals
 
 // Returns none for ordinary prose.
 pub fn recognize(sentence: Span) -> Statement? {
+  tokens = synonyms.respelled(sentence) else return read_phrase(sentence)
+  read_phrase(Span { line: sentence.line, tokens })
+}
+
+fn read_phrase(sentence: Span) -> Statement? {
   words = sentence.without_stop()
   attendance.read_list(words)
     else motions.read_proposal(sentence)
@@ -20,4 +26,5 @@ pub fn recognize(sentence: Span) -> Statement? {
     else thresholds.read_threshold(words)
     else attendance.read_movement(words)
     else motions.read_near_miss(words)
+    else withdrawals.read_near_miss(words)
 }

@@ -2,14 +2,26 @@
 import ../meeting { Reason, Statement }
 import ../sentences { Span, vocabulary }
 import ./attendance
+import ./numbers
 import ./people
 import ./questions { named_degree, naming_words }
 import ./votes
 
 const auxiliaries = vocabulary("was is then")
 const dropping_verbs = vocabulary("withdrew ruled")
+const vague_verbs = vocabulary("tabled lapsed")
+const before_vague_verb = vocabulary("was is has had been then therefore also , as amended")
+const description_openers = vocabulary("to that on by from about for moved (")
+
+table whole_sentence(words: Str) -> Reason? {
+  "withdrawn" => :withdrawn
+  "not seconded" or "no seconder" or "there was no seconder" => :not_seconded
+  else        => none
+}
 
 pub fn read_dropped(sentence: Span) -> Statement? {
+  if unnamed_reason(sentence) is some(reason) { return :dropped(none, reason) }
+
   words = people.without_lead_in(sentence)
   reason = active_reason(words) else passive_reason(words)
   if named_degree(sentence) is none or (reason is none and not resembles_dropping(sentence)) {
@@ -28,6 +40,47 @@ pub fn read_dropped(sentence: Span) -> Statement? {
   (some(degree), some(stated)) =
     (questions.leading_degree(question), reason) else return :unclear(:withdrawal)
   :dropped(degree, stated)
+}
+
+// Reads "Withdrawn" and "4.2 No seconder", but not "3 withdrawn", which counts something.
+fn unnamed_reason(sentence: Span) -> Reason? {
+  words = people.without_bullet(sentence)
+  if words.size() > 4 { return none }
+
+  is_quantity = numbers.count(sentence.key(sentence.size() - words.size() - 1)) is not none
+  if is_quantity { none } else { whole_sentence(words.normalized()) }
+}
+
+// Flags "The motion was tabled" and "Chen's amendment lapsed". Committees differ on what they mean.
+pub fn read_near_miss(sentence: Span) -> Statement? {
+  words = people.without_lead_in(sentence)
+  verb = try words.find(vague_verbs)
+  last =
+    try words.before(verb).tokens.find_last_where(token => not before_vague_verb.has(token.key))
+  subject = words.before(last + 1)
+
+  // Otherwise it may be an adjective, as in "the motion tabled by Chen" or "on lapsed permits".
+  is_verb = last + 1 < verb or verb + 1 == words.size() or last == 0
+  is_of_question = if ends_with_question(subject) {
+    is_verb or words.key(verb) == "lapsed"
+  } else {
+    is_verb and describes_question(subject)
+  }
+
+  if is_of_question { :unclear(:withdrawal) } else { none }
+}
+
+// True of "Chen's amendment" and "the question", but not of "the report on the motion".
+fn ends_with_question(subject: Span) -> Bool {
+  if subject.last_key() is "question" | "proposal" { return subject.skip(naming_words).is_empty() }
+  questions.nouns.has(subject.last_key()) and subject.key(subject.size() - 3) is not "on" | "about"
+}
+
+// True of "The motion to buy a bus", but not of "The motion concerns a permit that".
+fn describes_question(subject: Span) -> Bool {
+  name = subject.before(subject.size() - subject.skip(naming_words).size())
+  noun = name.tokens.find_last_where(token => questions.nouns.has(token.key)) else return false
+  description_openers.has(subject.from(noun + 1).skip(before_vague_verb).key(0))
 }
 
 fn resembles_dropping(words: Span) -> Bool {
