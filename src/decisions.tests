@@ -323,3 +323,27 @@ test "a question that was tabled or lapsed is flagged, and stays pending" {
 
     """
 }
+
+// Returns each flag as it's printed, up to any advice.
+fn flags_in(minutes: Review) -> List<Text> {
+  warnings(minutes).map(flag => flag.marker + flag.text.cut_text(": write").0.cut_text(": say").0)
+}
+
+test "to change or remove quoted words is an amendment, and single quotes make a void one" {
+  minutes = Review("""
+    {bus_moved}Chen moved to change "red" to "big blue". Carried 3-0.
+    Lee moved to amend by removing "big". Carried 2-1.
+    Lee moved to delete 'blue'. Carried 3-0.
+    Carried 2-1.
+    """)
+  expect report_text(minutes).starts_with("""
+    Decisions
+
+    1. “that we buy a blue bus”
+       Motion (Ruiz) carried 2–1 (2 needed), line 6
+       FLAGGED: see line 5
+
+    Flags
+    """)
+  expect flags_in(minutes) == ["Line 5: Not understood"]
+}
