@@ -71,3 +71,27 @@ test "each way to say “was not carried” is read as that is" (context: Contex
     "The bus _ anyone.",
   ])
 }
+
+const amending_forms: List<Text> = [
+  "Lee moved to _.",
+  "Lee proposed to _, seconded by Chen.",
+  "Lee moved an amendment to _.",
+  "Lee moved to amend the motion by _.",
+  "An amendment was moved by Lee, _.",
+]
+
+test "to remove is to delete" (context: Context) {
+  (verb, known) = each(("remove", "delete"), ("removing", "deleting"))
+  object = each(`"red"`, `the word "today"`, `"red" and insert "blue"`)
+  context.expect_same("{verb} {object}", "{known} {object}", amending_forms)
+}
+
+test "to change one quotation to another is to replace it" (context: Context) {
+  (verb, known) = each(("change", "replace"), ("changing", "replacing"))
+  struck = each(`"red"`, `the word “today”`, `"tram"`)
+  context.expect_same(
+    "{verb} {struck} to \"blue\"",
+    "{known} {struck} with \"blue\"",
+    amending_forms,
+  )
+}

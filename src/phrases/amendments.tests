@@ -67,3 +67,21 @@ test "an amendment that replaces a part has to quote that part" (verb: Verb, hin
       == :amendment(:replace(wording.split("a")))
   }
 }
+
+type AmendingVerb = strike | delete | omit | remove | insert | add | replace | substitute | change
+
+test "an amending verb with quoted words never begins a motion" (verb: AmendingVerb) {
+  opening = "Chen moved to {verb.name} {each("", "the word ")}"
+  rest = each("", ` to "b"`, ` with "b"`, " to b", " after 'b'", ", seconded by Lee")
+  expect proposal("{opening}\"a\"{rest}.").kind is not :motion(_)
+  for quoted in ["'a'", "‘a’", "'Lee's bus'"] {
+    moved = proposal("{opening}{quoted}{rest}.")
+    expect moved.kind is :void_amendment and moved.unclear == :amendment
+  }
+}
+
+test "to remove or change anything else is a motion" {
+  text = "to {each("remove", "change")} {each("the treasurer", "Lee's seat", "the 'Stop' sign", `the name to "Metro"`)}"
+  expect proposal("Chen moved {text}.")
+    == Proposal { kind: :motion(""), words: wording.split(text), mover: "Chen" }
+}
