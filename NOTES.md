@@ -7,8 +7,6 @@
   - "Chen moved we adjourn", "CHEN MOVED TO ADJOURN"
   - "Result: 9-2", "Ayes 9", "Two members abstained"
   - "Motions shall require two thirds", "The quorum for this committee is 6"
-- Are `moved to remove "red"`, `to change "red" to "blue"` and `to delete 'red'` amendments? Today
-  each is a new motion, with no flag, and leaves the one under it as it was.
 - Should a list flag an entry that may be nobody new? Every entry counts, as README.md says. So with
   no "Members:" list, "Ana Ruiz" and a later "Ruiz" are two members, as is "Ruiz, Ana", and
   "Apologies: N/A" adds one.
@@ -90,6 +88,8 @@
   "Tabled." and "It was tabled.", which may be said of a report.
 - An amendment has to quote whole words, in the same case, that occur exactly once. One that doesn't,
   can't be read or is out of turn is flagged. It still takes its vote, but changes nothing.
+- `Change "red"` with no second quotation can't be read, and neither can `delete the word 'red'`.
+  `To remove the 'Stop' sign` is a motion.
 - "Substitute" with one quotation replaces the whole question. With "the word", "the figure" or "at
   the end" it can't be read, and neither can "add … instead".
 - An amendment to an amendment changes the words that it would put in, or if it only strikes, the

@@ -48,6 +48,12 @@ In a list after "Members:", "Present:", "Absent:" or "Apologies:":
 **Every other entry counts as a member.** So put staff and visitors on a line of their own, such as
 "In attendance: Pat Day and 2 members of the public."
 
+## Moving and amending
+- "Remove" and "removing" are read as "delete" and "deleting" are. `Change "…" to "…"`, or
+  "changing", is a replacement. "To remove the treasurer" is a motion.
+- Single quotes straight after an amending verb make an amendment that can't be read. It's flagged,
+  takes its vote, and changes nothing.
+
 ## Naming a seconder
 Outside quotes, these endings are no part of a motion or an amendment. So "Ruiz moved that we buy a
 bus and Chen seconded the motion." moves “that we buy a bus”.

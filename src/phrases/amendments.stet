@@ -13,8 +13,10 @@ const fillers = vocabulary("out the word words figure and , : at end in its thei
 
 table base_verb(key: Str) -> Str? {
   "strike" or "striking" or "delete" or "deleting" or "omit" or "omitting" => "strike"
+  "remove" or "removing"                       => "strike"
   "insert" or "inserting" or "add" or "adding" => "insert"
   "replace" or "replacing"                     => "replace"
+  "change" or "changing"                       => "change"
   "substitute" or "substituting"               => "substitute"
   else                                         => none
 }
@@ -22,13 +24,22 @@ table base_verb(key: Str) -> Str? {
 pub fn is_amendment(body: Span) -> Bool {
   match body.key(0) {
     "to" => body.key(1) is "amend" | "further" | "strike" | "insert" | "substitute"
-      or (base_verb(body.key(1)) is not none and body.from(2).skip(fillers).quoted(0) is not none)
+      or acts_on_quoted_words(body.from(1))
     "that" => {
       rest = body.from(1).skip(questions.naming_words)
       rest.key(0) is "word" | "words" or (rest.key(0) == "be" and rest.key(1) == "amended")
     }
     else => nouns.has(body.key(0))
   }
+}
+
+// Single quotes can't be read, since they may be apostrophes, but they show what was meant. Those
+// in "remove the 'Stop' sign" only name a thing.
+fn acts_on_quoted_words(phrase: Span) -> Bool {
+  if base_verb(phrase.key(0)) is none { return false }
+
+  at = phrase.size() - phrase.from(1).skip(fillers).size()
+  phrase.quoted(at) is not none or (phrase.key(at) is "'" | "‘" and phrase.key(at - 1) != "the")
 }
 
 pub fn read_amendment(body: Span) -> Proposal {
@@ -83,8 +94,10 @@ fn read_action(phrase: Span) -> (Action, List<Word>)? {
   is_for_a_part = phrase.has("word") or phrase.has("figure") or phrase.has("end")
   match (shape.join(" "), quotations) {
     ("strike _", [words]) => (:strike, words)
-    ("replace _ with _" | "strike _ insert _" | "strike _ substitute _", [struck, words])
-      if not is_at_end => (:replace(struck), words)
+    (
+      "replace _ with _" | "change _ to _" | "strike _ insert _" | "strike _ substitute _",
+      [struck, words],
+    ) if not is_at_end => (:replace(struck), words)
     ("substitute _ for _", [words, struck]) => (:replace(struck), words)
     ("insert _ before _", [words, anchor]) => (:insert_before(anchor), words)
     ("insert _ after _", [words, anchor]) => (:insert_after(anchor), words)
