@@ -347,3 +347,17 @@ test "to change or remove quoted words is an amendment, and single quotes make a
     """)
   expect flags_in(minutes) == ["Line 5: Not understood"]
 }
+
+test "the vote after “moved we adjourn” settles that, and not the motion under it" {
+  minutes = Review("{bus_moved}Chen moved we adjourn. Lost 1-2.\nThe motion was tabled.")
+  expect minutes.entries[3].effect.settlement.map(settled => describe.question(settled.question))
+    == "“we adjourn”"
+  expect adopted_words(minutes).is_empty()
+  expect pending(minutes).map(paragraph => paragraph.text)
+    == ["Motion (Ruiz): “that we buy a red bus”"]
+  expect flags_in(minutes) == ["Line 4: Not understood"]
+}
+
+test "a motion in capitals takes its own vote" {
+  expect adopted_words(Review("{bus_moved}CHEN MOVED TO ADJOURN. Carried 3-0.")) == ["“TO ADJOURN”"]
+}
