@@ -278,3 +278,41 @@ test "a heading isn't a motion's kind" {
 test "a capitalized word straight after “moved” isn't taken for the mover" {
   expect proposal("Motion: Ruiz moved Refuse to sell the depot.").unclear == :wording_start
 }
+
+test "a motion is the same with “that” left out" (choices: List<u8>) {
+  text = each(drawn_wording(choices), "that we go to lunch", "that we adopt the amendment")
+  opening = each("Ruiz moved", "4.2 ruiz moves", "After a debate, Ruiz then moved", "It was moved")
+  ending = each("", ", seconded by Chen")
+  in_full = proposal("{opening} {text}{ending}.")
+  expect proposal("{opening} {text.trim_prefix("that ")}{ending}.")
+    == Proposal { ..in_full, words: copy in_full.words[1..] }
+}
+
+test "“we” doesn't turn an amendment into a motion" {
+  phrase = each(`strike "red"`, `change "red" to "blue"`, `amend the motion by striking "red"`)
+  moved = proposal("Chen moved we {phrase}.")
+  expect moved.kind is :void_amendment and moved.unclear == :amendment
+}
+
+test "a motion is the same in capitals" {
+  opening = each(formalities + ["Ruiz moved", "The chair moved", "It was moved"])
+  text = each("to adjourn", "to buy a bus", "that we buy a bus")
+  moved = proposal("{opening} {text}.".upper_ascii())
+  expect (wording.join(moved.words), moved.kind)
+    == (text.upper_ascii(), proposal("{opening} {text}.").kind)
+}
+
+test "other things move too, before “we” or in capitals" {
+  line = each(
+    "When the depot moved we lost staff.",
+    "The depot moved, we were told.",
+    "The depot moved and we lost staff.",
+    "After the amendment was moved we took a break.",
+    "Chen proposed we wait.",
+    "Discussion moved to parking.",
+    "The chair moved to the next item.",
+    "The stop was moved to make room.",
+    "The depot moved to Leeds.",
+  )
+  expect statement(each(copy line, line.upper_ascii())) is none
+}
