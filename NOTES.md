@@ -4,7 +4,6 @@
 - Which other phrases should be read, or flagged? These stay plain and have no effect, so the next
   vote can settle the wrong question or pass unchecked, and `--decisions` gives no sign of it:
   - "Lee was excused", "Lee leaves", "- Present: …"
-  - "Chen moved we adjourn", "CHEN MOVED TO ADJOURN"
   - "Result: 9-2", "Ayes 9", "Two members abstained"
   - "Motions shall require two thirds", "The quorum for this committee is 6"
 - Should a list flag an entry that may be nobody new? Every entry counts, as README.md says. So with
@@ -101,6 +100,8 @@
 - Wording begins at "that", "to", a quotation or a word such as "approval". If anything but the kind,
   a number, the mover, the seconder or an aside in parentheses comes between "moved" and that, it's
   kept as wording, and the motion is flagged.
+- "We" begins the wording only straight after "moved". `Moved we strike "red"` is an amendment that
+  can't be read. "When the depot moved we…" and "THE DEPOT MOVED TO LEEDS" are prose.
 - Wording without quotes runs to the end of its sentence, and is flagged if that end is in doubt.
   A line break always ends a sentence.
 - A seconder's name can have a title, initials, a suffix or a word such as "van". It's dropped, but

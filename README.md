@@ -49,6 +49,7 @@ In a list after "Members:", "Present:", "Absent:" or "Apologies:":
 "In attendance: Pat Day and 2 members of the public."
 
 ## Moving and amending
+- "Moved we adjourn" moves “we adjourn”. "CHEN MOVED TO ADJOURN", all in capitals, is a motion too.
 - "Remove" and "removing" are read as "delete" and "deleting" are. `Change "…" to "…"`, or
   "changing", is a replacement. "To remove the treasurer" is a motion.
 - Single quotes straight after an amending verb make an amendment that can't be read. It's flagged,

@@ -29,6 +29,8 @@ pub fn is_amendment(body: Span) -> Bool {
       rest = body.from(1).skip(questions.naming_words)
       rest.key(0) is "word" | "words" or (rest.key(0) == "be" and rest.key(1) == "amended")
     }
+    "we" => acts_on_quoted_words(body.from(1))
+      or (body.key(1) == "amend" and questions.starts_with_question(body.from(2)))
     else => nouns.has(body.key(0))
   }
 }

@@ -17,16 +17,14 @@ const loose_verbs = vocabulary("proposed proposes offered")
 const making_verbs = vocabulary("made makes")
 const body_openers = vocabulary("that to approval adoption acceptance adjournment \" “")
 const credit_openers = vocabulary(", : ( by and seconded")
+const conjunctions = vocabulary("after before when since once if as because until")
 const things_that_move_on = vocabulary("discussion debate meeting committee business attention")
 
 pub fn read_proposal(sentence: Span) -> Statement? {
   is_labeled = sentence.key(0) == "motion" and sentence.key(1) is "by" | ":"
   verb = if is_labeled { 0 } else { try (sentence.find(verbs) else sentence.find(loose_verbs)) }
   (subject, rest) = (sentence.before(verb), sentence.from(verb + 1))
-  body_start = rest.tokens.find_where(token => {
-    token.kind is :quotation or body_openers.has(token.key) or amendments.nouns.has(token.key)
-  }) else rest.size()
-
+  body_start = find_body(rest) else rest.size()
   (preamble, body) = (rest.before(body_start), rest.from(body_start))
   if is_other_sense(subject, preamble, body) { return none }
   if loose_verbs.has(sentence.key(verb)) and not is_formal(preamble, body) { return none }
@@ -49,6 +47,16 @@ pub fn read_proposal(sentence: Span) -> Statement? {
   proposal.mover = mover(subject, preamble)
   if attendance.find_verb(subject) is not none { proposal.unclear = :movement }
   :proposal(proposal)
+}
+
+// "We" counts only straight after the verb, or "The depot moved and we lost staff" would be a
+// motion.
+fn find_body(after_verb: Span) -> Size? {
+  if after_verb.key(0) == "we" { return 0 }
+
+  after_verb.tokens.find_where(token => {
+    token.kind is :quotation or body_openers.has(token.key) or amendments.nouns.has(token.key)
+  })
 }
 
 // Flags "An amendment to strike it was moved", "Amendment by Chen: …" and "Chen made a motion". If
@@ -75,17 +83,36 @@ fn is_other_sense(subject: Span, preamble: Span, body: Span) -> Bool {
     return true
   }
 
-  if body.key(0) != "to" or amendments.is_amendment(body) { return false }
+  match body.key(0) {
+    "to" if not amendments.is_amendment(body) => is_no_mover(subject) or names_place(subject, body)
+    "we" => is_no_mover(subject) or is_subordinate(subject)
+    else => false
+  }
+}
 
+fn is_no_mover(subject: Span) -> Bool {
   things_that_move_on.has(subject.last_key())
     or (people.is_passive(subject) and not subject.has("it") and subject.find(nouns) is none)
     or (not subject.is_empty()
       and not people.is_passive(subject)
       and people.subjects(subject).is_empty())
-    or articles.has(body.key(1))
-    or body.key(1) == "item"
-    or numbers.starts_with_digit(body.key(1))
-    or is_capitalized(body.from(1).written())
+}
+
+// True of "When the depot (moved we lost staff)", but not of "After discussion Chen".
+fn is_subordinate(subject: Span) -> Bool {
+  words = people.without_lead_in(subject)
+  conjunctions.has(words.key(0)) and articles.has(words.key(1)) and words.size() <= 4
+}
+
+// True of "to the next item" and "to Leeds". Where all is in capitals, the subject has to tell
+// "CHEN MOVED TO ADJOURN" from "THE DEPOT MOVED TO LEEDS".
+fn names_place(subject: Span, body: Span) -> Bool {
+  if articles.has(body.key(1)) or body.key(1) == "item" or numbers.starts_with_digit(body.key(1)) {
+    return true
+  }
+
+  if not is_capitalized(body.from(1).written()) { return false }
+  body.before(1).written() != "TO" or people.is_thing(subject)
 }
 
 // "Chen proposed an amendment" moves one. "Chen proposed that we wait" is only talk, and so is

@@ -169,6 +169,12 @@ fn is_name_in_lower_case(words: Span) -> Bool {
     and not is_capitalized(words.written())
 }
 
+// True of "The depot", but not of "The chair" or "Chen".
+pub fn is_thing(subject: Span) -> Bool {
+  words = without_lead_in(subject)
+  words.key(0) == "the" and not is_passive(words) and not is_office(words.from(1).up_to(adverbs))
+}
+
 pub fn is_passive(subject: Span) -> Bool {
   subject.tokens.last_where(token => not adverbs.has(token.key)) is some(last)
     and last.key is "was" | "were" | "is" | "be" | "been"
