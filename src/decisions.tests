@@ -361,3 +361,29 @@ test "the vote after “moved we adjourn” settles that, and not the motion und
 test "a motion in capitals takes its own vote" {
   expect adopted_words(Review("{bus_moved}CHEN MOVED TO ADJOURN. Carried 3-0.")) == ["“TO ADJOURN”"]
 }
+
+test "a result, and counts with no colon, are checked as any tally is" {
+  minutes = """
+    {bus_moved}Result: 9-2
+    Carried.
+    Lee moved that we paint it.
+    Ayes 2
+    Noes - 0
+    One member abstained.
+    Carried.
+    """
+  expect report_text(Review(minutes)) == """
+    Decisions
+
+    1. “that we buy a red bus”
+       Motion (Ruiz) carried 9–2 (6 needed), line 3
+       FLAGGED: see line 3
+
+    2. “that we paint it”
+       Motion (Lee) carried 2–0, 1 abstaining (2 needed), line 8
+
+    Flags
+    Line 3: Too many votes: 11 counted, but 3 present
+
+    """
+}
