@@ -95,3 +95,44 @@ test "to change one quotation to another is to replace it" (context: Context) {
     amending_forms,
   )
 }
+
+test "a result is read as a vote is" (context: Context) {
+  context.expect_same("Result:", "Vote:", [
+    "_ 9-2",
+    "_ 2 to 1.",
+    "_ two to one",
+    "_ 1-1-1.",
+    "_ 2-1, carried.",
+    "_ for 2, against 1.",
+    "_ 2 for",
+    "_ 2 for, 1 agianst.",
+    "_ 9:2",
+    "_ unanimous.",
+    "Amendment _ 1-2",
+    "Final _ 9-2",
+    "After Lee left, _ 3-0",
+  ])
+}
+
+const count_forms: List<Text> = [
+  "_",
+  "_.",
+  "_,",
+  "_ (Lee)",
+  "_, Against: 1",
+  "For: 2, _",
+  "For: 2, Against: 1, _",
+  "_. Against: 1.",
+]
+
+test "a count is the same with a dash or spaces for its colon" (context: Context, number: u8) {
+  label = each("Ayes", "No", "Votes against", "In favor", "Abstentions")
+  gap = each(" ", "\t", " - ", "-", "–", " — ", " -- ")
+  context.expect_same("{label}{gap}{number}", "{label}: {number}", count_forms)
+}
+
+test "those who abstained are a count" (context: Context) {
+  number = each("1", "Two", "None")
+  words = each("abstained", "member abstained", "members abstained", "abstention", "abstentions")
+  context.expect_same("{number} {words}", "Abstentions: {number}", count_forms)
+}

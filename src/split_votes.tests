@@ -38,12 +38,24 @@ table Other      | text: Str {
   note           | "Note: a pause\n4"
 }
 
-type Count { side: Side, label: u8, number: Number, gap: Gap }
+// How a count is written, with @ for its label and # for its number.
+table Form | text: Str            | is_for_abstentions: Bool {
+  colon    | "@: #"               | false
+  space    | "@ #"                | false
+  dash     | "@ - #"              | false
+  hyphen   | "@-#"                | false
+  verb     | "# abstained"        | true
+  member   | "# member abstained" | true
+  noun     | "# abstentions"      | true
+}
+
+type Count { side: Side, form: Form, label: u8, number: Number, gap: Gap }
 type Passage = counts(List<Count>) | other(Other, Gap)
 
 fn Count.text(self) -> Text {
   labels = @side.labels.split('/').list()
-  "{labels[@label % labels.size]}: {@number.text}"
+  form: Form = if @form.is_for_abstentions and @side is not :abstaining { :colon } else { @form }
+  form.text.replace("@", labels[@label % labels.size]).replace("#", @number.text)
 }
 
 // `open` holds the counts that have yet to be written in `together`.
@@ -103,7 +115,18 @@ test "a count is never passed over" (count: Count) {
     and flag.starts_with("0: Not understood: write a vote")
 }
 
-test "a sentence with more or less than a label, a colon and a number isn't a count" {
-  line = each("For the record: 3", "Item no: 4", "For: 3 buses", "For: Ana", "Against 2", "No:")
+test "a sentence with more or less than a label and a number isn't a count" {
+  line = each(
+    "For the record: 3",
+    "Item no: 4",
+    "For: 3 buses",
+    "For: Ana",
+    "No:",
+    "For 3 years",
+    "Two buses abstained",
+    "Lee abstained",
+    "Result: more buses for 2 routes",
+    "The result of the survey was 9-2",
+  )
   expect remarks("{opening}{line}.").is_empty()
 }
