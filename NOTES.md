@@ -4,7 +4,6 @@
 - Which other phrases should be read, or flagged? These stay plain and have no effect, so the next
   vote can settle the wrong question or pass unchecked, and `--decisions` gives no sign of it:
   - "Lee was excused", "Lee leaves", "- Present: …"
-  - "Result: 9-2", "Ayes 9", "Two members abstained"
   - "Motions shall require two thirds", "The quorum for this committee is 6"
 - Should a list flag an entry that may be nobody new? Every entry counts, as README.md says. So with
   no "Members:" list, "Ana Ruiz" and a later "Ruiz" are two members, as is "Ruiz, Ana", and
@@ -68,6 +67,7 @@
 - Where the written outcome and the tally disagree, the tally decides, and the vote is flagged.
 - In a defeat "by 4 votes to 1", those words can come anywhere after the outcome, even in the second
   sentence of the same vote.
+- "Result:" is read as "Vote:" only if a tally seems to follow it. "Result: more buses" is prose.
 - Counts that lack a side are flagged in one sentence too, as in "Ayes: 3, Abstentions: 0". Either
   way they pair with no outcome, so a "Carried." beside them is a vote with no tally.
 - A vote is flagged, and settles nothing, if its opening seems to hold a part of it that can't be

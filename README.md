@@ -85,7 +85,8 @@ sentences, in either order, as in "Vote: 3 for, 2 against. Carried."
 Where an outcome that means lost is followed by "by N votes to M" or "by N to M", the larger number
 is the votes against. Every other form, such as "Lost 4-1", gives the votes in favor first.
 
-"Did not carry", "did not pass" and "failed to carry" are read as "was not carried" is.
+"Did not carry", "did not pass" and "failed to carry" are read as "was not carried" is, and
+"Result: 9-2" as "Vote: 9-2" is.
 
 ## Ending a question without a vote
 Name it, as in "The amendment was withdrawn.", or end the innermost question by one of these whole
@@ -99,6 +100,9 @@ that a question "was tabled" or "lapsed" is flagged, and does nothing.
 
 A count is a sentence that's only a label, a colon and a number. The labels and numbers are those of
 a tally in one sentence, such as "For", "In favor", "Votes against", "Nays", "12", "two" and "nil".
+- A dash, or only spaces, can take the colon's place.
+- A sentence that's only a number and "abstained", "members abstained" or "abstentions", or the
+  singular, is a count too.
 - Neighboring counts are one tally, in any order, read as if commas joined them. Line breaks and
   blank lines don't part them. Any other sentence does.
 - A count of a kind (for, against or abstaining) that the tally already has begins the next tally.

@@ -130,3 +130,8 @@ test "a sentence with more or less than a label and a number isn't a count" {
   )
   expect remarks("{opening}{line}.").is_empty()
 }
+
+test "“No-one” is a count only where it stands alone" {
+  expect remarks("{opening}Yes-four. No-one.") == remarks("{opening}Yes: 4. No: 1.")
+  expect remarks("{opening}No-one voted.").is_empty()
+}

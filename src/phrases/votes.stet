@@ -20,6 +20,7 @@ type Reading {
 
 const vote_words = vocabulary("vote votes voted voting")
 const dashes = vocabulary("- – — to")
+const count_marks = vocabulary(": - – —")
 const before_outcome = vocabulary("was is has been then duly not as amended ,")
 
 // What a label can have besides its column, as in "In favor" and "Votes against".
@@ -48,14 +49,32 @@ table column(key: Str) -> Column? {
   else => none
 }
 
-// Reads a sentence that's only a label, a colon and a number.
-pub fn read_count(sentence: Span) -> Statement? {
-  colon = sentence.size() - 2
-  if sentence.key(colon) != ":" { return none }
+pub fn is_label_word(key: Str) -> Bool { column(key) is not none or label_fillers.has(key) }
 
-  words = sentence.before(colon).tokens.filter(token => not label_fillers.has(token.key))
-  [label] = words else return none
-  :count(try column(label.key), try numbers.count(sentence.last_key()))
+// Reads a sentence that's only a count, as "Ayes: 4", "Noes - 1", "For 3" and "2 abstained" are.
+pub fn read_count(sentence: Span) -> Statement? {
+  if numbers.count(sentence.key(0)) is some(number) {
+    is_abstentions = sentence.from(1).normalized() is "abstained" | "members abstained"
+      | "abstention" | "abstentions"
+    return if is_abstentions { :count(:abstentions, number) } else { none }
+  }
+
+  number = try numbers.count(sentence.last_key())
+  words = sentence.before(sentence.size() - 1)
+  last = try words.tokens.find_last_where(token => not count_marks.has(token.key))
+  [label] =
+    words.before(last + 1).tokens.filter(token => not label_fillers.has(token.key)) else return none
+  :count(try column(label.key), number)
+}
+
+// Tells what follows "Result:" in "Result: for 9, against 2" from "Result: more buses for 2
+// routes".
+pub fn starts_like_tally(words: Span) -> Bool {
+  first = words.tokens.first_where(token => {
+    token.kind is :word and not is_label_word(token.key) and not naming_words.has(token.key)
+  }) else return false
+
+  numbers.starts_with_number(first.key) or first.key is "unanimous" | "unanimously"
 }
 
 pub fn read_vote(sentence: Span) -> Statement? {
@@ -103,9 +122,15 @@ fn settles_another(lead_in: Span) -> Bool {
 // True of "Ayes: 3, Abstentions: 0", which has to be flagged just as it is in two sentences, and of
 // "- Noes: 1 (Lee),", which is no count but would leave its vote unchecked.
 fn is_list_of_counts(sentence: Span) -> Bool {
-  if not sentence.has(":") { return false }
+  if not sentence.tokens.any(token => column(token.key) is not none) { return false }
 
-  parts = people.split_list(people.without_numbering(sentence))
+  // In "- 2 abstained", the count begins with what looks like an item's number.
+  start = sentence.size() - people.without_numbering(sentence).size()
+  are_counts(sentence.from(start)) or (start > 0 and are_counts(sentence.from(start - 1)))
+}
+
+fn are_counts(words: Span) -> Bool {
+  parts = people.split_list(words)
   not parts.is_empty() and parts.all(part => read_count(part) is not none)
 }
 
