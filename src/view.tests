@@ -251,3 +251,9 @@ test "a tally in a column is shown once, under its last count" {
   ])
   expect frame.text().count("= ") == 2
 }
+
+test "Tab parts a count's label from its number" {
+  var desk = Desk("Present: Ana, Ben, Cy. Ana moved that we go.")
+  expect desk.press("\rAyes\t9\rNoes\t2").text().contains("! Too many votes: 11 counted")
+  expect desk.app.document.text.ends_with("\nAyes 9\nNoes 2")
+}
