@@ -170,6 +170,14 @@ test "what's typed on a page is what would be typed in the editor" {
   expect on_page.app.document.text == in_editor.app.document.text
 }
 
+test "Tab does what the space bar does, on any page" {
+  page = each("", f1, f2, f3)
+  next = each("", "x", "\x1a", "\x7f")
+  var tabbed = Desk("Ana", (60, 12)), spaced = Desk("Ana", (60, 12))
+  expect tabbed.press("{page}\t{next}").text() == spaced.press("{page} {next}").text()
+  expect tabbed.app.document.text == spaced.app.document.text
+}
+
 test "F1 shows a tally in a column" {
   var desk = Desk("", (100, 70))
   expect shows_in_order(desk.press(f1), ["in a column", "Ayes: 2", "Noes: 1", "Abstentions: none"])
