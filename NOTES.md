@@ -119,4 +119,4 @@
   counts at its tally, even where the outcome comes first.
 - If someone else changes the file once I've typed, saving stops until Ctrl-O overwrites it. If they
   remove it, it's written again. Minutes that can't be saved at the end are printed.
-- A letter, Enter or a paste on one of the F1 to F3 pages goes into the minutes. Tab types nothing.
+- A letter, Tab, Enter or a paste on one of the F1 to F3 pages goes into the minutes.

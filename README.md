@@ -100,7 +100,7 @@ that a question "was tabled" or "lapsed" is flagged, and does nothing.
 
 A count is a sentence that's only a label, a colon and a number. The labels and numbers are those of
 a tally in one sentence, such as "For", "In favor", "Votes against", "Nays", "12", "two" and "nil".
-- A dash, or only spaces, can take the colon's place.
+- A dash, or only spaces, can take the colon's place. Tab types a space.
 - A sentence that's only a number and "abstained", "members abstained" or "abstentions", or the
   singular, is a count too.
 - Neighboring counts are one tally, in any order, read as if commas joined them. Line breaks and

@@ -57,12 +57,13 @@ fn rows_moved(event: tui.Event, height: Size) -> Int? {
 
 // A line feed arrives as Ctrl-J.
 pub fn is_typing(event: tui.Event) -> Bool {
-  event is :key(:char(_), :plain) | :key(:enter, _) | :key(:char('j'), :ctrl) | :paste(_)
+  event is :key(:char(_) | :tab, :plain) | :key(:enter, _) | :key(:char('j'), :ctrl) | :paste(_)
 }
 
 pub fn edit_for(event: tui.Event, text_size: Size) -> Edit {
   match event {
     :key(:enter, _) => :new_line
+    :key(:tab, :plain) => :input(:key(:char(' '), :plain))
     :key(:home, :ctrl) => :move_to(0)
     :key(:end, :ctrl) => :move_to(text_size)
     :key(:char('z'), :ctrl) => :undo

@@ -55,6 +55,7 @@ Put staff and visitors on a line of their own, such as “In attendance: Pat Day
 
 # Keys
   Arrows, Home, End, PgUp, PgDn, Ctrl-Home and Ctrl-End move the caret.
+  Tab types a space.
   Ctrl-Z undoes, and Ctrl-R redoes.
   Ctrl-K and Ctrl-U cut to the end or start of the line. Ctrl-Y puts it back.
   Ctrl-S saves at once. The minutes are also saved every second.
