@@ -387,3 +387,25 @@ test "a result, and counts with no colon, are checked as any tally is" {
 
     """
 }
+
+test "a vote that's called unanimous is flagged if it has votes on both sides" {
+  minutes = Review("""
+    {bus_moved}Result: 9-2
+    Carried.
+    Lee moved that we paint it.
+    Ayes 2
+    Noes - 0
+    One member abstained.
+    Carried.
+    Chen moved that we sell it. Vote: 2 for, 1 against. Carried unanimously.
+    """)
+  expect adopted(minutes).map(made => "{describe.settlement(made.settlement)}, {made.line}") == [
+    "Motion (Ruiz) carried 9–2 (6 needed), 3",
+    "Motion (Lee) carried 2–0, 1 abstaining (2 needed), 8",
+    "Motion (Chen) carried 2–1 (2 needed), 10",
+  ]
+  expect flags_in(minutes) == [
+    "Line 3: Too many votes: 11 counted, but 3 present",
+    "Line 10: Called unanimous, but it has 2 in favor and 1 against",
+  ]
+}
