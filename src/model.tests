@@ -79,6 +79,7 @@ type Writing {
   is_in_counts: Bool,
   is_declared_carried: Bool,
   defeat: Defeat,
+  is_called_unanimous: Bool,
   names_question: (Bool, Bool),
   gap: Gap,
 }
@@ -118,11 +119,12 @@ type Check {
   has_too_many_votes: Bool,
   lacks_quorum: Bool,
   is_misdeclared: Bool,
+  is_not_unanimous: Bool,
   is_refused: Bool,
 }
 
 fn Check.is_flagged(self) -> Bool {
-  @has_too_many_votes or @lacks_quorum or @is_misdeclared or @is_refused
+  @has_too_many_votes or @lacks_quorum or @is_misdeclared or @is_not_unanimous or @is_refused
 }
 
 type Kind = motion(Category) | edit_at | strike
@@ -274,7 +276,8 @@ fn Model.part_from_last_vote(edit self, about: Size?, writing: Writing) {
 // Returns the line where the tally ends, or that of the outcome if there's no tally.
 fn Model.write_vote(edit self, about: Size?, tally: Str, writing: Writing) -> Size {
   @part_from_last_vote(about, writing)
-  outcome = if writing.is_declared_carried { "carried" } else { writing.defeat.text }
+  verb = if writing.is_declared_carried { "carried" } else { writing.defeat.text }
+  outcome = if writing.is_called_unanimous { "{verb} unanimously" } else { copy verb }
   parts: List<Text> = match writing.form {
     :tally => [tally]
     :outcome => [outcome]
@@ -322,6 +325,10 @@ fn Model.vote(edit self, about: Size?, ayes: Int, noes: Int, abstentions: Int, w
     is_misdeclared: is_in_turn
       and writing.form is not :tally
       and writing.is_declared_carried != has_carried,
+    is_not_unanimous: writing.is_called_unanimous
+      and writing.form is not :tally | :outcome
+      and ayes > 0
+      and noes > 0,
     is_refused: not is_in_turn,
   }
 
@@ -384,6 +391,7 @@ test "the minutes come to what the model says" (rules: List<Rule>, agenda: List<
     has_too_many_votes: entry.effect.flags.any(flag => flag is :exceeds_present(..)),
     lacks_quorum: entry.effect.flags.any(flag => flag is :no_quorum(..)),
     is_misdeclared: entry.effect.flags.any(flag => flag is :misdeclared(..)),
+    is_not_unanimous: entry.effect.flags.any(flag => "{flag}".starts_with("Called unanimous")),
     is_refused: entry.effect.flags.any(flag => flag is :out_of_turn(..) | :nothing_pending),
   })
 }

@@ -250,3 +250,21 @@ test "a member who has gone isn't silently counted" {
   )
   expect not flags_of("Present: Ana, Ben, Cy. {movement} Ana moved to go. Carried 3-0.").is_empty()
 }
+
+test "“unanimous” adds only a flag, and only with votes on both sides" (ayes: Few, noes: Few) {
+  form = each(
+    "Carried _ #-%.",
+    "Lost _ by # votes to %.",
+    "The committee voted _ #-%.",
+    "The committee voted _ #-%. Carried.",
+    "Lost. The vote was _ #-%.",
+    "Carried _. Ayes #. Noes %. One abstained.",
+  )
+  vote = "Present: Ana, Ben, Cy. Ana moved that we go. {form}"
+    .replace("#", "{ayes}")
+    .replace("%", "{noes}")
+  raised = flags_of(vote.replace("_", each("unanimous", "unanimously")))
+  others = raised.filter(flag => not flag.starts_with("1: Called unanimous"))
+  expect others == flags_of(vote.replace("_", ""))
+  expect raised.size - others.size == if ayes > 0 and noes > 0 { 1 } else { 0 }
+}
