@@ -12,7 +12,6 @@
 - Is the full stop wording in `replace "red" with "blue."`? Today it is, which gives “a blue. bus”.
 - Should a threshold for a kind that's never moved be flagged? Today "Substantive motions need two
   thirds" applies only to one that's moved as "a substantive motion".
-- Should "Carried unanimously 4-1" be flagged? Today it's just 4–1.
 - Does "Motions need a unanimous vote" allow abstentions? Today it's flagged, and sets nothing.
   "100% of votes cast" and "100% of those present" both work.
 

@@ -82,6 +82,8 @@ sentences, in either order, as in "Vote: 3 for, 2 against. Carried."
 - They're paired from the top, each sentence once at most.
 - The one vote is checked and shown as "Carried 3-2." would be, on the tally's line.
 
+"Unanimously" with votes on both sides is flagged, in one sentence or two. The tally decides.
+
 Where an outcome that means lost is followed by "by N votes to M" or "by N to M", the larger number
 is the votes against. Every other form, such as "Lost 4-1", gives the votes in favor first.
 
@@ -142,6 +144,8 @@ printed. They don't rule out a crash.
   and for no quorum exactly when too few are marked present. Those flags hold the real numbers.
 - A tally carries exactly when it reaches its threshold, and the number needed is the fewest that
   would. A vote that settles a question is flagged if the written outcome isn't the real one.
+- A tally that's called unanimous, in its own sentence or its outcome's, is flagged for that exactly
+  when it has votes on both sides.
 - The threshold is the one last stated for that kind of question. Failing that, it's the ordinary
   one for a motion, and then a majority of the votes cast. Reading a rule, or a motion's kind, is
   only tested.

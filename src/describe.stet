@@ -60,7 +60,7 @@ fn fate(ending: Fate) -> Text {
 
 fn count(ballot: Ballot, verdict: voting.Verdict) -> Text {
   match ballot {
-    :counted(tally, _) => {
+    :counted(tally, _, _) => {
       abstaining = if tally.abstentions > 0 { ", {tally.abstentions} abstaining" } else { "" }
       " {tally.ayes}–{tally.noes}{abstaining} ({verdict.ayes_needed} needed)"
     }

@@ -30,6 +30,7 @@ pub type Flag =
   | exceeds_present(total: Size, present: Size)
   | no_quorum(present: Size, quorum: Int)
   | misdeclared(actual: Outcome, ayes_needed: Int)
+  | not_unanimous(ayes: Size, noes: Size)
 
 pub fn question_name(degree: Size) -> Text {
   match degree {
@@ -59,6 +60,8 @@ pub Flag is Shown {
       :misdeclared(:carried, needed) =>
         "Recorded as lost, but it has the {needed} in favor that it needs"
       :misdeclared(:lost, needed) => "Recorded as carried, but it needs {needed} in favor"
+      :not_unanimous(ayes, noes) =>
+        "Called unanimous, but it has {ayes} in favor and {noes} against"
     }
   }
 }

@@ -214,14 +214,18 @@ pub spec fn is_opened(
 
 pub spec fn is_checked(ballot: Ballot, house: House, raised: [Flag]) -> Bool {
   is_excessive =
-    ballot is :counted(tally, _) and tally.ayes + tally.noes + tally.abstentions > house.present
+    ballot is :counted(tally, _, _) and tally.ayes + tally.noes + tally.abstentions > house.present
+  is_divided = ballot is :counted(tally, _, true) and tally.ayes > 0 and tally.noes > 0
   raised.any(flag => flag is :exceeds_present(..)) == is_excessive
+    and raised.any(flag => flag is :not_unanimous(..)) == is_divided
     and raised.any(flag => flag is :no_quorum(..)) == (house.present < house.quorum)
     and every flag in raised {
       match flag {
         :exceeds_present(total, present) =>
-          present == house.present and ballot is :counted(tally, _) and total == tally.total()
+          present == house.present and ballot is :counted(tally, _, _) and total == tally.total()
         :no_quorum(present, quorum) => present == house.present and quorum == house.quorum
+        :not_unanimous(ayes, noes) =>
+          ballot is :counted(tally, _, _) and ayes == tally.ayes and noes == tally.noes
         else => true
       }
     }
@@ -285,11 +289,15 @@ fn Meeting.vote(edit self, about: Size?, ballot: Ballot) -> Effect {
 
   // Attendance is checked even for a vote that's out of turn, and so settles nothing.
   var raised = List<Flag>()
-  if verdict.exceeds_present and ballot is :counted(tally, _) {
+  if verdict.exceeds_present and ballot is :counted(tally, _, _) {
     raised.push(:exceeds_present(tally.total(), house.present))
   }
 
   if verdict.lacks_quorum { raised.push(:no_quorum(house.present, house.quorum)) }
+  if ballot is :counted(tally, _, true) and min(tally.ayes, tally.noes) > 0 {
+    raised.push(:not_unanimous(tally.ayes, tally.noes))
+  }
+
   if @is_in_turn(about) {
     if verdict.is_misdeclared {
       raised.push(:misdeclared(verdict.outcome, verdict.ayes_needed))

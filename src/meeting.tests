@@ -1,7 +1,7 @@
 fn Meeting.say(edit self, statement: Statement) -> List<Flag> { @apply(statement, 0).flags }
 
 fn tally(ayes: voting.Votes, noes: voting.Votes) -> Ballot {
-  :counted(voting.Tally { ayes, noes }, none)
+  :counted(voting.Tally { ayes, noes }, none, false)
 }
 
 fn strike(words: Str, about: Size? = none) -> Statement {

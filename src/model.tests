@@ -391,7 +391,7 @@ test "the minutes come to what the model says" (rules: List<Rule>, agenda: List<
     has_too_many_votes: entry.effect.flags.any(flag => flag is :exceeds_present(..)),
     lacks_quorum: entry.effect.flags.any(flag => flag is :no_quorum(..)),
     is_misdeclared: entry.effect.flags.any(flag => flag is :misdeclared(..)),
-    is_not_unanimous: entry.effect.flags.any(flag => "{flag}".starts_with("Called unanimous")),
+    is_not_unanimous: entry.effect.flags.any(flag => flag is :not_unanimous(..)),
     is_refused: entry.effect.flags.any(flag => flag is :out_of_turn(..) | :nothing_pending),
   })
 }

@@ -154,7 +154,7 @@ test "what was defeated by one number to another changes nothing" (
     """)
 
   tally = voting.Tally { ayes: min(first, second), noes: max(first, second), abstentions }
-  expect minutes.entries.any(entry => entry.statement == :vote(1, :counted(tally, :lost)))
+  expect minutes.entries.any(entry => entry.statement == :vote(1, :counted(tally, :lost, false)))
   expect minutes.at_end.floor.questions.map(question => describe.question(question))
     == ["“that we go now”"]
   expect minutes.flag_count() == 0
@@ -177,7 +177,7 @@ test "every other form gives the votes in favor first" (first: Few, second: Few)
   minutes = Review(form.replace("N", "{first}").replace("M", "{second}"))
   tally = voting.Tally { ayes: first, noes: second }
   expect minutes.entries.any(
-    entry => entry.statement is :vote(_, :counted(found, _)) and found == tally
+    entry => entry.statement is :vote(_, :counted(found, _, _)) and found == tally
   )
 }
 

@@ -55,7 +55,7 @@ pub spec fn is_tallied(before: [Entry], minutes: Str, at: Int, after: Entry) -> 
     number_in(before, first, at + 1, :noes),
   ) else return after.statement is :unclear(:vote)
   abstentions = number_in(before, first, at + 1, :abstentions) else 0
-  after.statement == :vote(none, :counted(Tally { ayes, noes, abstentions }, none))
+  after.statement == :vote(none, :counted(Tally { ayes, noes, abstentions }, none, false))
 }
 
 // Gives each tally that's written as counts to the last of them.
@@ -87,7 +87,7 @@ pub fn join_counts(edit entries: [Entry], minutes: Str) {
     if goes_on { continue }
 
     entries[at].statement = match votes.tally_of(counts) {
-      some(tally) => :vote(none, :counted(tally, none))
+      some(tally) => :vote(none, :counted(tally, none, false))
       none => :unclear(:vote)
     }
 
@@ -96,7 +96,7 @@ pub fn join_counts(edit entries: [Entry], minutes: Str) {
 }
 
 pub spec fn are_halves(tally: Statement, outcome: Statement) -> Bool {
-  tally is :vote(_, :counted(_, none)) and outcome is :vote(_, :unanimous(_) | :uncounted(_))
+  tally is :vote(_, :counted(_, none, _)) and outcome is :vote(_, :unanimous(_) | :uncounted(_))
 }
 
 // A tally and an outcome, in either order, have only counts between them, and the second names no
@@ -127,11 +127,12 @@ pub spec fn are_merged(
   vote: Statement,
   rest: Statement,
 ) -> Bool {
-  tally is :vote(tally_about, :counted(written, none))
+  tally is :vote(tally_about, :counted(written, none, was_unanimous))
     and outcome is :vote(outcome_about, :unanimous(declared) | :uncounted(declared))
-    and vote is :vote(about, :counted(counted, some(stated)))
+    and vote is :vote(about, :counted(counted, some(stated), is_unanimous))
     and about == (tally_about else outcome_about)
     and stated == declared
+    and is_unanimous == (was_unanimous or outcome is :vote(_, :unanimous(_)))
     and (counted == written or (declared is :lost and counted == written.as_defeat()))
     and rest is :outcome_of_tally
 }
@@ -226,16 +227,18 @@ fn join(edit first: Entry, edit second: Entry, minutes: Str, before: Floor) {
   }
 
   about = first_about else second_about
+  is_unanimous = first_ballot.is_called_unanimous() or second_ballot.is_called_unanimous()
   match (first_ballot, second_ballot) {
-    (:counted(tally, none), :unanimous(declared) | :uncounted(declared)) => {
-      first.statement = :vote(about, :counted(tally, declared))
+    (:counted(tally, none, _), :unanimous(declared) | :uncounted(declared)) => {
+      first.statement = :vote(about, :counted(tally, declared, is_unanimous))
       second.statement = :outcome_of_tally
     }
-    (:unanimous(declared) | :uncounted(declared), :counted(tally, none)) => {
+    (:unanimous(declared) | :uncounted(declared), :counted(tally, none, _)) => {
       line = minutes[second.start..second.end]
       tokens = tokenize(line)
       first.statement = :outcome_of_tally
-      second.statement = :vote(about, votes.declared_ballot(declared, tally, Span { line, tokens }))
+      ballot = votes.declared_ballot(declared, tally, is_unanimous, Span { line, tokens })
+      second.statement = :vote(about, ballot)
     }
     else => {}
   }

@@ -24,9 +24,11 @@ pub type Outcome = carried | lost
 
 // What the clerk recorded of a vote.
 pub type Ballot =
-  | counted(tally: Tally, declared: Outcome?)
+  | counted(tally: Tally, declared: Outcome?, is_called_unanimous: Bool)
   | unanimous(Outcome)
   | uncounted(Outcome)
+
+pub fn Ballot.is_called_unanimous(self) -> Bool { self is :unanimous(_) | :counted(_, _, true) }
 
 // The numbers that a vote is checked against.
 pub data House { present: Size, members: Size, quorum: Int }
@@ -94,16 +96,16 @@ pub fn Threshold.ayes_needed(self, cast: Size, house: House) -> Int {
 
 // What was defeated by one number to another never passes for a majority of the votes cast.
 claim every tally: Tally, house: House {
-  judge(:counted(tally.as_defeat(), :lost), Threshold {}, house).outcome is :lost
+  judge(:counted(tally.as_defeat(), :lost, false), Threshold {}, house).outcome is :lost
 }
 
 pub fn judge(ballot: Ballot, threshold: Threshold, house: House) -> Verdict {
   claim result.lacks_quorum == (house.present < house.quorum)
   claim result.exceeds_present
-    == (ballot is :counted(tally, _)
+    == (ballot is :counted(tally, _, _)
       and tally.ayes + tally.noes + tally.abstentions > house.present)
 
-  claim if ballot is :counted(tally, _) {
+  claim if ballot is :counted(tally, _, _) {
     (result.outcome is :carried) == reaches(tally.ayes, threshold.share, match threshold.base {
       :cast => tally.ayes + tally.noes
       :present => house.present
@@ -114,16 +116,16 @@ pub fn judge(ballot: Ballot, threshold: Threshold, house: House) -> Verdict {
   // The number that's shown as needed is the fewest that would have been enough.
   claim every count: Int {
     (count >= result.ayes_needed) == reaches(count, threshold.share, match threshold.base {
-      :cast => if ballot is :counted(tally, _) { tally.ayes + tally.noes } else { house.present }
+      :cast => if ballot is :counted(tally, _, _) { tally.ayes + tally.noes } else { house.present }
       :present => house.present
       :members => house.members
     })
   }
 
   claim result.is_misdeclared == match ballot {
-    :counted(_, some(declared)) | :unanimous(declared) | :uncounted(declared) =>
+    :counted(_, some(declared), _) | :unanimous(declared) | :uncounted(declared) =>
       declared != result.outcome
-    :counted(_, none) => false
+    :counted(_, none, _) => false
   }
 
   // With no tally, what's declared carried does carry, unless all those present are too few.
@@ -135,7 +137,7 @@ pub fn judge(ballot: Ballot, threshold: Threshold, house: House) -> Verdict {
   claim if ballot is :unanimous(:lost) | :uncounted(:lost) { result.outcome is :lost }
 
   // No tally carries without a vote in favor, and a tie never passes for a majority unflagged.
-  claim if ballot is :counted(tally, _) and result.outcome is :carried {
+  claim if ballot is :counted(tally, _, _) and result.outcome is :carried {
     tally.ayes > 0
       and if threshold.share == majority and house.present <= house.members {
         tally.ayes > tally.noes or result.exceeds_present
@@ -144,7 +146,7 @@ pub fn judge(ballot: Ballot, threshold: Threshold, house: House) -> Verdict {
 
   // Without a count, all that can be checked is whether everyone present would have been enough.
   (ayes, cast, stated): (Size, Size, Outcome?) = match ballot {
-    :counted(tally, declared) => (tally.ayes, tally.ayes + tally.noes, declared)
+    :counted(tally, declared, _) => (tally.ayes, tally.ayes + tally.noes, declared)
     :unanimous(declared) | :uncounted(declared) =>
       (if declared is :carried { house.present } else { 0 }, house.present, declared)
   }
@@ -154,7 +156,7 @@ pub fn judge(ballot: Ballot, threshold: Threshold, house: House) -> Verdict {
   Verdict {
     outcome,
     ayes_needed,
-    exceeds_present: ballot is :counted(tally, _) and tally.total() > house.present,
+    exceeds_present: ballot is :counted(tally, _, _) and tally.total() > house.present,
     lacks_quorum: house.present < house.quorum,
     is_misdeclared: stated is some(declared) and declared != outcome,
   }

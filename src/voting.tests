@@ -2,7 +2,7 @@ const two_thirds = Share { numerator: 2, denominator: 3 }
 const nine_of_twelve = House { present: 9, members: 12, quorum: 7 }
 
 fn counted(ayes: Votes, noes: Votes, abstentions: Votes = 0) -> Ballot {
-  :counted(Tally { ayes, noes, abstentions }, none)
+  :counted(Tally { ayes, noes, abstentions }, none, false)
 }
 
 fn carries(ballot: Ballot, share: Share, base: Base) -> Bool {

@@ -232,10 +232,10 @@ fn is_outcome_of_question(words: Span) -> Bool {
 fn Reading.ballot(self, words: Span) -> Ballot? {
   if @outcomes.size > 1 { return none }
 
-  declared = @outcomes.first() else return :counted(try tally(@items), none)
+  declared = @outcomes.first() else return :counted(try tally(@items), none, @is_unanimous)
   verb = try words.tokens.find_where(token => outcome(token.key) is not none)
   if not @items.is_empty() {
-    return declared_ballot(declared, try tally(@items), words.from(verb + 1))
+    return declared_ballot(declared, try tally(@items), @is_unanimous, words.from(verb + 1))
   }
 
   if is_only_talk(words, verb) { return none }
@@ -255,9 +255,14 @@ fn is_only_talk(words: Span, verb: Size) -> Bool {
 
 // Puts an outcome together with its tally, whose numbers are in the order that they were written.
 // That's the votes in favor first, except in a defeat "by 4 votes to 1".
-pub fn declared_ballot(declared: Outcome, written: Tally, after_outcome: Span) -> Ballot {
+pub fn declared_ballot(
+  declared: Outcome,
+  written: Tally,
+  is_unanimous: Bool,
+  after_outcome: Span,
+) -> Ballot {
   is_defeat = declared is :lost and has_margin(after_outcome)
-  :counted(if is_defeat { written.as_defeat() } else { written }, declared)
+  :counted(if is_defeat { written.as_defeat() } else { written }, declared, is_unanimous)
 }
 
 // Looks for "by N votes to M" or "by N to M".

@@ -10,16 +10,17 @@ test "a tally can be written in many ways" {
     "20:15 The committee voted 5–2–1.",
     "After a long debate, the vote was 5 votes to 2, with 1 abstention.",
   )
-  expect statement(line) == :vote(none, :counted(Tally { ayes: 5, noes: 2, abstentions: 1 }, none))
+  expect statement(line)
+    == :vote(none, :counted(Tally { ayes: 5, noes: 2, abstentions: 1 }, none, false))
 }
 
 test "a vote can name its question and its outcome" {
   expect statement("The motion, as amended, was carried (7 for, none against, no abstentions).")
-    == :vote(0, :counted(Tally { ayes: 7, noes: 0 }, :carried))
+    == :vote(0, :counted(Tally { ayes: 7, noes: 0 }, :carried, false))
   expect statement("The amendment to the amendment was not carried, 3-4.")
-    == :vote(2, :counted(Tally { ayes: 3, noes: 4 }, :lost))
+    == :vote(2, :counted(Tally { ayes: 3, noes: 4 }, :lost, false))
   expect statement("On the motion to buy a bus, the vote was 3-4.")
-    == :vote(0, :counted(Tally { ayes: 3, noes: 4 }, none))
+    == :vote(0, :counted(Tally { ayes: 3, noes: 4 }, none, false))
   expect statement("On being put to the vote it was carried.") == :vote(none, :uncounted(:carried))
   expect statement("Carried unanimously.") == :vote(none, :unanimous(:carried))
   expect statement("The amendment was lost on a show of hands.") == :vote(1, :uncounted(:lost))
@@ -85,7 +86,7 @@ const frames: List<Text> = [
 
 fn is_whole_or_flagged(line: Str, whole: Tally) -> Bool {
   match statement(line) {
-    some(:vote(_, ballot)) => ballot == :counted(whole, :carried)
+    some(:vote(_, ballot)) => ballot == :counted(whole, :carried, false)
     some(:unclear(:vote)) => true
     else => false
   }
@@ -122,7 +123,7 @@ test "a number that's no part of the tally can open a vote" {
     "With no abstentions,",
   )
   expect statement("{opening} the motion carried 4-1.")
-    == :vote(0, :counted(Tally { ayes: 4, noes: 1 }, :carried))
+    == :vote(0, :counted(Tally { ayes: 4, noes: 1 }, :carried, false))
   expect statement("After a debate for 10 minutes, carried at 8:05.")
     == :vote(none, :uncounted(:carried))
 }

@@ -29,12 +29,12 @@ pub proof fn pairing_goes_on(
   // What joining leaves is neither a half nor a count, so any that remain are as they were written.
   prove every other, entry in before {
     entry.statement == unpaired[other].statement
-      or entry.statement is :outcome_of_tally | :vote(_, :counted(_, some(_)))
+      or entry.statement is :outcome_of_tally | :vote(_, :counted(_, some(_), _))
   }
 
   prove every other, entry in after {
     entry.statement == before[other].statement
-      or entry.statement is :outcome_of_tally | :vote(_, :counted(_, some(_)))
+      or entry.statement is :outcome_of_tally | :vote(_, :counted(_, some(_), _))
   }
 
   prove every partner in 0..before.size {
