@@ -409,3 +409,11 @@ test "a vote that's called unanimous is flagged if it has votes on both sides" {
     "Line 10: Called unanimous, but it has 2 in favor and 1 against",
   ]
 }
+
+test "a member who leaves isn't counted, and one who was excused is flagged" {
+  minutes = Review("{bus_moved}Lee leaves.\nChen {each("was excused", "exited")}.\nCarried 3-0.")
+  expect flags_in(minutes) == [
+    "Line 4: Not understood: give each arrival or departure its own sentence, as in “Lee left at 8.”",
+    "Line 5: Too many votes: 3 counted, but 2 present",
+  ]
+}
