@@ -136,3 +136,18 @@ test "those who abstained are a count" (context: Context) {
   words = each("abstained", "member abstained", "members abstained", "abstention", "abstentions")
   context.expect_same("{number} {words}", "Abstentions: {number}", count_forms)
 }
+
+test "a movement is the same in the present tense" (context: Context) {
+  (verb, known) = each(("leaves", "left"), ("arrives", "arrived"))
+  context.expect_same(verb, known, [
+    "Lee _.",
+    "Berg _ at 8.",
+    "At 8:15, Lee and Berg _ briefly.",
+    "Lee _ the room.",
+    "Lee _ the report with the clerk.",
+    "The auditor _.",
+    "After Lee _, the motion carried 3-0.",
+    "After Lee _, Chen withdrew her amendment.",
+    "After Lee _, Chen moved that we wait.",
+  ])
+}

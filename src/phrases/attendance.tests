@@ -102,3 +102,36 @@ test "a movement that may be about the room is read or flagged" (verb: Verb, pla
     expect statement("{opening} {doubtful}{ending}.") == :unclear(:movement)
   }
 }
+
+test "a doubtful departure is flagged wherever it stands" {
+  verb =
+    each("was excused", "has been excused", "is then excused", "exited", "then exited the room")
+  for form in [
+    "Lee _.",
+    "4.2 Cllr Lee _ at 8:15.",
+    "After a debate, Chen and Lee _.",
+    "After Lee _, the motion carried 3-0.",
+    "After Lee _, Chen withdrew her amendment.",
+    "After Lee _, Chen left.",
+    "Chen left and Lee _.",
+    "Lee returned and _.",
+  ] {
+    line = form.replace("_", verb)
+    expect (line, statement(line)) == (line, :unclear(:movement))
+  }
+
+  expect helpers.proposal("After Lee {verb}, Chen moved that we wait.").unclear == :movement
+  expect statement(each("Lee {verb} and left.", "Lee, who {verb}, left."))
+    == :movement(:left, ["Lee"])
+}
+
+test "other talk of excusing and exiting moves nobody, and hides no departure" {
+  line = each(
+    "Lee asked to be excused.",
+    "Lee excused the delay.",
+    "The operator exited the contract.",
+    "Ruiz and Chen said that the last bus exited at 6.",
+  )
+  expect statement(line) is none
+  expect statement("Having been excused, Lee left.") == :movement(:left, ["Lee"])
+}
