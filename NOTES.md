@@ -3,7 +3,7 @@
 ## Open questions
 - Which other phrases should be read, or flagged? These stay plain and have no effect, so the next
   vote can settle the wrong question or pass unchecked, and `--decisions` gives no sign of it:
-  - "Lee was excused", "Lee leaves", "- Present: …"
+  - "- Present: …"
   - "Motions shall require two thirds", "The quorum for this committee is 6"
 - Should a list flag an entry that may be nobody new? Every entry counts, as README.md says. So with
   no "Members:" list, "Ana Ruiz" and a later "Ruiz" are two members, as is "Ruiz, Ana", and
@@ -44,6 +44,8 @@
   changes no count.
 - A member can leave or join the meeting, room, chamber, hall, building, call or session. Anything
   that only resembles one, such as "the council chamber" or "a call", is flagged and moves nobody.
+- "Lee was excused and left" is a departure. Anywhere else, "Lee was excused" or "Lee exited" is
+  flagged, and a vote, a withdrawal or a movement in the same sentence does nothing.
 - A suffix is part of the name, in a list or as in "Lee, Jr., left". So "Tom Lee, Jr." and "Tom Lee,
   Sr." are two members. An office isn't, so "Chair left" is flagged after "Present: Ruiz, Chair".
 - Several offices can follow one name. An office that follows no name counts as a member, as both do

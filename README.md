@@ -48,6 +48,9 @@ In a list after "Members:", "Present:", "Absent:" or "Apologies:":
 **Every other entry counts as a member.** So put staff and visitors on a line of their own, such as
 "In attendance: Pat Day and 2 members of the public."
 
+"Leaves" and "arrives" are read as "left" and "arrived" are. "Lee was excused" and "Lee exited" are
+flagged, and move nobody.
+
 ## Moving and amending
 - "Moved we adjourn" moves “we adjourn”. "CHEN MOVED TO ADJOURN", all in capitals, is a motion too.
 - "Remove" and "removing" are read as "delete" and "deleting" are. `Change "…" to "…"`, or

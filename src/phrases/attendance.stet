@@ -9,6 +9,8 @@ const heading_ends = vocabulary("present absent apologies absence regrets excuse
 const places = vocabulary("meeting room chamber hall building call session")
 const prepositions = vocabulary("to from in with of")
 const noun_ends = vocabulary("as but following having just on prior so until whilst without")
+const doubtful_verbs = vocabulary("excused exited")
+const auxiliaries = vocabulary("was were is are been")
 const determiners = vocabulary("the a an his her their its it this that item")
 
 const circumstances = vocabulary(
@@ -26,11 +28,12 @@ table heading(words: Str) -> Heading? {
 
 table movement(verb: Str, next: Str) -> Movement? {
   "arrived" or "returned" or "joined" or "rejoined" or "entered" | _ => :arrived
-  "came"               | "in" or "back"       => :arrived
-  "left" or "departed" | _                    => :left
-  "stepped"            | "out"                => :left
-  "withdrew"           | "from" or "at" or "" => :left
-  _                    | _                    => none
+  "arrives"                        | _                               => :arrived
+  "came"                           | "in" or "back"                  => :arrived
+  "left" or "leaves" or "departed" | _                               => :left
+  "stepped"                        | "out"                           => :left
+  "withdrew"                       | "from" or "at" or ""            => :left
+  _                                | _                               => none
 }
 
 pub fn read_list(sentence: Span) -> Statement? {
@@ -57,7 +60,12 @@ fn says_nobody(entry: Span) -> Bool {
     and word.key is "none" | "nil"
 }
 
-pub fn find_verb(sentence: Span) -> (Size, Movement)? {
+// Whether these words say that someone came or went, or may have.
+pub fn has_movement(words: Span) -> Bool {
+  find_verb(words) is not none or not maybe_gone(words).is_empty()
+}
+
+fn find_verb(sentence: Span) -> (Size, Movement)? {
   for at in 0..sentence.size() {
     if movement(sentence.key(at), sentence.key(at + 1)) is some(found) { return (at, found) }
   }
@@ -66,6 +74,30 @@ pub fn find_verb(sentence: Span) -> (Size, Movement)? {
 }
 
 pub fn read_movement(sentence: Span) -> Statement? {
+  found = read_plain_movement(sentence)
+  names = maybe_gone(sentence)
+
+  // "Lee was excused and left" leaves no doubt.
+  if names.is_empty() or found == :movement(:left, names) { found } else { :unclear(:movement) }
+}
+
+// Returns who "exited" or "was excused". That may be from the room, or only from a vote.
+fn maybe_gone(sentence: Span) -> List<Text> {
+  verb = sentence.find(doubtful_verbs) else return []
+  if sentence.key(verb) == "exited" {
+    return if is_prose(sentence.from(verb + 1)) {
+      []
+    } else {
+      people.subjects(sentence.before(verb))
+    }
+  }
+
+  subject = people.without_adverbs(sentence.before(verb))
+  is_passive = auxiliaries.has(subject.last_key()) and subject.key(subject.size() - 2) != "having"
+  if is_passive { people.subjects(subject.before(subject.size() - 1)) } else { [] }
+}
+
+fn read_plain_movement(sentence: Span) -> Statement? {
   (verb, direction) = try find_verb(sentence)
   names = people.subjects(sentence.before(verb))
   if names.is_empty() { return none }
@@ -84,10 +116,15 @@ pub fn read_movement(sentence: Span) -> Statement? {
 
   if find_verb(rest) is not none { return :unclear(:movement) }
   if is_about_the_room { return :movement(direction, names) }
+  if is_prose(rest) { none } else { :unclear(:movement) }
+}
 
-  // "Ruiz left the report with the clerk" and "Chen returned to the budget" are ordinary prose.
-  is_prose = determiners.has(object.key(0)) and noun.find(places) is none and rest.key(0) != "of"
-  if is_prose { none } else { :unclear(:movement) }
+// "Ruiz left the report with the clerk" and "Chen returned to the budget" are ordinary prose.
+fn is_prose(after_verb: Span) -> Bool {
+  object = after_verb.skip(prepositions)
+  determiners.has(object.key(0))
+    and noun_phrase(object.skip(determiners)).find(places) is none
+    and after_verb.key(0) != "of"
 }
 
 // Returns "council chamber" from "council chamber briefly at 8".

@@ -45,7 +45,7 @@ pub fn read_proposal(sentence: Span) -> Statement? {
 
   proposal.about = proposal.about else amendments.target_in_subject(subject)
   proposal.mover = mover(subject, preamble)
-  if attendance.find_verb(subject) is not none { proposal.unclear = :movement }
+  if attendance.has_movement(subject) { proposal.unclear = :movement }
   :proposal(proposal)
 }
 

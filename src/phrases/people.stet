@@ -107,12 +107,18 @@ pub fn without_lead_in(sentence: Span) -> Span {
   if clause_openers.has(rest.key(0)) { rest.from(comma + 1) } else { rest }
 }
 
+// Returns "Lee" from "Lee has then".
+pub fn without_adverbs(before_verb: Span) -> Span {
+  last = before_verb.tokens.find_last_where(token => not adverbs.has(token.key))
+  before_verb.before(last.map(at => at + 1) else 0)
+}
+
 // Returns who the words before a verb name. That's nobody if they read like a clause of their own,
 // as in "Residents said that the last bus (left)".
 pub fn subjects(before_verb: Span) -> List<Text> {
   label = before_verb.tokens.find_last_where(token => token.key == ":")
-  var subject = without_lead_in(before_verb.from(label.map(colon => colon + 1) else 0))
-  while adverbs.has(subject.last_key()) { subject = subject.before(subject.size() - 1) }
+  var subject =
+    without_adverbs(without_lead_in(before_verb.from(label.map(colon => colon + 1) else 0)))
   if subject.last_key() == "and" { subject = leading_names(subject) }
 
   parts = split_list(subject)

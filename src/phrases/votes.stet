@@ -84,7 +84,7 @@ pub fn read_vote(sentence: Span) -> Statement? {
     if not reading.has_other_words
         and reading.suggests_vote(words)
         and reading.ballot(words) is some(ballot) {
-      if attendance.find_verb(sentence) is not none { return :unclear(:movement) }
+      if attendance.has_movement(sentence) { return :unclear(:movement) }
 
       lead_in = sentence.before(sentence.size() - words.size())
       if may_add_to(ballot, lead_in) or settles_another(lead_in) or questions.names_two(words) {

@@ -28,7 +28,7 @@ pub fn read_dropped(sentence: Span) -> Statement? {
     return none
   }
 
-  if attendance.find_verb(sentence) is not none { return :unclear(:movement) }
+  if attendance.has_movement(sentence) { return :unclear(:movement) }
 
   // "Failed for lack of a second" resembles a vote by itself.
   lead_in = sentence.before(sentence.size() - words.size())
