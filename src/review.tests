@@ -268,3 +268,8 @@ test "“unanimous” adds only a flag, and only with votes on both sides" (ayes
   expect others == flags_of(vote.replace("_", ""))
   expect raised.size - others.size == if ayes > 0 and noes > 0 { 1 } else { 0 }
 }
+
+test "a member who is listed again by part of their name is counted once" {
+  expect flags_of("Present: Ana Ruiz, Mei Chen, Ruiz.\nChen moved that we go. Carried 3-0.")
+    == ["1: Ana Ruiz is listed twice", "2: Too many votes: 3 counted, but 2 present"]
+}
