@@ -139,3 +139,49 @@ test "a list that runs into another is flagged, and brings nobody in" (first: Se
   minutes = Review("Present: {first.person.name}{gap}{heading}: {second.written()}")
   expect minutes.at_end.house().present == 0 and minutes.flag_count() == 1
 }
+
+table Colleague | first: Str | last: Str {
+  ruiz          | "Ana"      | "Ruiz"
+  chen          | "Mei"      | "Chen"
+  oneill        | "Dara"     | "O'Neill"
+  dijk          | "Jan"      | "van Dijk"
+}
+
+type Mention = in_full | first_name | last_name | with_title | in_capitals
+
+fn Colleague.written(self, mention: Mention) -> Text {
+  match mention {
+    :in_full => "{@first} {@last}"
+    :first_name => copy @first
+    :last_name => copy @last
+    :with_title => "Cllr. {@last}"
+    :in_capitals => "{@first} {@last}".upper_ascii()
+  }
+}
+
+test "whoever the first lists give again is counted once" (
+  drawn: List<(Colleague, Mention, Mention)>,
+  cut: u8,
+) {
+  var first = List<Text>(), again = List<Text>(), seen = List<Colleague>()
+  for (colleague, one, other) in drawn {
+    if seen.has(colleague) { continue }
+
+    // Nothing could tell that "Ana" and "Ruiz" are one person, so one mention is the whole name.
+    seen.push(colleague)
+    first.push(colleague.written(one))
+    again.push(colleague.written(if one is :in_full | :in_capitals { other } else { :in_full }))
+  }
+
+  entries = first + again
+  split = cut % (entries.size + 1)
+  minutes = Review("""
+    Present: {entries[..split].join(", ")}
+    {each("Absent", "Apologies")}: {entries[split..].join(", ")}
+    """)
+
+  house = minutes.at_end.house()
+  expect (house.present, house.members) == (min(split, seen.size), seen.size)
+  raised = minutes.entries.flat_map(entry => copy entry.effect.flags)
+  expect raised.size == seen.size and raised.all(flag => flag is :attendance(:listed_twice(_)))
+}

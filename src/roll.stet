@@ -147,6 +147,13 @@ pub spec fn follows_list(
     }
 }
 
+// No member from `first` on has a name that can stand for an earlier one's.
+pub spec fn has_no_repeats(members: [Member], first: Size) -> Bool {
+  every at in first..members.size {
+    every earlier in 0..at { not members[at].name.can_stand_for(members[earlier].name) }
+  }
+}
+
 pub fn Roll.take_list(edit self, heading: Heading, listed: [Text]) -> List<Problem> {
   claim follows_list(old self, heading, listed, not result.is_empty(), self)
 
@@ -156,6 +163,9 @@ pub fn Roll.take_list(edit self, heading: Heading, listed: [Text]) -> List<Probl
   } else if heading is :members {
     @members.size == listed.size or (not result.is_empty() and @members.size < listed.size)
   }
+
+  // Nobody else joins the roll under a name that could mean someone who is already on it.
+  claim heading is :members or has_no_repeats(@members, (old @members).size)
 
   // Where there's no list of members, the first lists of those present and absent stand in for it.
   may_enroll = not @headings_seen.has(:members) and not @headings_seen.has(heading)
