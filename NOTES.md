@@ -5,9 +5,8 @@
   vote can settle the wrong question or pass unchecked, and `--decisions` gives no sign of it:
   - "- Present: …"
   - "Motions shall require two thirds", "The quorum for this committee is 6"
-- Should a list flag an entry that may be nobody new? Every entry counts, as README.md says. So with
-  no "Members:" list, "Ana Ruiz" and a later "Ruiz" are two members, as is "Ruiz, Ana", and
-  "Apologies: N/A" adds one.
+- Is "Ana Ruiz" after "Ruiz" in the first lists the same member? Today it is, so that nobody counts
+  twice, and it's flagged. So is "John Smith" after "Mrs Smith", unless "Members:" comes first.
 - Should "Present: Lee (from 7:30)" be flagged? Today Lee counts from the start.
 - Is the full stop wording in `replace "red" with "blue."`? Today it is, which gives “a blue. bus”.
 - Should a threshold for a kind that's never moved be flagged? Today "Substantive motions need two
@@ -32,6 +31,7 @@
 12. A question that I record as lost or withdrawn, in any of the phrases, changes no wording and
     takes no later vote. Rule 4 comes first if its own tally says that it carried, which is flagged.
 13. A phrase gives the same results and flags as the phrase that it's read as.
+14. A member whom the first lists give again, by their name or a part of it, is counted once.
 
 ## Other rules
 - The members are those listed after "Members:". Until that list, they're those in the first
@@ -48,6 +48,8 @@
   flagged, and a vote, a withdrawal or a movement in the same sentence does nothing.
 - A suffix is part of the name, in a list or as in "Lee, Jr., left". So "Tom Lee, Jr." and "Tom Lee,
   Sr." are two members. An office isn't, so "Chair left" is flagged after "Present: Ruiz, Chair".
+- Before any "Members:" list, "Tom Lee" after "Tom Lee, Jr." is listed twice. The other way round
+  they're two members.
 - Several offices can follow one name. An office that follows no name counts as a member, as both do
   in "Present: Chair, Secretary".
 - Later in a list, an entry that begins with "none" or "nil" is taken to begin with a number.

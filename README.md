@@ -44,6 +44,8 @@ In a list after "Members:", "Present:", "Absent:" or "Apologies:":
   stops don't matter.
 - A list that begins with the word "none" or "nil" is empty.
 - An entry that begins with a number, in figures or words, is flagged and counts as nobody.
+- Until there's a "Members:" list, an entry in the first lists that fits an earlier one, as "Ruiz"
+  fits "Ana Ruiz", is flagged as listed twice, and adds nobody.
 
 **Every other entry counts as a member.** So put staff and visitors on a line of their own, such as
 "In attendance: Pat Day and 2 members of the public."
@@ -140,7 +142,8 @@ printed. They don't rule out a crash.
 - A roll call marks a member present only if a name in it fits them. Unless it's flagged, it marks as
   many as it lists. No other list raises the number present, and a list of absences or apologies
   changes nobody who is already on the roll.
-- Whether a name fits a member, and who the lists make members, are only tested.
+- Only "Members:" can put a name on the roll that fits one already there.
+- Whether a name fits a member, and who else the lists make members, are only tested.
 
 **Votes**
 - A vote is flagged for too many votes exactly when its total exceeds the members marked present,

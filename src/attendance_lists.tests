@@ -112,21 +112,32 @@ test "only real people are counted" (drawn: List<Seat>, nobody: Nobody, has_memb
     "Present: {list(here, nobody)}",
     "{each("Absent", "Apologies")}: {list(away, nobody)}",
   ]
-  if has_members_list { head.insert(each(0..=2), "Members: {list(seats, nobody)}") }
+  members_at = if has_members_list { each(0..=2) } else { 2 }
+  if has_members_list { head.insert(members_at, "Members: {list(seats, nobody)}") }
+
+  // Until the members are listed, a plain "Tom Lee" after a Junior or a Senior is that man again.
+  stand_ins =
+    (here + away).first_items([0, here.size, seats.size][members_at]).map(seat => seat.person)
+  is_repeat = stand_ins.find(:lee) is some(at)
+    and stand_ins[..at].any(person => person is :lee_junior | :lee_senior)
+  repeats = if is_repeat { 1 } else { 0 }
+  present = here.size - if here.any(seat => seat.person is :lee) { repeats } else { 0 }
+
   minutes = Review("""
     {head.join("\n")}
     In attendance: Pat Day, Clerk, and 2 members of the public.
-    Vote: {here.size} for, 0 against.
-    Vote: {here.size} for, 1 against.
+    Vote: {present} for, 0 against.
+    Vote: {present} for, 1 against.
     """)
 
   house = minutes.at_end.house()
-  expect (house.present, house.members) == (here.size, seats.size)
+  expect (house.present, house.members)
+    == (present, seats.size - if has_members_list { 0 } else { repeats })
 
   crowds = seats.count(seat => seat.crowd_after is not none)
   lists = minutes.entries.filter(entry => entry.statement is :list(..))
   expect lists.sum(entry => entry.effect.flags.size)
-    == crowds * if has_members_list { 2 } else { 1 }
+    == repeats + crowds * if has_members_list { 2 } else { 1 }
 
   votes = minutes.entries.filter(entry => entry.statement is :vote(..))
   expect votes.map(entry => entry.effect.flags.any(flag => flag is :exceeds_present(..)))

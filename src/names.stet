@@ -1,5 +1,6 @@
 // Tells whether two ways of writing a name can mean one person.
 import unicode
+import ./sentences { name_suffixes }
 
 // A name without its case and its full stops.
 pub data Name { title: Text?, words: List<Text> }
@@ -29,6 +30,14 @@ pub fn Name.new(text: Str) -> Name {
 pub fn Name.can_stand_for(self, full: Name) -> Bool {
   (@title is none or full.title is none or @title == full.title)
     and @words.all(word => full.words.has(word))
+}
+
+// Whether this may be an earlier name again, in part or more fully. One that adds a suffix is taken
+// for a relative's.
+pub fn Name.repeats(self, earlier: Name) -> Bool {
+  @can_stand_for(earlier)
+    or (earlier.can_stand_for(self)
+      and not @words.any(word => name_suffixes.has(word) and not earlier.words.has(word)))
 }
 
 expect Name("Cllr. RUIZ").can_stand_for(Name("Councillor Ana Ruiz"))

@@ -192,6 +192,7 @@ pub fn Roll.take_list(edit self, heading: Heading, listed: [Text]) -> List<Probl
 
     {
       if numbers.starts_with_number(written) { fail Problem.head_count(written) }
+      if may_enroll and heading is not :members { @check_new(written) }
       index = if may_enroll or heading is :members { @enroll(written) } else { @find(written) }
       @mark(index, heading is :present)
     } catch problem {
@@ -219,6 +220,16 @@ fn Roll.mark(edit self, index: Size, is_present: Bool) {
   edit member = @members[index]
   if member.is_present { fail Problem.listed_twice(member.written) }
   member.is_present = is_present
+}
+
+// Names the member who is listed again, if just one fits and the entry doesn't already.
+fn Roll.check_new(self, written: Str) {
+  name = Name(written)
+  match @members.filter(member => name.repeats(member.name)) {
+    [] => {}
+    [member] if member.name != name => fail Problem.listed_twice(member.written)
+    else => fail Problem.listed_twice(written)
+  }
 }
 
 fn Roll.enroll(edit self, written: Str) -> Size {

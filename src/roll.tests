@@ -49,3 +49,16 @@ test "a later roll call adds no members even without a list of them" {
   expect roll.take_list(:present, ["Ruiz", "Pat Day"]) == [:unknown("Pat Day")]
   expect roll.members.map(member => member.is_present) == [true, false]
 }
+
+test "a list of members can hold a name that's part of another" {
+  var roll = Roll.new()
+  expect roll.take_list(:members, ["Tom Lee Jr", "Tom Lee"]).is_empty()
+  expect roll.take_list(:present, ["Tom Lee Jr", "Tom Lee"]).is_empty()
+  expect roll.present_count() == 2
+}
+
+test "an entry that fits several earlier ones adds nobody" {
+  var roll = Roll.new()
+  expect roll.take_list(:present, ["Ben Lee", "Mei Lee", "Lee"]) == [:listed_twice("Lee")]
+  expect roll.members.size == 2
+}
