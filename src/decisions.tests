@@ -1,3 +1,5 @@
+import ./voting
+
 const example: Str = embed "../examples/transport.txt"
 
 test "the example's decisions are listed in their final wording" {
@@ -415,5 +417,21 @@ test "a member who leaves isn't counted, and one who was excused is flagged" {
   expect flags_in(minutes) == [
     "Line 4: Not understood: give each arrival or departure its own sentence, as in “Lee left at 8.”",
     "Line 5: Too many votes: 3 counted, but 2 present",
+  ]
+}
+
+test "a bullet, “N/A” and a time in parentheses don't hide who is there" {
+  minutes = Review("""
+    - Present: Ana Ruiz, Mei Chen, Tom Lee (until 8:15) and Ruiz.
+    Apologies: N/A
+    Lee left.
+    Ruiz moved that we buy a bus. Carried 2-0.
+    """)
+  expect minutes.at_end.house() == voting.House { present: 2, members: 3, quorum: 2 }
+  expect adopted_words(minutes) == ["“that we buy a bus”"]
+  expect adopted(minutes).map(decision => decision.flagged_lines) == [[]]
+  expect warnings(minutes).map(flag => flag.marker + flag.text) == [
+    "Line 1: Ana Ruiz is listed twice",
+    "Line 1: “(until 8:15)” changes no count: write the arrival or departure, as in “Lee left at 8.”",
   ]
 }
