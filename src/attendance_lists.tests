@@ -46,10 +46,20 @@ table Separator | text: Str {
   word          | " and "
 }
 
-table Nobody | text: Str {
-  bare       | "None"
-  received   | "none received"
-  nil        | "NIL, as all had replied"
+table Nobody     | text: Str {
+  bare           | "None"
+  received       | "none received"
+  nil            | "NIL, as all had replied"
+  not_applicable | "N/A"
+  no_apologies   | "No apologies were received, as all had come"
+}
+
+table Bullet | text: Str {
+  missing    | ""
+  dash       | "- "
+  dot        | "• "
+  number     | "2.1 "
+  bracket    | "(3) "
 }
 
 table Aside | text: Str {
@@ -100,7 +110,12 @@ fn list(seats: [Seat], nobody: Nobody) -> Text {
   "{text.trim_suffix(".")}."
 }
 
-test "only real people are counted" (drawn: List<Seat>, nobody: Nobody, has_members_list: Bool) {
+test "only real people are counted" (
+  drawn: List<Seat>,
+  nobody: Nobody,
+  bullet: Bullet,
+  has_members_list: Bool,
+) {
   var seats = List<Seat>()
   for seat in drawn {
     if not seats.any(taken => taken.person == seat.person) { seats.push(seat) }
@@ -124,7 +139,7 @@ test "only real people are counted" (drawn: List<Seat>, nobody: Nobody, has_memb
   present = here.size - if here.any(seat => seat.person is :lee) { repeats } else { 0 }
 
   minutes = Review("""
-    {head.join("\n")}
+    {head.map(line => bullet.text + line).join("\n")}
     In attendance: Pat Day, Clerk, and 2 members of the public.
     Vote: {present} for, 0 against.
     Vote: {present} for, 1 against.
@@ -195,4 +210,28 @@ test "whoever the first lists give again is counted once" (
   expect (house.present, house.members) == (min(split, seen.size), seen.size)
   raised = minutes.entries.flat_map(entry => copy entry.effect.flags)
   expect raised.size == seen.size and raised.all(flag => flag is :attendance(:listed_twice(_)))
+}
+
+test "an empty list doesn't swallow the sentence after it" (nobody: Nobody) {
+  minutes = Review("Present: Ana, Ben. {each("Absent", "Apologies")}: {nobody.text}. Ben left.")
+  house = minutes.at_end.house()
+  expect (house.present, house.members, minutes.flag_count()) == (1, 2, 0)
+}
+
+table Stay | text: Str                    | is_flagged: Bool {
+  whole    | ""                           | false
+  ward     | " (East, elected from Kent)" | false
+  late     | " (from 7:30)"               | true
+  early    | " (Until item 4, about 8)"   | true
+  nested   | " (chair (until 8))"         | true
+}
+
+test "each time in a roll call is flagged, and its member still counts" (stays: List<Stay>) {
+  entries = List.filled_by(stays.size, at => "Member{at}{stays[at].text}").join(", ")
+  (heading, is_roll_call) =
+    each(("Present", true), ("Roll call", true), ("Members", false), ("Absent", false))
+  minutes = Review("{heading}: {entries}")
+  house = minutes.at_end.house()
+  expect (house.present, house.members) == (if is_roll_call { stays.size } else { 0 }, stays.size)
+  expect minutes.flag_count() == stays.count(stay => is_roll_call and stay.is_flagged)
 }

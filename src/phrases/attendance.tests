@@ -135,3 +135,7 @@ test "other talk of excusing and exiting moves nobody, and hides no departure" {
   expect statement(line) is none
   expect statement("Having been excused, Lee left.") == :movement(:left, ["Lee"])
 }
+
+test "a word before a heading isn't a bullet" {
+  expect statement("{each("Later", "Then", "Also")} present: Lee.") is none
+}
