@@ -3,11 +3,9 @@
 ## Open questions
 - Which other phrases should be read, or flagged? These stay plain and have no effect, so the next
   vote can settle the wrong question or pass unchecked, and `--decisions` gives no sign of it:
-  - "- Present: …"
   - "Motions shall require two thirds", "The quorum for this committee is 6"
 - Is "Ana Ruiz" after "Ruiz" in the first lists the same member? Today it is, so that nobody counts
   twice, and it's flagged. So is "John Smith" after "Mrs Smith", unless "Members:" comes first.
-- Should "Present: Lee (from 7:30)" be flagged? Today Lee counts from the start.
 - Is the full stop wording in `replace "red" with "blue."`? Today it is, which gives “a blue. bus”.
 - Should a threshold for a kind that's never moved be flagged? Today "Substantive motions need two
   thirds" applies only to one that's moved as "a substantive motion".
@@ -37,8 +35,8 @@
 - The members are those listed after "Members:". Until that list, they're those in the first
   "Present:", "Absent:" and "Apologies:" lists, and it's flagged if it leaves one of those out. A
   later "Present:" is a new roll call.
-- What's in parentheses in a list is ignored. A list that runs into another in one sentence, as in
-  "Present: Ruiz; Absent: Lee", is flagged and has no effect.
+- What's in parentheses in a list is no part of a name. A list that runs into another in one
+  sentence, as in "Present: Ruiz; Absent: Lee", is flagged and has no effect.
 - Listing someone who is present as absent is flagged, and isn't a departure.
 - Any part of a name will do if it fits one member. A name that fits none or several is flagged, and
   changes no count.

@@ -37,12 +37,15 @@ if it should have one. F1 shows the phrases, which are also in [src/help.txt](sr
 | Ctrl-Q | Quits. The minutes are saved then, every second, and at Ctrl-S. |
 
 ## Listing who's there
-In a list after "Members:", "Present:", "Absent:" or "Apologies:":
+A list begins with "Members:", "Present:", "Absent:" or "Apologies:", which can follow a bullet or a
+number.
 - An entry that's only an office or a suffix, and follows a name, belongs to that name, as in
   "Ana Ruiz, Chair". Those are Chair, Chairman, Chairwoman, Chairperson and President, each also
   with Vice or Deputy before it, and Secretary, Treasurer, Clerk, Jr and Sr. Case, hyphens and full
   stops don't matter.
-- A list that begins with the word "none" or "nil" is empty.
+- A list that's only "N/A", or begins with "none", "nil" or "No apologies", is empty.
+- In "Present:", parentheses that begin with "from" or "until" are flagged, and the member still
+  counts. Write the arrival or the departure instead.
 - An entry that begins with a number, in figures or words, is flagged and counts as nobody.
 - Until there's a "Members:" list, an entry in the first lists that fits an earlier one, as "Ruiz"
   fits "Ana Ruiz", is flagged as listed twice, and adds nobody.

@@ -22,6 +22,7 @@ pub table Unclear | advice: Str {
 pub type Flag =
   | unclear(Unclear)
   | attendance(roll.Problem)
+  | time_in_list(Text)
   | misfit(wording.Misfit)
   | unknown_category(Text)
   | nothing_pending
@@ -46,6 +47,8 @@ pub Flag is Shown {
     match self {
       :unclear(unclear) => "Not understood: {unclear.advice}"
       :attendance(problem) => "{problem}"
+      :time_in_list(aside) =>
+        "“{aside}” changes no count: write the arrival or departure, as in “Lee left at 8.”"
       :misfit(:missing(phrase)) => "Changes nothing: “{phrase}” isn't in the words that it amends"
       :misfit(:repeated(phrase)) =>
         "Changes nothing: “{phrase}” occurs more than once, so quote more"

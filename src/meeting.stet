@@ -9,7 +9,8 @@ import ./wording { Word }
 // What a sentence of the minutes says. `about` is the degree of the question that it names, such
 // as 0 for "the motion". It's none where the sentence leaves that unsaid.
 pub type Statement =
-  | list(roll.Heading, names: List<Text>)
+  // `times` are asides such as "(until 8:15)", which move nobody.
+  | list(roll.Heading, names: List<Text>, times: List<Text>)
   | movement(roll.Movement, names: List<Text>)
   | rule(Rule)
   | proposal(Proposal)
@@ -106,6 +107,7 @@ pub fn Meeting.apply(edit self, statement: Statement, offset: Size) -> Effect {
         and (proposal.kind is :motion(_) or means_innermost((old @floor).questions, proposal.about))
       :vote(..) | :dropped(..) => result.settlement is not none
       :movement(_, names) => roll.are_members(@roll.members, names)
+      :list(_, _, times) => times.is_empty()
       else => statement is not :unclear(_)
     }
   }
@@ -119,8 +121,13 @@ pub fn Meeting.apply(edit self, statement: Statement, offset: Size) -> Effect {
   claim match statement {
     :movement(movement, names) =>
       roll.have_moved((old @roll).members, movement, names, @roll.members)
-    :list(heading, names) =>
-      roll.follows_list(old @roll, heading, names, not result.flags.is_empty(), @roll)
+    :list(heading, names, _) => roll.follows_list(
+      old @roll,
+      heading,
+      names,
+      result.flags.any(flag => flag is :attendance(_)),
+      @roll,
+    )
     else => @roll == old @roll
   }
 
@@ -170,8 +177,9 @@ pub fn Meeting.apply(edit self, statement: Statement, offset: Size) -> Effect {
   }
 
   match statement {
-    :list(heading, names) => Effect {
-      flags: @roll.take_list(heading, names).map(problem => Flag.attendance(problem)),
+    :list(heading, names, times) => Effect {
+      flags: @roll.take_list(heading, names).map(problem => Flag.attendance(problem))
+        + times.map(aside => Flag.time_in_list(aside)),
     }
     :movement(movement, names) => Effect { flags: record_each(edit @roll, movement, names) }
     :rule(rule) => {

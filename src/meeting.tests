@@ -12,8 +12,8 @@ fn strike(words: Str, about: Size? = none) -> Statement {
 fn in_debate() -> Meeting {
   var meeting = Meeting.new()
   statements: List<Statement> = [
-    :list(:present, ["Ana", "Ben", "Cy"]),
-    :list(:absent, ["Di"]),
+    :list(:present, ["Ana", "Ben", "Cy"], []),
+    :list(:absent, ["Di"], []),
     :proposal(Proposal { kind: :motion(""), words: wording.split("buy a big red bus") }),
     strike("red"),
   ]

@@ -217,6 +217,7 @@ fn Span.ends_sentence_at(self, at: Size) -> Bool {
     "." if titles.has(previous) => false
     "." if abbreviations.has(previous) => is_before_capital
     "." if name_suffixes.has(previous) => is_before_capital or @line[next.start].is_digit()
+    "." if (@key(at - 3), @key(at - 2), previous) is ("n", "/", "a") => true
     "." if is_initials(previous) => labeled_things.has(@key(at - 2))
     "." | "!" | "?" => true
     ")" => previous == "."

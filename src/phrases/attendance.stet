@@ -6,6 +6,7 @@ import ./numbers
 import ./people
 
 const heading_ends = vocabulary("present absent apologies absence regrets excused attendance")
+const parentheses = vocabulary("( )")
 const places = vocabulary("meeting room chamber hall building call session")
 const prepositions = vocabulary("to from in with of")
 const noun_ends = vocabulary("as but following having just on prior so until whilst without")
@@ -37,14 +38,15 @@ table movement(verb: Str, next: Str) -> Movement? {
 }
 
 pub fn read_list(sentence: Span) -> Statement? {
-  colon = try sentence.tokens.find_where(token => token.key == ":")
-  kind = try heading(sentence.before(colon).normalized())
-  list = sentence.from(colon + 1)
+  words = people.without_bullet(sentence)
+  colon = try words.tokens.find_where(token => token.key == ":")
+  kind = try heading(words.before(colon).normalized())
+  list = words.from(colon + 1)
   if has_heading(list) { return :unclear(:list) }
 
   entries = people.split_list(list)
-  if entries.first() is some(first) and says_nobody(first) { return :list(kind, []) }
-  :list(kind, people.listed(entries))
+  names: List<Text> = if says_nobody(entries) { [] } else { people.listed(entries) }
+  :list(kind, names, if kind is :present { times_in(list) } else { [] })
 }
 
 fn has_heading(list: Span) -> Bool {
@@ -55,9 +57,23 @@ fn has_heading(list: Span) -> Bool {
   false
 }
 
-fn says_nobody(entry: Span) -> Bool {
-  entry.tokens.first_where(token => token.kind is :word) is some(word)
-    and word.key is "none" | "nil"
+fn says_nobody(entries: [Span]) -> Bool {
+  entry = entries.first() else return false
+  at = entry.tokens.find_where(token => token.kind is :word) else return false
+  (entry.key(at), entry.key(at + 1)) is ("none" | "nil", _) | ("no", "apologies")
+    or (entries.size == 1 and entry.normalized() == "n / a")
+}
+
+// Returns each aside such as "(from 7:30)" or "(until item 4)", as far as any other parenthesis.
+fn times_in(list: Span) -> List<Text> {
+  var times = List<Text>()
+  for at in 1..list.size() {
+    if (list.key(at - 1), list.key(at)) is ("(", "from" | "until") {
+      times.push("({list.from(at).up_to(parentheses).written()})")
+    }
+  }
+
+  times
 }
 
 // Whether these words say that someone came or went, or may have.

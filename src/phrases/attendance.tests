@@ -2,8 +2,8 @@ import ./helpers { statement }
 
 test "a list is read without its asides" {
   expect statement("Present: Dr. A. Ruiz (chair, East), Chen and Jan van Dijk.")
-    == :list(:present, ["Dr. A. Ruiz", "Chen", "Jan van Dijk"])
-  expect statement("Apologies: none") == :list(:apologies, [])
+    == :list(:present, ["Dr. A. Ruiz", "Chen", "Jan van Dijk"], [])
+  expect statement("Apologies: none") == :list(:apologies, [], [])
 }
 
 test "an office belongs to the name before it, however it's written" {
@@ -15,19 +15,19 @@ test "an office belongs to the name before it, however it's written" {
     "Clerk.",
     "Secretary and Treasurer",
   )
-  expect statement("Present: Ruiz (East), {office}; Chen.") == :list(:present, ["Ruiz", "Chen"])
+  expect statement("Present: Ruiz (East), {office}; Chen.") == :list(:present, ["Ruiz", "Chen"], [])
 }
 
 test "any other entry is kept" {
   entry = each("Deputy Clerk", "Vice", "Chair Lee", "the Chair", "A. Dozen", "Tenney")
-  expect statement("Present: Ruiz, {entry}.") == :list(:present, ["Ruiz", entry])
+  expect statement("Present: Ruiz, {entry}.") == :list(:present, ["Ruiz", entry], [])
   expect not numbers.starts_with_number(entry)
-  expect statement("Present: Chair, Secretary.") == :list(:present, ["Chair", "Secretary"])
+  expect statement("Present: Chair, Secretary.") == :list(:present, ["Chair", "Secretary"], [])
 }
 
 test "a suffix stays with its name" {
   expect statement("Present: Lee, Chair, Sr. and Lee, Jr.")
-    == :list(:present, ["Lee Sr.", "Lee Jr"])
+    == :list(:present, ["Lee Sr.", "Lee Jr"], [])
   expect statement("Ruiz and Tom Lee, Jr., arrived.")
     == :movement(:arrived, ["Ruiz", "Tom Lee Jr."])
 }
