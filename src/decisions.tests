@@ -435,3 +435,17 @@ test "a bullet, “N/A” and a time in parentheses don't hide who is there" {
     "Line 1: “(until 8:15)” changes no count: write the arrival or departure, as in “Lee left at 8.”",
   ]
 }
+
+test "“the quorum for this committee” is the quorum" {
+  minutes = Review(
+    "{three_present}The quorum for this committee is 6.\nCHEN MOVED TO ADJOURN. Carried 3-0."
+  )
+  expect adopted_words(minutes) == ["“TO ADJOURN”"]
+  expect adopted(minutes).map(decision => decision.flagged_lines) == [[3]]
+  expect flags_in(minutes) == ["Line 3: No quorum: 3 present, 6 needed"]
+}
+
+test "what motions “shall require” is their threshold" {
+  rule = "Motions shall require three quarters of votes cast."
+  expect adopted_words(Review("{bus_moved}{rule} Vote: 2-1.")).is_empty()
+}
