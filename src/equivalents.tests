@@ -151,3 +151,32 @@ test "a movement is the same in the present tense" (context: Context) {
     "After Lee _, Chen moved that we wait.",
   ])
 }
+
+test "each way to say “need” is read as that is" (context: Context) {
+  context.expect_same(each("shall require", "must have"), "need", [
+    "Motions _ three quarters of votes cast. Vote: 2-1.",
+    "All amendments _ 100% of members. Vote: 3-0.",
+    "Budget motions _ 75%. Lee moved a budget motion that we pay. Vote: 2-1.",
+    "Motions _ two thirds of the public.",
+    "Motions _ a seconder.",
+    "This motion _ two thirds.",
+    "Ruiz said that motions _ two thirds.",
+    "Buses _ two doors.",
+  ])
+}
+
+test "the quorum for this committee is read as the quorum is" (context: Context) {
+  amount = each("6", "two members", "a majority", "100% of members", "thirty", "66.7%")
+  context.expect_same("The quorum for this committee is", "Quorum:", ["_ {amount}."])
+}
+
+test "a unanimous vote is all of the votes cast" (context: Context) {
+  tally = each("3-0", "2-1", "2-0-1", "0-0-3")
+  context.expect_same("a unanimous vote", "100% of votes cast", [
+    "Motions need _. Vote: {tally}.",
+    "Amendments: _. Vote: {tally}.",
+    "Budget motions must have _. Lee moved a budget motion that we pay. Carried {tally}.",
+    "This motion needs _.",
+    "Quorum: _.",
+  ])
+}

@@ -29,7 +29,14 @@ test "a rule that can't be read is reported" {
 }
 
 test "prose about the rules changes none" {
-  expect statement(each("A quorum was present.", "Motions need a seconder.")) is none
+  expect statement(
+    each(
+      "A quorum was present.",
+      "Motions need a seconder.",
+      "The quorum for this committee was met.",
+      "The quorum for the finance panel is 3.",
+    )
+  ) is none
 }
 
 table Opening | text: Str                  | is_numbering: Bool {
