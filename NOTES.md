@@ -1,16 +1,11 @@
 # Notes
 
 ## Open questions
-- Which other phrases should be read, or flagged? These stay plain and have no effect, so the next
-  vote can settle the wrong question or pass unchecked, and `--decisions` gives no sign of it:
-  - "Motions shall require two thirds", "The quorum for this committee is 6"
 - Is "Ana Ruiz" after "Ruiz" in the first lists the same member? Today it is, so that nobody counts
   twice, and it's flagged. So is "John Smith" after "Mrs Smith", unless "Members:" comes first.
 - Is the full stop wording in `replace "red" with "blue."`? Today it is, which gives “a blue. bus”.
 - Should a threshold for a kind that's never moved be flagged? Today "Substantive motions need two
   thirds" applies only to one that's moved as "a substantive motion".
-- Does "Motions need a unanimous vote" allow abstentions? Today it's flagged, and sets nothing.
-  "100% of votes cast" and "100% of those present" both work.
 
 ## Rules that must always hold
 1. Only an amendment that carried changes any wording, and it changes only the words that it names.
@@ -58,6 +53,7 @@
 - A quorum or a threshold applies to the votes after it. "Motions need…" doesn't cover amendments.
 - A rule can follow a bullet, a number or a time. A threshold that follows a clause, as in "Ruiz said
   that motions need…", or is for "amendments and motions", is flagged and sets nothing.
+- "A unanimous vote of those present" and "unanimity" are flagged, and set no threshold.
 - A motion's kind is the words just before "motion", as in "moved a budget motion", "Budget motion
   moved by" or "Budget motion: Ruiz moved". One that has no threshold is flagged, and held to the
   ordinary one. "Moved staff recommendation" names no kind.

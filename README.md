@@ -56,6 +56,11 @@ number.
 "Leaves" and "arrives" are read as "left" and "arrived" are. "Lee was excused" and "Lee exited" are
 flagged, and move nobody.
 
+## Stating the committee's rules
+- "Shall require" and "must have" are read as "need" is, and "The quorum for this committee is 6" as
+  "Quorum: 6" is.
+- "A unanimous vote" is 100% of votes cast, so it allows abstentions.
+
 ## Moving and amending
 - "Moved we adjourn" moves “we adjourn”. "CHEN MOVED TO ADJOURN", all in capitals, is a motion too.
 - "Remove" and "removing" are read as "delete" and "deleting" are. `Change "…" to "…"`, or

@@ -208,7 +208,8 @@ test "a stated threshold is applied or flagged" {
     ("2.1 Motions need two thirds.", "2: Recorded as carried, but it needs 4 in favor"),
     ("- Quorum: 6.", "2: No quorum: 5 present, 6 needed"),
     ("The chair said that motions need two thirds.", "1: Not understood: write a threshold"),
-    ("Motions need a unanimous vote.", "1: Not understood: write a threshold"),
+    ("Motions need a unanimous vote.", "2: Recorded as carried, but it needs 5 in favor"),
+    ("Motions need a unanimous vote of the members.", "1: Not understood: write a threshold"),
   )
   raised = flags_of("Present: Ana, Ben, Cy, Di, Ed. {rule}\nAna moved that we go. Carried 3-2.")
   expect raised is [only] and only.starts_with(flag)

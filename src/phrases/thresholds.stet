@@ -13,6 +13,8 @@ const fillers = vocabulary("the a an all those at least simple vote whole")
 const share_words = vocabulary("majority supermajority half unanimity unanimous consensus")
 const never_in_a_kind = vocabulary("that amendments motions resolutions , ; : . ( ) – —")
 
+const unanimous = Threshold { share: Share { numerator: 100, denominator: 100 }, base: :cast }
+
 table denominator(word: Str) -> Int? {
   "half"              => 2
   "third" or "thirds" => 3
@@ -31,16 +33,24 @@ table base(words: Str) -> Base? {
 
 pub fn read_quorum(sentence: Span) -> Statement? {
   words = people.without_numbering(sentence).skip(articles)
-  if words.key(0) != "quorum" or not quorum_verbs.has(words.key(1)) { return none }
+  if words.key(0) != "quorum" { return none }
 
-  amount = plain(words.from(1).skip(quorum_verbs))
+  is_in_full = words.normalized().starts_with("quorum for this committee is ")
+  predicate = words.from(if is_in_full { 4 } else { 1 })
+  if not quorum_verbs.has(predicate.key(0)) { return none }
+
+  amount = plain(predicate.skip(quorum_verbs))
   if quorum(amount) is some(stated) { return :rule(:quorum(stated)) }
-  if has_quantity(amount) or words.key(1) == ":" { :unclear(:quorum) } else { none }
+  if has_quantity(amount) or is_in_full or predicate.key(0) == ":" {
+    :unclear(:quorum)
+  } else {
+    none
+  }
 }
 
 pub fn read_threshold(sentence: Span) -> Statement? {
-  verb = try find_verb(sentence)
-  amount = plain(sentence.from(verb + 1))
+  (verb, verb_end) = try find_verb(sentence)
+  amount = plain(sentence.from(verb_end))
   if not has_quantity(amount) and threshold(amount) is none { return none }
 
   // "This motion needs…" mustn't be taken as a rule for every motion after it.
@@ -52,9 +62,14 @@ pub fn read_threshold(sentence: Span) -> Statement? {
   }
 }
 
-fn find_verb(sentence: Span) -> Size? {
+// Returns where "need", or what stands for it, begins and ends.
+fn find_verb(sentence: Span) -> (Size, Size)? {
   for at in 1..sentence.size() {
-    if nouns.has(sentence.key(at - 1)) and needs.has(sentence.key(at)) { return at }
+    if not nouns.has(sentence.key(at - 1)) { continue }
+    if needs.has(sentence.key(at)) { return (at, at + 1) }
+    if (sentence.key(at), sentence.key(at + 1)) is ("shall", "require") | ("must", "have") {
+      return (at, at + 2)
+    }
   }
 
   none
@@ -85,6 +100,8 @@ fn quorum(amount: Str) -> Quorum? {
 }
 
 fn threshold(amount: Str) -> Threshold? {
+  if amount == "unanimous" { return unanimous }
+
   (portion, whole) = amount.cut_text(" of ")
   Threshold { share: try share(portion), base: try base(whole else "votes cast") }
 }
