@@ -449,3 +449,24 @@ test "what motions “shall require” is their threshold" {
   rule = "Motions shall require three quarters of votes cast."
   expect adopted_words(Review("{bus_moved}{rule} Vote: 2-1.")).is_empty()
 }
+
+test "a rule for substantive motions is the ordinary one, which a further motion is held to" {
+  minutes = Review("""
+    Present: Ana Ruiz, Ben Okafor, Mei Chen, Tom Lee, Ida Berg.
+    Motions shall require three quarters of votes cast.
+    Ruiz moved a further motion that we buy a bus. Vote: 3 for, 2 against.
+    Substantive motions need a unanimous vote.
+    Lee moved that we buy a tram. Vote: 4 for, 1 against.
+    Berg moved that we walk. Vote: 4 for, 0 against, 1 abstention.
+    """)
+  expect minutes.entries.filter_map(
+    entry => entry.effect.settlement.map(settled => describe.settlement(settled))
+  )
+    == [
+      "Motion (Ruiz) lost 3–2 (4 needed)",
+      "Motion (Lee) lost 4–1 (5 needed)",
+      "Motion (Berg) carried 4–0, 1 abstaining (4 needed)",
+    ]
+  expect adopted_words(minutes) == ["“that we walk”"]
+  expect minutes.flag_count() == 0
+}
