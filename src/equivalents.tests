@@ -180,3 +180,19 @@ test "a unanimous vote is all of the votes cast" (context: Context) {
     "Quorum: _.",
   ])
 }
+
+test "some words name no kind of motion" (context: Context) {
+  word = each("substantive", "Further", "second", "new", "new substantive")
+  kind = each("", "main ", "budget ")
+  rule = "Budget motions need 75%."
+  context.expect_same("{word} {kind}", kind, [
+    "_motions need 75%. Lee moved a {kind}motion that we pay. Vote: 2-1.",
+    "All _motions need 75%. Lee moved that we pay. Vote: 2-1.",
+    "{rule} Lee moved a _motion that we pay. Vote: 2-1.",
+    "{rule} Lee moved, seconded by Chen, the following _resolution: that we pay. Vote: 2-1.",
+    "{rule} Lee proposed a _motion that we pay. Vote: 2-1.",
+    "{rule} A _motion was moved by Lee that we pay. Vote: 2-1.",
+    "{rule} _motion: Lee moved that we pay. Vote: 2-1.",
+    "Lee made a _motion to pay.",
+  ])
+}

@@ -11,7 +11,7 @@ type Depth = Int where 0 <= it <= 2
 type Step =
   | come_or_go(Person)
   | state(Rule)
-  | move(Category)
+  | move(Adjective, Category)
   | insert(Few)
   | replace(Few)
   | strike(Few)
@@ -32,10 +32,19 @@ table Dropping | text: Str {
 type Rule =
   | fixed_quorum(Few)
   | quorum_of_members(Fraction)
-  | for_motions(Category, Fraction, Whole)
+  | for_motions(Adjective, Category, Fraction, Whole)
   | for_amendments(Fraction, Whole)
 
 type Category = ordinary | budget | procedural
+
+// None of these makes a motion of another kind.
+table Adjective | text: Str {
+  missing       | ""
+  substantive   | "substantive "
+  further       | "further "
+  second        | "second "
+  new           | "new "
+}
 
 table Fraction | text: Str {
   majority     | "a majority"
@@ -67,8 +76,8 @@ fn Rule.text(self) -> Text {
   match self {
     :fixed_quorum(count) => "Quorum: {count}"
     :quorum_of_members(fraction) => "Quorum: {fraction.text} of members"
-    :for_motions(category, fraction, whole) =>
-      "All {category.name} motions need {fraction.text} of {whole.text}"
+    :for_motions(adjective, category, fraction, whole) =>
+      "All {adjective.text}{category.name} motions need {fraction.text} of {whole.text}"
     :for_amendments(fraction, whole) => "Amendments need {fraction.text} of {whole.text}"
   }
 }
@@ -187,8 +196,14 @@ fn Model.take_step(edit self, step: Step) {
       @move(:di, Pending { kind: :strike, words: [word] }, "to strike \"{word}\". ")
     }
     else => {
-      category: Category = if step is :move(chosen) { chosen } else { :ordinary }
-      label = if category is :ordinary { "" } else { "a {category.name} motion " }
+      (adjective, category): (Adjective, Category) = if step is :move(word, chosen) {
+        (word, chosen)
+      } else {
+        (:missing, :ordinary)
+      }
+
+      kind = adjective.text + if category is :ordinary { "" } else { "{category.name} " }
+      label = if kind.is_empty() { "" } else { "a {kind}motion " }
       question = Pending { kind: :motion(category), words: fresh }
       @move(:ana, question, "{label}\"{words}\". There was a debate.\n")
     }
@@ -240,7 +255,7 @@ fn Model.has_quorum(self) -> Bool {
 fn Model.stated_threshold(self, kind: Kind) -> (Fraction, Whole)? {
   for rule in reverse @rules {
     match rule {
-      :for_motions(category, fraction, whole) if kind == :motion(category) =>
+      :for_motions(_, category, fraction, whole) if kind == :motion(category) =>
         return (fraction, whole)
       :for_amendments(fraction, whole) if kind is not :motion(_) => return (fraction, whole)
       else => {}
@@ -354,7 +369,7 @@ fn Model.vote(edit self, about: Size?, ayes: Int, noes: Int, abstentions: Int, w
 
 test "the minutes come to what the model says" (rules: List<Rule>, agenda: List<List<Step>>) {
   var model = Model {}, moments = List<(Size, List<Text>)>()
-  strict: List<Rule> = [:fixed_quorum(4), :for_motions(:ordinary, :two_thirds, :present)]
+  strict: List<Rule> = [:fixed_quorum(4), :for_motions(:missing, :ordinary, :two_thirds, :present)]
   for rule in each(rules, strict) { model.take_step(:state(rule)) }
 
   // Several lists are joined, since one is seldom long enough to stack amendments and settle them.

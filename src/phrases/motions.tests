@@ -19,6 +19,7 @@ test "the wording is kept as it was typed, whatever phrases it holds" {
   text = each(
     "to add a stop",
     "to vote at 8",
+    "to second an officer",
     "approval of the minutes",
     "that the bylaws be amended",
     "that an officer be seconded by May",
@@ -190,6 +191,8 @@ test "wording that doesn't end in a seconder keeps all its words" (choices: List
 // Each of these says only who moved a motion, and of what kind it is.
 const formalities: List<Text> = [
   "Ruiz moved a motion",
+  "Ruiz moved a second motion",
+  "Ruiz moved a new budget motion",
   "Ruiz moved a no confidence motion",
   "Ruiz moved as a finance and audit motion",
   "Ruiz moved staff recommendation",
