@@ -4,8 +4,6 @@
 - Is "Ana Ruiz" after "Ruiz" in the first lists the same member? Today it is, so that nobody counts
   twice, and it's flagged. So is "John Smith" after "Mrs Smith", unless "Members:" comes first.
 - Is the full stop wording in `replace "red" with "blue."`? Today it is, which gives “a blue. bus”.
-- Should a threshold for a kind that's never moved be flagged? Today "Substantive motions need two
-  thirds" applies only to one that's moved as "a substantive motion".
 
 ## Rules that must always hold
 1. Only an amendment that carried changes any wording, and it changes only the words that it names.
@@ -56,7 +54,8 @@
 - "A unanimous vote of those present" and "unanimity" are flagged, and set no threshold.
 - A motion's kind is the words just before "motion", as in "moved a budget motion", "Budget motion
   moved by" or "Budget motion: Ruiz moved". One that has no threshold is flagged, and held to the
-  ordinary one. "Moved staff recommendation" names no kind.
+  ordinary one. "Moved staff recommendation" names no kind. "A further budget motion" is a budget
+  motion, and "a second reading motion" is a reading motion.
 - Abstentions count toward a vote's total, but aren't votes cast. Nothing carries with no vote for it.
 - A tie isn't a majority, and there's no casting vote. Record one as "Carried.", and give the
   numbers after "Note:".

@@ -60,6 +60,7 @@ flagged, and move nobody.
 - "Shall require" and "must have" are read as "need" is, and "The quorum for this committee is 6" as
   "Quorum: 6" is.
 - "A unanimous vote" is 100% of votes cast, so it allows abstentions.
+- "Substantive", "further", "second" and "new" name no kind of motion, in a rule or a proposal.
 
 ## Moving and amending
 - "Moved we adjourn" moves “we adjourn”. "CHEN MOVED TO ADJOURN", all in capitals, is a motion too.

@@ -192,7 +192,7 @@ test "some words name no kind of motion" (context: Context) {
     "{rule} Lee moved, seconded by Chen, the following _resolution: that we pay. Vote: 2-1.",
     "{rule} Lee proposed a _motion that we pay. Vote: 2-1.",
     "{rule} A _motion was moved by Lee that we pay. Vote: 2-1.",
-    "{rule} _motion: Lee moved that we pay. Vote: 2-1.",
+    "{rule} A _motion: Lee moved that we pay. Vote: 2-1.",
     "Lee made a _motion to pay.",
   ])
 }

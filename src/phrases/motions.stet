@@ -70,7 +70,7 @@ pub fn read_near_miss(sentence: Span) -> Statement? {
   is_labeled = noun <= 1 and words.key(noun + 1) == "by" and words.has(":")
   is_made = opening.find(making_verbs) is not none
   article = opening.after_last(making_verbs)
-  is_new = article.key(0) is "a" | "an" and article.size() <= 2
+  is_new = article.key(0) is "a" | "an" and article.from(1).skip(preambles.adjectives).size() <= 1
   if is_labeled or (is_new and (is_passive or is_made)) { :unclear(:proposal) } else { none }
 }
 

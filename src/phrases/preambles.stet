@@ -5,6 +5,11 @@ import ./people
 
 pub const nouns = vocabulary("motion resolution recommendation recommendations")
 pub const articles = vocabulary("as a an the this another his her their following main ordinary")
+
+// These describe a motion, but name no kind of one.
+pub const adjectives = vocabulary("substantive further second new")
+const before_kind = articles.union(adjectives)
+
 const auxiliaries = vocabulary("was is has had been then also now later duly formally")
 const clause_marks = vocabulary(", ; : ( ) - – —")
 const credits = vocabulary("by moved moves proposed second seconds seconded seconding")
@@ -21,7 +26,7 @@ pub fn kind(words: Span) -> Span? {
   noun = try words.find(nouns)
   before_noun = words.before(noun)
   if before_noun.find(articles) is none and is_recommendation(words.key(noun)) { return none }
-  before_noun.after_last(articles).after_last(clause_marks)
+  before_noun.after_last(articles).after_last(clause_marks).skip(adjectives)
 }
 
 // Returns "budget" from what comes before "moved", as in "After a debate, a budget motion was then"
@@ -69,7 +74,7 @@ fn is_set_word(preamble: Span, at: Size) -> Bool {
 fn is_formality(preamble: Span, start: Size, end: Size) -> Bool {
   words = preamble.before(end).from(start)
   (previous, next) = (preamble.key(start - 1), preamble.key(end))
-  if words.skip(articles).without_stop().is_empty() { return true }
+  if words.skip(before_kind).without_stop().is_empty() { return true }
   if nouns.has(previous) and words.skip(number_signs).tokens.all(token => is_figure(token.key)) {
     return true
   }

@@ -4,8 +4,10 @@ import ../sentences { Span, vocabulary }
 import ../voting { Base, Quorum, Share, Threshold }
 import ./numbers
 import ./people
+import ./preambles
 
 const articles = vocabulary("the a an all any other ordinary main")
+const before_kind = articles.union(preambles.adjectives)
 const nouns = vocabulary("motion motions amendment amendments")
 const needs = vocabulary("need needs require requires :")
 const quorum_verbs = vocabulary(": = is was shall be")
@@ -54,10 +56,11 @@ pub fn read_threshold(sentence: Span) -> Statement? {
   if not has_quantity(amount) and threshold(amount) is none { return none }
 
   // "This motion needs…" mustn't be taken as a rule for every motion after it.
-  kind = people.without_numbering(sentence.before(verb - 1)).skip(articles)
+  opening = people.without_numbering(sentence.before(verb - 1))
+  kind = opening.skip(before_kind)
   match (sentence.key(verb - 1), threshold(amount)) {
     ("motions", some(stated)) if could_be_kind(kind) => :rule(:motions(kind.normalized(), stated))
-    ("amendments", some(stated)) if kind.is_empty() => :rule(:amendments(stated))
+    ("amendments", some(stated)) if opening.skip(articles).is_empty() => :rule(:amendments(stated))
     else => :unclear(:threshold)
   }
 }
