@@ -118,7 +118,7 @@ A count is a sentence that's only a label, a colon and a number. The labels and 
 a tally in one sentence, such as "For", "In favor", "Votes against", "Nays", "12", "two" and "nil".
 - A dash, or only spaces, can take the colon's place. Tab types a space.
 - A sentence that's only a number and "abstained", "members abstained" or "abstentions", or the
-  singular, is a count too.
+  singular, is a count too. So is "No abstentions."
 - Neighboring counts are one tally, in any order, read as if commas joined them. Line breaks and
   blank lines don't part them. Any other sentence does.
 - A count of a kind (for, against or abstaining) that the tally already has begins the next tally.

@@ -470,3 +470,9 @@ test "a rule for substantive motions is the ordinary one, which a further motion
   expect adopted_words(minutes) == ["“that we walk”"]
   expect minutes.flag_count() == 0
 }
+
+test "“No abstentions” doesn't part a tally from its outcome" {
+  minutes = Review("{red_bus}Ayes 3\nNoes 2\nNo abstentions.\nCarried.")
+  expect adopted_words(minutes).is_empty() and minutes.flag_count() == 0
+  expect pending(minutes).map(paragraph => paragraph.text) == ["Motion (Ruiz): “that we buy a bus”"]
+}

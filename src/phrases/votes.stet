@@ -53,6 +53,10 @@ pub fn is_label_word(key: Str) -> Bool { column(key) is not none or label_filler
 
 // Reads a sentence that's only a count, as "Ayes: 4", "Noes - 1", "For 3" and "2 abstained" are.
 pub fn read_count(sentence: Span) -> Statement? {
+  if sentence.size() == 2 and sentence.normalized() == "no abstentions" {
+    return :count(:abstentions, 0)
+  }
+
   if numbers.count(sentence.key(0)) is some(number) {
     is_abstentions = sentence.from(1).normalized() is "abstained" | "members abstained"
       | "abstention" | "abstentions"
