@@ -97,7 +97,8 @@
   a number, the mover, the seconder or an aside in parentheses comes between "moved" and that, it's
   kept as wording, and the motion is flagged.
 - "We" begins the wording only straight after "moved". `Moved we strike "red"` is an amendment that
-  can't be read. "When the depot moved we…" and "THE DEPOT MOVED TO LEEDS" are prose.
+  can't be read. "When the depot moved we…" is prose.
+- "THE DEPOT MOVED TO LEEDS" is prose, as it is with any "THE …" that has no office or title.
 - Wording without quotes runs to the end of its sentence, and is flagged if that end is in doubt.
   A line break always ends a sentence.
 - A seconder's name can have a title, initials, a suffix or a word such as "van". It's dropped, but

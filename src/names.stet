@@ -16,10 +16,12 @@ table full_title(word: Str) -> Str {
   else            => word
 }
 
+pub fn is_title(word: Str) -> Bool { titles.has(full_title(word)) }
+
 pub fn Name.new(text: Str) -> Name {
   words: List<Text> =
     unicode.name_key(text.replace(".", " ").replace("’", "'")).words().map(word => copy word)
-  if words.size > 1 and titles.has(full_title(words[0])) {
+  if words.size > 1 and is_title(words[0]) {
     return Name { title: copy full_title(words[0]), words: copy words[1..] }
   }
 

@@ -298,7 +298,9 @@ test "“we” doesn't turn an amendment into a motion" {
 }
 
 test "a motion is the same in capitals" {
-  opening = each(formalities + ["Ruiz moved", "The chair moved", "It was moved"])
+  opening = each(
+    formalities + ["Ruiz moved", "The chair moved", "The deputy mayor then moved", "It was moved"]
+  )
   text = each("to adjourn", "to buy a bus", "that we buy a bus")
   moved = proposal("{opening} {text}.".upper_ascii())
   expect (wording.join(moved.words), moved.kind)

@@ -1,4 +1,5 @@
 // Finds the names in a sentence. Whether they're members is for the roll to say.
+import ../names { is_title }
 import ../sentences { Span, is_capitalized, name_suffixes, vocabulary }
 import ./numbers
 
@@ -175,10 +176,13 @@ fn is_name_in_lower_case(words: Span) -> Bool {
     and not is_capitalized(words.written())
 }
 
-// True of "The depot", but not of "The chair" or "Chen".
+// True of "The depot", but not of "The chair", "The deputy mayor" or "Chen".
 pub fn is_thing(subject: Span) -> Bool {
-  words = without_lead_in(subject)
-  words.key(0) == "the" and not is_passive(words) and not is_office(words.from(1).up_to(adverbs))
+  words = without_adverbs(without_lead_in(subject))
+  words.key(0) == "the"
+    and not is_passive(words)
+    and not is_office(words.from(1))
+    and not words.tokens.any(token => is_title(token.key))
 }
 
 pub fn is_passive(subject: Span) -> Bool {
