@@ -32,3 +32,16 @@ awk 'BEGIN {
 }' > minutes.txt
 "$PROGRAM" --decisions minutes.txt > decisions.txt
 test "$(grep -c '“that we fund route [0-9]*”$' decisions.txt)" -eq 5000
+
+# Of 15,000 amendments that fail in three ways, none changes its motion or takes its vote.
+awk 'BEGIN {
+  print "- Present: Ana Ruiz, Mei Chen, Tom Lee."
+  for (n = 1; n <= 5000; n++) {
+    print "Ruiz moved we fund route " n " in May."
+    print "Chen moved to change \"May\" to \"June\". Result: 1-2. The amendment did not carry."
+    print "Lee moved to remove \"in May\". Withdrawn. Lee moved to add \"now\". No seconder."
+    print "Ayes 2\nNoes-0\nOne member abstained.\nCarried unanimously."
+  }
+}' > minutes.txt
+"$PROGRAM" --decisions minutes.txt > decisions.txt
+test "$(grep -c '“we fund route [0-9]* in May”$' decisions.txt)" -eq 5000
