@@ -3,7 +3,8 @@
 ## Open questions
 - Is "Ana Ruiz" after "Ruiz" in the first lists the same member? Today it is, so that nobody counts
   twice, and it's flagged. So is "John Smith" after "Mrs Smith", unless "Members:" comes first.
-- Is the full stop wording in `replace "red" with "blue."`? Today it is, which gives “a blue. bus”.
+- Is `moved that we strike "red"` an amendment? Today it's a new motion, with no flag.
+- Should the mover in "Motion: Ruiz moved that…" be checked? Today that motion has no mover.
 
 ## Rules that must always hold
 1. Only an amendment that carried changes any wording, and it changes only the words that it names.
@@ -100,7 +101,7 @@
   can't be read. "When the depot moved we…" is prose.
 - "THE DEPOT MOVED TO LEEDS" is prose, as it is with any "THE …" that has no office or title.
 - Wording without quotes runs to the end of its sentence, and is flagged if that end is in doubt.
-  A line break always ends a sentence.
+  A line break always ends a sentence. A full stop inside a closing single quote doesn't.
 - A seconder's name can have a title, initials, a suffix or a word such as "van". It's dropped, but
   the motion is flagged, if an initial in it could have ended the wording, as in "routes A and B.
   Lee seconded".

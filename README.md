@@ -131,6 +131,12 @@ a tally in one sentence, such as "For", "In favor", "Votes against", "Nays", "12
 voters' names, as in "Noes: 1 (Lee)", and the question's, as in "For the motion: 3". Each of those
 is flagged.
 
+## Limits
+- A full stop inside quotes is wording, so `replace "red" with "blue."` gives “a blue. bus”.
+- "Ruiz, Ana" is two entries.
+- A threshold that's never used isn't flagged.
+- Any other phrase that stays plain has no effect.
+
 ## What's proved
 The proofs start from the sentences that were recognized, and stop before anything is drawn or
 printed. They don't rule out a crash.
@@ -188,7 +194,8 @@ be kept and flagged. Random jumbles of the phrases have to cause no crash.
 
 Reading a sentence is only tested, so check the wording and the result that are shown for it.
 Motions, votes, rules, withdrawals and movements are drawn with many openings and in many orders,
-and each has to be read whole or be flagged.
+and each has to be read whole or be flagged. Each phrase that's read as another is compared with
+that one, in many sentences and among random neighbors.
 
 Examples cover matching names to members, the screen and the keys. Nothing about saving is proved.
 It's simulated with crashes, failing disks, two clerks at once and a file that's replaced or removed.
