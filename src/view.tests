@@ -265,3 +265,8 @@ test "Tab parts a count's label from its number" {
   expect desk.press("\rAyes\t9\rNoes\t2").text().contains("! Too many votes: 11 counted")
   expect desk.app.document.text.ends_with("\nAyes 9\nNoes 2")
 }
+
+test "a pasted tab parts a count's label from its number" {
+  var desk = Desk("Present: Ana, Ben, Cy. Ana moved that we go.")
+  expect desk.press("\x1b[200~\rAyes\t9\rNoes\t2\x1b[201~").text().contains("! Too many votes")
+}
