@@ -1,10 +1,12 @@
 # Notes
 
 ## Open questions
-- Is "Ana Ruiz" after "Ruiz" in the first lists the same member? Today it is, so that nobody counts
-  twice, and it's flagged. So is "John Smith" after "Mrs Smith", unless "Members:" comes first.
-- Is `moved that we strike "red"` an amendment? Today it's a new motion, with no flag.
-- Should the mover in "Motion: Ruiz moved that…" be checked? Today that motion has no mover.
+- Should near forms be procedural too, such as "that we table the motion", "to postpone the motion
+  for a week" or a bare "to reconsider"? Today each is an ordinary motion, with no flag.
+- Should "to close debate on the amendment" work when that amendment is just beneath it? Today it's
+  flagged and does nothing, like any procedural motion that's aimed at "the amendment".
+- Are "resume" and "take from the table" one verb, for a threshold or a vote's name? Today they are,
+  as the three ways to close debate are. "Table", "defer", "postpone" and "refer" are four.
 
 ## Rules that must always hold
 1. Only an amendment that carried changes any wording, and it changes only the words that it names.
@@ -21,9 +23,14 @@
 10. What's moved is the same with any of the seconder endings as with none.
 11. No words of a motion and no numbers of a vote are dropped from a recognized sentence unflagged.
 12. A question that I record as lost or withdrawn, in any of the phrases, changes no wording and
-    takes no later vote. Rule 4 comes first if its own tally says that it carried, which is flagged.
+    takes no later vote, unless it's a lost motion that the meeting votes to reconsider. Rule 4 comes
+    first if its own tally says that it carried, which is flagged.
 13. A phrase gives the same results and flags as the phrase that it's read as.
 14. A member whom the first lists give again, by their name or a part of it, is counted once.
+15. A motion comes back with exactly the wording, and the pending amendments, that it left with.
+16. No motion is at once in two of these, or twice in one: pending, set aside, decided.
+17. A procedural motion that didn't carry changes nothing, and one that did affects only its target
+    and what's on top of that. It's never a decision.
 
 ## Other rules
 - The members are those listed after "Members:". Until that list, they're those in the first
@@ -41,12 +48,13 @@
 - A suffix is part of the name, in a list or as in "Lee, Jr., left". So "Tom Lee, Jr." and "Tom Lee,
   Sr." are two members. An office isn't, so "Chair left" is flagged after "Present: Ruiz, Chair".
 - Before any "Members:" list, "Tom Lee" after "Tom Lee, Jr." is listed twice. The other way round
-  they're two members.
+  they're two members. "Ana Ruiz" after "Ruiz" is listed twice, and so is "John Smith" after "Mrs
+  Smith".
 - Several offices can follow one name. An office that follows no name counts as a member, as both do
   in "Present: Chair, Secretary".
 - Later in a list, an entry that begins with "none" or "nil" is taken to begin with a number.
 - A mover who isn't a member in the room is flagged, but the question is still pending. Seconders
-  aren't checked.
+  aren't checked. In "Motion: Ruiz moved…", Ruiz is the mover.
 - If the committee states no thresholds, a question needs a majority of the votes cast, and the
   quorum is a majority of the members.
 - A quorum or a threshold applies to the votes after it. "Motions need…" doesn't cover amendments.
@@ -75,11 +83,11 @@
 - A vote with no tally goes as it's declared, unless all those present couldn't have carried it.
 - A vote or a withdrawal that names any question but the innermost is flagged, and settles nothing.
   "The amendment" always means an amendment to the motion itself.
-- Amendments stack to any depth. A motion that's moved while others are pending, as one to adjourn
-  may be, goes on top of them, and its result doesn't affect them.
-- A question that's withdrawn, ruled out of order, not seconded or deferred leaves with no decision.
-  A sentence that seems to say so in other words, or holds a vote or a departure too, is flagged and
-  does nothing.
+- Amendments stack to any depth. An ordinary motion that's moved while others are pending, as one
+  to adjourn may be, goes on top of them, and its result doesn't affect them.
+- A question that's withdrawn, ruled out of order or not seconded leaves with no decision, and can't
+  come back. So does an amendment that "was deferred". A sentence that seems to say so in other
+  words, or holds a vote or a departure too, is flagged and does nothing.
 - "Withdrawn." and the like can follow a bullet or a number, but "3 withdrawn." is prose. So are
   "Tabled." and "It was tabled.", which may be said of a report.
 - An amendment has to quote whole words, in the same case, that occur exactly once. One that doesn't,
@@ -99,6 +107,8 @@
   kept as wording, and the motion is flagged.
 - "We" begins the wording only straight after "moved". `Moved we strike "red"` is an amendment that
   can't be read. "When the depot moved we…" is prose.
+- `Moved that we strike "red"`, with any amending verb, is a motion. It's flagged if another question
+  is pending, unless all of its wording is in quotes.
 - "THE DEPOT MOVED TO LEEDS" is prose, as it is with any "THE …" that has no office or title.
 - Wording without quotes runs to the end of its sentence, and is flagged if that end is in doubt.
   A line break always ends a sentence. A full stop inside a closing single quote doesn't.
@@ -111,8 +121,22 @@
 - A name that may hold a vote, as in "seconded by Mei C. Carried", makes no ending.
 - An ending doesn't clear a doubt about where its sentence ends. So "seconded by Max. Carried." is
   flagged, since "Max." may be an abbreviation, though the seconder is dropped.
-- A decision is marked FLAGGED if any sentence is flagged from its moving to its vote, even a vote
-  on one of its amendments.
+- A procedural motion is known by its wording, in quotes or not. "To close the debate" and "to table
+  the main motion" will do. "The previous question was moved by Lee" is flagged, and opens nothing.
+- A procedural motion's target is fixed when it's moved. One that has none is flagged there. It's
+  flagged at its vote if that target is no longer possible, or its quotation no longer singles it out.
+- Closed debate stays closed on a question that's set aside and resumed, but not on one that's
+  reconsidered.
+- Procedural motions that are pending on top of a motion are set aside with it, and come back with it.
+- "The motion was deferred" repeats a vote only if it's the very next sentence. Line breaks and blank
+  lines don't part them.
+- "The original motion" and "the substantive motion" are read as "the main motion" is. An amendment
+  can name a procedural motion as a vote can.
+- A threshold for two verbs at once, as in "Motions to table or defer need…", is flagged and sets
+  nothing.
+- A decision is marked FLAGGED for each flag that's raised while it, or a motion to resume, reconsider
+  or rescind it, is pending, even if that motion is then lost. That includes the sentences that bring
+  it on and take it off the floor, and any time before it was reconsidered.
 - A sentence counts at the caret once the caret is past its first letter. A vote in two sentences
   counts at its tally, even where the outcome comes first.
 - If someone else changes the file once I've typed, saving stops until Ctrl-O overwrites it. If they
