@@ -22,7 +22,7 @@ const things_that_move_on = vocabulary("discussion debate meeting committee busi
 
 pub fn read_proposal(sentence: Span) -> Statement? {
   is_labeled = sentence.key(0) == "motion" and sentence.key(1) is "by" | ":"
-  verb = if is_labeled { 0 } else { try (sentence.find(verbs) else sentence.find(loose_verbs)) }
+  verb = if is_labeled { 0 } else { try find_verb(sentence) }
   (subject, rest) = (sentence.before(verb), sentence.from(verb + 1))
   body_start = find_body(rest) else rest.size()
   (preamble, body) = (rest.before(body_start), rest.from(body_start))
@@ -49,6 +49,8 @@ pub fn read_proposal(sentence: Span) -> Statement? {
   :proposal(proposal)
 }
 
+fn find_verb(words: Span) -> Size? { words.find(verbs) else words.find(loose_verbs) }
+
 // "We" counts only straight after the verb, or "The depot moved and we lost staff" would be a
 // motion.
 fn find_body(after_verb: Span) -> Size? {
@@ -65,8 +67,7 @@ pub fn read_near_miss(sentence: Span) -> Statement? {
   words = people.without_lead_in(sentence)
   noun = try words.find(questions.nouns)
   opening = words.before(noun)
-  is_passive = (words.find(verbs) else words.find(loose_verbs)) is some(verb)
-    and people.is_passive(words.before(verb))
+  is_passive = find_verb(words) is some(verb) and people.is_passive(words.before(verb))
   is_labeled = noun <= 1 and words.key(noun + 1) == "by" and words.has(":")
   is_made = opening.find(making_verbs) is not none
   article = opening.after_last(making_verbs)
@@ -127,6 +128,11 @@ fn is_formal(preamble: Span, body: Span) -> Bool {
 }
 
 fn mover(subject: Span, preamble: Span) -> Text? {
+  // In "Motion: Ruiz moved", the label stands where the verb usually does.
+  if subject.is_empty() and preamble.key(0) == ":" and find_verb(preamble) is some(verb) {
+    return mover(preamble.before(verb), preamble.from(verb + 1))
+  }
+
   if preamble.key(0) == "by" {
     names = people.split_list(preamble.from(1).without_stop())
     name = try names.first()

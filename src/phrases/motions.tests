@@ -9,6 +9,9 @@ test "a motion can be written in many ways" {
     "Ruiz moved that we buy a bus, seconded by Chen.",
     "It was moved by Ruiz and seconded by Chen that we buy a bus.",
     "Motion by Ruiz: that we buy a bus.",
+    "Motion: Ruiz moved that we buy a bus.",
+    "Motion: Ruiz moved, seconded by Chen, that we buy a bus.",
+    "Motion: It was moved by Ruiz that we buy a bus.",
     "Ruiz moved the following resolution: “that we buy a bus”.",
   )
   expect proposal(line)
@@ -320,4 +323,8 @@ test "other things move too, before “we” or in capitals" {
     "The depot moved to Leeds.",
   )
   expect statement(each(copy line, line.upper_ascii())) is none
+}
+
+test "a label doesn't take its mover from the wording" {
+  expect proposal("Motion: that we thank Lee, who moved the stop.").mover is none
 }
