@@ -24,6 +24,7 @@ pub type Flag =
   | attendance(roll.Problem)
   | time_in_list(Text)
   | misfit(wording.Misfit)
+  | resembles_amendment
   | unknown_category(Text)
   | nothing_pending
   // These are degrees: 0 for a motion, 1 for its amendment, and so on.
@@ -52,6 +53,8 @@ pub Flag is Shown {
       :misfit(:missing(phrase)) => "Changes nothing: “{phrase}” isn't in the words that it amends"
       :misfit(:repeated(phrase)) =>
         "Changes nothing: “{phrase}” occurs more than once, so quote more"
+      :resembles_amendment =>
+        "Looks like an amendment, but is a new motion: to amend, write “moved to strike …”"
       :unknown_category(category) => "No threshold is given for {category} motions"
       :nothing_pending => "No question is before the meeting"
       :out_of_turn(named, innermost) if named < innermost =>

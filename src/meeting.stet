@@ -28,6 +28,8 @@ pub data Proposal {
   mover: Text? = none,
   about: Size? = none,
   unclear: flags.Unclear? = none,
+  // True of a motion such as `that we strike "red"`.
+  resembles_amendment: Bool = false,
 }
 
 // Why a question left the floor without a vote.
@@ -278,6 +280,10 @@ fn Meeting.propose(edit self, proposal: Proposal, offset: Size) -> List<Flag> {
     raised.push(@turn_flag(proposal.about))
     if @floor.questions.is_empty() { return raised }
     kind = :void_amendment
+  }
+
+  if proposal.resembles_amendment and not @floor.questions.is_empty() {
+    raised.push(:resembles_amendment)
   }
 
   @floor.open(Question { kind, words: proposal.words, mover: proposal.mover, moved_at: offset })

@@ -274,3 +274,22 @@ test "a member who is listed again by part of their name is counted once" {
   expect flags_of("Present: Ana Ruiz, Mei Chen, Ruiz.\nChen moved that we go. Carried 3-0.")
     == ["1: Ana Ruiz is listed twice", "2: Too many votes: 3 counted, but 2 present"]
 }
+
+test "“that we strike” is a motion, which is flagged if another question is pending" {
+  text = "that we " + each(
+    `strike "red"`,
+    `add the words "by May"`,
+    `change "red" to "blue"`,
+    `delete 'red'`,
+    `amend the motion by striking "red"`,
+    `amend by striking "red"`,
+  )
+  opening = "Present: Ana, Ben. Ana moved that we buy a red bus."
+  minutes = "{opening}\nBen moved {text}."
+  expect flags_of(minutes) is [flag] and flag.starts_with("2: Looks like an amendment")
+  expect Review("{minutes} Carried 2-0.").at_end.floor == Review(opening).at_end.floor
+  expect flags_of("{opening} Carried 2-0. Ben moved {text}.").is_empty()
+  expect flags_of("{opening} Ben moved “{text}”.").is_empty()
+  expect flags_of("{opening} Ben moved that we {each("add a stop", "amend the bylaws")}.")
+    .is_empty()
+}

@@ -35,6 +35,15 @@ pub fn is_amendment(body: Span) -> Bool {
   }
 }
 
+// True of `that we strike "red"`, which is a motion all the same.
+pub fn resembles_amendment(body: Span) -> Bool {
+  if body.key(0) != "that" or body.key(1) != "we" { return false }
+
+  object = body.from(2)
+  is_amendment(body.from(1))
+    or (object.key(0) == "amend" and (object.key(1) == "by" or object.quoted(1) is not none))
+}
+
 // Single quotes can't be read, since they may be apostrophes, but they show what was meant. Those
 // in "remove the 'Stop' sign" only name a thing.
 fn acts_on_quoted_words(phrase: Span) -> Bool {

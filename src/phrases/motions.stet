@@ -160,7 +160,8 @@ fn read_motion(category: Str, body: Span, has_clear_start: Bool) -> Proposal {
     none
   }
 
-  Proposal { kind: :motion(category), words: wording.split(text), unclear }
+  resembles_amendment = amendments.resembles_amendment(words)
+  Proposal { kind: :motion(category), words: wording.split(text), unclear, resembles_amendment }
 }
 
 // Wording that isn't in quotes ends with its sentence, so any doubt about that end is reported.
