@@ -56,9 +56,18 @@ fn questions(current: Meeting) -> List<Paragraph> {
         Paragraph { tone: :detail, text },
       ]
     }
+
+    if question.kind is :procedural(_) { listed.push(target(current, index)) }
   }
 
   listed
+}
+
+fn target(current: Meeting, index: Size) -> Paragraph {
+  question = current.target(index)
+    else return Paragraph { tone: :warning, text: "No target, so it does nothing" }
+
+  Paragraph { tone: :detail, marker: "Target: ", text: describe.question(question) }
 }
 
 // Settles a copy of the floor, so that the preview can't differ from what a vote would do.

@@ -12,7 +12,7 @@ pub data Decision { settlement: Settlement, line: Size, flagged_lines: List<Size
 fn adopted_motion(entry: Entry) -> Settlement? {
   claim result
     == if entry.effect.settlement is some(settled)
-        and settled.degree == 0
+        and settled.question.kind is :motion(_)
         and settled.has_carried() {
           entry.effect.settlement
         } else {
@@ -20,7 +20,11 @@ fn adopted_motion(entry: Entry) -> Settlement? {
         }
 
   settlement = try entry.effect.settlement
-  if settlement.degree == 0 and settlement.has_carried() { settlement } else { none }
+  if settlement.question.kind is :motion(_) and settlement.has_carried() {
+    settlement
+  } else {
+    none
+  }
 }
 
 // The decision's lines are that of this vote, and those of just the flagged sentences from the

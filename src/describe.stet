@@ -10,7 +10,7 @@ pub fn quoted(words: [Word]) -> Text { "“{wording.join(words)}”" }
 pub fn question(pending: Question) -> Text {
   words = quoted(pending.words)
   match pending.kind {
-    :motion(_) => words
+    :motion(_) | :procedural(_) => words
     :amendment(:strike) => "Strike {words}"
     :amendment(:replace(struck)) => "Replace {quoted(struck)} with {words}"
     :amendment(:insert_before(anchor)) => "Insert {words} before {quoted(anchor)}"

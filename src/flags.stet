@@ -1,4 +1,5 @@
 // Everything that the clerk can be warned about, and the words for it.
+import ./procedure { Procedure }
 import ./roll
 import ./voting { Outcome }
 import ./wording
@@ -25,6 +26,8 @@ pub type Flag =
   | time_in_list(Text)
   | misfit(wording.Misfit)
   | resembles_amendment
+  | debate_closed
+  | no_target(Procedure)
   | unknown_category(Text)
   | nothing_pending
   // These are degrees: 0 for a motion, 1 for its amendment, and so on.
@@ -43,6 +46,13 @@ pub fn question_name(degree: Size) -> Text {
   }
 }
 
+fn lack_of_target(aim: procedure.Aim) -> Text {
+  match aim {
+    :unstated | :the_motion => "has no target here"
+    :the_amendment => "can't be aimed at “the amendment”"
+  }
+}
+
 pub Flag is Shown {
   fn text(self) -> Text {
     match self {
@@ -55,6 +65,9 @@ pub Flag is Shown {
         "Changes nothing: “{phrase}” occurs more than once, so quote more"
       :resembles_amendment =>
         "Looks like an amendment, but is a new motion: to amend, write “moved to strike …”"
+      :debate_closed => "Debate was closed on the question that this amends"
+      :no_target(moved) =>
+        "Does nothing: a motion to {moved.verb.phrase} {lack_of_target(moved.aim)}"
       :unknown_category(category) => "No threshold is given for {category} motions"
       :nothing_pending => "No question is before the meeting"
       :out_of_turn(named, innermost) if named < innermost =>

@@ -1,20 +1,30 @@
 // The questions that are before the meeting. No other module can change their words.
+import ./procedure { Procedure }
 import ./wording { Action, Word }
 
 pub type Kind =
   // The category, such as "budget", picks a threshold. It's empty for an ordinary motion.
   | motion(category: Text)
+  | procedural(Procedure)
   | amendment(Action)
   // An amendment that can't be read or is out of turn. It changes nothing, but it takes its place,
   // so that the vote on it isn't mistaken for a vote on the motion.
   | void_amendment
 
-// `moved_at` is the offset in the minutes of the sentence that moved it.
-pub data Question { kind: Kind, words: List<Word>, mover: Text?, moved_at: Size }
+pub fn Kind.is_motion(self) -> Bool { self is :motion(_) | :procedural(_) }
+
+pub data Question {
+  kind: Kind,
+  words: List<Word>,
+  mover: Text?,
+  // The offset in the minutes of the sentence that moved it.
+  moved_at: Size,
+  is_debate_closed: Bool = false,
+}
 
 // The innermost question is the last. An amendment applies to the question just before it.
 pub type Floor { pub readonly questions: List<Question> = [] }
-  claim @questions.is_empty() or @questions[0].kind is :motion(_)
+  claim @questions.is_empty() or @questions[0].kind.is_motion()
 
 pub fn Floor.new() -> Floor {
   claim result.questions.is_empty()
@@ -25,8 +35,8 @@ pub fn Floor.new() -> Floor {
 // How deep the question at this index is: 0 for a motion, 1 for an amendment to it, and so on.
 pub spec fn has_degree(questions: [Question], index: Int, degree: Int) -> Bool {
   0 <= degree <= index < questions.size
-    and questions[index - degree].kind is :motion(_)
-    and every at in index - degree + 1..=index { questions[at].kind is not :motion(_) }
+    and questions[index - degree].kind.is_motion()
+    and every at in index - degree + 1..=index { not questions[at].kind.is_motion() }
 }
 
 pub fn Floor.degree(self, index: Size) -> Size {
@@ -35,7 +45,7 @@ pub fn Floor.degree(self, index: Size) -> Size {
   claim never panics
   claim has_degree(@questions, index, result)
 
-  motion = @questions[..index + 1].find_last_where(question => question.kind is :motion(_))
+  motion = @questions[..index + 1].find_last_where(question => question.kind.is_motion())
   index - (motion else panic("`open` puts a motion under every amendment"))
 }
 
@@ -44,7 +54,7 @@ pub fn Floor.innermost_degree(self) -> Size? {
 }
 
 pub fn Floor.open(edit self, take question: Question) {
-  require question.kind is :motion(_) or not @questions.is_empty()
+  require question.kind.is_motion() or not @questions.is_empty()
 
   claim @questions == old @questions + [question]
 
@@ -85,6 +95,12 @@ pub fn Floor.settle(edit self, has_carried: Bool) -> Question {
   }
 
   question
+}
+
+pub fn Floor.close_debate(edit self) {
+  require not @questions.is_empty()
+
+  @questions[@questions.size - 1].is_debate_closed = true
 }
 
 // Returns why the innermost question couldn't be applied, if it's an amendment that doesn't fit.

@@ -1,6 +1,7 @@
 // The state of the meeting at one point in the minutes, and what each statement does to it.
 import ./flags { Flag }
 import ./floor { Floor, Kind, Question }
+import ./procedure
 import ./roll { Roll }
 import ./standing_orders { Rule, StandingOrders }
 import ./voting { Ballot, Column, House, Threshold, Verdict, Votes }
@@ -51,6 +52,10 @@ pub fn Settlement.has_carried(self) -> Bool {
   @fate is :voted(vote) and vote.verdict.outcome is :carried
 }
 
+fn Settlement.takes_procedural_effect(self) -> Bool {
+  @question.kind is :procedural(_) and @has_carried()
+}
+
 pub type Meeting {
   pub readonly roll: Roll,
   pub readonly orders: StandingOrders,
@@ -83,7 +88,8 @@ pub fn Meeting.apply(edit self, statement: Statement, offset: Size) -> Effect {
   // others change only by an amendment that carried.
   claim if result.settlement is some(settlement) {
     settlement.question == (old @floor).questions.last()
-      and floor.is_settled((old @floor).questions, settlement.has_carried(), @floor.questions)
+      and (settlement.takes_procedural_effect()
+        or floor.is_settled((old @floor).questions, settlement.has_carried(), @floor.questions))
   } else {
     @floor.questions.first_items((old @floor).questions.size) == (old @floor).questions
   }
@@ -106,7 +112,7 @@ pub fn Meeting.apply(edit self, statement: Statement, offset: Size) -> Effect {
   claim if result.flags.is_empty() {
     match statement {
       :proposal(proposal) => proposal.unclear is none
-        and (proposal.kind is :motion(_) or means_innermost((old @floor).questions, proposal.about))
+        and (proposal.kind.is_motion() or means_innermost((old @floor).questions, proposal.about))
       :vote(..) | :dropped(..) => result.settlement is not none
       :movement(_, names) => roll.are_members(@roll.members, names)
       :list(_, _, times) => times.is_empty()
@@ -213,7 +219,7 @@ pub spec fn is_opened(
   after: [Question],
 ) -> Bool {
   question = Question { kind: moved.kind, words: moved.words, mover: moved.mover, moved_at: offset }
-  if moved.kind is :motion(_) or means_innermost(before, moved.about) {
+  if moved.kind.is_motion() or means_innermost(before, moved.about) {
     after == before + [question]
   } else if before.size > 0 {
     after == before + [Question { ..question, kind: :void_amendment }]
@@ -267,6 +273,11 @@ fn Meeting.turn_flag(self, about: Size?) -> Flag {
   :out_of_turn(named, innermost)
 }
 
+// Returns the target of the pending question at this index, if it's a procedural motion with one.
+pub fn Meeting.target(self, index: Size) -> read Question? {
+  @floor.questions[try procedure.target(@floor.questions[index], @floor.questions[..index])]
+}
+
 // What's wrong with the innermost question itself. It's asked again at the vote, because an
 // amendment that fitted when it was moved may have been amended since.
 fn Meeting.defect(self) -> Flag? {
@@ -276,7 +287,7 @@ fn Meeting.defect(self) -> Flag? {
 
 fn Meeting.propose(edit self, proposal: Proposal, offset: Size) -> List<Flag> {
   var raised = List<Flag>(), kind = proposal.kind
-  if kind is not :motion(_) and not @is_in_turn(proposal.about) {
+  if not kind.is_motion() and not @is_in_turn(proposal.about) {
     raised.push(@turn_flag(proposal.about))
     if @floor.questions.is_empty() { return raised }
     kind = :void_amendment
@@ -286,7 +297,15 @@ fn Meeting.propose(edit self, proposal: Proposal, offset: Size) -> List<Flag> {
     raised.push(:resembles_amendment)
   }
 
+  if kind is :amendment(_) and @floor.questions.last()?.is_debate_closed == true {
+    raised.push(:debate_closed)
+  }
+
   @floor.open(Question { kind, words: proposal.words, mover: proposal.mover, moved_at: offset })
+  if kind is :procedural(moved) and @target(@floor.questions.size - 1) is none {
+    raised.push(:no_target(moved))
+  }
+
   if proposal.unclear is some(unclear) { raised.push(:unclear(unclear)) }
   if @defect() is some(defect) { raised.push(defect) }
   if proposal.mover is some(mover) {
@@ -330,5 +349,7 @@ fn Meeting.settle(edit self, about: Size?, fate: Fate) -> Effect {
 
   degree = @floor.degree(@floor.questions.size - 1)
   question = @floor.settle(fate is :voted(vote) and vote.verdict.outcome is :carried)
-  Effect { settlement: Settlement { question, degree, fate } }
+  settlement = Settlement { question, degree, fate }
+  if settlement.takes_procedural_effect() { procedure.carry_out(settlement.question, edit @floor) }
+  Effect { settlement }
 }

@@ -155,6 +155,17 @@ pub fn Span.skip(self, keys: Set<Text>) -> Span {
   @from(@tokens.find_where(token => not keys.has(token.key)) else @size())
 }
 
+// Returns what follows this phrase, if the span begins with it.
+pub fn Span.after(self, phrase: Str) -> Span? {
+  var at: Size = 0
+  for word in phrase.words() {
+    if @key(at) != word { return none }
+    at += 1
+  }
+
+  @from(at)
+}
+
 // Stops before the first of these keys, if there is one.
 pub fn Span.up_to(self, keys: Set<Text>) -> Span { @before(@find(keys) else @size()) }
 

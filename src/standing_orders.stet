@@ -37,13 +37,18 @@ pub fn StandingOrders.adopt(edit self, rule: Rule) {
 pub fn StandingOrders.threshold(self, kind: Kind) -> Threshold {
   claim match kind {
     :motion(category) if @by_category.has(category) => result == @by_category[category]
-    :motion(_) if @by_category.has("") => result == @by_category[""]
-    :motion(_) => voting.is_simple_majority(result)
+    :motion(_) | :procedural(_) if @by_category.has("") => result == @by_category[""]
+    :motion(_) | :procedural(_) => voting.is_simple_majority(result)
     :amendment(_) | :void_amendment => result == @amendments
   }
 
-  :motion(category) = kind else return @amendments
-  @by_category.get(category) else @by_category.get("") else Threshold {}
+  stated = match kind {
+    :motion(category) => @by_category.get(category)
+    :procedural(_) => none
+    :amendment(_) | :void_amendment => return @amendments
+  }
+
+  stated else @by_category.get("") else Threshold {}
 }
 
 pub fn StandingOrders.unknown_category(self, kind: Kind) -> Text? {

@@ -1,6 +1,8 @@
 // Reads "Ruiz moved that …", "Moved by Ruiz, seconded by Chen, to …" and "Chen moved to amend …".
 import ../flags { Unclear }
+import ../floor { Kind }
 import ../meeting { Proposal, Statement }
+import ../procedure { Procedure }
 import ../sentences { Span, is_capitalized, vocabulary }
 import ../wording
 import ./amendments
@@ -8,6 +10,7 @@ import ./attendance
 import ./numbers
 import ./people
 import ./preambles { articles, nouns }
+import ./procedures
 import ./questions
 import ./seconders
 import ./votes
@@ -36,17 +39,29 @@ pub fn read_proposal(sentence: Span) -> Statement? {
   }
 
   moved = rest.from(other_words else body_start)
-  var proposal = if amendments.is_amendment(body) or subject.find(amendments.nouns) is not none {
-    amendments.read_amendment(seconders.without_endings(moved.without_stop()))
+  var proposal = if amendments.is_amendment(body) {
+    read_amendment(moved)
   } else {
     kind = preambles.kind(preamble) else preambles.kind_in_subject(subject)
-    read_motion(kind?.normalized() else "", moved, has_clear_start: other_words is none)
+    motion = read_motion(kind?.normalized() else "", moved, has_clear_start: other_words is none)
+    if is_said_of_amendment(subject, motion.kind) { read_amendment(moved) } else { motion }
   }
 
   proposal.about = proposal.about else amendments.target_in_subject(subject)
   proposal.mover = mover(subject, preamble)
   if attendance.has_movement(subject) { proposal.unclear = :movement }
   :proposal(proposal)
+}
+
+fn read_amendment(moved: Span) -> Proposal {
+  amendments.read_amendment(seconders.without_endings(moved.without_stop()))
+}
+
+// True of "An amendment was (moved)". A procedural motion can follow "After debating the
+// amendment,".
+fn is_said_of_amendment(subject: Span, kind: Kind) -> Bool {
+  words = if kind is :procedural(_) { people.without_lead_in(subject) } else { subject }
+  words.find(amendments.nouns) is not none
 }
 
 fn find_verb(words: Span) -> Size? { words.find(verbs) else words.find(loose_verbs) }
@@ -56,18 +71,32 @@ fn find_verb(words: Span) -> Size? { words.find(verbs) else words.find(loose_ver
 fn find_body(after_verb: Span) -> Size? {
   if after_verb.key(0) == "we" { return 0 }
 
-  after_verb.tokens.find_where(token => {
-    token.kind is :quotation or body_openers.has(token.key) or amendments.nouns.has(token.key)
-  })
+  for at, token in after_verb.tokens {
+    if token.kind is :quotation
+        or body_openers.has(token.key)
+        or amendments.nouns.has(token.key)
+        or is_previous_question(after_verb.from(at)) {
+      return at
+    }
+  }
+
+  none
+}
+
+// False of "the previous question to the end of the agenda".
+fn is_previous_question(words: Span) -> Bool {
+  procedures.after_previous_question(words) is some(rest) and rest.key(0) != "to"
 }
 
 // Flags "An amendment to strike it was moved", "Amendment by Chen: …" and "Chen made a motion". If
 // one were passed over, its vote would settle the question under it.
 pub fn read_near_miss(sentence: Span) -> Statement? {
   words = people.without_lead_in(sentence)
+  is_passive = find_verb(words) is some(verb) and people.is_passive(words.before(verb))
+  if is_passive and is_previous_question(words) { return :unclear(:proposal) }
+
   noun = try words.find(questions.nouns)
   opening = words.before(noun)
-  is_passive = find_verb(words) is some(verb) and people.is_passive(words.before(verb))
   is_labeled = noun <= 1 and words.key(noun + 1) == "by" and words.has(":")
   is_made = opening.find(making_verbs) is not none
   article = opening.after_last(making_verbs)
@@ -87,6 +116,7 @@ fn is_other_sense(subject: Span, preamble: Span, body: Span) -> Bool {
   match body.key(0) {
     "to" if not amendments.is_amendment(body) => is_no_mover(subject) or names_place(subject, body)
     "we" => is_no_mover(subject) or is_subordinate(subject)
+    "the" | "previous" => is_no_mover(subject)
     else => false
   }
 }
@@ -161,7 +191,20 @@ fn read_motion(category: Str, body: Span, has_clear_start: Bool) -> Proposal {
   }
 
   resembles_amendment = amendments.resembles_amendment(words)
-  Proposal { kind: :motion(category), words: wording.split(text), unclear, resembles_amendment }
+  procedure = if quotation is none {
+    procedures.read_procedure(words)
+  } else {
+    quoted_procedure(text)
+  }
+
+  kind: Kind = if procedure is some(found) { :procedural(found) } else { :motion(category) }
+  Proposal { kind, words: wording.split(text), unclear, resembles_amendment }
+}
+
+// Quotes only show where the wording ends, so putting them in doesn't change what a motion does.
+fn quoted_procedure(text: Str) -> Procedure? {
+  tokens = sentences.tokenize(text)
+  procedures.read_procedure(Span { line: text, tokens }.without_stop())
 }
 
 // Wording that isn't in quotes ends with its sentence, so any doubt about that end is reported.

@@ -1,0 +1,58 @@
+// Tells a procedural motion, such as "to close debate", from an ordinary one by its wording.
+import ../procedure { Aim, Procedure, Verb }
+import ../sentences { Span, vocabulary }
+import ./amendments
+
+const determiners = vocabulary("the this his her their main original substantive")
+
+pub fn read_procedure(words: Span) -> Procedure? {
+  (verb, rest) = try opening(words)
+  Procedure { verb, aim: try read_aim(verb, rest) }
+}
+
+// Returns the verb that the wording stands for, and what follows it.
+fn opening(words: Span) -> (Verb, Span)? {
+  if words.key(0) == "to" { return leading_verb(words.from(1)) }
+
+  rest = after_previous_question(words) else words.after("that the question be now put")
+  (:close_debate, try rest)
+}
+
+pub fn after_previous_question(words: Span) -> Span? {
+  words.after("the previous question") else words.after("previous question")
+}
+
+// Returns the verb that these words begin with, and what follows it.
+fn leading_verb(words: Span) -> (Verb, Span)? {
+  for verb in Verb.all {
+    if words.after(verb.phrase) is some(rest) { return (verb, rest) }
+  }
+
+  (:close_debate, try words.after("close the debate"))
+}
+
+// Returns none if what follows the verb names anything else, which makes the motion ordinary.
+fn read_aim(verb: Verb, words: Span) -> Aim? {
+  match verb {
+    :close_debate => if words.is_empty() { :unstated } else { whole_name(try words.after("on")) }
+  }
+}
+
+fn whole_name(words: Span) -> Aim? {
+  (aim, rest) = try leading_name(words)
+  if rest.is_empty() { aim } else { none }
+}
+
+// Reads "the main motion" or "the amendment to the motion", and returns what follows it.
+fn leading_name(words: Span) -> (Aim, Span)? {
+  name = words.skip(determiners)
+  if name.key(0) is "motion" | "resolution" {
+    return (:the_motion, name.from(1).after("as amended") else name.from(1))
+  }
+
+  if not amendments.nouns.has(name.key(0)) { return none }
+
+  var rest = name.from(1)
+  while rest.after("to the amendment") is some(later) { rest = later }
+  (:the_amendment, rest.after("to the motion") else rest)
+}

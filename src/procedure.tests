@@ -1,0 +1,76 @@
+// Procedural motions, from the typed minutes to what's shown and printed.
+import ./briefing
+import ./decisions
+import ./describe
+import ./review { Review }
+
+// What's added to this begins on line 3.
+const red_bus = """
+  Present: Ana Ruiz, Ben Okafor, Mei Chen, Tom Lee, Ida Berg.
+  Ruiz moved that we buy a red bus.
+
+  """
+
+fn report(rest: Str) -> Text { decisions.report_text(Review(red_bus + rest)) }
+
+fn flags(rest: Str) -> List<Text> {
+  Review(red_bus + rest).entries
+    .flat_map(entry => entry.effect.flags.map(flag => "{entry.line + 1}: {flag}"))
+}
+
+// Innermost last.
+fn pending(rest: Str) -> List<Text> {
+  Review(red_bus + rest).at_end.floor.questions.map(question => describe.question(question))
+}
+
+fn panel(rest: Str) -> List<Text> {
+  briefing.essentials(Review(red_bus + rest).at_end).map(shown => shown.marker + shown.text)
+}
+
+test "debate is closed only on the question just beneath" {
+  minutes = """
+    Chen moved to strike "red".
+    Lee moved the previous question. Carried 4-1.
+    Lost 1-4.
+    Berg moved to add "today". Carried 5-0.
+    Carried 4-1.
+    """
+  expect report(minutes) == """
+    Decisions
+
+    1. “that we buy a red bus today”
+       Motion (Ruiz) carried 4–1 (3 needed), line 7
+
+    """
+}
+
+test "an amendment after debate was closed is flagged, but still counts" {
+  (ending, is_closed) = each(("Carried 4-1", true), ("Lost 1-4", false), ("Withdrawn", false))
+  minutes = "Lee moved to close debate. {ending}.\nChen moved to strike \"red\".\nCarried 3-2."
+  expect pending(minutes) == ["“that we buy a bus”"]
+  expect flags(minutes)
+    == if is_closed { ["4: Debate was closed on the question that this amends"] } else { [] }
+}
+
+test "a motion to close debate that has no target is flagged, and takes its vote" {
+  expect flags("Lost 1-4. Lee moved to close debate.\nCarried 5-0.")
+    == ["3: Does nothing: a motion to close debate has no target here"]
+
+  minutes = """
+    Chen moved to add "by May".
+    Lee moved to close debate on the {each("motion", "amendment")}. Carried 5-0.
+    Berg moved to strike "by".
+    """
+  expect flags(minutes) is [flag] and flag.starts_with("4: Does nothing")
+  expect pending(minutes) == ["“that we buy a red bus”", "Add “by May” at the end", "Strike “by”"]
+}
+
+test "the panel shows the target's wording" {
+  expect panel(`Chen moved to strike "red". Lee moved to close debate.`)[2..6] == [
+    "NOW: Motion (Lee)",
+    "“to close debate”",
+    "Needs a majority of votes cast",
+    "Target: Strike “red”",
+  ]
+  expect panel("Lost 1-4. Lee moved to close debate.").has("No target, so it does nothing")
+}
