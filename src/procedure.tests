@@ -74,3 +74,42 @@ test "the panel shows the target's wording" {
   ]
   expect panel("Lost 1-4. Lee moved to close debate.").has("No target, so it does nothing")
 }
+
+fn results(rest: Str) -> List<Text> {
+  Review(red_bus + rest).entries
+    .filter_map(entry => entry.effect.settlement.map(settled => describe.settlement(settled)))
+}
+
+test "closing debate has its own threshold, and a later amendment marks the decision" {
+  minutes = """
+    Motions to close debate need two thirds of votes cast.
+    Lee moved to close debate. Vote: 3 for, 2 against.
+    Berg moved that the question be now put. Carried 4-1.
+    Chen moved to strike "red". Carried 3-2.
+    Carried 3-2.
+    """
+  expect results(minutes)[..2]
+    == ["Motion (Lee) lost 3–2 (4 needed)", "Motion (Berg) carried 4–1 (4 needed)"]
+  expect report(minutes) == """
+    Decisions
+
+    1. “that we buy a bus”
+       Motion (Ruiz) carried 3–2 (3 needed), line 7
+       FLAGGED: see line 6
+
+    Flags
+    Line 6: Debate was closed on the question that this amends
+
+    """
+}
+
+test "the verb's threshold comes first, then the procedural one, and then the ordinary one" {
+  (rules, needed) = each(
+    ("Amendments need 100%.", 3),
+    ("Motions need 80%.", 4),
+    ("Procedural motions need 40%. Motions need 80%.", 2),
+    ("Motions to close debate need 20%. Procedural motions need 40%. Motions need 80%.", 1),
+  )
+  expect results("{rules} Lee moved to close debate. Vote: 5-0.")
+    == ["Motion (Lee) carried 5–0 ({needed} needed)"]
+}

@@ -1,12 +1,18 @@
 // The committee's own quorum and thresholds.
 import ./floor { Kind }
+import ./procedure { Verb }
 import ./voting { Quorum, Threshold }
 
-pub type Rule = quorum(Quorum) | motions(category: Text, Threshold) | amendments(Threshold)
+pub type Rule =
+  | quorum(Quorum)
+  | motions(category: Text, Threshold)
+  | motions_to(Verb, Threshold)
+  | amendments(Threshold)
 
 pub data StandingOrders {
   quorum: Quorum = :of_members(voting.majority),
   by_category: Map<Text, Threshold> = Map(),
+  by_verb: Map<Verb, Threshold> = Map(),
   amendments: Threshold = Threshold {},
 }
 
@@ -21,6 +27,13 @@ pub spec fn is_adopted(before: StandingOrders, rule: Rule, after: StandingOrders
         after.by_category.get(category) == before.by_category.get(category)
       }
     }
+    and every verb: Verb {
+      if rule is :motions_to(named, stated) and named == verb {
+        after.by_verb.get(verb) == stated
+      } else {
+        after.by_verb.get(verb) == before.by_verb.get(verb)
+      }
+    }
 }
 
 pub fn StandingOrders.adopt(edit self, rule: Rule) {
@@ -29,6 +42,7 @@ pub fn StandingOrders.adopt(edit self, rule: Rule) {
   match rule {
     :quorum(quorum) => @quorum = quorum
     :motions(category, threshold) => @by_category[category] = threshold
+    :motions_to(verb, threshold) => @by_verb[verb] = threshold
     :amendments(threshold) => @amendments = threshold
   }
 }
@@ -37,6 +51,8 @@ pub fn StandingOrders.adopt(edit self, rule: Rule) {
 pub fn StandingOrders.threshold(self, kind: Kind) -> Threshold {
   claim match kind {
     :motion(category) if @by_category.has(category) => result == @by_category[category]
+    :procedural(moved) if @by_verb.has(moved.verb) => result == @by_verb[moved.verb]
+    :procedural(_) if @by_category.has("procedural") => result == @by_category["procedural"]
     :motion(_) | :procedural(_) if @by_category.has("") => result == @by_category[""]
     :motion(_) | :procedural(_) => voting.is_simple_majority(result)
     :amendment(_) | :void_amendment => result == @amendments
@@ -44,7 +60,7 @@ pub fn StandingOrders.threshold(self, kind: Kind) -> Threshold {
 
   stated = match kind {
     :motion(category) => @by_category.get(category)
-    :procedural(_) => none
+    :procedural(moved) => @by_verb.get(moved.verb) else @by_category.get("procedural")
     :amendment(_) | :void_amendment => return @amendments
   }
 

@@ -23,7 +23,7 @@ pub fn after_previous_question(words: Span) -> Span? {
 }
 
 // Returns the verb that these words begin with, and what follows it.
-fn leading_verb(words: Span) -> (Verb, Span)? {
+pub fn leading_verb(words: Span) -> (Verb, Span)? {
   for verb in Verb.all {
     if words.after(verb.phrase) is some(rest) { return (verb, rest) }
   }

@@ -1,15 +1,18 @@
 // Reads "Quorum: 5" and "Budget motions need two thirds of those present."
 import ../meeting { Statement }
+import ../procedure { Verb }
 import ../sentences { Span, vocabulary }
 import ../voting { Base, Quorum, Share, Threshold }
 import ./numbers
 import ./people
 import ./preambles
+import ./procedures
 
 const articles = vocabulary("the a an all any other ordinary main")
 const before_kind = articles.union(preambles.adjectives)
 const nouns = vocabulary("motion motions amendment amendments")
 const needs = vocabulary("need needs require requires :")
+const verb_openers = needs.union(vocabulary("shall must"))
 const quorum_verbs = vocabulary(": = is was shall be")
 const fillers = vocabulary("the a an all those at least simple vote whole")
 const share_words = vocabulary("majority supermajority half unanimity unanimous consensus")
@@ -51,32 +54,51 @@ pub fn read_quorum(sentence: Span) -> Statement? {
 }
 
 pub fn read_threshold(sentence: Span) -> Statement? {
-  (verb, verb_end) = try find_verb(sentence)
+  (noun, verb, verb_end) = try find_noun_and_verb(sentence)
   amount = plain(sentence.from(verb_end))
   if not has_quantity(amount) and threshold(amount) is none { return none }
 
   // "This motion needs…" mustn't be taken as a rule for every motion after it.
-  opening = people.without_numbering(sentence.before(verb - 1))
+  opening = people.without_numbering(sentence.before(noun))
   kind = opening.skip(before_kind)
-  match (sentence.key(verb - 1), threshold(amount)) {
+  purpose = sentence.before(verb).from(noun + 1)
+  match (sentence.key(noun), threshold(amount)) {
+    ("motions", some(stated)) if not purpose.is_empty() => match purpose_verb(purpose) {
+      some((named, rest)) if kind.is_empty() and rest.is_empty() =>
+        :rule(:motions_to(named, stated))
+      else => :unclear(:threshold)
+    }
     ("motions", some(stated)) if could_be_kind(kind) => :rule(:motions(kind.normalized(), stated))
     ("amendments", some(stated)) if opening.skip(articles).is_empty() => :rule(:amendments(stated))
     else => :unclear(:threshold)
   }
 }
 
-// Returns where "need", or what stands for it, begins and ends.
-fn find_verb(sentence: Span) -> (Size, Size)? {
-  for at in 1..sentence.size() {
-    if not nouns.has(sentence.key(at - 1)) { continue }
-    if needs.has(sentence.key(at)) { return (at, at + 1) }
+// Returns where "motions" or the like is, and where "need", or what stands for it, begins and ends.
+fn find_noun_and_verb(sentence: Span) -> (Size, Size, Size)? {
+  for noun in 0..sentence.size() {
+    if not nouns.has(sentence.key(noun)) { continue }
+
+    at = sentence.size() - after_subject(sentence.from(noun)).size()
+    if needs.has(sentence.key(at)) { return (noun, at, at + 1) }
     if (sentence.key(at), sentence.key(at + 1)) is ("shall", "require") | ("must", "have") {
-      return (at, at + 2)
+      return (noun, at, at + 2)
     }
   }
 
   none
 }
+
+// Drops the noun, and any purpose. All of "motions to table or defer" goes, so that it's flagged.
+fn after_subject(words: Span) -> Span {
+  match (words.key(0), purpose_verb(words.from(1))) {
+    ("motions", some((_, rest))) => rest.from(rest.find(verb_openers) else 0)
+    ("motion", some((_, rest))) => rest
+    else => words.from(1)
+  }
+}
+
+fn purpose_verb(words: Span) -> (Verb, Span)? { procedures.leading_verb(try words.after("to")) }
 
 // A rule for "Ruiz said that" motions would look recognized, and never apply.
 fn could_be_kind(words: Span) -> Bool {

@@ -71,3 +71,19 @@ test "no opening or share makes a rule pass for prose" (opening: Opening) {
   rule = "{each("motions", "amendments")} need {amount}{each("", " of the members")}."
   expect statement("{opening.text}{rule}") is some(:rule(_) | :unclear(:threshold))
 }
+
+test "a threshold can be for one procedural verb" (verb: Verb) {
+  motions = "{each("", "2.1 ", "All ")}motions to {verb.phrase}"
+  expect statement("{motions} {each("need", "shall require", ":")} two thirds.")
+    == :rule(:motions_to(verb, Threshold { share: two_thirds }))
+  expect statement("{motions} need a seconder.") is none
+  expect statement("Lee said the motion to {verb.phrase} was rash, as we need two weeks.") is none
+
+  for subject in [
+    "A motion to {verb.phrase} needs",
+    "Budget motions to {verb.phrase} need",
+    "Motions to {verb.phrase} or adjourn need",
+  ] {
+    expect (subject, statement("{subject} two thirds.")) == (subject, :unclear(:threshold))
+  }
+}
