@@ -32,6 +32,8 @@ pub type Flag =
   | nothing_pending
   // These are degrees: 0 for a motion, 1 for its amendment, and so on.
   | out_of_turn(named: Size, innermost: Size)
+  // This is the innermost motion's verb, or none if it's an ordinary motion.
+  | wrong_motion(procedure.Verb?)
   | exceeds_present(total: Size, present: Size)
   | no_quorum(present: Size, quorum: Int)
   | misdeclared(actual: Outcome, ayes_needed: Int)
@@ -74,6 +76,8 @@ pub Flag is Shown {
         "Out of turn: the {question_name(innermost)} has to be settled first"
       :out_of_turn(_, innermost) =>
         "Out of turn: the question now is the {question_name(innermost)}"
+      :wrong_motion(some(verb)) => "Out of turn: the question now is the motion to {verb.phrase}"
+      :wrong_motion(none) => "Out of turn: the question now is an ordinary motion"
       :exceeds_present(total, present) => "Too many votes: {total} counted, but {present} present"
       :no_quorum(present, quorum) => "No quorum: {present} present, {quorum} needed"
       :misdeclared(:carried, needed) =>

@@ -1,5 +1,5 @@
 // The questions that are before the meeting. No other module can change their words.
-import ./procedure { Procedure }
+import ./procedure { Procedure, Verb }
 import ./wording { Action, Word }
 
 pub type Kind =
@@ -20,6 +20,13 @@ pub data Question {
   // The offset in the minutes of the sentence that moved it.
   moved_at: Size,
   is_debate_closed: Bool = false,
+}
+
+// What a sentence calls a question. The depth is its degree, such as 0 for "the motion".
+pub type Naming = at_depth(Size) | main_motion | motion_to(Verb)
+
+pub fn Naming.degree(self) -> Size {
+  if self is :at_depth(degree) { degree } else { 0 }
 }
 
 // The innermost question is the last. An amendment applies to the question just before it.
@@ -51,6 +58,28 @@ pub fn Floor.degree(self, index: Size) -> Size {
 
 pub fn Floor.innermost_degree(self) -> Size? {
   if @questions.is_empty() { none } else { @degree(@questions.size - 1) }
+}
+
+pub spec fn means_innermost(pending: [Question], about: Naming?) -> Bool {
+  innermost = pending.last() else return false
+  match about {
+    none => true
+    some(:at_depth(degree)) => has_degree(pending, pending.size - 1, degree)
+    some(:main_motion) => innermost.kind is :motion(_)
+    some(:motion_to(verb)) => innermost.kind is :procedural(moved) and moved.verb == verb
+  }
+}
+
+pub fn Floor.is_in_turn(self, about: Naming?) -> Bool {
+  claim result == means_innermost(@questions, about)
+
+  innermost = @questions.last() else return false
+  match about {
+    none => true
+    some(:at_depth(degree)) => @innermost_degree() == degree
+    some(:main_motion) => innermost.kind is :motion(_)
+    some(:motion_to(verb)) => innermost.kind is :procedural(moved) and moved.verb == verb
+  }
 }
 
 pub fn Floor.open(edit self, take question: Question) {

@@ -1,33 +1,33 @@
 // The state of the meeting at one point in the minutes, and what each statement does to it.
 import ./flags { Flag }
-import ./floor { Floor, Kind, Question }
+import ./floor { Floor, Kind, Naming, Question, means_innermost }
 import ./procedure
 import ./roll { Roll }
 import ./standing_orders { Rule, StandingOrders }
 import ./voting { Ballot, Column, House, Threshold, Verdict, Votes }
 import ./wording { Word }
 
-// What a sentence of the minutes says. `about` is the degree of the question that it names, such
-// as 0 for "the motion". It's none where the sentence leaves that unsaid.
+// What a sentence of the minutes says. `about` is the question that it names. It's none where the
+// sentence leaves that unsaid.
 pub type Statement =
   // `times` are asides such as "(until 8:15)", which move nobody.
   | list(roll.Heading, names: List<Text>, times: List<Text>)
   | movement(roll.Movement, names: List<Text>)
   | rule(Rule)
   | proposal(Proposal)
-  | vote(about: Size?, Ballot)
+  | vote(about: Naming?, Ballot)
   // An outcome that's part of the vote in the sentence beside it, and does nothing by itself.
   | outcome_of_tally
   // A sentence such as "Ayes: 4". It does nothing by itself: a tally's last count becomes its vote.
   | count(Column, Votes)
-  | dropped(about: Size?, Reason)
+  | dropped(about: Naming?, Reason)
   | unclear(flags.Unclear)
 
 pub data Proposal {
   kind: Kind,
   words: List<Word>,
   mover: Text? = none,
-  about: Size? = none,
+  about: Naming? = none,
   unclear: flags.Unclear? = none,
   // True of a motion such as `that we strike "red"`.
   resembles_amendment: Bool = false,
@@ -180,7 +180,7 @@ pub fn Meeting.apply(edit self, statement: Statement, offset: Size) -> Effect {
 
   claim if statement is :vote(about, ballot) {
     @roll == old @roll
-      and (result.settlement is not none) == (old self).is_in_turn(about)
+      and (result.settlement is not none) == (old @floor).is_in_turn(about)
       and is_checked(ballot, @house(), result.flags)
   }
 
@@ -199,14 +199,6 @@ pub fn Meeting.apply(edit self, statement: Statement, offset: Size) -> Effect {
     :outcome_of_tally | :count(..) => Effect {}
     :dropped(about, reason) => @settle(about, :dropped(reason))
     :unclear(unclear) => Effect { flags: [:unclear(unclear)] }
-  }
-}
-
-pub spec fn means_innermost(pending: [Question], about: Size?) -> Bool {
-  if about is some(degree) {
-    floor.has_degree(pending, pending.size - 1, degree)
-  } else {
-    pending.size > 0
   }
 }
 
@@ -261,16 +253,17 @@ fn record_each(edit attendance: Roll, movement: roll.Movement, names: [Text]) ->
   raised
 }
 
-pub fn Meeting.is_in_turn(self, about: Size?) -> Bool {
-  claim result == means_innermost(@floor.questions, about)
-
-  not @floor.questions.is_empty() and (about is none or about == @floor.innermost_degree())
-}
-
 // Says why a statement that isn't in turn can't be taken now.
-fn Meeting.turn_flag(self, about: Size?) -> Flag {
+fn Meeting.turn_flag(self, about: Naming?) -> Flag {
   (some(named), some(innermost)) = (about, @floor.innermost_degree()) else return :nothing_pending
-  :out_of_turn(named, innermost)
+  match @floor.questions.last()?.kind {
+    some(:procedural(moved)) => :wrong_motion(moved.verb)
+    else => if named.degree() == innermost {
+      :wrong_motion(none)
+    } else {
+      :out_of_turn(named.degree(), innermost)
+    }
+  }
 }
 
 // Returns the target of the pending question at this index, if it's a procedural motion with one.
@@ -287,7 +280,7 @@ fn Meeting.defect(self) -> Flag? {
 
 fn Meeting.propose(edit self, proposal: Proposal, offset: Size) -> List<Flag> {
   var raised = List<Flag>(), kind = proposal.kind
-  if not kind.is_motion() and not @is_in_turn(proposal.about) {
+  if not kind.is_motion() and not @floor.is_in_turn(proposal.about) {
     raised.push(@turn_flag(proposal.about))
     if @floor.questions.is_empty() { return raised }
     kind = :void_amendment
@@ -315,7 +308,7 @@ fn Meeting.propose(edit self, proposal: Proposal, offset: Size) -> List<Flag> {
   raised
 }
 
-fn Meeting.vote(edit self, about: Size?, ballot: Ballot) -> Effect {
+fn Meeting.vote(edit self, about: Naming?, ballot: Ballot) -> Effect {
   house = @house()
   threshold = @orders.threshold(@floor.questions.last()?.kind else :motion(""))
   verdict = voting.judge(ballot, threshold, house)
@@ -331,7 +324,7 @@ fn Meeting.vote(edit self, about: Size?, ballot: Ballot) -> Effect {
     raised.push(:not_unanimous(tally.ayes, tally.noes))
   }
 
-  if @is_in_turn(about) {
+  if @floor.is_in_turn(about) {
     if verdict.is_misdeclared {
       raised.push(:misdeclared(verdict.outcome, verdict.ayes_needed))
     }
@@ -344,8 +337,8 @@ fn Meeting.vote(edit self, about: Size?, ballot: Ballot) -> Effect {
   effect
 }
 
-fn Meeting.settle(edit self, about: Size?, fate: Fate) -> Effect {
-  if not @is_in_turn(about) { return Effect { flags: [@turn_flag(about)] } }
+fn Meeting.settle(edit self, about: Naming?, fate: Fate) -> Effect {
+  if not @floor.is_in_turn(about) { return Effect { flags: [@turn_flag(about)] } }
 
   degree = @floor.degree(@floor.questions.size - 1)
   question = @floor.settle(fate is :voted(vote) and vote.verdict.outcome is :carried)

@@ -4,7 +4,7 @@ fn tally(ayes: voting.Votes, noes: voting.Votes) -> Ballot {
   :counted(voting.Tally { ayes, noes }, none, false)
 }
 
-fn strike(words: Str, about: Size? = none) -> Statement {
+fn strike(words: Str, about: Naming? = none) -> Statement {
   :proposal(Proposal { kind: :amendment(:strike), words: wording.split(words), about })
 }
 
@@ -25,7 +25,7 @@ fn Meeting.motion_text(self) -> Text { wording.join(@floor.questions[0].words) }
 
 test "the motion can't be settled while its amendment is pending" {
   var meeting = in_debate()
-  statement: Statement = each(:vote(0, tally(3, 0)), :dropped(0, :withdrawn))
+  statement: Statement = each(:vote(:at_depth(0), tally(3, 0)), :dropped(:at_depth(0), :withdrawn))
   expect meeting.say(statement) == [:out_of_turn(0, 1)]
   expect meeting.floor == in_debate().floor
 }
@@ -39,13 +39,13 @@ test "a flagged vote still settles its question" {
 
 test "a withdrawn amendment changes nothing" {
   var meeting = in_debate()
-  expect meeting.say(:dropped(1, :withdrawn)).is_empty()
+  expect meeting.say(:dropped(:at_depth(1), :withdrawn)).is_empty()
   expect meeting.motion_text() == "buy a big red bus" and meeting.floor.questions.size == 1
 }
 
 test "a second amendment to the motion is void until the first is settled" {
   var meeting = in_debate()
-  expect meeting.say(strike("big", about: 0)) == [:out_of_turn(0, 1)]
+  expect meeting.say(strike("big", about: :at_depth(0))) == [:out_of_turn(0, 1)]
   _ = meeting.say(:vote(none, tally(3, 0)))
   expect meeting.floor == in_debate().floor
 }

@@ -407,7 +407,9 @@ test "the minutes come to what the model says" (rules: List<Rule>, agenda: List<
     lacks_quorum: entry.effect.flags.any(flag => flag is :no_quorum(..)),
     is_misdeclared: entry.effect.flags.any(flag => flag is :misdeclared(..)),
     is_not_unanimous: entry.effect.flags.any(flag => flag is :not_unanimous(..)),
-    is_refused: entry.effect.flags.any(flag => flag is :out_of_turn(..) | :nothing_pending),
+    is_refused: entry.effect.flags.any(
+      flag => flag is :out_of_turn(..) | :wrong_motion(_) | :nothing_pending
+    ),
   })
 }
 

@@ -113,3 +113,33 @@ test "the verb's threshold comes first, then the procedural one, and then the or
   expect results("{rules} Lee moved to close debate. Vote: 5-0.")
     == ["Motion (Lee) carried 5–0 ({needed} needed)"]
 }
+
+test "“the main motion” is out of turn while a procedural motion is on top of it" {
+  line = each(
+    "The main motion carried 3-2.",
+    "The main motion was withdrawn.",
+    `Chen moved to amend the main motion by striking "debate". Carried 5-0.`,
+  )
+  minutes = "Lee moved to close debate. {line}"
+  expect flags(minutes) == ["3: Out of turn: the question now is the motion to close debate"]
+  expect pending(minutes) == ["“that we buy a red bus”", "“to close debate”"]
+}
+
+test "a vote on a procedural motion that nobody moved settles nothing" {
+  minutes = "The motion to close debate carried 3-2."
+  expect flags(minutes) == ["3: Out of turn: the question now is an ordinary motion"]
+  expect pending(minutes) == ["“that we buy a red bus”"]
+}
+
+test "a tally and an outcome are one vote if both can mean the procedural motion" {
+  (tally, outcome) = each(
+    ("Vote: 3-2.", "The motion to close debate carried."),
+    ("On the motion, the vote was 3-2.", "The motion to close debate carried."),
+    ("On the motion to close debate, the vote was 3-2.", "The motion carried."),
+  )
+  closing = "Motion (Lee) carried 3–2 (3 needed)"
+  expect results("Lee moved to close debate. {tally} {outcome}") == [closing]
+  expect results("Lee moved to close debate. {outcome} {tally}") == [closing]
+  expect results("Lee moved to close debate. {tally} The main motion carried.")
+    == [closing, "Motion (Ruiz) carried without a count"]
+}

@@ -154,7 +154,9 @@ test "what was defeated by one number to another changes nothing" (
     """)
 
   tally = voting.Tally { ayes: min(first, second), noes: max(first, second), abstentions }
-  expect minutes.entries.any(entry => entry.statement == :vote(1, :counted(tally, :lost, false)))
+  expect minutes.entries.any(
+    entry => entry.statement == :vote(:at_depth(1), :counted(tally, :lost, false))
+  )
   expect minutes.at_end.floor.questions.map(question => describe.question(question))
     == ["“that we go now”"]
   expect minutes.flag_count() == 0

@@ -1,7 +1,7 @@
 // Joins a vote that's written as several sentences, as in "Ayes: 3. Noes: 2. Carried."
 part proofs/split_votes
 
-import ./floor { Floor, Question }
+import ./floor { Floor, Naming, Question, means_innermost }
 import ./meeting { Meeting, Statement }
 import ./phrases/votes
 import ./review { Entry }
@@ -116,8 +116,14 @@ pub spec fn are_one_vote(
     and has_blank_between(entries[at], entries[at + 1], minutes)
     and every between in at + 1..partner { entries[between].statement is :count(..) }
     and (second_about is none
-      or second_about == first_about
-      or (first_about is none and meeting.means_innermost(pending, second_about)))
+      or if means_innermost(pending, first_about) {
+        means_innermost(pending, second_about)
+      } else {
+        not means_innermost(pending, second_about)
+          and first_about is some(one)
+          and second_about is some(other)
+          and one.degree() == other.degree()
+      })
 }
 
 // The tally has become the whole vote, and the outcome does nothing.
@@ -217,14 +223,18 @@ pub fn join_outcome(edit entries: [Entry], at: Size, minutes: Str, before: Floor
   entries.edit_two(at, at + 1 + counts, (one, other) => join(edit one, edit other, minutes, before))
 }
 
+// "The motion" and "the motion to table" can be one question.
+fn is_same_question(first: Naming?, second: Naming, before: Floor) -> Bool {
+  if before.is_in_turn(first) { return before.is_in_turn(second) }
+  not before.is_in_turn(second) and first?.degree() == second.degree()
+}
+
 // If the two are one vote, gives all of it to the tally's sentence, so that neither can be joined
 // again.
 fn join(edit first: Entry, edit second: Entry, minutes: Str, before: Floor) {
   :vote(first_about, first_ballot) = first.statement else return
   :vote(second_about, second_ballot) = second.statement else return
-  if second_about is not none and second_about != (first_about else before.innermost_degree()) {
-    return
-  }
+  if second_about is some(named) and not is_same_question(first_about, named, before) { return }
 
   about = first_about else second_about
   is_unanimous = first_ballot.is_called_unanimous() or second_ballot.is_called_unanimous()

@@ -1,5 +1,5 @@
 // Reads what follows "moved" in an amendment, such as: to amend the amendment by striking "red".
-import ../floor { Kind }
+import ../floor { Kind, Naming }
 import ../meeting { Proposal }
 import ../sentences { Span, vocabulary }
 import ../wording { Action, Word }
@@ -69,22 +69,22 @@ pub fn read_amendment(body: Span) -> Proposal {
   }
 
   (action, words) = read_action(body.from(verb)) else return void
-  Proposal { kind: Kind.amendment(action), words, about: target_degree(head) }
+  Proposal { kind: Kind.amendment(action), words, about: target(head) }
 }
 
 // In "an amendment to the amendment", the first noun is what's moved, and the rest is its target.
-fn target_degree(head: Span) -> Size? {
+fn target(head: Span) -> Naming? {
   match head.key(0) {
-    "amendment" => questions.named_degree(head.from(1))
-    "sub-amendment" | "subamendment" => 1
-    else => questions.named_degree(head)
+    "amendment" => questions.naming(head.from(1))
+    "sub-amendment" | "subamendment" => :at_depth(1)
+    else => questions.naming(head)
   }
 }
 
-// Returns 0 from the words before "moved" in "An amendment to the motion was moved".
-pub fn target_in_subject(subject: Span) -> Size? {
+// Reads "the motion" from the words before "moved" in "An amendment to the motion was moved".
+pub fn target_in_subject(subject: Span) -> Naming? {
   words = people.without_lead_in(subject).skip(preambles.articles)
-  if nouns.has(words.key(0)) { target_degree(words) } else { none }
+  if nouns.has(words.key(0)) { target(words) } else { none }
 }
 
 fn read_action(phrase: Span) -> (Action, List<Word>)? {

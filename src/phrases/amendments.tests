@@ -26,7 +26,7 @@ test "an amendment can say which question it amends" {
     ("a sub-amendment:", 1),
     ("to amend the amendment to the amendment by", 2),
   )
-  expect proposal("Chen moved {phrase} striking \"b\".").about == degree
+  expect proposal("Chen moved {phrase} striking \"b\".").about == :at_depth(degree)
 }
 
 test "an amendment that doesn't give exact words and a place is void" {

@@ -54,7 +54,9 @@ pub fn read_proposal(sentence: Span) -> Statement? {
 }
 
 fn read_amendment(moved: Span) -> Proposal {
-  amendments.read_amendment(seconders.without_endings(moved.without_stop()))
+  words = seconders.without_endings(moved.without_stop())
+  tokens = questions.with_verbs_marked(words) else return amendments.read_amendment(words)
+  amendments.read_amendment(Span { line: words.line, tokens })
 }
 
 // True of "An amendment was (moved)". A procedural motion can follow "After debating the

@@ -4,6 +4,7 @@ import ../meeting { Statement }
 import ../sentences { Span }
 import ./attendance
 import ./motions
+import ./questions
 import ./synonyms
 import ./thresholds
 import ./votes
@@ -17,14 +18,16 @@ pub fn recognize(sentence: Span) -> Statement? {
 
 fn read_phrase(sentence: Span) -> Statement? {
   words = sentence.without_stop()
+  marked = questions.with_verbs_marked(words)
+  named = if marked is some(tokens) { Span { line: words.line, tokens } } else { words }
   attendance.read_list(words)
     else motions.read_proposal(sentence)
-    else withdrawals.read_dropped(words)
+    else withdrawals.read_dropped(named)
     else votes.read_count(words)
-    else votes.read_vote(words)
+    else votes.read_vote(named)
     else thresholds.read_quorum(words)
     else thresholds.read_threshold(words)
     else attendance.read_movement(words)
     else motions.read_near_miss(words)
-    else withdrawals.read_near_miss(words)
+    else withdrawals.read_near_miss(named)
 }

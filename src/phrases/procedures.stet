@@ -32,7 +32,7 @@ pub fn leading_verb(words: Span) -> (Verb, Span)? {
 }
 
 // Returns none if what follows the verb names anything else, which makes the motion ordinary.
-fn read_aim(verb: Verb, words: Span) -> Aim? {
+pub fn read_aim(verb: Verb, words: Span) -> Aim? {
   match verb {
     :close_debate => if words.is_empty() { :unstated } else { whole_name(try words.after("on")) }
   }

@@ -1,3 +1,5 @@
+import ../floor { Naming }
+import ../meeting { Statement }
 import ../wording
 import ./helpers { proposal, statement }
 
@@ -55,4 +57,48 @@ test "the previous question is flagged in the passive, and may be only talk" {
       "Lee answered the previous question.",
     )
   ) is none
+}
+
+test "a motion is named by its verb wherever “the motion” can stand" (verb: Verb) {
+  (name, named): (Text, Naming) = each(
+    ("the motion to {verb.phrase}", :motion_to(verb)),
+    ("the motion to {verb.phrase} the amendment", :motion_to(verb)),
+    ("the amendment to the motion to {verb.phrase}", :at_depth(1)),
+    ("the previous question", :motion_to(:close_debate)),
+    ("the main motion", :main_motion),
+    ("the original motion", :main_motion),
+  )
+  for form in [
+    "_ carried 3-2.",
+    "_, as amended, did not carry.",
+    "The committee rejected _ by 3 votes to 2.",
+    "_ was withdrawn.",
+    "Lee withdrew _.",
+    "The chair ruled _ out of order.",
+    "_ failed for lack of a second.",
+  ] {
+    line = form.replace("_", name)
+    expected: Statement = match statement(form.replace("_", "the motion")) {
+      some(:vote(_, ballot)) => :vote(named, ballot)
+      some(:dropped(_, reason)) => :dropped(named, reason)
+      else => panic("{form} ends no question")
+    }
+
+    expect (line, statement(line)) == (line, expected)
+  }
+
+  expect proposal("Chen moved to amend {name} by striking \"now\".").about == named
+}
+
+test "an opening names a procedural motion only by a procedural motion's words" (verb: Verb) {
+  (object, named): (Str, Naming) = each(("", :motion_to(verb)), (" the audit", :at_depth(0)))
+  expect statement("On the motion to {verb.phrase}{object}, the vote was 3-2.")
+      is some(:vote(about, _))
+    and about == named
+}
+
+test "one sentence can't end both a procedural motion and another" (verb: Verb) {
+  name = "the motion to {verb.phrase}"
+  line = each("{name} carried and the motion carried.", "After {name} was lost, carried 3-2.")
+  expect statement(line) == :unclear(:vote)
 }

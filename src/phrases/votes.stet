@@ -1,11 +1,13 @@
 // Reads a vote, such as "Vote: 5 for, 2 against." or "The amendment was lost."
+import ../floor { Naming }
 import ../meeting { Reason, Statement }
 import ../sentences { Span, vocabulary }
 import ../voting { Ballot, Column, Outcome, Tally, Votes }
 import ./attendance
 import ./numbers
 import ./people
-import ./questions { leading_degree, named_degree, naming_words }
+import ./procedures
+import ./questions { named_degree, naming, naming_words }
 
 // The parts of a tally. A dash joins two numbers, as in "5-2" or "5 votes to 2".
 type Item = number(Votes) | label(Column) | dash
@@ -20,6 +22,7 @@ type Reading {
 
 const vote_words = vocabulary("vote votes voted voting")
 const dashes = vocabulary("- – — to")
+const comma = vocabulary(",")
 const count_marks = vocabulary(": - – —")
 const before_outcome = vocabulary("was is has been then duly not as amended ,")
 
@@ -95,7 +98,7 @@ pub fn read_vote(sentence: Span) -> Statement? {
         return :unclear(:vote)
       }
 
-      return :vote(named_degree(words) else lead_in_degree(sentence), ballot)
+      return :vote(naming(words) else lead_in_naming(sentence), ballot)
     }
   }
 
@@ -118,7 +121,7 @@ fn may_add_to(ballot: Ballot, lead_in: Span) -> Bool {
 
 // True of "After the amendment was lost,", but not of "On the motion that it be approved,".
 fn settles_another(lead_in: Span) -> Bool {
-  lead_in_degree(lead_in) is none
+  lead_in_naming(lead_in) is none
     and named_degree(lead_in) is not none
     and not Reading(lead_in).outcomes.is_empty()
 }
@@ -139,8 +142,19 @@ fn are_counts(words: Span) -> Bool {
 }
 
 // "On the motion to buy a bus, …" names a question, and "After debating the amendment, …" doesn't.
-fn lead_in_degree(sentence: Span) -> Size? {
-  if people.without_numbering(sentence).key(0) == "on" { named_degree(sentence) } else { none }
+fn lead_in_naming(sentence: Span) -> Naming? {
+  if people.without_numbering(sentence).key(0) != "on" { return none }
+
+  named = try naming(sentence)
+  (:motion_to(_), some((verb, rest))) = (named, questions.marked_verb(sentence)) else return named
+
+  // "The motion to defer the audit" is an ordinary one.
+  object = rest.up_to(comma)
+  if object.is_empty() or procedures.read_aim(verb, object) is not none {
+    named
+  } else {
+    :at_depth(0)
+  }
 }
 
 pub fn resembles_vote(words: Span) -> Bool { Reading(words).suggests_vote(words) }

@@ -16,14 +16,15 @@ test "a tally can be written in many ways" {
 
 test "a vote can name its question and its outcome" {
   expect statement("The motion, as amended, was carried (7 for, none against, no abstentions).")
-    == :vote(0, :counted(Tally { ayes: 7, noes: 0 }, :carried, false))
+    == :vote(:at_depth(0), :counted(Tally { ayes: 7, noes: 0 }, :carried, false))
   expect statement("The amendment to the amendment was not carried, 3-4.")
-    == :vote(2, :counted(Tally { ayes: 3, noes: 4 }, :lost, false))
+    == :vote(:at_depth(2), :counted(Tally { ayes: 3, noes: 4 }, :lost, false))
   expect statement("On the motion to buy a bus, the vote was 3-4.")
-    == :vote(0, :counted(Tally { ayes: 3, noes: 4 }, none, false))
+    == :vote(:at_depth(0), :counted(Tally { ayes: 3, noes: 4 }, none, false))
   expect statement("On being put to the vote it was carried.") == :vote(none, :uncounted(:carried))
   expect statement("Carried unanimously.") == :vote(none, :unanimous(:carried))
-  expect statement("The amendment was lost on a show of hands.") == :vote(1, :uncounted(:lost))
+  expect statement("The amendment was lost on a show of hands.")
+    == :vote(:at_depth(1), :uncounted(:lost))
 }
 
 test "a tally is never guessed at" {
@@ -65,12 +66,14 @@ test "numbers and verbs in prose aren't votes" {
 }
 
 test "a question can end without a vote" {
-  expect statement("The amendment was withdrawn by Chen.") == :dropped(1, :withdrawn)
-  expect statement("Chen withdrew her motion.") == :dropped(0, :withdrawn)
-  expect statement("The chair ruled the amendment out of order.") == :dropped(1, :out_of_order)
-  expect statement("The motion failed for lack of a second.") == :dropped(0, :not_seconded)
-  expect statement("The amendment was not seconded.") == :dropped(1, :not_seconded)
-  expect statement("The motion was deferred to March.") == :dropped(0, :deferred)
+  expect statement("The amendment was withdrawn by Chen.") == :dropped(:at_depth(1), :withdrawn)
+  expect statement("Chen withdrew her motion.") == :dropped(:at_depth(0), :withdrawn)
+  expect statement("The chair ruled the amendment out of order.")
+    == :dropped(:at_depth(1), :out_of_order)
+  expect statement("The motion failed for lack of a second.")
+    == :dropped(:at_depth(0), :not_seconded)
+  expect statement("The amendment was not seconded.") == :dropped(:at_depth(1), :not_seconded)
+  expect statement("The motion was deferred to March.") == :dropped(:at_depth(0), :deferred)
 }
 
 type Few = Int where 0 <= it <= 9
@@ -123,7 +126,7 @@ test "a number that's no part of the tally can open a vote" {
     "With no abstentions,",
   )
   expect statement("{opening} the motion carried 4-1.")
-    == :vote(0, :counted(Tally { ayes: 4, noes: 1 }, :carried, false))
+    == :vote(:at_depth(0), :counted(Tally { ayes: 4, noes: 1 }, :carried, false))
   expect statement("After a debate for 10 minutes, carried at 8:05.")
     == :vote(none, :uncounted(:carried))
 }
@@ -156,7 +159,8 @@ test "an outcome settles a question only if it's said of the question" (verb: Ve
     "The committee {done} {question} by {manner}.",
     "{question} was {done} to ({manner}).",
   ] {
-    expect (line, statement(line)) == (line, :vote(named.degree, :uncounted(verb.outcome)))
+    expect (line, statement(line))
+      == (line, :vote(:at_depth(named.degree), :uncounted(verb.outcome)))
   }
 
   for line in [
@@ -175,9 +179,9 @@ test "an outcome settles a question only if it's said of the question" (verb: Ve
 test "a question is put off only if that's done to it" (named: Named) {
   verb = each("deferred", "postponed", "referred")
   expect statement("{named.text} was {verb} to the May meeting.")
-    == :dropped(named.degree, :deferred)
+    == :dropped(:at_depth(named.degree), :deferred)
   expect statement("{named.text.trim_prefix("the ")} {verb} to May.")
-    == :dropped(named.degree, :deferred)
+    == :dropped(:at_depth(named.degree), :deferred)
   expect statement("{named.text} {verb} {each("the cost", "to the May meeting")}.") is none
   expect statement("{named.text} was referred to {each("by Chen", "in the report")}.") is none
 }
@@ -208,9 +212,9 @@ test "two events in one sentence are flagged" (ending: Ending, named: Named) {
   }
 }
 
-fn about(line: Str) -> Size? {
+fn about(line: Str) -> Naming? {
   match try statement(line) {
-    :vote(degree, _) | :dropped(degree, _) => degree
+    :vote(named, _) | :dropped(named, _) => named
     :proposal(moved) => moved.about
     else => none
   }
@@ -228,7 +232,7 @@ test "a sentence is about the question that it names" (ending: Ending, named: Na
     "An amendment to {named.text} was moved by Chen to strike \"red\".",
     "After debating {other.text}, an amendment to {named.text} was moved to strike \"red\".",
   ] {
-    expect (line, about("{opening}{line}")) == (line, some(named.degree))
+    expect (line, about("{opening}{line}")) == (line, some(:at_depth(named.degree)))
   }
 }
 
@@ -276,5 +280,5 @@ test "a question that's only said to be tabled or lapsed is flagged" (named: Nam
   expect statement("{named.text} on the lapsed permit was debated.") is none
   expect statement("After {named.text} {verb}, Lee left.") == :movement(:left, ["Lee"])
   expect statement("{named.text} lapsed for want of a seconder.")
-    == :dropped(named.degree, :not_seconded)
+    == :dropped(:at_depth(named.degree), :not_seconded)
 }

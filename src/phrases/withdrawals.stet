@@ -37,9 +37,9 @@ pub fn read_dropped(sentence: Span) -> Statement? {
   }
 
   question = if active_reason(words) is none { words } else { words.after_last(dropping_verbs) }
-  (some(degree), some(stated)) =
-    (questions.leading_degree(question), reason) else return :unclear(:withdrawal)
-  :dropped(degree, stated)
+  (some(about), some(stated)) =
+    (questions.leading_naming(question), reason) else return :unclear(:withdrawal)
+  :dropped(about, stated)
 }
 
 // Reads "Withdrawn" and "4.2 No seconder", but not "3 withdrawn", which counts something.
