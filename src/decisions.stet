@@ -1,5 +1,6 @@
 // The list of decisions: each motion that carried, in the wording that it had by then.
 import ./describe
+import ./floor { Question }
 import ./guarantees
 import ./meeting { Settlement }
 import ./paragraphs { Paragraph, blank }
@@ -95,7 +96,10 @@ pub fn report(minutes: Review) -> List<Paragraph> {
   if decisions.is_empty() { listed.push(Paragraph { tone: :detail, text: "None." }) }
   for index, decision in decisions { listed += decision.paragraphs(index + 1) }
 
-  listed + section("Still pending", pending(minutes)) + section("Flags", warnings(minutes))
+  listed
+    + section("Set aside", set_aside(minutes))
+    + section("Still pending", pending(minutes))
+    + section("Flags", warnings(minutes))
 }
 
 pub fn report_text(minutes: Review) -> Text {
@@ -127,13 +131,35 @@ fn section(heading: Str, body: List<Paragraph>) -> List<Paragraph> {
   [blank, Paragraph { tone: :heading, text: heading }] + body
 }
 
+fn set_aside(minutes: Review) -> List<Paragraph> {
+  indent = "   "
+  var listed = List<Paragraph>()
+  for record in minutes.at_end.archive.records {
+    :set_aside(means, on_top) = record.state
+    listed.push(titled(record.motion, 0))
+    var degree: Size = 0
+    for question in on_top {
+      degree = if question.kind.is_motion() { 0 } else { degree + 1 }
+      listed.push(Paragraph { ..titled(question, degree), marker: indent })
+    }
+
+    text = "{describe.means(means)}, line {minutes.line_of(record.left_at)}"
+    listed.push(Paragraph { tone: :detail, marker: indent, text })
+  }
+
+  listed
+}
+
 fn pending(minutes: Review) -> List<Paragraph> {
   floor = minutes.at_end.floor
-  List.filled_by(floor.questions.size, index => {
-    question = floor.questions[index]
-    title = describe.title(question, floor.degree(index))
-    Paragraph { tone: :detail, text: "{title}: {describe.question(question)}" }
-  })
+  List.filled_by(floor.questions.size, index => titled(floor.questions[index], floor.degree(index)))
+}
+
+fn titled(question: Question, degree: Size) -> Paragraph {
+  Paragraph {
+    tone: :detail,
+    text: "{describe.title(question, degree)}: {describe.question(question)}",
+  }
 }
 
 fn warnings(minutes: Review) -> List<Paragraph> {

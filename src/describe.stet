@@ -1,4 +1,5 @@
 // The words in which questions, thresholds and results are shown.
+import ./archive { Means }
 import ./flags
 import ./floor { Question }
 import ./meeting { Fate, Settlement }
@@ -49,6 +50,12 @@ fn threshold(rule: Threshold) -> Text {
 
 pub fn settlement(settled: Settlement) -> Text {
   "{title(settled.question, settled.degree)} {fate(settled.fate)}"
+}
+
+pub fn means(used: Means) -> Text {
+  match used {
+    :motion(words) => "by {quoted(words)}"
+  }
 }
 
 fn fate(ending: Fate) -> Text {

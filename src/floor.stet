@@ -132,6 +132,14 @@ pub fn Floor.close_debate(edit self) {
   @questions[@questions.size - 1].is_debate_closed = true
 }
 
+// Takes the question at this index off the floor, with all that's on top of it, and settles none.
+pub fn Floor.remove_from(edit self, index: Size) -> (Question, List<Question>) {
+  require index < @questions.size
+
+  on_top = @questions.split_off(index + 1)
+  (@questions.remove(index), on_top)
+}
+
 // Returns why the innermost question couldn't be applied, if it's an amendment that doesn't fit.
 pub fn Floor.misfit(self) -> wording.Misfit? {
   [.., target, question] = @questions else return none

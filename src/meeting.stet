@@ -1,4 +1,5 @@
 // The state of the meeting at one point in the minutes, and what each statement does to it.
+import ./archive { Archive }
 import ./flags { Flag }
 import ./floor { Floor, Kind, Naming, Question, means_innermost }
 import ./procedure
@@ -60,6 +61,7 @@ pub type Meeting {
   pub readonly roll: Roll,
   pub readonly orders: StandingOrders,
   pub readonly floor: Floor,
+  pub readonly archive: Archive,
 }
 
 pub fn Meeting.new() -> Meeting {
@@ -67,7 +69,12 @@ pub fn Meeting.new() -> Meeting {
   claim result.orders.quorum is :of_members(share) and voting.is_majority(share)
   claim every kind: Kind { voting.is_simple_majority(result.orders.threshold(kind)) }
 
-  Meeting { roll: Roll.new(), orders: StandingOrders {}, floor: Floor.new() }
+  Meeting {
+    roll: Roll.new(),
+    orders: StandingOrders {},
+    floor: Floor.new(),
+    archive: Archive.new(),
+  }
 }
 
 pub fn Meeting.house(self) -> House {
@@ -195,9 +202,9 @@ pub fn Meeting.apply(edit self, statement: Statement, offset: Size) -> Effect {
       Effect {}
     }
     :proposal(proposal) => Effect { flags: @propose(proposal, offset) }
-    :vote(about, ballot) => @vote(about, ballot)
+    :vote(about, ballot) => @vote(about, ballot, offset)
     :outcome_of_tally | :count(..) => Effect {}
-    :dropped(about, reason) => @settle(about, :dropped(reason))
+    :dropped(about, reason) => @settle(about, :dropped(reason), offset)
     :unclear(unclear) => Effect { flags: [:unclear(unclear)] }
   }
 }
@@ -308,7 +315,7 @@ fn Meeting.propose(edit self, proposal: Proposal, offset: Size) -> List<Flag> {
   raised
 }
 
-fn Meeting.vote(edit self, about: Naming?, ballot: Ballot) -> Effect {
+fn Meeting.vote(edit self, about: Naming?, ballot: Ballot, offset: Size) -> Effect {
   house = @house()
   threshold = @orders.threshold(@floor.questions.last()?.kind else :motion(""))
   verdict = voting.judge(ballot, threshold, house)
@@ -332,17 +339,20 @@ fn Meeting.vote(edit self, about: Naming?, ballot: Ballot) -> Effect {
     if @defect() is some(defect) { raised.push(defect) }
   }
 
-  var effect = @settle(about, :voted(Vote { ballot, threshold, house, verdict }))
+  var effect = @settle(about, :voted(Vote { ballot, threshold, house, verdict }), offset)
   effect.flags += raised
   effect
 }
 
-fn Meeting.settle(edit self, about: Naming?, fate: Fate) -> Effect {
+fn Meeting.settle(edit self, about: Naming?, fate: Fate, offset: Size) -> Effect {
   if not @floor.is_in_turn(about) { return Effect { flags: [@turn_flag(about)] } }
 
   degree = @floor.degree(@floor.questions.size - 1)
   question = @floor.settle(fate is :voted(vote) and vote.verdict.outcome is :carried)
   settlement = Settlement { question, degree, fate }
-  if settlement.takes_procedural_effect() { procedure.carry_out(settlement.question, edit @floor) }
+  if settlement.takes_procedural_effect() {
+    procedure.carry_out(settlement.question, offset, edit @floor, edit @archive)
+  }
+
   Effect { settlement }
 }

@@ -1,8 +1,15 @@
 // Procedural motions, which act on another question and are never decisions themselves.
+import ./archive { Archive, Record }
 import ./floor { Floor, Question }
 
-pub table Verb | phrase: Str {
-  close_debate | "close debate"
+pub type Purpose = close | set_aside
+
+pub table Verb | phrase: Str    | participle: Str | purpose: Purpose {
+  close_debate | "close debate" | "closed"        | :close
+  lay_on_table | "table"        | "tabled"        | :set_aside
+  defer        | "defer"        | "deferred"      | :set_aside
+  postpone     | "postpone"     | "postponed"     | :set_aside
+  refer        | "refer"        | "referred"      | :set_aside
 }
 
 // How the motion names its target.
@@ -16,11 +23,29 @@ pub fn target(question: Question, beneath: [Question]) -> Size? {
   :procedural(procedure) = question.kind else return none
   if procedure.aim is :the_amendment { return none }
 
-  next = try beneath.last()
-  if procedure.aim is :the_motion and not next.kind.is_motion() { none } else { beneath.size - 1 }
+  match procedure.verb.purpose {
+    :close => {
+      next = try beneath.last()
+      if procedure.aim is :the_motion and not next.kind.is_motion() { return none }
+      beneath.size - 1
+    }
+    :set_aside => beneath.find_last_where(pending => pending.kind is :motion(_))
+  }
 }
 
-// Does what a procedural motion says, once it has carried and left the floor.
-pub fn carry_out(question: Question, edit pending: Floor) {
-  if target(question, pending.questions) is not none { pending.close_debate() }
+// Does what a procedural motion says, once it has carried at `offset` and left the floor.
+pub fn carry_out(question: Question, offset: Size, edit pending: Floor, edit past: Archive) {
+  :procedural(procedure) = question.kind else return
+  index = target(question, pending.questions) else return
+  match procedure.verb.purpose {
+    :close => pending.close_debate()
+    :set_aside => {
+      (motion, on_top) = pending.remove_from(index)
+      past.add(Record {
+        motion,
+        left_at: offset,
+        state: :set_aside(:motion(question.words), on_top),
+      })
+    }
+  }
 }

@@ -143,3 +143,76 @@ test "a tally and an outcome are one vote if both can mean the procedural motion
   expect results("Lee moved to close debate. {tally} The main motion carried.")
     == [closing, "Motion (Ruiz) carried without a count"]
 }
+
+test "a motion is set aside with all that's on top of it, and none of that is settled" {
+  minutes = """
+    Berg moved that we buy a tram.
+    Chen moved to add "by May". Lee moved to strike "by". Okafor moved to close debate.
+    Lee moved that the motion be postponed until March. Carried 3-2.
+    """
+  expect results(minutes) == ["Motion (Lee) carried 3–2 (3 needed)"]
+  expect report(minutes) == """
+    Decisions
+    None.
+
+    Set aside
+    Motion (Berg): “that we buy a tram”
+       Amendment (Chen): Add “by May” at the end
+       Amendment to the amendment (Lee): Strike “by”
+       Motion (Okafor): “to close debate”
+       by “that the motion be postponed until March”, line 5
+
+    Still pending
+    Motion (Ruiz): “that we buy a red bus”
+
+    """
+}
+
+test "amending a procedural motion changes its words, but not what it does" {
+  minutes = """
+    Lee moved to table the motion.
+    Chen moved to substitute "to close debate". Carried 5-0.
+    """
+  expect panel(minutes).has("Target: “that we buy a red bus”")
+  expect report("{minutes} The motion to table carried.")
+    .ends_with("by “to close debate”, line 4\n")
+  expect flags("{minutes} The motion to {each("close debate", "defer")} carried.")
+    == ["4: Out of turn: the question now is the motion to table"]
+}
+
+test "a motion to set aside the amendment is flagged, takes its vote and does nothing" {
+  minutes = `Chen moved to strike "red". Lee moved to table the amendment. Carried 5-0.`
+  expect flags(minutes) == ["3: Does nothing: a motion to table can't be aimed at “the amendment”"]
+  expect pending(minutes) == ["“that we buy a red bus”", "Strike “red”"]
+}
+
+test "a threshold for one verb is for no other" {
+  rule = "Motions to table need two thirds."
+  expect pending("{rule} Lee moved to table. Vote: 3-2.") == ["“that we buy a red bus”"]
+  expect pending("{rule} Lee moved to defer. Vote: 3-2.").is_empty()
+}
+
+test "what's out of turn or has nothing to table leaves the decision alone" {
+  minutes = """
+    Chen moved that we strike "red". Withdrawn.
+    Lee moved to postpone the motion until March. The main motion carried 3-2.
+    The motion to postpone was withdrawn.
+    Carried 3-2.
+    Motion: Patel moved that we walk. Lost 1-4.
+    Berg moved to table. Carried 5-0.
+    """
+  expect report(minutes) == """
+    Decisions
+
+    1. “that we buy a red bus”
+       Motion (Ruiz) carried 3–2 (3 needed), line 6
+       FLAGGED: see line 3, line 4
+
+    Flags
+    Line 3: Looks like an amendment, but is a new motion: to amend, write “moved to strike …”
+    Line 4: Out of turn: the question now is the motion to postpone
+    Line 7: “Patel” isn't listed as a member
+    Line 8: Does nothing: a motion to table has no target here
+
+    """
+}

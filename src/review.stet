@@ -139,6 +139,12 @@ proof fn middle_is_filter(above: [Entry], middle: [Entry], below: [Entry], start
   filter_none(below, entry => start <= entry.start < end)
 }
 
+// Returns the line, counting from 1, of the entry that starts at this offset.
+pub fn Review.line_of(self, start: Size) -> Size {
+  entry = @between(start, start + 1).first() else panic("the meeting only keeps entries' offsets")
+  entry.line + 1
+}
+
 // A sentence counts as soon as the caret is past its first letter.
 pub fn Review.meeting_at(self, caret: Size) -> Meeting {
   claim identical(result, @history[@entries.count(entry => entry.start < caret)])

@@ -6,8 +6,20 @@ import ./amendments
 const determiners = vocabulary("the this his her their main original substantive")
 
 pub fn read_procedure(words: Span) -> Procedure? {
-  (verb, rest) = try opening(words)
+  (verb, rest) = opening(words) else return read_passive(words)
   Procedure { verb, aim: try read_aim(verb, rest) }
+}
+
+// Reads "that the motion be deferred until May".
+fn read_passive(words: Span) -> Procedure? {
+  (aim, predicate) = try leading_name(try words.after("that"))
+  rest = try predicate.after("be")
+  verb = try set_aside_by(rest.key(0))
+  if is_when_or_where(rest.from(1)) { Procedure { verb, aim } } else { none }
+}
+
+pub fn set_aside_by(participle: Str) -> Verb? {
+  Verb.all.first_where(verb => verb.purpose is :set_aside and verb.participle == participle)
 }
 
 // Returns the verb that the wording stands for, and what follows it.
@@ -33,9 +45,19 @@ pub fn leading_verb(words: Span) -> (Verb, Span)? {
 
 // Returns none if what follows the verb names anything else, which makes the motion ordinary.
 pub fn read_aim(verb: Verb, words: Span) -> Aim? {
-  match verb {
-    :close_debate => if words.is_empty() { :unstated } else { whole_name(try words.after("on")) }
+  match verb.purpose {
+    :close => if words.is_empty() { :unstated } else { whole_name(try words.after("on")) }
+    :set_aside => {
+      (aim, rest) = leading_name(words) else (Aim.unstated, words)
+      if is_when_or_where(rest) { aim } else { none }
+    }
   }
+}
+
+// True of nothing at all, and of "indefinitely", "until May" and "to Finance".
+fn is_when_or_where(words: Span) -> Bool {
+  rest = words.after(",") else words
+  rest.is_empty() or rest.key(0) is "until" | "to" or rest.normalized() == "indefinitely"
 }
 
 fn whole_name(words: Span) -> Aim? {

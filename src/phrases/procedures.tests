@@ -38,9 +38,36 @@ test "there are three ways to close debate" {
   expect_procedure("{text} on the amendment", :close_debate, :the_amendment)
 }
 
+test "a motion to set aside can say what, and until when or where to" {
+  (word, participle, verb): (Str, Str, Verb) = each(
+    ("table", "tabled", :lay_on_table),
+    ("defer", "deferred", :defer),
+    ("postpone", "postponed", :postpone),
+    ("refer", "referred", :refer),
+  )
+  rest = each("", " indefinitely", " until 5 May", " to the Finance Committee")
+  expect_procedure("to {word}{rest}", verb, :unstated)
+
+  (name, aim): (Str, Aim) = each(
+    ("the motion", :the_motion),
+    ("the main motion as amended", :the_motion),
+    ("the amendment", :the_amendment),
+    ("the amendment to the amendment", :the_amendment),
+  )
+  expect_procedure("to {word} {name}{rest}", verb, aim)
+  expect_procedure("that {name} be {participle}{rest}", verb, aim)
+}
+
 test "naming anything else makes an ordinary motion" {
   text = each(
     "to close the depot",
+    "to defer the audit until May",
+    "to postpone indefinitely the audit",
+    "to table a motion",
+    "to table the motion on parking",
+    "to refer the amendment schedule to Finance",
+    "that the audit be deferred",
+    "that the motion be approved",
     "to close debate on the budget",
     "that the question be now put to the county",
   )
@@ -62,6 +89,7 @@ test "the previous question is flagged in the passive, and may be only talk" {
 test "a motion is named by its verb wherever “the motion” can stand" (verb: Verb) {
   (name, named): (Text, Naming) = each(
     ("the motion to {verb.phrase}", :motion_to(verb)),
+    ("the motion to postpone indefinitely", :motion_to(:postpone)),
     ("the motion to {verb.phrase} the amendment", :motion_to(verb)),
     ("the amendment to the motion to {verb.phrase}", :at_depth(1)),
     ("the previous question", :motion_to(:close_debate)),

@@ -35,7 +35,10 @@ pub fn with_verbs_marked(words: Span) -> List<Token>? {
 
 fn named_verb(words: Span) -> (Verb, Span)? {
   match (words.key(0), words.key(1)) {
-    ("motion", "to") => procedures.leading_verb(words.from(2))
+    ("motion", "to") => {
+      (verb, rest) = try procedures.leading_verb(words.from(2))
+      (verb, rest.after("indefinitely") else rest)
+    }
     ("previous", "question") => (:close_debate, words.from(2))
     else => none
   }
