@@ -1,9 +1,10 @@
 // The ordinary motions that have left the floor, and that a procedural motion may go back to.
 import ./floor { Question }
+import ./procedure { Verb }
 import ./wording { Word }
 
-// How a motion was set aside.
-pub type Means = motion(List<Word>)
+// How a motion was set aside: by a motion in these words, or as in "The motion was deferred."
+pub type Means = motion(List<Word>) | declaration(Verb)
 
 // `on_top` is what was pending on top of the motion, innermost last.
 pub type State = set_aside(Means, on_top: List<Question>)

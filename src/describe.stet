@@ -55,12 +55,14 @@ pub fn settlement(settled: Settlement) -> Text {
 pub fn means(used: Means) -> Text {
   match used {
     :motion(words) => "by {quoted(words)}"
+    :declaration(verb) => verb.participle
   }
 }
 
 fn fate(ending: Fate) -> Text {
   match ending {
     :dropped(reason) => reason.label
+    :set_aside(verb) => verb.participle
     :voted(vote) => "{vote.verdict.outcome.name}{count(vote.ballot, vote.verdict)}"
   }
 }

@@ -1,8 +1,8 @@
 // The state of the meeting at one point in the minutes, and what each statement does to it.
-import ./archive { Archive }
+import ./archive { Archive, Record }
 import ./flags { Flag }
 import ./floor { Floor, Kind, Naming, Question, means_innermost }
-import ./procedure
+import ./procedure { Verb }
 import ./roll { Roll }
 import ./standing_orders { Rule, StandingOrders }
 import ./voting { Ballot, Column, House, Threshold, Verdict, Votes }
@@ -22,6 +22,7 @@ pub type Statement =
   // A sentence such as "Ayes: 4". It does nothing by itself: a tally's last count becomes its vote.
   | count(Column, Votes)
   | dropped(about: Naming?, Reason)
+  | deferral(Deferral)
   | unclear(flags.Unclear)
 
 pub data Proposal {
@@ -34,6 +35,10 @@ pub data Proposal {
   resembles_amendment: Bool = false,
 }
 
+// "The motion was deferred", or the like. `follows_statement` is false if prose comes just before
+// it.
+pub data Deferral { about: Naming, verb: Verb, follows_statement: Bool = false }
+
 // Why a question left the floor without a vote.
 pub table Reason | label: Str {
   withdrawn      | "withdrawn"
@@ -43,7 +48,7 @@ pub table Reason | label: Str {
 }
 
 pub data Vote { ballot: Ballot, threshold: Threshold, house: House, verdict: Verdict }
-pub type Fate = voted(Vote) | dropped(Reason)
+pub type Fate = voted(Vote) | dropped(Reason) | set_aside(Verb)
 pub data Settlement { question: Question, degree: Size, fate: Fate }
 
 // What came of one statement.
@@ -62,6 +67,8 @@ pub type Meeting {
   pub readonly orders: StandingOrders,
   pub readonly floor: Floor,
   pub readonly archive: Archive,
+  // The last statement was a vote that set a motion aside, or that vote's outcome.
+  pub readonly has_just_set_aside: Bool = false,
 }
 
 pub fn Meeting.new() -> Meeting {
@@ -112,6 +119,7 @@ pub fn Meeting.apply(edit self, statement: Statement, offset: Size) -> Effect {
     :vote(about, _) | :dropped(about, _) => (result.settlement is not none)
         == means_innermost((old @floor).questions, about)
       and (result.settlement is not none or @floor == old @floor)
+    :deferral(_) => result.settlement is not none or @floor == old @floor
     else => result.settlement is none and @floor == old @floor
   }
 
@@ -191,6 +199,8 @@ pub fn Meeting.apply(edit self, statement: Statement, offset: Size) -> Effect {
       and is_checked(ballot, @house(), result.flags)
   }
 
+  follows_vote = @has_just_set_aside
+  if statement is not :outcome_of_tally { @has_just_set_aside = false }
   match statement {
     :list(heading, names, times) => Effect {
       flags: @roll.take_list(heading, names).map(problem => Flag.attendance(problem))
@@ -205,6 +215,7 @@ pub fn Meeting.apply(edit self, statement: Statement, offset: Size) -> Effect {
     :vote(about, ballot) => @vote(about, ballot, offset)
     :outcome_of_tally | :count(..) => Effect {}
     :dropped(about, reason) => @settle(about, :dropped(reason), offset)
+    :deferral(deferral) => @defer(deferral, follows_vote, offset)
     :unclear(unclear) => Effect { flags: [:unclear(unclear)] }
   }
 }
@@ -344,6 +355,16 @@ fn Meeting.vote(edit self, about: Naming?, ballot: Ballot, offset: Size) -> Effe
   effect
 }
 
+fn Meeting.defer(edit self, deferral: Deferral, follows_vote: Bool, offset: Size) -> Effect {
+  is_repeat = follows_vote and deferral.follows_statement and deferral.about is not :motion_to(_)
+  if is_repeat { return Effect {} }
+
+  // Committees differ on what this means, so it can only repeat a vote.
+  if deferral.verb is :lay_on_table { return Effect { flags: [:unclear(:withdrawal)] } }
+  if not @floor.is_in_turn(:main_motion) { return Effect { flags: [@turn_flag(deferral.about)] } }
+  @settle(deferral.about, :set_aside(deferral.verb), offset)
+}
+
 fn Meeting.settle(edit self, about: Naming?, fate: Fate, offset: Size) -> Effect {
   if not @floor.is_in_turn(about) { return Effect { flags: [@turn_flag(about)] } }
 
@@ -351,7 +372,11 @@ fn Meeting.settle(edit self, about: Naming?, fate: Fate, offset: Size) -> Effect
   question = @floor.settle(fate is :voted(vote) and vote.verdict.outcome is :carried)
   settlement = Settlement { question, degree, fate }
   if settlement.takes_procedural_effect() {
-    procedure.carry_out(settlement.question, offset, edit @floor, edit @archive)
+    done = procedure.carry_out(settlement.question, offset, edit @floor, edit @archive)
+    @has_just_set_aside = done == :set_aside
+  } else if fate is :set_aside(verb) {
+    state: archive.State = :set_aside(:declaration(verb), [])
+    @archive.add(Record { motion: settlement.question, left_at: offset, state })
   }
 
   Effect { settlement }

@@ -34,9 +34,15 @@ pub fn target(question: Question, beneath: [Question]) -> Size? {
 }
 
 // Does what a procedural motion says, once it has carried at `offset` and left the floor.
-pub fn carry_out(question: Question, offset: Size, edit pending: Floor, edit past: Archive) {
-  :procedural(procedure) = question.kind else return
-  index = target(question, pending.questions) else return
+// Returns what it did, or none if it has no target.
+pub fn carry_out(
+  question: Question,
+  offset: Size,
+  edit pending: Floor,
+  edit past: Archive,
+) -> Purpose? {
+  :procedural(procedure) = question.kind else return none
+  index = try target(question, pending.questions)
   match procedure.verb.purpose {
     :close => pending.close_debate()
     :set_aside => {
@@ -48,4 +54,6 @@ pub fn carry_out(question: Question, offset: Size, edit pending: Floor, edit pas
       })
     }
   }
+
+  procedure.verb.purpose
 }

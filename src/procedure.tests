@@ -216,3 +216,56 @@ test "what's out of turn or has nothing to table leaves the decision alone" {
 
     """
 }
+
+test "what's set aside is listed with how that was done" {
+  minutes = """
+    Chen moved to refer the motion to Finance.
+    Lee moved to replace "Finance" with "Works". Carried 5-0.
+    Carried 4-1. The motion was referred to Works.
+    Berg moved that we buy a tram. The motion was deferred.
+    Lee moved to defer the audit until May. Carried 5-0.
+    """
+  expect report(minutes) == """
+    Decisions
+
+    1. “to defer the audit until May”
+       Motion (Lee) carried 5–0 (3 needed), line 7
+
+    Set aside
+    Motion (Ruiz): “that we buy a red bus”
+       by “to refer the motion to Works”, line 5
+    Motion (Berg): “that we buy a tram”
+       deferred, line 6
+
+    """
+}
+
+test "“the motion was deferred” is out of turn unless an ordinary motion is innermost" {
+  before = each(`Chen moved to strike "red".`, "Lee moved to defer the motion.")
+  minutes = "{before} The motion {each("", "to defer ")}was {each("deferred", "referred")}."
+  expect flags(minutes) is [flag] and flag.starts_with("3: Out of turn")
+  expect pending(minutes) == pending(before)
+}
+
+const tram_tabled = "Berg moved that we buy a tram. Lee moved to table."
+
+test "straight after a vote to set a motion aside, saying so only repeats it" {
+  vote = each("Carried 3-2.", "Vote: 3-2. Carried.", "Carried.\nAyes: 3\nNoes: 2\n\n")
+  said = each("tabled", "tabled until May", "deferred", "postponed", "referred to Works")
+  expect report("{tram_tabled} {vote} The motion was {said}.") == report("{tram_tabled} {vote}")
+}
+
+test "after any other sentence, it's said of the motion that's now innermost" {
+  between = each("There was a pause.", "Lee left.", "The motion was tabled.")
+  minutes = "{tram_tabled} Carried 3-2. {between}"
+  expect pending("{minutes} The motion was postponed.").is_empty()
+  expect report("{minutes} The motion was postponed.").ends_with("   postponed, line 3\n")
+  expect flags("{minutes} The motion was tabled.") is [flag] and flag.contains("Not understood")
+}
+
+test "a vote that set nothing aside isn't repeated" {
+  vote =
+    each("to table. Lost 2-3.", "to table the amendment. Carried.", "to close debate. Carried.")
+  expect flags("Lee moved {vote}\nThe motion was tabled.").any(flag => flag.starts_with("4:"))
+  expect pending("Lee moved {vote} The motion was deferred.").is_empty()
+}

@@ -100,8 +100,13 @@ fn recognized(minutes: Str) -> List<Entry> {
       // "Note:" is the clerk's way to keep the rest of a line from being read.
       if sentence.key(0) == "note" and sentence.key(1) == ":" { break }
 
-      statement = phrases.recognize(sentence) else continue
+      var statement = phrases.recognize(sentence) else continue
       start = line_start + sentence.tokens[0].start
+      if edit statement is :deferral(deferral) and entries.last() is some(last) {
+        deferral.follows_statement =
+          minutes[last.end..start].chars.all(char => sentences.is_blank(char))
+      }
+
       end = start + sentence.written().size
       entries.push(Entry { line: line_index, start, end, statement, effect: Effect {} })
     }

@@ -22,7 +22,7 @@ pub fn of_entry(entry: Entry) -> Style {
     :list(..) | :movement(..) => :yellow
     :rule(_) => :magenta
     :proposal(_) => :cyan
-    :vote(..) | :outcome_of_tally | :count(..) | :dropped(..) => :green
+    :vote(..) | :outcome_of_tally | :count(..) | :dropped(..) | :deferral(_) => :green
     :unclear(_) => :usual
   }
 

@@ -55,7 +55,7 @@ pub fn read_aim(verb: Verb, words: Span) -> Aim? {
 }
 
 // True of nothing at all, and of "indefinitely", "until May" and "to Finance".
-fn is_when_or_where(words: Span) -> Bool {
+pub fn is_when_or_where(words: Span) -> Bool {
   rest = words.after(",") else words
   rest.is_empty() or rest.key(0) is "until" | "to" or rest.normalized() == "indefinitely"
 }

@@ -1,3 +1,6 @@
+import ../meeting { Deferral, Effect }
+import ../procedure
+import ../review { Review }
 import ./helpers { proposal, statement }
 
 test "a tally can be written in many ways" {
@@ -73,7 +76,8 @@ test "a question can end without a vote" {
   expect statement("The motion failed for lack of a second.")
     == :dropped(:at_depth(0), :not_seconded)
   expect statement("The amendment was not seconded.") == :dropped(:at_depth(1), :not_seconded)
-  expect statement("The motion was deferred to March.") == :dropped(:at_depth(0), :deferred)
+  expect statement("The motion was deferred to March.")
+    == :deferral(Deferral { about: :at_depth(0), verb: :defer })
 }
 
 type Few = Int where 0 <= it <= 9
@@ -177,11 +181,16 @@ test "an outcome settles a question only if it's said of the question" (verb: Ve
 }
 
 test "a question is put off only if that's done to it" (named: Named) {
-  verb = each("deferred", "postponed", "referred")
-  expect statement("{named.text} was {verb} to the May meeting.")
-    == :dropped(:at_depth(named.degree), :deferred)
-  expect statement("{named.text.trim_prefix("the ")} {verb} to May.")
-    == :dropped(:at_depth(named.degree), :deferred)
+  (verb, means): (Str, procedure.Verb) =
+    each(("deferred", :defer), ("postponed", :postpone), ("referred", :refer))
+  put_off: Statement = if named.degree == 0 {
+    :deferral(Deferral { about: :at_depth(0), verb: means })
+  } else {
+    :dropped(:at_depth(named.degree), :deferred)
+  }
+
+  expect statement("{named.text} was {verb} to the May meeting.") == put_off
+  expect statement("{named.text.trim_prefix("the ")} {verb} to May.") == put_off
   expect statement("{named.text} {verb} {each("the cost", "to the May meeting")}.") is none
   expect statement("{named.text} was referred to {each("by Chen", "in the report")}.") is none
 }
@@ -215,6 +224,7 @@ test "two events in one sentence are flagged" (ending: Ending, named: Named) {
 fn about(line: Str) -> Naming? {
   match try statement(line) {
     :vote(named, _) | :dropped(named, _) => named
+    :deferral(deferral) => deferral.about
     :proposal(moved) => moved.about
     else => none
   }
@@ -269,7 +279,9 @@ test "a question that's only said to be tabled or lapsed is flagged" (named: Nam
     "Chen's amendment",
     "The question",
   ] {
-    expect (subject, statement("{subject} {verb}.")) == (subject, :unclear(:withdrawal))
+    minutes = Review("Present: Ana. Ana moved that we go.\n{subject} {verb}.")
+    expect (subject, minutes.entries[2].effect)
+      == (subject, Effect { flags: [:unclear(:withdrawal)] })
   }
 
   for subject in ["The permit", "Lee, opposing {named.text}, said that the permit"] {

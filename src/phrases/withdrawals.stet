@@ -1,9 +1,10 @@
 // Reads how a question ended without a vote, as in "The amendment was withdrawn."
-import ../meeting { Reason, Statement }
+import ../meeting { Deferral, Reason, Statement }
 import ../sentences { Span, vocabulary }
 import ./attendance
 import ./numbers
 import ./people
+import ./procedures
 import ./questions { named_degree, naming_words }
 import ./votes
 
@@ -39,7 +40,15 @@ pub fn read_dropped(sentence: Span) -> Statement? {
   question = if active_reason(words) is none { words } else { words.after_last(dropping_verbs) }
   (some(about), some(stated)) =
     (questions.leading_naming(question), reason) else return :unclear(:withdrawal)
-  :dropped(about, stated)
+
+  // Only a motion can be set aside. An amendment that's deferred is gone.
+  if about.degree() == 0
+      and procedures.set_aside_by(after_subject(words).key(0)) is some(verb)
+      and stated is :deferred {
+    :deferral(Deferral { about, verb })
+  } else {
+    :dropped(about, stated)
+  }
 }
 
 // Reads "Withdrawn" and "4.2 No seconder", but not "3 withdrawn", which counts something.
@@ -67,7 +76,17 @@ pub fn read_near_miss(sentence: Span) -> Statement? {
     is_verb and describes_question(subject)
   }
 
-  if is_of_question { :unclear(:withdrawal) } else { none }
+  if not is_of_question { return none }
+
+  // Whether "The motion was tabled" is flagged depends on what comes just before it.
+  is_only_tabled = words.key(verb) == "tabled"
+    and subject.skip(naming_words).is_empty()
+    and procedures.is_when_or_where(words.from(verb + 1))
+  match questions.naming(subject) {
+    some(about) if is_only_tabled and about.degree() == 0 =>
+      :deferral(Deferral { about, verb: :lay_on_table })
+    else => :unclear(:withdrawal)
+  }
 }
 
 // True of "Chen's amendment" and "the question", but not of "the report on the motion".
@@ -100,8 +119,10 @@ fn resembles_dropping(words: Span) -> Bool {
   false
 }
 
+fn after_subject(words: Span) -> Span { words.skip(naming_words).skip(auxiliaries) }
+
 fn passive_reason(words: Span) -> Reason? {
-  predicate = words.skip(naming_words).skip(auxiliaries)
+  predicate = after_subject(words)
   match predicate.key(0) {
     "withdrawn" => :withdrawn
     "deferred" | "postponed" | "referred" if is_put_off(words, predicate) => :deferred
