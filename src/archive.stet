@@ -1,6 +1,6 @@
 // The ordinary motions that have left the floor, and that a procedural motion may go back to.
 import ./floor { Question }
-import ./procedure { Verb }
+import ./procedure { Procedure, Purpose, Verb }
 import ./wording { Word }
 
 // How a motion was set aside: by a motion in these words, or as in "The motion was deferred."
@@ -12,6 +12,13 @@ pub type State = set_aside(Means, on_top: List<Question>)
 // `left_at` is the offset in the minutes of the sentence that took the motion off the floor.
 pub data Record { motion: Question, left_at: Size, state: State }
 
+fn Record.is_possible_target(self, purpose: Purpose) -> Bool {
+  match purpose {
+    :close | :set_aside => false
+    :resume => true
+  }
+}
+
 // The records are in the order that their motions left the floor.
 pub type Archive { pub readonly records: List<Record> = [] }
 
@@ -22,3 +29,35 @@ pub fn Archive.new() -> Archive {
 }
 
 pub fn Archive.add(edit self, take record: Record) { @records.push(record) }
+
+pub fn Archive.remove(edit self, index: Size) -> Record { @records.remove(index) }
+
+// Returns the one record that a procedural motion would be aimed at, if it were moved now.
+pub fn Archive.find(self, moved: Procedure) -> Size? {
+  purpose = moved.verb.purpose
+  match moved.aim {
+    :unstated | :the_amendment => none
+    :the_motion => @records.find_last_where(record => record.is_possible_target(purpose))
+    :quoted(phrase) => {
+      first = try @records.find_where(record => record.is_quoted(purpose, phrase))
+      if @records[first + 1..].any(record => record.is_quoted(purpose, phrase)) {
+        none
+      } else {
+        first
+      }
+    }
+  }
+}
+
+fn Record.is_quoted(self, purpose: Purpose, phrase: [Word]) -> Bool {
+  @is_possible_target(purpose) and wording.contains(@motion.words, phrase)
+}
+
+// Returns the record that a pending question was aimed at when it was moved, if that's still its
+// single target. Business in between can't give it another.
+pub fn Archive.target(self, question: Question) -> Size? {
+  (:procedural(moved), some(moved_at)) = (question.kind, question.goes_back_to) else return none
+  index = try @records.find_last_where(record => record.motion.moved_at == moved_at)
+  is_single = moved.aim is not :quoted(_) or @find(moved) == index
+  if is_single and @records[index].is_possible_target(moved.verb.purpose) { index } else { none }
+}

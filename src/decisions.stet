@@ -1,13 +1,12 @@
 // The list of decisions: each motion that carried, in the wording that it had by then.
 import ./describe
 import ./floor { Question }
-import ./guarantees
-import ./meeting { Settlement }
+import ./meeting { Meeting, Settlement }
 import ./paragraphs { Paragraph, blank }
 import ./review { Entry, Review }
 
-// `flagged_lines` count from 1. They run from the moving of the motion to the vote on it, because a
-// doubtful vote on an amendment makes the wording doubtful too.
+// Lines count from 1. A flag on anything that's pending with a motion is among its `flagged_lines`,
+// because a doubtful vote on an amendment makes the wording doubtful too.
 pub data Decision { settlement: Settlement, line: Size, flagged_lines: List<Size> }
 
 fn adopted_motion(entry: Entry) -> Settlement? {
@@ -28,15 +27,27 @@ fn adopted_motion(entry: Entry) -> Settlement? {
   }
 }
 
-// The decision's lines are that of this vote, and those of just the flagged sentences from the
-// moving of its motion to the vote.
-pub spec fn has_lines_of(decision: Decision, vote: Entry, entries: [Entry]) -> Bool {
+// The motion that was moved at this offset is pending, or one that goes back to it is.
+pub spec fn is_at_stake(pending: [Question], moved_at: Size) -> Bool {
+  any question in pending { (question.goes_back_to else question.moved_at) == moved_at }
+}
+
+// One of the first `end` entries is flagged on this line, and finds or leaves the motion at stake.
+pub spec fn is_flagged_for(minutes: Review, end: Int, moved_at: Size, line: Size) -> Bool {
+  any at in 0..min(end, min(minutes.entries.size, minutes.history.size - 1)) {
+    minutes.entries[at].effect.flags.size > 0
+      and minutes.entries[at].line + 1 == line
+      and (is_at_stake(minutes.history[at].floor.questions, moved_at)
+        or is_at_stake(minutes.history[at + 1].floor.questions, moved_at))
+  }
+}
+
+// The decision's lines are that of this vote, and those of just the sentences that were flagged
+// while its motion was at stake.
+pub spec fn has_lines_of(decision: Decision, vote: Entry, minutes: Review) -> Bool {
   decision.line == vote.line + 1 and every line: Size {
-    decision.flagged_lines.has(line) == any entry in entries {
-      decision.settlement.question.moved_at <= entry.start <= vote.start
-        and entry.effect.flags.size > 0
-        and entry.line + 1 == line
-    }
+    decision.flagged_lines.has(line)
+      == is_flagged_for(minutes, minutes.entries.size, decision.settlement.question.moved_at, line)
   }
 }
 
@@ -46,8 +57,7 @@ pub fn adopted(minutes: Review) -> List<Decision> {
 
   claim every decision in result {
     any vote in minutes.entries {
-      vote.effect.settlement == decision.settlement
-        and has_lines_of(decision, vote, minutes.entries)
+      vote.effect.settlement == decision.settlement and has_lines_of(decision, vote, minutes)
     }
   }
 
@@ -60,34 +70,37 @@ pub fn adopted(minutes: Review) -> List<Decision> {
   }
 
   var decisions = List<Decision>()
-  for at, entry in minutes.entries {
+  for entry in minutes.entries {
     settlement = adopted_motion(entry) else continue
-    proof guarantees.every_question_was_moved(minutes, at)
-    prove settlement.question.moved_at <= entry.start and settlement.question.kind is :motion(_)
-    debate = minutes.between(settlement.question.moved_at, entry.end)
-    decisions.push(Decision {
-      settlement,
-      line: entry.line + 1,
-      flagged_lines: flagged_lines(debate),
-    })
+    decisions.push(Decision { settlement, line: entry.line + 1, flagged_lines: [] })
+  }
+
+  lines = flagged_lines(minutes, decisions.map(decision => decision.settlement.question.moved_at))
+  for edit decision in decisions {
+    decision.flagged_lines = lines[decision.settlement.question.moved_at]
   }
 
   decisions
 }
 
-fn flagged_lines(entries: [Entry]) -> List<Size> {
-  claim every line: Size {
-    result.has(line)
-      == any entry in entries { entry.effect.flags.size > 0 and entry.line + 1 == line }
+// Returns the FLAGGED lines of each of these motions, by where it was moved.
+fn flagged_lines(minutes: Review, motions: [Size]) -> Map<Size, List<Size>> {
+  var lines = Map<Size, List<Size>>(), current = Meeting.new()
+  for moved_at in motions { lines[moved_at] = [] }
+  for entry in minutes.entries {
+    if entry.is_flagged() { mark(edit lines, current.floor.questions, entry.line + 1) }
+    _ = current.apply(entry.statement, entry.start)
+    if entry.is_flagged() { mark(edit lines, current.floor.questions, entry.line + 1) }
   }
 
-  var lines = List<Size>()
-  for entry in entries {
-    if entry.is_flagged() { lines.push(entry.line + 1) }
-  }
-
-  lines.dedup()
   lines
+}
+
+fn mark(edit lines: Map<Size, List<Size>>, questions: [Question], line: Size) {
+  for question in questions {
+    edit marked = lines.get(question.goes_back_to else question.moved_at) else continue
+    if marked.last() != line { marked.push(line) }
+  }
 }
 
 pub fn report(minutes: Review) -> List<Paragraph> {

@@ -52,6 +52,7 @@ fn lack_of_target(aim: procedure.Aim) -> Text {
   match aim {
     :unstated | :the_motion => "has no target here"
     :the_amendment => "can't be aimed at “the amendment”"
+    :quoted(words) => "has no single target with “{wording.join(words)}” in it"
   }
 }
 

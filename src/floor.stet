@@ -20,6 +20,8 @@ pub data Question {
   // The offset in the minutes of the sentence that moved it.
   moved_at: Size,
   is_debate_closed: Bool = false,
+  // If it was aimed at a motion that had left the floor, this is that motion's `moved_at`.
+  goes_back_to: Size? = none,
 }
 
 // What a sentence calls a question. The depth is its degree, such as 0 for "the motion".
@@ -138,6 +140,14 @@ pub fn Floor.remove_from(edit self, index: Size) -> (Question, List<Question>) {
 
   on_top = @questions.split_off(index + 1)
   (@questions.remove(index), on_top)
+}
+
+// Puts back what `remove_from` took, on top of anything that's pending.
+pub fn Floor.restore(edit self, take motion: Question, take on_top: List<Question>) {
+  require motion.kind is :motion(_)
+
+  @questions.push(motion)
+  @questions.append(on_top)
 }
 
 // Returns why the innermost question couldn't be applied, if it's an amendment that doesn't fit.

@@ -2,7 +2,7 @@
 import ./archive { Archive, Record }
 import ./flags { Flag }
 import ./floor { Floor, Kind, Naming, Question, means_innermost }
-import ./procedure { Verb }
+import ./procedure { Procedure, Verb }
 import ./roll { Roll }
 import ./standing_orders { Rule, StandingOrders }
 import ./voting { Ballot, Column, House, Threshold, Verdict, Votes }
@@ -286,7 +286,13 @@ fn Meeting.turn_flag(self, about: Naming?) -> Flag {
 
 // Returns the target of the pending question at this index, if it's a procedural motion with one.
 pub fn Meeting.target(self, index: Size) -> read Question? {
-  @floor.questions[try procedure.target(@floor.questions[index], @floor.questions[..index])]
+  question = @floor.questions[index]
+  :procedural(moved) = question.kind else return none
+  if procedure.pending_target(moved, @floor.questions[..index]) is some(beneath) {
+    return @floor.questions[beneath]
+  }
+
+  @archive.records[try @archive.target(question)].motion
 }
 
 // What's wrong with the innermost question itself. It's asked again at the vote, because an
@@ -294,6 +300,14 @@ pub fn Meeting.target(self, index: Size) -> read Question? {
 fn Meeting.defect(self) -> Flag? {
   if @floor.misfit() is some(misfit) { return :misfit(misfit) }
   :unknown_category(try @orders.unknown_category(try @floor.questions.last()?.kind))
+}
+
+// Returns the innermost question's procedure, if it had a target when it was moved and now has
+// none.
+fn Meeting.lost_target(self) -> Procedure? {
+  question = try @floor.questions.last()
+  :procedural(moved) = question.kind else return none
+  if question.goes_back_to is not none and @archive.target(question) is none { moved } else { none }
 }
 
 fn Meeting.propose(edit self, proposal: Proposal, offset: Size) -> List<Flag> {
@@ -312,11 +326,15 @@ fn Meeting.propose(edit self, proposal: Proposal, offset: Size) -> List<Flag> {
     raised.push(:debate_closed)
   }
 
-  @floor.open(Question { kind, words: proposal.words, mover: proposal.mover, moved_at: offset })
-  if kind is :procedural(moved) and @target(@floor.questions.size - 1) is none {
-    raised.push(:no_target(moved))
+  var question = Question { kind, words: proposal.words, mover: proposal.mover, moved_at: offset }
+  if kind is :procedural(moved) and procedure.pending_target(moved, @floor.questions) is none {
+    match @archive.find(moved) {
+      some(index) => question.goes_back_to = @archive.records[index].motion.moved_at
+      none => raised.push(:no_target(moved))
+    }
   }
 
+  @floor.open(question)
   if proposal.unclear is some(unclear) { raised.push(:unclear(unclear)) }
   if @defect() is some(defect) { raised.push(defect) }
   if proposal.mover is some(mover) {
@@ -348,6 +366,7 @@ fn Meeting.vote(edit self, about: Naming?, ballot: Ballot, offset: Size) -> Effe
     }
 
     if @defect() is some(defect) { raised.push(defect) }
+    if @lost_target() is some(moved) { raised.push(:no_target(moved)) }
   }
 
   var effect = @settle(about, :voted(Vote { ballot, threshold, house, verdict }), offset)

@@ -1,8 +1,9 @@
 // Procedural motions, which act on another question and are never decisions themselves.
 import ./archive { Archive, Record }
 import ./floor { Floor, Question }
+import ./wording { Word }
 
-pub type Purpose = close | set_aside
+pub type Purpose = close | set_aside | resume
 
 pub table Verb | phrase: Str    | participle: Str | purpose: Purpose {
   close_debate | "close debate" | "closed"        | :close
@@ -10,26 +11,27 @@ pub table Verb | phrase: Str    | participle: Str | purpose: Purpose {
   defer        | "defer"        | "deferred"      | :set_aside
   postpone     | "postpone"     | "postponed"     | :set_aside
   refer        | "refer"        | "referred"      | :set_aside
+  resume       | "resume"       | "resumed"       | :resume
 }
 
 // How the motion names its target.
-pub type Aim = unstated | the_motion | the_amendment
+pub type Aim = unstated | the_motion | the_amendment | quoted(List<Word>)
 
 // This is read when the motion is moved, so amending its words doesn't change what it does.
 pub data Procedure { verb: Verb, aim: Aim }
 
-// Returns where the target of this question is, if it's a procedural motion that has one.
-pub fn target(question: Question, beneath: [Question]) -> Size? {
-  :procedural(procedure) = question.kind else return none
-  if procedure.aim is :the_amendment { return none }
+// Returns which of the questions beneath it a procedural motion is aimed at, if any.
+pub fn pending_target(moved: Procedure, beneath: [Question]) -> Size? {
+  if moved.aim is :the_amendment { return none }
 
-  match procedure.verb.purpose {
+  match moved.verb.purpose {
     :close => {
       next = try beneath.last()
-      if procedure.aim is :the_motion and not next.kind.is_motion() { return none }
+      if moved.aim is :the_motion and not next.kind.is_motion() { return none }
       beneath.size - 1
     }
     :set_aside => beneath.find_last_where(pending => pending.kind is :motion(_))
+    :resume => none
   }
 }
 
@@ -41,9 +43,9 @@ pub fn carry_out(
   edit pending: Floor,
   edit past: Archive,
 ) -> Purpose? {
-  :procedural(procedure) = question.kind else return none
-  index = try target(question, pending.questions)
-  match procedure.verb.purpose {
+  :procedural(moved) = question.kind else return none
+  index = try (pending_target(moved, pending.questions) else past.target(question))
+  match moved.verb.purpose {
     :close => pending.close_debate()
     :set_aside => {
       (motion, on_top) = pending.remove_from(index)
@@ -53,7 +55,12 @@ pub fn carry_out(
         state: :set_aside(:motion(question.words), on_top),
       })
     }
+    :resume => {
+      record = past.remove(index)
+      :set_aside(_, on_top) = record.state
+      pending.restore(record.motion, on_top)
+    }
   }
 
-  procedure.verb.purpose
+  moved.verb.purpose
 }

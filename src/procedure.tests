@@ -2,6 +2,7 @@
 import ./briefing
 import ./decisions
 import ./describe
+import ./document { Document }
 import ./review { Review }
 
 // What's added to this begins on line 3.
@@ -268,4 +269,105 @@ test "a vote that set nothing aside isn't repeated" {
     each("to table. Lost 2-3.", "to table the amendment. Carried.", "to close debate. Carried.")
   expect flags("Lee moved {vote}\nThe motion was tabled.").any(flag => flag.starts_with("4:"))
   expect pending("Lee moved {vote} The motion was deferred.").is_empty()
+}
+
+const tabled_and_resumed = """
+  Chen moved to replace "red" with "blue".
+  Lee moved to table the motion. The motion to table carried 3-2.
+  Berg moved that we paint the hall. Carried 6-0.
+  Okafor left.
+  Lee moved to take from the table "red bus". Carried 4-0.
+  The amendment carried 3-1.
+  The motion carried 4-0.
+  """
+
+test "a motion is resumed with its amendment, and isn't FLAGGED for business in between" {
+  lines = tabled_and_resumed.lines()
+  expect pending(lines[..2].join("\n")).is_empty()
+  expect pending(lines[..5].join("\n")) == ["“that we buy a red bus”", "Replace “red” with “blue”"]
+  expect report(tabled_and_resumed) == """
+    Decisions
+
+    1. “that we paint the hall”
+       Motion (Berg) carried 6–0 (4 needed), line 5
+       FLAGGED: see line 5
+
+    2. “that we buy a blue bus”
+       Motion (Ruiz) carried 4–0 (3 needed), line 9
+
+    Flags
+    Line 5: Too many votes: 6 counted, but 5 present
+
+    """
+}
+
+test "correcting the vote to table leaves nothing to resume" {
+  var minutes = Document(red_bus + tabled_and_resumed)
+  minutes.apply(:move_to(minutes.text.cut_text("\nBerg moved").0.size))
+  for _ in "carried 3-2.".chars { minutes.apply(:input(:key(:backspace, :plain))) }
+  minutes.apply(:input(:paste("was lost 2-3.")))
+  expect decisions.report_text(minutes.review.value) == """
+    Decisions
+
+    1. “that we paint the hall”
+       Motion (Berg) carried 6–0 (4 needed), line 5
+       FLAGGED: see line 5
+
+    2. “that we buy a blue bus”
+       Motion (Ruiz) carried 4–0 (3 needed), line 9
+       FLAGGED: see line 5, line 7
+
+    Flags
+    Line 5: Too many votes: 6 counted, but 5 present
+    Line 7: Does nothing: a motion to resume has no single target with “red bus” in it
+
+    """
+}
+
+const two_deferred =
+  "The motion was deferred. Berg moved that we buy a tram. The motion was deferred."
+
+test "what's resumed goes on top of anything pending" {
+  (aim, resumed): (Str, List<Text>) = each(
+    ("the motion", ["“that we buy a tram”"]),
+    (`"red"`, ["“that we buy a red bus”"]),
+    (`"we buy"`, []),
+    (`"Red"`, []),
+    (`"ram"`, []),
+    (`""`, []),
+  )
+  minutes = "{two_deferred} Lee moved that we walk. Chen moved to resume {aim}. Carried 5-0."
+  expect pending(minutes) == ["“that we walk”"] + resumed
+  expect flags(minutes).is_empty() != resumed.is_empty()
+}
+
+test "a motion that's resumed keeps its kind and its closed debate, under the rules at its vote" {
+  minutes = """
+    Withdrawn. Budget motions need 20%. Berg moved a budget motion that we pay now.
+    Lee moved to close debate. Carried 5-0. The motion was deferred.
+    Budget motions need 80%. Lee moved to resume the motion. Carried 5-0.
+    Chen moved to strike "now". Withdrawn. Vote: 3-2.
+    """
+  expect results(minutes).last() == "Motion (Berg) lost 3–2 (4 needed)"
+  expect flags(minutes) == ["6: Debate was closed on the question that this amends"]
+}
+
+test "a motion to resume keeps its target, and does nothing if that has gone" {
+  opening = "{two_deferred} Chen moved to resume the motion."
+  walk = "Lee moved that we walk. The motion was deferred."
+  expect pending("{opening} {walk} Carried 5-0.") == ["“that we buy a tram”"]
+
+  minutes = "{opening} Lee moved to resume \"tram\". Carried 5-0. Lost 0-5.\nCarried 5-0."
+  expect pending(minutes).is_empty()
+  expect flags(minutes) == ["4: Does nothing: a motion to resume has no target here"]
+}
+
+test "a flag on a motion to resume marks only its target" {
+  minutes = """
+    {two_deferred}
+    Patel moved to resume "bus". Lost 1-4.
+    Lee moved to resume "tram". Carried 5-0. Carried 5-0.
+    Lee moved to resume "bus". Carried 5-0. Carried 5-0.
+    """
+  expect decisions.adopted(Review(red_bus + minutes)).map(made => made.flagged_lines) == [[], [4]]
 }

@@ -55,6 +55,14 @@ pub spec fn occurs_only_at(words: [Word], phrase: [Word], at: Int) -> Bool {
     and every other in 0..words.size { other == at or not occurs_at(words, phrase, other) }
 }
 
+pub fn contains(words: [Word], phrase: [Word]) -> Bool {
+  for at in 0..words.size {
+    if 0 < phrase.size <= words.size - at and words[at..at + phrase.size] == phrase { return true }
+  }
+
+  false
+}
+
 fn find_once(words: [Word], phrase: [Word]) -> Size {
   claim if succeeds { occurs_only_at(words, phrase, result) }
   claim if fails {

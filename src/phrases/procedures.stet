@@ -1,6 +1,7 @@
 // Tells a procedural motion, such as "to close debate", from an ordinary one by its wording.
 import ../procedure { Aim, Procedure, Verb }
 import ../sentences { Span, vocabulary }
+import ../wording
 import ./amendments
 
 const determiners = vocabulary("the this his her their main original substantive")
@@ -40,6 +41,7 @@ pub fn leading_verb(words: Span) -> (Verb, Span)? {
     if words.after(verb.phrase) is some(rest) { return (verb, rest) }
   }
 
+  if words.after("take from the table") is some(rest) { return (:resume, rest) }
   (:close_debate, try words.after("close the debate"))
 }
 
@@ -50,6 +52,11 @@ pub fn read_aim(verb: Verb, words: Span) -> Aim? {
     :set_aside => {
       (aim, rest) = leading_name(words) else (Aim.unstated, words)
       if is_when_or_where(rest) { aim } else { none }
+    }
+    :resume => if words.size() == 1 and words.quoted(0) is some(quotation) {
+      :quoted(wording.split(quotation))
+    } else {
+      whole_name(words)
     }
   }
 }

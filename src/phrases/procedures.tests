@@ -58,6 +58,16 @@ test "a motion to set aside can say what, and until when or where to" {
   expect_procedure("that {name} be {participle}{rest}", verb, aim)
 }
 
+test "a motion that goes back names “the motion”, or quotes it" {
+  (phrase, verb): (Str, Verb) = each(("resume", :resume), ("take from the table", :resume))
+  expect_procedure("to {phrase} the motion", verb, :the_motion)
+  expect_procedure("to {phrase} the amendment", verb, :the_amendment)
+  expect_procedure("to {phrase} \"25 A\"", verb, :quoted(wording.split("25 A")))
+  for rest in ["", " the survey", " the motion on parking", ` "red" and "blue"`] {
+    expect proposal("Lee moved to {phrase}{rest}.").kind == :motion("")
+  }
+}
+
 test "naming anything else makes an ordinary motion" {
   text = each(
     "to close the depot",
