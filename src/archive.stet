@@ -1,5 +1,6 @@
 // The ordinary motions that have left the floor, and that a procedural motion may go back to.
 import ./floor { Question }
+import ./meeting { Vote }
 import ./procedure { Procedure, Purpose, Verb }
 import ./wording { Word }
 
@@ -7,15 +8,25 @@ import ./wording { Word }
 pub type Means = motion(List<Word>) | declaration(Verb)
 
 // `on_top` is what was pending on top of the motion, innermost last.
-pub type State = set_aside(Means, on_top: List<Question>)
+pub type State = set_aside(Means, on_top: List<Question>) | voted(Vote)
 
 // `left_at` is the offset in the minutes of the sentence that took the motion off the floor.
 pub data Record { motion: Question, left_at: Size, state: State }
 
+// What returns to the floor if this motion is brought back. One that was voted on is open to
+// amendment again.
+pub fn Record.questions(self) -> List<Question> {
+  match @state {
+    :set_aside(_, on_top) => [@motion] + on_top
+    else => [Question { ..@motion, is_debate_closed: false }]
+  }
+}
+
 fn Record.is_possible_target(self, purpose: Purpose) -> Bool {
   match purpose {
     :close | :set_aside => false
-    :resume => true
+    :resume => @state is :set_aside(..)
+    :reconsider => @state is :voted(_)
   }
 }
 

@@ -1,4 +1,6 @@
-// The list of decisions: each motion that carried, in the wording that it had by then.
+// The list of decisions: each motion that carried and wasn't then reconsidered, in the wording that
+// it had at its vote.
+import ./archive { Record }
 import ./describe
 import ./floor { Question }
 import ./meeting { Meeting, Settlement }
@@ -9,22 +11,10 @@ import ./review { Entry, Review }
 // because a doubtful vote on an amendment makes the wording doubtful too.
 pub data Decision { settlement: Settlement, line: Size, flagged_lines: List<Size> }
 
-fn adopted_motion(entry: Entry) -> Settlement? {
-  claim result
-    == if entry.effect.settlement is some(settled)
-        and settled.question.kind is :motion(_)
-        and settled.has_carried() {
-          entry.effect.settlement
-        } else {
-          none
-        }
-
-  settlement = try entry.effect.settlement
-  if settlement.question.kind is :motion(_) and settlement.has_carried() {
-    settlement
-  } else {
-    none
-  }
+fn adopted_motion(record: Record) -> Settlement? {
+  :voted(vote) = record.state else return none
+  if vote.verdict.outcome is :lost { return none }
+  Settlement { question: record.motion, degree: 0, fate: :voted(vote) }
 }
 
 // The motion that was moved at this offset is pending, or one that goes back to it is.
@@ -53,7 +43,7 @@ pub spec fn has_lines_of(decision: Decision, vote: Entry, minutes: Review) -> Bo
 
 pub fn adopted(minutes: Review) -> List<Decision> {
   claim result.map(decision => decision.settlement)
-    == minutes.entries.filter_map(entry => adopted_motion(entry))
+    == minutes.at_end.archive.records.filter_map(record => adopted_motion(record))
 
   claim every decision in result {
     any vote in minutes.entries {
@@ -70,9 +60,13 @@ pub fn adopted(minutes: Review) -> List<Decision> {
   }
 
   var decisions = List<Decision>()
-  for entry in minutes.entries {
-    settlement = adopted_motion(entry) else continue
-    decisions.push(Decision { settlement, line: entry.line + 1, flagged_lines: [] })
+  for record in minutes.at_end.archive.records {
+    settlement = adopted_motion(record) else continue
+    decisions.push(Decision {
+      settlement,
+      line: minutes.line_of(record.left_at),
+      flagged_lines: [],
+    })
   }
 
   lines = flagged_lines(minutes, decisions.map(decision => decision.settlement.question.moved_at))
@@ -148,7 +142,7 @@ fn set_aside(minutes: Review) -> List<Paragraph> {
   indent = "   "
   var listed = List<Paragraph>()
   for record in minutes.at_end.archive.records {
-    :set_aside(means, on_top) = record.state
+    :set_aside(means, on_top) = record.state else continue
     listed.push(titled(record.motion, 0))
     var degree: Size = 0
     for question in on_top {

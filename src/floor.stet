@@ -142,12 +142,11 @@ pub fn Floor.remove_from(edit self, index: Size) -> (Question, List<Question>) {
   (@questions.remove(index), on_top)
 }
 
-// Puts back what `remove_from` took, on top of anything that's pending.
-pub fn Floor.restore(edit self, take motion: Question, take on_top: List<Question>) {
-  require motion.kind is :motion(_)
+// Puts a motion back, with what was on top of it, on top of anything that's pending.
+pub fn Floor.restore(edit self, take returning: List<Question>) {
+  require returning.first()?.kind is some(:motion(_))
 
-  @questions.push(motion)
-  @questions.append(on_top)
+  @questions.append(returning)
 }
 
 // Returns why the innermost question couldn't be applied, if it's an amendment that doesn't fit.

@@ -62,6 +62,17 @@ fn Settlement.takes_procedural_effect(self) -> Bool {
   @question.kind is :procedural(_) and @has_carried()
 }
 
+// Returns none for a question that can never come back.
+fn Settlement.archived_as(self) -> archive.State? {
+  if @question.kind is not :motion(_) { return none }
+
+  match @fate {
+    :voted(vote) => :voted(vote)
+    :set_aside(verb) => :set_aside(:declaration(verb), [])
+    :dropped(_) => none
+  }
+}
+
 pub type Meeting {
   pub readonly roll: Roll,
   pub readonly orders: StandingOrders,
@@ -393,8 +404,7 @@ fn Meeting.settle(edit self, about: Naming?, fate: Fate, offset: Size) -> Effect
   if settlement.takes_procedural_effect() {
     done = procedure.carry_out(settlement.question, offset, edit @floor, edit @archive)
     @has_just_set_aside = done == :set_aside
-  } else if fate is :set_aside(verb) {
-    state: archive.State = :set_aside(:declaration(verb), [])
+  } else if settlement.archived_as() is some(state) {
     @archive.add(Record { motion: settlement.question, left_at: offset, state })
   }
 

@@ -3,7 +3,7 @@ import ./archive { Archive, Record }
 import ./floor { Floor, Question }
 import ./wording { Word }
 
-pub type Purpose = close | set_aside | resume
+pub type Purpose = close | set_aside | resume | reconsider
 
 pub table Verb | phrase: Str    | participle: Str | purpose: Purpose {
   close_debate | "close debate" | "closed"        | :close
@@ -12,6 +12,7 @@ pub table Verb | phrase: Str    | participle: Str | purpose: Purpose {
   postpone     | "postpone"     | "postponed"     | :set_aside
   refer        | "refer"        | "referred"      | :set_aside
   resume       | "resume"       | "resumed"       | :resume
+  reconsider   | "reconsider"   | "reconsidered"  | :reconsider
 }
 
 // How the motion names its target.
@@ -31,7 +32,7 @@ pub fn pending_target(moved: Procedure, beneath: [Question]) -> Size? {
       beneath.size - 1
     }
     :set_aside => beneath.find_last_where(pending => pending.kind is :motion(_))
-    :resume => none
+    :resume | :reconsider => none
   }
 }
 
@@ -55,11 +56,7 @@ pub fn carry_out(
         state: :set_aside(:motion(question.words), on_top),
       })
     }
-    :resume => {
-      record = past.remove(index)
-      :set_aside(_, on_top) = record.state
-      pending.restore(record.motion, on_top)
-    }
+    :resume | :reconsider => pending.restore(past.remove(index).questions())
   }
 
   moved.verb.purpose

@@ -371,3 +371,72 @@ test "a flag on a motion to resume marks only its target" {
     """
   expect decisions.adopted(Review(red_bus + minutes)).map(made => made.flagged_lines) == [[], [4]]
 }
+
+test "a motion that's reconsidered can be amended, and its earlier decision leaves the list" {
+  minutes = """
+    Carried 3-2.
+    Lee moved that we buy a tram. Lost 2-3.
+    Chen moved to reconsider "red bus". Carried 4-1.
+    Berg moved to strike "red". Carried 5-0. The motion carried 5-0.
+    Okafor moved to reconsider "tram". Carried 3-2. The motion carried 3-2.
+    """
+  expect report(minutes) == """
+    Decisions
+
+    1. “that we buy a bus”
+       Motion (Ruiz) carried 5–0 (3 needed), line 6
+
+    2. “that we buy a tram”
+       Motion (Lee) carried 3–2 (3 needed), line 7
+
+    """
+  expect report(minutes.lines()[..3].join("\n")) == """
+    Decisions
+    None.
+
+    Still pending
+    Motion (Ruiz): “that we buy a red bus”
+
+    """
+}
+
+test "a motion that's reconsidered is open to amendment, though debate was closed" {
+  minutes = """
+    Lee moved to close debate. Carried 5-0. Lost 2-3.
+    Chen moved to reconsider the motion. Carried 4-1. Berg moved to strike "red".
+    """
+  expect flags(minutes).is_empty()
+}
+
+test "only an ordinary motion that was voted on can be reconsidered" {
+  before = each(
+    "Withdrawn.",
+    "The motion was deferred.",
+    "Lee moved to table. Lost 1-4.",
+    `Lee moved to strike "red". Lost 1-4.`,
+  )
+  minutes = "{before} Chen moved to reconsider the motion. Carried 5-0."
+  expect flags(minutes) == ["3: Does nothing: a motion to reconsider has no target here"]
+  expect pending(minutes) == pending(before)
+}
+
+test "a quotation has to single out the same motion at the vote" {
+  minutes = """
+    Lost 2-3. Chen moved to reconsider "bus".
+    Lee moved that we sell a bus. Lost 1-4.
+    Carried 5-0.
+    """
+  expect flags(minutes)
+    == ["5: Does nothing: a motion to reconsider has no single target with “bus” in it"]
+  expect pending(minutes).is_empty()
+}
+
+test "a decision stays FLAGGED for the time before it was reconsidered" {
+  minutes = """
+    Carried 6-0.
+    Patel left.
+    Chen moved to reconsider the motion. Carried 6-0.
+    Carried 5-0.
+    """
+  expect decisions.adopted(Review(red_bus + minutes)).map(made => made.flagged_lines) == [[3, 5]]
+}
