@@ -8,7 +8,7 @@ import ./wording { Word }
 pub type Means = motion(List<Word>) | declaration(Verb)
 
 // `on_top` is what was pending on top of the motion, innermost last.
-pub type State = set_aside(Means, on_top: List<Question>) | voted(Vote)
+pub type State = set_aside(Means, on_top: List<Question>) | voted(Vote) | rescinded(Vote, at: Size)
 
 // `left_at` is the offset in the minutes of the sentence that took the motion off the floor.
 pub data Record { motion: Question, left_at: Size, state: State }
@@ -27,6 +27,7 @@ fn Record.is_possible_target(self, purpose: Purpose) -> Bool {
     :close | :set_aside => false
     :resume => @state is :set_aside(..)
     :reconsider => @state is :voted(_)
+    :rescind => @state is :voted(vote) and vote.verdict.outcome is :carried
   }
 }
 
@@ -42,6 +43,11 @@ pub fn Archive.new() -> Archive {
 pub fn Archive.add(edit self, take record: Record) { @records.push(record) }
 
 pub fn Archive.remove(edit self, index: Size) -> Record { @records.remove(index) }
+
+pub fn Archive.rescind(edit self, index: Size, offset: Size) {
+  :voted(vote) = @records[index].state else panic("only a decision is a target for rescinding")
+  @records[index].state = :rescinded(vote, offset)
+}
 
 // Returns the one record that a procedural motion would be aimed at, if it were moved now.
 pub fn Archive.find(self, moved: Procedure) -> Size? {

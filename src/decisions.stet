@@ -9,10 +9,15 @@ import ./review { Entry, Review }
 
 // Lines count from 1. A flag on anything that's pending with a motion is among its `flagged_lines`,
 // because a doubtful vote on an amendment makes the wording doubtful too.
-pub data Decision { settlement: Settlement, line: Size, flagged_lines: List<Size> }
+pub data Decision {
+  settlement: Settlement,
+  line: Size,
+  rescinded_line: Size?,
+  flagged_lines: List<Size>,
+}
 
 fn adopted_motion(record: Record) -> Settlement? {
-  :voted(vote) = record.state else return none
+  :voted(vote) | :rescinded(vote, _) = record.state else return none
   if vote.verdict.outcome is :lost { return none }
   Settlement { question: record.motion, degree: 0, fate: :voted(vote) }
 }
@@ -65,6 +70,7 @@ pub fn adopted(minutes: Review) -> List<Decision> {
     decisions.push(Decision {
       settlement,
       line: minutes.line_of(record.left_at),
+      rescinded_line: if record.state is :rescinded(_, at) { minutes.line_of(at) } else { none },
       flagged_lines: [],
     })
   }
@@ -125,6 +131,10 @@ fn Decision.paragraphs(self, number: Int) -> List<Paragraph> {
       text: "{describe.settlement(@settlement)}, line {@line}",
     },
   ]
+  if @rescinded_line is some(line) {
+    listed.push(Paragraph { tone: :warning, marker: indent, text: "RESCINDED, line {line}" })
+  }
+
   if not @flagged_lines.is_empty() {
     lines = @flagged_lines.map(line => "line {line}").join(", ")
     listed.push(Paragraph { tone: :warning, marker: indent, text: "FLAGGED: see {lines}" })

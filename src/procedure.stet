@@ -3,7 +3,7 @@ import ./archive { Archive, Record }
 import ./floor { Floor, Question }
 import ./wording { Word }
 
-pub type Purpose = close | set_aside | resume | reconsider
+pub type Purpose = close | set_aside | resume | reconsider | rescind
 
 pub table Verb | phrase: Str    | participle: Str | purpose: Purpose {
   close_debate | "close debate" | "closed"        | :close
@@ -13,6 +13,7 @@ pub table Verb | phrase: Str    | participle: Str | purpose: Purpose {
   refer        | "refer"        | "referred"      | :set_aside
   resume       | "resume"       | "resumed"       | :resume
   reconsider   | "reconsider"   | "reconsidered"  | :reconsider
+  rescind      | "rescind"      | "rescinded"     | :rescind
 }
 
 // How the motion names its target.
@@ -32,7 +33,7 @@ pub fn pending_target(moved: Procedure, beneath: [Question]) -> Size? {
       beneath.size - 1
     }
     :set_aside => beneath.find_last_where(pending => pending.kind is :motion(_))
-    :resume | :reconsider => none
+    :resume | :reconsider | :rescind => none
   }
 }
 
@@ -57,6 +58,7 @@ pub fn carry_out(
       })
     }
     :resume | :reconsider => pending.restore(past.remove(index).questions())
+    :rescind => past.rescind(index, offset)
   }
 
   moved.verb.purpose

@@ -440,3 +440,48 @@ test "a decision stays FLAGGED for the time before it was reconsidered" {
     """
   expect decisions.adopted(Review(red_bus + minutes)).map(made => made.flagged_lines) == [[3, 5]]
 }
+
+test "a decision that's rescinded stays listed, and is marked" {
+  minutes = """
+    Carried 3-2.
+    Lee moved that we buy a blue bus. Carried 4-1.
+    Chen moved to rescind "bus". Carried 5-0.
+    Chen moved to rescind "red". Carried 4-1.
+    Berg moved to rescind the motion. Lost 1-4.
+    """
+  expect panel(minutes.trim_suffix(" Lost 1-4.")).has("Target: “that we buy a blue bus”")
+  expect report(minutes) == """
+    Decisions
+
+    1. “that we buy a red bus”
+       Motion (Ruiz) carried 3–2 (3 needed), line 3
+       RESCINDED, line 6
+
+    2. “that we buy a blue bus”
+       Motion (Lee) carried 4–1 (3 needed), line 4
+
+    Flags
+    Line 5: Does nothing: a motion to rescind has no single target with “bus” in it
+
+    """
+}
+
+test "a decision that was rescinded is no longer a possible target" {
+  minutes = """
+    Carried 3-2. Lee moved that we buy a blue bus. Carried 4-1.
+    Chen moved to rescind the motion. Carried 4-1.
+    Berg moved to {each("rescind", "reconsider")} {each("the motion", `"bus"`)}.
+    """
+  expect panel(minutes).has("Target: “that we buy a red bus”") and flags(minutes).is_empty()
+}
+
+test "a motion that was lost can't be rescinded" {
+  expect flags("Lost 2-3. Chen moved to rescind the motion. Carried 5-0.")
+    == ["3: Does nothing: a motion to rescind has no target here"]
+}
+
+test "a flag on a motion to rescind marks the decision, however that motion ends" {
+  minutes = "Carried 3-2.\nPatel left.\nChen moved to rescind the motion.\nPatel left.\n"
+    + each("Carried 5-0.\nPatel left.", "Lost 0-5.\nPatel left.", "")
+  expect decisions.adopted(Review(red_bus + minutes)).map(made => made.flagged_lines) == [[6]]
+}

@@ -53,7 +53,8 @@ pub fn read_aim(verb: Verb, words: Span) -> Aim? {
       (aim, rest) = leading_name(words) else (Aim.unstated, words)
       if is_when_or_where(rest) { aim } else { none }
     }
-    :resume | :reconsider => if words.size() == 1 and words.quoted(0) is some(quotation) {
+    :resume | :reconsider | :rescind => if words.size() == 1
+        and words.quoted(0) is some(quotation) {
       :quoted(wording.split(quotation))
     } else {
       whole_name(words)

@@ -59,8 +59,12 @@ test "a motion to set aside can say what, and until when or where to" {
 }
 
 test "a motion that goes back names “the motion”, or quotes it" {
-  (phrase, verb): (Str, Verb) =
-    each(("resume", :resume), ("take from the table", :resume), ("reconsider", :reconsider))
+  (phrase, verb): (Str, Verb) = each(
+    ("resume", :resume),
+    ("take from the table", :resume),
+    ("reconsider", :reconsider),
+    ("rescind", :rescind),
+  )
   expect_procedure("to {phrase} the motion", verb, :the_motion)
   expect_procedure("to {phrase} the amendment", verb, :the_amendment)
   expect_procedure("to {phrase} \"25 A\"", verb, :quoted(wording.split("25 A")))
