@@ -20,6 +20,24 @@ type Step =
   | vote_on(Depth, Few, Few, Writing)
   | withdraw_at(Depth)
   | withdraw(Dropping)
+  | move_to(Verb, Aim)
+  // "The motion was deferred", or with false, "was tabled".
+  | put_off(Bool)
+
+table Verb   | text: Str {
+  close      | "close debate"
+  lay        | "table"
+  refer      | "refer"
+  resume     | "resume"
+  reconsider | "reconsider"
+  rescind    | "rescind"
+}
+
+fn Verb.goes_back(self) -> Bool { self is :resume | :reconsider | :rescind }
+
+// A quotation is the first word of one of the motions that have left, or one that most motions
+// have.
+type Aim = the_motion | the_amendment | own_word(Few) | common_word
 
 // How the clerk ends the innermost question without naming it.
 table Dropping | text: Str {
@@ -34,6 +52,7 @@ type Rule =
   | quorum_of_members(Fraction)
   | for_motions(Adjective, Category, Fraction, Whole)
   | for_amendments(Fraction, Whole)
+  | for_verb(Verb, Fraction, Whole)
 
 type Category = ordinary | budget | procedural
 
@@ -79,6 +98,8 @@ fn Rule.text(self) -> Text {
     :for_motions(adjective, category, fraction, whole) =>
       "All {adjective.text}{category.name} motions need {fraction.text} of {whole.text}"
     :for_amendments(fraction, whole) => "Amendments need {fraction.text} of {whole.text}"
+    :for_verb(verb, fraction, whole) =>
+      "Motions to {verb.text} need {fraction.text} of {whole.text}"
   }
 }
 
@@ -136,27 +157,39 @@ fn Check.is_flagged(self) -> Bool {
   @has_too_many_votes or @lacks_quorum or @is_misdeclared or @is_not_unanimous or @is_refused
 }
 
-type Kind = motion(Category) | edit_at | strike
+type Kind = motion(Category) | procedural(Verb) | edit_at | strike
 
-// Every word is unique. An amendment puts `words` at `at` in its target, in place of `removed`
-// words. One that strikes looks for its own `words` instead.
+// No word is twice in a question. An amendment puts `words` at `at` in its target, in place of
+// `removed` words. One that strikes looks for its own `words` instead.
 type Pending {
   kind: Kind,
   words: List<Text>,
   at: Size = 0,
   removed: Size = 0,
-  flagged_lines: List<Size> = [],
+  id: Size = 0,
+  is_closed: Bool = false,
+  // A procedural motion has the id of its target, and any word that it quoted.
+  target: Size? = none,
+  quoted: Text? = none,
 }
 
-type Adopted { words: Text, line: Size, flagged_lines: List<Size> }
+// A motion that has left the floor, with any questions that were on top of it.
+type Gone { questions: List<Pending>, line: Size, standing: Standing }
+type Standing = set_aside | carried | lost | rescinded(line: Size)
+
+type Adopted { words: Text, line: Size, rescinded_line: Size?, flagged_lines: List<Size> }
 
 type Model {
   minutes: Text = "Present: Ana, Ben, Cy, Di, Ed.\n",
   rules: List<Rule> = [],
   away: Set<Person> = Set(),
   pending: List<Pending> = [],
-  adopted: List<Adopted> = [],
+  gone: List<Gone> = [],
+  flagged_lines: Map<Size, List<Size>> = Map(),
+  all_flagged_lines: List<Size> = [],
   checks: List<Check> = [],
+  // Where the last vote that set a motion aside ends in the minutes.
+  set_aside_end: Size? = none,
   // The form of the last vote, the depth that it's about, and where it ends in the minutes.
   last_vote: (Form, Size?, Size)? = none,
 }
@@ -164,7 +197,7 @@ type Model {
 fn Model.take_step(edit self, step: Step) {
   fresh: List<Text> = ["x{@minutes.size}", "y{@minutes.size}"]
   words = fresh.join(" ")
-  target: List<Text> = @pending.last()?.words else []
+  target = (@pending.last()?.words else []).filter(word => not word.starts_with("\""))
   match step {
     :come_or_go(person) => if @away.swap_remove(person) {
       @minutes.add("{person.name} returned. ")
@@ -181,6 +214,8 @@ fn Model.take_step(edit self, step: Step) {
     :vote_on(depth, ayes, noes, writing) => @vote(depth, ayes, noes / 2, 0, writing.named_first())
     :withdraw_at(depth) => @withdraw(depth)
     :withdraw(dropping) => if @pending.pop() is not none { @minutes.add("{dropping.text}. ") }
+    :move_to(verb, aim) => @move_to(verb, aim)
+    :put_off(is_deferred) => @put_off(is_deferred)
     :insert(choice) if not target.is_empty() => {
       at = choice % target.size
       question = Pending { kind: :edit_at, words: fresh, at }
@@ -204,19 +239,116 @@ fn Model.take_step(edit self, step: Step) {
 
       kind = adjective.text + if category is :ordinary { "" } else { "{category.name} " }
       label = if kind.is_empty() { "" } else { "a {kind}motion " }
-      question = Pending { kind: :motion(category), words: fresh }
-      @move(:ana, question, "{label}\"{words}\". There was a debate.\n")
+      question = Pending { kind: :motion(category), words: fresh + ["bus"] }
+      @move(:ana, question, "{label}\"{words} bus\". There was a debate.\n")
     }
   }
 }
 
 fn Model.depth(self) -> Size? {
-  @pending.reversed().find_where(question => question.kind is :motion(_))
+  @pending.reversed().find_where(question => question.kind is :motion(_) | :procedural(_))
 }
 
-// A flag marks every question that's pending. Lines are given from 0, and shown from 1.
+// A flag marks every question that's pending, and the target of any. Lines are given from 0, and
+// shown from 1.
 fn Model.flag(edit self, line: Size) {
-  for edit question in @pending { question.flagged_lines.push_unique(line + 1) }
+  @all_flagged_lines.push_unique(line + 1)
+  for question in @pending {
+    for id in [question.id, question.target else question.id] {
+      @flagged_lines.get_or_insert(id, []).push_unique(line + 1)
+    }
+  }
+}
+
+// The ids of the questions that such a motion could be aimed at, with the latest last.
+fn Model.possible_targets(self, verb: Verb, quoted: Text?) -> List<Size> {
+  if verb is :close { return @pending.map(question => question.id) }
+  if not verb.goes_back() {
+    return @pending.filter(question => question.kind is :motion(_)).map(question => question.id)
+  }
+
+  @gone
+    .filter(
+      gone => (verb, gone.standing) is (:resume, :set_aside)
+        | (:reconsider, :carried | :lost)
+        | (:rescind, :carried)
+    )
+    .filter(gone => quoted is none or quoted is some(word) and gone.questions[0].words.has(word))
+    .map(gone => gone.questions[0].id)
+}
+
+fn Model.move_to(edit self, verb: Verb, aim: Aim) {
+  quoted: Text? = match aim {
+    :own_word(choice) if verb.goes_back() and not @gone.is_empty() =>
+      @gone[choice % @gone.size].questions[0].words.first() else "tram"
+    :common_word if verb.goes_back() => "bus"
+    else => none
+  }
+
+  object = match (verb, aim, quoted) {
+    (_, _, some(word)) => " \"{word}\""
+    (:close, :the_amendment, _) => " on the amendment"
+    (_, :the_amendment, _) => " the amendment"
+    (:close, _, _) | (:lay, :common_word, _) => ""
+    else => " the motion"
+  }
+
+  possible = @possible_targets(verb, quoted)
+  is_single = aim is not :the_amendment and (quoted is none or possible.size == 1)
+  text = "to {verb.text}{object}"
+  words = text.words().map(word => copy word)
+  target = if is_single { possible.last() } else { none }
+  @move(:ed, Pending { kind: :procedural(verb), words, target, quoted }, "{text}.\n")
+}
+
+fn Model.has_target(self, question: Pending) -> Bool {
+  (:procedural(verb), some(id)) = (question.kind, question.target) else return false
+  possible = @possible_targets(verb, question.quoted)
+  if question.quoted is none { possible.has(id) } else { possible == [id] }
+}
+
+fn Model.carry_out(edit self, verb: Verb, id: Size, line: Size) {
+  if @pending.find_where(question => question.id == id) is some(at) {
+    if verb is :close {
+      @pending[at].is_closed = true
+    } else {
+      @gone.push(Gone { questions: @pending.split_off(at), line: line + 1, standing: :set_aside })
+      @set_aside_end = @minutes.size
+    }
+
+    return
+  }
+
+  at = @gone.find_where(gone => gone.questions[0].id == id) else panic("the target is nowhere")
+  if verb is :rescind {
+    @gone[at].standing = :rescinded(line + 1)
+    return
+  }
+
+  @pending += @gone.remove(at).questions
+  if verb is :reconsider { @pending[@pending.size - 1].is_closed = false }
+}
+
+fn Model.put_off(edit self, is_deferred: Bool) {
+  (line, is_repeat) = (@minutes.count("\n"), @set_aside_end == @minutes.size)
+  @minutes.add("The motion was {if is_deferred { "deferred" } else { "tabled" }}. ")
+  if is_repeat { return }
+
+  if is_deferred and @pending.last()?.kind is some(:motion(_)) {
+    questions = @pending.split_off(@pending.size - 1)
+    @gone.push(Gone { questions, line: line + 1, standing: :set_aside })
+  } else {
+    @flag(line)
+  }
+}
+
+fn Model.adopted(self) -> List<Adopted> {
+  @gone.filter(gone => gone.standing is :carried | :rescinded(_)).map(gone => Adopted {
+    words: gone.questions[0].words.join(" "),
+    line: gone.line,
+    rescinded_line: if gone.standing is :rescinded(line) { line } else { none },
+    flagged_lines: @flagged_lines.get(gone.questions[0].id) else [],
+  })
 }
 
 // Whether the innermost question has no threshold of its own, or strikes what isn't there.
@@ -225,13 +357,19 @@ fn Model.has_defect(self) -> Bool {
   match question.kind {
     :motion(category) => category is not :ordinary and @stated_threshold(question.kind) is none
     :strike => not (question.words is [word] and @pending[@pending.size - 2].words.has(word))
-    :edit_at => false
+    :procedural(_) | :edit_at => false
   }
 }
 
 fn Model.move(edit self, mover: Person, question: Pending, rest_of_sentence: Str) {
-  @pending.push(question)
-  if @away.has(mover) or @has_defect() { @flag(@minutes.count("\n")) }
+  is_improper = match question.kind {
+    :motion(_) => false
+    :procedural(_) => question.target is none
+    :edit_at | :strike => @pending[@pending.size - 1].is_closed
+  }
+
+  @pending.push(Pending { ..question, id: @minutes.size })
+  if @away.has(mover) or @has_defect() or is_improper { @flag(@minutes.count("\n")) }
   @minutes.add("Cllr {mover.name} moved {rest_of_sentence}")
 }
 
@@ -257,7 +395,8 @@ fn Model.stated_threshold(self, kind: Kind) -> (Fraction, Whole)? {
     match rule {
       :for_motions(_, category, fraction, whole) if kind == :motion(category) =>
         return (fraction, whole)
-      :for_amendments(fraction, whole) if kind is not :motion(_) => return (fraction, whole)
+      :for_amendments(fraction, whole) if kind is :edit_at | :strike => return (fraction, whole)
+      :for_verb(verb, fraction, whole) if kind == :procedural(verb) => return (fraction, whole)
       else => {}
     }
   }
@@ -266,8 +405,14 @@ fn Model.stated_threshold(self, kind: Kind) -> (Fraction, Whole)? {
 }
 
 fn Model.is_enough(self, kind: Kind, ayes: Int, noes: Int) -> Bool {
-  ordinary = if kind is :motion(_) { @stated_threshold(:motion(:ordinary)) } else { none }
-  (fraction, whole) = @stated_threshold(kind) else ordinary else (Fraction.majority, Whole.cast)
+  ordinary = @stated_threshold(:motion(:ordinary))
+  fallback = match kind {
+    :motion(_) => ordinary
+    :procedural(_) => @stated_threshold(:motion(:procedural)) else ordinary
+    :edit_at | :strike => none
+  }
+
+  (fraction, whole) = @stated_threshold(kind) else fallback else (Fraction.majority, Whole.cast)
   fraction.is_reached(ayes, match whole {
     :cast => ayes + noes
     :present => @present()
@@ -348,14 +493,26 @@ fn Model.vote(edit self, about: Size?, ayes: Int, noes: Int, abstentions: Int, w
   }
 
   @checks.push(check)
-  if check.is_flagged() or @has_defect() { @flag(line) }
-  if not is_in_turn { return }
+  has_lost_target = @pending.last() is some(put) and put.target is not none and not @has_target(put)
+  is_flagged = check.is_flagged() or @has_defect() or has_lost_target
+  if is_flagged { @flag(line) }
+  if is_in_turn { @settle(has_carried, line) }
 
+  // What a vote brings back is marked by it too.
+  if is_flagged { @flag(line) }
+}
+
+fn Model.settle(edit self, has_carried: Bool, line: Size) {
   question = @pending.remove(@pending.size - 1)
-  if not has_carried { return }
   if question.kind is :motion(_) {
-    words = question.words.join(" ")
-    @adopted.push(Adopted { words, line: line + 1, flagged_lines: question.flagged_lines })
+    standing: Standing = if has_carried { :carried } else { :lost }
+    @gone.push(Gone { questions: [question], line: line + 1, standing })
+    return
+  }
+
+  if not has_carried { return }
+  if question.kind is :procedural(verb) {
+    if question.target is some(id) and @has_target(question) { @carry_out(verb, id, line) }
     return
   }
 
@@ -368,12 +525,48 @@ fn Model.vote(edit self, about: Size?, ayes: Int, noes: Int, abstentions: Int, w
 }
 
 test "the minutes come to what the model says" (rules: List<Rule>, agenda: List<List<Step>>) {
-  var model = Model {}, moments = List<(Size, List<Text>)>()
   strict: List<Rule> = [:fixed_quorum(4), :for_motions(:missing, :ordinary, :two_thirds, :present)]
-  for rule in each(rules, strict) { model.take_step(:state(rule)) }
 
   // Several lists are joined, since one is seldom long enough to stack amendments and settle them.
-  for step in agenda.flat_map(steps => copy steps) {
+  expect_as_modeled(each(rules, strict), agenda.flat_map(steps => copy steps))
+}
+
+// These lean toward what has to come first if a motion is to leave the floor and come back.
+type Round =
+  | anything(Step)
+  | decide(Writing)
+  | debate(Few)
+  | defer
+  | propose(Verb, Aim)
+  | carry(Verb, Aim, Writing)
+  | carry_latest(Verb, Writing)
+  | vote(Writing)
+
+fn Round.steps(self) -> List<Step> {
+  motion: Step = :move(:missing, :ordinary)
+  match self {
+    :anything(step) => [step]
+    :decide(writing) => [
+      motion,
+      :vote(if writing.is_declared_carried { 3 } else { 0 }, 2, 0, writing),
+    ]
+    :debate(choice) => [motion, :replace(choice)]
+    :defer => [:put_off(true)]
+    :propose(verb, aim) => [:move_to(verb, aim)]
+    :carry(verb, aim, writing) => [:move_to(verb, aim), :vote(3, 2, 0, writing)]
+    :carry_latest(verb, writing) => [:move_to(verb, :the_motion), :vote(3, 2, 0, writing)]
+    :vote(writing) => [:vote(3, 2, 0, writing)]
+  }
+}
+
+test "so do minutes that are mostly procedure" (rules: List<Rule>, agenda: List<List<Round>>) {
+  expect_as_modeled(rules, agenda.flat_map(rounds => rounds.flat_map(round => round.steps())))
+}
+
+fn expect_as_modeled(rules: [Rule], steps: [Step]) {
+  var model = Model {}, moments = List<(Size, List<Text>)>()
+  for rule in rules { model.take_step(:state(rule)) }
+  for step in steps {
     model.take_step(step)
     moments.push((model.minutes.size, model.pending.map(question => question.words.join(" "))))
   }
@@ -384,21 +577,30 @@ test "the minutes come to what the model says" (rules: List<Rule>, agenda: List<
     expect pending.map(question => wording.join(question.words)) == expected
   }
 
-  expect model.adopted == decisions.adopted(minutes).map(decision => Adopted {
+  expect model.adopted() == decisions.adopted(minutes).map(decision => Adopted {
     words: wording.join(decision.settlement.question.words),
     line: decision.line,
+    rescinded_line: decision.rescinded_line,
     flagged_lines: decision.flagged_lines,
   })
 
   printed = decisions.report_text(minutes)
   blocks = printed.split_text("\n\n")
-  for at, adopted in model.adopted {
+  for at, adopted in model.adopted() {
     lines = blocks[at + 1].lines()
     flagged = adopted.flagged_lines.map(line => "line {line}").join(", ")
     expect lines[0] == "{at + 1}. “{adopted.words}”"
-    expect lines[2..].join("").trim()
-      == if flagged.is_empty() { "" } else { "FLAGGED: see {flagged}" }
+    expect lines[2..].map(line => line.trim()).join("")
+      == (adopted.rescinded_line.map(line => "RESCINDED, line {line}") else "")
+        + if flagged.is_empty() { "" } else { "FLAGGED: see {flagged}" }
   }
+
+  expect_set_aside(model.gone.filter(gone => gone.standing is :set_aside), blocks)
+
+  var flagged_lines =
+    minutes.entries.filter(entry => entry.is_flagged()).map(entry => entry.line + 1)
+  flagged_lines.dedup()
+  expect flagged_lines == model.all_flagged_lines
 
   votes = minutes.entries.filter(entry => entry.statement is :vote(..))
   expect model.checks == votes.map(entry => Check {
@@ -413,10 +615,28 @@ test "the minutes come to what the model says" (rules: List<Rule>, agenda: List<
   })
 }
 
+// Each question has a line, and then one says how and where they were set aside.
+fn expect_set_aside(expected: [Gone], blocks: [Str]) {
+  lines = (blocks.first_where(block => block.starts_with("Set aside")) else "Set aside").lines()
+  var at: Size = 1
+  for gone in expected {
+    for question in gone.questions {
+      expect lines[at].contains("“{question.words.join(" ")}”")
+      at += 1
+    }
+
+    expect lines[at].ends_with(", line {gone.line}")
+    at += 1
+  }
+
+  expect at == lines.size
+}
+
 const fragments =
   `Ana Ben É left came in stepped out and , . : ( ) " “ ” "bus" "" moved that to amend by`
     + " Motion motions the amendment striking insert after with seconded was withdrawn not carried"
     + " Vote for against no 5 0 - 2/3 % need of Quorum Present After second which it [ ] Jr"
+    + " table tabled deferred be until resume reconsider rescind close debate previous question main On"
 
 test "no jumble of the phrases' words causes a panic" (choices: List<u8>) {
   words = fragments.words().list()
