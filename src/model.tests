@@ -1,5 +1,6 @@
 // Writes the minutes of a random meeting, while a plain model works out what they should come to.
 // The model follows SPEC.md and README.md, and calls none of the program's code.
+import random
 import ./decisions
 import ./review { Review }
 import ./wording
@@ -561,6 +562,44 @@ fn Round.steps(self) -> List<Step> {
 
 test "so do minutes that are mostly procedure" (rules: List<Rule>, agenda: List<List<Round>>) {
   expect_as_modeled(rules, agenda.flat_map(rounds => rounds.flat_map(round => round.steps())))
+}
+
+fn pick<T: Copy>(edit rng: random.Rng, choices: [T]) -> T { copy choices[rng.below(choices.size)] }
+
+fn drawn_round(edit rng: random.Rng) -> Round {
+  (verb, few) = (pick(edit rng, Verb.all), Few(rng.below(6)))
+  aim: Aim = pick(edit rng, [Aim.the_motion, :own_word(few), :common_word])
+  writing = Writing {
+    form: pick(edit rng, Form.all),
+    is_in_counts: rng.chance(0.2),
+    is_declared_carried: rng.chance(0.8),
+    defeat: :lost,
+    is_called_unanimous: false,
+    names_question: (rng.chance(0.2), rng.chance(0.2)),
+    gap: :line_break,
+  }
+
+  pick(edit rng, [
+    Round.anything(:insert(few)),
+    :anything(:come_or_go(:ed)),
+    :decide(writing),
+    :debate(few),
+    :defer,
+    :propose(verb, aim),
+    :carry(verb, aim, writing),
+    :carry_latest(verb, writing),
+    :vote(writing),
+    :vote(writing),
+  ])
+}
+
+// Generated lists are seldom long enough for one motion to come and go several times.
+test "and so do long ones" {
+  for seed in 0..400 {
+    var rng = random.new(u64(seed)), steps = List<Step>()
+    for _ in 0..50 { steps += drawn_round(edit rng).steps() }
+    expect_as_modeled([], steps)
+  }
 }
 
 fn expect_as_modeled(rules: [Rule], steps: [Step]) {
