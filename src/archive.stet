@@ -22,6 +22,10 @@ pub fn Record.questions(self) -> List<Question> {
   }
 }
 
+pub fn Record.is_decision(self) -> Bool {
+  @state is :voted(vote) | :rescinded(vote, _) and vote.verdict.outcome is :carried
+}
+
 fn Record.is_possible_target(self, purpose: Purpose) -> Bool {
   match purpose {
     :close | :set_aside => false

@@ -18,7 +18,7 @@ pub data Decision {
 
 fn adopted_motion(record: Record) -> Settlement? {
   :voted(vote) | :rescinded(vote, _) = record.state else return none
-  if vote.verdict.outcome is :lost { return none }
+  if not record.is_decision() { return none }
   Settlement { question: record.motion, degree: 0, fate: :voted(vote) }
 }
 
@@ -64,20 +64,20 @@ pub fn adopted(minutes: Review) -> List<Decision> {
     }
   }
 
+  records = minutes.at_end.archive.records
+  lines = flagged_lines(
+    minutes,
+    records.filter(record => record.is_decision()).map(record => record.motion.moved_at),
+  )
   var decisions = List<Decision>()
-  for record in minutes.at_end.archive.records {
+  for record in records {
     settlement = adopted_motion(record) else continue
     decisions.push(Decision {
       settlement,
       line: minutes.line_of(record.left_at),
       rescinded_line: if record.state is :rescinded(_, at) { minutes.line_of(at) } else { none },
-      flagged_lines: [],
+      flagged_lines: lines[record.motion.moved_at],
     })
-  }
-
-  lines = flagged_lines(minutes, decisions.map(decision => decision.settlement.question.moved_at))
-  for edit decision in decisions {
-    decision.flagged_lines = lines[decision.settlement.question.moved_at]
   }
 
   decisions
@@ -87,18 +87,41 @@ pub fn adopted(minutes: Review) -> List<Decision> {
 fn flagged_lines(minutes: Review, motions: [Size]) -> Map<Size, List<Size>> {
   var lines = Map<Size, List<Size>>(), current = Meeting.new()
   for moved_at in motions { lines[moved_at] = [] }
+
+  // Only these places on the floor concern one of the motions. It may hold thousands of others.
+  var watched = List<Size>()
   for entry in minutes.entries {
-    if entry.is_flagged() { mark(edit lines, current.floor.questions, entry.line + 1) }
+    if entry.is_flagged() {
+      mark(edit lines, current.floor.questions, watched, entry.line + 1)
+    }
+
+    under_innermost = max(current.floor.questions.size - 1, 0)
     _ = current.apply(entry.statement, entry.start)
-    if entry.is_flagged() { mark(edit lines, current.floor.questions, entry.line + 1) }
+    watch(edit watched, current.floor.questions, under_innermost, lines)
+    if entry.is_flagged() {
+      mark(edit lines, current.floor.questions, watched, entry.line + 1)
+    }
   }
 
   lines
 }
 
-fn mark(edit lines: Map<Size, List<Size>>, questions: [Question], line: Size) {
-  for question in questions {
-    edit marked = lines.get(question.goes_back_to else question.moved_at) else continue
+// Looks again at the places from `first` on, since no statement puts a new question in a lower one.
+fn watch(
+  edit watched: List<Size>,
+  questions: [Question],
+  first: Size,
+  lines: Map<Size, List<Size>>,
+) {
+  while watched.last() is some(at) and at >= min(first, questions.size) { _ = watched.pop() }
+  for at in first..questions.size {
+    if lines.has(questions[at].concern()) { watched.push(at) }
+  }
+}
+
+fn mark(edit lines: Map<Size, List<Size>>, questions: [Question], watched: [Size], line: Size) {
+  for at in watched {
+    edit marked = lines[questions[at].concern()]
     if marked.last() != line { marked.push(line) }
   }
 }

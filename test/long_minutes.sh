@@ -45,3 +45,27 @@ awk 'BEGIN {
 }' > minutes.txt
 "$PROGRAM" --decisions minutes.txt > decisions.txt
 test "$(grep -c '“we fund route [0-9]* in May”$' decisions.txt)" -eq 5000
+
+# Each of 2,000 motions is tabled with its amendment, resumed, decided, reconsidered and rescinded.
+# Beneath them are 20,000 flagged motions that are never settled.
+awk 'BEGIN {
+  print "Present: Ana Ruiz, Mei Chen, Tom Lee."
+  for (n = 1; n <= 20000; n++) print "Patel moved that we wait."
+  for (n = 1; n <= 2000; n++) {
+    print "Ruiz moved that we fund route " n " in May. Chen moved to replace \"May\" with \"June\"."
+    print "Lee moved to table the motion. Carried 2-1. The motion was tabled."
+  }
+  for (n = 1; n <= 2000; n++) {
+    print "Lee moved to resume \"route " n "\". Carried 3-0."
+    print "Lee moved the previous question. Carried 3-0. The amendment carried. The motion was lost."
+    print "Chen moved to reconsider the motion. Carried 2-1. The main motion carried 2-1."
+    print "Lee moved to rescind the motion. The motion to rescind carried 2-1."
+  }
+}' > minutes.txt
+status=0
+"$PROGRAM" --decisions minutes.txt > decisions.txt || status=$?
+test "$status" -eq 1
+test "$(grep -c '“that we fund route [0-9]* in June”$' decisions.txt)" -eq 2000
+test "$(grep -c RESCINDED decisions.txt)" -eq 2000
+test "$(grep -c '^Line ' decisions.txt)" -eq 20000
+test "$(grep -c -e FLAGGED -e '^Set aside' decisions.txt)" -eq 0
