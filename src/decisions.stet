@@ -3,6 +3,7 @@
 import ./archive { Record }
 import ./describe
 import ./floor { Question }
+import ./guarantees
 import ./meeting { Meeting, Settlement }
 import ./paragraphs { Paragraph, blank }
 import ./review { Entry, Review }
@@ -24,17 +25,28 @@ fn adopted_motion(record: Record) -> Settlement? {
 
 // The motion that was moved at this offset is pending, or one that goes back to it is.
 pub spec fn is_at_stake(pending: [Question], moved_at: Size) -> Bool {
-  any question in pending { (question.goes_back_to else question.moved_at) == moved_at }
+  any question in pending {
+    if question.kind is :procedural(_) and question.goes_back_to is not none {
+      question.goes_back_to == moved_at
+    } else {
+      question.moved_at == moved_at
+    }
+  }
 }
 
-// One of the first `end` entries is flagged on this line, and finds or leaves the motion at stake.
+// The entry at this index is flagged on this line, and finds or leaves the motion at stake.
+pub spec fn marks(minutes: Review, at: Int, moved_at: Size, line: Size) -> Bool {
+  0 <= at < min(minutes.entries.size, minutes.history.size - 1)
+    and minutes.entries[at].effect.flags.size > 0
+    and minutes.entries[at].line + 1 == line
+    and (is_at_stake(minutes.history[at].floor.questions, moved_at)
+      or is_at_stake(minutes.history[at + 1].floor.questions, moved_at))
+}
+
 pub spec fn is_flagged_for(minutes: Review, end: Int, moved_at: Size, line: Size) -> Bool {
-  any at in 0..min(end, min(minutes.entries.size, minutes.history.size - 1)) {
-    minutes.entries[at].effect.flags.size > 0
-      and minutes.entries[at].line + 1 == line
-      and (is_at_stake(minutes.history[at].floor.questions, moved_at)
-        or is_at_stake(minutes.history[at + 1].floor.questions, moved_at))
-  }
+  opaque
+
+  any at in 0..end { marks(minutes, at, moved_at, line) }
 }
 
 // The decision's lines are that of this vote, and those of just the sentences that were flagged
@@ -46,23 +58,25 @@ pub spec fn has_lines_of(decision: Decision, vote: Entry, minutes: Review) -> Bo
   }
 }
 
+// No amendment or procedural motion is listed as a decision, and none whose vote was flagged passes
+// for sound.
+pub spec fn is_from_a_vote(decision: Decision, minutes: Review) -> Bool {
+  opaque
+
+  decision.settlement.question.kind is :motion(_)
+    and decision.settlement.has_carried()
+    and any vote in minutes.entries {
+      vote.effect.settlement == decision.settlement
+        and has_lines_of(decision, vote, minutes)
+        and (vote.effect.flags.is_empty() or decision.flagged_lines.has(decision.line))
+    }
+}
+
 pub fn adopted(minutes: Review) -> List<Decision> {
   claim result.map(decision => decision.settlement)
     == minutes.at_end.archive.records.filter_map(record => adopted_motion(record))
 
-  claim every decision in result {
-    any vote in minutes.entries {
-      vote.effect.settlement == decision.settlement and has_lines_of(decision, vote, minutes)
-    }
-  }
-
-  // No amendment is listed as a decision, and none whose vote was flagged passes for sound.
-  claim every decision in result {
-    decision.settlement.question.kind is :motion(_) and any vote in minutes.entries {
-      vote.effect.settlement == decision.settlement
-        and (vote.effect.flags.is_empty() or decision.flagged_lines.has(decision.line))
-    }
-  }
+  claim every decision in result { is_from_a_vote(decision, minutes) }
 
   records = minutes.at_end.archive.records
   lines = flagged_lines(
@@ -70,57 +84,164 @@ pub fn adopted(minutes: Review) -> List<Decision> {
     records.filter(record => record.is_decision()).map(record => record.motion.moved_at),
   )
   var decisions = List<Decision>()
-  for record in records {
+  for index, record in records {
+    invariant every decision in decisions { is_from_a_vote(decision, minutes) }
+
     settlement = adopted_motion(record) else continue
-    decisions.push(Decision {
+    decision = Decision {
       settlement,
       line: minutes.line_of(record.left_at),
       rescinded_line: if record.state is :rescinded(_, at) { minutes.line_of(at) } else { none },
       flagged_lines: lines[record.motion.moved_at],
-    })
+    }
+
+    proof has_its_vote(minutes, index, decision)
+    decisions.push(decision)
   }
 
   decisions
 }
 
+proof fn has_its_vote(minutes: Review, index: Size, decision: Decision) {
+  require index < minutes.at_end.archive.records.size
+  require adopted_motion(minutes.at_end.archive.records[index]) == decision.settlement
+  require every entry in minutes.entries {
+    if entry.start == minutes.at_end.archive.records[index].left_at {
+      decision.line == entry.line + 1
+    }
+  }
+
+  require every line: Size {
+    decision.flagged_lines.has(line)
+      == is_flagged_for(minutes, minutes.entries.size, decision.settlement.question.moved_at, line)
+  }
+
+  claim is_from_a_vote(decision, minutes)
+
+  guarantees.every_result_is_from_a_vote(minutes, minutes.entries.size)
+  record = minutes.at_end.archive.records[index]
+  prove every at, vote in minutes.entries {
+    if guarantees.is_vote_on(vote, record) and vote.effect.flags.size > 0 {
+      marks(minutes, at, record.motion.moved_at, decision.line)
+    }
+  }
+}
+
+spec fn has_lines_up_to(lines: Map<Size, List<Size>>, minutes: Review, end: Int) -> Bool {
+  every moved_at, marked in lines {
+    every line: Size {
+      marked.has(line) == is_flagged_for(minutes, end, moved_at, line)
+    }
+  }
+}
+
+// These are just the places on the floor that concern a motion in `lines`.
+spec fn are_watched(watched: [Size], questions: [Question], lines: Map<Size, List<Size>>) -> Bool {
+  every at: Size {
+    watched.has(at) == (at < questions.size and lines.has(questions[at].concern()))
+  }
+}
+
 // Returns the FLAGGED lines of each of these motions, by where it was moved.
 fn flagged_lines(minutes: Review, motions: [Size]) -> Map<Size, List<Size>> {
+  claim every moved_at in motions { result.has(moved_at) }
+  claim has_lines_up_to(result, minutes, minutes.entries.size)
+
   var lines = Map<Size, List<Size>>(), current = Meeting.new()
   for moved_at in motions { lines[moved_at] = [] }
 
   // Only these places on the floor concern one of the motions. It may hold thousands of others.
   var watched = List<Size>()
-  for entry in minutes.entries {
+  for at, entry in minutes.entries {
+    invariant identical(current, minutes.history[at])
+    invariant every moved_at in motions { lines.has(moved_at) }
+    invariant are_watched(watched, current.floor.questions, lines)
+    invariant has_lines_up_to(lines, minutes, at)
+
+    spec earlier = lines
     if entry.is_flagged() {
       mark(edit lines, current.floor.questions, watched, entry.line + 1)
     }
 
-    under_innermost = max(current.floor.questions.size - 1, 0)
-    _ = current.apply(entry.statement, entry.start)
-    watch(edit watched, current.floor.questions, under_innermost, lines)
+    follow(edit current, entry, edit watched, lines)
     if entry.is_flagged() {
       mark(edit lines, current.floor.questions, watched, entry.line + 1)
+    }
+
+    proof one_more_entry(minutes, at)
+    prove identical(current, minutes.history[at + 1])
+    prove every moved_at, marked in lines {
+      every line: Size {
+        marked.has(line) == (earlier[moved_at].has(line) or marks(minutes, at, moved_at, line))
+      }
     }
   }
 
   lines
 }
 
-// Looks again at the places from `first` on, since no statement puts a new question in a lower one.
-fn watch(
+proof fn one_more_entry(minutes: Review, at: Size) {
+  require at < minutes.entries.size
+
+  claim every moved_at: Size, line: Size {
+    is_flagged_for(minutes, at + 1, moved_at, line)
+      == (is_flagged_for(minutes, at, moved_at, line) or marks(minutes, at, moved_at, line))
+  }
+}
+
+// Applies the entry, and keeps `watched` in step.
+fn follow(
+  edit current: Meeting,
+  entry: Entry,
   edit watched: List<Size>,
-  questions: [Question],
-  first: Size,
   lines: Map<Size, List<Size>>,
 ) {
-  while watched.last() is some(at) and at >= min(first, questions.size) { _ = watched.pop() }
-  for at in first..questions.size {
+  proved require are_watched(watched, current.floor.questions, lines)
+
+  claim review.applied(old current, entry.statement, entry.start) is some((_, next))
+    and identical(current, next)
+  claim are_watched(watched, current.floor.questions, lines)
+
+  // No statement puts a new question in a place that's under the innermost one.
+  under_innermost = max(current.floor.questions.size - 1, 0)
+  _ = current.apply(entry.statement, entry.start)
+  questions = current.floor.questions
+  kept = min(under_innermost, questions.size)
+  prove every at in 0..kept {
+    questions[at].concern() == (old current).floor.questions[at].concern()
+  }
+
+  watched.retain(at => at < kept)
+  for at in kept..questions.size {
+    invariant are_watched(watched, questions[..at], lines)
+
     if lines.has(questions[at].concern()) { watched.push(at) }
   }
 }
 
 fn mark(edit lines: Map<Size, List<Size>>, questions: [Question], watched: [Size], line: Size) {
-  for at in watched {
+  proved require are_watched(watched, questions, lines)
+
+  claim every moved_at: Size { lines.has(moved_at) == (old lines).has(moved_at) }
+  claim every moved_at, marked in lines {
+    every other: Size {
+      marked.has(other)
+        == ((old lines)[moved_at].has(other)
+          or (other == line and is_at_stake(questions, moved_at)))
+    }
+  }
+
+  for done, at in watched {
+    invariant every moved_at: Size { lines.has(moved_at) == (old lines).has(moved_at) }
+    invariant every moved_at, marked in lines {
+      every other: Size {
+        marked.has(other)
+          == ((old lines)[moved_at].has(other)
+            or (other == line
+              and any place in watched[..done] { questions[place].concern() == moved_at }))
+      }
+    }
+
     edit marked = lines[questions[at].concern()]
     if marked.last() != line { marked.push(line) }
   }

@@ -25,7 +25,9 @@ pub data Question {
 }
 
 // Where the motion was moved that a flag raised now would mark.
-pub fn Question.concern(self) -> Size { @goes_back_to else @moved_at }
+pub fn Question.concern(self) -> Size {
+  if @kind is :procedural(_) and @goes_back_to is some(target) { target } else { @moved_at }
+}
 
 // What a sentence calls a question. The depth is its degree, such as 0 for "the motion".
 pub type Naming = at_depth(Size) | main_motion | motion_to(Verb)

@@ -1,7 +1,9 @@
 // What holds across the whole minutes, however many sentences come between a cause and its effect.
+import ./archive { Record }
+import ./floor { Kind, Question }
 import ./meeting
 import ./names { Name }
-import ./review { Review }
+import ./review { Entry, Review }
 import ./roll { Movement }
 
 // A vote is checked against the members who are present after all the statements above it.
@@ -44,17 +46,92 @@ pub proof fn a_movement_lasts(
   }
 }
 
-// Every pending question was moved by an earlier sentence, which is where its FLAGGED lines begin.
-pub proof fn every_question_was_moved(minutes: Review, at: Size) {
-  require at <= minutes.entries.size
+// The first `end` entries include one at this offset that moved such a question.
+pub spec fn was_moved(
+  entries: [Entry],
+  end: Int,
+  moved_at: Size,
+  mover: Text?,
+  kind: Kind,
+) -> Bool {
+  opaque
 
-  claim every question in minutes.history[at].floor.questions {
-    any earlier in 0..at {
-      minutes.entries[earlier].start == question.moved_at
-        and minutes.entries[earlier].statement is :proposal(proposal)
-        and proposal.mover == question.mover
-    }
+  any earlier in 0..min(end, entries.size) {
+    entries[earlier].start == moved_at
+      and entries[earlier].statement is :proposal(proposal)
+      and proposal.mover == mover
+      and (kind == proposal.kind or kind is :void_amendment)
+  }
+}
+
+pub spec fn were_moved(entries: [Entry], end: Int, questions: [Question]) -> Bool {
+  every question in questions {
+    was_moved(entries, end, question.moved_at, question.mover, question.kind)
+  }
+}
+
+pub spec fn was_record_moved(entries: [Entry], end: Int, record: Record) -> Bool {
+  was_moved(entries, end, record.motion.moved_at, record.motion.mover, record.motion.kind)
+    and if record.state is :set_aside(_, on_top) { were_moved(entries, end, on_top) }
+}
+
+// Every question was moved by an earlier sentence, and keeps its mover and its kind wherever it
+// goes.
+pub proof fn every_question_was_moved(minutes: Review, at: Size, end: Size) {
+  require at <= end <= minutes.entries.size
+
+  claim were_moved(minutes.entries, end, minutes.history[at].floor.questions)
+  claim every record in minutes.history[at].archive.records {
+    was_record_moved(minutes.entries, end, record)
   }
 
-  if at > 0 { every_question_was_moved(minutes, at - 1) }
+  if at > 0 {
+    every_question_was_moved(minutes, at - 1, end)
+    entry = minutes.entries[at - 1]
+    prove if entry.statement is :proposal(proposal) {
+      was_moved(minutes.entries, end, entry.start, proposal.mover, proposal.kind)
+        and was_moved(minutes.entries, end, entry.start, proposal.mover, :void_amendment)
+    }
+  }
+}
+
+// The entry at this index is the vote that put this record in the archive.
+pub spec fn is_vote_on(entry: Entry, record: Record) -> Bool {
+  entry.start == record.left_at
+    and entry.effect.settlement is some(settlement)
+    and settlement.question == record.motion
+    and record.state is :voted(vote) | :rescinded(vote, _)
+    and settlement.fate == :voted(vote)
+    and settlement.degree == 0
+}
+
+// A motion that's decided has the wording and the result that it had at a vote in the minutes.
+pub proof fn every_result_is_from_a_vote(minutes: Review, at: Size) {
+  require at <= minutes.entries.size
+
+  claim every record in minutes.history[at].archive.records {
+    record.state is :set_aside(..)
+      or any earlier in 0..at { is_vote_on(minutes.entries[earlier], record) }
+  }
+
+  if at > 0 { every_result_is_from_a_vote(minutes, at - 1) }
+}
+
+// A motion to resume, reconsider or rescind this record's motion carries here.
+pub spec fn goes_back_to(entry: Entry, record: Record) -> Bool {
+  entry.effect.settlement is some(settlement)
+    and settlement.has_carried()
+    and settlement.question.goes_back_to == record.motion.moved_at
+}
+
+// What's set aside or decided stays just as it left the floor, until the meeting votes to go back
+// to it.
+pub proof fn a_record_lasts(minutes: Review, record: Record, first: Size, later: Size) {
+  require first <= later <= minutes.entries.size
+  require minutes.history[first].archive.records.has(record)
+  require every at in first..later { not goes_back_to(minutes.entries[at], record) }
+
+  claim minutes.history[later].archive.records.has(record)
+
+  if later > first { a_record_lasts(minutes, record, first, later - 1) }
 }

@@ -58,7 +58,7 @@ pub fn Settlement.has_carried(self) -> Bool {
   @fate is :voted(vote) and vote.verdict.outcome is :carried
 }
 
-fn Settlement.takes_procedural_effect(self) -> Bool {
+pub fn Settlement.takes_procedural_effect(self) -> Bool {
   @question.kind is :procedural(_) and @has_carried()
 }
 
@@ -84,6 +84,7 @@ pub type Meeting {
 
 pub fn Meeting.new() -> Meeting {
   claim result.roll.members.is_empty() and result.floor.questions.is_empty()
+  claim result.archive.records.is_empty()
   claim result.orders.quorum is :of_members(share) and voting.is_majority(share)
   claim every kind: Kind { voting.is_simple_majority(result.orders.threshold(kind)) }
 
@@ -120,17 +121,38 @@ pub fn Meeting.apply(edit self, statement: Statement, offset: Size) -> Effect {
   }
 
   claim if result.settlement is some(settlement) {
-    floor.has_degree((old @floor).questions, @floor.questions.size, settlement.degree)
+    floor.has_degree((old @floor).questions, (old @floor).questions.size - 1, settlement.degree)
+  }
+
+  // A procedural motion that carried acts on just its target. Otherwise the archive only gains an
+  // ordinary motion that was voted on or set aside.
+  claim if result.settlement is some(settlement) and settlement.takes_procedural_effect() {
+    beneath = (old @floor).questions[..(old @floor).questions.size - 1]
+    procedure.is_carried_out(
+      settlement.question,
+      offset,
+      procedure.target(settlement.question, beneath, old @archive),
+      beneath,
+      (old @archive).records,
+      @floor.questions,
+      @archive.records,
+    )
+  } else {
+    is_archived((old @archive).records, result.settlement, offset, @archive.records)
   }
 
   // A question is opened by its proposal, and leaves by a vote or a withdrawal that's in turn.
   claim match statement {
     :proposal(proposal) => result.settlement is none
-      and is_opened((old @floor).questions, proposal, offset, @floor.questions)
+      and is_opened((old @floor).questions, proposal, offset, @archive, @floor.questions)
     :vote(about, _) | :dropped(about, _) => (result.settlement is not none)
         == means_innermost((old @floor).questions, about)
       and (result.settlement is not none or @floor == old @floor)
-    :deferral(_) => result.settlement is not none or @floor == old @floor
+    :deferral(deferral) => if result.settlement is some(settlement) {
+      settlement.fate == :set_aside(deferral.verb) and settlement.question.kind is :motion(_)
+    } else {
+      @floor == old @floor
+    }
     else => result.settlement is none and @floor == old @floor
   }
 
@@ -140,10 +162,29 @@ pub fn Meeting.apply(edit self, statement: Statement, offset: Size) -> Effect {
       :proposal(proposal) => proposal.unclear is none
         and (proposal.kind.is_motion() or means_innermost((old @floor).questions, proposal.about))
       :vote(..) | :dropped(..) => result.settlement is not none
+      :deferral(deferral) => result.settlement is not none
+        or ((old self).has_just_set_aside and deferral.follows_statement)
       :movement(_, names) => roll.are_members(@roll.members, names)
       :list(_, _, times) => times.is_empty()
       else => statement is not :unclear(_)
     }
+  }
+
+  // So is an amendment once debate is closed, and a procedural motion that has no target.
+  claim if statement is :proposal(proposal) and result.flags.is_empty() {
+    match proposal.kind {
+      :amendment(_) => (old @floor).questions.last()?.is_debate_closed == false
+      :procedural(moved) => procedure.pending_target(moved, (old @floor).questions) is not none
+        or @archive.find(moved) is not none
+      else => true
+    }
+  }
+
+  claim if statement is :vote(..)
+      and result.settlement is some(settlement)
+      and settlement.question.kind is :procedural(_)
+      and settlement.question.goes_back_to is not none {
+    (old @archive).target(settlement.question) is not none or not result.flags.is_empty()
   }
 
   // Nobody moves a question from outside the room without a flag.
@@ -237,15 +278,47 @@ pub spec fn is_opened(
   before: [Question],
   moved: Proposal,
   offset: Size,
+  past: Archive,
   after: [Question],
 ) -> Bool {
-  question = Question { kind: moved.kind, words: moved.words, mover: moved.mover, moved_at: offset }
+  goes_back_to: Size? = if moved.kind is :procedural(stated) and past.find(stated) is some(index) {
+    past.records.get(index)?.motion.moved_at
+  } else {
+    none
+  }
+
+  question = Question {
+    kind: moved.kind,
+    words: moved.words,
+    mover: moved.mover,
+    moved_at: offset,
+    goes_back_to,
+  }
+
   if moved.kind.is_motion() or means_innermost(before, moved.about) {
     after == before + [question]
   } else if before.size > 0 {
     after == before + [Question { ..question, kind: :void_amendment }]
   } else {
     after == before
+  }
+}
+
+pub spec fn is_archived(
+  before: [Record],
+  settled: Settlement?,
+  offset: Size,
+  after: [Record],
+) -> Bool {
+  settlement = settled else return after == before
+  if settlement.question.kind is not :motion(_) { return after == before }
+
+  (motion, left_at) = (settlement.question, offset)
+  match settlement.fate {
+    :voted(vote) => after == before + [Record { motion, left_at, state: :voted(vote) }]
+    :set_aside(verb) =>
+      after == before + [Record { motion, left_at, state: :set_aside(:declaration(verb), []) }]
+    :dropped(_) => after == before
   }
 }
 

@@ -22,8 +22,25 @@ pub type Aim = unstated | the_motion | the_amendment | quoted(List<Word>)
 // This is read when the motion is moved, so amending its words doesn't change what it does.
 pub data Procedure { verb: Verb, aim: Aim }
 
+// Debate is closed on the question just beneath, and the innermost ordinary motion is set aside.
+pub spec fn is_pending_target(moved: Procedure, beneath: [Question], index: Int) -> Bool {
+  if not (0 <= index < beneath.size) or moved.aim is :the_amendment { return false }
+
+  match moved.verb {
+    :close_debate => index == beneath.size - 1
+      and (moved.aim is not :the_motion or beneath[index].kind is :motion(_) | :procedural(_))
+    :lay_on_table | :defer | :postpone | :refer => beneath[index].kind is :motion(_)
+      and every above in index + 1..beneath.size { beneath[above].kind is not :motion(_) }
+    :resume | :reconsider | :rescind => false
+  }
+}
+
 // Returns which of the questions beneath it a procedural motion is aimed at, if any.
 pub fn pending_target(moved: Procedure, beneath: [Question]) -> Size? {
+  claim every index: Size {
+    (result == index) == is_pending_target(moved, beneath, index)
+  }
+
   if moved.aim is :the_amendment { return none }
 
   match moved.verb.purpose {
@@ -37,6 +54,56 @@ pub fn pending_target(moved: Procedure, beneath: [Question]) -> Size? {
   }
 }
 
+// Where the target is: among the questions beneath, or else in the archive.
+pub fn target(question: Question, beneath: [Question], past: Archive) -> Size? {
+  :procedural(moved) = question.kind else return none
+  pending_target(moved, beneath) else past.target(question)
+}
+
+// The question, which carried at `offset`, has acted on the target at this index. Nothing else
+// differs between the pending questions and the records before, and those after.
+pub spec fn is_carried_out(
+  question: Question,
+  offset: Size,
+  found: Size?,
+  pending: [Question],
+  records: [Record],
+  pending_after: [Question],
+  records_after: [Record],
+) -> Bool {
+  (:procedural(moved), some(at)) =
+    (question.kind, found) else return pending_after == pending and records_after == records
+
+  match moved.verb {
+    :close_debate => at < pending.size
+      and pending_after == pending[..at] + [Question { ..pending[at], is_debate_closed: true }]
+      and records_after == records
+    :lay_on_table | :defer | :postpone | :refer => at < pending.size
+      and pending_after == pending[..at]
+      and records_after.last() is some(record)
+      and records_after == records + [record]
+      and record.left_at == offset
+      and record.motion == pending[at]
+      and record.state is :set_aside(means, on_top)
+      and means == :motion(question.words)
+      and on_top == pending[at + 1..]
+    :resume => at < records.size
+      and records[at].state is :set_aside(_, on_top)
+      and pending_after == pending + [records[at].motion] + on_top
+      and records_after == records[..at] + records[at + 1..]
+    :reconsider => at < records.size
+      and pending_after == pending + [Question { ..records[at].motion, is_debate_closed: false }]
+      and records_after == records[..at] + records[at + 1..]
+    :rescind => at < records.size
+      and records[at].state is :voted(vote)
+      and pending_after == pending
+      and records_after
+        == records[..at]
+          + [Record { ..records[at], state: :rescinded(vote, offset) }]
+          + records[at + 1..]
+  }
+}
+
 // Does what a procedural motion says, once it has carried at `offset` and left the floor.
 // Returns what it did, or none if it has no target.
 pub fn carry_out(
@@ -45,8 +112,18 @@ pub fn carry_out(
   edit pending: Floor,
   edit past: Archive,
 ) -> Purpose? {
+  claim is_carried_out(
+    question,
+    offset,
+    target(question, (old pending).questions, old past),
+    (old pending).questions,
+    (old past).records,
+    pending.questions,
+    past.records,
+  )
+
   :procedural(moved) = question.kind else return none
-  index = try (pending_target(moved, pending.questions) else past.target(question))
+  index = try target(question, pending.questions, past)
   match moved.verb.purpose {
     :close => pending.close_debate()
     :set_aside => {

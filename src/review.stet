@@ -146,6 +146,10 @@ proof fn middle_is_filter(above: [Entry], middle: [Entry], below: [Entry], start
 
 // Returns the line, counting from 1, of the entry that starts at this offset.
 pub fn Review.line_of(self, start: Size) -> Size {
+  claim every entry in @entries {
+    if entry.start == start { result == entry.line + 1 }
+  }
+
   entry = @between(start, start + 1).first() else panic("the meeting only keeps entries' offsets")
   entry.line + 1
 }

@@ -236,11 +236,11 @@ fn join(edit first: Entry, edit second: Entry, minutes: Str, before: Floor) {
   :vote(second_about, second_ballot) = second.statement else return
   if second_about is some(named) and not is_same_question(first_about, named, before) { return }
 
-  about = first_about else second_about
   is_unanimous = first_ballot.is_called_unanimous() or second_ballot.is_called_unanimous()
   match (first_ballot, second_ballot) {
     (:counted(tally, none, _), :unanimous(declared) | :uncounted(declared)) => {
-      first.statement = :vote(about, :counted(tally, declared, is_unanimous))
+      first.statement =
+        :vote(first_about else second_about, :counted(tally, declared, is_unanimous))
       second.statement = :outcome_of_tally
     }
     (:unanimous(declared) | :uncounted(declared), :counted(tally, none, _)) => {
@@ -248,7 +248,7 @@ fn join(edit first: Entry, edit second: Entry, minutes: Str, before: Floor) {
       tokens = tokenize(line)
       first.statement = :outcome_of_tally
       ballot = votes.declared_ballot(declared, tally, is_unanimous, Span { line, tokens })
-      second.statement = :vote(about, ballot)
+      second.statement = :vote(second_about else first_about, ballot)
     }
     else => {}
   }

@@ -55,7 +55,13 @@ pub spec fn occurs_only_at(words: [Word], phrase: [Word], at: Int) -> Bool {
     and every other in 0..words.size { other == at or not occurs_at(words, phrase, other) }
 }
 
+pub spec fn occurs(words: [Word], phrase: [Word]) -> Bool {
+  any at in 0..words.size { occurs_at(words, phrase, at) }
+}
+
 pub fn contains(words: [Word], phrase: [Word]) -> Bool {
+  claim result == occurs(words, phrase)
+
   for at in 0..words.size {
     if 0 < phrase.size <= words.size - at and words[at..at + phrase.size] == phrase { return true }
   }
