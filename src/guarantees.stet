@@ -1,8 +1,11 @@
 // What holds across the whole minutes, however many sentences come between a cause and its effect.
+part proofs/guarantees
+
 import ./archive { Record }
 import ./floor { Kind, Question }
-import ./meeting
+import ./meeting { Meeting }
 import ./names { Name }
+import ./procedure
 import ./review { Entry, Review }
 import ./roll { Movement }
 
@@ -134,4 +137,43 @@ pub proof fn a_record_lasts(minutes: Review, record: Record, first: Size, later:
   claim minutes.history[later].archive.records.has(record)
 
   if later > first { a_record_lasts(minutes, record, first, later - 1) }
+}
+
+pub spec fn copies_in(questions: [Question], moved_at: Size) -> Int {
+  questions.count(question => question.moved_at == moved_at)
+}
+
+pub spec fn copies_in_record(record: Record, moved_at: Size) -> Int {
+  copies_in([record.motion], moved_at)
+    + if record.state is :set_aside(_, on_top) { copies_in(on_top, moved_at) } else { 0 }
+}
+
+pub spec fn copies_in_records(records: [Record], moved_at: Size) -> Int {
+  records.sum(record => copies_in_record(record, moved_at))
+}
+
+// How many times the question that was moved at this offset is pending, set aside or decided.
+pub spec fn copies(current: Meeting, moved_at: Size) -> Int {
+  copies_in(current.floor.questions, moved_at)
+    + copies_in_records(current.archive.records, moved_at)
+}
+
+// No question is in two places at once, or twice in one.
+pub proof fn nothing_is_in_two_places(minutes: Review, at: Size, moved_at: Size) {
+  require at <= minutes.entries.size
+
+  claim copies(minutes.history[at], moved_at) <= 1
+  claim if at == 0 or minutes.entries[at - 1].start < moved_at {
+    copies(minutes.history[at], moved_at) <= 0
+  }
+
+  if at > 0 {
+    nothing_is_in_two_places(minutes, at - 1, moved_at)
+    only_moving_adds_a_copy(
+      minutes.history[at - 1],
+      minutes.entries[at - 1],
+      minutes.history[at],
+      moved_at,
+    )
+  }
 }
