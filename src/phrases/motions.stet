@@ -71,10 +71,12 @@ fn find_verb(words: Span) -> Size? { words.find(verbs) else words.find(loose_ver
 // "We" counts only straight after the verb, or "The depot moved and we lost staff" would be a
 // motion.
 fn find_body(after_verb: Span) -> Size? {
-  if after_verb.key(0) == "we" { return 0 }
+  is_labeled = after_verb.key(0) == ":"
+  start = if is_labeled and after_verb.find(verbs) is some(verb) { verb + 1 } else { 0 }
 
   for at, token in after_verb.tokens {
     if token.kind is :quotation
+        or (token.key == "we" and at == start)
         or body_openers.has(token.key)
         or amendments.nouns.has(token.key)
         or is_previous_question(after_verb.from(at)) {

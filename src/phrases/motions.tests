@@ -287,7 +287,13 @@ test "a capitalized word straight after “moved” isn't taken for the mover" {
 
 test "a motion is the same with “that” left out" (choices: List<u8>) {
   text = each(drawn_wording(choices), "that we go to lunch", "that we adopt the amendment")
-  opening = each("Ruiz moved", "4.2 ruiz moves", "After a debate, Ruiz then moved", "It was moved")
+  opening = each(
+    "Ruiz moved",
+    "4.2 ruiz moves",
+    "After a debate, Ruiz then moved",
+    "It was moved",
+    "Motion: Ruiz moved",
+  )
   ending = each("", ", seconded by Chen")
   in_full = proposal("{opening} {text}{ending}.")
   expect proposal("{opening} {text.trim_prefix("that ")}{ending}.")
