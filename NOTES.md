@@ -23,8 +23,8 @@
 10. What's moved is the same with any of the seconder endings as with none.
 11. No words of a motion and no numbers of a vote are dropped from a recognized sentence unflagged.
 12. A question that I record as lost or withdrawn, in any of the phrases, changes no wording and
-    takes no later vote, unless it's a lost motion that the meeting votes to reconsider. Rule 4 comes
-    first if its own tally says that it carried, which is flagged.
+    takes no later vote, unless it's a lost motion that the meeting votes to reconsider. Rule 4
+    comes first if its own tally says that it carried, which is flagged.
 13. A phrase gives the same results and flags as the phrase that it's read as.
 14. A member whom the first lists give again, by their name or a part of it, is counted once.
 15. A motion comes back with exactly the wording, and the pending amendments, that it left with.
@@ -58,14 +58,15 @@
 - If the committee states no thresholds, a question needs a majority of the votes cast, and the
   quorum is a majority of the members.
 - A quorum or a threshold applies to the votes after it. "Motions need…" doesn't cover amendments.
-- A rule can follow a bullet, a number or a time. A threshold that follows a clause, as in "Ruiz said
-  that motions need…", or is for "amendments and motions", is flagged and sets nothing.
+- A rule can follow a bullet, a number or a time. A threshold that follows a clause, as in "Ruiz
+  said that motions need…", or is for "amendments and motions", is flagged and sets nothing.
 - "A unanimous vote of those present" and "unanimity" are flagged, and set no threshold.
 - A motion's kind is the words just before "motion", as in "moved a budget motion", "Budget motion
   moved by" or "Budget motion: Ruiz moved". One that has no threshold is flagged, and held to the
   ordinary one. "Moved staff recommendation" names no kind. "A further budget motion" is a budget
   motion, and "a second reading motion" is a reading motion.
-- Abstentions count toward a vote's total, but aren't votes cast. Nothing carries with no vote for it.
+- Abstentions count toward a vote's total, but aren't votes cast. Nothing carries with no vote for
+  it.
 - A tie isn't a majority, and there's no casting vote. Record one as "Carried.", and give the
   numbers after "Note:".
 - A flagged vote still settles its question, since minutes record what the meeting did.
@@ -90,8 +91,8 @@
   words, or holds a vote or a departure too, is flagged and does nothing.
 - "Withdrawn." and the like can follow a bullet or a number, but "3 withdrawn." is prose. So are
   "Tabled." and "It was tabled.", which may be said of a report.
-- An amendment has to quote whole words, in the same case, that occur exactly once. One that doesn't,
-  can't be read or is out of turn is flagged. It still takes its vote, but changes nothing.
+- An amendment has to quote whole words, in the same case, that occur exactly once. One that
+  doesn't, can't be read or is out of turn is flagged. It still takes its vote, but changes nothing.
 - `Change "red"` with no second quotation can't be read, and neither can `delete the word 'red'`.
   `To remove the 'Stop' sign` is a motion.
 - "Substitute" with one quotation replaces the whole question. With "the word", "the figure" or "at
@@ -100,15 +101,15 @@
   words that it would strike.
 - Everything inside quotes is wording, even a final full stop. Only the spacing is tidied. Words
   added at the end go before a final full stop, unless they have their own.
-- "An amendment to… was moved by Chen", "Amendment by Chen: …" and "Chen made a motion…" are flagged,
-  and open nothing.
-- Wording begins at "that", "to", a quotation or a word such as "approval". If anything but the kind,
-  a number, the mover, the seconder or an aside in parentheses comes between "moved" and that, it's
-  kept as wording, and the motion is flagged.
+- "An amendment to… was moved by Chen", "Amendment by Chen: …" and "Chen made a motion…" are
+  flagged, and open nothing.
+- Wording begins at "that", "to", a quotation or a word such as "approval". If anything but the
+  kind, a number, the mover, the seconder or an aside in parentheses comes between "moved" and that,
+  it's kept as wording, and the motion is flagged.
 - "We" begins the wording only straight after "moved". `Moved we strike "red"` is an amendment that
   can't be read. "When the depot moved we…" is prose.
-- `Moved that we strike "red"`, with any amending verb, is a motion. It's flagged if another question
-  is pending, unless all of its wording is in quotes.
+- `Moved that we strike "red"`, with any amending verb, is a motion. It's flagged if another
+  question is pending, unless all of its wording is in quotes.
 - "THE DEPOT MOVED TO LEEDS" is prose, as it is with any "THE …" that has no office or title.
 - Wording without quotes runs to the end of its sentence, and is flagged if that end is in doubt.
   A line break always ends a sentence. A full stop inside a closing single quote doesn't.
@@ -124,19 +125,21 @@
 - A procedural motion is known by its wording, in quotes or not. "To close the debate" and "to table
   the main motion" will do. "The previous question was moved by Lee" is flagged, and opens nothing.
 - A procedural motion's target is fixed when it's moved. One that has none is flagged there. It's
-  flagged at its vote if that target is no longer possible, or its quotation no longer singles it out.
+  flagged at its vote if that target is no longer possible, or its quotation no longer singles it
+  out.
 - Closed debate stays closed on a question that's set aside and resumed, but not on one that's
   reconsidered.
-- Procedural motions that are pending on top of a motion are set aside with it, and come back with it.
-- "The motion was deferred" repeats a vote only if it's the very next sentence. Line breaks and blank
-  lines don't part them.
+- Procedural motions that are pending on top of a motion are set aside with it, and come back with
+  it.
+- "The motion was deferred" repeats a vote only if it's the very next sentence. Line breaks and
+  blank lines don't part them.
 - "The original motion" and "the substantive motion" are read as "the main motion" is. An amendment
   can name a procedural motion as a vote can.
 - A threshold for two verbs at once, as in "Motions to table or defer need…", is flagged and sets
   nothing.
-- A decision is marked FLAGGED for each flag that's raised while it, or a motion to resume, reconsider
-  or rescind it, is pending, even if that motion is then lost. That includes the sentences that bring
-  it on and take it off the floor, and any time before it was reconsidered.
+- A decision is marked FLAGGED for each flag that's raised while it, or a motion to resume,
+  reconsider or rescind it, is pending, even if that motion is then lost. That includes the
+  sentences that bring it on and take it off the floor, and any time before it was reconsidered.
 - A sentence counts at the caret once the caret is past its first letter. A vote in two sentences
   counts at its tally, even where the outcome comes first.
 - If someone else changes the file once I've typed, saving stops until Ctrl-O overwrites it. If they

@@ -66,8 +66,45 @@ flagged, and move nobody.
 - "Moved we adjourn" moves “we adjourn”. "CHEN MOVED TO ADJOURN", all in capitals, is a motion too.
 - "Remove" and "removing" are read as "delete" and "deleting" are. `Change "…" to "…"`, or
   "changing", is a replacement. "To remove the treasurer" is a motion.
+- `Moved that we strike "red"` is a motion too, but it's flagged if another question is pending.
 - Single quotes straight after an amending verb make an amendment that can't be read. It's flagged,
   takes its vote, and changes nothing.
+
+## Procedural motions
+These take a mover, a seconder and a checked vote as usual, but are never decisions. Each acts only
+if it carries, and the panel shows its target.
+
+| Moved | Its target | What it does |
+|-|-|-|
+| "to close debate", "the previous question", "that the question be now put" | The question just beneath it | A later amendment to that question is flagged, but still counts. |
+| "to table", "to defer", "to postpone", "to refer" | The innermost ordinary motion | Sets it aside with everything on top of it, and settles none of that. |
+| "to resume", "to take from the table" | A motion that's set aside | Brings all of it back, on top of anything pending. |
+| "to reconsider" | An ordinary motion that carried or was lost | Brings it back, open to amendment. Its decision leaves the list. |
+| "to rescind" | A decision | Marks it RESCINDED. It's then no longer a possible target. |
+
+**Setting aside.** The verb can be followed by "the motion", and then by "indefinitely", "until…" or
+"to…". "That the motion be deferred", and so on, does the same. "Set aside", after the decisions,
+lists what hasn't come back.
+
+"The motion was deferred", "postponed" or "referred" sets aside an ordinary motion that's innermost,
+and is otherwise out of turn. Straight after a vote that set one aside, those and "The motion was
+tabled" only repeat it.
+
+**Going back.** The verb is followed by "the motion", meaning the one that most lately became a
+possible target, or by a quotation, as in `to reconsider "red bus"`. That has to be whole words, in
+the same case, found in exactly one possible target. A motion that comes back keeps its mover and
+kind, and its vote is checked by the attendance and rules at that vote.
+
+**For all of them:**
+- One with no single target, when it's moved or at its vote, or aimed at "the amendment", is
+  flagged, takes its vote and does nothing.
+- Amending one changes its words, but not its effect or target.
+- A vote or a withdrawal can call it "the motion", or "the motion to table" and so on. The wrong
+  verb, or "the main motion", is out of turn.
+- "Motions to close debate need…", and so on, sets the threshold for that verb. Failing that,
+  "Procedural motions need…" applies, and then the ordinary threshold.
+- A decision is FLAGGED for flags raised while it, or a motion to resume, reconsider or rescind it,
+  was pending, and not for business in between.
 
 ## Naming a seconder
 Outside quotes, these endings are no part of a motion or an amendment. So "Ruiz moved that we buy a
@@ -107,7 +144,8 @@ is the votes against. Every other form, such as "Lost 4-1", gives the votes in f
 ## Ending a question without a vote
 Name it, as in "The amendment was withdrawn.", or end the innermost question by one of these whole
 sentences: "Withdrawn.", "Not seconded.", "No seconder." and "There was no seconder." Saying only
-that a question "was tabled" or "lapsed" is flagged, and does nothing.
+that a question "was tabled" or "lapsed" is flagged, and does nothing, unless it repeats a vote to
+set a motion aside.
 
 ## Writing a tally in a column
     Ayes: 4
@@ -133,6 +171,11 @@ is flagged.
 
 ## Limits
 - A full stop inside quotes is wording, so `replace "red" with "blue."` gives “a blue. bus”.
+- A procedural verb that names anything else, as in "to defer the audit", makes an ordinary motion,
+  which is listed if it carries. So does any other wording, such as "that we table the motion" or
+  "to postpone the motion for a week".
+- A vote names a procedural motion by its verb alone. "The motion to refer to Finance carried" is
+  flagged, and settles nothing.
 - "Ruiz, Ana" is two entries.
 - A threshold that's never used isn't flagged.
 - Any other phrase that stays plain has no effect.
@@ -142,14 +185,28 @@ The proofs start from the sentences that were recognized, and stop before anythi
 printed. They don't rule out a crash.
 
 **Questions**
-- A proposal opens just the question that was moved, and no other sentence opens one. An amendment
-  that's out of turn is flagged and void, or opens nothing if nothing is pending. A mover who
-  isn't a member in the room is flagged.
+- A proposal opens just the question that was moved, and no other sentence opens a new one. An
+  amendment that's out of turn is flagged and void, or opens nothing if nothing is pending. A mover
+  who isn't a member in the room is flagged.
 - Only the innermost question is ever settled, in the words that it has at that moment. A vote or a
   withdrawal that names another is flagged, and settles nothing.
 - A pending question's words change only when the amendment to it carries, and then only as that
   amendment says. A vote on one that doesn't fit is flagged. Splitting wording into words, and
   joining it again, are only tested.
+
+**Procedural motions**
+- One that didn't carry only leaves the floor. One that did changes just its target and what's on
+  top of that, as the table above says, or nothing if it has no target.
+- Its target is the one that "Procedural motions" gives, and a motion that goes back can act only on
+  the one that it found when it was moved. It's flagged if it finds none, or if that one is no
+  longer its target at the vote. An amendment is flagged if debate is closed on the question that it
+  amends.
+- A motion that's set aside or decided stays exactly as it left the floor, with any amendments,
+  until a motion that goes back to it carries. It comes back in those words, with its mover and
+  kind.
+- No motion is at once in two of these, or twice in one: pending, set aside, decided.
+- "The motion was deferred" can set aside only an ordinary motion that's innermost. When it does so,
+  and when it only repeats a vote, are only tested.
 
 **Attendance**
 - An arrival or a departure moves just the members whom it names, and that lasts until the opposite
@@ -167,9 +224,9 @@ printed. They don't rule out a crash.
   would. A vote that settles a question is flagged if the written outcome isn't the real one.
 - A tally that's called unanimous, in its own sentence or its outcome's, is flagged for that exactly
   when it has votes on both sides.
-- The threshold is the one last stated for that kind of question. Failing that, it's the ordinary
-  one for a motion, and then a majority of the votes cast. Reading a rule, or a motion's kind, is
-  only tested.
+- The threshold is the one last stated for that kind of question, or that procedural verb. Failing
+  that, it's the procedural one for a procedural motion, then the ordinary one for any motion, and
+  then a majority of the votes cast. Reading a rule, or a motion's kind, is only tested.
 - Neighboring counts become one vote with their own numbers, or one flag if a side is missing.
 - A tally and an outcome that "Writing a vote" makes one are never left as two votes, and nothing
   else is paired. So they settle one question at most. That pairing goes from the top, which
@@ -180,17 +237,21 @@ printed. They don't rule out a crash.
 - After any edit, each sentence's result and flags follow from all the sentences above it, as they
   now stand. So correcting a departure rechecks every later vote. The questions and the attendance
   at the caret follow in the same way from the sentences before it.
-- The decisions are just the motions that carried, in order. A decision's FLAGGED lines are just
-  those of the flagged sentences from its moving to its vote. Numbering the lines is only tested.
+- The decisions are just the ordinary motions that carried and haven't since been reconsidered, in
+  the order of their votes. A decision's FLAGGED lines are just those of the sentences that were
+  flagged while it, or a motion that goes back to it, was pending. Numbering the lines, the
+  RESCINDED mark in the list and the "Set aside" list are only tested.
 
 ## What's only tested
 Random meetings are compared with a plain model, from the typed text to the pending questions, the
-flags on votes and the printed decisions with their FLAGGED lines. Their quorums and thresholds
-change on the way, and their votes are written in one sentence or several, and may name the wrong
-question. Random attendance lists are compared with the people who are really in them, random
-tallies with the sides that they mean, random counts with the same counts in one sentence, and
-random wording with the same wording and each seconder ending. With a near miss instead, it has to
-be kept and flagged. Random jumbles of the phrases have to cause no crash.
+flagged lines, what's set aside and the printed decisions with their FLAGGED and RESCINDED lines.
+Their motions leave the floor and come back, their quorums and thresholds change on the way, and
+their votes are written in one sentence or several, and may name the wrong question.
+
+Random attendance lists are compared with the people who are really in them, random tallies with the
+sides that they mean, random counts with the same counts in one sentence, and random wording with
+the same wording and each seconder ending. With a near miss instead, it has to be kept and flagged.
+Random jumbles of the phrases have to cause no crash.
 
 Reading a sentence is only tested, so check the wording and the result that are shown for it.
 Motions, votes, rules, withdrawals and movements are drawn with many openings and in many orders,

@@ -6,6 +6,8 @@ Write ordinary minutes. Sentences like these are recognized, and turn to color.
   Motions need a majority of votes cast.
   Amendments need a majority of those present.
   Budget motions need two thirds of all members.
+  Motions to close debate need two thirds of votes cast.
+  Procedural motions need a majority of those present.
 
 # Attendance
   Present: Ana Ruiz (chair), Mei Chen, Sam Patel and Ida Berg.
@@ -39,6 +41,18 @@ Put staff and visitors on a line of their own, such as “In attendance: Pat Day
   Lee moved that we buy a tram. The motion did not carry.
   Lee moved that we buy a boat. There was no seconder.
   Lee moved that we walk. Withdrawn.
+
+# Procedural motions, which are never decisions
+  Lee moved that we paint the hall.
+  Chen moved to table the motion. The motion to table carried 3-1.
+  Chen moved to resume "paint". Carried 4-0.
+  Ruiz moved to close debate. Carried 4-0.
+  The main motion carried 3-1.
+  Lee moved to reconsider the motion. Lost 1-3.
+  Lee moved to rescind "the hall". Carried 3-1.
+  Lee moved that we build a depot. The motion was deferred.
+
+You can also move the previous question, or to defer, postpone, refer or take from the table.
 
 # A tally and an outcome side by side, which are one vote
   Vote: 3 for, 1 against. Carried.

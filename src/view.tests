@@ -125,6 +125,30 @@ test "the panel shows the questions that are pending at the caret, innermost fir
   expect desk.press("{up}{up}{home}").text().contains("No question is pending.")
 }
 
+test "the panel shows a procedural motion's target, and F2 what was set aside or rescinded" {
+  var desk = Desk(
+    """
+      Present: Ana, Ben, Cy. Ana moved that we buy a bus. Carried 2-1.
+      Ben moved that we buy a tram. The motion was deferred.
+      Cy moved to rescind "bus".
+      Carried 3-0.
+      """,
+    each((120, 30), (70, 34)),
+  )
+  expect shows_in_order(desk.press(up), [
+    "NOW: Motion (Cy)",
+    `“to rescind "bus"”`,
+    "Target: “that we buy a bus”",
+  ])
+  expect shows_in_order(desk.press(f2), [
+    "1. “that we buy a bus”",
+    "RESCINDED, line 4",
+    "Set aside",
+    "Motion (Ben): “that we buy a tram”",
+    "deferred, line 2",
+  ])
+}
+
 test "the panel warns as soon as the quorum is lost" {
   var desk = Desk(debate)
   expect desk.press(" Cy left.").text().contains("2 of 3 present, quorum 2")
