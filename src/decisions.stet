@@ -18,6 +18,12 @@ pub data Decision {
 }
 
 fn adopted_motion(record: Record) -> Settlement? {
+  claim match record.state {
+    :voted(vote) | :rescinded(vote, _) if vote.verdict.outcome is :carried =>
+      result is some(settled) and settled.question == record.motion and settled.fate == :voted(vote)
+    else => result is none
+  }
+
   :voted(vote) | :rescinded(vote, _) = record.state else return none
   if not record.is_decision() { return none }
   Settlement { question: record.motion, degree: 0, fate: :voted(vote) }

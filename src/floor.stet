@@ -11,7 +11,11 @@ pub type Kind =
   // so that the vote on it isn't mistaken for a vote on the motion.
   | void_amendment
 
-pub fn Kind.is_motion(self) -> Bool { self is :motion(_) | :procedural(_) }
+pub fn Kind.is_motion(self) -> Bool {
+  claim result == (self is not :amendment(_) | :void_amendment)
+
+  self is :motion(_) | :procedural(_)
+}
 
 pub data Question {
   kind: Kind,

@@ -59,6 +59,11 @@ pub fn Settlement.has_carried(self) -> Bool {
 }
 
 pub fn Settlement.takes_procedural_effect(self) -> Bool {
+  claim result
+    == (@question.kind is :procedural(_)
+      and @fate is :voted(vote)
+      and vote.verdict.outcome is :carried)
+
   @question.kind is :procedural(_) and @has_carried()
 }
 
@@ -235,6 +240,11 @@ pub fn Meeting.apply(edit self, statement: Statement, offset: Size) -> Effect {
       and vote.verdict
         == voting.judge(ballot, @orders.threshold(settlement.question.kind), @house())
       and result.flags.any(flag => flag is :misdeclared(..)) == vote.verdict.is_misdeclared
+  }
+
+  // What's withdrawn is recorded as that, so it can't come back.
+  claim if statement is :dropped(_, reason) and result.settlement is some(settlement) {
+    settlement.fate == :dropped(reason)
   }
 
   // Nothing carries but by a vote, judged by the threshold for that question and those now present.

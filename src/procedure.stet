@@ -56,6 +56,13 @@ pub fn pending_target(moved: Procedure, beneath: [Question]) -> Size? {
 
 // Where the target is: among the questions beneath, or else in the archive.
 pub fn target(question: Question, beneath: [Question], past: Archive) -> Size? {
+  claim every index: Size {
+    (result == index)
+      == (question.kind is :procedural(moved)
+        and (is_pending_target(moved, beneath, index)
+          or archive.is_still_target(past.records, question, index)))
+  }
+
   :procedural(moved) = question.kind else return none
   pending_target(moved, beneath) else past.target(question)
 }
