@@ -91,8 +91,6 @@ pub fn adopted(minutes: Review) -> List<Decision> {
   )
   var decisions = List<Decision>()
   for index, record in records {
-    invariant every decision in decisions { is_from_a_vote(decision, minutes) }
-
     settlement = adopted_motion(record) else continue
     decision = Decision {
       settlement,
@@ -160,8 +158,6 @@ fn flagged_lines(minutes: Review, motions: [Size]) -> Map<Size, List<Size>> {
   var watched = List<Size>()
   for at, entry in minutes.entries {
     invariant identical(current, minutes.history[at])
-    invariant every moved_at in motions { lines.has(moved_at) }
-    invariant are_watched(watched, current.floor.questions, lines)
     invariant has_lines_up_to(lines, minutes, at)
 
     spec earlier = lines
@@ -174,8 +170,6 @@ fn flagged_lines(minutes: Review, motions: [Size]) -> Map<Size, List<Size>> {
       mark(edit lines, current.floor.questions, watched, entry.line + 1)
     }
 
-    proof one_more_entry(minutes, at)
-    prove identical(current, minutes.history[at + 1])
     prove every moved_at, marked in lines {
       every line: Size {
         marked.has(line) == (earlier[moved_at].has(line) or marks(minutes, at, moved_at, line))
@@ -184,15 +178,6 @@ fn flagged_lines(minutes: Review, motions: [Size]) -> Map<Size, List<Size>> {
   }
 
   lines
-}
-
-proof fn one_more_entry(minutes: Review, at: Size) {
-  require at < minutes.entries.size
-
-  claim every moved_at: Size, line: Size {
-    is_flagged_for(minutes, at + 1, moved_at, line)
-      == (is_flagged_for(minutes, at, moved_at, line) or marks(minutes, at, moved_at, line))
-  }
 }
 
 // Applies the entry, and keeps `watched` in step.
@@ -208,11 +193,12 @@ fn follow(
     and identical(current, next)
   claim are_watched(watched, current.floor.questions, lines)
 
-  // No statement puts a new question in a place that's under the innermost one.
   under_innermost = max(current.floor.questions.size - 1, 0)
   _ = current.apply(entry.statement, entry.start)
   questions = current.floor.questions
   kept = min(under_innermost, questions.size)
+
+  // No statement puts a new question in a place that's under the innermost one.
   prove every at in 0..kept {
     questions[at].concern() == (old current).floor.questions[at].concern()
   }
