@@ -1,12 +1,11 @@
 # Notes
 
 ## Open questions
-- Should near forms be procedural too, such as "that we table the motion", "to postpone the motion
-  for a week" or a bare "to reconsider"? Today each is an ordinary motion, with no flag.
-- Should "to close debate on the amendment" work when that amendment is just beneath it? Today it's
-  flagged and does nothing, like any procedural motion that's aimed at "the amendment".
-- Are "resume" and "take from the table" one verb, for a threshold or a vote's name? Today they are,
-  as the three ways to close debate are. "Table", "defer", "postpone" and "refer" are four.
+- Should a casting vote decide a tie whatever the threshold? Today rule 4 comes first, and it counts
+  as one more vote on its side. So where motions need two thirds of votes cast, 2-2 is lost even
+  with a casting vote for. Where they need one third, it carries even with one against.
+- Should "Vote: 2-2. Carried on the chair's casting vote." be read, or "Vote: 2-2. Carried. The
+  chair gave a casting vote for."? Today each is in neither form, so it's flagged and the tie stands.
 
 ## Rules that must always hold
 1. Only an amendment that carried changes any wording, and it changes only the words that it names.
@@ -31,6 +30,8 @@
 16. No motion is at once in two of these, or twice in one: pending, set aside, decided.
 17. A procedural motion that didn't carry changes nothing, and one that did affects only its target
     and what's on top of that. It's never a decision.
+18. A casting vote never changes the result of a tally that isn't tied.
+19. A casting vote gives the same result and flags in either form.
 
 ## Other rules
 - The members are those listed after "Members:". Until that list, they're those in the first
@@ -67,8 +68,17 @@
   motion, and "a second reading motion" is a reading motion.
 - Abstentions count toward a vote's total, but aren't votes cast. Nothing carries with no vote for
   it.
-- A tie isn't a majority, and there's no casting vote. Record one as "Carried.", and give the
-  numbers after "Note:".
+- A tie isn't a majority. The chair's casting vote breaks one, on any kind of question, but adds
+  nothing to the total that's checked against those present. 0-0 is a tie too.
+- A casting vote is written as "Carried 2-2 on the chair's casting vote.", where it's on the side of
+  the outcome, or as "The chair gave a casting vote for.", in the very next sentence after a tally.
+- A casting vote that has no tie to break, or names another question, is flagged and counts for
+  nothing. It's still one vote with its tally and any outcome, and the flag is on the tally's line.
+- If no outcome is written, a casting vote on a tie stands for one. So it's flagged if the threshold
+  gives the other. A result that goes against it says "despite the casting vote".
+- An otherwise plain sentence that says "casting vote" straight after a tie is flagged, and parts
+  the tie from any outcome after it. A tie that has its casting vote is no longer one, so a second
+  casting vote is flagged, and such a sentence isn't.
 - A flagged vote still settles its question, since minutes record what the meeting did.
 - Where the written outcome and the tally disagree, the tally decides, and the vote is flagged.
 - In a defeat "by 4 votes to 1", those words can come anywhere after the outcome, even in the second
@@ -124,6 +134,13 @@
   flagged, since "Max." may be an abbreviation, though the seconder is dropped.
 - A procedural motion is known by its wording, in quotes or not. "To close the debate" and "to table
   the main motion" will do. "The previous question was moved by Lee" is flagged, and opens nothing.
+- In a procedural motion, "that we" can take the place of "to", and "for…" can follow wherever
+  "until…" can, even in "The motion was tabled for a week". A bare "to reconsider" means "the
+  motion". Other wording is ordinary, such as a bare "to rescind" or "moved we table the motion".
+- "To close debate on the amendment" works when that amendment is just beneath it. If an amendment
+  to the amendment is there, it has to be called that.
+- "Resume" and "take from the table" are one verb, for a threshold or a vote's name, as the three
+  ways to close debate are. "Table", "defer", "postpone" and "refer" are four.
 - A procedural motion's target is fixed when it's moved. One that has none is flagged there. It's
   flagged at its vote if that target is no longer possible, or its quotation no longer singles it
   out.
@@ -140,8 +157,8 @@
 - A decision is marked FLAGGED for each flag that's raised while it, or a motion to resume,
   reconsider or rescind it, is pending, even if that motion is then lost. That includes the
   sentences that bring it on and take it off the floor, and any time before it was reconsidered.
-- A sentence counts at the caret once the caret is past its first letter. A vote in two sentences
-  counts at its tally, even where the outcome comes first.
+- A sentence counts at the caret once the caret is past its first letter. A vote in several
+  sentences counts at its tally, even where the outcome comes first.
 - If someone else changes the file once I've typed, saving stops until Ctrl-O overwrites it. If they
   remove it, it's written again. Minutes that can't be saved at the end are printed.
 - A letter, Tab, Enter or a paste on one of the F1 to F3 pages goes into the minutes.
