@@ -72,7 +72,7 @@ flagged, and move nobody.
 
 ## Procedural motions
 These take a mover, a seconder and a checked vote as usual, but are never decisions. Each acts only
-if it carries, and the panel shows its target.
+if it carries, and the panel shows its target. "That we" can take the place of "to".
 
 | Moved | Its target | What it does |
 |-|-|-|
@@ -82,9 +82,9 @@ if it carries, and the panel shows its target.
 | "to reconsider" | An ordinary motion that carried or was lost | Brings it back, open to amendment. Its decision leaves the list. |
 | "to rescind" | A decision | Marks it RESCINDED. It's then no longer a possible target. |
 
-**Setting aside.** The verb can be followed by "the motion", and then by "indefinitely", "until…" or
-"to…". "That the motion be deferred", and so on, does the same. "Set aside", after the decisions,
-lists what hasn't come back.
+**Setting aside.** The verb can be followed by "the motion", and then by "indefinitely", "until…",
+"for…" or "to…". "That the motion be deferred", and so on, does the same. "Set aside", after the
+decisions, lists what hasn't come back.
 
 "The motion was deferred", "postponed" or "referred" sets aside an ordinary motion that's innermost,
 and is otherwise out of turn. Straight after a vote that set one aside, those and "The motion was
@@ -93,7 +93,8 @@ tabled" only repeat it.
 **Going back.** The verb is followed by "the motion", meaning the one that most lately became a
 possible target, or by a quotation, as in `to reconsider "red bus"`. That has to be whole words, in
 the same case, found in exactly one possible target. A motion that comes back keeps its mover and
-kind, and its vote is checked by the attendance and rules at that vote.
+kind, and its vote is checked by the attendance and rules at that vote. A bare "to reconsider" means
+"the motion".
 
 **For all of them:**
 - One with no single target, when it's moved or at its vote, or aimed at "the amendment", is
@@ -172,8 +173,7 @@ is flagged.
 ## Limits
 - A full stop inside quotes is wording, so `replace "red" with "blue."` gives “a blue. bus”.
 - A procedural verb that names anything else, as in "to defer the audit", makes an ordinary motion,
-  which is listed if it carries. So does any other wording, such as "that we table the motion" or
-  "to postpone the motion for a week".
+  which is listed if it carries. So does any other wording, such as a bare "to rescind".
 - A vote names a procedural motion by its verb alone. "The motion to refer to Finance carried" is
   flagged, and settles nothing.
 - "Ruiz, Ana" is two entries.

@@ -252,7 +252,14 @@ const tram_tabled = "Berg moved that we buy a tram. Lee moved to table."
 
 test "straight after a vote to set a motion aside, saying so only repeats it" {
   vote = each("Carried 3-2.", "Vote: 3-2. Carried.", "Carried.\nAyes: 3\nNoes: 2\n\n")
-  said = each("tabled", "tabled until May", "deferred", "postponed", "referred to Works")
+  said = each(
+    "tabled",
+    "tabled until May",
+    "tabled for a week",
+    "deferred",
+    "postponed",
+    "referred to Works",
+  )
   expect report("{tram_tabled} {vote} The motion was {said}.") == report("{tram_tabled} {vote}")
 }
 

@@ -25,7 +25,7 @@ pub fn set_aside_by(participle: Str) -> Verb? {
 
 // Returns the verb that the wording stands for, and what follows it.
 fn opening(words: Span) -> (Verb, Span)? {
-  if words.key(0) == "to" { return leading_verb(words.from(1)) }
+  if (words.after("to") else words.after("that we")) is some(rest) { return leading_verb(rest) }
 
   rest = after_previous_question(words) else words.after("that the question be now put")
   (:close_debate, try rest)
@@ -53,6 +53,7 @@ pub fn read_aim(verb: Verb, words: Span) -> Aim? {
       (aim, rest) = leading_name(words) else (Aim.unstated, words)
       if is_when_or_where(rest) { aim } else { none }
     }
+    :reconsider if words.is_empty() => :the_motion
     :resume | :reconsider | :rescind => if words.size() == 1
         and words.quoted(0) is some(quotation) {
       :quoted(wording.split(quotation))
@@ -62,10 +63,10 @@ pub fn read_aim(verb: Verb, words: Span) -> Aim? {
   }
 }
 
-// True of nothing at all, and of "indefinitely", "until May" and "to Finance".
+// True of nothing at all, and of "indefinitely", "until May", "for a week" and "to Finance".
 pub fn is_when_or_where(words: Span) -> Bool {
   rest = words.after(",") else words
-  rest.is_empty() or rest.key(0) is "until" | "to" or rest.normalized() == "indefinitely"
+  rest.is_empty() or rest.key(0) is "until" | "for" | "to" or rest.normalized() == "indefinitely"
 }
 
 fn whole_name(words: Span) -> Aim? {

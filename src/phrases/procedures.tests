@@ -30,6 +30,7 @@ test "there are three ways to close debate" {
   text = each(
     "to close debate",
     "to close the debate",
+    "that we close debate",
     "the previous question",
     "that the question be now put",
   )
@@ -45,8 +46,9 @@ test "a motion to set aside can say what, and until when or where to" {
     ("postpone", "postponed", :postpone),
     ("refer", "referred", :refer),
   )
-  rest = each("", " indefinitely", " until 5 May", " to the Finance Committee")
-  expect_procedure("to {word}{rest}", verb, :unstated)
+  rest = each("", " indefinitely", " until 5 May", " for 2 weeks", " to the Finance Committee")
+  opening = each("to", "that we")
+  expect_procedure("{opening} {word}{rest}", verb, :unstated)
 
   (name, aim): (Str, Aim) = each(
     ("the motion", :the_motion),
@@ -54,7 +56,7 @@ test "a motion to set aside can say what, and until when or where to" {
     ("the amendment", :the_amendment),
     ("the amendment to the amendment", :the_amendment),
   )
-  expect_procedure("to {word} {name}{rest}", verb, aim)
+  expect_procedure("{opening} {word} {name}{rest}", verb, aim)
   expect_procedure("that {name} be {participle}{rest}", verb, aim)
 }
 
@@ -65,11 +67,18 @@ test "a motion that goes back names “the motion”, or quotes it" {
     ("reconsider", :reconsider),
     ("rescind", :rescind),
   )
-  expect_procedure("to {phrase} the motion", verb, :the_motion)
-  expect_procedure("to {phrase} the amendment", verb, :the_amendment)
-  expect_procedure("to {phrase} \"25 A\"", verb, :quoted(wording.split("25 A")))
-  for rest in ["", " the survey", " the motion on parking", ` "red" and "blue"`] {
-    expect proposal("Lee moved to {phrase}{rest}.").kind == :motion("")
+  text = "{each("to", "that we")} {phrase}"
+  expect_procedure("{text} the motion", verb, :the_motion)
+  expect_procedure("{text} the amendment", verb, :the_amendment)
+  expect_procedure("{text} \"25 A\"", verb, :quoted(wording.split("25 A")))
+  for rest in [" the survey", " the motion on parking", ` "red" and "blue"`, " for a week"] {
+    expect proposal("Lee moved {text}{rest}.").kind == :motion("")
+  }
+
+  if verb is :reconsider {
+    expect_procedure(text, verb, :the_motion)
+  } else {
+    expect proposal("Lee moved {text}.").kind == :motion("")
   }
 }
 
@@ -78,6 +87,9 @@ test "naming anything else makes an ordinary motion" {
     "to close the depot",
     "to defer the audit until May",
     "to postpone indefinitely the audit",
+    "that we defer the audit for a week",
+    "that we should table the motion",
+    "we table the motion",
     "to table a motion",
     "to table the motion on parking",
     "to refer the amendment schedule to Finance",
