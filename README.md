@@ -82,6 +82,9 @@ if it carries, and the panel shows its target. "That we" can take the place of "
 | "to reconsider" | An ordinary motion that carried or was lost | Brings it back, open to amendment. Its decision leaves the list. |
 | "to rescind" | A decision | Marks it RESCINDED. It's then no longer a possible target. |
 
+**Closing debate.** "On the motion", "on the amendment" or "on the amendment to the amendment" can
+follow, and then that has to be the question just beneath.
+
 **Setting aside.** The verb can be followed by "the motion", and then by "indefinitely", "until…",
 "for…" or "to…". "That the motion be deferred", and so on, does the same. "Set aside", after the
 decisions, lists what hasn't come back.
@@ -97,8 +100,8 @@ kind, and its vote is checked by the attendance and rules at that vote. A bare "
 "the motion".
 
 **For all of them:**
-- One with no single target, when it's moved or at its vote, or aimed at "the amendment", is
-  flagged, takes its vote and does nothing.
+- One with no single target, when it's moved or at its vote, is flagged, takes its vote and does
+  nothing. So is one that's aimed at "the amendment", except to close debate.
 - Amending one changes its words, but not its effect or target.
 - A vote or a withdrawal can call it "the motion", or "the motion to table" and so on. The wrong
   verb, or "the main motion", is out of turn.

@@ -67,7 +67,7 @@ pub spec fn could_be_target(record: Record, moved: Procedure) -> Bool {
   }
 
   is_open and match moved.aim {
-    :unstated | :the_amendment => false
+    :unstated | :the_amendment(_) => false
     :the_motion => true
     :quoted(phrase) => wording.occurs(record.motion.words, phrase)
   }
@@ -88,7 +88,7 @@ pub fn Archive.find(self, moved: Procedure) -> Size? {
 
   purpose = moved.verb.purpose
   match moved.aim {
-    :unstated | :the_amendment => none
+    :unstated | :the_amendment(_) => none
     :the_motion => @records.find_last_where(record => record.is_possible_target(purpose))
     :quoted(phrase) => {
       first = try @records.find_where(record => record.is_quoted(purpose, phrase))

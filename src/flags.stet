@@ -48,10 +48,12 @@ pub fn question_name(degree: Size) -> Text {
   }
 }
 
-fn lack_of_target(aim: procedure.Aim) -> Text {
-  match aim {
+fn lack_of_target(moved: Procedure) -> Text {
+  match moved.aim {
     :unstated | :the_motion => "has no target here"
-    :the_amendment => "can't be aimed at “the amendment”"
+    :the_amendment(degree) if moved.verb is :close_debate =>
+      "has no {question_name(degree)} just beneath it"
+    :the_amendment(_) => "can't be aimed at “the amendment”"
     :quoted(words) => "has no single target with “{wording.join(words)}” in it"
   }
 }
@@ -69,8 +71,7 @@ pub Flag is Shown {
       :resembles_amendment =>
         "Looks like an amendment, but is a new motion: to amend, write “moved to strike …”"
       :debate_closed => "Debate was closed on the question that this amends"
-      :no_target(moved) =>
-        "Does nothing: a motion to {moved.verb.phrase} {lack_of_target(moved.aim)}"
+      :no_target(moved) => "Does nothing: a motion to {moved.verb.phrase} {lack_of_target(moved)}"
       :unknown_category(category) => "No threshold is given for {category} motions"
       :nothing_pending => "No question is before the meeting"
       :out_of_turn(named, innermost) if named < innermost =>

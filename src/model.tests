@@ -295,7 +295,12 @@ fn Model.move_to(edit self, verb: Verb, aim: Aim) {
   }
 
   possible = @possible_targets(verb, quoted)
-  is_single = aim is not :the_amendment and (quoted is none or possible.size == 1)
+  is_single = if aim is :the_amendment {
+    verb is :close and @depth() == 1
+  } else {
+    quoted is none or possible.size == 1
+  }
+
   text = "to {verb.text}{object}"
   words = text.words().map(word => copy word)
   target = if is_single { possible.last() } else { none }

@@ -16,20 +16,22 @@ pub table Verb | phrase: Str    | participle: Str | purpose: Purpose {
   rescind      | "rescind"      | "rescinded"     | :rescind
 }
 
-// How the motion names its target.
-pub type Aim = unstated | the_motion | the_amendment | quoted(List<Word>)
+// How the motion names its target. "The amendment to the amendment" has degree 2.
+pub type Aim = unstated | the_motion | the_amendment(degree: Size) | quoted(List<Word>)
 
 // This is read when the motion is moved, so amending its words doesn't change what it does.
 pub data Procedure { verb: Verb, aim: Aim }
 
 // Debate is closed on the question just beneath, and the innermost ordinary motion is set aside.
 pub spec fn is_pending_target(moved: Procedure, beneath: [Question], index: Int) -> Bool {
-  if not (0 <= index < beneath.size) or moved.aim is :the_amendment { return false }
+  if not (0 <= index < beneath.size) { return false }
 
   match moved.verb {
     :close_debate => index == beneath.size - 1
       and (moved.aim is not :the_motion or beneath[index].kind is :motion(_) | :procedural(_))
-    :lay_on_table | :defer | :postpone | :refer => beneath[index].kind is :motion(_)
+      and if moved.aim is :the_amendment(degree) { floor.has_degree(beneath, index, degree) }
+    :lay_on_table | :defer | :postpone | :refer => moved.aim is not :the_amendment(_)
+      and beneath[index].kind is :motion(_)
       and every above in index + 1..beneath.size { beneath[above].kind is not :motion(_) }
     :resume | :reconsider | :rescind => false
   }
@@ -41,14 +43,18 @@ pub fn pending_target(moved: Procedure, beneath: [Question]) -> Size? {
     (result == index) == is_pending_target(moved, beneath, index)
   }
 
-  if moved.aim is :the_amendment { return none }
-
   match moved.verb.purpose {
     :close => {
       next = try beneath.last()
       if moved.aim is :the_motion and not next.kind.is_motion() { return none }
+      if moved.aim is :the_amendment(degree) {
+        motion = try beneath.find_last_where(pending => pending.kind.is_motion())
+        if beneath.size - 1 - motion != degree { return none }
+      }
+
       beneath.size - 1
     }
+    :set_aside if moved.aim is :the_amendment(_) => none
     :set_aside => beneath.find_last_where(pending => pending.kind is :motion(_))
     :resume | :reconsider | :rescind => none
   }

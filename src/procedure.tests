@@ -59,11 +59,27 @@ test "a motion to close debate that has no target is flagged, and takes its vote
 
   minutes = """
     Chen moved to add "by May".
-    Lee moved to close debate on the {each("motion", "amendment")}. Carried 5-0.
+    Lee moved to close debate on the {each("motion", "amendment to the amendment")}. Carried 5-0.
     Berg moved to strike "by".
     """
   expect flags(minutes) is [flag] and flag.starts_with("4: Does nothing")
   expect pending(minutes) == ["“that we buy a red bus”", "Add “by May” at the end", "Strike “by”"]
+}
+
+test "debate can be closed on the amendment, but only if that's just beneath" {
+  closing = "Lee moved to close debate on the amendment."
+  adding = `Chen moved to add "by May".`
+  striking = `Berg moved to strike "by".`
+  expect panel("{adding} {closing}").has("Target: Add “by May” at the end")
+  expect flags("{adding} {closing} Carried 5-0.\n{striking}")
+    == ["4: Debate was closed on the question that this amends"]
+  expect flags("{adding} {closing} Carried 5-0. Carried 5-0. {striking}").is_empty()
+
+  beneath = each("", "{adding} {striking}", "{adding} Berg moved that we walk.")
+  expect flags("{beneath} {closing} Carried 5-0. Okafor moved to add \"now\".")
+    == ["3: Does nothing: a motion to close debate has no amendment just beneath it"]
+  expect panel("{adding} {striking} Lee moved to close debate on the amendment to the amendment.")
+    .has("Target: Strike “by”")
 }
 
 test "the panel shows the target's wording" {

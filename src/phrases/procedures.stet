@@ -3,6 +3,7 @@ import ../procedure { Aim, Procedure, Verb }
 import ../sentences { Span, vocabulary }
 import ../wording
 import ./amendments
+import ./questions
 
 const determiners = vocabulary("the this his her their main original substantive")
 
@@ -85,5 +86,6 @@ fn leading_name(words: Span) -> (Aim, Span)? {
 
   var rest = name.from(1)
   while rest.after("to the amendment") is some(later) { rest = later }
-  (:the_amendment, rest.after("to the motion") else rest)
+  degree = try questions.named_degree(name.before(name.size() - rest.size()))
+  (:the_amendment(degree), rest.after("to the motion") else rest)
 }

@@ -36,7 +36,8 @@ test "there are three ways to close debate" {
   )
   expect_procedure(text, :close_debate, :unstated)
   expect_procedure("{text} on the motion", :close_debate, :the_motion)
-  expect_procedure("{text} on the amendment", :close_debate, :the_amendment)
+  expect_procedure("{text} on the amendment", :close_debate, :the_amendment(1))
+  expect_procedure("{text} on the sub-amendment", :close_debate, :the_amendment(2))
 }
 
 test "a motion to set aside can say what, and until when or where to" {
@@ -53,8 +54,8 @@ test "a motion to set aside can say what, and until when or where to" {
   (name, aim): (Str, Aim) = each(
     ("the motion", :the_motion),
     ("the main motion as amended", :the_motion),
-    ("the amendment", :the_amendment),
-    ("the amendment to the amendment", :the_amendment),
+    ("the amendment", :the_amendment(1)),
+    ("the amendment to the amendment", :the_amendment(2)),
   )
   expect_procedure("{opening} {word} {name}{rest}", verb, aim)
   expect_procedure("that {name} be {participle}{rest}", verb, aim)
@@ -69,7 +70,7 @@ test "a motion that goes back names “the motion”, or quotes it" {
   )
   text = "{each("to", "that we")} {phrase}"
   expect_procedure("{text} the motion", verb, :the_motion)
-  expect_procedure("{text} the amendment", verb, :the_amendment)
+  expect_procedure("{text} the amendment", verb, :the_amendment(1))
   expect_procedure("{text} \"25 A\"", verb, :quoted(wording.split("25 A")))
   for rest in [" the survey", " the motion on parking", ` "red" and "blue"`, " for a week"] {
     expect proposal("Lee moved {text}{rest}.").kind == :motion("")
