@@ -71,7 +71,14 @@ fn count(ballot: Ballot, verdict: voting.Verdict) -> Text {
   match ballot {
     :counted(tally, _, _) => {
       abstaining = if tally.abstentions > 0 { ", {tally.abstentions} abstaining" } else { "" }
-      " {tally.ayes}–{tally.noes}{abstaining} ({verdict.ayes_needed} needed)"
+      comma = if tally.abstentions > 0 { "," } else { "" }
+      casting = match verdict.tie_broken_for {
+        none => ""
+        some(favored) if favored == verdict.outcome => "{comma} on the casting vote"
+        some(_) => "{comma} despite the casting vote"
+      }
+
+      " {tally.ayes}–{tally.noes}{abstaining}{casting} ({verdict.ayes_needed} needed)"
     }
     :unanimous(_) if not verdict.is_misdeclared => " unanimously"
     :unanimous(_) | :uncounted(_) => " without a count"

@@ -38,6 +38,7 @@ pub type Flag =
   | no_quorum(present: Size, quorum: Int)
   | misdeclared(actual: Outcome, ayes_needed: Int)
   | not_unanimous(ayes: Size, noes: Size)
+  | no_tie
 
 pub fn question_name(degree: Size) -> Text {
   match degree {
@@ -87,6 +88,8 @@ pub Flag is Shown {
       :misdeclared(:lost, needed) => "Recorded as carried, but it needs {needed} in favor"
       :not_unanimous(ayes, noes) =>
         "Called unanimous, but it has {ayes} in favor and {noes} against"
+      :no_tie =>
+        "No tie to break: a casting vote counts only with a tied tally, or straight after one"
     }
   }
 }

@@ -336,7 +336,10 @@ pub spec fn is_checked(ballot: Ballot, house: House, raised: [Flag]) -> Bool {
   is_excessive =
     ballot is :counted(tally, _, _) and tally.ayes + tally.noes + tally.abstentions > house.present
   is_divided = ballot is :counted(tally, _, true) and tally.ayes > 0 and tally.noes > 0
+  lacks_tie =
+    ballot is :counted(tally, _, _) and tally.casting_vote is not none and tally.ayes != tally.noes
   raised.any(flag => flag is :exceeds_present(..)) == is_excessive
+    and raised.any(flag => flag is :no_tie) == lacks_tie
     and raised.any(flag => flag is :not_unanimous(..)) == is_divided
     and raised.any(flag => flag is :no_quorum(..)) == (house.present < house.quorum)
     and every flag in raised {
@@ -452,6 +455,10 @@ fn Meeting.vote(edit self, about: Naming?, ballot: Ballot, offset: Size) -> Effe
   if verdict.lacks_quorum { raised.push(:no_quorum(house.present, house.quorum)) }
   if ballot is :counted(tally, _, true) and min(tally.ayes, tally.noes) > 0 {
     raised.push(:not_unanimous(tally.ayes, tally.noes))
+  }
+
+  if ballot is :counted(tally, _, _) and tally.casting_vote is not none and not tally.is_tied() {
+    raised.push(:no_tie)
   }
 
   if @floor.is_in_turn(about) {

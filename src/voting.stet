@@ -18,7 +18,16 @@ pub table Base | label: Str {
 pub data Threshold { share: Share = majority, base: Base = :cast }
 pub type Quorum = fixed(Votes) | of_members(Share)
 
-pub data Tally { ayes: Votes, noes: Votes, abstentions: Votes = 0 }
+// The chair's second vote. It's in none of a tally's numbers.
+pub data CastingVote { favors: Outcome }
+
+pub data Tally {
+  ayes: Votes,
+  noes: Votes,
+  abstentions: Votes = 0,
+  casting_vote: CastingVote? = none,
+}
+
 pub type Column = ayes | noes | abstentions
 pub type Outcome = carried | lost
 
@@ -40,6 +49,8 @@ pub data Verdict {
   lacks_quorum: Bool,
   // The clerk wrote one outcome, and the numbers give the other.
   is_misdeclared: Bool,
+  // What the casting vote was given for, if it had a tie to break.
+  tie_broken_for: Outcome?,
 }
 
 // Nothing is reached by nobody, not even two thirds of no votes.
@@ -51,6 +62,14 @@ pub spec fn reaches(count: Int, share: Share, whole: Int) -> Bool {
       count * share.denominator >= whole * share.numerator
     }
 }
+
+// A casting vote is one more on its side, if the tally is tied.
+pub spec fn votes_for(tally: Tally, side: Outcome) -> Int {
+  (if side is :carried { tally.ayes } else { tally.noes })
+    + if tally.ayes == tally.noes and tally.casting_vote?.favors == side { 1 } else { 0 }
+}
+
+pub spec fn votes_cast(tally: Tally) -> Int { votes_for(tally, :carried) + votes_for(tally, :lost) }
 
 pub spec fn is_majority(share: Share) -> Bool {
   share.must_exceed and share.denominator == 2 * share.numerator
@@ -77,6 +96,8 @@ pub fn Quorum.fewest_of(self, members: Size) -> Int {
 
 pub fn Tally.total(self) -> Size { @ayes + @noes + @abstentions }
 
+pub fn Tally.is_tied(self) -> Bool { @ayes == @noes }
+
 // "Defeated by 4 votes to 1" and "defeated by 1 vote to 4" both have four against.
 pub fn Tally.as_defeat(self) -> Tally {
   claim result.total() == @total()
@@ -94,9 +115,11 @@ pub fn Threshold.ayes_needed(self, cast: Size, house: House) -> Int {
   })
 }
 
-// What was defeated by one number to another never passes for a majority of the votes cast.
+// What was defeated by one number to another never passes for a majority of the votes cast, unless
+// it's a tie that the chair broke in its favor.
 claim every tally: Tally, house: House {
   judge(:counted(tally.as_defeat(), :lost, false), Threshold {}, house).outcome is :lost
+    or (tally.ayes == tally.noes and tally.casting_vote?.favors == :carried)
 }
 
 pub fn judge(ballot: Ballot, threshold: Threshold, house: House) -> Verdict {
@@ -106,17 +129,18 @@ pub fn judge(ballot: Ballot, threshold: Threshold, house: House) -> Verdict {
       and tally.ayes + tally.noes + tally.abstentions > house.present)
 
   claim if ballot is :counted(tally, _, _) {
-    (result.outcome is :carried) == reaches(tally.ayes, threshold.share, match threshold.base {
-      :cast => tally.ayes + tally.noes
-      :present => house.present
-      :members => house.members
-    })
+    (result.outcome is :carried)
+      == reaches(votes_for(tally, :carried), threshold.share, match threshold.base {
+        :cast => votes_cast(tally)
+        :present => house.present
+        :members => house.members
+      })
   }
 
   // The number that's shown as needed is the fewest that would have been enough.
   claim every count: Int {
     (count >= result.ayes_needed) == reaches(count, threshold.share, match threshold.base {
-      :cast => if ballot is :counted(tally, _, _) { tally.ayes + tally.noes } else { house.present }
+      :cast => if ballot is :counted(tally, _, _) { votes_cast(tally) } else { house.present }
       :present => house.present
       :members => house.members
     })
@@ -136,17 +160,36 @@ pub fn judge(ballot: Ballot, threshold: Threshold, house: House) -> Verdict {
 
   claim if ballot is :unanimous(:lost) | :uncounted(:lost) { result.outcome is :lost }
 
-  // No tally carries without a vote in favor, and a tie never passes for a majority unflagged.
-  claim if ballot is :counted(tally, _, _) and result.outcome is :carried {
+  claim result.tie_broken_for
+    == if ballot is :counted(tally, _, _) and tally.ayes == tally.noes {
+      tally.casting_vote?.favors
+    } else {
+      none
+    }
+
+  // No tally carries without a vote in favor, and a tie never passes for a majority unflagged,
+  // unless the chair broke it in favor.
+  claim if ballot is :counted(tally, _, _)
+      and result.outcome is :carried
+      and result.tie_broken_for != :carried {
     tally.ayes > 0
       and if threshold.share == majority and house.present <= house.members {
         tally.ayes > tally.noes or result.exceeds_present
       }
   }
 
+  tie_broken_for: Outcome? = match ballot {
+    :counted(tally, _, _) if tally.is_tied() => tally.casting_vote?.favors
+    else => none
+  }
+
   // Without a count, all that can be checked is whether everyone present would have been enough.
   (ayes, cast, stated): (Size, Size, Outcome?) = match ballot {
-    :counted(tally, declared, _) => (tally.ayes, tally.ayes + tally.noes, declared)
+    :counted(tally, declared, _) => (
+      tally.ayes + if tie_broken_for == :carried { 1 } else { 0 },
+      tally.ayes + tally.noes + if tie_broken_for is none { 0 } else { 1 },
+      declared,
+    )
     :unanimous(declared) | :uncounted(declared) =>
       (if declared is :carried { house.present } else { 0 }, house.present, declared)
   }
@@ -159,5 +202,6 @@ pub fn judge(ballot: Ballot, threshold: Threshold, house: House) -> Verdict {
     exceeds_present: ballot is :counted(tally, _, _) and tally.total() > house.present,
     lacks_quorum: house.present < house.quorum,
     is_misdeclared: stated is some(declared) and declared != outcome,
+    tie_broken_for,
   }
 }

@@ -2,8 +2,9 @@
 import ../floor { Naming }
 import ../meeting { Reason, Statement }
 import ../sentences { Span, vocabulary }
-import ../voting { Ballot, Column, Outcome, Tally, Votes }
+import ../voting { Ballot, CastingVote, Column, Outcome, Tally, Votes }
 import ./attendance
+import ./casting_votes
 import ./numbers
 import ./people
 import ./procedures
@@ -87,10 +88,7 @@ pub fn starts_like_tally(words: Span) -> Bool {
 pub fn read_vote(sentence: Span) -> Statement? {
   // A tally begins like a time or an item's number, so the whole sentence is tried first.
   for words in [sentence, people.without_lead_in(sentence)] {
-    reading = Reading(words)
-    if not reading.has_other_words
-        and reading.suggests_vote(words)
-        and reading.ballot(words) is some(ballot) {
+    if (ballot_on_casting_vote(words) else plain_ballot(words)) is some(ballot) {
       if attendance.has_movement(sentence) { return :unclear(:movement) }
 
       lead_in = sentence.before(sentence.size() - words.size())
@@ -103,6 +101,24 @@ pub fn read_vote(sentence: Span) -> Statement? {
   }
 
   if resembles_vote(sentence) or is_list_of_counts(sentence) { :unclear(:vote) } else { none }
+}
+
+fn plain_ballot(words: Span) -> Ballot? {
+  reading = Reading(words)
+  if reading.has_other_words or not reading.suggests_vote(words) { return none }
+  reading.ballot(words)
+}
+
+// In "Carried 2-2 on the chair's casting vote", the outcome tells which side that was given for.
+fn ballot_on_casting_vote(words: Span) -> Ballot? {
+  tokens = try casting_votes.without_phrase(words)
+  some(:counted(written, some(declared), is_unanimous)) =
+    plain_ballot(Span { line: words.line, tokens }) else return none
+  :counted(
+    Tally { ..written, casting_vote: CastingVote { favors: declared } },
+    declared,
+    is_unanimous,
+  )
 }
 
 // True of "With 2 abstentions,", and of "After a 9-2 vote," if the ballot has no tally of its own.
