@@ -115,3 +115,104 @@ test "a procedural motion can carry on it, and a motion that's lost on it can co
 
     """
 }
+
+test "a casting vote straight after a tally is one vote with it, and with any outcome" {
+  casting = "The chair {each("gave", "used")} {each("a", "her", "his", "the")} casting vote "
+    + each("for", "in favor", "in favour", "for the main motion", "in favor of it")
+  for minutes in [
+    "Vote: 2 for, 2 against. {casting}. Carried.",
+    "Vote: 2 for, 2 against.\n\n- {casting}\r\nThe motion carried.",
+    "Vote: 2 for, 2 against. {casting}.",
+    "Carried. Ayes: 2. Noes: 2. {casting}.",
+    "Carried 2-2. {casting}.",
+  ] {
+    expect (minutes, report(minutes)) == (minutes, carried_on_line_3)
+  }
+}
+
+test "it settles an amendment, and leaves the motion pending" {
+  (side, outcome, motion) = each(
+    ("in favour of", "carried", "that we buy a bus"),
+    ("against", "was lost", "that we buy a red bus"),
+  )
+  minutes = """
+    Chen moved to strike "red".
+    Ayes: 2
+    Noes: 2
+    The chair used her casting vote {side} the amendment.
+    The amendment {outcome}.
+    """
+  expect report(minutes) == "{no_decision}\nStill pending\nMotion (Ruiz): “{motion}”\n"
+  expect remarks(minutes) is [result] and result.starts_with("5: Amendment (Chen)")
+}
+
+test "one with no tie is flagged, and a tie's total is checked without it" {
+  minutes = """
+    Vote: 3 for, 1 against. The chair gave a casting vote against. Carried.
+    Lee moved that we walk. Carried 3-3 on the chair's casting vote.
+    The clerk read a letter. The chair gave a casting vote for.
+    """
+  expect report(minutes) == """
+    Decisions
+
+    1. “that we buy a red bus”
+       Motion (Ruiz) carried 3–1 (3 needed), line 3
+       FLAGGED: see line 3
+
+    2. “that we walk”
+       Motion (Lee) carried 3–3 on the casting vote (4 needed), line 4
+       FLAGGED: see line 4
+
+    Flags
+    Line 3: {no_tie}
+    Line 4: Too many votes: 6 counted, but 4 present
+    Line 5: {no_tie}
+
+    """
+}
+
+test "any sentence parts a casting vote from the tie, or from the outcome" {
+  between = each("There was a pause.", "Note: a pause.\n", "Quorum: 2.", "Lost.")
+  expect remarks("Vote: 2-2. {between} The chair gave a casting vote for.") is [result, flag]
+    and result == "3: Motion (Ruiz) lost 2–2 (3 needed)"
+    and flag.ends_with(no_tie)
+  expect remarks("Vote: 2-2. The chair gave a casting vote for. There was a pause. Carried.")[1]
+    == "3: No question is before the meeting"
+}
+
+const carried_in_each_form: List<Text> = [
+  "Carried 2-2 on the chair's casting vote.",
+  "Vote: 2-2. The chair gave a casting vote for.",
+  "Vote: 2-2. The chair gave a casting vote for. Carried.",
+  "Carried. Vote: 2-2. The chair gave a casting vote for.",
+]
+
+test "a tie is broken only once" {
+  expect report("{each(carried_in_each_form)}\nThe chair gave a casting vote against.")
+    == "{carried_on_line_3}\nFlags\nLine 4: {no_tie}\n"
+}
+
+test "one that names another question counts for nothing, and its vote settles just one" {
+  named = each("the motion", "the amendment to the amendment", "the motion to table")
+  vote = `Chen moved to strike "red". Vote: 2-2.` + "\nThe chair gave a casting vote for {named}."
+  expect remarks("{vote} {each("", "Lost.")}") == [
+    "3: Amendment (Chen) lost 2–2 (3 needed)",
+    "3: The casting vote counts for nothing: it names another question",
+  ]
+}
+
+test "a casting vote that the outcome or the threshold goes against is flagged" {
+  expect remarks("Vote: 2-2. The chair gave a casting vote against. Carried.") == [
+    "3: Motion (Ruiz) lost 2–2 on the casting vote (3 needed)",
+    "3: Recorded as carried, but it needs 3 in favor",
+  ]
+  expect remarks("Motions need two thirds. {each(carried_in_each_form)}") == [
+    "3: Motion (Ruiz) lost 2–2 despite the casting vote (4 needed)",
+    "3: Recorded as carried, but it needs 4 in favor",
+  ]
+}
+
+test "after a casting vote sets a motion aside, saying so only repeats it" {
+  vote = "Chen moved that we walk. Lee moved to defer. {each(carried_in_each_form)}"
+  expect report("{vote} The motion was deferred.") == report(vote)
+}

@@ -39,6 +39,7 @@ pub type Flag =
   | misdeclared(actual: Outcome, ayes_needed: Int)
   | not_unanimous(ayes: Size, noes: Size)
   | no_tie
+  | casting_vote_on_another
 
 pub fn question_name(degree: Size) -> Text {
   match degree {
@@ -90,6 +91,7 @@ pub Flag is Shown {
         "Called unanimous, but it has {ayes} in favor and {noes} against"
       :no_tie =>
         "No tie to break: a casting vote counts only with a tied tally, or straight after one"
+      :casting_vote_on_another => "The casting vote counts for nothing: it names another question"
     }
   }
 }

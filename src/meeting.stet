@@ -5,7 +5,7 @@ import ./floor { Floor, Kind, Naming, Question, means_innermost }
 import ./procedure { Procedure, Verb }
 import ./roll { Roll }
 import ./standing_orders { Rule, StandingOrders }
-import ./voting { Ballot, Column, House, Threshold, Verdict, Votes }
+import ./voting { Ballot, CastingVote, Column, House, Tally, Threshold, Verdict, Votes }
 import ./wording { Word }
 
 // What a sentence of the minutes says. `about` is the question that it names. It's none where the
@@ -19,6 +19,10 @@ pub type Statement =
   | vote(about: Naming?, Ballot)
   // An outcome that's part of the vote in the sentence beside it, and does nothing by itself.
   | outcome_of_tally
+  // "The chair gave a casting vote for." It's flagged, unless it becomes the next case.
+  | casting_vote(CastingVote)
+  // A casting vote that's part of the vote in the sentence before it, and does nothing by itself.
+  | casting_vote_of_tally
   // A sentence such as "Ayes: 4". It does nothing by itself: a tally's last count becomes its vote.
   | count(Column, Votes)
   | dropped(about: Naming?, Reason)
@@ -83,7 +87,7 @@ pub type Meeting {
   pub readonly orders: StandingOrders,
   pub readonly floor: Floor,
   pub readonly archive: Archive,
-  // The last statement was a vote that set a motion aside, or that vote's outcome.
+  // The last statement was a vote that set a motion aside, or a later part of that vote.
   pub readonly has_just_set_aside: Bool = false,
 }
 
@@ -171,7 +175,7 @@ pub fn Meeting.apply(edit self, statement: Statement, offset: Size) -> Effect {
         or ((old self).has_just_set_aside and deferral.follows_statement)
       :movement(_, names) => roll.are_members(@roll.members, names)
       :list(_, _, times) => times.is_empty()
-      else => statement is not :unclear(_)
+      else => statement is not :unclear(_) | :casting_vote(_)
     }
   }
 
@@ -237,9 +241,21 @@ pub fn Meeting.apply(edit self, statement: Statement, offset: Size) -> Effect {
   claim if statement is :vote(_, ballot) and result.settlement is some(settlement) {
     settlement.fate is :voted(vote)
       and vote.ballot == ballot
-      and vote.verdict
-        == voting.judge(ballot, @orders.threshold(settlement.question.kind), @house())
+      and vote.verdict == voting.judge(
+        as_taken(ballot, old @floor),
+        @orders.threshold(settlement.question.kind),
+        @house(),
+      )
       and result.flags.any(flag => flag is :misdeclared(..)) == vote.verdict.is_misdeclared
+  }
+
+  // A casting vote on a tie is flagged exactly when it names another question.
+  claim if statement is :vote(_, ballot) and result.settlement is not none {
+    result.flags.any(flag => flag is :casting_vote_on_another)
+      == (ballot is :counted(tally, _, _)
+        and tally.ayes == tally.noes
+        and tally.casting_vote is some(given)
+        and not means_innermost((old @floor).questions, given.about))
   }
 
   // What's withdrawn is recorded as that, so it can't come back.
@@ -251,8 +267,11 @@ pub fn Meeting.apply(edit self, statement: Statement, offset: Size) -> Effect {
   claim if result.settlement is some(settlement) {
     settlement.has_carried()
       == (statement is :vote(_, ballot)
-        and voting.judge(ballot, @orders.threshold(settlement.question.kind), @house()).outcome
-          is :carried)
+        and voting.judge(
+          as_taken(ballot, old @floor),
+          @orders.threshold(settlement.question.kind),
+          @house(),
+        ).outcome is :carried)
   }
 
   claim if statement is :vote(about, ballot) {
@@ -262,7 +281,7 @@ pub fn Meeting.apply(edit self, statement: Statement, offset: Size) -> Effect {
   }
 
   follows_vote = @has_just_set_aside
-  if statement is not :outcome_of_tally { @has_just_set_aside = false }
+  if statement is not :outcome_of_tally | :casting_vote_of_tally { @has_just_set_aside = false }
   match statement {
     :list(heading, names, times) => Effect {
       flags: @roll.take_list(heading, names).map(problem => Flag.attendance(problem))
@@ -275,7 +294,8 @@ pub fn Meeting.apply(edit self, statement: Statement, offset: Size) -> Effect {
     }
     :proposal(proposal) => Effect { flags: @propose(proposal, offset) }
     :vote(about, ballot) => @vote(about, ballot, offset)
-    :outcome_of_tally | :count(..) => Effect {}
+    :casting_vote(_) => Effect { flags: [:no_tie] }
+    :outcome_of_tally | :casting_vote_of_tally | :count(..) => Effect {}
     :dropped(about, reason) => @settle(about, :dropped(reason), offset)
     :deferral(deferral) => @defer(deferral, follows_vote, offset)
     :unclear(unclear) => Effect { flags: [:unclear(unclear)] }
@@ -352,6 +372,21 @@ pub spec fn is_checked(ballot: Ballot, house: House, raised: [Flag]) -> Bool {
         else => true
       }
     }
+}
+
+// Leaves out a casting vote that names any question but the innermost.
+pub fn as_taken(ballot: Ballot, pending: Floor) -> Ballot {
+  claim match ballot {
+    :counted(tally, declared, is_unanimous)
+      if not means_innermost(pending.questions, tally.casting_vote?.about) =>
+        result == :counted(Tally { ..tally, casting_vote: none }, declared, is_unanimous)
+    else => result == ballot
+  }
+
+  :counted(tally, declared, is_unanimous) = ballot else return ballot
+  given = tally.casting_vote else return ballot
+  if pending.is_in_turn(given.about) { return ballot }
+  :counted(Tally { ..tally, casting_vote: none }, declared, is_unanimous)
 }
 
 fn record_each(edit attendance: Roll, movement: roll.Movement, names: [Text]) -> List<Flag> {
@@ -444,7 +479,7 @@ fn Meeting.propose(edit self, proposal: Proposal, offset: Size) -> List<Flag> {
 fn Meeting.vote(edit self, about: Naming?, ballot: Ballot, offset: Size) -> Effect {
   house = @house()
   threshold = @orders.threshold(@floor.questions.last()?.kind else :motion(""))
-  verdict = voting.judge(ballot, threshold, house)
+  verdict = voting.judge(as_taken(ballot, @floor), threshold, house)
 
   // Attendance is checked even for a vote that's out of turn, and so settles nothing.
   var raised = List<Flag>()
@@ -457,8 +492,12 @@ fn Meeting.vote(edit self, about: Naming?, ballot: Ballot, offset: Size) -> Effe
     raised.push(:not_unanimous(tally.ayes, tally.noes))
   }
 
-  if ballot is :counted(tally, _, _) and tally.casting_vote is not none and not tally.is_tied() {
-    raised.push(:no_tie)
+  if ballot is :counted(tally, _, _) and tally.casting_vote is not none {
+    if not tally.is_tied() {
+      raised.push(:no_tie)
+    } else if verdict.tie_broken_for is none and @floor.is_in_turn(about) {
+      raised.push(:casting_vote_on_another)
+    }
   }
 
   if @floor.is_in_turn(about) {

@@ -46,12 +46,12 @@ pub type Review {
     and identical(@history[@entries.size], @at_end)
 
 pub fn Review.new(minutes: Str) -> Review {
-  claim split_votes.are_paired(tallied(minutes), minutes, result.history, result.entries)
+  claim split_votes.are_paired(with_casting_votes(minutes), minutes, result.history, result.entries)
 
   // No tally and its outcome are left as two votes, which could settle two questions.
   claim split_votes.has_no_split_vote(result.entries, minutes, result.history)
 
-  var entries = tallied(minutes), current = Meeting.new()
+  var entries = with_casting_votes(minutes), current = Meeting.new()
   spec unpaired = entries
   spec var history: List<Meeting> = [current]
   for at in 0..entries.size {
@@ -69,6 +69,15 @@ pub fn Review.new(minutes: Str) -> Review {
   }
 
   Review { entries, at_end: current, history: proof_only(history) }
+}
+
+fn with_casting_votes(minutes: Str) -> List<Entry> {
+  claim are_in_order(result) and result.size == tallied(minutes).size
+  claim every at, entry in result { split_votes.is_cast(tallied(minutes), minutes, at, entry) }
+
+  var entries = tallied(minutes)
+  split_votes.join_casting_votes(edit entries, minutes)
+  entries
 }
 
 fn tallied(minutes: Str) -> List<Entry> {

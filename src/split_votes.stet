@@ -95,12 +95,52 @@ pub fn join_counts(edit entries: [Entry], minutes: Str) {
   }
 }
 
+// The entry at this index is the very next sentence after a tally that has no casting vote.
+pub spec fn follows_tally(entries: [Entry], minutes: Str, at: Int) -> Bool {
+  0 < at < entries.size
+    and entries[at - 1].statement is :vote(_, :counted(tally, _, _))
+    and tally.casting_vote is none
+    and has_blank_between(entries[at - 1], entries[at], minutes)
+}
+
+// A casting vote that follows a tally has become part of it. Nothing else changes.
+pub spec fn is_cast(before: [Entry], minutes: Str, at: Int, after: Entry) -> Bool {
+  entry = before.get(at) else return false
+  if after != (Entry { ..entry, statement: after.statement }) { return false }
+
+  match (entry.statement, before.get(at + 1)?.statement) {
+    (:vote(about, :counted(tally, declared, is_unanimous)), some(:casting_vote(given)))
+      if follows_tally(before, minutes, at + 1) => after.statement
+        == :vote(about, :counted(Tally { ..tally, casting_vote: given }, declared, is_unanimous))
+    (:casting_vote(_), _) if follows_tally(before, minutes, at) =>
+      after.statement is :casting_vote_of_tally
+    else => after == entry
+  }
+}
+
+// Gives each casting vote to the tally just before it, once `join_counts` has run.
+pub fn join_casting_votes(edit entries: [Entry], minutes: Str) {
+  claim every at, entry in entries { is_cast(old entries, minutes, at, entry) }
+
+  for at in 1..entries.size {
+    :casting_vote(given) = entries[at].statement else continue
+    :vote(about, :counted(tally, declared, is_unanimous)) = entries[at - 1].statement else continue
+    if tally.casting_vote is not none or not are_neighbors(entries[at - 1], entries[at], minutes) {
+      continue
+    }
+
+    entries[at - 1].statement =
+      :vote(about, :counted(Tally { ..tally, casting_vote: given }, declared, is_unanimous))
+    entries[at].statement = :casting_vote_of_tally
+  }
+}
+
 pub spec fn are_halves(tally: Statement, outcome: Statement) -> Bool {
   tally is :vote(_, :counted(_, none, _)) and outcome is :vote(_, :unanimous(_) | :uncounted(_))
 }
 
-// A tally and an outcome, in either order, have only counts between them, and the second names no
-// other question. `pending` is what the first finds on the floor.
+// A tally and an outcome, in either order, have only counts or the tally's casting vote between
+// them, and the second names no other question. `pending` is what the first finds on the floor.
 pub spec fn are_one_vote(
   entries: [Entry],
   minutes: Str,
@@ -114,7 +154,11 @@ pub spec fn are_one_vote(
   (:vote(first_about, _), :vote(second_about, _)) = (first, second) else return false
   (are_halves(first, second) or are_halves(second, first))
     and has_blank_between(entries[at], entries[at + 1], minutes)
-    and every between in at + 1..partner { entries[between].statement is :count(..) }
+    and if entries[at + 1].statement is :casting_vote_of_tally {
+      partner == at + 2 and has_blank_between(entries[at + 1], entries[partner], minutes)
+    } else {
+      every between in at + 1..partner { entries[between].statement is :count(..) }
+    }
     and (second_about is none
       or if means_innermost(pending, first_about) {
         means_innermost(pending, second_about)
@@ -209,18 +253,30 @@ pub spec fn is_paired_at(
   }
 }
 
-// Pairs the entry at this index with the outcome or the tally after it, once `join_counts` has run.
-// `before` is the floor as that entry finds it.
+// Pairs the entry at this index with the outcome or the tally after it, once `join_counts` and
+// `join_casting_votes` have run. `before` is the floor as that entry finds it.
 pub fn join_outcome(edit entries: [Entry], at: Size, minutes: Str, before: Floor) {
   claim is_paired_at(old entries, minutes, at, before.questions, entries)
 
   [first, next, ..] = entries[at..] else return
-  if first.statement is not :vote(..) or next.statement is not :vote(..) | :count(..) { return }
+  if first.statement is not :vote(..) { return }
+  if next.statement is not :vote(..) | :count(..) | :casting_vote_of_tally { return }
   if not are_neighbors(first, next, minutes) { return }
 
-  counts = entries[at + 1..].find_where(entry => entry.statement is not :count(..))
-    else panic("`join_counts` replaces the last count of every tally")
-  entries.edit_two(at, at + 1 + counts, (one, other) => join(edit one, edit other, minutes, before))
+  between = if next.statement is :casting_vote_of_tally {
+    later = entries.get(at + 2) else return
+    if not are_neighbors(next, later, minutes) { return }
+    1
+  } else {
+    entries[at + 1..].find_where(entry => entry.statement is not :count(..))
+      else panic("`join_counts` replaces the last count of every tally")
+  }
+
+  entries.edit_two(
+    at,
+    at + 1 + between,
+    (one, other) => join(edit one, edit other, minutes, before),
+  )
 }
 
 // "The motion" and "the motion to table" can be one question.

@@ -23,6 +23,7 @@ pub fn of_entry(entry: Entry) -> Style {
     :rule(_) => :magenta
     :proposal(_) => :cyan
     :vote(..) | :outcome_of_tally | :count(..) | :dropped(..) | :deferral(_) => :green
+    :casting_vote(_) | :casting_vote_of_tally => :green
     :unclear(_) => :usual
   }
 

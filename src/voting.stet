@@ -1,4 +1,5 @@
 // The arithmetic of a vote: what it takes to carry, and when a vote can't be trusted.
+import ./floor { Naming }
 
 pub type Votes = Int where 0 <= it < 1 << 32
 
@@ -18,8 +19,9 @@ pub table Base | label: Str {
 pub data Threshold { share: Share = majority, base: Base = :cast }
 pub type Quorum = fixed(Votes) | of_members(Share)
 
-// The chair's second vote. It's in none of a tally's numbers.
-pub data CastingVote { favors: Outcome }
+// The chair's second vote. It's in none of a tally's numbers. `about` is the question that it
+// names.
+pub data CastingVote { favors: Outcome, about: Naming? = none }
 
 pub data Tally {
   ayes: Votes,
@@ -47,7 +49,7 @@ pub data Verdict {
   ayes_needed: Int,
   exceeds_present: Bool,
   lacks_quorum: Bool,
-  // The clerk wrote one outcome, and the numbers give the other.
+  // The clerk wrote one outcome, or else a casting vote for it, and the numbers give the other.
   is_misdeclared: Bool,
   // What the casting vote was given for, if it had a tie to break.
   tie_broken_for: Outcome?,
@@ -149,7 +151,7 @@ pub fn judge(ballot: Ballot, threshold: Threshold, house: House) -> Verdict {
   claim result.is_misdeclared == match ballot {
     :counted(_, some(declared), _) | :unanimous(declared) | :uncounted(declared) =>
       declared != result.outcome
-    :counted(_, none, _) => false
+    :counted(_, none, _) => result.tie_broken_for is some(favored) and favored != result.outcome
   }
 
   // With no tally, what's declared carried does carry, unless all those present are too few.
@@ -188,7 +190,7 @@ pub fn judge(ballot: Ballot, threshold: Threshold, house: House) -> Verdict {
     :counted(tally, declared, _) => (
       tally.ayes + if tie_broken_for == :carried { 1 } else { 0 },
       tally.ayes + tally.noes + if tie_broken_for is none { 0 } else { 1 },
-      declared,
+      declared else tie_broken_for,
     )
     :unanimous(declared) | :uncounted(declared) =>
       (if declared is :carried { house.present } else { 0 }, house.present, declared)

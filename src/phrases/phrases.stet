@@ -3,6 +3,7 @@
 import ../meeting { Statement }
 import ../sentences { Span }
 import ./attendance
+import ./casting_votes
 import ./motions
 import ./questions
 import ./synonyms
@@ -30,4 +31,5 @@ fn read_phrase(sentence: Span) -> Statement? {
     else attendance.read_movement(words)
     else motions.read_near_miss(words)
     else withdrawals.read_near_miss(named)
+    else casting_votes.read_casting_vote(named)
 }
