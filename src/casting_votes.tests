@@ -1,7 +1,9 @@
 // The chair's casting vote, from the typed minutes to what's shown and printed.
+import extra/tui
 import ./decisions
 import ./describe
 import ./review { Review }
+import ./styles
 
 // What's added to this begins on line 3.
 const red_bus = """
@@ -215,4 +217,56 @@ test "a casting vote that the outcome or the threshold goes against is flagged" 
 test "after a casting vote sets a motion aside, saying so only repeats it" {
   vote = "Chen moved that we walk. Lee moved to defer. {each(carried_in_each_form)}"
   expect report("{vote} The motion was deferred.") == report(vote)
+}
+
+const unread = "Not understood: write a casting vote as in “The chair gave a casting vote for.”"
+
+const near_misses: List<Text> = [
+  "Ruiz's casting vote settled it.",
+  "Ruiz gave a casting vote for.",
+  "The chair gave a casting vote.",
+  "The chair did not use her CASTING VOTE.",
+  "The chair gave a casting vote for the motion to buy a bus.",
+  "The chair gave a casting vote for her.",
+  "The chair used her casting-vote against.",
+]
+
+test "other words for a casting vote are flagged straight after a tie" {
+  tie = each("Vote: 2-2.", "Lost 2-2.", "Lost. Ayes: 2. Noes: 2.")
+  expect remarks("{tie}\n{each(near_misses)}")
+    == ["3: Motion (Ruiz) lost 2–2 (3 needed)", "4: {unread}"]
+}
+
+test "anywhere else they're plain, like any other prose" {
+  before = each(
+    ["", "Vote: 3-1.", "Vote: 2-2. There was a pause.", "Vote: 2-2. Note:"] + carried_in_each_form
+  )
+  minutes = "{before} {each(near_misses)}"
+  expect report("{minutes} Carried.") == report("{before} There was a pause. Carried.")
+  for entry in Review(minutes).entries {
+    expect entry.start < before.size or styles.of_entry(entry) == tui.Style {}
+  }
+}
+
+test "a sentence that's recognized as something else keeps its effect after a tie" {
+  expect report("Vote: 2-2. Lee moved that we abolish the casting vote.")
+    == "{no_decision}\nStill pending\nMotion (Lee): “that we abolish the casting vote”\n"
+}
+
+test "a casting vote that's misnamed or unread leaves its tie lost" {
+  minutes = """
+    Chen moved to strike "red".
+    Lee moved to close debate on the amendment. Carried 3-1.
+    Vote: 2 for, 2 against. The chair gave a casting vote for the motion.
+    Vote: 2 for, 2 against. Ruiz's casting vote settled it.
+    """
+  expect report(minutes) == """
+    Decisions
+    None.
+
+    Flags
+    Line 5: The casting vote counts for nothing: it names another question
+    Line 6: {unread}
+
+    """
 }

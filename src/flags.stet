@@ -18,6 +18,7 @@ pub table Unclear | advice: Str {
   amendment       | `write strike "…", replace "…" with "…", insert "…" after "…" or add "…"`
   withdrawal      | "say just how the question ended, as in “The amendment was withdrawn.”"
   vote            | "write a vote as in “Vote: 5 for, 2 against, 1 abstention.” or “Carried 5-2.”"
+  casting_vote    | "write a casting vote as in “The chair gave a casting vote for.”"
 }
 
 pub type Flag =

@@ -23,6 +23,8 @@ pub type Statement =
   | casting_vote(CastingVote)
   // A casting vote that's part of the vote in the sentence before it, and does nothing by itself.
   | casting_vote_of_tally
+  // Prose that says "casting vote". It does nothing, and becomes unclear if it follows a tie.
+  | talk_of_casting_vote
   // A sentence such as "Ayes: 4". It does nothing by itself: a tally's last count becomes its vote.
   | count(Column, Votes)
   | dropped(about: Naming?, Reason)
@@ -295,7 +297,7 @@ pub fn Meeting.apply(edit self, statement: Statement, offset: Size) -> Effect {
     :proposal(proposal) => Effect { flags: @propose(proposal, offset) }
     :vote(about, ballot) => @vote(about, ballot, offset)
     :casting_vote(_) => Effect { flags: [:no_tie] }
-    :outcome_of_tally | :casting_vote_of_tally | :count(..) => Effect {}
+    :outcome_of_tally | :casting_vote_of_tally | :talk_of_casting_vote | :count(..) => Effect {}
     :dropped(about, reason) => @settle(about, :dropped(reason), offset)
     :deferral(deferral) => @defer(deferral, follows_vote, offset)
     :unclear(unclear) => Effect { flags: [:unclear(unclear)] }

@@ -103,7 +103,8 @@ pub spec fn follows_tally(entries: [Entry], minutes: Str, at: Int) -> Bool {
     and has_blank_between(entries[at - 1], entries[at], minutes)
 }
 
-// A casting vote that follows a tally has become part of it. Nothing else changes.
+// A casting vote that follows a tally has become part of it, and talk of one that follows a tie is
+// unclear. Nothing else changes.
 pub spec fn is_cast(before: [Entry], minutes: Str, at: Int, after: Entry) -> Bool {
   entry = before.get(at) else return false
   if after != (Entry { ..entry, statement: after.statement }) { return false }
@@ -114,6 +115,10 @@ pub spec fn is_cast(before: [Entry], minutes: Str, at: Int, after: Entry) -> Boo
         == :vote(about, :counted(Tally { ..tally, casting_vote: given }, declared, is_unanimous))
     (:casting_vote(_), _) if follows_tally(before, minutes, at) =>
       after.statement is :casting_vote_of_tally
+    (:talk_of_casting_vote, _)
+      if follows_tally(before, minutes, at)
+        and before[at - 1].statement is :vote(_, :counted(tally, _, _))
+        and tally.ayes == tally.noes => after.statement is :unclear(:casting_vote)
     else => after == entry
   }
 }
@@ -123,15 +128,20 @@ pub fn join_casting_votes(edit entries: [Entry], minutes: Str) {
   claim every at, entry in entries { is_cast(old entries, minutes, at, entry) }
 
   for at in 1..entries.size {
-    :casting_vote(given) = entries[at].statement else continue
+    if entries[at].statement is not :casting_vote(_) | :talk_of_casting_vote { continue }
+
     :vote(about, :counted(tally, declared, is_unanimous)) = entries[at - 1].statement else continue
     if tally.casting_vote is not none or not are_neighbors(entries[at - 1], entries[at], minutes) {
       continue
     }
 
-    entries[at - 1].statement =
-      :vote(about, :counted(Tally { ..tally, casting_vote: given }, declared, is_unanimous))
-    entries[at].statement = :casting_vote_of_tally
+    if entries[at].statement is :casting_vote(given) {
+      entries[at - 1].statement =
+        :vote(about, :counted(Tally { ..tally, casting_vote: given }, declared, is_unanimous))
+      entries[at].statement = :casting_vote_of_tally
+    } else if tally.is_tied() {
+      entries[at].statement = :unclear(:casting_vote)
+    }
   }
 }
 

@@ -24,7 +24,7 @@ pub fn of_entry(entry: Entry) -> Style {
     :proposal(_) => :cyan
     :vote(..) | :outcome_of_tally | :count(..) | :dropped(..) | :deferral(_) => :green
     :casting_vote(_) | :casting_vote_of_tally => :green
-    :unclear(_) => :usual
+    :talk_of_casting_vote | :unclear(_) => :usual
   }
 
   Style { color, underline: entry.is_flagged() }

@@ -41,3 +41,15 @@ fn is_name(words: Span) -> Bool {
   words.skip(naming_words).is_empty()
     and (naming(words) is not none or words.last_key() is "it" | "question" | "proposal")
 }
+
+// Finds "casting vote" in any other sentence. Whether that's flagged depends on what's before it.
+pub fn read_near_miss(sentence: Span) -> Statement? {
+  for at in 0..sentence.size() {
+    if (sentence.key(at), sentence.key(at + 1)) is ("casting", "vote" | "votes")
+        | ("casting-vote", _) {
+      return :talk_of_casting_vote
+    }
+  }
+
+  none
+}

@@ -32,4 +32,5 @@ fn read_phrase(sentence: Span) -> Statement? {
     else motions.read_near_miss(words)
     else withdrawals.read_near_miss(named)
     else casting_votes.read_casting_vote(named)
+    else casting_votes.read_near_miss(words)
 }
