@@ -2,6 +2,7 @@
 // The model follows SPEC.md and README.md, and calls none of the program's code.
 import random
 import ./decisions
+import ./describe
 import ./review { Review }
 import ./wording
 
@@ -24,6 +25,7 @@ type Step =
   | move_to(Verb, Aim)
   // "The motion was deferred", or with false, "was tabled".
   | put_off(Bool)
+  | talk_of_casting_vote
 
 table Verb   | text: Str {
   close      | "close debate"
@@ -113,7 +115,11 @@ type Writing {
   is_called_unanimous: Bool,
   names_question: (Bool, Bool),
   gap: Gap,
+  casting: Casting,
 }
+
+// A casting vote that's a sentence of its own may name the question at any depth.
+type Casting = not_given | on_outcome | after_tally(is_for: Bool, named: Depth?)
 
 type Form = tally | outcome | both | tally_then_outcome | outcome_then_tally
 
@@ -137,6 +143,15 @@ fn Writing.is_named(self, part: Size) -> Bool {
   if part == 0 { @names_question.0 } else { @names_question.1 }
 }
 
+// Returns whether the casting vote is for, and what it names, if this form has room for one.
+fn Writing.casting_vote(self) -> (Bool, Depth?)? {
+  match @casting {
+    :on_outcome if @form is :both => (@is_declared_carried, none)
+    :after_tally(is_for, named) if @form is not :outcome => (is_for, named)
+    else => none
+  }
+}
+
 fn Writing.named_first(self) -> Writing {
   Writing {
     ..self,
@@ -152,10 +167,17 @@ type Check {
   is_misdeclared: Bool,
   is_not_unanimous: Bool,
   is_refused: Bool,
+  has_void_casting_vote: Bool,
+  is_tie_broken: Bool,
 }
 
 fn Check.is_flagged(self) -> Bool {
-  @has_too_many_votes or @lacks_quorum or @is_misdeclared or @is_not_unanimous or @is_refused
+  @has_too_many_votes
+    or @lacks_quorum
+    or @is_misdeclared
+    or @is_not_unanimous
+    or @is_refused
+    or @has_void_casting_vote
 }
 
 type Kind = motion(Category) | procedural(Verb) | edit_at | strike
@@ -193,6 +215,8 @@ type Model {
   set_aside_end: Size? = none,
   // The form of the last vote, the depth that it's about, and where it ends in the minutes.
   last_vote: (Form, Size?, Size)? = none,
+  // Where the last tie with no casting vote ends in the minutes.
+  tie_end: Size? = none,
 }
 
 fn Model.take_step(edit self, step: Step) {
@@ -217,6 +241,10 @@ fn Model.take_step(edit self, step: Step) {
     :withdraw(dropping) => if @pending.pop() is not none { @minutes.add("{dropping.text}. ") }
     :move_to(verb, aim) => @move_to(verb, aim)
     :put_off(is_deferred) => @put_off(is_deferred)
+    :talk_of_casting_vote => {
+      if @tie_end == @minutes.size { @flag(@minutes.count("\n")) }
+      @minutes.add("Ana's casting vote was discussed. ")
+    }
     :insert(choice) if not target.is_empty() => {
       at = choice % target.size
       question = Pending { kind: :edit_at, words: fresh, at }
@@ -447,6 +475,7 @@ fn Model.write_vote(edit self, about: Size?, tally: Str, writing: Writing) -> Si
   parts: List<Text> = match writing.form {
     :tally => [tally]
     :outcome => [outcome]
+    :both if writing.casting is :on_outcome => ["{outcome}: {tally} on the chair's casting vote"]
     :both => ["{outcome}: {tally}"]
     :tally_then_outcome => [tally, outcome]
     :outcome_then_tally => [outcome, tally]
@@ -460,6 +489,11 @@ fn Model.write_vote(edit self, about: Size?, tally: Str, writing: Writing) -> Si
     }
 
     @minutes.add("{part}.{writing.gap.text}")
+    if writing.casting is :after_tally(is_for, named) and part.contains(tally) {
+      side = if is_for { "for" } else { "against" }
+      name = named.map(depth => " the {"amendment to the ".repeat(depth)}motion") else ""
+      @minutes.add("The chair gave a casting vote {side}{name}.{writing.gap.text}")
+    }
   }
 
   @last_vote = (writing.form, about, @minutes.size)
@@ -477,25 +511,50 @@ fn Model.vote(edit self, about: Size?, ayes: Int, noes: Int, abstentions: Int, w
   line = @write_vote(about, tally, writing)
   is_in_turn = about is not none and about == @depth()
   is_counted = writing.form is not :outcome
+  given = writing.casting_vote()
+  if given is none and ayes == noes and writing.form is not :outcome | :tally_then_outcome {
+    @tie_end = @minutes.size
+  }
+
+  casting_is_for: Bool? = match given {
+    some((is_for, named)) if is_in_turn and ayes == noes and (named is none or named == about) =>
+      is_for
+    else => none
+  }
+
   has_carried = @pending.last() is some(put)
-    and if is_counted {
+    and if casting_is_for is some(is_for) {
+      if is_for {
+        @is_enough(put.kind, ayes + 1, noes)
+      } else {
+        @is_enough(put.kind, ayes, noes + 1)
+      }
+    } else if is_counted {
       @is_enough(put.kind, ayes, noes)
     } else {
       writing.is_declared_carried and @is_enough(put.kind, @present(), 0)
     }
 
+  is_said_to_carry: Bool? = if writing.form is :tally {
+    casting_is_for
+  } else {
+    writing.is_declared_carried
+  }
+
   check = Check {
     line,
     has_too_many_votes: is_counted and ayes + noes + abstentions > @present(),
     lacks_quorum: not @has_quorum(),
-    is_misdeclared: is_in_turn
-      and writing.form is not :tally
-      and writing.is_declared_carried != has_carried,
+    is_misdeclared: is_in_turn and is_said_to_carry == (not has_carried),
     is_not_unanimous: writing.is_called_unanimous
       and writing.form is not :tally | :outcome
       and ayes > 0
       and noes > 0,
     is_refused: not is_in_turn,
+    has_void_casting_vote: given is not none
+      and casting_is_for is none
+      and (ayes != noes or is_in_turn),
+    is_tie_broken: casting_is_for is not none,
   }
 
   @checks.push(check)
@@ -547,6 +606,7 @@ type Round =
   | carry(Verb, Aim, Writing)
   | carry_latest(Verb, Writing)
   | vote(Writing)
+  | tie(Writing)
 
 fn Round.steps(self) -> List<Step> {
   motion: Step = :move(:missing, :ordinary)
@@ -562,6 +622,7 @@ fn Round.steps(self) -> List<Step> {
     :carry(verb, aim, writing) => [:move_to(verb, aim), :vote(3, 2, 0, writing)]
     :carry_latest(verb, writing) => [:move_to(verb, :the_motion), :vote(3, 2, 0, writing)]
     :vote(writing) => [:vote(3, 2, 0, writing)]
+    :tie(writing) => [:vote(2, 4, 0, writing)]
   }
 }
 
@@ -582,6 +643,13 @@ fn drawn_round(edit rng: random.Rng) -> Round {
     is_called_unanimous: false,
     names_question: (rng.chance(0.2), rng.chance(0.2)),
     gap: :line_break,
+    casting: pick(edit rng, [
+      Casting.not_given,
+      :not_given,
+      :on_outcome,
+      :after_tally(rng.chance(0.5), none),
+      :after_tally(rng.chance(0.5), Depth(rng.below(3))),
+    ]),
   }
 
   pick(edit rng, [
@@ -595,6 +663,8 @@ fn drawn_round(edit rng: random.Rng) -> Round {
     :carry_latest(verb, writing),
     :vote(writing),
     :vote(writing),
+    :tie(writing),
+    :anything(:talk_of_casting_vote),
   ])
 }
 
@@ -656,6 +726,11 @@ fn expect_as_modeled(rules: [Rule], steps: [Step]) {
     is_refused: entry.effect.flags.any(
       flag => flag is :out_of_turn(..) | :wrong_motion(_) | :nothing_pending
     ),
+    has_void_casting_vote: entry.effect.flags.any(
+      flag => flag is :no_tie | :casting_vote_on_another
+    ),
+    is_tie_broken: entry.effect.settlement is some(settled)
+      and describe.settlement(settled).contains("casting vote"),
   })
 }
 
@@ -681,6 +756,7 @@ const fragments =
     + " Motion motions the amendment striking insert after with seconded was withdrawn not carried"
     + " Vote for against no 5 0 - 2/3 % need of Quorum Present After second which it [ ] Jr"
     + " table tabled deferred be until resume reconsider rescind close debate previous question main On"
+    + " on chair chair's gave casting vote favor we"
 
 test "no jumble of the phrases' words causes a panic" (choices: List<u8>) {
   words = fragments.words().list()
