@@ -4,6 +4,7 @@ import ./decisions
 import ./describe
 import ./review { Review }
 import ./styles
+import ./voting
 
 // What's added to this begins on line 3.
 const red_bus = """
@@ -269,4 +270,60 @@ test "a casting vote that's misnamed or unread leaves its tie lost" {
     Line 6: {unread}
 
     """
+}
+
+type Few = Int where 0 <= it <= 3
+
+table Pending | text: Str                     | called: Str {
+  nothing     | "Withdrawn."                  | ""
+  motion      | ""                            | " the motion"
+  amendment   | `Chen moved to strike "red".` | " the amendment"
+  tabling     | "Lee moved to table."         | " the motion to table"
+}
+
+table Share  | text: Str {
+  majority   | "a majority"
+  third      | "one third"
+  half       | "half"
+  two_thirds | "two thirds"
+}
+
+data Setting { pending: Pending, share: Share, base: voting.Base, has_left: Bool }
+
+// Later sentences show which question the vote left, and whether it set one aside.
+fn Setting.around(self, vote: Str) -> Text {
+  rule = "need {@share.text} of {@base.label}."
+  departure = if @has_left { "Okafor and Ruiz left." } else { "" }
+  "Motions {rule} Amendments {rule} {@pending.text} {departure}\n{vote} The motion was tabled. Vote: 2-0."
+}
+
+test "a casting vote gives the same result and flags in either form" (
+  setting: Setting,
+  ayes: Few,
+  other: Few,
+  abstentions: Few,
+) {
+  (outcome, side) = each(("Carried", "for"), ("Lost", "against"))
+  noes = each(ayes, other)
+  tally = "{ayes} for, {noes} against, {abstentions} abstaining"
+  one_sentence = setting.around("{outcome}, {tally}, on the chair's casting vote.")
+  casting = "The chair gave a casting vote {side}{each("", setting.pending.called)}."
+  for vote in [
+    "Vote: {tally}. {casting} {outcome}.",
+    "{outcome}, {tally}. {casting}",
+    "{outcome}. Ayes: {ayes}. Noes: {noes}. Abstentions: {abstentions}. {casting}",
+  ] {
+    expect (vote, remarks(setting.around(vote))) == (vote, remarks(one_sentence))
+    expect report(setting.around(vote)) == report(one_sentence)
+  }
+}
+
+test "on a tally that isn't tied, it adds one flag and nothing else" (setting: Setting, ayes: Few) {
+  noes = (ayes + each(1..=3)) % 4
+  (vote, outcome) = ("Vote: {ayes}-{noes}.", each("", "Carried.", "Lost."))
+  casting = "The chair gave a casting vote {each("for", "against", "for the amendment")}."
+  said = remarks(setting.around("{vote} {casting} {outcome}"))
+  expect said.count(remark => remark.ends_with(no_tie)) == 1
+  expect said.filter(remark => not remark.ends_with(no_tie))
+    == remarks(setting.around("{vote} {outcome}"))
 }

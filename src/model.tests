@@ -674,6 +674,12 @@ test "and so do long ones" {
     var rng = random.new(u64(seed)), steps = List<Step>()
     for _ in 0..50 { steps += drawn_round(edit rng).steps() }
     expect_as_modeled([], steps)
+
+    // Some thresholds overrule a casting vote.
+    if seed % 4 == 0 {
+      (fraction, whole) = (pick(edit rng, Fraction.all), pick(edit rng, Whole.all))
+      expect_as_modeled([:for_motions(:missing, :ordinary, fraction, whole)], steps)
+    }
   }
 }
 

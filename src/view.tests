@@ -294,3 +294,24 @@ test "a pasted tab parts a count's label from its number" {
   var desk = Desk("Present: Ana, Ben, Cy. Ana moved that we go.")
   expect desk.press("\x1b[200~\rAyes\t9\rNoes\t2\x1b[201~").text().contains("! Too many votes")
 }
+
+test "a casting vote is shown under its tally, and rechecked after a departure" {
+  var desk = Desk("""
+    Present: Ana Ruiz, Ben Okafor, Mei Chen, Tom Lee.
+    Ruiz moved that we buy a red bus.
+    Vote: 2 for, 2 against. The chair gave a casting vote for. Carried.
+    """)
+  result = "Motion (Ruiz) carried 2–2 on the casting vote (3 needed)"
+  expect shows_in_order(desk.press(""), ["0 flags", "3 Vote: 2 for", "= {result}"])
+  expect shows_in_order(desk.press("{home}Lee left.\r"), [
+    "4 Vote: 2 for",
+    "= {result}",
+    "! Too many votes: 4 counted, but 3 present",
+  ])
+  expect shows_in_order(desk.press(f2), ["1 flag", "{result}, line 4", "FLAGGED: see line 4"])
+
+  desk.press(f2)
+  frame = desk.press("{"\x7f".repeat("Lee left.\n".size)}{f2}")
+  expect shows_in_order(frame, ["0 flags", "1. “that we buy a red bus”", "{result}, line 3"])
+  expect not frame.text().contains("FLAGGED")
+}

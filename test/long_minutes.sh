@@ -69,3 +69,17 @@ test "$(grep -c '“that we fund route [0-9]* in June”$' decisions.txt)" -eq 2
 test "$(grep -c RESCINDED decisions.txt)" -eq 2000
 test "$(grep -c '^Line ' decisions.txt)" -eq 20000
 test "$(grep -c -e FLAGGED -e '^Set aside' decisions.txt)" -eq 0
+
+# Each of 5,000 motions is amended and then carried on the casting vote, in one form and the other.
+awk 'BEGIN {
+  print "Present: Ana Ruiz, Ben Okafor, Mei Chen, Tom Lee."
+  for (n = 1; n <= 5000; n++) {
+    print "Ruiz moved that we fund route " n " in May. Chen moved to replace \"May\" with \"June\"."
+    print "Lee moved that we close debate on the amendment. Carried 3-1."
+    print "Ayes: 2\nNoes: 2\nThe chair used her casting vote for the amendment.\nCarried."
+    print "The motion carried 2-2 on the chair’s casting vote. Lee disliked the casting vote."
+  }
+}' > minutes.txt
+"$PROGRAM" --decisions minutes.txt > decisions.txt
+test "$(grep -c '“that we fund route [0-9]* in June”$' decisions.txt)" -eq 5000
+test "$(grep -c 'carried 2–2 on the casting vote' decisions.txt)" -eq 5000
