@@ -2,12 +2,13 @@
 part proofs/guarantees
 
 import ./archive { Record }
-import ./floor { Kind, Question }
-import ./meeting { Meeting }
+import ./floor { Kind, Naming, Question }
+import ./meeting { Effect, Meeting }
 import ./names { Name }
 import ./procedure
 import ./review { Entry, Review }
 import ./roll { Movement }
+import ./voting { Ballot, CastingVote, Tally, Verdict }
 
 // A vote is checked against the members who are present after all the statements above it.
 pub proof fn every_vote_is_checked(minutes: Review, at: Size) {
@@ -16,6 +17,36 @@ pub proof fn every_vote_is_checked(minutes: Review, at: Size) {
   claim if minutes.entries[at].statement is :vote(_, ballot) {
     meeting.is_checked(ballot, minutes.history[at].house(), minutes.entries[at].effect.flags)
   }
+}
+
+// A casting vote on a tie has the same verdict whether it's written with its outcome, or by itself,
+// with the question's name or without.
+pub proof fn either_form_is_the_same(
+  before: Meeting,
+  about: Naming?,
+  on_outcome: Ballot,
+  by_itself: Ballot,
+  offset: Size,
+) {
+  require by_itself is :counted(tie, declared, is_unanimous)
+    and tie.ayes == tie.noes
+    and tie.casting_vote is some(given)
+    and floor.means_innermost(before.floor.questions, given.about)
+    and (declared is none or declared == given.favors)
+    and on_outcome == :counted(
+      Tally { ..tie, casting_vote: CastingVote { favors: given.favors } },
+      given.favors,
+      is_unanimous,
+    )
+
+  claim if review.applied(before, :vote(about, on_outcome), offset) is some((one, _))
+      and review.applied(before, :vote(about, by_itself), offset) is some((other, _)) {
+    verdict_of(one) == verdict_of(other)
+  }
+}
+
+pub spec fn verdict_of(effect: Effect) -> Verdict? {
+  if effect.settlement?.fate is some(:voted(vote)) { vote.verdict } else { none }
 }
 
 // The entry at this index says that this member, of those on the roll, arrived or left.

@@ -128,6 +128,17 @@ pub fn join_casting_votes(edit entries: [Entry], minutes: Str) {
   claim every at, entry in entries { is_cast(old entries, minutes, at, entry) }
 
   for at in 1..entries.size {
+    invariant every later in at..entries.size { entries[later] == (old entries)[later] }
+
+    // The entry just before this one is finished too, unless it's a vote, which may yet be joined.
+    invariant every done in 0..min(at, entries.size) {
+      if done == at - 1 and (old entries)[done].statement is :vote(..) {
+        entries[done] == (old entries)[done]
+      } else {
+        is_cast(old entries, minutes, done, entries[done])
+      }
+    }
+
     if entries[at].statement is not :casting_vote(_) | :talk_of_casting_vote { continue }
 
     :vote(about, :counted(tally, declared, is_unanimous)) = entries[at - 1].statement else continue

@@ -124,6 +124,37 @@ claim every tally: Tally, house: House {
     or (tally.ayes == tally.noes and tally.casting_vote?.favors == :carried)
 }
 
+// A casting vote never changes the verdict on a tally that isn't tied.
+pub proof fn only_a_tie_is_broken(
+  tally: Tally,
+  declared: Outcome?,
+  is_unanimous: Bool,
+  threshold: Threshold,
+  house: House,
+) {
+  require tally.ayes != tally.noes
+
+  claim judge(:counted(tally, declared, is_unanimous), threshold, house) == judge(
+    :counted(Tally { ..tally, casting_vote: none }, declared, is_unanimous),
+    threshold,
+    house,
+  )
+}
+
+// Where a majority of the votes cast is needed, a tie goes just the way that the chair breaks it.
+pub proof fn a_tie_goes_the_chairs_way(
+  tally: Tally,
+  declared: Outcome?,
+  is_unanimous: Bool,
+  threshold: Threshold,
+  house: House,
+) {
+  require tally.ayes == tally.noes and is_simple_majority(threshold)
+
+  claim judge(:counted(tally, declared, is_unanimous), threshold, house).outcome
+    == (tally.casting_vote?.favors else :lost)
+}
+
 pub fn judge(ballot: Ballot, threshold: Threshold, house: House) -> Verdict {
   claim result.lacks_quorum == (house.present < house.quorum)
   claim result.exceeds_present
