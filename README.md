@@ -131,7 +131,8 @@ nothing. The word "second" alone raises no flag.
 ## Writing a vote
 A tally with no outcome and an outcome with no tally are one vote when they're neighboring
 sentences, in either order, as in "Vote: 3 for, 2 against. Carried."
-- Line breaks and blank lines don't part them. Any other sentence does.
+- Line breaks and blank lines don't part them. Any other sentence does, except the tally's casting
+  vote.
 - They're two votes if the second names a question other than the one that the first is about. With
   an amendment pending, "Vote: 3 for, 2 against. The motion carried." settles both.
 - They're paired from the top, each sentence once at most.
@@ -144,6 +145,24 @@ is the votes against. Every other form, such as "Lost 4-1", gives the votes in f
 
 "Did not carry", "did not pass" and "failed to carry" are read as "was not carried" is, and
 "Result: 9-2" as "Vote: 9-2" is.
+
+## The chair's casting vote
+Write it in one of two forms:
+- "Carried 2-2 on the chair's casting vote.", with any outcome and tally in that sentence. It's
+  given for that outcome.
+- In the very next sentence after a tally, "The chair gave a casting vote for." That can say "used"
+  for "gave", "her", "his" or "the" for "a", and "in favor", "in favour" or "against" for "for", and
+  can go on to name the question. It's one vote with the tally and any outcome just before or after
+  the two, on the tally's line.
+
+It breaks a tie on any kind of question, and the result reads "carried 2–2 on the casting vote". It
+adds nothing to the total that's checked against those present.
+- **The threshold still applies,** with the casting vote as one more on its side. Where motions need
+  two thirds of votes cast, that vote is flagged, and "lost 2–2 despite the casting vote".
+- One that has no tie to break, or names another question, is flagged and counts for nothing. Its
+  tally still settles the question.
+- An otherwise plain sentence that says "casting vote" straight after a tie is flagged, and breaks
+  no tie.
 
 ## Ending a question without a vote
 Name it, as in "The amendment was withdrawn.", or end the innermost question by one of these whole
@@ -179,6 +198,7 @@ is flagged.
   which is listed if it carries. So does any other wording, such as a bare "to rescind".
 - A vote names a procedural motion by its verb alone. "The motion to refer to Finance carried" is
   flagged, and settles nothing.
+- Who chairs isn't checked, so a casting vote counts even if the chair has left.
 - "Ruiz, Ana" is two entries.
 - A threshold that's never used isn't flagged.
 - Any other phrase that stays plain has no effect.
@@ -225,6 +245,13 @@ printed. They don't rule out a crash.
   and for no quorum exactly when too few are marked present. Those flags hold the real numbers.
 - A tally carries exactly when it reaches its threshold, and the number needed is the fewest that
   would. A vote that settles a question is flagged if the written outcome isn't the real one.
+- A casting vote on a tie is one more vote on its side, and no part of the total. Where a majority
+  of the votes cast is needed, the tie goes that way, and is lost without one.
+- A casting vote never changes the result of a tally that isn't tied. It's flagged there, and where
+  it follows no tally. One that names another question is flagged and isn't counted.
+- A casting vote straight after a tally that has none becomes part of it, and no other does. On a
+  tie, either form has the same result. That they have just the same flags, and finding the words
+  "casting vote" in other sentences, are only tested.
 - A tally that's called unanimous, in its own sentence or its outcome's, is flagged for that exactly
   when it has votes on both sides.
 - The threshold is the one last stated for that kind of question, or that procedural verb. Failing
@@ -249,7 +276,8 @@ printed. They don't rule out a crash.
 Random meetings are compared with a plain model, from the typed text to the pending questions, the
 flagged lines, what's set aside and the printed decisions with their FLAGGED and RESCINDED lines.
 Their motions leave the floor and come back, their quorums and thresholds change on the way, and
-their votes are written in one sentence or several, and may name the wrong question.
+their votes are written in one sentence or several, may name the wrong question, and may have a
+casting vote in either form.
 
 Random attendance lists are compared with the people who are really in them, random tallies with the
 sides that they mean, random counts with the same counts in one sentence, and random wording with

@@ -64,6 +64,11 @@ You can also move the previous question, or to defer, postpone, refer or take fr
   Abstentions: none
   Motion carried.
 
+# The chair's casting vote, which breaks a tie
+  Lee moved that we meet in May. Carried 2-2 on the chair's casting vote.
+  Lee moved that we meet at six. Vote: 2 for, 2 against.
+  The chair gave a casting vote against. Lost.
+
 # A sentence that was recognized by mistake
   Note: Tea arrived. The rest of a line that says “Note:” is never read.
 

@@ -42,6 +42,9 @@ test "every example in the help is recognized, and together they raise no flag" 
   minutes = Document(help)
   expect minutes.review.flag_count() == 0
   for index, line in help.cut_text("  Note:").0.lines() {
-    expect minutes.review.entries.any(entry => entry.line == index) == line.starts_with("  ")
+    is_recognized = minutes.review.entries.any(
+      entry => entry.line == index and entry.statement is not :talk_of_casting_vote
+    )
+    expect is_recognized == line.starts_with("  ")
   }
 }

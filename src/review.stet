@@ -5,7 +5,8 @@ import ./phrases/phrases
 import ./sentences { Span }
 import ./split_votes
 
-// A sentence that was recognized. Lines count from 0, and the offsets are in the whole text.
+// A sentence that was recognized, or that only talks of a casting vote and is shown as plain. Lines
+// count from 0, and the offsets are in the whole text.
 pub data Entry { line: Size, start: Size, end: Size, statement: Statement, effect: Effect }
 
 pub fn Entry.is_flagged(self) -> Bool { not @effect.flags.is_empty() }

@@ -207,6 +207,11 @@ test "F1 shows a tally in a column" {
   expect shows_in_order(desk.press(f1), ["in a column", "Ayes: 2", "Noes: 1", "Abstentions: none"])
 }
 
+test "F1 shows both forms of a casting vote" {
+  var desk = Desk("", (100, 80))
+  expect shows_in_order(desk.press(f1), ["on the chair's casting vote", "gave a casting vote"])
+}
+
 test "every screen can be drawn, and typed on, at any size" (columns: u8, rows: u8) {
   var desk = Desk(debate, (Int(columns), Int(rows) / 4))
   desk.press("{up}{up}{each("", f1, f2, f3)}")
