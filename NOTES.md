@@ -5,7 +5,8 @@
   as one more vote on its side. So where motions need two thirds of votes cast, 2-2 is lost even
   with a casting vote for. Where they need one third, it carries even with one against.
 - Should "Vote: 2-2. Carried on the chair's casting vote." be read, or "Vote: 2-2. Carried. The
-  chair gave a casting vote for."? Today each is in neither form, so it's flagged and the tie stands.
+  chair gave a casting vote for."? Today each is in neither form, so it's flagged and breaks no
+  tie.
 
 ## Rules that must always hold
 1. Only an amendment that carried changes any wording, and it changes only the words that it names.

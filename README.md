@@ -158,7 +158,8 @@ Write it in one of two forms:
 It breaks a tie on any kind of question, and the result reads "carried 2–2 on the casting vote". It
 adds nothing to the total that's checked against those present.
 - **The threshold still applies,** with the casting vote as one more on its side. Where motions need
-  two thirds of votes cast, that vote is flagged, and "lost 2–2 despite the casting vote".
+  two thirds of votes cast, one for leaves the motion "lost 2–2 despite the casting vote". That's
+  flagged, unless you wrote that it was lost.
 - One that has no tie to break, or names another question, is flagged and counts for nothing. Its
   tally still settles the question.
 - An otherwise plain sentence that says "casting vote" straight after a tie is flagged, and breaks
