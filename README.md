@@ -205,8 +205,12 @@ is flagged.
 - Any other phrase that stays plain has no effect.
 
 ## What's proved
-The proofs start from the sentences that were recognized, and stop before anything is drawn or
-printed. They don't rule out a crash.
+The proofs start from what the program takes each sentence to say. **Where a sentence ends, and what
+it says, are only tested.** So a sentence can turn to color and still be misread, or be read only in
+part, with no flag. Check the wording, the result and who's present on the screen.
+[REVIEWS.md](REVIEWS.md) lists the known cases.
+
+The proofs stop before anything is drawn, printed or saved. They don't rule out a crash.
 
 **Questions**
 - A proposal opens just the question that was moved, and no other sentence opens a new one. An
@@ -219,50 +223,57 @@ printed. They don't rule out a crash.
   joining it again, are only tested.
 
 **Procedural motions**
-- One that didn't carry only leaves the floor. One that did changes just its target and what's on
-  top of that, as the table above says, or nothing if it has no target.
-- Its target is the one that "Procedural motions" gives, and a motion that goes back can act only on
-  the one that it found when it was moved. It's flagged if it finds none, or if that one is no
-  longer its target at the vote. An amendment is flagged if debate is closed on the question that it
-  amends.
+- One that didn't carry changes no other question. One that did changes just its target and what's
+  on top of that, as the table above says, or nothing if it has no target.
+- Its target is chosen by the rules above, and it's flagged if it has none when it's moved.
+- A motion to resume, reconsider or rescind keeps the target that it had when it was moved. If that
+  is no longer its target at the vote, it's flagged and does nothing.
+- An amendment is flagged if debate is closed on the question that it amends.
 - A motion that's set aside or decided stays exactly as it left the floor, with any amendments,
-  until a motion that goes back to it carries. It comes back in those words, with its mover and
-  kind.
+  until a motion to resume, reconsider or rescind it carries. It comes back in those words, with its
+  mover and kind.
 - No motion is at once in two of these, or twice in one: pending, set aside, decided.
 - "The motion was deferred" can set aside only an ordinary motion that's innermost. When it does so,
   and when it only repeats a vote, are only tested.
 
 **Attendance**
-- An arrival or a departure moves just the members whom it names, and that lasts until the opposite
-  movement or the next list. A name that means no one member is flagged.
+- An arrival or a departure moves just the members who were read from it, and that lasts until the
+  opposite movement or the next list. A name that doesn't single out one member is flagged.
 - A roll call marks a member present only if a name in it fits them. Unless it's flagged, it marks as
   many as it lists. No other list raises the number present, and a list of absences or apologies
   changes nobody who is already on the roll.
-- Only "Members:" can put a name on the roll that fits one already there.
-- Whether a name fits a member, and who else the lists make members, are only tested.
+- Outside "Members:", a name that's listed again, whole or in part, adds no member, as with "Ruiz"
+  after "Ana Ruiz". The other order, "Ana Ruiz" after "Ruiz", is only tested.
+- Whether a name fits a member, and which other entries become members, are only tested.
 
 **Votes**
 - A vote is flagged for too many votes exactly when its total exceeds the members marked present,
   and for no quorum exactly when too few are marked present. Those flags hold the real numbers.
 - A tally carries exactly when it reaches its threshold, and the number needed is the fewest that
   would. A vote that settles a question is flagged if the written outcome isn't the real one.
-- A casting vote on a tie is one more vote on its side, and no part of the total. Where a majority
-  of the votes cast is needed, the tie goes that way, and is lost without one.
-- A casting vote never changes the result of a tally that isn't tied. It's flagged there, and where
-  it follows no tally. One that names another question is flagged and isn't counted.
-- A casting vote straight after a tally that has none becomes part of it, and no other does. On a
-  tie, either form has the same result. That they have just the same flags, and finding the words
-  "casting vote" in other sentences, are only tested.
 - A tally that's called unanimous, in its own sentence or its outcome's, is flagged for that exactly
   when it has votes on both sides.
 - The threshold is the one last stated for that kind of question, or that procedural verb. Failing
   that, it's the procedural one for a procedural motion, then the ordinary one for any motion, and
-  then a majority of the votes cast. Reading a rule, or a motion's kind, is only tested.
+  then a majority of the votes cast.
+
+**Casting votes**
+- On a tie, a casting vote is one more vote on its side, and no part of the total. Where a majority
+  of the votes cast is needed, the tie goes the chair's way, and is lost if there's no casting vote.
+- It never changes the result of a tally that isn't tied. One that has no tie to break, or names
+  another question, is flagged and isn't counted.
+- Both forms give the same result on a tie. That they give the same flags is only tested.
+
+**A vote in several sentences**
+- Sentences are joined only if nothing but spaces and line breaks is between them. **A paragraph's
+  number, such as "4.", parts them,** and then a tally and its outcome can settle two questions.
 - Neighboring counts become one vote with their own numbers, or one flag if a side is missing.
-- A tally and an outcome that "Writing a vote" makes one are never left as two votes, and nothing
-  else is paired. So they settle one question at most. That pairing goes from the top, which
-  characters count as blank between sentences, and when a defeat's larger number is taken as the
-  votes against, are only tested.
+- "The chair gave a casting vote for" joins the tally just before it, unless that already has a
+  casting vote.
+- A tally and its outcome are joined just as "Writing a vote" says, so they settle one question at
+  most.
+- Three things are only tested: that pairing starts from the top, which characters count as spaces,
+  and when a defeat's larger number is taken as the votes against.
 
 **The whole minutes**
 - After any edit, each sentence's result and flags follow from all the sentences above it, as they
@@ -270,8 +281,8 @@ printed. They don't rule out a crash.
   at the caret follow in the same way from the sentences before it.
 - The decisions are just the ordinary motions that carried and haven't since been reconsidered, in
   the order of their votes. A decision's FLAGGED lines are just those of the sentences that were
-  flagged while it, or a motion that goes back to it, was pending. Numbering the lines, the
-  RESCINDED mark in the list and the "Set aside" list are only tested.
+  flagged while it, or a motion to resume, reconsider or rescind it, was pending. Numbering the
+  lines, the RESCINDED mark in the list and the "Set aside" list are only tested.
 
 ## What's only tested
 Random meetings are compared with a plain model, from the typed text to the pending questions, the
@@ -285,9 +296,8 @@ sides that they mean, random counts with the same counts in one sentence, and ra
 the same wording and each seconder ending. With a near miss instead, it has to be kept and flagged.
 Random jumbles of the phrases have to cause no crash.
 
-Reading a sentence is only tested, so check the wording and the result that are shown for it.
-Motions, votes, rules, withdrawals and movements are drawn with many openings and in many orders,
-and each has to be read whole or be flagged. Each phrase that's read as another is compared with
+Random motions, votes, rules, withdrawals and movements, built from a fixed set of openings and
+phrases, have to be read whole or be flagged. Each phrase that's read as another is compared with
 that one, in many sentences and among random neighbors.
 
 Examples cover matching names to members, the screen and the keys. Nothing about saving is proved.
