@@ -1,12 +1,8 @@
 # Notes
 
 ## Open questions
-- Should a casting vote decide a tie whatever the threshold? Today rule 4 comes first, and it counts
-  as one more vote on its side. So where motions need two thirds of votes cast, 2-2 is lost even
-  with a casting vote for. Where they need one third, it carries even with one against.
-- Should "Vote: 2-2. Carried on the chair's casting vote." be read, or "Vote: 2-2. Carried. The
-  chair gave a casting vote for."? Today each is in neither form, so it's flagged and breaks no
-  tie.
+- Should a numbered count, such as "4) Ayes: 3", be flagged as one with a bullet is? Today it's
+  read, since rules 9 and 20 come first: a flagged count can part a tally from its outcome.
 
 ## Rules that must always hold
 1. Only an amendment that carried changes any wording, and it changes only the words that it names.
@@ -33,6 +29,7 @@
     and what's on top of that. It's never a decision.
 18. A casting vote never changes the result of a tally that isn't tied.
 19. A casting vote gives the same result and flags in either form.
+20. Numbering the paragraphs never makes one vote settle two questions.
 
 ## Other rules
 - The members are those listed after "Members:". Until that list, they're those in the first
@@ -73,6 +70,8 @@
   nothing to the total that's checked against those present. 0-0 is a tie too.
 - A casting vote is written as "Carried 2-2 on the chair's casting vote.", where it's on the side of
   the outcome, or as "The chair gave a casting vote for.", in the very next sentence after a tally.
+- "Vote: 2-2. Carried on the chair's casting vote." and "Vote: 2-2. Carried. The chair gave a
+  casting vote for." are in neither form, so each is flagged and breaks no tie.
 - A casting vote that has no tie to break, or names another question, is flagged and counts for
   nothing. It's still one vote with its tally and any outcome, and the flag is on the tally's line.
 - If no outcome is written, a casting vote on a tie stands for one. So it's flagged if the threshold

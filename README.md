@@ -36,6 +36,11 @@ if it should have one. F1 shows the phrases, which are also in [src/help.txt](sr
 | Ctrl-Z, Ctrl-R | Undo and redo |
 | Ctrl-Q | Quits. The minutes are saved then, every second, and at Ctrl-S. |
 
+## Numbering the paragraphs
+A line can begin with a number such as "4.", "4)", "(4)", "4.2" or "iv.". The sentence after it is
+read as it would be with no number, and that includes a count and "Note:". A number that's alone on
+its line, or "4." in the middle of one, is a sentence of its own. So is "Item 4."
+
 ## Listing who's there
 A list begins with "Members:", "Present:", "Absent:" or "Apologies:", which can follow a bullet or a
 number.
@@ -200,6 +205,7 @@ is flagged.
 - A vote names a procedural motion by its verb alone. "The motion to refer to Finance carried" is
   flagged, and settles nothing.
 - Who chairs isn't checked, so a casting vote counts even if the chair has left.
+- One letter, as in "b." or "(i)", isn't taken for a paragraph's number.
 - "Ruiz, Ana" is two entries.
 - A threshold that's never used isn't flagged.
 - Any other phrase that stays plain has no effect.
@@ -265,8 +271,8 @@ The proofs stop before anything is drawn, printed or saved. They don't rule out 
 - Both forms give the same result on a tie. That they give the same flags is only tested.
 
 **A vote in several sentences**
-- Sentences are joined only if nothing but spaces and line breaks is between them. **A paragraph's
-  number, such as "4.", parts them,** and then a tally and its outcome can settle two questions.
+- Sentences are joined only if nothing but spaces and line breaks is between them. That a
+  paragraph's number belongs to its sentence, and so doesn't part them, is only tested.
 - Neighboring counts become one vote with their own numbers, or one flag if a side is missing.
 - "The chair gave a casting vote for" joins the tally just before it, unless that already has a
   casting vote.
@@ -294,7 +300,8 @@ casting vote in either form.
 Random attendance lists are compared with the people who are really in them, random tallies with the
 sides that they mean, random counts with the same counts in one sentence, and random wording with
 the same wording and each seconder ending. With a near miss instead, it has to be kept and flagged.
-Random jumbles of the phrases have to cause no crash.
+Random minutes have to come to the same with their paragraphs numbered. Random jumbles of the
+phrases have to cause no crash.
 
 Random motions, votes, rules, withdrawals and movements, built from a fixed set of openings and
 phrases, have to be read whole or be flagged. Each phrase that's read as another is compared with

@@ -108,7 +108,7 @@ fn recognized(minutes: Str) -> List<Entry> {
       }
 
       // "Note:" is the clerk's way to keep the rest of a line from being read.
-      if sentence.key(0) == "note" and sentence.key(1) == ":" { break }
+      if sentence.without_paragraph_number().after("note :") is not none { break }
 
       var statement = phrases.recognize(sentence) else continue
       start = line_start + sentence.tokens[0].start

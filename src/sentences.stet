@@ -216,6 +216,20 @@ pub fn Span.quoted(self, at: Int) -> Str? {
   inside
 }
 
+// How many tokens make up a paragraph's number at the front, such as "4.", "(4)", "4.2" or "- iv.".
+fn Span.number_size(self) -> Size {
+  at = if @key(0) is "(" | "-" | "–" | "—" | "*" | "•" { 1 } else { 0 }
+  number = @key(at)
+  is_in_figures = number.get(0) is some('0'..='9')
+
+  // One letter may be an initial.
+  is_roman = number.size > 1 and number.chars.all(char => char is 'i' | 'v' | 'x')
+  if (is_in_figures or is_roman) and @key(at + 1) is "." | ")" { return at + 2 }
+  if is_in_figures and number.has('.') { at + 1 } else { 0 }
+}
+
+pub fn Span.without_paragraph_number(self) -> Span { @from(@number_size()) }
+
 fn Span.ends_sentence_at(self, at: Size) -> Bool {
   next = @tokens.get(at + 1) else return true
   if next.start == @tokens[at].end { return false }
@@ -225,7 +239,7 @@ fn Span.ends_sentence_at(self, at: Size) -> Bool {
 
   previous = @key(at - 1)
   match @key(at) {
-    "." if titles.has(previous) => false
+    "." if titles.has(previous) or at + 1 == @number_size() => false
     "." if abbreviations.has(previous) => is_before_capital
     "." if name_suffixes.has(previous) => is_before_capital or @line[next.start].is_digit()
     "." if (@key(at - 3), @key(at - 2), previous) is ("n", "/", "a") => true

@@ -13,8 +13,9 @@ import ./withdrawals
 
 // Returns none for ordinary prose.
 pub fn recognize(sentence: Span) -> Statement? {
-  tokens = synonyms.respelled(sentence) else return read_phrase(sentence)
-  read_phrase(Span { line: sentence.line, tokens })
+  words = sentence.without_paragraph_number()
+  tokens = synonyms.respelled(words) else return read_phrase(words)
+  read_phrase(Span { line: words.line, tokens })
 }
 
 fn read_phrase(sentence: Span) -> Statement? {
