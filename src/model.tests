@@ -116,10 +116,16 @@ type Writing {
   names_question: (Bool, Bool),
   gap: Gap,
   casting: Casting,
+  repeats: Repeat,
 }
+
+// Which of the tally's numbers an outcome in its own sentence gives again.
+type Repeat = nothing | sides | all_numbers
 
 // A casting vote that's a sentence of its own may name the question at any depth.
 type Casting = not_given | on_outcome | after_tally(is_for: Bool, named: Depth?)
+
+type Numbers { ayes: Int, noes: Int, abstentions: Int }
 
 type Form = tally | outcome | both | tally_then_outcome | outcome_then_tally
 
@@ -143,10 +149,14 @@ fn Writing.is_named(self, part: Size) -> Bool {
   if part == 0 { @names_question.0 } else { @names_question.1 }
 }
 
+fn Writing.is_repeated(self) -> Bool {
+  @repeats is not :nothing and @form is :tally_then_outcome | :outcome_then_tally
+}
+
 // Returns whether the casting vote is for, and what it names, if this form has room for one.
 fn Writing.casting_vote(self) -> (Bool, Depth?)? {
   match @casting {
-    :on_outcome if @form is :both => (@is_declared_carried, none)
+    :on_outcome if @form is :both or @is_repeated() => (@is_declared_carried, none)
     :after_tally(is_for, named) if @form is not :outcome => (is_for, named)
     else => none
   }
@@ -213,8 +223,9 @@ type Model {
   checks: List<Check> = [],
   // Where the last vote that set a motion aside ends in the minutes.
   set_aside_end: Size? = none,
-  // The form of the last vote, the depth that it's about, and where it ends in the minutes.
-  last_vote: (Form, Size?, Size)? = none,
+  // The form of the last vote, its numbers, the depth that it's about, and where it ends in the
+  // minutes.
+  last_vote: (Form, Numbers, Size?, Size)? = none,
   // Where the last tie with no casting vote ends in the minutes.
   tie_end: Size? = none,
 }
@@ -456,10 +467,14 @@ fn Model.is_enough(self, kind: Kind, ayes: Int, noes: Int) -> Bool {
 
 // A clerk has to part two votes that would read as one: by naming another question, or else by a
 // sentence between them.
-fn Model.part_from_last_vote(edit self, about: Size?, writing: Writing) {
-  (form, depth, end) = @last_vote else return
-  completes_it = (form, writing.form) is (:tally, :outcome | :outcome_then_tally)
-    | (:outcome, :tally | :tally_then_outcome)
+fn Model.part_from_last_vote(edit self, about: Size?, numbers: Numbers, writing: Writing) {
+  (form, last_numbers, depth, end) = @last_vote else return
+  completes_it = match (form, writing.form) {
+    (:tally, :outcome | :outcome_then_tally) | (:outcome, :tally | :tally_then_outcome) => true
+    (:tally, :both) | (:both, :tally | :tally_then_outcome) => numbers == last_numbers
+    else => false
+  }
+
   if end == @minutes.size
       and completes_it
       and not (writing.is_named(0) and about is not none and about != depth) {
@@ -468,10 +483,23 @@ fn Model.part_from_last_vote(edit self, about: Size?, writing: Writing) {
 }
 
 // Returns the line where the tally ends, or that of the outcome if there's no tally.
-fn Model.write_vote(edit self, about: Size?, tally: Str, writing: Writing) -> Size {
-  @part_from_last_vote(about, writing)
+fn Model.write_vote(edit self, about: Size?, numbers: Numbers, writing: Writing) -> Size {
+  @part_from_last_vote(about, numbers, writing)
+  Numbers { ayes, noes, abstentions } = numbers
+  tally = if writing.is_in_counts and writing.form is not :both {
+    ["Noes: {noes}", "Ayes: {ayes}", "Abstentions: {abstentions}"].join(".{writing.gap.text}")
+  } else {
+    "Vote: {ayes} for, {noes} against, {abstentions} abstaining"
+  }
+
   verb = if writing.is_declared_carried { "carried" } else { writing.defeat.text }
-  outcome = if writing.is_called_unanimous { "{verb} unanimously" } else { copy verb }
+  var outcome = if writing.is_called_unanimous { "{verb} unanimously" } else { copy verb }
+  if writing.is_repeated() {
+    outcome.add(" {ayes}-{noes}")
+    if writing.repeats is :all_numbers { outcome.add("-{abstentions}") }
+    if writing.casting is :on_outcome { outcome.add(" on the chair's casting vote") }
+  }
+
   parts: List<Text> = match writing.form {
     :tally => [tally]
     :outcome => [outcome]
@@ -496,25 +524,24 @@ fn Model.write_vote(edit self, about: Size?, tally: Str, writing: Writing) -> Si
     }
   }
 
-  @last_vote = (writing.form, about, @minutes.size)
+  @last_vote = (writing.form, numbers, about, @minutes.size)
   line
 }
 
 // However it's written, a vote settles one question at most.
 fn Model.vote(edit self, about: Size?, ayes: Int, noes: Int, abstentions: Int, writing: Writing) {
-  tally = if writing.is_in_counts and writing.form is not :both {
-    ["Noes: {noes}", "Ayes: {ayes}", "Abstentions: {abstentions}"].join(".{writing.gap.text}")
-  } else {
-    "Vote: {ayes} for, {noes} against, {abstentions} abstaining"
-  }
-
-  line = @write_vote(about, tally, writing)
+  line = @write_vote(about, Numbers { ayes, noes, abstentions }, writing)
   is_in_turn = about is not none and about == @depth()
   is_counted = writing.form is not :outcome
   given = writing.casting_vote()
-  if given is none and ayes == noes and writing.form is not :outcome | :tally_then_outcome {
-    @tie_end = @minutes.size
+  ends_with_bare_tally = match writing.form {
+    :outcome => false
+    :tally_then_outcome => writing.is_repeated() and writing.casting is not :on_outcome
+    :outcome_then_tally => writing.casting is not :after_tally(..)
+    :tally | :both => given is none
   }
+
+  if ends_with_bare_tally and ayes == noes { @tie_end = @minutes.size }
 
   casting_is_for: Bool? = match given {
     some((is_for, named)) if is_in_turn and ayes == noes and (named is none or named == about) =>
@@ -650,6 +677,7 @@ fn drawn_round(edit rng: random.Rng) -> Round {
       :after_tally(rng.chance(0.5), none),
       :after_tally(rng.chance(0.5), Depth(rng.below(3))),
     ]),
+    repeats: pick(edit rng, Repeat.all),
   }
 
   pick(edit rng, [

@@ -22,3 +22,59 @@ test "the one vote is on the line of the last count" {
   expect summary(minutes) == Summary { decided: [(bus, 5, [])] }
   expect decisions.report_text(minutes).contains("carried 3–1")
 }
+
+type Few = Int where 0 <= it <= 2
+
+// With no abstentions given, it has only two numbers.
+data Numbers { ayes: Few, noes: Few, abstentions: Few? }
+
+fn Numbers.text(self) -> Text {
+  "{@ayes}-{@noes}{@abstentions.map(count => "-{count}") else ""}"
+}
+
+fn questions_settled(votes: Str) -> Int {
+  after_bus("{amendment} {votes}").entries.count(entry => entry.effect.settlement is not none)
+}
+
+test "it's one vote exactly when the outcome has no number that the tally lacks" (tally: Numbers) {
+  said = Numbers {
+    ayes: each(0..=2),
+    noes: each(0..=2),
+    abstentions: each(none, some(0), some(1), some(2)),
+  }
+
+  is_repeat = (said.ayes, said.noes) == (tally.ayes, tally.noes)
+    and (said.abstentions is none or said.abstentions == (tally.abstentions else 0))
+  (vote, outcome) = ("Vote: {tally.text()}.", "Carried {said.text()}.")
+  for votes in ["{vote} {outcome}", "{outcome} {vote}"] {
+    expect (votes, questions_settled(votes)) == (votes, if is_repeat { 1 } else { 2 })
+  }
+}
+
+test "a sentence is in one pair at most" {
+  votes = each(
+    "Carried. Vote: 3-1. Vote: 3-1.",
+    "Carried 3-1. Vote: 3-1. Vote: 3-1.",
+    "Vote: 3-1. Carried 3-1. Vote: 3-1. Carried 3-1.",
+    "Vote: 3-1. Carried. Carried 3-1. Vote: 3-1.",
+    "Carried 3-1. Carried 3-1.",
+  )
+  expect questions_settled(votes) == 2
+}
+
+test "a defeat repeats its tally in the order that it's read in" {
+  expect questions_settled("Ayes: 1. Noes: 3. Lost by 3 votes to 1.") == 1
+  expect questions_settled("Ayes: 1. Noes: 3. Lost 3-1.") == 2
+}
+
+test "a casting vote counts wherever it stands among them" {
+  casting = "The chair gave a casting vote for."
+  votes = each(
+    "Vote: 2-2. Carried 2-2 on the chair's casting vote.",
+    "Vote: 2-2. {casting} Carried 2-2.",
+    "Vote: 2-2. {casting} Carried 2-2 on the chair's casting vote.",
+    "Vote: 2-2. Carried 2-2. {casting}",
+    "Carried 2-2. {casting} Ayes: 2. Noes: 2.",
+  )
+  expect summary(after_bus("{amendment} {votes}")) == Summary { pending: [amended] }
+}
