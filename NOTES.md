@@ -3,6 +3,8 @@
 ## Open questions
 - Should a numbered count, such as "4) Ayes: 3", be flagged as one with a bullet is? Today it's
   read, since rules 9 and 20 come first: a flagged count can part a tally from its outcome.
+- Should "Lost 3-1." repeat "Ayes: 1" and "Noes: 3"? Today it doesn't, since it gives the votes in
+  favor first. So it's a second vote, which is flagged if 3-1 is enough to carry.
 
 ## Rules that must always hold
 1. Only an amendment that carried changes any wording, and it changes only the words that it names.
@@ -29,7 +31,8 @@
     and what's on top of that. It's never a decision.
 18. A casting vote never changes the result of a tally that isn't tied.
 19. A casting vote gives the same result and flags in either form.
-20. Numbering the paragraphs never makes one vote settle two questions.
+20. Numbering the paragraphs, or repeating a tally's numbers in its outcome, never makes one vote
+    settle two questions.
 
 ## Other rules
 - The members are those listed after "Members:". Until that list, they're those in the first
@@ -74,6 +77,8 @@
   casting vote for." are in neither form, so each is flagged and breaks no tie.
 - A casting vote that has no tie to break, or names another question, is flagged and counts for
   nothing. It's still one vote with its tally and any outcome, and the flag is on the tally's line.
+- An outcome that repeats a tally can bring the casting vote, as "Carried 2-2 on the chair's casting
+  vote." does after "Vote: 2-2." If each has one, only the tally's counts.
 - If no outcome is written, a casting vote on a tie stands for one. So it's flagged if the threshold
   gives the other. A result that goes against it says "despite the casting vote".
 - An otherwise plain sentence that says "casting vote" straight after a tie is flagged, and parts

@@ -136,6 +136,8 @@ nothing. The word "second" alone raises no flag.
 ## Writing a vote
 A tally with no outcome and an outcome with no tally are one vote when they're neighboring
 sentences, in either order, as in "Vote: 3 for, 2 against. Carried."
+- The outcome can repeat the tally's numbers, as "Carried 3-2." would, with or without the
+  abstentions. Any other numbers make two votes, even abstentions that the tally doesn't have.
 - Line breaks and blank lines don't part them. Any other sentence does, except the tally's casting
   vote.
 - They're two votes if the second names a question other than the one that the first is about. With

@@ -70,8 +70,9 @@ fn fate(ending: Fate) -> Text {
 fn count(ballot: Ballot, verdict: voting.Verdict) -> Text {
   match ballot {
     :counted(tally, _, _) => {
-      abstaining = if tally.abstentions > 0 { ", {tally.abstentions} abstaining" } else { "" }
-      comma = if tally.abstentions > 0 { "," } else { "" }
+      abstentions = tally.abstentions else 0
+      abstaining = if abstentions > 0 { ", {abstentions} abstaining" } else { "" }
+      comma = if abstentions > 0 { "," } else { "" }
       casting = match verdict.tie_broken_for {
         none => ""
         some(favored) if favored == verdict.outcome => "{comma} on the casting vote"

@@ -355,8 +355,8 @@ pub spec fn is_archived(
 }
 
 pub spec fn is_checked(ballot: Ballot, house: House, raised: [Flag]) -> Bool {
-  is_excessive =
-    ballot is :counted(tally, _, _) and tally.ayes + tally.noes + tally.abstentions > house.present
+  is_excessive = ballot is :counted(tally, _, _)
+    and tally.ayes + tally.noes + (tally.abstentions else 0) > house.present
   is_divided = ballot is :counted(tally, _, true) and tally.ayes > 0 and tally.noes > 0
   lacks_tie =
     ballot is :counted(tally, _, _) and tally.casting_vote is not none and tally.ayes != tally.noes

@@ -7,7 +7,15 @@ import ./split_votes
 
 // A sentence that was recognized, or that only talks of a casting vote and is shown as plain. Lines
 // count from 0, and the offsets are in the whole text.
-pub data Entry { line: Size, start: Size, end: Size, statement: Statement, effect: Effect }
+pub data Entry {
+  line: Size,
+  start: Size,
+  end: Size,
+  statement: Statement,
+  // It's a tally that has been given the outcome beside it, so it can't pair with another.
+  is_joined: Bool = false,
+  effect: Effect,
+}
 
 pub fn Entry.is_flagged(self) -> Bool { not @effect.flags.is_empty() }
 

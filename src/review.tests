@@ -146,7 +146,7 @@ test "what was defeated by one number to another changes nothing" (
 ) {
   // A line break ends a sentence, and then only "votes" makes the rest a tally.
   (gap, noun) = each((" ", " "), (" ", " votes "), ("\n", " votes "))
-  (ending, abstentions) = each(("", 0), (", with 1 abstention", 1))
+  (ending, abstentions): (Str, voting.Votes?) = each(("", none), (", with 1 abstention", 1))
   minutes = Review("""
     Present: Ana, Ben, Cy, Di, Ed, Flo, Gus, Hal, Ida, Jo, Kit.
     Ana moved that we go now. Ben moved to strike "now".

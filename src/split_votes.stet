@@ -6,7 +6,7 @@ import ./meeting { Meeting, Statement }
 import ./phrases/votes
 import ./review { Entry }
 import ./sentences { Span, tokenize }
-import ./voting { Column, Tally, Votes }
+import ./voting { Ballot, CastingVote, Column, Outcome, Tally, Votes }
 
 pub spec fn has_blank_between(first: Entry, second: Entry, minutes: Str) -> Bool {
   minutes.slice(first.end, second.start) is some(gap)
@@ -54,7 +54,7 @@ pub spec fn is_tallied(before: [Entry], minutes: Str, at: Int, after: Entry) -> 
     number_in(before, first, at + 1, :ayes),
     number_in(before, first, at + 1, :noes),
   ) else return after.statement is :unclear(:vote)
-  abstentions = number_in(before, first, at + 1, :abstentions) else 0
+  abstentions = number_in(before, first, at + 1, :abstentions)
   after.statement == :vote(none, :counted(Tally { ayes, noes, abstentions }, none, false))
 }
 
@@ -156,11 +156,17 @@ pub fn join_casting_votes(edit entries: [Entry], minutes: Str) {
   }
 }
 
+// The tally has no outcome, and the outcome has no numbers but the tally's.
 pub spec fn are_halves(tally: Statement, outcome: Statement) -> Bool {
-  tally is :vote(_, :counted(_, none, _)) and outcome is :vote(_, :unanimous(_) | :uncounted(_))
+  (:vote(_, :counted(written, none, _)), :vote(_, ballot)) = (tally, outcome) else return false
+  :counted(again, declared, _) = ballot else return true
+  declared is not none
+    and again.ayes == written.ayes
+    and again.noes == written.noes
+    and if again.abstentions is some(count) { count == (written.abstentions else 0) }
 }
 
-// A tally and an outcome, in either order, have only counts or the tally's casting vote between
+// A tally and an outcome, in either order, have only the first's casting vote and counts between
 // them, and the second names no other question. `pending` is what the first finds on the floor.
 pub spec fn are_one_vote(
   entries: [Entry],
@@ -174,11 +180,14 @@ pub spec fn are_one_vote(
   (first, second) = (entries[at].statement, entries[partner].statement)
   (:vote(first_about, _), :vote(second_about, _)) = (first, second) else return false
   (are_halves(first, second) or are_halves(second, first))
+    and not entries[at].is_joined
+    and not entries[partner].is_joined
     and has_blank_between(entries[at], entries[at + 1], minutes)
-    and if entries[at + 1].statement is :casting_vote_of_tally {
-      partner == at + 2 and has_blank_between(entries[at + 1], entries[partner], minutes)
-    } else {
-      every between in at + 1..partner { entries[between].statement is :count(..) }
+    and every between in at + 1..partner {
+      entries[between].statement is :count(..)
+        or (between == at + 1
+          and entries[between].statement is :casting_vote_of_tally
+          and has_blank_between(entries[between], entries[between + 1], minutes))
     }
     and (second_about is none
       or if means_innermost(pending, first_about) {
@@ -191,29 +200,38 @@ pub spec fn are_one_vote(
       })
 }
 
-// The tally has become the whole vote, and the outcome does nothing.
-pub spec fn are_merged(
-  tally: Statement,
-  outcome: Statement,
-  vote: Statement,
-  rest: Statement,
-) -> Bool {
-  tally is :vote(tally_about, :counted(written, none, was_unanimous))
-    and outcome is :vote(outcome_about, :unanimous(declared) | :uncounted(declared))
-    and vote is :vote(about, :counted(counted, some(stated), is_unanimous))
+// The tally has become the whole vote, with its own casting vote or else the outcome's, and the
+// outcome does nothing.
+pub spec fn are_merged(tally: Statement, outcome: Statement, vote: Entry, rest: Entry) -> Bool {
+  :vote(tally_about, :counted(written, none, was_unanimous)) = tally else return false
+  :vote(outcome_about, ballot) = outcome else return false
+  :unanimous(declared) | :uncounted(declared) | :counted(_, some(declared), _) =
+    ballot else return false
+  given: CastingVote? = if ballot is :counted(again, _, _) { again.casting_vote } else { none }
+  whole = Tally { ..written, casting_vote: written.casting_vote else given }
+  vote.statement is :vote(about, :counted(counted, some(stated), is_unanimous))
     and about == (tally_about else outcome_about)
     and stated == declared
-    and is_unanimous == (was_unanimous or outcome is :vote(_, :unanimous(_)))
-    and (counted == written or (declared is :lost and counted == written.as_defeat()))
-    and rest is :outcome_of_tally
+    and is_unanimous == (was_unanimous or ballot is :unanimous(_) | :counted(_, _, true))
+    and (counted == whole or (declared is :lost and counted == whole.as_defeat()))
+    and vote.is_joined
+    and rest.statement is :outcome_of_tally
 }
 
 pub spec fn are_joined(before: [Entry], at: Int, partner: Int, after: [Entry]) -> Bool {
   if not (0 <= at < partner < before.size and before.size == after.size) { return false }
 
   (first, second) = (before[at].statement, before[partner].statement)
-  are_merged(first, second, after[at].statement, after[partner].statement)
-    or are_merged(second, first, after[partner].statement, after[at].statement)
+  are_merged(first, second, after[at], after[partner])
+    or are_merged(second, first, after[partner], after[at])
+}
+
+pub spec fn is_same_sentence(one: Entry, other: Entry) -> Bool {
+  one.line == other.line and one.start == other.start and one.end == other.end
+}
+
+pub spec fn says_the_same(one: Entry, other: Entry) -> Bool {
+  one.statement == other.statement and one.is_joined == other.is_joined
 }
 
 // These two were one vote, and have been joined. Here and below, `history` has the meeting that
@@ -236,8 +254,8 @@ pub spec fn is_pair(
 // Every entry says what it did before, unless it's one of a pair.
 pub spec fn are_paired(before: [Entry], minutes: Str, history: [Meeting], after: [Entry]) -> Bool {
   after.size == before.size and every at, entry in after {
-    entry == Entry { ..before[at], statement: entry.statement, effect: entry.effect }
-      and (entry.statement == before[at].statement or any other in 0..after.size {
+    is_same_sentence(entry, before[at])
+      and (says_the_same(entry, before[at]) or any other in 0..after.size {
         is_pair(before, minutes, history, at, other, after)
           or is_pair(before, minutes, history, other, at, after)
       })
@@ -262,11 +280,11 @@ pub spec fn is_paired_at(
   after: [Entry],
 ) -> Bool {
   after.size == before.size and every other, entry in after {
-    entry == Entry { ..before[other], statement: entry.statement, effect: entry.effect }
+    is_same_sentence(entry, before[other])
       and if are_one_vote(before, minutes, at, other, pending) {
         are_joined(before, at, other, after)
       } else {
-        entry.statement == before[other].statement
+        says_the_same(entry, before[other])
           or (other == at and any partner in 0..before.size {
             are_one_vote(before, minutes, at, partner, pending)
           })
@@ -284,20 +302,16 @@ pub fn join_outcome(edit entries: [Entry], at: Size, minutes: Str, before: Floor
   if next.statement is not :vote(..) | :count(..) | :casting_vote_of_tally { return }
   if not are_neighbors(first, next, minutes) { return }
 
-  between = if next.statement is :casting_vote_of_tally {
+  has_casting_vote = next.statement is :casting_vote_of_tally
+  if has_casting_vote {
     later = entries.get(at + 2) else return
     if not are_neighbors(next, later, minutes) { return }
-    1
-  } else {
-    entries[at + 1..].find_where(entry => entry.statement is not :count(..))
-      else panic("`join_counts` replaces the last count of every tally")
   }
 
-  entries.edit_two(
-    at,
-    at + 1 + between,
-    (one, other) => join(edit one, edit other, minutes, before),
-  )
+  start = at + if has_casting_vote { 2 } else { 1 }
+  counts = entries[start..].find_where(entry => entry.statement is not :count(..))
+    else panic("`join_counts` replaces the last count of every tally")
+  entries.edit_two(at, start + counts, (one, other) => join(edit one, edit other, minutes, before))
 }
 
 // "The motion" and "the motion to table" can be one question.
@@ -306,27 +320,36 @@ fn is_same_question(first: Naming?, second: Naming, before: Floor) -> Bool {
   not before.is_in_turn(second) and first?.degree() == second.degree()
 }
 
-// If the two are one vote, gives all of it to the tally's sentence, so that neither can be joined
-// again.
+// Returns what the two say together, if they can be the halves of one vote.
+fn whole_vote(tally: Ballot, outcome: Ballot) -> (Tally, Outcome)? {
+  :counted(written, none, _) = tally else return none
+  match outcome {
+    :unanimous(declared) | :uncounted(declared) => (written, declared)
+    :counted(again, some(declared), _) if again.repeats(written) =>
+      (Tally { ..written, casting_vote: written.casting_vote else again.casting_vote }, declared)
+    else => none
+  }
+}
+
+// If the two are one vote, gives all of it to the tally's sentence.
 fn join(edit first: Entry, edit second: Entry, minutes: Str, before: Floor) {
+  if first.is_joined or second.is_joined { return }
+
   :vote(first_about, first_ballot) = first.statement else return
   :vote(second_about, second_ballot) = second.statement else return
   if second_about is some(named) and not is_same_question(first_about, named, before) { return }
 
   is_unanimous = first_ballot.is_called_unanimous() or second_ballot.is_called_unanimous()
-  match (first_ballot, second_ballot) {
-    (:counted(tally, none, _), :unanimous(declared) | :uncounted(declared)) => {
-      first.statement =
-        :vote(first_about else second_about, :counted(tally, declared, is_unanimous))
-      second.statement = :outcome_of_tally
-    }
-    (:unanimous(declared) | :uncounted(declared), :counted(tally, none, _)) => {
-      line = minutes[second.start..second.end]
-      tokens = tokenize(line)
-      first.statement = :outcome_of_tally
-      ballot = votes.declared_ballot(declared, tally, is_unanimous, Span { line, tokens })
-      second.statement = :vote(second_about else first_about, ballot)
-    }
-    else => {}
+  if whole_vote(first_ballot, second_ballot) is some((tally, declared)) {
+    first.statement = :vote(first_about else second_about, :counted(tally, declared, is_unanimous))
+    first.is_joined = true
+    second.statement = :outcome_of_tally
+  } else if whole_vote(second_ballot, first_ballot) is some((tally, declared)) {
+    line = minutes[second.start..second.end]
+    tokens = tokenize(line)
+    first.statement = :outcome_of_tally
+    ballot = votes.declared_ballot(declared, tally, is_unanimous, Span { line, tokens })
+    second.statement = :vote(second_about else first_about, ballot)
+    second.is_joined = true
   }
 }

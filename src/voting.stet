@@ -23,10 +23,11 @@ pub type Quorum = fixed(Votes) | of_members(Share)
 // names.
 pub data CastingVote { favors: Outcome, about: Naming? = none }
 
+// `abstentions` is none if the clerk left them out.
 pub data Tally {
   ayes: Votes,
   noes: Votes,
-  abstentions: Votes = 0,
+  abstentions: Votes? = none,
   casting_vote: CastingVote? = none,
 }
 
@@ -96,9 +97,15 @@ pub fn Quorum.fewest_of(self, members: Size) -> Int {
   }
 }
 
-pub fn Tally.total(self) -> Size { @ayes + @noes + @abstentions }
+pub fn Tally.total(self) -> Size { @ayes + @noes + (@abstentions else 0) }
 
 pub fn Tally.is_tied(self) -> Bool { @ayes == @noes }
+
+// Whether these are the other tally's numbers again, perhaps without its abstentions.
+pub fn Tally.repeats(self, other: Tally) -> Bool {
+  (@ayes, @noes) == (other.ayes, other.noes)
+    and (@abstentions is none or @abstentions == (other.abstentions else 0))
+}
 
 // "Defeated by 4 votes to 1" and "defeated by 1 vote to 4" both have four against.
 pub fn Tally.as_defeat(self) -> Tally {
@@ -159,7 +166,7 @@ pub fn judge(ballot: Ballot, threshold: Threshold, house: House) -> Verdict {
   claim result.lacks_quorum == (house.present < house.quorum)
   claim result.exceeds_present
     == (ballot is :counted(tally, _, _)
-      and tally.ayes + tally.noes + tally.abstentions > house.present)
+      and tally.ayes + tally.noes + (tally.abstentions else 0) > house.present)
 
   claim if ballot is :counted(tally, _, _) {
     (result.outcome is :carried)

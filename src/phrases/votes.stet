@@ -343,6 +343,6 @@ pub fn tally_of(counts: Map<Column, Votes>) -> Tally? {
   Tally {
     ayes: try counts.get(:ayes),
     noes: try counts.get(:noes),
-    abstentions: counts.get(:abstentions) else 0,
+    abstentions: counts.get(:abstentions),
   }
 }

@@ -19,7 +19,7 @@ test "a tally can be written in many ways" {
 
 test "a vote can name its question and its outcome" {
   expect statement("The motion, as amended, was carried (7 for, none against, no abstentions).")
-    == :vote(:at_depth(0), :counted(Tally { ayes: 7, noes: 0 }, :carried, false))
+    == :vote(:at_depth(0), :counted(Tally { ayes: 7, noes: 0, abstentions: 0 }, :carried, false))
   expect statement("The amendment to the amendment was not carried, 3-4.")
     == :vote(:at_depth(2), :counted(Tally { ayes: 3, noes: 4 }, :lost, false))
   expect statement("On the motion to buy a bus, the vote was 3-4.")
@@ -93,7 +93,8 @@ const frames: List<Text> = [
 
 fn is_whole_or_flagged(line: Str, whole: Tally) -> Bool {
   match statement(line) {
-    some(:vote(_, ballot)) => ballot == :counted(whole, :carried, false)
+    some(:vote(_, :counted(tally, some(:carried), false))) =>
+      Tally { ..tally, abstentions: tally.abstentions else 0 } == whole
     some(:unclear(:vote)) => true
     else => false
   }
@@ -112,7 +113,11 @@ test "a vote is read with all of its numbers, or is flagged" (
     "{ayes} for and {noes} against",
     "ayes {ayes} noes {noes}",
   )
-  expect is_whole_or_flagged("{frame.replace("_", sides)}the motion carried.", Tally { ayes, noes })
+  expect is_whole_or_flagged("{frame.replace("_", sides)}the motion carried.", Tally {
+    ayes,
+    noes,
+    abstentions: 0,
+  })
 
   rest = "{abstentions} abstaining"
   for (first, second) in [(sides, rest), (rest, sides)] {

@@ -28,13 +28,15 @@ pub proof fn pairing_goes_on(
 
   // What joining leaves is neither a half nor a count, so any that remain are as they were written.
   prove every other, entry in before {
-    entry.statement == unpaired[other].statement
-      or entry.statement is :outcome_of_tally | :vote(_, :counted(_, some(_), _))
+    says_the_same(entry, unpaired[other])
+      or entry.statement is :outcome_of_tally
+      or (entry.is_joined and entry.statement is :vote(..))
   }
 
   prove every other, entry in after {
-    entry.statement == before[other].statement
-      or entry.statement is :outcome_of_tally | :vote(_, :counted(_, some(_), _))
+    says_the_same(entry, before[other])
+      or entry.statement is :outcome_of_tally
+      or (entry.is_joined and entry.statement is :vote(..))
   }
 
   prove every partner in 0..before.size {
