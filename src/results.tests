@@ -42,3 +42,123 @@ test "quotes hide a result, and other openings and brackets hold none" {
   )
   expect summary(after_bus(line)) == Summary { pending: [bus, "“{moved}”"] }
 }
+
+table Subject | text: Str {
+  it          | "it"
+  that        | "that"
+  motion      | "the motion"
+  question    | "the question"
+  owned       | "Chen's amendment"
+  described   | "the motion to buy a tram and a boat"
+  set_off     | "the motion, as amended,"
+}
+
+// Each way to say how a question ended. The question goes in place of the underscore.
+const results: List<Text> = [
+  "_ carried",
+  "_ was carried unanimously",
+  "_ was then narrowly adopted",
+  "_ had been agreed to",
+  "_ failed 1-3",
+  "_ was lost after a debate",
+  "_ was defeated by 3 votes to 1",
+  "_ did not pass",
+  "members rejected _",
+  "_ was withdrawn",
+  "Chen withdrew _",
+  "_ was ruled out of order",
+  "the chair ruled _ out of order",
+  "_ was not seconded",
+  "nobody seconded _",
+  "_ died for lack of a second",
+  "_ lapsed",
+  "_ was deferred until May",
+  "_ was referred to Finance",
+  "there was no seconder",
+  "the vote was 1-3",
+]
+
+// These need no subject after a comma, or in brackets.
+const short_results: List<Text> = [
+  "carried",
+  "CARRIED UNANIMOUSLY",
+  "lost 1-3",
+  "agreed on a show of hands",
+  "not carried",
+  "withdrawn",
+  "later withdrawn by Lee",
+  "ruled out of order",
+  "not seconded",
+  "no seconder",
+  "1 for, 3 against",
+]
+
+// What's moved goes in place of the @, and the result in place of the underscore.
+const frames: List<Text> = [
+  "Lee moved @, _.",
+  "Lee moved @ - _.",
+  "Lee moved @ (_).",
+  "Lee moved @ [_].",
+  "Lee moved @, seconded by Chen (_).",
+  "Lee moved @ (seconded by Chen; _).",
+  "Lee (_) moved @.",
+  "Lee moved (_) @.",
+  "Motion by Lee (_): @.",
+]
+
+const clause_frames: List<Text> = [
+  "After _, Lee moved @.",
+  "4. When _, it was moved by Lee @.",
+  "_ and Lee moved @.",
+  "Lee moved @, but _.",
+  "Lee moved @ and _.",
+  "Lee moved @; however, _, and Ruiz was sorry.",
+  "Lee moved @, though _, seconded by Chen.",
+]
+
+table Moved | text: Str {
+  motion    | "that we walk"
+  passive   | "that the minutes be approved"
+  quoted    | `"That we walk"`
+  amendment | `to strike "red"`
+  procedure | "to close debate"
+}
+
+fn drawn_result(choice: u8, subject: Subject) -> Text {
+  results[choice % results.size].replace("_", subject.text)
+}
+
+test "no result in a proposal is passed over" (subject: Subject, choice: u8, moved: Moved) {
+  result = drawn_result(choice, subject)
+  lines = (frames + clause_frames).map(frame => frame.replace("_", result))
+    + frames.map(frame => frame.replace("_", short_results[choice % short_results.size]))
+  for form in lines {
+    line = form.replace("@", moved.text)
+    expect (line, is_advised(line, 3)) == (line, true)
+
+    // The next vote is on what's moved, and leaves the motion under it as it was.
+    expect (line, summary(after_bus("{line}\nCarried 3-1.")).pending) == (line, [bus])
+  }
+
+  expect summary(after_bus("Lee moved “that we walk, but {result}”.")).flagged.is_empty()
+}
+
+test "a word for a result that's said of something else raises no flag" {
+  line = each(
+    "Lee moved that the report be received and adopted.",
+    "Lee moved that the minutes be read, approved and signed.",
+    "Lee moved that we replace the bell that was lost.",
+    "Lee moved that we pay the sum (as agreed).",
+    "Lee moved that the plan, approved in May, be funded.",
+    "Lee moved that we list pending and rejected bids.",
+    "Lee moved that we order a survey and have it carried out.",
+    "Lee moved that we fix the lift, which is out of order.",
+    "Lee moved that we thank Day, who lost her seat.",
+    "Lee moved that we adopt the plan (2027-28).",
+    "As the trial had failed, Lee moved that we walk.",
+    `Lee agreed with the motion and moved to add "by May".`,
+    `Lee referred to the motion and moved to add "by May".`,
+    "After 2 members spoke for and 1 against, Lee moved that we walk.",
+  )
+  expect not is_advised(line, 3) and summary(after_bus(line)).pending.size == 2
+}
