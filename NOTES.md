@@ -33,6 +33,8 @@
 19. A casting vote gives the same result and flags in either form.
 20. Numbering the paragraphs, or repeating a tally's numbers in its outcome, never makes one vote
     settle two questions.
+21. A result that I write in the opening, closing clause or brackets of a proposal is never passed
+    over unflagged.
 
 ## Other rules
 - The members are those listed after "Members:". Until that list, they're those in the first
@@ -137,6 +139,8 @@
 - A name that may hold a vote, as in "seconded by Mei C. Carried", makes no ending.
 - An ending doesn't clear a doubt about where its sentence ends. So "seconded by Max. Carried." is
   flagged, since "Max." may be an abbreviation, though the seconder is dropped.
+- A motion that's flagged for holding a result keeps its closing clause as wording. A procedural one
+  still acts if the next vote carries it.
 - A procedural motion is known by its wording, in quotes or not. "To close the debate" and "to table
   the main motion" will do. "The previous question was moved by Lee" is flagged, and opens nothing.
 - In a procedural motion, "that we" can take the place of "to", and "for…" can follow wherever

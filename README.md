@@ -153,6 +153,22 @@ is the votes against. Every other form, such as "Lost 4-1", gives the votes in f
 "Did not carry", "did not pass" and "failed to carry" are read as "was not carried" is, and
 "Result: 9-2" as "Vote: 9-2" is.
 
+## A result inside another sentence
+Give each result its own sentence. A proposal is flagged if its opening, a later clause or its
+brackets, outside quotes, say that a question carried, was lost or ended without a vote, as "Lee
+moved that we walk, but there was no seconder." does. It settles nothing, and what it moves is
+pending. Such an amendment takes its vote and changes nothing.
+
+This goes by the words alone, so it has limits:
+- A result is a tally, or a word such as "carried", "lost" or "withdrawn" that stands alone, has a
+  count, or is said of "it", "that", "which", a motion, an amendment, a question or a proposal.
+  "After the bus was approved," "which went through" and a bare "(3-1)" aren't seen.
+- A clause begins at a comma, a semicolon, a colon, a dash, a bracket, or "and", "but", "which",
+  "though", "although", "yet", "after", "because" or "since". The wording's first clause isn't
+  searched, and "be received and adopted" and "as agreed" are wording.
+- Wording that only sounds like a result is flagged too, as "that we replace the bell, which was
+  lost" is. Put it in quotes.
+
 ## The chair's casting vote
 Write it in one of two forms:
 - "Carried 2-2 on the chair's casting vote.", with any outcome and tally in that sentence. It's
@@ -306,7 +322,7 @@ Random minutes have to come to the same with their paragraphs numbered. Random j
 phrases have to cause no crash.
 
 Random motions, votes, rules, withdrawals and movements, built from a fixed set of openings and
-phrases, have to be read whole or be flagged. Each phrase that's read as another is compared with
+phrases, have to be read whole or be flagged, and so does a result that's put inside one. Each phrase that's read as another is compared with
 that one, in many sentences and among random neighbors.
 
 Examples cover matching names to members, the screen and the keys. Nothing about saving is proved.

@@ -16,6 +16,7 @@ pub table Unclear | advice: Str {
   wording_end     | "show where the wording ends, by a single full stop or else by quotes"
   seconder        | "put the wording in quotes, and any seconder in a sentence of their own"
   amendment       | `write strike "…", replace "…" with "…", insert "…" after "…" or add "…"`
+  result          | "give the result its own sentence, or if it's part of the wording, put that in quotes"
   withdrawal      | "say just how the question ended, as in “The amendment was withdrawn.”"
   vote            | "write a vote as in “Vote: 5 for, 2 against, 1 abstention.” or “Carried 5-2.”"
   casting_vote    | "write a casting vote as in “The chair gave a casting vote for.”"

@@ -124,12 +124,9 @@ table Moved | text: Str {
   procedure | "to close debate"
 }
 
-fn drawn_result(choice: u8, subject: Subject) -> Text {
-  results[choice % results.size].replace("_", subject.text)
-}
-
-test "no result in a proposal is passed over" (subject: Subject, choice: u8, moved: Moved) {
-  result = drawn_result(choice, subject)
+test "no result in a proposal is passed over" (subject: Subject, moved: Moved) {
+  choice = each(0..results.size)
+  result = results[choice].replace("_", subject.text)
   lines = (frames + clause_frames).map(frame => frame.replace("_", result))
     + frames.map(frame => frame.replace("_", short_results[choice % short_results.size]))
   for form in lines {

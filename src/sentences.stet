@@ -11,6 +11,7 @@ pub data Token { kind: TokenKind, key: Text, start: Size, end: Size }
 pub data Span { line: Str, tokens: [Token] }
 
 const byte_order_mark = '\u{feff}'
+const bracket_marks = vocabulary("( ) [ ]")
 
 // A full stop after one of these never ends a sentence.
 const titles = vocabulary("mr mrs ms mx dr prof rev cllr cllrs cr e.g i.e vs")
@@ -186,6 +187,18 @@ pub fn Span.aside_end(self, start: Size) -> Size? {
   }
 
   none
+}
+
+// Returns what follows the bracket here, as far as the next one of any kind.
+pub fn Span.inside_bracket(self, at: Size) -> Span { @from(at + 1).up_to(bracket_marks) }
+
+pub fn Span.brackets(self) -> List<Span> {
+  var insides = List<Span>()
+  for at in 0..@size() {
+    if @key(at) is "(" | "[" { insides.push(@inside_bracket(at)) }
+  }
+
+  insides
 }
 
 pub fn Span.without_stop(self) -> Span {

@@ -53,13 +53,12 @@ fn acts_on_quoted_words(phrase: Span) -> Bool {
   phrase.quoted(at) is not none or (phrase.key(at) is "'" | "‘" and phrase.key(at - 1) != "the")
 }
 
-pub fn read_amendment(body: Span) -> Proposal {
-  void = Proposal {
-    kind: :void_amendment,
-    words: wording.split(body.written()),
-    unclear: :amendment,
-  }
+pub fn void_amendment(body: Span) -> Proposal {
+  Proposal { kind: :void_amendment, words: wording.split(body.written()), unclear: :amendment }
+}
 
+pub fn read_amendment(body: Span) -> Proposal {
+  void = void_amendment(body)
   verb = body.tokens.find_where(token => base_verb(token.key) is not none) else return void
   head = body.before(verb)
   if not head.tokens.all(

@@ -12,6 +12,7 @@ import ./people
 import ./preambles { articles, nouns }
 import ./procedures
 import ./questions
+import ./results
 import ./seconders
 import ./votes
 
@@ -39,30 +40,40 @@ pub fn read_proposal(sentence: Span) -> Statement? {
   }
 
   moved = rest.from(other_words else body_start)
+  has_result = results.is_in_proposal(sentence, verb + 1 + body_start)
   var proposal = if amendments.is_amendment(body) {
-    read_amendment(moved)
+    read_amendment(moved, has_result)
   } else {
     kind = preambles.kind(preamble) else preambles.kind_in_subject(subject)
     motion = read_motion(kind?.normalized() else "", moved, has_clear_start: other_words is none)
-    if is_said_of_amendment(subject, motion.kind) { read_amendment(moved) } else { motion }
+    may_follow_amendment = has_result or motion.kind is :procedural(_)
+    if is_said_of_amendment(subject, may_follow_amendment) {
+      read_amendment(moved, has_result)
+    } else {
+      motion
+    }
   }
 
   proposal.about = proposal.about else amendments.target_in_subject(subject)
   proposal.mover = mover(subject, preamble)
   if attendance.has_movement(subject) { proposal.unclear = :movement }
+  if has_result { proposal.unclear = :result }
   :proposal(proposal)
 }
 
-fn read_amendment(moved: Span) -> Proposal {
+// One that holds a result may have been lost already, so it mustn't change any wording.
+fn read_amendment(moved: Span, has_result: Bool) -> Proposal {
   words = seconders.without_endings(moved.without_stop())
+  if has_result { return amendments.void_amendment(words) }
+
   tokens = questions.with_verbs_marked(words) else return amendments.read_amendment(words)
   amendments.read_amendment(Span { line: words.line, tokens })
 }
 
-// True of "An amendment was (moved)". A procedural motion can follow "After debating the
-// amendment,".
-fn is_said_of_amendment(subject: Span, kind: Kind) -> Bool {
-  words = if kind is :procedural(_) { people.without_lead_in(subject) } else { subject }
+// True of "An amendment was (moved)". Any motion can follow "After the amendment was lost,", and a
+// procedural one can follow "After debating the amendment,".
+fn is_said_of_amendment(subject: Span, may_follow_amendment: Bool) -> Bool {
+  words = if may_follow_amendment { people.without_lead_in(subject) } else { subject }
   words.find(amendments.nouns) is not none
 }
 
@@ -74,7 +85,14 @@ fn find_body(after_verb: Span) -> Size? {
   is_labeled = after_verb.key(0) == ":"
   start = if is_labeled and after_verb.find(verbs) is some(verb) { verb + 1 } else { 0 }
 
+  var result_end: Size = 0
   for at, token in after_verb.tokens {
+    // No wording begins inside "(lost by 3 votes to 1)".
+    if token.key == "(" and results.is_in(after_verb.inside_bracket(at)) {
+      result_end = after_verb.aside_end(at) else 0
+    }
+
+    if at < result_end { continue }
     if token.kind is :quotation
         or (token.key == "we" and at == start)
         or body_openers.has(token.key)

@@ -53,6 +53,8 @@ table column(key: Str) -> Column? {
   else => none
 }
 
+pub fn is_outcome(key: Str) -> Bool { outcome(key) is not none }
+
 pub fn is_label_word(key: Str) -> Bool { column(key) is not none or label_fillers.has(key) }
 
 // Reads a sentence that's only a count, as "Ayes: 4", "Noes - 1", "For 3" and "2 abstained" are.
@@ -174,6 +176,25 @@ fn lead_in_naming(sentence: Span) -> Naming? {
 }
 
 pub fn resembles_vote(words: Span) -> Bool { Reading(words).suggests_vote(words) }
+
+// Finds a whole tally among other words, as in "after a 3-1 vote on fares".
+pub fn tally_among(words: Span) -> Tally? {
+  for tokens in words.tokens.split_where(token => not can_be_in_tally(token.key)) {
+    run = Span { line: words.line, tokens }
+    reading = Reading(run)
+    if reading.suggests_vote(run) and tally(reading.items) is some(found) { return found }
+  }
+
+  none
+}
+
+fn can_be_in_tally(key: Str) -> Bool {
+  numbers.count(key) is not none
+    or is_label_word(key)
+    or vote_words.has(key)
+    or dashes.has(key)
+    or fillers.has(key)
+}
 
 fn Reading.new(words: Span) -> Reading {
   var reading = Reading {}

@@ -51,7 +51,7 @@ test "a tally is never guessed at" {
 test "a vote doesn't hide a departure, and a motion doesn't hide a vote" {
   expect statement("After Ruiz left, the motion carried 5-2.") == :unclear(:movement)
   expect statement("The motion was withdrawn and Ruiz left.") == :unclear(:movement)
-  expect proposal("Ruiz moved that we wait, which carried 5-2.").unclear == :wording_end
+  expect proposal("Ruiz moved that we wait, which carried 5-2.").unclear == :result
 }
 
 test "numbers and verbs in prose aren't votes" {
