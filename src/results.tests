@@ -159,3 +159,14 @@ test "a word for a result that's said of something else raises no flag" {
   )
   expect not is_advised(line, 3) and summary(after_bus(line)).pending.size == 2
 }
+
+test "a vote that holds another result, or a casting vote in neither form, settles nothing" {
+  minutes = """
+    Lee moved to table the motion.
+    After that failed 1-3, the motion carried 3-1.
+    Vote: 2 for, 2 against (casting vote by Ruiz).
+    """
+  expect summary(after_bus(minutes))
+    == Summary { pending: [bus, "“to table the motion”"], flagged: [4, 5] }
+  expect is_advised(minutes, 4) and is_advised(minutes, 5)
+}
