@@ -170,3 +170,63 @@ test "a vote that holds another result, or a casting vote in neither form, settl
     == Summary { pending: [bus, "“to table the motion”"], flagged: [4, 5] }
   expect is_advised(minutes, 4) and is_advised(minutes, 5)
 }
+
+const votes: List<Text> = [
+  "the motion carried 3-1",
+  "carried",
+  "it was lost",
+  "vote: 2 for, 2 against",
+  "carried, 3 for, 0 against, 1 abstaining",
+]
+
+const casting_votes: List<Text> = [
+  "casting vote by Ruiz",
+  "Ruiz's casting vote",
+  "the chair gave a casting vote for",
+  "the chair used her casting-vote",
+]
+
+fn expect_refused(line: Str) {
+  expect (line, is_advised(line, 3)) == (line, true)
+  expect (line, summary(after_bus(line))) == (line, Summary { pending: [bus], flagged: [3] })
+}
+
+test "no result in a vote's opening is passed over" (choice: u8) {
+  vote = votes[choice % votes.size]
+
+  // A vote's opening ends at its first comma.
+  subject = each(Subject.all.filter(named => not named.text.has(',')))
+  other = each(results.map(result => result.replace("_", subject.text)) + casting_votes)
+
+  // With no tally of its own, a vote may have that one. It's then flagged as a part that's unread.
+  if other == "the vote was 1-3" and vote is "carried" | "it was lost" {
+    expect summary(after_bus("After {other}, {vote}.")) == Summary { pending: [bus], flagged: [3] }
+    return
+  }
+
+  for line in ["After {other}, {vote}.", "4. With {other}, {vote}."] { expect_refused(line) }
+}
+
+test "nor is one in its brackets" {
+  vote = each(votes)
+
+  // An outcome or a tally in brackets can be the vote's own.
+  for aside in ["withdrawn", "not seconded", "the other was ruled out of order"] + casting_votes {
+    for line in ["{vote} ({aside}).", "{vote} [{aside}].", "On the motion ({aside}), {vote}."] {
+      expect_refused(line)
+    }
+  }
+}
+
+test "an opening or brackets with no other result leave a vote as it is" {
+  line = each(
+    "On the motion that the report be received and adopted, carried 3-1.",
+    "On the motion to abolish the casting vote, carried 3-1.",
+    "On the motion to fund the approved plan, carried 3-1.",
+    "As the trial had failed, the motion carried 3-1.",
+    "With 3 for and 1 against, the motion carried 3-1.",
+    "Vote: 3 for, 1 against (Lee).",
+    "Vote: 3 for, 1 against (motion carried).",
+  )
+  expect summary(after_bus(line)) == Summary { decided: [(bus, 3, [])] }
+}
