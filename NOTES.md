@@ -94,8 +94,7 @@
 - Counts that lack a side are flagged in one sentence too, as in "Ayes: 3, Abstentions: 0". Either
   way they pair with no outcome, so a "Carried." beside them is a vote with no tally.
 - A vote is flagged, and settles nothing, if its opening seems to hold a part of it that can't be
-  read, as in "With 2 abstentions, carried 4-1", or ends another question. "Carried 12:10" gives a
-  time, and no tally.
+  read, as in "With 2 abstentions, carried 4-1". "Carried 12:10" gives a time, and no tally.
 - An outcome with no tally is flagged, and settles nothing, if it may be said of something else, as
   in "Members agreed to vote" or "Members agreed with the motion". "Members agreed." is a vote.
 - A vote with no tally goes as it's declared, unless all those present couldn't have carried it.

@@ -159,6 +159,10 @@ brackets, outside quotes, say that a question carried, was lost or ended without
 moved that we walk, but there was no seconder." does. It settles nothing, and what it moves is
 pending. Such an amendment takes its vote and changes nothing.
 
+A vote is flagged, and settles nothing, if its opening or brackets give another result, or a casting
+vote in neither form. "After that failed 1-3, the motion carried 3-1." and "Vote: 2 for, 2 against
+(casting vote by Ruiz)." are both flagged.
+
 This goes by the words alone, so it has limits:
 - A result is a tally, or a word such as "carried", "lost" or "withdrawn" that stands alone, has a
   count, or is said of "it", "that", "which", a motion, an amendment, a question or a proposal.
@@ -168,6 +172,8 @@ This goes by the words alone, so it has limits:
   searched, and "be received and adopted" and "as agreed" are wording.
 - Wording that only sounds like a result is flagged too, as "that we replace the bell, which was
   lost" is. Put it in quotes.
+- A vote's opening ends at its first comma. An outcome or a tally that can be the vote's own is
+  taken for that, as in "Vote: 3-1 (motion carried)." "A debate on the casting vote" gives none.
 
 ## The chair's casting vote
 Write it in one of two forms:

@@ -19,6 +19,7 @@ pub table Unclear | advice: Str {
   result          | "give the result its own sentence, or if it's part of the wording, put that in quotes"
   withdrawal      | "say just how the question ended, as in “The amendment was withdrawn.”"
   vote            | "write a vote as in “Vote: 5 for, 2 against, 1 abstention.” or “Carried 5-2.”"
+  second_result   | "give the result its own sentence, as in “Lost 1-3.” or “The chair gave a casting vote for.”"
   casting_vote    | "write a casting vote as in “The chair gave a casting vote for.”"
 }
 

@@ -204,7 +204,10 @@ test "no result in a vote's opening is passed over" (choice: u8) {
     return
   }
 
-  for line in ["After {other}, {vote}.", "4. With {other}, {vote}."] { expect_refused(line) }
+  for line in ["After {other}, {vote}.", "4. When {other}, {vote}."] { expect_refused(line) }
+
+  // Every word of "With it carried" can be in a vote, so with no other outcome it's the vote's own.
+  if not vote.starts_with("vote:") { expect_refused("With {other}, {vote}.") }
 }
 
 test "nor is one in its brackets" {

@@ -202,7 +202,7 @@ test "an outcome in an aside is checked against the tally" {
 test "an amendment's end isn't passed over for the vote after it" {
   ending = each("was lost", "fell", "was withdrawn")
   expect remarks_on("After the amendment {ending}, carried 5-0.") is [flag]
-    and flag.starts_with("Not understood: write a vote")
+    and flag.starts_with("Not understood: give the result its own sentence")
 }
 
 test "a stated threshold is applied or flagged" {

@@ -44,10 +44,13 @@ fn is_name(words: Span) -> Bool {
 
 // Finds "casting vote" in any other sentence. Whether that's flagged depends on what's before it.
 pub fn read_near_miss(sentence: Span) -> Statement? {
-  for at in 0..sentence.size() {
-    if (sentence.key(at), sentence.key(at + 1)) is ("casting", "vote" | "votes")
-        | ("casting-vote", _) {
-      return :talk_of_casting_vote
+  if find_mention(sentence) is none { none } else { :talk_of_casting_vote }
+}
+
+pub fn find_mention(words: Span) -> Size? {
+  for at in 0..words.size() {
+    if (words.key(at), words.key(at + 1)) is ("casting", "vote" | "votes") | ("casting-vote", _) {
+      return at
     }
   }
 

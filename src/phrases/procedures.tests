@@ -155,6 +155,6 @@ test "an opening names a procedural motion only by a procedural motion's words" 
 
 test "one sentence can't end both a procedural motion and another" (verb: Verb) {
   name = "the motion to {verb.phrase}"
-  line = each("{name} carried and the motion carried.", "After {name} was lost, carried 3-2.")
-  expect statement(line) == :unclear(:vote)
+  expect statement("{name} carried and the motion carried.") == :unclear(:vote)
+  expect statement("After {name} was lost, carried 3-2.") == :unclear(:second_result)
 }

@@ -1,6 +1,7 @@
 // Finds a result that's written inside another sentence, as in "…, but it was withdrawn". It's only
 // ever flagged, since words alone can't tell it from "that we replace the bell, which was lost".
 import ../sentences { Span, vocabulary }
+import ./casting_votes
 import ./numbers
 import ./questions
 import ./votes
@@ -14,6 +15,7 @@ const adverbs = vocabulary("not then later also therefore")
 const pronouns = vocabulary("it that this they both")
 const determiners = vocabulary("the a an his her their this that")
 const voters = vocabulary("members committee council all vote")
+const talk = vocabulary("debate debating discussion discussing")
 const before_second = vocabulary("of a one been being")
 
 const endings = vocabulary("withdrawn withdrew lapsed died deferred postponed")
@@ -28,6 +30,18 @@ pub fn is_in_proposal(sentence: Span, wording_start: Size) -> Bool {
   is_in(sentence.before(wording_start))
     or is_in(wording, start: wording.up_to(breaks).size())
     or sentence.brackets().any(inside => is_in(inside))
+}
+
+// Looks at a vote's opening or brackets. A tally there is left to the caller, since it may be the
+// vote's own.
+pub fn is_beside_vote(words: Span) -> Bool { is_in_words(words, 0) or gives_casting_vote(words) }
+
+// False of "a debate on the casting vote" and "the motion to abolish the casting vote".
+fn gives_casting_vote(words: Span) -> Bool {
+  at = casting_votes.find_mention(words) else return false
+  not words.before(at).after_last(breaks).tokens.any(token => {
+    talk.has(token.key) or (is_question(token.key) and words.key(0) == "on")
+  })
 }
 
 pub fn is_in(words: Span, start: Size = 0) -> Bool {

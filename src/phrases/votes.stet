@@ -9,6 +9,7 @@ import ./numbers
 import ./people
 import ./procedures
 import ./questions { named_degree, naming, naming_words }
+import ./results
 
 // The parts of a tally. A dash joins two numbers, as in "5-2" or "5 votes to 2".
 type Item = number(Votes) | label(Column) | dash
@@ -24,6 +25,7 @@ type Reading {
 const vote_words = vocabulary("vote votes voted voting")
 const dashes = vocabulary("- – — to")
 const comma = vocabulary(",")
+const opening_brackets = vocabulary("( [")
 const count_marks = vocabulary(": - – —")
 const before_outcome = vocabulary("was is has been then duly not as amended ,")
 
@@ -54,6 +56,8 @@ table column(key: Str) -> Column? {
 }
 
 pub fn is_outcome(key: Str) -> Bool { outcome(key) is not none }
+
+fn has_outcome(words: Span) -> Bool { words.tokens.any(token => is_outcome(token.key)) }
 
 pub fn is_label_word(key: Str) -> Bool { column(key) is not none or label_fillers.has(key) }
 
@@ -88,12 +92,17 @@ pub fn starts_like_tally(words: Span) -> Bool {
 }
 
 pub fn read_vote(sentence: Span) -> Statement? {
-  // A tally begins like a time or an item's number, so the whole sentence is tried first.
-  for words in [sentence, people.without_lead_in(sentence)] {
+  // A tally begins like a time or an item's number, so the whole sentence is tried first. But "With
+  // that carried, it carried" isn't one vote.
+  rest = people.without_lead_in(sentence)
+  has_two_outcomes =
+    has_outcome(sentence.before(sentence.size() - rest.size())) and has_outcome(rest)
+  for words in [if has_two_outcomes { rest } else { sentence }, rest] {
     if (ballot_on_casting_vote(words) else plain_ballot(words)) is some(ballot) {
       if attendance.has_movement(sentence) { return :unclear(:movement) }
 
       lead_in = sentence.before(sentence.size() - words.size())
+      if gives_another_result(lead_in, ballot) { return :unclear(:second_result) }
       if may_add_to(ballot, lead_in) or settles_another(lead_in) or questions.names_two(words) {
         return :unclear(:vote)
       }
@@ -102,7 +111,25 @@ pub fn read_vote(sentence: Span) -> Statement? {
     }
   }
 
+  if holds_result(sentence) { return :unclear(:second_result) }
   if resembles_vote(sentence) or is_list_of_counts(sentence) { :unclear(:vote) } else { none }
+}
+
+// True of "After that failed," and "On Ruiz's casting vote,", and of a tally that isn't the
+// ballot's.
+fn gives_another_result(lead_in: Span, ballot: Ballot) -> Bool {
+  results.is_beside_vote(lead_in)
+    or (ballot is :counted(own, _, _)
+      and tally_among(lead_in) is some(other)
+      and not other.repeats(own))
+}
+
+// Whether a sentence that can't be read is a vote with a result in its opening or its brackets.
+pub fn holds_result(sentence: Span) -> Bool {
+  words = people.without_lead_in(sentence)
+  lead_in = sentence.before(sentence.size() - words.size())
+  ([lead_in] + words.brackets()).any(part => results.is_beside_vote(part))
+    and resembles_vote(words.up_to(opening_brackets))
 }
 
 fn plain_ballot(words: Span) -> Ballot? {
@@ -139,9 +166,7 @@ fn may_add_to(ballot: Ballot, lead_in: Span) -> Bool {
 
 // True of "After the amendment was lost,", but not of "On the motion that it be approved,".
 fn settles_another(lead_in: Span) -> Bool {
-  lead_in_naming(lead_in) is none
-    and named_degree(lead_in) is not none
-    and not Reading(lead_in).outcomes.is_empty()
+  lead_in_naming(lead_in) is none and named_degree(lead_in) is not none and has_outcome(lead_in)
 }
 
 // True of "Ayes: 3, Abstentions: 0", which has to be flagged just as it is in two sentences, and of
@@ -238,7 +263,10 @@ fn keys_without_names(words: Span) -> List<Str> {
   var keys = List<Str>(), aside_start: Size? = none
   for at in 0..words.size() {
     key = words.key(at)
-    if key == "(" and column(words.key(at - 1)) is not none { aside_start = keys.size }
+    if key == "(" and column(words.key(at - 1)) is not none {
+      aside_start = if results.is_beside_vote(words.inside_bracket(at)) { none } else { keys.size }
+    }
+
     if numbers.count(key) is not none or column(key) is not none or outcome(key) is not none {
       aside_start = none
     }

@@ -31,6 +31,8 @@ pub fn read_dropped(sentence: Span) -> Statement? {
 
   if attendance.has_movement(sentence) { return :unclear(:movement) }
 
+  if votes.holds_result(sentence) { return :unclear(:second_result) }
+
   // "Failed for lack of a second" resembles a vote by itself.
   lead_in = sentence.before(sentence.size() - words.size())
   if votes.resembles_vote(if reason == :not_seconded { lead_in } else { sentence }) {
