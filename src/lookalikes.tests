@@ -23,3 +23,40 @@ test "a motion that looks like an amendment marks both decisions" {
   expect summary(Review("{present}Chen moved {moved}.\nCarried 3-1."))
     == Summary { decided: [("“{moved}”", 3, [])] }
 }
+
+const amending_words =
+  "amend amends amended amending strike strikes striking struck stricken delete deletes deleted"
+    + " deleting deletion omit omits omitted omitting omission remove removes removed removing"
+    + " removal insert inserts inserted inserting insertion add adds added adding addition replace"
+    + " replaces replaced replacing replacement change changes changed changing substitute"
+    + " substitutes substituted substituting substitution DELETED"
+
+const other_words = "the phrase colour from be so of address exchange additional"
+
+fn drawn_words(choices: [u8]) -> Text {
+  words = other_words.words().list()
+  choices.first_items(3).map(choice => " {words[choice % words.size]}").join("")
+}
+
+test "no motion with a quotation and an amending word goes unflagged" (
+  before: List<u8>,
+  between: List<u8>,
+  is_quotation_first: Bool,
+) {
+  word = each(amending_words.words().list())
+  (first, second) = if is_quotation_first { ("“red”", word) } else { (word, "“red”") }
+  text = "that staff{drawn_words(before)} {first}{drawn_words(between)} {second}"
+  expect flags_in(after_bus("Chen moved {text}, seconded by Lee.")) is [flag]
+    and flag.starts_with("Looks like an amendment")
+  expect summary(after_bus("Chen moved {text}. Carried 3-1.")).decided == [("“{text}”", 3, [3])]
+
+  // It takes a pending question, a quotation, and that word outside quotes.
+  for minutes in [
+    Review("{present}Chen moved {text}."),
+    after_bus("Chen moved “{text}”."),
+    after_bus("Chen moved {text.replace("“red”", "red")}."),
+    after_bus("Chen moved that staff{drawn_words(before)} “{word}”."),
+  ] {
+    expect flags_in(minutes).is_empty()
+  }
+}
