@@ -124,8 +124,8 @@
   it's kept as wording, and the motion is flagged.
 - "We" begins the wording only straight after "moved". `Moved we strike "red"` is an amendment that
   can't be read. "When the depot moved we…" is prose.
-- `Moved that we strike "red"`, with any amending verb, is a motion. It's flagged if another
-  question is pending, unless all of its wording is in quotes.
+- A noun such as "deletion" counts as a form of its verb, when a motion is flagged for looking like
+  an amendment. `That we strike 'red'` and "that we amend the motion" need no quotation for that.
 - "THE DEPOT MOVED TO LEEDS" is prose, as it is with any "THE …" that has no office or title.
 - Wording without quotes runs to the end of its sentence, and is flagged if that end is in doubt.
   A line break always ends a sentence. A full stop inside a closing single quote doesn't.

@@ -71,7 +71,12 @@ flagged, and move nobody.
 - "Moved we adjourn" moves “we adjourn”. "CHEN MOVED TO ADJOURN", all in capitals, is a motion too.
 - "Remove" and "removing" are read as "delete" and "deleting" are. `Change "…" to "…"`, or
   "changing", is a replacement. "To remove the treasurer" is a motion.
-- `Moved that we strike "red"` is a motion too, but it's flagged if another question is pending.
+- `Moved that we strike "red"` and `moved to delete the phrase "red"` are motions too. While another
+  question is pending, any motion is flagged that has a quotation and, outside quotes, a form of
+  amend, strike, delete, omit, remove, insert, add, replace, change or substitute. Putting all of
+  its wording in quotes clears the flag.
+- That goes by the words alone. It flags `to change the name to "Metro"` too, and misses an
+  amendment with no double quotes or with another verb, such as `to drop "red"`.
 - Single quotes straight after an amending verb make an amendment that can't be read. It's flagged,
   takes its vote, and changes nothing.
 

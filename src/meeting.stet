@@ -37,7 +37,7 @@ pub data Proposal {
   mover: Text? = none,
   about: Naming? = none,
   unclear: flags.Unclear? = none,
-  // True of a motion such as `that we strike "red"`.
+  // True of a motion such as `that "red" be deleted`.
   resembles_amendment: Bool = false,
 }
 
@@ -189,6 +189,11 @@ pub fn Meeting.apply(edit self, statement: Statement, offset: Size) -> Effect {
         or @archive.find(moved) is not none
       else => true
     }
+  }
+
+  // So is a motion that may have been meant to act on a pending question.
+  claim if statement is :proposal(proposal) and result.flags.is_empty() {
+    (old @floor).questions.is_empty() or not proposal.resembles_amendment
   }
 
   claim if statement is :vote(..)

@@ -11,6 +11,14 @@ pub const nouns = vocabulary("amendment sub-amendment subamendment")
 const linking_words = vocabulary("that be further amend by :")
 const fillers = vocabulary("out the word words figure and , : at end in its their place instead")
 
+// The forms of "amend" and of the verbs below, other than those that `base_verb` knows.
+const other_forms = vocabulary(
+  "amend amends amended amending amendment amendments strikes struck stricken deletes deleted"
+    + " deletion omits omitted omission removes removed removal inserts inserted insertion adds"
+    + " added addition replaces replaced replacement changes changed substitutes substituted"
+    + " substitution"
+)
+
 table base_verb(key: Str) -> Str? {
   "strike" or "striking" or "delete" or "deleting" or "omit" or "omitting" => "strike"
   "remove" or "removing"                       => "strike"
@@ -35,13 +43,14 @@ pub fn is_amendment(body: Span) -> Bool {
   }
 }
 
-// True of `that we strike "red"`, which is a motion all the same.
+// True of `that "red" be deleted` and `that we strike 'red'`, which are motions all the same.
 pub fn resembles_amendment(body: Span) -> Bool {
-  if body.key(0) != "that" or body.key(1) != "we" { return false }
+  has_verb =
+    body.tokens.any(token => base_verb(token.key) is not none or other_forms.has(token.key))
+  if has_verb and body.tokens.any(token => token.kind is :quotation) { return true }
 
-  object = body.from(2)
-  is_amendment(body.from(1))
-    or (object.key(0) == "amend" and (object.key(1) == "by" or object.quoted(1) is not none))
+  body.after("that we") is some(rest)
+    and (is_amendment(body.from(1)) or rest.after("amend by") is not none)
 }
 
 // Single quotes can't be read, since they may be apostrophes, but they show what was meant. Those

@@ -82,6 +82,10 @@ test "an amending verb with quoted words never begins a motion" (verb: AmendingV
 
 test "to remove or change anything else is a motion" {
   text = "to {each("remove", "change")} {each("the treasurer", "Lee's seat", "the 'Stop' sign", `the name to "Metro"`)}"
-  expect proposal("Chen moved {text}.")
-    == Proposal { kind: :motion(""), words: wording.split(text), mover: "Chen" }
+  expect proposal("Chen moved {text}.") == Proposal {
+    kind: :motion(""),
+    words: wording.split(text),
+    mover: "Chen",
+    resembles_amendment: text.has('"'),
+  }
 }
