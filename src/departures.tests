@@ -29,3 +29,70 @@ test "two members can leave together" {
   minutes = after_bus("Lee and Chen left at 8:15.")
   expect minutes.flag_count() == 0 and absent(minutes) == ["Mei Chen", "Tom Lee"]
 }
+
+// Several of these share a part of their names.
+const members: List<Text> = [
+  "Ana Ruiz", "Ben Ruiz", "Mr Day", "Mrs Day", "Tom Lee Jr", "Tom Lee Sr", "Éva O'Neill",
+  "Jan van Dijk", "Pat Hall",
+]
+
+// Each of these singles out the member in the same position.
+const mentions: List<Text> = [
+  "Ana", "Cllr Ben Ruiz", "Mr Day", "Mrs Day", "Tom Lee Jr", "Lee Sr", "O’NEILL", "van dijk",
+  "hall",
+]
+
+// Who moves goes in place of the @, the verb in place of the underscore, and another member in
+// place of the #.
+const forms: List<Text> = [
+  "@ _ at 8:15 and # at 8:30.",
+  "@ _, as did #.",
+  "@ _ the room with #.",
+  "@ _ (so did #).",
+  "@ _ early; # followed.",
+  "@ _ at 8, just before #'s departure.",
+  "@, with #, _.",
+  "@ (and #) _ at 8.",
+  "With #, @ _.",
+  "@ thanked # and _.",
+]
+
+fn with_everyone(are_present: Bool, line: Str) -> Review {
+  Review("{if are_present { "Present" } else { "Absent" }}: {members.join(", ")}.\n{line}")
+}
+
+test "a member who is named in a movement is moved, or it's flagged" (mover: u8, other: u8) {
+  (first, second) = (mover % members.size, other % members.size)
+  (verb, is_departure) = each(("left", true), ("arrived", false), ("joined", false))
+  line = each(forms).replace("@", mentions[first]).replace("_", verb).replace("#", mentions[second])
+  minutes = with_everyone(is_departure, line)
+  has_moved = minutes.at_end.roll.members[second].is_present != is_departure
+  expect (line, has_moved or minutes.flag_count() > 0) == (line, true)
+}
+
+test "a movement that names only those whom it moves isn't flagged" (mover: u8, other: u8) {
+  (first, second) = (mover % members.size, other % members.size)
+  subject = mentions[first] + if first == second { "" } else { " and {mentions[second]}" }
+  rest = each(
+    "",
+    " at 8 p.m.",
+    " the hall",
+    " for the day",
+    " by the van",
+    `, saying "Ana knows"`,
+    " the room with Kim",
+  )
+  line = "{subject} left{rest}"
+  expect (line, with_everyone(true, line).flag_count()) == (line, 0)
+}
+
+test "whatever is called a room or a chamber is flagged, unless it's the meeting's" {
+  place =
+    each("chambers", "rooms", "boardroom", "Board-Room", "courtrooms", "antechamber", "Guildhall")
+  name = each("", "Council ", "members' ", "2nd floor ") + place
+  (verb, is_departure) =
+    each(("left", true), ("withdrew from", true), ("exited", true), ("returned to", false))
+  minutes = with_everyone(is_departure, "Ana {verb} the {name}{each("", " at 8", " angrily")}.")
+  expect minutes.flag_count() == 1
+  expect minutes.at_end.roll.members[0].is_present == is_departure
+}
