@@ -61,6 +61,10 @@ number.
 "Leaves" and "arrives" are read as "left" and "arrived" are. "Lee was excused" and "Lee exited" are
 flagged, and move nobody.
 
+A place that only resembles the meeting's is flagged and moves nobody, as "the Council Chambers" and
+"the boardroom" do. That takes a word that ends in "room", "rooms", "chamber", "chambers" or "hall",
+or "meeting", "building", "call" or "session". "Lee left the library" stays plain.
+
 ## Stating the committee's rules
 - "Shall require" and "must have" are read as "need" is, and "The quorum for this committee is 6" as
   "Quorum: 6" is.

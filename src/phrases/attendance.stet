@@ -19,6 +19,8 @@ const circumstances = vocabulary(
     + " while when owing due because by via online remotely"
 )
 
+const phrase_ends = circumstances.union(prepositions).union(noun_ends)
+
 table heading(words: Str) -> Heading? {
   "members"                    => :members
   "present" or "members present" or "roll call" => :present
@@ -139,18 +141,20 @@ fn read_plain_movement(sentence: Span) -> Statement? {
 fn is_prose(after_verb: Span) -> Bool {
   object = after_verb.skip(prepositions)
   determiners.has(object.key(0))
-    and noun_phrase(object.skip(determiners)).find(places) is none
+    and not object.up_to(phrase_ends).tokens.any(token => resembles_place(token.key))
     and after_verb.key(0) != "of"
+}
+
+// True of "chambers" and "boardroom" too.
+fn resembles_place(key: Str) -> Bool {
+  places.has(key)
+    or ["room", "rooms", "chamber", "chambers", "hall"].any(ending => key.ends_with(ending))
 }
 
 // Returns "council chamber" from "council chamber briefly at 8".
 fn noun_phrase(words: Span) -> Span {
   end = words.tokens.find_where(token => {
-    token.kind is not :word
-      or numbers.starts_with_digit(token.key)
-      or circumstances.has(token.key)
-      or prepositions.has(token.key)
-      or noun_ends.has(token.key)
+    token.kind is not :word or numbers.starts_with_digit(token.key) or phrase_ends.has(token.key)
   })
 
   words.before(end else words.size())
