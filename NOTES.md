@@ -1,6 +1,8 @@
 # Notes
 
 ## Open questions
+- Should "After Chen spoke, Lee left." and "Lee left during Chen's report." be flagged? Today they
+  are, since rule 22 covers any member who is named, and not only one who comes after the verb.
 - Should a numbered count, such as "4) Ayes: 3", be flagged as one with a bullet is? Today it's
   read, since rules 9 and 20 come first: a flagged count can part a tally from its outcome.
 - Should "Lost 3-1." repeat "Ayes: 1" and "Noes: 3"? Today it doesn't, since it gives the votes in
@@ -35,6 +37,7 @@
     settle two questions.
 21. A result that I write in the opening, closing clause or brackets of a proposal is never passed
     over unflagged.
+22. A member whom I name in an arrival or a departure is moved, or that sentence is flagged.
 
 ## Other rules
 - The members are those listed after "Members:". Until that list, they're those in the first

@@ -61,6 +61,11 @@ number.
 "Leaves" and "arrives" are read as "left" and "arrived" are. "Lee was excused" and "Lee exited" are
 flagged, and move nobody.
 
+An arrival or a departure is flagged if it names a member whom it doesn't move, as "Lee left at 8:15
+and Chen at 8:30." does. Lee has still left. Any part of a name counts, anywhere outside quotes, so
+"After Chen spoke, Lee left." is flagged too, and so is "Lee left for the Hall" if Pat Hall is a
+member. An initial doesn't count, and neither does "the hall" in lower case, "he" or "the chair".
+
 A place that only resembles the meeting's is flagged and moves nobody, as "the Council Chambers" and
 "the boardroom" do. That takes a word that ends in "room", "rooms", "chamber", "chambers" or "hall",
 or "meeting", "building", "call" or "session". "Lee left the library" stays plain.
@@ -278,6 +283,8 @@ The proofs stop before anything is drawn, printed or saved. They don't rule out 
 **Attendance**
 - An arrival or a departure moves just the members who were read from it, and that lasts until the
   opposite movement or the next list. A name that doesn't single out one member is flagged.
+- It's flagged if any other word that was taken for a possible name fits a member whom it doesn't
+  move. Picking out those words is only tested.
 - A roll call marks a member present only if a name in it fits them. Unless it's flagged, it marks as
   many as it lists. No other list raises the number present, and a list of absences or apologies
   changes nobody who is already on the roll.

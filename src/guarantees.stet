@@ -52,7 +52,7 @@ pub spec fn verdict_of(effect: Effect) -> Verdict? {
 // The entry at this index says that this member, of those on the roll, arrived or left.
 pub spec fn reports(minutes: Review, at: Int, movement: Movement, member: Int) -> Bool {
   0 <= at < min(minutes.entries.size, minutes.history.size)
-    and minutes.entries[at].statement is :movement(stated, named)
+    and minutes.entries[at].statement is :movement(stated, named, _)
     and stated == movement
     and any written in named {
       roll.is_meant(minutes.history[at].roll.members, Name(written), member)

@@ -2,6 +2,7 @@
 import ./archive { Archive, Record }
 import ./flags { Flag }
 import ./floor { Floor, Kind, Naming, Question, means_innermost }
+import ./names { Name }
 import ./procedure { Procedure, Verb }
 import ./roll { Roll }
 import ./standing_orders { Rule, StandingOrders }
@@ -13,7 +14,8 @@ import ./wording { Word }
 pub type Statement =
   // `times` are asides such as "(until 8:15)", which move nobody.
   | list(roll.Heading, names: List<Text>, times: List<Text>)
-  | movement(roll.Movement, names: List<Text>)
+  // `other_words` are those in the rest of the sentence that could be a part of someone's name.
+  | movement(roll.Movement, names: List<Text>, other_words: List<Text>)
   | rule(Rule)
   | proposal(Proposal)
   | vote(about: Naming?, Ballot)
@@ -175,7 +177,8 @@ pub fn Meeting.apply(edit self, statement: Statement, offset: Size) -> Effect {
       :vote(..) | :dropped(..) => result.settlement is not none
       :deferral(deferral) => result.settlement is not none
         or ((old self).has_just_set_aside and deferral.follows_statement)
-      :movement(_, names) => roll.are_members(@roll.members, names)
+      :movement(_, names, other_words) => roll.are_members(@roll.members, names)
+        and roll.name_nobody_else(@roll.members, other_words, names)
       :list(_, _, times) => times.is_empty()
       else => statement is not :unclear(_) | :casting_vote(_)
     }
@@ -208,9 +211,19 @@ pub fn Meeting.apply(edit self, statement: Statement, offset: Size) -> Effect {
     roll.is_here(@roll.members, mover) or not result.flags.is_empty()
   }
 
+  // Nobody who is named in an arrival or a departure is left on the wrong side of the door without
+  // a flag.
+  claim if statement is :movement(movement, _, other_words) and result.flags.is_empty() {
+    every word in other_words {
+      every member in @roll.members {
+        if Name(word).can_stand_for(member.name) { member.is_present == (movement is :arrived) }
+      }
+    }
+  }
+
   // The roll changes only as an arrival, a departure or a list says.
   claim match statement {
-    :movement(movement, names) =>
+    :movement(movement, names, _) =>
       roll.have_moved((old @roll).members, movement, names, @roll.members)
     :list(heading, names, _) => roll.follows_list(
       old @roll,
@@ -294,7 +307,11 @@ pub fn Meeting.apply(edit self, statement: Statement, offset: Size) -> Effect {
       flags: @roll.take_list(heading, names).map(problem => Flag.attendance(problem))
         + times.map(aside => Flag.time_in_list(aside)),
     }
-    :movement(movement, names) => Effect { flags: record_each(edit @roll, movement, names) }
+    :movement(movement, names, other_words) => {
+      var raised = record_each(edit @roll, movement, names)
+      @roll.check_all_moved(other_words, names) catch problem { raised.push(:attendance(problem)) }
+      Effect { flags: raised }
+    }
     :rule(rule) => {
       @orders.adopt(rule)
       Effect {}

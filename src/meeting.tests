@@ -32,7 +32,7 @@ test "the motion can't be settled while its amendment is pending" {
 
 test "a flagged vote still settles its question" {
   var meeting = in_debate()
-  expect meeting.say(:movement(:left, ["Cy"])).is_empty()
+  expect meeting.say(:movement(:left, ["Cy"], [])).is_empty()
   expect meeting.say(:vote(none, tally(2, 1))) == [:exceeds_present(3, 2), :no_quorum(2, 3)]
   expect meeting.motion_text() == "buy a big bus"
 }

@@ -15,6 +15,7 @@ pub type Problem =
   | listed_twice(Text)
   | already_here(Text)
   | not_here(Text)
+  | not_moved(Text)
 
 pub Problem is Shown {
   fn text(self) -> Text {
@@ -25,6 +26,8 @@ pub Problem is Shown {
       :listed_twice(name) => "{name} is listed twice"
       :already_here(name) => "{name} is already present"
       :not_here(name) => "{name} isn't present"
+      :not_moved(name) =>
+        "“{name}” is named but isn't moved: give each arrival or departure its own sentence"
     }
   }
 }
@@ -116,6 +119,37 @@ pub fn Roll.record(edit self, movement: Movement, written: Str) {
   }
 
   member.is_present = movement is :arrived
+}
+
+// Any member whom one of these words could stand for is among those who are named.
+pub spec fn name_nobody_else(members: [Member], words: [Text], named: [Text]) -> Bool {
+  every word in words {
+    every at, member in members {
+      if Name(word).can_stand_for(member.name) {
+        any written in named { is_meant(members, Name(written), at) }
+      }
+    }
+  }
+}
+
+// Fails at the first of these words that could stand for a member who isn't among those moved.
+pub fn Roll.check_all_moved(self, words: [Text], moved: [Text]) {
+  claim succeeds == name_nobody_else(@members, words, moved)
+
+  for word in words {
+    name = Name(word)
+    for at, member in @members {
+      if name.can_stand_for(member.name) and not @is_among(at, moved) {
+        fail Problem.not_moved(word)
+      }
+    }
+  }
+}
+
+fn Roll.is_among(self, member: Size, named: [Text]) -> Bool {
+  claim result == any written in named { is_meant(@members, Name(written), member) }
+
+  named.any(written => (@find(written) == member) catch _ { false })
 }
 
 // A list of those present is a roll call, so whoever it leaves out is absent. No other list brings

@@ -1,7 +1,7 @@
 // Reads "Present: …", "Ruiz arrived." and "Chen and Lee left at 8."
 import ../meeting { Statement }
 import ../roll { Heading, Movement }
-import ../sentences { Span, vocabulary }
+import ../sentences { Span, is_capitalized, is_initials, tokenize, vocabulary }
 import ./numbers
 import ./people
 
@@ -96,7 +96,8 @@ pub fn read_movement(sentence: Span) -> Statement? {
   names = maybe_gone(sentence)
 
   // "Lee was excused and left" leaves no doubt.
-  if names.is_empty() or found == :movement(:left, names) { found } else { :unclear(:movement) }
+  is_gone = found is some(:movement(:left, moved, _)) and moved == names
+  if names.is_empty() or is_gone { found } else { :unclear(:movement) }
 }
 
 // Returns who "exited" or "was excused". That may be from the room, or only from a vote.
@@ -133,8 +134,42 @@ fn read_plain_movement(sentence: Span) -> Statement? {
     or (direction is :left and rest.key(0) == "to")
 
   if find_verb(rest) is not none { return :unclear(:movement) }
-  if is_about_the_room { return :movement(direction, names) }
+  if is_about_the_room {
+    return :movement(direction, names, other_words(sentence, names))
+  }
+
   if is_prose(rest) { none } else { :unclear(:movement) }
+}
+
+// Returns each word that could name someone, besides the names of those who move.
+fn other_words(sentence: Span, moved: [Text]) -> List<Text> {
+  var unseen = moved.flat_map(name => tokenize(name).map(token => token.key)), others = List<Text>()
+  for at, token in sentence.tokens {
+    if unseen.find(token.key) is some(index) {
+      _ = unseen.swap_remove(index)
+    } else if token.kind is :word and may_be_name(sentence, at) {
+      others.push(without_possessive(sentence.line[token.start..token.end]))
+    }
+  }
+
+  others
+}
+
+fn without_possessive(word: Str) -> Str {
+  for ending in ["'s", "’s", "'S", "’S"] {
+    if word.strip_suffix(ending) is some(name) { return name }
+  }
+
+  word
+}
+
+// A name can be in lower case, but "for the day" doesn't name Pat Day.
+fn may_be_name(sentence: Span, at: Size) -> Bool {
+  key = sentence.key(at)
+  is_common = phrase_ends.has(key) or sentence.key(at - 1) is "the" | "a"
+  not is_initials(key)
+    and not determiners.has(key)
+    and (is_capitalized(sentence.from(at).written()) or not is_common)
 }
 
 // "Ruiz left the report with the clerk" and "Chen returned to the budget" are ordinary prose.

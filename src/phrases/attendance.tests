@@ -1,4 +1,4 @@
-import ./helpers { statement }
+import ./helpers { moved, statement }
 
 test "a list is read without its asides" {
   expect statement("Present: Dr. A. Ruiz (chair, East), Chen and Jan van Dijk.")
@@ -28,8 +28,7 @@ test "any other entry is kept" {
 test "a suffix stays with its name" {
   expect statement("Present: Lee, Chair, Sr. and Lee, Jr.")
     == :list(:present, ["Lee Sr.", "Lee Jr"], [])
-  expect statement("Ruiz and Tom Lee, Jr., arrived.")
-    == :movement(:arrived, ["Ruiz", "Tom Lee Jr."])
+  expect moved("Ruiz and Tom Lee, Jr., arrived.") == (:arrived, ["Ruiz", "Tom Lee Jr."])
 }
 
 test "a departure can be written in many ways" {
@@ -44,12 +43,12 @@ test "a departure can be written in many ways" {
     "Ruiz thanked Chen and Lee and left.",
     "Ruiz, who had a train to catch, left early.",
   )
-  expect statement(line) == :movement(:left, ["Ruiz"])
+  expect moved(line) == (:left, ["Ruiz"])
 }
 
 test "several can arrive together" {
   verb = each("arrived late", "came back", "joined the call", "returned to the room")
-  expect statement("Ruiz, chen and Lee {verb}.") == :movement(:arrived, ["Ruiz", "chen", "Lee"])
+  expect moved("Ruiz, chen and Lee {verb}.") == (:arrived, ["Ruiz", "chen", "Lee"])
 }
 
 test "prose that uses the same verbs moves nobody" {
@@ -89,7 +88,7 @@ test "a movement that may be about the room is read or flagged" (verb: Verb, pla
   )
   (opening, noun) = ("Ruiz {verb.text}", place.name)
   for room in [noun, "{noun} room"] {
-    expect statement("{opening} the {room}{ending}.") == :movement(verb.direction, ["Ruiz"])
+    expect moved("{opening} the {room}{ending}.") == (verb.direction, ["Ruiz"])
   }
 
   for doubtful in [
@@ -121,8 +120,7 @@ test "a doubtful departure is flagged wherever it stands" {
   }
 
   expect helpers.proposal("After Lee {verb}, Chen moved that we wait.").unclear == :movement
-  expect statement(each("Lee {verb} and left.", "Lee, who {verb}, left."))
-    == :movement(:left, ["Lee"])
+  expect moved(each("Lee {verb} and left.", "Lee, who {verb}, left.")) == (:left, ["Lee"])
 }
 
 test "other talk of excusing and exiting moves nobody, and hides no departure" {
@@ -133,7 +131,7 @@ test "other talk of excusing and exiting moves nobody, and hides no departure" {
     "Ruiz and Chen said that the last bus exited at 6.",
   )
   expect statement(line) is none
-  expect statement("Having been excused, Lee left.") == :movement(:left, ["Lee"])
+  expect moved("Having been excused, Lee left.") == (:left, ["Lee"])
 }
 
 test "a word before a heading isn't a bullet" {

@@ -1,4 +1,5 @@
 import ../meeting { Proposal, Statement }
+import ../roll { Movement }
 import ../sentences { Span, tokenize }
 import ./phrases
 
@@ -8,6 +9,11 @@ pub fn statement(line: Str) -> Statement? {
 }
 
 pub fn proposal(line: Str) -> Proposal {
-  some(:proposal(moved)) = statement(line) else panic("nothing is moved in {line}")
-  moved
+  some(:proposal(found)) = statement(line) else panic("nothing is moved in {line}")
+  found
+}
+
+pub fn moved(line: Str) -> (Movement, List<Text>) {
+  some(:movement(direction, names, _)) = statement(line) else panic("nobody moves in {line}")
+  (direction, names)
 }

@@ -295,7 +295,7 @@ test "a question that's only said to be tabled or lapsed is flagged" (named: Nam
 
   expect statement("{named.text} concerns a permit that {verb}.") is none
   expect statement("{named.text} on the lapsed permit was debated.") is none
-  expect statement("After {named.text} {verb}, Lee left.") == :movement(:left, ["Lee"])
+  expect helpers.moved("After {named.text} {verb}, Lee left.") == (:left, ["Lee"])
   expect statement("{named.text} lapsed for want of a seconder.")
     == :dropped(:at_depth(named.degree), :not_seconded)
 }
