@@ -60,3 +60,33 @@ test "no motion with a quotation and an amending word goes unflagged" (
     expect flags_in(minutes).is_empty()
   }
 }
+
+test "a motion to put off something else is a decision, and sets nothing aside" {
+  moved = each(
+    "that we defer for one year the rise in hall fees",
+    "to refer to Finance the question of fares",
+  )
+  minutes = after_bus("Lee moved {moved}. Carried 3-1.")
+  expect summary(minutes)
+    == Summary { decided: [("“{moved}”", 3, [3])], pending: [bus], flagged: [3] }
+  expect flags_in(minutes) is [flag] and flag.contains("write “the motion”")
+  expect summary(after_bus("Lee moved \"{moved}\". Carried 3-1."))
+    == Summary { decided: [("“{moved}”", 3, [])], pending: [bus] }
+  expect summary(Review("{present}Lee moved {moved}. Carried 3-1."))
+    == Summary { decided: [("“{moved}”", 2, [])] }
+}
+
+test "a few words after the verb, or a target, still set the motion aside" {
+  moved = each(
+    "to defer until the next meeting",
+    "to refer to the Finance Committee",
+    "to defer the motion until the next meeting of the committee",
+    "that the motion be deferred until the next meeting of the committee",
+  )
+  expect summary(after_bus("Lee moved {moved}.\nCarried 3-1.")) == Summary { set_aside: [bus] }
+}
+
+test "a motion that begins by naming something else has no flag" {
+  expect summary(after_bus("Lee moved to defer the rent for two years.\nCarried 3-1."))
+    == Summary { decided: [("“to defer the rent for two years”", 4, [])], pending: [bus] }
+}
