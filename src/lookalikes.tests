@@ -90,3 +90,34 @@ test "a motion that begins by naming something else has no flag" {
   expect summary(after_bus("Lee moved to defer the rent for two years.\nCarried 3-1."))
     == Summary { decided: [("“to defer the rent for two years”", 4, [])], pending: [bus] }
 }
+
+// Each of these is one word, whatever marks it has.
+const later_words: List<Text> = ["one", "year,", "the", "hall", "fees", "£5", "2027-05-01", "(May)"]
+
+test "no long motion sets another aside unless it names it" (choices: List<u8>) {
+  opening = "{each("to", "that we")} {each("table", "defer", "postpone", "refer")}"
+  more = choices.first_items(6).map(choice => later_words[choice % later_words.size])
+  rest = "{each("until", "for", "to")} {(more + ["June"]).join(" ")}"
+  text = "{opening} {rest}"
+
+  // The vote's opening has to tell the two kinds apart just as the proposal does.
+  vote = "On the motion {text.replace(",", "")}, carried 3-1."
+  minutes = after_bus("After a debate on the amendment, Lee moved {text}, seconded by Chen. {vote}")
+  expect (text, summary(minutes))
+    == (
+      text,
+      if rest.words().count() > 4 {
+        Summary { decided: [("“{text}”", 3, [3])], pending: [bus], flagged: [3] }
+      } else {
+        Summary { set_aside: [bus] }
+      },
+    )
+
+  expect summary(after_bus("Lee moved {opening} the motion {rest}. Carried 3-1."))
+    == Summary { set_aside: [bus] }
+  expect summary(after_bus("Lee moved “{text}”. Carried 3-1.")) == Summary {
+    ..summary(minutes),
+    flagged: [],
+    decided: summary(minutes).decided.map(made => (made.0, made.1, [])),
+  }
+}
