@@ -108,6 +108,10 @@ follow, and then that has to be the question just beneath.
 "for…" or "to…". "That the motion be deferred", and so on, does the same. "Set aside", after the
 decisions, lists what hasn't come back.
 
+With no target named, four words at most can follow the verb, as in "to defer until the next
+meeting". Any more make an ordinary motion, such as "to defer for one year the rise in hall fees".
+That's flagged if another question is pending, unless all of its wording is in quotes.
+
 "The motion was deferred", "postponed" or "referred" sets aside an ordinary motion that's innermost,
 and is otherwise out of turn. Straight after a vote that set one aside, those and "The motion was
 tabled" only repeat it.
@@ -240,6 +244,9 @@ is flagged.
 - A full stop inside quotes is wording, so `replace "red" with "blue."` gives “a blue. bus”.
 - A procedural verb that names anything else, as in "to defer the audit", makes an ordinary motion,
   which is listed if it carries. So does any other wording, such as a bare "to rescind".
+- Only the number of words tells "to defer for one year the rise in fees" from setting aside. So "to
+  refer to Finance the fares" still sets aside, and "to defer until the next meeting of the
+  committee" doesn't. A target counts only straight after the verb.
 - A vote names a procedural motion by its verb alone. "The motion to refer to Finance carried" is
   flagged, and settles nothing.
 - Who chairs isn't checked, so a casting vote counts even if the chair has left.

@@ -29,6 +29,7 @@ pub type Flag =
   | time_in_list(Text)
   | misfit(wording.Misfit)
   | resembles_amendment
+  | resembles_setting_aside
   | debate_closed
   | no_target(Procedure)
   | unknown_category(Text)
@@ -75,6 +76,7 @@ pub Flag is Shown {
         "Changes nothing: “{phrase}” occurs more than once, so quote more"
       :resembles_amendment =>
         "Looks like an amendment, but is a new motion: to amend, write “moved to strike …”"
+      :resembles_setting_aside => "Sets nothing aside, but is a new motion: write “the motion” after the verb if you meant that"
       :debate_closed => "Debate was closed on the question that this amends"
       :no_target(moved) => "Does nothing: a motion to {moved.verb.phrase} {lack_of_target(moved)}"
       :unknown_category(category) => "No threshold is given for {category} motions"

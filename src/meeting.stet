@@ -41,6 +41,8 @@ pub data Proposal {
   unclear: flags.Unclear? = none,
   // True of a motion such as `that "red" be deleted`.
   resembles_amendment: Bool = false,
+  // True of a motion such as "to defer for one year the rise in fees".
+  resembles_setting_aside: Bool = false,
 }
 
 // "The motion was deferred", or the like. `follows_statement` is false if prose comes just before
@@ -196,7 +198,8 @@ pub fn Meeting.apply(edit self, statement: Statement, offset: Size) -> Effect {
 
   // So is a motion that may have been meant to act on a pending question.
   claim if statement is :proposal(proposal) and result.flags.is_empty() {
-    (old @floor).questions.is_empty() or not proposal.resembles_amendment
+    (old @floor).questions.is_empty()
+      or not (proposal.resembles_amendment or proposal.resembles_setting_aside)
   }
 
   claim if statement is :vote(..)
@@ -474,8 +477,9 @@ fn Meeting.propose(edit self, proposal: Proposal, offset: Size) -> List<Flag> {
     kind = :void_amendment
   }
 
-  if proposal.resembles_amendment and not @floor.questions.is_empty() {
-    raised.push(:resembles_amendment)
+  if not @floor.questions.is_empty() {
+    if proposal.resembles_amendment { raised.push(:resembles_amendment) }
+    if proposal.resembles_setting_aside { raised.push(:resembles_setting_aside) }
   }
 
   if kind is :amendment(_) and @floor.questions.last()?.is_debate_closed == true {

@@ -46,7 +46,8 @@ pub fn read_proposal(sentence: Span) -> Statement? {
   } else {
     kind = preambles.kind(preamble) else preambles.kind_in_subject(subject)
     motion = read_motion(kind?.normalized() else "", moved, has_clear_start: other_words is none)
-    may_follow_amendment = has_result or motion.kind is :procedural(_)
+    may_follow_amendment =
+      has_result or motion.kind is :procedural(_) or motion.resembles_setting_aside
     if is_said_of_amendment(subject, may_follow_amendment) {
       read_amendment(moved, has_result)
     } else {
@@ -70,8 +71,8 @@ fn read_amendment(moved: Span, has_result: Bool) -> Proposal {
   amendments.read_amendment(Span { line: words.line, tokens })
 }
 
-// True of "An amendment was (moved)". Any motion can follow "After the amendment was lost,", and a
-// procedural one can follow "After debating the amendment,".
+// True of "An amendment was (moved)". Any motion can follow "After the amendment was lost,", and
+// one that's worded as a procedural motion can follow "After debating the amendment,".
 fn is_said_of_amendment(subject: Span, may_follow_amendment: Bool) -> Bool {
   words = if may_follow_amendment { people.without_lead_in(subject) } else { subject }
   words.find(amendments.nouns) is not none
@@ -212,7 +213,6 @@ fn read_motion(category: Str, body: Span, has_clear_start: Bool) -> Proposal {
     none
   }
 
-  resembles_amendment = amendments.resembles_amendment(words)
   procedure = if quotation is none {
     procedures.read_procedure(words)
   } else {
@@ -220,7 +220,13 @@ fn read_motion(category: Str, body: Span, has_clear_start: Bool) -> Proposal {
   }
 
   kind: Kind = if procedure is some(found) { :procedural(found) } else { :motion(category) }
-  Proposal { kind, words: wording.split(text), unclear, resembles_amendment }
+  Proposal {
+    kind,
+    words: wording.split(text),
+    unclear,
+    resembles_amendment: amendments.resembles_amendment(words),
+    resembles_setting_aside: procedures.resembles_setting_aside(words),
+  }
 }
 
 // Quotes only show where the wording ends, so putting them in doesn't change what a motion does.

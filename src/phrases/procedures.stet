@@ -1,11 +1,14 @@
 // Tells a procedural motion, such as "to close debate", from an ordinary one by its wording.
 import ../procedure { Aim, Procedure, Verb }
-import ../sentences { Span, vocabulary }
+import ../sentences { Span, tokenize, vocabulary }
 import ../wording
 import ./amendments
 import ./questions
 
 const determiners = vocabulary("the this his her their main original substantive")
+
+// With no target, "until the next meeting" is as much as can follow a verb that sets aside.
+const max_words_without_target = 4
 
 pub fn read_procedure(words: Span) -> Procedure? {
   (verb, rest) = opening(words) else return read_passive(words)
@@ -52,7 +55,7 @@ pub fn read_aim(verb: Verb, words: Span) -> Aim? {
     :close => if words.is_empty() { :unstated } else { whole_name(try words.after("on")) }
     :set_aside => {
       (aim, rest) = leading_name(words) else (Aim.unstated, words)
-      if is_when_or_where(rest) { aim } else { none }
+      if is_when_or_where(rest) and not may_name_something_else(words) { aim } else { none }
     }
     :reconsider if words.is_empty() => :the_motion
     :resume | :reconsider | :rescind => if words.size() == 1
@@ -68,6 +71,21 @@ pub fn read_aim(verb: Verb, words: Span) -> Aim? {
 pub fn is_when_or_where(words: Span) -> Bool {
   rest = words.after(",") else words
   rest.is_empty() or rest.key(0) is "until" | "for" | "to" or rest.normalized() == "indefinitely"
+}
+
+// True of "to defer for one year the rise in fees", which is an ordinary motion all the same.
+pub fn resembles_setting_aside(words: Span) -> Bool {
+  opening(words) is some((verb, rest))
+    and verb.purpose is :set_aside
+    and may_name_something_else(rest)
+}
+
+// Words are counted as the clerk would count them, so "2027-05-01" is one, and a comma is none.
+fn may_name_something_else(after_verb: Span) -> Bool {
+  words = after_verb.written()
+    .words()
+    .filter(word => tokenize(word).any(token => token.kind is not :mark))
+  is_when_or_where(after_verb) and words.size > max_words_without_target
 }
 
 fn whole_name(words: Span) -> Aim? {
