@@ -1,5 +1,6 @@
 // A result that's written inside another sentence.
 import ./decisions
+import ./floor { Kind }
 import ./helpers { Summary, after_bus, bus, summary }
 
 const advice = "Not understood: give the result its own sentence"
@@ -70,6 +71,7 @@ const results: List<Text> = [
   "the chair ruled _ out of order",
   "_ was not seconded",
   "nobody seconded _",
+  "_ did not receive a second",
   "_ died for lack of a second",
   "_ lapsed",
   "_ was deferred until May",
@@ -90,6 +92,10 @@ const short_results: List<Text> = [
   "ruled out of order",
   "not seconded",
   "no seconder",
+  "unseconded",
+  "lost in a recorded vote",
+  "which he later withdrew",
+  "and agreed",
   "1 for, 3 against",
 ]
 
@@ -152,12 +158,26 @@ test "a word for a result that's said of something else raises no flag" {
     "Lee moved that we fix the lift, which is out of order.",
     "Lee moved that we thank Day, who lost her seat.",
     "Lee moved that we adopt the plan (2027-28).",
+    "Lee moved that we buy a bus and no second one.",
     "As the trial had failed, Lee moved that we walk.",
     `Lee agreed with the motion and moved to add "by May".`,
     `Lee referred to the motion and moved to add "by May".`,
     "After 2 members spoke for and 1 against, Lee moved that we walk.",
   )
   expect not is_advised(line, 3) and summary(after_bus(line)).pending.size == 2
+}
+
+test "a result leaves a motion a motion, and an amendment an amendment" {
+  (line, kind): (Str, Kind) = each(
+    ("The amendment having been withdrawn, Lee moved that we walk.", :motion("")),
+    ("After withdrawing his amendment, Lee moved that we walk.", :motion("")),
+    ("After the amendment was lost, it was moved that we walk.", :motion("")),
+    ("Lee moved that the minutes be approved, and agreed.", :motion("")),
+    ("As an amendment, Lee moved that we walk, which was lost.", :void_amendment),
+    ("Amendment (lost): Lee moved that we walk.", :void_amendment),
+    (`After the motion carried Lee moved to add "by May".`, :void_amendment),
+  )
+  expect is_advised(line, 3) and after_bus(line).at_end.floor.questions[1].kind == kind
 }
 
 test "a vote that holds another result, or a casting vote in neither form, settles nothing" {

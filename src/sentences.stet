@@ -189,8 +189,10 @@ pub fn Span.aside_end(self, start: Size) -> Size? {
   none
 }
 
+pub fn Span.before_bracket(self) -> Span { @up_to(bracket_marks) }
+
 // Returns what follows the bracket here, as far as the next one of any kind.
-pub fn Span.inside_bracket(self, at: Size) -> Span { @from(at + 1).up_to(bracket_marks) }
+pub fn Span.inside_bracket(self, at: Size) -> Span { @from(at + 1).before_bracket() }
 
 pub fn Span.brackets(self) -> List<Span> {
   var insides = List<Span>()

@@ -46,13 +46,7 @@ pub fn read_proposal(sentence: Span) -> Statement? {
   } else {
     kind = preambles.kind(preamble) else preambles.kind_in_subject(subject)
     motion = read_motion(kind?.normalized() else "", moved, has_clear_start: other_words is none)
-    may_follow_amendment =
-      has_result or motion.kind is :procedural(_) or motion.resembles_setting_aside
-    if is_said_of_amendment(subject, may_follow_amendment) {
-      read_amendment(moved, has_result)
-    } else {
-      motion
-    }
+    if is_said_of_amendment(subject, motion) { read_amendment(moved, has_result) } else { motion }
   }
 
   proposal.about = proposal.about else amendments.target_in_subject(subject)
@@ -73,8 +67,12 @@ fn read_amendment(moved: Span, has_result: Bool) -> Proposal {
 
 // True of "An amendment was (moved)". Any motion can follow "After the amendment was lost,", and
 // one that's worded as a procedural motion can follow "After debating the amendment,".
-fn is_said_of_amendment(subject: Span, may_follow_amendment: Bool) -> Bool {
-  words = if may_follow_amendment { people.without_lead_in(subject) } else { subject }
+fn is_said_of_amendment(subject: Span, motion: Proposal) -> Bool {
+  follows_result = results.is_in(subject.before_bracket())
+  if follows_result and not people.is_passive(subject) { return false }
+
+  may_follow = follows_result or motion.kind is :procedural(_) or motion.resembles_setting_aside
+  words = if may_follow { people.without_lead_in(subject) } else { subject }
   words.find(amendments.nouns) is not none
 }
 

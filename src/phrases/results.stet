@@ -12,56 +12,70 @@ const openers = vocabulary("as when once with on upon following so however where
 
 const auxiliaries = vocabulary("was were is has had been being having")
 const adverbs = vocabulary("not then later also therefore")
+const negations = vocabulary("no not never nobody no-one without lack want")
 const pronouns = vocabulary("it that this they both")
 const determiners = vocabulary("the a an his her their this that")
 const voters = vocabulary("members committee council all vote")
 const talk = vocabulary("debate debating discussion discussing")
-const before_second = vocabulary("of a one been being")
-
 const endings = vocabulary("withdrawn withdrew lapsed died deferred postponed")
-const nouns = vocabulary("adoption approval passage defeat failure loss rejection withdrawal")
+
+// These give a result only with a question after them, as in "the defeat of the amendment".
+const actions = vocabulary(
+  "adoption approval passage defeat failure loss rejection withdrawal adopting approving carrying"
+    + " passing defeating losing rejecting withdrawing"
+)
 
 // What can follow "lost" in "lost on a show of hands", but not in "lost property".
-const manners = vocabulary("by on with without after for to until as when at nem and but")
+const manners =
+  vocabulary("by on in with without after following for to until as when at nem and but")
 
 // Looks everywhere but in the first clause of the wording, which says what's moved.
 pub fn is_in_proposal(sentence: Span, wording_start: Size) -> Bool {
   wording = sentence.from(wording_start)
   is_in(sentence.before(wording_start))
-    or is_in(wording, start: wording.up_to(breaks).size())
+    or is_in(wording.from(wording.up_to(breaks).size()), wording.has("be"))
     or sentence.brackets().any(inside => is_in(inside))
+}
+
+// Whether these words give a tally, or say how a question ended.
+pub fn is_in(words: Span, has_be: Bool = false) -> Bool {
+  says_how_question_ended(words, has_be or words.has("be")) or votes.tally_among(words) is not none
 }
 
 // Looks at a vote's opening or brackets. A tally there is left to the caller, since it may be the
 // vote's own.
-pub fn is_beside_vote(words: Span) -> Bool { is_in_words(words, 0) or gives_casting_vote(words) }
+pub fn is_beside_vote(words: Span) -> Bool {
+  says_how_question_ended(words, words.has("be")) or gives_casting_vote(words)
+}
 
-// False of "a debate on the casting vote" and "the motion to abolish the casting vote".
+// False of "a debate on the casting vote" and "On the motion to abolish the casting vote".
 fn gives_casting_vote(words: Span) -> Bool {
   at = casting_votes.find_mention(words) else return false
-  not words.before(at).after_last(breaks).tokens.any(token => {
-    talk.has(token.key) or (is_question(token.key) and words.key(0) == "on")
-  })
+  clause = words.before(at).after_last(breaks)
+  clause.find(talk) is none
+    and not (clause.key(0) == "on" and clause.find(questions.nouns) is not none)
 }
 
-pub fn is_in(words: Span, start: Size = 0) -> Bool {
-  is_in_words(words, start) or votes.tally_among(words.from(start)) is not none
-}
+// A word that may give a result, with what's around it. `before` goes back to where its clause
+// begins, which is just after `link`. That's a comma for ", and" and the like.
+type Place { link: Str, before: Span, key: Str, after: Span }
 
-// Whether the words from `start` on say that a question carried, was lost or ended without a vote.
-fn is_in_words(words: Span, start: Size) -> Bool {
-  var clause = start, is_named = false
-  for at in start..words.size() {
+// `has_be` says whether the words may have a list such as "be received and adopted".
+fn says_how_question_ended(words: Span, has_be: Bool) -> Bool {
+  var clause: Size = 0, is_named = false
+  for at in 0..words.size() {
     key = words.key(at)
-    if breaks.has(key) {
-      clause = at + 1
+    if breaks.has(key) { clause = at + 1 }
 
-      // "The motion to buy a tram and a boat was lost."
-      if key != "and" { is_named = false }
-    } else if is_question(key) {
-      is_named = true
-    } else if is_result_by_itself(words, at)
-        or (is_result_verb(words, at) and is_said_of_question(words, clause, at, is_named)) {
+    // A name can go on past "and", as in "The motion to buy a tram and a boat was lost".
+    is_named = is_question(key) or (is_named and (key == "and" or not breaks.has(key)))
+    if clause > at { continue }
+
+    is_set_off = words.key(clause - 1) == "and" and breaks.has(words.key(clause - 2))
+    link = if is_set_off { "," } else { words.key(clause - 1) }
+    place = Place { link, before: words.before(at).from(clause), key, after: words.from(at + 1) }
+    if place.is_result_by_itself()
+        or (place.is_result_verb() and place.is_said_of_question(is_named, has_be)) {
       return true
     }
   }
@@ -70,76 +84,76 @@ fn is_in_words(words: Span, start: Size) -> Bool {
 }
 
 // True of "no seconder", "ruled it out of order" and "the defeat of the amendment".
-fn is_result_by_itself(words: Span, at: Size) -> Bool {
-  rest = words.from(at + 1)
-  match words.key(at) {
-    "no" | "not" | "never" | "nobody" | "no-one" | "without" | "lack" | "want" =>
-      rest.skip(before_second).key(0) is "second" | "seconded" | "seconder"
-    "out" => rest.after("of order") is not none and words.before(at).has("ruled")
-    else => nouns.has(words.key(at)) and rest.key(0) == "of" and starts_with_object(rest.from(1))
+fn Place.is_result_by_itself(self) -> Bool {
+  match @key {
+    "unseconded" => true
+    "seconded" | "seconder" => @before.find(negations) is not none
+    "second" => @before.find(negations) is not none and can_follow_verb(@after)
+    "ruled" => @after.normalized().contains("out of order")
+    else => actions.has(@key) and starts_with_question(@after.after("of") else @after)
   }
 }
 
-fn is_result_verb(words: Span, at: Size) -> Bool {
-  (previous, key, next) = (words.key(at - 1), words.key(at), words.key(at + 1))
-  match key {
-    "carried" => next is not "out" | "forward" | "over"
+fn Place.is_result_verb(self) -> Bool {
+  match @key {
+    "carried" => @after.key(0) is not "out" | "forward" | "over"
 
     // Someone who "referred to the motion" or "tabled a motion" didn't set it aside.
-    "referred" | "tabled" => is_helper(previous) or breaks.has(previous) or previous == ""
-    else => votes.is_outcome(key) or endings.has(key)
+    "referred" | "tabled" => @before.is_empty() or is_helper(@before.last_key())
+    else => votes.is_outcome(@key) or endings.has(@key)
   }
+}
+
+// `is_named` says whether a question is named earlier in the clause.
+fn Place.is_said_of_question(self, is_named: Bool, has_be: Bool) -> Bool {
+  end = @before.tokens.find_last_where(token => not is_helper(token.key)).map(at => at + 1) else 0
+  if @before.key(end - 1) is "be" | "as" { return false }
+  if starts_with_question(@after) or @is_counted() { return true }
+
+  subject = @before.before(end).skip(openers)
+  if is_question(subject.last_key()) or (subject.size() == 1 and pronouns.has(subject.key(0))) {
+    return true
+  }
+
+  // Otherwise it may be an adjective, as in "pending and rejected bids" or ", approved in May,".
+  has_auxiliary = @before.from(end).find(auxiliaries) is not none
+  is_date = @key is "approved" | "adopted" | "agreed" and @after.key(0) == "in"
+  if not has_auxiliary and (is_date or not can_follow_verb(@after)) { return false }
+  if subject.is_empty() { return has_auxiliary or not (has_be and @is_in_list()) }
+  is_named or @link == "which" or voters.has(subject.last_key()) or @key is "carried" | "defeated"
+}
+
+// True of "approved 3-1", "approved by 3 votes to 1" and "unanimously approved".
+fn Place.is_counted(self) -> Bool {
+  rest = @after.after("by") else @after
+  @before.last_key() == "unanimously"
+    or rest.key(0) == "unanimously"
+    or (numbers.count(rest.key(0)) is not none
+      and rest.key(1) is "-" | "–" | "to" | "vote" | "votes")
+}
+
+// True of "(be received) and adopted" and "(be read), approved and signed".
+fn Place.is_in_list(self) -> Bool {
+  (@link, @after.key(0)) is ("and", _) | (",", "and") and @key is not "carried" | "lost"
 }
 
 fn is_helper(key: Str) -> Bool {
   auxiliaries.has(key) or adverbs.has(key) or key.ends_with("ly")
 }
 
-// The verb is at `at`, in the clause that begins at `clause`. `is_named` says whether a motion or
-// an amendment comes before it.
-fn is_said_of_question(words: Span, clause: Size, at: Size, is_named: Bool) -> Bool {
-  before = words.before(at).from(clause)
-  end = before.tokens.find_last_where(token => not is_helper(token.key)).map(last => last + 1)
-    else 0
-  if before.key(end - 1) is "be" | "as" { return false }
-
-  (subject, rest) = (before.before(end).skip(openers), words.from(at + 1))
-  has_auxiliary = before.from(end).find(auxiliaries) is not none
-  if starts_with_object(rest) or is_counted(words, at) { return true }
-  if subject.size() == 1 and pronouns.has(subject.key(0)) { return true }
-  if subject.is_empty() and (has_auxiliary or words.key(clause - 1) == "which") { return true }
-  if not has_auxiliary and not can_follow_verb(rest) { return false }
-  if subject.is_empty() { return not is_in_list_after_be(words, clause, at) }
-  is_named or voters.has(subject.last_key()) or words.key(at) is "carried" | "defeated"
-}
-
-// True of "it", "the motion" and "Chen's amendment", but not of "with the motion".
-fn starts_with_object(words: Span) -> Bool {
-  name = words.skip(determiners)
-  words.key(0) is "it"
-    or (words.key(0) is "that" | "this" and can_follow_verb(words.from(1)))
-    or name.before(min(name.size(), 2)).tokens.any(token => is_question(token.key))
-}
-
 fn is_question(key: Str) -> Bool { questions.nouns.has(key) or key is "question" | "proposal" }
 
-// True of "approved 3-1", "approved by 3 votes to 1" and "unanimously approved".
-fn is_counted(words: Span, verb: Size) -> Bool {
-  at = verb + if words.key(verb + 1) == "by" { 2 } else { 1 }
-  words.key(verb - 1) == "unanimously"
-    or words.key(at) == "unanimously"
-    or (numbers.count(words.key(at)) is not none
-      and words.key(at + 1) is "-" | "–" | "to" | "vote" | "votes")
+// True of "it", "the motion" and "Chen's amendment", but not of "with the motion".
+fn starts_with_question(words: Span) -> Bool {
+  name = words.skip(determiners)
+  words.key(0) == "it"
+    or (words.key(0) is "that" | "this" and can_follow_verb(words.from(1)))
+    or name.key(0) == "vote"
+    or is_question(name.key(0))
+    or is_question(name.key(1))
 }
 
 fn can_follow_verb(words: Span) -> Bool {
   next = words.tokens.first() else return true
   next.kind is :mark or manners.has(next.key) or is_helper(next.key)
-}
-
-// True of "be received and adopted" and "be read, approved and signed".
-fn is_in_list_after_be(words: Span, clause: Size, at: Size) -> Bool {
-  (words.key(clause - 1) == "and" or (words.key(clause - 1), words.key(at + 1)) == (",", "and"))
-    and words.key(at) is not "carried" | "lost"
-    and words.before(clause).has("be")
 }

@@ -25,7 +25,6 @@ type Reading {
 const vote_words = vocabulary("vote votes voted voting")
 const dashes = vocabulary("- – — to")
 const comma = vocabulary(",")
-const opening_brackets = vocabulary("( [")
 const count_marks = vocabulary(": - – —")
 const before_outcome = vocabulary("was is has been then duly not as amended ,")
 
@@ -129,7 +128,7 @@ pub fn holds_result(sentence: Span) -> Bool {
   words = people.without_lead_in(sentence)
   lead_in = sentence.before(sentence.size() - words.size())
   ([lead_in] + words.brackets()).any(part => results.is_beside_vote(part))
-    and resembles_vote(words.up_to(opening_brackets))
+    and resembles_vote(words.before_bracket())
 }
 
 fn plain_ballot(words: Span) -> Ballot? {

@@ -30,8 +30,7 @@ pub fn read_dropped(sentence: Span) -> Statement? {
   }
 
   if attendance.has_movement(sentence) { return :unclear(:movement) }
-
-  if votes.holds_result(sentence) { return :unclear(:second_result) }
+  if reason is none and votes.holds_result(sentence) { return :unclear(:second_result) }
 
   // "Failed for lack of a second" resembles a vote by itself.
   lead_in = sentence.before(sentence.size() - words.size())
