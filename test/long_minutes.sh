@@ -83,3 +83,27 @@ awk 'BEGIN {
 "$PROGRAM" --decisions minutes.txt > decisions.txt
 test "$(grep -c '“that we fund route [0-9]* in June”$' decisions.txt)" -eq 5000
 test "$(grep -c 'carried 2–2 on the casting vote' decisions.txt)" -eq 5000
+
+# In 50,000 numbered paragraphs, each vote repeats its tally, and each of five slips is flagged.
+awk 'function say(text) { print ++number ". " text }
+BEGIN {
+  say("Present: Ana Ruiz, Ben Okafor, Mei Chen, Tom Lee.")
+  for (n = 1; n <= 5000; n++) {
+    say("Ruiz moved that we fund route " n " in May. Chen moved to replace \"May\" with \"June\".")
+    say("Ayes: 3")
+    say("Noes: 1")
+    say("Carried 3-1.")
+    say("Lee moved to strike \"June\", seconded by Chen (lost 1-3). Carried 3-1.")
+    say("Lee moved to delete the phrase \"in June\". Lost 1-3.")
+    say("Lee moved to defer for one year the rise in fares. Lost 1-3.")
+    say("After that failed 1-3, the motion carried 3-1.")
+    say("Lee left at 8 and Chen at 9. Lee returned.")
+    say("The motion carried 4-0.")
+  }
+}' > minutes.txt
+status=0
+"$PROGRAM" --decisions minutes.txt > decisions.txt || status=$?
+test "$status" -eq 1
+test "$(grep -c '“that we fund route [0-9]* in June”$' decisions.txt)" -eq 5000
+test "$(grep -c '^Line ' decisions.txt)" -eq 25000
+test "$(grep -c -e '^Set aside' -e '^Still pending' decisions.txt)" -eq 0
