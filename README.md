@@ -236,9 +236,9 @@ a tally in one sentence, such as "For", "In favor", "Votes against", "Nays", "12
 - Counts that lack the votes for or the votes against get one flag, at the last of them, and settle
   nothing.
 
-**A sentence with anything more in it isn't a count.** That goes for a bullet, a closing comma, the
-voters' names, as in "Noes: 1 (Lee)", and the question's, as in "For the motion: 3". Each of those
-is flagged.
+**A sentence with anything more in it isn't a count,** apart from a paragraph's number. That goes
+for a bullet, a closing comma, the voters' names, as in "Noes: 1 (Lee)", and the question's, as in
+"For the motion: 3". Each of those is flagged.
 
 ## Limits
 - A full stop inside quotes is wording, so `replace "red" with "blue."` gives “a blue. bus”.
@@ -267,6 +267,8 @@ The proofs stop before anything is drawn, printed or saved. They don't rule out 
 - A proposal opens just the question that was moved, and no other sentence opens a new one. An
   amendment that's out of turn is flagged and void, or opens nothing if nothing is pending. A mover
   who isn't a member in the room is flagged.
+- A motion that's taken to resemble an amendment or a setting aside is flagged if another question
+  is pending. Which motions do, and finding a result inside another sentence, are only tested.
 - Only the innermost question is ever settled, in the words that it has at that moment. A vote or a
   withdrawal that names another is flagged, and settles nothing.
 - A pending question's words change only when the amendment to it carries, and then only as that
@@ -341,8 +343,8 @@ The proofs stop before anything is drawn, printed or saved. They don't rule out 
 Random meetings are compared with a plain model, from the typed text to the pending questions, the
 flagged lines, what's set aside and the printed decisions with their FLAGGED and RESCINDED lines.
 Their motions leave the floor and come back, their quorums and thresholds change on the way, and
-their votes are written in one sentence or several, may name the wrong question, and may have a
-casting vote in either form.
+their votes are written in one sentence or several, may repeat the tally in the outcome, may name
+the wrong question, and may have a casting vote in either form.
 
 Random attendance lists are compared with the people who are really in them, random tallies with the
 sides that they mean, random counts with the same counts in one sentence, and random wording with
@@ -351,8 +353,9 @@ Random minutes have to come to the same with their paragraphs numbered. Random j
 phrases have to cause no crash.
 
 Random motions, votes, rules, withdrawals and movements, built from a fixed set of openings and
-phrases, have to be read whole or be flagged, and so does a result that's put inside one. Each phrase that's read as another is compared with
-that one, in many sentences and among random neighbors.
+phrases, have to be read whole or be flagged, and so does a result or a second member that's put
+inside one. Each phrase that's read as another is compared with that one, in many sentences and
+among random neighbors.
 
 Examples cover matching names to members, the screen and the keys. Nothing about saving is proved.
 It's simulated with crashes, failing disks, two clerks at once and a file that's replaced or removed.

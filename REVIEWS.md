@@ -272,3 +272,8 @@ These follow README.md or NOTES.md, or aren't ruled out, but could hurt. I saw e
 - **Small slips reach a decision's wording.** Adding "on Mondays" to "that we meet at 7 p.m." gives
   “7 p.m on Mondays.”, and striking every word gives the decision “”. A full stop inside single
   quotes ends nothing, so "name it 'Central.' Lee left." is all wording.
+
+## Since fixed
+Bugs 1, 3, 4, 5, 8, 9 (after a number, but not a bullet), 10, 11, 16 and 18 now give the right
+result or a flag. So do a tally that's repeated with its outcome, and a casting vote in a tally's
+brackets. README.md gives the limits of each fix.

@@ -69,6 +69,10 @@ You can also move the previous question, or to defer, postpone, refer or take fr
   Lee moved that we meet at six. Vote: 2 for, 2 against.
   The chair gave a casting vote against. Lost.
 
+# An outcome that repeats its tally, which is one vote even in numbered paragraphs
+  7. Lee moved that we buy a van. Vote: 3 for, 1 against.
+  8. Carried 3-1.
+
 # A sentence that was recognized by mistake
   Note: Tea arrived. The rest of a line that says “Note:” is never read.
 
