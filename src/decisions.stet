@@ -124,6 +124,8 @@ proof fn has_its_vote(minutes: Review, index: Size, decision: Decision) {
 
   guarantees.every_result_is_from_a_vote(minutes, minutes.entries.size)
   record = minutes.at_end.archive.records[index]
+
+  // A flagged vote finds its own motion at stake.
   prove every at, vote in minutes.entries {
     if guarantees.is_vote_on(vote, record) and vote.effect.flags.size > 0 {
       marks(minutes, at, record.motion.moved_at, decision.line)

@@ -102,7 +102,7 @@ fn tallied(minutes: Str) -> List<Entry> {
 
 // Reads each sentence by itself, and leaves its effect to be filled in.
 fn recognized(minutes: Str) -> List<Entry> {
-  claim are_in_order(result)
+  claim are_in_order(result) and every entry in result { not entry.is_joined }
 
   var entries = List<Entry>(), line_start: Size = 0
   for line_index, line in minutes.split_inclusive('\n') {

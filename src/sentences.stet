@@ -307,6 +307,7 @@ pub fn Span.sentences(self) -> List<Span> {
 
   var sentences = List<Span>(), first: Size = 0
   for at in 0..@size() {
+    // The sentences so far end before the next one's first token.
     invariant if are_in_order(@tokens, @line.size) {
       every sentence in sentences { first > 0 and sentence.end() <= @tokens[first - 1].end }
     }
