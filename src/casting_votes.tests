@@ -1,17 +1,9 @@
 // The chair's casting vote, from the typed minutes to what's shown and printed.
 import extra/tui
-import ./decisions
-import ./describe
+import ./helpers { after_bus, remarks, report }
 import ./review { Review }
 import ./styles
 import ./voting
-
-// What's added to this begins on line 3.
-const red_bus = """
-  Present: Ana Ruiz, Ben Okafor, Mei Chen, Tom Lee.
-  Ruiz moved that we buy a red bus.
-
-  """
 
 const carried_on_line_3 = """
   Decisions
@@ -26,22 +18,6 @@ const no_decision = "Decisions\nNone.\n"
 const no_tie =
   "No tie to break: a casting vote counts only with a tied tally, or straight after one"
 
-fn report(rest: Str) -> Text { decisions.report_text(Review(red_bus + rest)) }
-
-// Each result and flag, with its line.
-fn remarks(rest: Str) -> List<Text> {
-  var said = List<Text>()
-  for entry in Review(red_bus + rest).entries {
-    if entry.effect.settlement is some(settled) {
-      said.push("{entry.line + 1}: {describe.settlement(settled)}")
-    }
-
-    for flag in entry.effect.flags { said.push("{entry.line + 1}: {flag}") }
-  }
-
-  said
-}
-
 test "a tie is carried on the chair's casting vote" {
   line = each(
     "Carried 2-2 on the chair's casting vote.",
@@ -50,26 +26,26 @@ test "a tie is carried on the chair's casting vote" {
     "On the chair's casting vote, the motion carried 2-2.",
     "Result: 2 for, 2 against, carried (on the chair's casting vote)",
   )
-  expect report(line) == carried_on_line_3
+  expect report(after_bus(line)) == carried_on_line_3
 }
 
 test "a tie is lost on the chair's casting vote, or with none" {
   vote = each("Lost 2-2", "The motion did not carry, 2-2,", "Defeated by 2 votes to 2")
-  expect remarks("{vote} on the chair's casting vote.")
+  expect remarks(after_bus("{vote} on the chair's casting vote."))
     == ["3: Motion (Ruiz) lost 2–2 on the casting vote (3 needed)"]
-  expect remarks("{vote}.") == ["3: Motion (Ruiz) lost 2–2 (3 needed)"]
-  expect report("Vote: 2 for, 2 against.") == no_decision
+  expect remarks(after_bus("{vote}.")) == ["3: Motion (Ruiz) lost 2–2 (3 needed)"]
+  expect report(after_bus("Vote: 2 for, 2 against.")) == no_decision
 }
 
 test "the result keeps the tally as written" {
-  expect remarks("Carried 1-1-2 on the chair's casting vote.")
+  expect remarks(after_bus("Carried 1-1-2 on the chair's casting vote."))
     == ["3: Motion (Ruiz) carried 1–1, 2 abstaining, on the casting vote (2 needed)"]
-  expect remarks("Carried 0-0 on the chair's casting vote.")
+  expect remarks(after_bus("Carried 0-0 on the chair's casting vote."))
     == ["3: Motion (Ruiz) carried 0–0 on the casting vote (1 needed)"]
 }
 
 test "with no tie, the tally decides" {
-  expect remarks("Carried 1-2 on the chair's casting vote.") == [
+  expect remarks(after_bus("Carried 1-2 on the chair's casting vote.")) == [
     "3: Motion (Ruiz) lost 1–2 (2 needed)",
     "3: {no_tie}",
     "3: Recorded as carried, but it needs 2 in favor",
@@ -83,7 +59,7 @@ test "it's one more vote toward the committee's own threshold" {
     ("two thirds of votes cast", "Carried", "lost 2–2 despite the casting vote (4 needed)"),
     ("one third of votes cast", "Lost", "carried 2–2 despite the casting vote (2 needed)"),
   )
-  said = remarks("Motions need {rule}. {outcome} 2-2 on the chair's casting vote.")
+  said = remarks(after_bus("Motions need {rule}. {outcome} 2-2 on the chair's casting vote."))
   expect said[0] == "3: Motion (Ruiz) {result}"
   expect said[1..].map(flag => flag.starts_with("3: Recorded as"))
     == if result.contains("despite") { [true] } else { [] }
@@ -91,11 +67,11 @@ test "it's one more vote toward the committee's own threshold" {
 
 test "it needs both an outcome and a tally in its sentence" {
   line = each("Carried on the chair's casting vote.", "Vote: 2-2 on the chair's casting vote.")
-  expect remarks(line) is [flag] and flag.starts_with("3: Not understood: write a vote")
+  expect remarks(after_bus(line)) is [flag] and flag.starts_with("3: Not understood: write a vote")
 }
 
 test "an opening that only talks of the casting vote gives none" {
-  expect remarks("After a debate on the chair's casting vote, the motion carried 3-1.")
+  expect remarks(after_bus("After a debate on the chair's casting vote, the motion carried 3-1."))
     == ["3: Motion (Ruiz) carried 3–1 (3 needed)"]
 }
 
@@ -106,7 +82,7 @@ test "a procedural motion can carry on it, and a motion that's lost on it can co
     Lee moved to reconsider. Carried 3-1.
     Chen moved to postpone the motion for a week. Carried 4-0.
     """
-  expect report(minutes) == """
+  expect report(after_bus(minutes)) == """
     Decisions
     None.
 
@@ -129,7 +105,7 @@ test "a casting vote straight after a tally is one vote with it, and with any ou
     "Carried. Ayes: 2. Noes: 2. {casting}.",
     "Carried 2-2. {casting}.",
   ] {
-    expect (minutes, report(minutes)) == (minutes, carried_on_line_3)
+    expect (minutes, report(after_bus(minutes))) == (minutes, carried_on_line_3)
   }
 }
 
@@ -145,8 +121,8 @@ test "it settles an amendment, and leaves the motion pending" {
     The chair used her casting vote {side} the amendment.
     The amendment {outcome}.
     """
-  expect report(minutes) == "{no_decision}\nStill pending\nMotion (Ruiz): “{motion}”\n"
-  expect remarks(minutes) is [result] and result.starts_with("5: Amendment (Chen)")
+  expect report(after_bus(minutes)) == "{no_decision}\nStill pending\nMotion (Ruiz): “{motion}”\n"
+  expect remarks(after_bus(minutes)) is [result] and result.starts_with("5: Amendment (Chen)")
 }
 
 test "one with no tie is flagged, and a tie's total is checked without it" {
@@ -155,7 +131,7 @@ test "one with no tie is flagged, and a tie's total is checked without it" {
     Lee moved that we walk. Carried 3-3 on the chair's casting vote.
     The clerk read a letter. The chair gave a casting vote for.
     """
-  expect report(minutes) == """
+  expect report(after_bus(minutes)) == """
     Decisions
 
     1. “that we buy a red bus”
@@ -176,11 +152,13 @@ test "one with no tie is flagged, and a tie's total is checked without it" {
 
 test "any sentence parts a casting vote from the tie, or from the outcome" {
   between = each("There was a pause.", "Note: a pause.\n", "Quorum: 2.", "Lost.")
-  expect remarks("Vote: 2-2. {between} The chair gave a casting vote for.") is [result, flag]
+  expect remarks(after_bus("Vote: 2-2. {between} The chair gave a casting vote for."))
+      is [result, flag]
     and result == "3: Motion (Ruiz) lost 2–2 (3 needed)"
     and flag.ends_with(no_tie)
-  expect remarks("Vote: 2-2. The chair gave a casting vote for. There was a pause. Carried.")[1]
-    == "3: No question is before the meeting"
+  expect remarks(
+    after_bus("Vote: 2-2. The chair gave a casting vote for. There was a pause. Carried.")
+  )[1] == "3: No question is before the meeting"
 }
 
 const carried_in_each_form: List<Text> = [
@@ -191,25 +169,25 @@ const carried_in_each_form: List<Text> = [
 ]
 
 test "a tie is broken only once" {
-  expect report("{each(carried_in_each_form)}\nThe chair gave a casting vote against.")
+  expect report(after_bus("{each(carried_in_each_form)}\nThe chair gave a casting vote against."))
     == "{carried_on_line_3}\nFlags\nLine 4: {no_tie}\n"
 }
 
 test "one that names another question counts for nothing, and its vote settles just one" {
   named = each("the motion", "the amendment to the amendment", "the motion to table")
   vote = `Chen moved to strike "red". Vote: 2-2.` + "\nThe chair gave a casting vote for {named}."
-  expect remarks("{vote} {each("", "Lost.")}") == [
+  expect remarks(after_bus("{vote} {each("", "Lost.")}")) == [
     "3: Amendment (Chen) lost 2–2 (3 needed)",
     "3: The casting vote counts for nothing: it names another question",
   ]
 }
 
 test "a casting vote that the outcome or the threshold goes against is flagged" {
-  expect remarks("Vote: 2-2. The chair gave a casting vote against. Carried.") == [
+  expect remarks(after_bus("Vote: 2-2. The chair gave a casting vote against. Carried.")) == [
     "3: Motion (Ruiz) lost 2–2 on the casting vote (3 needed)",
     "3: Recorded as carried, but it needs 3 in favor",
   ]
-  expect remarks("Motions need two thirds. {each(carried_in_each_form)}") == [
+  expect remarks(after_bus("Motions need two thirds. {each(carried_in_each_form)}")) == [
     "3: Motion (Ruiz) lost 2–2 despite the casting vote (4 needed)",
     "3: Recorded as carried, but it needs 4 in favor",
   ]
@@ -217,7 +195,7 @@ test "a casting vote that the outcome or the threshold goes against is flagged" 
 
 test "after a casting vote sets a motion aside, saying so only repeats it" {
   vote = "Chen moved that we walk. Lee moved to defer. {each(carried_in_each_form)}"
-  expect report("{vote} The motion was deferred.") == report(vote)
+  expect report(after_bus("{vote} The motion was deferred.")) == report(after_bus(vote))
 }
 
 const unread = "Not understood: write a casting vote as in “The chair gave a casting vote for.”"
@@ -234,7 +212,7 @@ const near_misses: List<Text> = [
 
 test "other words for a casting vote are flagged straight after a tie" {
   tie = each("Vote: 2-2.", "Lost 2-2.", "Lost. Ayes: 2. Noes: 2.")
-  expect remarks("{tie}\n{each(near_misses)}")
+  expect remarks(after_bus("{tie}\n{each(near_misses)}"))
     == ["3: Motion (Ruiz) lost 2–2 (3 needed)", "4: {unread}"]
 }
 
@@ -243,14 +221,15 @@ test "anywhere else they're plain, like any other prose" {
     ["", "Vote: 3-1.", "Vote: 2-2. There was a pause.", "Vote: 2-2. Note:"] + carried_in_each_form
   )
   minutes = "{before} {each(near_misses)}"
-  expect report("{minutes} Carried.") == report("{before} There was a pause. Carried.")
+  expect report(after_bus("{minutes} Carried."))
+    == report(after_bus("{before} There was a pause. Carried."))
   for entry in Review(minutes).entries {
     expect entry.start < before.size or styles.of_entry(entry) == tui.Style {}
   }
 }
 
 test "a sentence that's recognized as something else keeps its effect after a tie" {
-  expect report("Vote: 2-2. Lee moved that we abolish the casting vote.")
+  expect report(after_bus("Vote: 2-2. Lee moved that we abolish the casting vote."))
     == "{no_decision}\nStill pending\nMotion (Lee): “that we abolish the casting vote”\n"
 }
 
@@ -261,7 +240,7 @@ test "a casting vote that's misnamed or unread leaves its tie lost" {
     Vote: 2 for, 2 against. The chair gave a casting vote for the motion.
     Vote: 2 for, 2 against. Ruiz's casting vote settled it.
     """
-  expect report(minutes) == """
+  expect report(after_bus(minutes)) == """
     Decisions
     None.
 
@@ -313,8 +292,9 @@ test "a casting vote gives the same result and flags in either form" (
     "{outcome}, {tally}. {casting}",
     "{outcome}. Ayes: {ayes}. Noes: {noes}. Abstentions: {abstentions}. {casting}",
   ] {
-    expect (vote, remarks(setting.around(vote))) == (vote, remarks(one_sentence))
-    expect report(setting.around(vote)) == report(one_sentence)
+    expect (vote, remarks(after_bus(setting.around(vote))))
+      == (vote, remarks(after_bus(one_sentence)))
+    expect report(after_bus(setting.around(vote))) == report(after_bus(one_sentence))
   }
 }
 
@@ -322,8 +302,8 @@ test "on a tally that isn't tied, it adds one flag and nothing else" (setting: S
   noes = (ayes + each(1..=3)) % 4
   (vote, outcome) = ("Vote: {ayes}-{noes}.", each("", "Carried.", "Lost."))
   casting = "The chair gave a casting vote {each("for", "against", "for the amendment")}."
-  said = remarks(setting.around("{vote} {casting} {outcome}"))
+  said = remarks(after_bus(setting.around("{vote} {casting} {outcome}")))
   expect said.count(remark => remark.ends_with(no_tie)) == 1
   expect said.filter(remark => not remark.ends_with(no_tie))
-    == remarks(setting.around("{vote} {outcome}"))
+    == remarks(after_bus(setting.around("{vote} {outcome}")))
 }

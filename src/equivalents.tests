@@ -1,6 +1,6 @@
 // README.md says that some phrases are read as others are. Each is put in many sentences here, and
 // those in minutes, which have to come to the same whichever of the two is written.
-import ./describe
+import ./helpers { pending, remarks }
 import ./review { Review }
 
 table Setting | text: Str {
@@ -27,7 +27,7 @@ table Numbering | text: Str {
 type Context { setting: Setting, before: Neighbor, numbering: Numbering, after: Neighbor }
 
 // Returns each result and flag, and then who is present and what's pending.
-fn Context.remarks(self, sentence: Str) -> List<Text> {
+fn Context.outcome_of(self, sentence: Str) -> List<Text> {
   minutes = Review("""
     Present: Ana Ruiz, Mei Chen, Tom Lee. Absent: Ida Berg.
     {@setting.text} {@before.text}
@@ -35,24 +35,14 @@ fn Context.remarks(self, sentence: Str) -> List<Text> {
     {@after.text}
     """)
 
-  var said = List<Text>()
-  for entry in minutes.entries {
-    if entry.effect.settlement is some(settled) {
-      said.push("{entry.line}: {describe.settlement(settled)}")
-    }
-
-    for flag in entry.effect.flags { said.push("{entry.line}: {flag}") }
-  }
-
-  said.push("{minutes.at_end.house()}")
-  said + minutes.at_end.floor.questions.map(question => describe.question(question))
+  remarks(minutes) + ["{minutes.at_end.house()}"] + pending(minutes)
 }
 
 // The phrases go in place of each form's underscore.
 fn Context.expect_same(self, phrase: Str, known: Str, forms: [Str]) {
   for form in forms {
     sentence = form.replace("_", phrase)
-    expect (sentence, @remarks(sentence)) == (sentence, @remarks(form.replace("_", known)))
+    expect (sentence, @outcome_of(sentence)) == (sentence, @outcome_of(form.replace("_", known)))
   }
 }
 

@@ -1,13 +1,5 @@
 // Ordinary motions that may have been meant as something else.
-import ./helpers { Summary, after_bus, bus, summary }
-import ./review { Review }
-
-// What's added to this begins on line 2, with nothing pending.
-const present = "Present: Ana Ruiz, Ben Okafor, Mei Chen, Tom Lee.\n"
-
-fn flags_in(minutes: Review) -> List<Text> {
-  minutes.entries.flat_map(entry => entry.effect.flags.map(flag => "{flag}"))
-}
+import ./helpers { Summary, after_bus, after_roll_call, bus, flags, summary }
 
 test "a motion that looks like an amendment marks both decisions" {
   moved = each(
@@ -19,8 +11,8 @@ test "a motion that looks like an amendment marks both decisions" {
   minutes = after_bus("Chen moved {moved}.\nCarried 3-1. The motion carried 4-0.")
   expect summary(minutes)
     == Summary { decided: [("“{moved}”", 4, [3]), (bus, 4, [3])], flagged: [3] }
-  expect flags_in(minutes) is [flag] and flag.starts_with("Looks like an amendment")
-  expect summary(Review("{present}Chen moved {moved}.\nCarried 3-1."))
+  expect flags(minutes) is [flag] and flag.starts_with("3: Looks like an amendment")
+  expect summary(after_roll_call("Chen moved {moved}.\nCarried 3-1."))
     == Summary { decided: [("“{moved}”", 3, [])] }
 }
 
@@ -46,18 +38,18 @@ test "no motion with a quotation and an amending word goes unflagged" (
   word = each(amending_words.words().list())
   (first, second) = if is_quotation_first { ("“red”", word) } else { (word, "“red”") }
   text = "that staff{drawn_words(before)} {first}{drawn_words(between)} {second}"
-  expect flags_in(after_bus("Chen moved {text}, seconded by Lee.")) is [flag]
-    and flag.starts_with("Looks like an amendment")
+  expect flags(after_bus("Chen moved {text}, seconded by Lee.")) is [flag]
+    and flag.starts_with("3: Looks like an amendment")
   expect summary(after_bus("Chen moved {text}. Carried 3-1.")).decided == [("“{text}”", 3, [3])]
 
   // It takes a pending question, a quotation, and that word outside quotes.
   for minutes in [
-    Review("{present}Chen moved {text}."),
+    after_roll_call("Chen moved {text}."),
     after_bus("Chen moved “{text}”."),
     after_bus("Chen moved {text.replace("“red”", "red")}."),
     after_bus("Chen moved that staff{drawn_words(before)} “{word}”."),
   ] {
-    expect flags_in(minutes).is_empty()
+    expect flags(minutes).is_empty()
   }
 }
 
@@ -69,10 +61,10 @@ test "a motion to put off something else is a decision, and sets nothing aside" 
   minutes = after_bus("Lee moved {moved}. Carried 3-1.")
   expect summary(minutes)
     == Summary { decided: [("“{moved}”", 3, [3])], pending: [bus], flagged: [3] }
-  expect flags_in(minutes) is [flag] and flag.contains("write “the motion”")
+  expect flags(minutes) is [flag] and flag.contains("write “the motion”")
   expect summary(after_bus("Lee moved \"{moved}\". Carried 3-1."))
     == Summary { decided: [("“{moved}”", 3, [])], pending: [bus] }
-  expect summary(Review("{present}Lee moved {moved}. Carried 3-1."))
+  expect summary(after_roll_call("Lee moved {moved}. Carried 3-1."))
     == Summary { decided: [("“{moved}”", 2, [])] }
 }
 

@@ -1,6 +1,5 @@
 // Minutes whose paragraphs are numbered.
-import ./decisions
-import ./helpers { Summary, after_bus, bus, summary }
+import ./helpers { Summary, after_amendment, after_bus, bus, report, summary }
 
 test "a vote in two numbered paragraphs settles only the amendment" {
   (tally, rest, motion) = each(
@@ -8,8 +7,7 @@ test "a vote in two numbered paragraphs settles only the amendment" {
     ("1 for, 3 against", "Lost.", bus),
     ("2 for, 2 against", "The chair gave a casting vote for.", "“that we buy a bus”"),
   )
-  expect summary(after_bus("Chen moved to strike \"red\".\n3. Vote: {tally}.\n4. {rest}"))
-    == Summary { pending: [motion] }
+  expect summary(after_amendment("3. Vote: {tally}.\n4. {rest}")) == Summary { pending: [motion] }
 }
 
 // Many of these are known by their first word, which a number mustn't hide.
@@ -59,6 +57,5 @@ test "numbering the paragraphs changes nothing" (choices: List<u8>, styles: List
     numbered.add("{style.form.replace("#", "{at + 1}")}{line}\n")
   }
 
-  expect (numbered, decisions.report_text(after_bus(numbered)))
-    == (numbered, decisions.report_text(after_bus(plain)))
+  expect (numbered, report(after_bus(numbered))) == (numbered, report(after_bus(plain)))
 }

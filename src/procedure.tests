@@ -1,31 +1,14 @@
 // Procedural motions, from the typed minutes to what's shown and printed.
 import ./briefing
-import ./decisions
-import ./describe
 import ./document { Document }
+import ./helpers { after_bus, bus_minutes, flagged_lines, flags, pending, report, results }
 import ./review { Review }
 
-// What's added to this begins on line 3.
-const red_bus = """
-  Present: Ana Ruiz, Ben Okafor, Mei Chen, Tom Lee, Ida Berg.
-  Ruiz moved that we buy a red bus.
+// Five members vote in all of these tests.
+fn among_five(lines: Str) -> Review { after_bus(lines, :five) }
 
-  """
-
-fn report(rest: Str) -> Text { decisions.report_text(Review(red_bus + rest)) }
-
-fn flags(rest: Str) -> List<Text> {
-  Review(red_bus + rest).entries
-    .flat_map(entry => entry.effect.flags.map(flag => "{entry.line + 1}: {flag}"))
-}
-
-// Innermost last.
-fn pending(rest: Str) -> List<Text> {
-  Review(red_bus + rest).at_end.floor.questions.map(question => describe.question(question))
-}
-
-fn panel(rest: Str) -> List<Text> {
-  briefing.essentials(Review(red_bus + rest).at_end).map(shown => shown.marker + shown.text)
+fn panel(lines: Str) -> List<Text> {
+  briefing.essentials(among_five(lines).at_end).map(shown => shown.marker + shown.text)
 }
 
 test "debate is closed only on the question just beneath" {
@@ -36,7 +19,7 @@ test "debate is closed only on the question just beneath" {
     Berg moved to add "today". Carried 5-0.
     Carried 4-1.
     """
-  expect report(minutes) == """
+  expect report(among_five(minutes)) == """
     Decisions
 
     1. “that we buy a red bus today”
@@ -48,13 +31,13 @@ test "debate is closed only on the question just beneath" {
 test "an amendment after debate was closed is flagged, but still counts" {
   (ending, is_closed) = each(("Carried 4-1", true), ("Lost 1-4", false), ("Withdrawn", false))
   minutes = "Lee moved to close debate. {ending}.\nChen moved to strike \"red\".\nCarried 3-2."
-  expect pending(minutes) == ["“that we buy a bus”"]
-  expect flags(minutes)
+  expect pending(among_five(minutes)) == ["“that we buy a bus”"]
+  expect flags(among_five(minutes))
     == if is_closed { ["4: Debate was closed on the question that this amends"] } else { [] }
 }
 
 test "a motion to close debate that has no target is flagged, and takes its vote" {
-  expect flags("Lost 1-4. Lee moved to close debate.\nCarried 5-0.")
+  expect flags(among_five("Lost 1-4. Lee moved to close debate.\nCarried 5-0."))
     == ["3: Does nothing: a motion to close debate has no target here"]
 
   minutes = """
@@ -62,8 +45,9 @@ test "a motion to close debate that has no target is flagged, and takes its vote
     Lee moved to close debate on the {each("motion", "amendment to the amendment")}. Carried 5-0.
     Berg moved to strike "by".
     """
-  expect flags(minutes) is [flag] and flag.starts_with("4: Does nothing")
-  expect pending(minutes) == ["“that we buy a red bus”", "Add “by May” at the end", "Strike “by”"]
+  expect flags(among_five(minutes)) is [flag] and flag.starts_with("4: Does nothing")
+  expect pending(among_five(minutes))
+    == ["“that we buy a red bus”", "Add “by May” at the end", "Strike “by”"]
 }
 
 test "debate can be closed on the amendment, but only if that's just beneath" {
@@ -71,12 +55,12 @@ test "debate can be closed on the amendment, but only if that's just beneath" {
   adding = `Chen moved to add "by May".`
   striking = `Berg moved to strike "by".`
   expect panel("{adding} {closing}").has("Target: Add “by May” at the end")
-  expect flags("{adding} {closing} Carried 5-0.\n{striking}")
+  expect flags(among_five("{adding} {closing} Carried 5-0.\n{striking}"))
     == ["4: Debate was closed on the question that this amends"]
-  expect flags("{adding} {closing} Carried 5-0. Carried 5-0. {striking}").is_empty()
+  expect flags(among_five("{adding} {closing} Carried 5-0. Carried 5-0. {striking}")).is_empty()
 
   beneath = each("", "{adding} {striking}", "{adding} Berg moved that we walk.")
-  expect flags("{beneath} {closing} Carried 5-0. Okafor moved to add \"now\".")
+  expect flags(among_five("{beneath} {closing} Carried 5-0. Okafor moved to add \"now\"."))
     == ["3: Does nothing: a motion to close debate has no amendment just beneath it"]
   expect panel("{adding} {striking} Lee moved to close debate on the amendment to the amendment.")
     .has("Target: Strike “by”")
@@ -92,11 +76,6 @@ test "the panel shows the target's wording" {
   expect panel("Lost 1-4. Lee moved to close debate.").has("No target, so it does nothing")
 }
 
-fn results(rest: Str) -> List<Text> {
-  Review(red_bus + rest).entries
-    .filter_map(entry => entry.effect.settlement.map(settled => describe.settlement(settled)))
-}
-
 test "closing debate has its own threshold, and a later amendment marks the decision" {
   minutes = """
     Motions to close debate need two thirds of votes cast.
@@ -105,9 +84,9 @@ test "closing debate has its own threshold, and a later amendment marks the deci
     Chen moved to strike "red". Carried 3-2.
     Carried 3-2.
     """
-  expect results(minutes)[..2]
+  expect results(among_five(minutes))[..2]
     == ["Motion (Lee) lost 3–2 (4 needed)", "Motion (Berg) carried 4–1 (4 needed)"]
-  expect report(minutes) == """
+  expect report(among_five(minutes)) == """
     Decisions
 
     1. “that we buy a bus”
@@ -127,7 +106,7 @@ test "the verb's threshold comes first, then the procedural one, and then the or
     ("Procedural motions need 40%. Motions need 80%.", 2),
     ("Motions to close debate need 20%. Procedural motions need 40%. Motions need 80%.", 1),
   )
-  expect results("{rules} Lee moved to close debate. Vote: 5-0.")
+  expect results(among_five("{rules} Lee moved to close debate. Vote: 5-0."))
     == ["Motion (Lee) carried 5–0 ({needed} needed)"]
 }
 
@@ -138,14 +117,15 @@ test "“the main motion” is out of turn while a procedural motion is on top o
     `Chen moved to amend the main motion by striking "debate". Carried 5-0.`,
   )
   minutes = "Lee moved to close debate. {line}"
-  expect flags(minutes) == ["3: Out of turn: the question now is the motion to close debate"]
-  expect pending(minutes) == ["“that we buy a red bus”", "“to close debate”"]
+  expect flags(among_five(minutes))
+    == ["3: Out of turn: the question now is the motion to close debate"]
+  expect pending(among_five(minutes)) == ["“that we buy a red bus”", "“to close debate”"]
 }
 
 test "a vote on a procedural motion that nobody moved settles nothing" {
   minutes = "The motion to close debate carried 3-2."
-  expect flags(minutes) == ["3: Out of turn: the question now is an ordinary motion"]
-  expect pending(minutes) == ["“that we buy a red bus”"]
+  expect flags(among_five(minutes)) == ["3: Out of turn: the question now is an ordinary motion"]
+  expect pending(among_five(minutes)) == ["“that we buy a red bus”"]
 }
 
 test "a tally and an outcome are one vote if both can mean the procedural motion" {
@@ -155,9 +135,9 @@ test "a tally and an outcome are one vote if both can mean the procedural motion
     ("On the motion to close debate, the vote was 3-2.", "The motion carried."),
   )
   closing = "Motion (Lee) carried 3–2 (3 needed)"
-  expect results("Lee moved to close debate. {tally} {outcome}") == [closing]
-  expect results("Lee moved to close debate. {outcome} {tally}") == [closing]
-  expect results("Lee moved to close debate. {tally} The main motion carried.")
+  expect results(among_five("Lee moved to close debate. {tally} {outcome}")) == [closing]
+  expect results(among_five("Lee moved to close debate. {outcome} {tally}")) == [closing]
+  expect results(among_five("Lee moved to close debate. {tally} The main motion carried."))
     == [closing, "Motion (Ruiz) carried without a count"]
 }
 
@@ -167,8 +147,8 @@ test "a motion is set aside with all that's on top of it, and none of that is se
     Chen moved to add "by May". Lee moved to strike "by". Okafor moved to close debate.
     Lee moved that the motion be postponed until March. Carried 3-2.
     """
-  expect results(minutes) == ["Motion (Lee) carried 3–2 (3 needed)"]
-  expect report(minutes) == """
+  expect results(among_five(minutes)) == ["Motion (Lee) carried 3–2 (3 needed)"]
+  expect report(among_five(minutes)) == """
     Decisions
     None.
 
@@ -191,22 +171,23 @@ test "amending a procedural motion changes its words, but not what it does" {
     Chen moved to substitute "to close debate". Carried 5-0.
     """
   expect panel(minutes).has("Target: “that we buy a red bus”")
-  expect report("{minutes} The motion to table carried.")
+  expect report(among_five("{minutes} The motion to table carried."))
     .ends_with("by “to close debate”, line 4\n")
-  expect flags("{minutes} The motion to {each("close debate", "defer")} carried.")
+  expect flags(among_five("{minutes} The motion to {each("close debate", "defer")} carried."))
     == ["4: Out of turn: the question now is the motion to table"]
 }
 
 test "a motion to set aside the amendment is flagged, takes its vote and does nothing" {
   minutes = `Chen moved to strike "red". Lee moved to table the amendment. Carried 5-0.`
-  expect flags(minutes) == ["3: Does nothing: a motion to table can't be aimed at “the amendment”"]
-  expect pending(minutes) == ["“that we buy a red bus”", "Strike “red”"]
+  expect flags(among_five(minutes))
+    == ["3: Does nothing: a motion to table can't be aimed at “the amendment”"]
+  expect pending(among_five(minutes)) == ["“that we buy a red bus”", "Strike “red”"]
 }
 
 test "a threshold for one verb is for no other" {
   rule = "Motions to table need two thirds."
-  expect pending("{rule} Lee moved to table. Vote: 3-2.") == ["“that we buy a red bus”"]
-  expect pending("{rule} Lee moved to defer. Vote: 3-2.").is_empty()
+  expect pending(among_five("{rule} Lee moved to table. Vote: 3-2.")) == ["“that we buy a red bus”"]
+  expect pending(among_five("{rule} Lee moved to defer. Vote: 3-2.")).is_empty()
 }
 
 test "what's out of turn or has nothing to table leaves the decision alone" {
@@ -218,7 +199,7 @@ test "what's out of turn or has nothing to table leaves the decision alone" {
     Motion: Patel moved that we walk. Lost 1-4.
     Berg moved to table. Carried 5-0.
     """
-  expect report(minutes) == """
+  expect report(among_five(minutes)) == """
     Decisions
 
     1. “that we buy a red bus”
@@ -242,7 +223,7 @@ test "what's set aside is listed with how that was done" {
     Berg moved that we buy a tram. The motion was deferred.
     Lee moved to defer the audit until May. Carried 5-0.
     """
-  expect report(minutes) == """
+  expect report(among_five(minutes)) == """
     Decisions
 
     1. “to defer the audit until May”
@@ -260,8 +241,8 @@ test "what's set aside is listed with how that was done" {
 test "“the motion was deferred” is out of turn unless an ordinary motion is innermost" {
   before = each(`Chen moved to strike "red".`, "Lee moved to defer the motion.")
   minutes = "{before} The motion {each("", "to defer ")}was {each("deferred", "referred")}."
-  expect flags(minutes) is [flag] and flag.starts_with("3: Out of turn")
-  expect pending(minutes) == pending(before)
+  expect flags(among_five(minutes)) is [flag] and flag.starts_with("3: Out of turn")
+  expect pending(among_five(minutes)) == pending(among_five(before))
 }
 
 const tram_tabled = "Berg moved that we buy a tram. Lee moved to table."
@@ -276,22 +257,26 @@ test "straight after a vote to set a motion aside, saying so only repeats it" {
     "postponed",
     "referred to Works",
   )
-  expect report("{tram_tabled} {vote} The motion was {said}.") == report("{tram_tabled} {vote}")
+  expect report(among_five("{tram_tabled} {vote} The motion was {said}."))
+    == report(among_five("{tram_tabled} {vote}"))
 }
 
 test "after any other sentence, it's said of the motion that's now innermost" {
   between = each("There was a pause.", "Lee left.", "The motion was tabled.")
   minutes = "{tram_tabled} Carried 3-2. {between}"
-  expect pending("{minutes} The motion was postponed.").is_empty()
-  expect report("{minutes} The motion was postponed.").ends_with("   postponed, line 3\n")
-  expect flags("{minutes} The motion was tabled.") is [flag] and flag.contains("Not understood")
+  expect pending(among_five("{minutes} The motion was postponed.")).is_empty()
+  expect report(among_five("{minutes} The motion was postponed."))
+    .ends_with("   postponed, line 3\n")
+  expect flags(among_five("{minutes} The motion was tabled.")) is [flag]
+    and flag.contains("Not understood")
 }
 
 test "a vote that set nothing aside isn't repeated" {
   vote =
     each("to table. Lost 2-3.", "to table the amendment. Carried.", "to close debate. Carried.")
-  expect flags("Lee moved {vote}\nThe motion was tabled.").any(flag => flag.starts_with("4:"))
-  expect pending("Lee moved {vote} The motion was deferred.").is_empty()
+  expect flags(among_five("Lee moved {vote}\nThe motion was tabled."))
+    .any(flag => flag.starts_with("4:"))
+  expect pending(among_five("Lee moved {vote} The motion was deferred.")).is_empty()
 }
 
 const tabled_and_resumed = """
@@ -306,9 +291,10 @@ const tabled_and_resumed = """
 
 test "a motion is resumed with its amendment, and isn't FLAGGED for business in between" {
   lines = tabled_and_resumed.lines()
-  expect pending(lines[..2].join("\n")).is_empty()
-  expect pending(lines[..5].join("\n")) == ["“that we buy a red bus”", "Replace “red” with “blue”"]
-  expect report(tabled_and_resumed) == """
+  expect pending(among_five(lines[..2].join("\n"))).is_empty()
+  expect pending(among_five(lines[..5].join("\n")))
+    == ["“that we buy a red bus”", "Replace “red” with “blue”"]
+  expect report(among_five(tabled_and_resumed)) == """
     Decisions
 
     1. “that we paint the hall”
@@ -325,11 +311,11 @@ test "a motion is resumed with its amendment, and isn't FLAGGED for business in 
 }
 
 test "correcting the vote to table leaves nothing to resume" {
-  var minutes = Document(red_bus + tabled_and_resumed)
+  var minutes = Document(bus_minutes(tabled_and_resumed, :five))
   minutes.apply(:move_to(minutes.text.cut_text("\nBerg moved").0.size))
   for _ in "carried 3-2.".chars { minutes.apply(:input(:key(:backspace, :plain))) }
   minutes.apply(:input(:paste("was lost 2-3.")))
-  expect decisions.report_text(minutes.review.value) == """
+  expect report(minutes.review.value) == """
     Decisions
 
     1. “that we paint the hall”
@@ -360,8 +346,8 @@ test "what's resumed goes on top of anything pending" {
     (`""`, []),
   )
   minutes = "{two_deferred} Lee moved that we walk. Chen moved to resume {aim}. Carried 5-0."
-  expect pending(minutes) == ["“that we walk”"] + resumed
-  expect flags(minutes).is_empty() != resumed.is_empty()
+  expect pending(among_five(minutes)) == ["“that we walk”"] + resumed
+  expect flags(among_five(minutes)).is_empty() != resumed.is_empty()
 }
 
 test "a motion that's resumed keeps its kind and its closed debate, under the rules at its vote" {
@@ -371,18 +357,18 @@ test "a motion that's resumed keeps its kind and its closed debate, under the ru
     Budget motions need 80%. Lee moved to resume the motion. Carried 5-0.
     Chen moved to strike "now". Withdrawn. Vote: 3-2.
     """
-  expect results(minutes).last() == "Motion (Berg) lost 3–2 (4 needed)"
-  expect flags(minutes) == ["6: Debate was closed on the question that this amends"]
+  expect results(among_five(minutes)).last() == "Motion (Berg) lost 3–2 (4 needed)"
+  expect flags(among_five(minutes)) == ["6: Debate was closed on the question that this amends"]
 }
 
 test "a motion to resume keeps its target, and does nothing if that has gone" {
   opening = "{two_deferred} Chen moved to resume the motion."
   walk = "Lee moved that we walk. The motion was deferred."
-  expect pending("{opening} {walk} Carried 5-0.") == ["“that we buy a tram”"]
+  expect pending(among_five("{opening} {walk} Carried 5-0.")) == ["“that we buy a tram”"]
 
   minutes = "{opening} Lee moved to resume \"tram\". Carried 5-0. Lost 0-5.\nCarried 5-0."
-  expect pending(minutes).is_empty()
-  expect flags(minutes) == ["4: Does nothing: a motion to resume has no target here"]
+  expect pending(among_five(minutes)).is_empty()
+  expect flags(among_five(minutes)) == ["4: Does nothing: a motion to resume has no target here"]
 }
 
 test "a flag on a motion to resume marks only its target" {
@@ -392,7 +378,7 @@ test "a flag on a motion to resume marks only its target" {
     Lee moved to resume "tram". Carried 5-0. Carried 5-0.
     Lee moved to resume "bus". Carried 5-0. Carried 5-0.
     """
-  expect decisions.adopted(Review(red_bus + minutes)).map(made => made.flagged_lines) == [[], [4]]
+  expect flagged_lines(among_five(minutes)) == [[], [4]]
 }
 
 test "a motion that's reconsidered can be amended, and its earlier decision leaves the list" {
@@ -403,7 +389,7 @@ test "a motion that's reconsidered can be amended, and its earlier decision leav
     Berg moved to strike "red". Carried 5-0. The motion carried 5-0.
     Okafor moved to reconsider "tram". Carried 3-2. The motion carried 3-2.
     """
-  expect report(minutes) == """
+  expect report(among_five(minutes)) == """
     Decisions
 
     1. “that we buy a bus”
@@ -413,7 +399,7 @@ test "a motion that's reconsidered can be amended, and its earlier decision leav
        Motion (Lee) carried 3–2 (3 needed), line 7
 
     """
-  expect report(minutes.lines()[..3].join("\n")) == """
+  expect report(among_five(minutes.lines()[..3].join("\n"))) == """
     Decisions
     None.
 
@@ -428,7 +414,7 @@ test "a motion that's reconsidered is open to amendment, though debate was close
     Lee moved to close debate. Carried 5-0. Lost 2-3.
     Chen moved to reconsider the motion. Carried 4-1. Berg moved to strike "red".
     """
-  expect flags(minutes).is_empty()
+  expect flags(among_five(minutes)).is_empty()
 }
 
 test "only an ordinary motion that was voted on can be reconsidered" {
@@ -439,8 +425,9 @@ test "only an ordinary motion that was voted on can be reconsidered" {
     `Lee moved to strike "red". Lost 1-4.`,
   )
   minutes = "{before} Chen moved to reconsider the motion. Carried 5-0."
-  expect flags(minutes) == ["3: Does nothing: a motion to reconsider has no target here"]
-  expect pending(minutes) == pending(before)
+  expect flags(among_five(minutes))
+    == ["3: Does nothing: a motion to reconsider has no target here"]
+  expect pending(among_five(minutes)) == pending(among_five(before))
 }
 
 test "a quotation has to single out the same motion at the vote" {
@@ -449,9 +436,9 @@ test "a quotation has to single out the same motion at the vote" {
     Lee moved that we sell a bus. Lost 1-4.
     Carried 5-0.
     """
-  expect flags(minutes)
+  expect flags(among_five(minutes))
     == ["5: Does nothing: a motion to reconsider has no single target with “bus” in it"]
-  expect pending(minutes).is_empty()
+  expect pending(among_five(minutes)).is_empty()
 }
 
 test "a decision stays FLAGGED for the time before it was reconsidered" {
@@ -461,7 +448,7 @@ test "a decision stays FLAGGED for the time before it was reconsidered" {
     Chen moved to reconsider the motion. Carried 6-0.
     Carried 5-0.
     """
-  expect decisions.adopted(Review(red_bus + minutes)).map(made => made.flagged_lines) == [[3, 5]]
+  expect flagged_lines(among_five(minutes)) == [[3, 5]]
 }
 
 test "a decision that's rescinded stays listed, and is marked" {
@@ -473,7 +460,7 @@ test "a decision that's rescinded stays listed, and is marked" {
     Berg moved to rescind the motion. Lost 1-4.
     """
   expect panel(minutes.trim_suffix(" Lost 1-4.")).has("Target: “that we buy a blue bus”")
-  expect report(minutes) == """
+  expect report(among_five(minutes)) == """
     Decisions
 
     1. “that we buy a red bus”
@@ -495,16 +482,17 @@ test "a decision that was rescinded is no longer a possible target" {
     Chen moved to rescind the motion. Carried 4-1.
     Berg moved to {each("rescind", "reconsider")} {each("the motion", `"bus"`)}.
     """
-  expect panel(minutes).has("Target: “that we buy a red bus”") and flags(minutes).is_empty()
+  expect panel(minutes).has("Target: “that we buy a red bus”")
+    and flags(among_five(minutes)).is_empty()
 }
 
 test "a motion that was lost can't be rescinded" {
-  expect flags("Lost 2-3. Chen moved to rescind the motion. Carried 5-0.")
+  expect flags(among_five("Lost 2-3. Chen moved to rescind the motion. Carried 5-0."))
     == ["3: Does nothing: a motion to rescind has no target here"]
 }
 
 test "a flag on a motion to rescind marks the decision, however that motion ends" {
   minutes = "Carried 3-2.\nPatel left.\nChen moved to rescind the motion.\nPatel left.\n"
     + each("Carried 5-0.\nPatel left.", "Lost 0-5.\nPatel left.", "")
-  expect decisions.adopted(Review(red_bus + minutes)).map(made => made.flagged_lines) == [[6]]
+  expect flagged_lines(among_five(minutes)) == [[6]]
 }

@@ -1,26 +1,23 @@
 // An outcome that repeats the numbers of the tally beside it.
-import ./decisions
-import ./helpers { Summary, after_bus, bus, summary }
+import ./helpers { Summary, after_amendment, after_bus, bus, report, results, summary }
 
-const amendment = `Chen moved to strike "red".`
 const amended = "“that we buy a bus”"
 const counts = "Ayes: 3\nNoes: 1\nAbstentions: 0"
 
 test "a tally and an outcome that repeats it settle only the amendment" {
   vote = each("{counts}\nCarried 3-1.", "Carried 3-1.\n{counts}")
-  expect summary(after_bus("{amendment}\n{vote}")) == Summary { pending: [amended] }
+  expect summary(after_amendment(vote)) == Summary { pending: [amended] }
 }
 
 test "another question, or other numbers, make two votes" {
   outcome = each("The motion carried 3-1.", "Carried 4-0.")
-  expect summary(after_bus("{amendment}\n{counts}\n{outcome}"))
-    == Summary { decided: [(amended, 7, [])] }
+  expect summary(after_amendment("{counts}\n{outcome}")) == Summary { decided: [(amended, 7, [])] }
 }
 
 test "the one vote is on the line of the last count" {
   minutes = after_bus("{counts}\nCarried 3-1.")
   expect summary(minutes) == Summary { decided: [(bus, 5, [])] }
-  expect decisions.report_text(minutes).contains("carried 3–1")
+  expect report(minutes).contains("carried 3–1")
 }
 
 type Few = Int where 0 <= it <= 2
@@ -32,9 +29,7 @@ fn Numbers.text(self) -> Text {
   "{@ayes}-{@noes}{@abstentions.map(count => "-{count}") else ""}"
 }
 
-fn questions_settled(votes: Str) -> Int {
-  after_bus("{amendment} {votes}").entries.count(entry => entry.effect.settlement is not none)
-}
+fn questions_settled(votes: Str) -> Int { results(after_amendment(votes)).size }
 
 test "it's one vote exactly when the outcome has no number that the tally lacks" (tally: Numbers) {
   said = Numbers {
@@ -76,5 +71,5 @@ test "a casting vote counts wherever it stands among them" {
     "Vote: 2-2. Carried 2-2. {casting}",
     "Carried 2-2. {casting} Ayes: 2. Noes: 2.",
   )
-  expect summary(after_bus("{amendment} {votes}")) == Summary { pending: [amended] }
+  expect summary(after_amendment(votes)) == Summary { pending: [amended] }
 }

@@ -1,12 +1,11 @@
 // A result that's written inside another sentence.
-import ./decisions
 import ./floor { Kind }
-import ./helpers { Summary, after_bus, bus, summary }
+import ./helpers { Summary, after_bus, bus, report, summary }
 
 const advice = "Not understood: give the result its own sentence"
 
 fn is_advised(lines: Str, line: Size) -> Bool {
-  decisions.report_text(after_bus(lines)).contains("Line {line}: {advice}")
+  report(after_bus(lines)).contains("Line {line}: {advice}")
 }
 
 test "a motion that holds a result is flagged, and is pending" {

@@ -1,6 +1,6 @@
 // Writes random counts among other sentences twice: a sentence for each count, and a sentence for
 // each tally. The grouping follows README.md, and calls none of the program's code.
-import ./describe
+import ./helpers { remarks, settled }
 import ./review { Review }
 
 table Side   | labels: Str {
@@ -76,20 +76,6 @@ fn Copies.close_tally(edit self) {
   @open.clear()
 }
 
-fn remarks(minutes: Str) -> List<Text> {
-  var said = List<Text>()
-  for entry in Review(minutes).entries {
-    if entry.effect.settlement is some(settled) {
-      words = describe.question(settled.question)
-      said.push("{entry.line}: {words} {describe.settlement(settled)}")
-    }
-
-    for flag in entry.effect.flags { said.push("{entry.line}: {flag}") }
-  }
-
-  said
-}
-
 const opening =
   `Present: Ana, Ben, Cy, Di, Ed. Ana moved that we go now. Ben moved to strike "now". `
 
@@ -107,12 +93,13 @@ test "a tally comes to the same in one sentence or several" (passages: List<Pass
   }
 
   copies.close_tally()
-  expect remarks(copies.apart) == remarks(copies.together)
+  (apart, together) = (Review(copies.apart), Review(copies.together))
+  expect remarks(apart) == remarks(together) and settled(apart) == settled(together)
 }
 
 test "a count is never passed over" (count: Count) {
-  expect remarks("{opening}{count.text()}{count.gap.text}") is [flag]
-    and flag.starts_with("0: Not understood: write a vote")
+  expect remarks(Review("{opening}{count.text()}{count.gap.text}")) is [flag]
+    and flag.starts_with("1: Not understood: write a vote")
 }
 
 test "a sentence with more or less than a label and a number isn't a count" {
@@ -128,10 +115,10 @@ test "a sentence with more or less than a label and a number isn't a count" {
     "Result: more buses for 2 routes",
     "The result of the survey was 9-2",
   )
-  expect remarks("{opening}{line}.").is_empty()
+  expect remarks(Review("{opening}{line}.")).is_empty()
 }
 
 test "“No-one” is a count only where it stands alone" {
-  expect remarks("{opening}Yes-four. No-one.") == remarks("{opening}Yes: 4. No: 1.")
-  expect remarks("{opening}No-one voted.").is_empty()
+  expect remarks(Review("{opening}Yes-four. No-one.")) == remarks(Review("{opening}Yes: 4. No: 1."))
+  expect remarks(Review("{opening}No-one voted.")).is_empty()
 }
