@@ -1,10 +1,5 @@
-import ./describe
+import ./helpers { after_amendment, flags, pending, remarks, results }
 import ./voting
-
-fn flags_of(minutes: Str) -> List<Text> {
-  Review(minutes).entries
-    .flat_map(entry => entry.effect.flags.map(flag => "{entry.line + 1}: {flag}"))
-}
 
 test "attendance follows the caret" {
   review = Review("Present: Ana, Ben.\r\nIt rained. Ben left. Ben returned.")
@@ -13,7 +8,7 @@ test "attendance follows the caret" {
 }
 
 test "a stranger is flagged, unless the line is a note" {
-  expect flags_of("Present: Ana\nThe auditor arrived.\nNote: Tea arrived. Pat left.")
+  expect flags(Review("Present: Ana\nThe auditor arrived.\nNote: Tea arrived. Pat left."))
     == ["2: “The auditor” isn't listed as a member"]
 }
 
@@ -25,14 +20,15 @@ test "correcting an earlier departure rechecks every later vote" {
     Ana moved that we meet at six. Vote: 2-1.
     Ana moved that we adjourn. Vote: 4-0.
     """
-  expect flags_of(minutes) == [
+  expect flags(Review(minutes)) == [
     "3: No quorum: 2 present, 3 needed",
     "4: Too many votes: 3 counted, but 2 present",
     "4: No quorum: 2 present, 3 needed",
     "5: Too many votes: 4 counted, but 2 present",
     "5: No quorum: 2 present, 3 needed",
   ]
-  expect flags_of(minutes.replace("Cy and ", "")) == ["5: Too many votes: 4 counted, but 3 present"]
+  expect flags(Review(minutes.replace("Cy and ", "")))
+    == ["5: Too many votes: 4 counted, but 3 present"]
 }
 
 test "each kind of question is held to its own threshold" {
@@ -45,7 +41,7 @@ test "each kind of question is held to its own threshold" {
     Ana moved a bugdet motion that we spend £5.
     Carried 3-2.
     """
-  expect flags_of(minutes) == [
+  expect flags(Review(minutes)) == [
     "4: Recorded as carried, but it needs 4 in favor",
     "6: No threshold is given for bugdet motions",
     "7: No threshold is given for bugdet motions",
@@ -55,19 +51,19 @@ test "each kind of question is held to its own threshold" {
 test "a motion's kind counts even if it's given before “moved”" {
   opening = "Present: Ana, Ben, Cy, Di, Ed. Budget motions need two thirds of those present.\n"
   moved = each("was moved by Ana", "was moved", "was then moved", "has been moved")
-  expect flags_of("{opening}A budget motion {moved} that we spend £9. Carried 3-2.")
+  expect flags(Review("{opening}A budget motion {moved} that we spend £9. Carried 3-2."))
     == ["2: Recorded as carried, but it needs 4 in favor"]
 
   ordinary = each("A motion", "The following motion", "After the budget debate, motion")
-  expect flags_of("{opening}{ordinary} {moved} that we wait. Carried 3-2.").is_empty()
-  expect flags_of("{opening}Ana opposed a budget motion and moved that we wait. Carried 3-2.")
+  expect flags(Review("{opening}{ordinary} {moved} that we wait. Carried 3-2.")).is_empty()
+  expect flags(Review("{opening}Ana opposed a budget motion and moved that we wait. Carried 3-2."))
     .is_empty()
 }
 
 test "a budget motion needs its own threshold, with or without an article" {
   opening = "Present: Ana, Ben, Cy, Di, Ed. Budget motions need two thirds of those present.\n"
   moved = each("Ana moved budget motion", "Budget motion moved by Ana", "Budget motion: Ana moved")
-  expect flags_of("{opening}{moved} that we spend £9. Carried 3-2.")
+  expect flags(Review("{opening}{moved} that we spend £9. Carried 3-2."))
     == ["2: Recorded as carried, but it needs 4 in favor"]
 }
 
@@ -78,47 +74,38 @@ test "wording whose end is a guess is flagged, until it's put in quotes" {
     "that we use the amt. agreed in May",
     "that we act as follows: 1. Buy a bus",
   )
-  expect flags_of("Present: Ana. Ana moved {text}.")[0].contains("where the wording ends")
-  expect flags_of("Present: Ana. Ana moved \"{text}\".").is_empty()
-}
-
-// Returns what's shown for these sentences, when an amendment is pending.
-fn remarks_on(votes: Str) -> List<Text> {
-  opening = `Present: Ana, Ben, Cy, Di, Ed. Ana moved that we go now. Ben moved to strike "now".`
-  Review("{opening} {votes}").entries.flat_map(entry => {
-    flags = entry.effect.flags.map(flag => "{flag}")
-    if entry.effect.settlement is some(settled) {
-      [describe.settlement(settled)] + flags
-    } else {
-      flags
-    }
-  })
+  expect flags(Review("Present: Ana. Ana moved {text}."))[0].contains("where the wording ends")
+  expect flags(Review("Present: Ana. Ana moved \"{text}\".")).is_empty()
 }
 
 test "tallies and outcomes are paired from the top, each once at most" {
-  amendment = "Amendment (Ben) carried 3–2 (3 needed)"
-  expect remarks_on("Vote: 3-2. Carried. Vote: 1-4.")
-    == [amendment, "Motion (Ana) lost 1–4 (3 needed)"]
-  expect remarks_on("Carried. Vote: 3-2. Lost.") == [amendment, "Motion (Ana) lost without a count"]
-  expect remarks_on("Vote: 3-2. The motion carried. Vote: 4-1.")
-    == [amendment, "Motion (Ana) carried 4–1 (3 needed)"]
+  amendment = "4: Amendment (Chen) carried 3–2 (3 needed)"
+  expect remarks(after_amendment("Vote: 3-2. Carried. Vote: 1-4.", :five))
+    == [amendment, "4: Motion (Ruiz) lost 1–4 (3 needed)"]
+  expect remarks(after_amendment("Carried. Vote: 3-2. Lost.", :five))
+    == [amendment, "4: Motion (Ruiz) lost without a count"]
+  expect remarks(after_amendment("Vote: 3-2. The motion carried. Vote: 4-1.", :five))
+    == [amendment, "4: Motion (Ruiz) carried 4–1 (3 needed)"]
 }
 
 test "a vote that was unanimous can have a tally too" {
   votes = each("Carried unanimously. Vote: 5-0.", "Vote: 5-0. Carried unanimously.")
-  expect remarks_on(votes) == ["Amendment (Ben) carried 5–0 (3 needed)"]
+  expect remarks(after_amendment(votes, :five)) == ["4: Amendment (Chen) carried 5–0 (3 needed)"]
 }
 
 test "any sentence parts a tally from an outcome" {
   between = each("There was a pause.", "Note: a pause.\n", "Quorum: 2.", "\n4.\n")
-  expect remarks_on("Vote: 3-2. {between} Carried.")
-    == ["Amendment (Ben) carried 3–2 (3 needed)", "Motion (Ana) carried without a count"]
+  minutes = after_amendment("Vote: 3-2. {between} Carried.", :five)
+  expect results(minutes)
+    == ["Amendment (Chen) carried 3–2 (3 needed)", "Motion (Ruiz) carried without a count"]
+  expect minutes.flag_count() == 0
 }
 
 test "a vote that's out of turn settles nothing by its second sentence" {
   votes =
     each("The motion carried. Vote: 3-2.", "On the motion, the vote was 3-2. The motion carried.")
-  expect remarks_on(votes) == ["Out of turn: the amendment has to be settled first"]
+  expect remarks(after_amendment(votes, :five))
+    == ["4: Out of turn: the amendment has to be settled first"]
 }
 
 table Defeat  | text: Str {
@@ -157,8 +144,7 @@ test "what was defeated by one number to another changes nothing" (
   expect minutes.entries.any(
     entry => entry.statement == :vote(:at_depth(1), :counted(tally, :lost, false))
   )
-  expect minutes.at_end.floor.questions.map(question => describe.question(question))
-    == ["“that we go now”"]
+  expect pending(minutes) == ["“that we go now”"]
   expect minutes.flag_count() == 0
 }
 
@@ -190,19 +176,20 @@ test "no part of a vote is passed over" {
     "* 9-2, carried.",
     "Carried 9:2.",
   )
-  expect flags_of("Present: Ana, Ben, Cy, Di, Ed. Ana moved that we go.\n{vote}") is [flag]
+  expect flags(Review("Present: Ana, Ben, Cy, Di, Ed. Ana moved that we go.\n{vote}")) is [flag]
     and flag.starts_with("2: Not understood: write a vote")
 }
 
 test "an outcome in an aside is checked against the tally" {
-  expect flags_of("Present: Ana, Ben. Ana moved that we go. Vote: 2 for, 0 against (motion lost).")
-    == ["1: Recorded as lost, but it has the 2 in favor that it needs"]
+  expect flags(
+    Review("Present: Ana, Ben. Ana moved that we go. Vote: 2 for, 0 against (motion lost).")
+  ) == ["1: Recorded as lost, but it has the 2 in favor that it needs"]
 }
 
 test "an amendment's end isn't passed over for the vote after it" {
   ending = each("was lost", "fell", "was withdrawn")
-  expect remarks_on("After the amendment {ending}, carried 5-0.") is [flag]
-    and flag.starts_with("Not understood: give the result its own sentence")
+  expect remarks(after_amendment("After the amendment {ending}, carried 5-0.", :five)) is [flag]
+    and flag.starts_with("4: Not understood: give the result its own sentence")
 }
 
 test "a stated threshold is applied or flagged" {
@@ -213,25 +200,28 @@ test "a stated threshold is applied or flagged" {
     ("Motions need a unanimous vote.", "2: Recorded as carried, but it needs 5 in favor"),
     ("Motions need a unanimous vote of the members.", "1: Not understood: write a threshold"),
   )
-  raised = flags_of("Present: Ana, Ben, Cy, Di, Ed. {rule}\nAna moved that we go. Carried 3-2.")
+  raised =
+    flags(Review("Present: Ana, Ben, Cy, Di, Ed. {rule}\nAna moved that we go. Carried 3-2."))
   expect raised is [only] and only.starts_with(flag)
 }
 
 test "a withdrawal hides no departure and no vote" {
   (first, flag) = each(
-    ("After Cy left,", "Not understood: give each arrival or departure"),
-    ("The motion carried 9-0 and", "Not understood: write a vote"),
+    ("After Lee left,", "4: Not understood: give each arrival or departure"),
+    ("The motion carried 9-0 and", "4: Not understood: write a vote"),
   )
-  expect remarks_on("{first} Ben withdrew his amendment.") is [only] and only.starts_with(flag)
+  expect remarks(after_amendment("{first} Chen withdrew her amendment.", :five)) is [only]
+    and only.starts_with(flag)
 }
 
 test "what's said of the motion isn't done to its amendment" {
   line = each(
-    `An amendment to the motion was moved by Cy to add "by bus".`,
+    `An amendment to the motion was moved by Lee to add "by bus".`,
     "The motion was deferred with its amendment.",
-    "4.2 On the motion to go now, the vote was 5-0.",
+    "4.2 On the motion to buy a bus, the vote was 5-0.",
   )
-  expect remarks_on(line) == ["Out of turn: the amendment has to be settled first"]
+  expect remarks(after_amendment(line, :five))
+    == ["4: Out of turn: the amendment has to be settled first"]
 }
 
 test "an aside or a second list adds nobody to those present" {
@@ -241,7 +231,7 @@ test "an aside or a second list adds nobody to those present" {
     "Ana Ruiz, Mei Chen; Absent: Tom Lee",
     "Ana R., Mei C. Absent: Tom L., Ida Berg",
   )
-  expect flags_of("Present: {list}.\nAna moved that we go. Carried 3-0.")
+  expect flags(Review("Present: {list}.\nAna moved that we go. Carried 3-0."))
     .any(flag => flag.starts_with("2: Too many votes"))
 }
 
@@ -251,7 +241,8 @@ test "a member who has gone isn't silently counted" {
     "Cy returned the keys and left.",
     "Cy left. Cy returned a call.",
   )
-  expect not flags_of("Present: Ana, Ben, Cy. {movement} Ana moved to go. Carried 3-0.").is_empty()
+  expect not flags(Review("Present: Ana, Ben, Cy. {movement} Ana moved to go. Carried 3-0."))
+    .is_empty()
 }
 
 test "“unanimous” adds only a flag, and only with votes on both sides" (ayes: Few, noes: Few) {
@@ -266,14 +257,14 @@ test "“unanimous” adds only a flag, and only with votes on both sides" (ayes
   vote = "Present: Ana, Ben, Cy. Ana moved that we go. {form}"
     .replace("#", "{ayes}")
     .replace("%", "{noes}")
-  raised = flags_of(vote.replace("_", each("unanimous", "unanimously")))
+  raised = flags(Review(vote.replace("_", each("unanimous", "unanimously"))))
   others = raised.filter(flag => not flag.starts_with("1: Called unanimous"))
-  expect others == flags_of(vote.replace("_", ""))
+  expect others == flags(Review(vote.replace("_", "")))
   expect raised.size - others.size == if ayes > 0 and noes > 0 { 1 } else { 0 }
 }
 
 test "a member who is listed again by part of their name is counted once" {
-  expect flags_of("Present: Ana Ruiz, Mei Chen, Ruiz.\nChen moved that we go. Carried 3-0.")
+  expect flags(Review("Present: Ana Ruiz, Mei Chen, Ruiz.\nChen moved that we go. Carried 3-0."))
     == ["1: Ana Ruiz is listed twice", "2: Too many votes: 3 counted, but 2 present"]
 }
 
@@ -288,10 +279,10 @@ test "“that we strike” is a motion, which is flagged if another question is 
   )
   opening = "Present: Ana, Ben. Ana moved that we buy a red bus."
   minutes = "{opening}\nBen moved {text}."
-  expect flags_of(minutes) is [flag] and flag.starts_with("2: Looks like an amendment")
+  expect flags(Review(minutes)) is [flag] and flag.starts_with("2: Looks like an amendment")
   expect Review("{minutes} Carried 2-0.").at_end.floor == Review(opening).at_end.floor
-  expect flags_of("{opening} Carried 2-0. Ben moved {text}.").is_empty()
-  expect flags_of("{opening} Ben moved “{text}”.").is_empty()
-  expect flags_of("{opening} Ben moved that we {each("add a stop", "amend the bylaws")}.")
+  expect flags(Review("{opening} Carried 2-0. Ben moved {text}.")).is_empty()
+  expect flags(Review("{opening} Ben moved “{text}”.")).is_empty()
+  expect flags(Review("{opening} Ben moved that we {each("add a stop", "amend the bylaws")}."))
     .is_empty()
 }
