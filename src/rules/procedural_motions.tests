@@ -1,8 +1,8 @@
 // Procedural motions, from the typed minutes to what's shown and printed.
-import ./briefing
-import ./document { Document }
-import ./helpers { after_bus, bus_minutes, flagged_lines, flags, pending, report, results }
-import ./review { Review }
+import ../briefing
+import ../document { Document }
+import ../helpers { after_bus, bus_minutes, flagged_lines, flags, pending, report, results }
+import ../review { Review }
 
 // Five members vote in all of these tests.
 fn among_five(lines: Str) -> Review { after_bus(lines, :five) }

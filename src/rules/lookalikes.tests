@@ -1,5 +1,5 @@
 // Ordinary motions that may have been meant as something else.
-import ./helpers { Summary, after_bus, after_roll_call, bus, flags, summary }
+import ../helpers { Summary, after_bus, after_roll_call, bus, flags, summary }
 
 test "a motion that looks like an amendment marks both decisions" {
   moved = each(

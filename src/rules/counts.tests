@@ -1,7 +1,7 @@
 // Writes random counts among other sentences twice: a sentence for each count, and a sentence for
 // each tally. The grouping follows README.md, and calls none of the program's code.
-import ./helpers { remarks, settled }
-import ./review { Review }
+import ../helpers { remarks, settled }
+import ../review { Review }
 
 table Side   | labels: Str {
   in_favor   | "For/Aye/AYES/Yes/Yeas/In favor/in favour/Votes for/Yes votes/Members in favor"

@@ -1,9 +1,9 @@
 // The chair's casting vote, from the typed minutes to what's shown and printed.
 import extra/tui
-import ./helpers { after_bus, remarks, report }
-import ./review { Review }
-import ./styles
-import ./voting
+import ../helpers { after_bus, remarks, report }
+import ../review { Review }
+import ../styles
+import ../voting
 
 const carried_on_line_3 = """
   Decisions

@@ -1,7 +1,7 @@
 // README.md says that some phrases are read as others are. Each is put in many sentences here, and
 // those in minutes, which have to come to the same whichever of the two is written.
-import ./helpers { pending, remarks }
-import ./review { Review }
+import ../helpers { pending, remarks }
+import ../review { Review }
 
 table Setting | text: Str {
   no_question | ""

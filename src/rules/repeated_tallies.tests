@@ -1,5 +1,5 @@
 // An outcome that repeats the numbers of the tally beside it.
-import ./helpers { Summary, after_amendment, after_bus, bus, report, results, summary }
+import ../helpers { Summary, after_amendment, after_bus, bus, report, results, summary }
 
 const amended = "“that we buy a bus”"
 const counts = "Ayes: 3\nNoes: 1\nAbstentions: 0"

@@ -1,6 +1,6 @@
 // A result that's written inside another sentence.
-import ./floor { Kind }
-import ./helpers { Summary, after_bus, bus, report, summary }
+import ../floor { Kind }
+import ../helpers { Summary, after_bus, bus, report, summary }
 
 const advice = "Not understood: give the result its own sentence"
 

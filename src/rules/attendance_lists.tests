@@ -1,6 +1,6 @@
 // Writes the attendance of a random committee in the ways that README.md allows. However the lists
 // are dressed, the roll has to hold the real people, and votes have to be checked against them.
-import ./review { Review }
+import ../review { Review }
 
 table Office  | text: Str {
   chair       | "Chair"

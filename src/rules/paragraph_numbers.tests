@@ -1,5 +1,5 @@
 // Minutes whose paragraphs are numbered.
-import ./helpers { Summary, after_amendment, after_bus, bus, report, summary }
+import ../helpers { Summary, after_amendment, after_bus, bus, report, summary }
 
 test "a vote in two numbered paragraphs settles only the amendment" {
   (tally, rest, motion) = each(

@@ -1,6 +1,6 @@
 // Arrivals and departures that are read only in part.
-import ./helpers { Summary, after_bus, bus, summary }
-import ./review { Review }
+import ../helpers { Summary, after_bus, bus, summary }
+import ../review { Review }
 
 fn absent(minutes: Review) -> List<Text> {
   minutes.at_end.roll.members.filter(member => not member.is_present).map(member => member.written)
