@@ -1,6 +1,8 @@
 // Writes the attendance of a random committee in the ways that README.md allows. However the lists
 // are dressed, the roll has to hold the real people, and votes have to be checked against them.
+import ../helpers { decided, flagged_lines, flags }
 import ../review { Review }
+import ../voting
 
 table Office  | text: Str {
   chair       | "Chair"
@@ -234,4 +236,36 @@ test "each time in a roll call is flagged, and its member still counts" (stays: 
   house = minutes.at_end.house()
   expect (house.present, house.members) == (if is_roll_call { stays.size } else { 0 }, stays.size)
   expect minutes.flag_count() == stays.count(stay => is_roll_call and stay.is_flagged)
+}
+
+test "a bullet, “N/A” and a time in parentheses don't hide who is there" {
+  minutes = Review("""
+    - Present: Ana Ruiz, Mei Chen, Tom Lee (until 8:15) and Ruiz.
+    Apologies: N/A
+    Lee left.
+    Ruiz moved that we buy a bus. Carried 2-0.
+    """)
+  expect minutes.at_end.house() == voting.House { present: 2, members: 3, quorum: 2 }
+  expect decided(minutes) == ["“that we buy a bus”"]
+  expect flagged_lines(minutes) == [[]]
+  expect flags(minutes) == [
+    "1: Ana Ruiz is listed twice",
+    "1: “(until 8:15)” changes no count: write the arrival or departure, as in “Lee left at 8.”",
+  ]
+}
+
+test "an aside or a second list adds nobody to those present" {
+  list = each(
+    "Ana (Annie) Ruiz, Mei Chen",
+    "Ana Ruiz (chair (acting), East), Mei Chen",
+    "Ana Ruiz, Mei Chen; Absent: Tom Lee",
+    "Ana R., Mei C. Absent: Tom L., Ida Berg",
+  )
+  expect flags(Review("Present: {list}.\nAna moved that we go. Carried 3-0."))
+    .any(flag => flag.starts_with("2: Too many votes"))
+}
+
+test "a member who is listed again by part of their name is counted once" {
+  expect flags(Review("Present: Ana Ruiz, Mei Chen, Ruiz.\nChen moved that we go. Carried 3-0."))
+    == ["1: Ana Ruiz is listed twice", "2: Too many votes: 3 counted, but 2 present"]
 }

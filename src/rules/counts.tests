@@ -1,6 +1,10 @@
-// Writes random counts among other sentences twice: a sentence for each count, and a sentence for
-// each tally. The grouping follows README.md, and calls none of the program's code.
-import ../helpers { remarks, settled }
+// A tally that's written as counts. Random ones are written among other sentences twice: a sentence
+// for each count, and a sentence for each tally. That grouping follows README.md, and calls none of
+// the program's code.
+import ../helpers {
+  after_amendment, after_bus, after_roll_call, bus_minutes, decided, flagged_lines, pending,
+  remarks, report, settled,
+}
 import ../review { Review }
 
 table Side   | labels: Str {
@@ -121,4 +125,111 @@ test "a sentence with more or less than a label and a number isn't a count" {
 test "“No-one” is a count only where it stands alone" {
   expect remarks(Review("{opening}Yes-four. No-one.")) == remarks(Review("{opening}Yes: 4. No: 1."))
   expect remarks(Review("{opening}No-one voted.")).is_empty()
+}
+
+test "a tally in a column is checked, at its last count" {
+  first = bus_minutes("Ayes: 4", :three)
+  minutes = Review("{first}\nNoes: 2\nMotion carried.")
+  expect minutes.meeting_at(first.size).floor.questions.size == 1
+  expect report(minutes) == """
+    Decisions
+
+    1. “that we buy a red bus”
+       Motion (Ruiz) carried 4–2 (4 needed), line 4
+       FLAGGED: see line 4
+
+    Flags
+    Line 4: Too many votes: 6 counted, but 3 present
+
+    """
+}
+
+test "an outcome is checked against the counts after it" {
+  minutes =
+    after_roll_call("Ruiz moved that we buy a bus.\nMotion carried. Noes: 2. Ayes: 1.", :three)
+  expect report(minutes) == """
+    Decisions
+    None.
+
+    Flags
+    Line 3: Recorded as carried, but it needs 2 in favor
+
+    """
+}
+
+test "counts with no outcome settle their question" {
+  minutes =
+    after_roll_call("Ruiz moved that we buy a bus. Ayes: 1. Noes: 2. Abstentions: 0.", :three)
+  expect report(minutes) == "Decisions\nNone.\n"
+}
+
+test "a second count of one kind begins the next tally" {
+  minutes = after_amendment("For: 3\nAgainst: 2\n\nFor: 4\nAgainst: none\nAbstentions: one", :five)
+  expect report(minutes) == """
+    Decisions
+
+    1. “that we buy a bus”
+       Motion (Ruiz) carried 4–0, 1 abstaining (3 needed), line 9
+
+    """
+}
+
+test "counts that lack a side are flagged once, and settle nothing" {
+  minutes = after_amendment("Ayes: 3\nAbstentions: 0\nThere was a pause.\nNoes: 2", :five)
+  advice = "write a vote as in “Vote: 5 for, 2 against, 1 abstention.” or “Carried 5-2.”"
+  expect report(minutes) == """
+    Decisions
+    None.
+
+    Still pending
+    Motion (Ruiz): “that we buy a red bus”
+    Amendment (Chen): Strike “red”
+
+    Flags
+    Line 5: Not understood: {advice}
+    Line 7: Not understood: {advice}
+
+    """
+}
+
+test "counts with bullets or voters' names aren't passed over" {
+  counts = each("- Ayes: 4\n- Noes: 1", "Ayes: 4,\nNoes: 1 (Lee)")
+  minutes = after_roll_call("Ruiz moved that we buy a bus.\n{counts}\nCarried.", :three)
+  expect flagged_lines(minutes) == [[3, 4]]
+}
+
+test "a result, and counts with no colon, are checked as any tally is" {
+  minutes = after_bus(
+    """
+      Result: 9-2
+      Carried.
+      Lee moved that we paint it.
+      Ayes 2
+      Noes - 0
+      One member abstained.
+      Carried.
+      """,
+    :three,
+  )
+  expect report(minutes) == """
+    Decisions
+
+    1. “that we buy a red bus”
+       Motion (Ruiz) carried 9–2 (6 needed), line 3
+       FLAGGED: see line 3
+
+    2. “that we paint it”
+       Motion (Lee) carried 2–0, 1 abstaining (2 needed), line 8
+
+    Flags
+    Line 3: Too many votes: 11 counted, but 3 present
+
+    """
+}
+
+test "“No abstentions” doesn't part a tally from its outcome" {
+  minutes = after_amendment("Ayes 3\nNoes 2\nNo abstentions.\nCarried.", :five)
+  expect decided(minutes).is_empty() and minutes.flag_count() == 0
+  expect pending(minutes) == ["“that we buy a bus”"]
+    and report(minutes).contains("pending\nMotion (Ruiz): ")
 }

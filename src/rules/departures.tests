@@ -1,5 +1,5 @@
-// Arrivals and departures that are read only in part.
-import ../helpers { Summary, after_bus, bus, summary }
+// Arrivals and departures.
+import ../helpers { Summary, after_bus, bus, flags, summary }
 import ../review { Review }
 
 fn absent(minutes: Review) -> List<Text> {
@@ -95,4 +95,22 @@ test "whatever is called a room or a chamber is flagged, unless it's the meeting
   minutes = with_everyone(is_departure, "Ana {verb} the {name}{each("", " at 8", " angrily")}.")
   expect minutes.flag_count() == 1
   expect minutes.at_end.roll.members[0].is_present == is_departure
+}
+
+test "a member who leaves isn't counted, and one who was excused is flagged" {
+  minutes = after_bus("Lee leaves.\nChen {each("was excused", "exited")}.\nCarried 3-0.", :three)
+  expect flags(minutes) == [
+    "4: Not understood: give each arrival or departure its own sentence, as in “Lee left at 8.”",
+    "5: Too many votes: 3 counted, but 2 present",
+  ]
+}
+
+test "a member who has gone isn't silently counted" {
+  movement = each(
+    "Cy left the council chamber at 8.",
+    "Cy returned the keys and left.",
+    "Cy left. Cy returned a call.",
+  )
+  expect not flags(Review("Present: Ana, Ben, Cy. {movement} Ana moved to go. Carried 3-0."))
+    .is_empty()
 }

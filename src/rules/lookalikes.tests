@@ -1,5 +1,6 @@
 // Ordinary motions that may have been meant as something else.
 import ../helpers { Summary, after_bus, after_roll_call, bus, flags, summary }
+import ../review { Review }
 
 test "a motion that looks like an amendment marks both decisions" {
   moved = each(
@@ -112,4 +113,23 @@ test "no long motion sets another aside unless it names it" (choices: List<u8>) 
     flagged: [],
     decided: summary(minutes).decided.map(made => (made.0, made.1, [])),
   }
+}
+
+test "“that we strike” is a motion, which is flagged if another question is pending" {
+  text = "that we " + each(
+    `strike "red"`,
+    `add the words "by May"`,
+    `change "red" to "blue"`,
+    `delete 'red'`,
+    `amend the motion by striking "red"`,
+    `amend by striking "red"`,
+  )
+  opening = "Present: Ana, Ben. Ana moved that we buy a red bus."
+  minutes = "{opening}\nBen moved {text}."
+  expect flags(Review(minutes)) is [flag] and flag.starts_with("2: Looks like an amendment")
+  expect Review("{minutes} Carried 2-0.").at_end.floor == Review(opening).at_end.floor
+  expect flags(Review("{opening} Carried 2-0. Ben moved {text}.")).is_empty()
+  expect flags(Review("{opening} Ben moved “{text}”.")).is_empty()
+  expect flags(Review("{opening} Ben moved that we {each("add a stop", "amend the bylaws")}."))
+    .is_empty()
 }

@@ -1,6 +1,6 @@
 // A result that's written inside another sentence.
 import ../floor { Kind }
-import ../helpers { Summary, after_bus, bus, report, summary }
+import ../helpers { Summary, after_amendment, after_bus, bus, remarks, report, summary }
 
 const advice = "Not understood: give the result its own sentence"
 
@@ -251,4 +251,10 @@ test "an opening or brackets with no other result leave a vote as it is" {
     "Vote: 3 for, 1 against (motion carried).",
   )
   expect summary(after_bus(line)) == Summary { decided: [(bus, 3, [])] }
+}
+
+test "an amendment's end isn't passed over for the vote after it" {
+  ending = each("was lost", "fell", "was withdrawn")
+  expect remarks(after_amendment("After the amendment {ending}, carried 5-0.", :five)) is [flag]
+    and flag.starts_with("4: Not understood: give the result its own sentence")
 }
