@@ -74,3 +74,46 @@ test "--decisions prints them, and its exit code says whether anything is flagge
   io.save("minutes.txt", "Present: Ana. Ana moved to adjourn. Carried {tally}.")
   expect main() == exit_code and Stdout.out.starts_with("Decisions\n\n1. “to adjourn”\n")
 }
+
+const trams = """
+  Quorum: 3. Motions need two thirds of those present.
+  Present: Ana Ruiz, Mei Chen, Tom Lee and Ida Berg.
+  Ruiz moved that we buy a bus.
+  Chen moved to amend by replacing "a bus" with "two red trams".
+  Lee moved to amend the amendment by striking "red". Carried 3-1.
+  Berg left at 8:15.
+  The amendment carried 2-1.
+  The motion carried: 3 for, 1 against.
+
+  """
+
+const trams_printed = """
+  Decisions
+
+  1. “that we buy two trams”
+     Motion (Ruiz) carried 3–1 (2 needed), line 8
+     FLAGGED: see line 8
+
+  Flags
+  Line 8: Too many votes: 4 counted, but 3 present
+
+  """
+
+test "README.md's example is flagged" {
+  Env.arguments = ["--decisions", "minutes.txt"]
+  io.save("minutes.txt", trams)
+  expect main() == 1 and Stdout.out == trams_printed
+}
+
+test "without its departure, README.md's example isn't flagged" {
+  Env.arguments = ["--decisions", "minutes.txt"]
+  io.save("minutes.txt", trams.replace("Berg left at 8:15.\n", ""))
+  expect main() == 0
+  expect Stdout.out == """
+    Decisions
+
+    1. “that we buy two trams”
+       Motion (Ruiz) carried 3–1 (3 needed), line 7
+
+    """
+}

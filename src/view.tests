@@ -2,6 +2,7 @@
 import io
 import system { FakeDisk, FakeLog }
 import extra/tui
+import ./helpers
 
 with Fs, Disk, FileInfo, FileControl = FakeDisk.new(), Log = FakeLog.new()
 
@@ -11,6 +12,9 @@ const home = "\x1b[H"
 const end = "\x1b[F"
 const page_up = "\x1b[5~"
 const ctrl_home = "\x1b[1;5H"
+const ctrl_end = "\x1b[1;5F"
+const ctrl_k = "\x0b"
+const ctrl_y = "\x19"
 const f1 = "\x1bOP"
 const f2 = "\x1bOQ"
 const f3 = "\x1bOR"
@@ -21,7 +25,11 @@ type Desk { app: App, session: ui.Session }
 
 fn Desk.new(minutes: Str, size: (Int, Int) = (120, 30)) -> Desk {
   io.save("minutes.txt", minutes)
-  Desk { app: App.open("minutes.txt"), session: ui.Session.new(size) }
+  Desk.at("minutes.txt", size)
+}
+
+fn Desk.at(path: Path, size: (Int, Int) = (120, 30)) -> Desk {
+  Desk { app: App.open(path), session: ui.Session.new(size) }
 }
 
 fn Desk.press(edit self, keys: Str) -> ignorable tui.Frame {
@@ -319,4 +327,19 @@ test "a casting vote is shown under its tally, and rechecked after a departure" 
   frame = desk.press("{"\x7f".repeat("Lee left.\n".size)}{f2}")
   expect shows_in_order(frame, ["0 flags", "1. “that we buy a red bus”", "{result}, line 3"])
   expect not frame.text().contains("FLAGGED")
+}
+
+test "a departure that's cut from above a vote and put back below it no longer flags it" {
+  var desk = Desk.at("new.txt")
+  expect desk.press("").text().contains("Begin with “Present: Ana Ruiz, …”")
+
+  typed = helpers.bus_minutes("Lee left.\nCarried 3-1.").replace("\n", "\r")
+  expect desk.press(typed).text().contains("1 flag ")
+  expect shows_in_order(desk.press("{up}{home}{ctrl_k}"), [
+    "0 flags",
+    "4 of 4 present, quorum 3",
+    "NOW: Motion (Ruiz)",
+  ])
+  expect shows_in_order(desk.press("{ctrl_end}\r{ctrl_y}"), ["0 flags", "3 of 4 present, quorum 3"])
+  expect desk.app.document.text.lines()[4] == "Lee left."
 }

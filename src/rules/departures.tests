@@ -1,5 +1,5 @@
 // Arrivals and departures.
-import ../helpers { Summary, after_bus, bus, flags, summary }
+import ../helpers { Summary, after_bus, bus, flags, report, summary }
 import ../review { Review }
 
 fn absent(minutes: Review) -> List<Text> {
@@ -113,4 +113,43 @@ test "a member who has gone isn't silently counted" {
   )
   expect not flags(Review("Present: Ana, Ben, Cy. {movement} Ana moved to go. Carried 3-0."))
     .is_empty()
+}
+
+test "a member who is named in the opening of a departure is flagged too" {
+  expect report(after_bus("After Chen spoke, Lee left.\nCarried 3-0.")) == """
+    Decisions
+
+    1. “that we buy a red bus”
+       Motion (Ruiz) carried 3–0 (2 needed), line 4
+       FLAGGED: see line 3
+
+    Flags
+    Line 3: “Chen” is named but isn't moved: give each arrival or departure its own sentence
+
+    """
+}
+
+test "arriving or leaving twice is flagged" {
+  expect flags(after_bus("Lee arrived.\nLee left.\nLee left."))
+    == ["3: Tom Lee is already present", "5: Tom Lee isn't present"]
+}
+
+test "a name that fits two members is flagged, and moves neither" {
+  minutes = Review("""
+    Members present: Ana Ruiz, Ben Ruiz, Mei Chen.
+    Members absent: Tom Lee, Ida Berg.
+    Motions need 60 percent of all members.
+    Ruiz left.
+    Chen moved that we walk. Carried 3-0.
+    """)
+  expect report(minutes) == """
+    Decisions
+
+    1. “that we walk”
+       Motion (Chen) carried 3–0 (3 needed), line 5
+
+    Flags
+    Line 4: “Ruiz” could be more than one member
+
+    """
 }

@@ -1,5 +1,5 @@
 // A question that ends without a vote.
-import ../helpers { after_amendment, after_bus, remarks, report }
+import ../helpers { Summary, after_amendment, after_bus, remarks, report, summary }
 
 test "an amendment that failed or was dropped leaves the next vote to the motion" {
   minutes = after_bus(
@@ -42,4 +42,9 @@ test "a withdrawal hides no departure and no vote" {
   )
   expect remarks(after_amendment("{first} Chen withdrew her amendment.", :five)) is [only]
     and only.starts_with(flag)
+}
+
+test "a motion that's reconsidered and then withdrawn leaves no decision" {
+  lines = "Carried 3-1.\nLee moved to reconsider. Carried 3-1.\nThe motion was withdrawn."
+  expect summary(after_bus(lines)) == Summary {}
 }

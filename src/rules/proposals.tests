@@ -90,3 +90,23 @@ test "what's said of the motion isn't done to its amendment" {
   expect remarks(after_amendment(line, :five))
     == ["4: Out of turn: the amendment has to be settled first"]
 }
+
+test "amendments stack to any depth, and one that can't be read takes its place" {
+  minutes = after_bus("""
+    Chen moved to add "by early next May".
+    Lee moved to replace "early next" with "late next".
+    Okafor moved to strike "late".
+    Ruiz moved to strike the last word.
+    """)
+  expect flags(minutes) is [flag] and flag.starts_with("6: Not understood")
+  expect report(minutes).contains("""
+    Still pending
+    Motion (Ruiz): “that we buy a red bus”
+    Amendment (Chen): Add “by early next May” at the end
+    Amendment to the amendment (Lee): Replace “early next” with “late next”
+    Amendment at depth 3 (Okafor): Strike “late”
+    Amendment at depth 4 (Ruiz): Void, so it can change nothing: “to strike the last word”
+
+    Flags
+    """)
+}

@@ -1,5 +1,5 @@
 // An outcome that repeats the numbers of the tally beside it.
-import ../helpers { Summary, after_amendment, after_bus, bus, report, results, summary }
+import ../helpers { Summary, after_amendment, after_bus, bus, remarks, report, results, summary }
 
 const amended = "“that we buy a bus”"
 const counts = "Ayes: 3\nNoes: 1\nAbstentions: 0"
@@ -72,4 +72,16 @@ test "a casting vote counts wherever it stands among them" {
     "Carried 2-2. {casting} Ayes: 2. Noes: 2.",
   )
   expect summary(after_amendment(votes)) == Summary { pending: [amended] }
+}
+
+test "“Lost 3-1” gives the votes in favor first, so it doesn't repeat one for and three against" {
+  numbered = "4) Ayes: 1\n5) Noes: 3"
+  expect remarks(after_amendment("{numbered}\n6) Lost 3-1.")) == [
+    "5: Amendment (Chen) lost 1–3 (3 needed)",
+    "6: Motion (Ruiz) carried 3–1 (3 needed)",
+    "6: Recorded as lost, but it has the 3 in favor that it needs",
+  ]
+  expect summary(after_amendment("{numbered}\n6) Lost 3-1."))
+    == Summary { decided: [(bus, 6, [6])], flagged: [6] }
+  expect summary(after_amendment("{numbered}\n6) Lost 1-3.")) == Summary { pending: [bus] }
 }
