@@ -7,9 +7,12 @@ import ./people
 import ./preambles
 import ./questions
 
-pub const nouns = vocabulary("amendment sub-amendment subamendment")
+pub const amendment_nouns = vocabulary("amendment sub-amendment subamendment")
 const linking_words = vocabulary("that be further amend by :")
-const fillers = vocabulary("out the word words figure and , : at end in its their place instead")
+
+// What can stand between an amending verb and its quotations.
+const action_fillers =
+  vocabulary("out the word words figure and , : at end in its their place instead")
 
 // The forms of "amend" and of the verbs below, other than those that `base_verb` knows.
 const other_forms = vocabulary(
@@ -39,7 +42,7 @@ pub fn is_amendment(body: Span) -> Bool {
     }
     "we" => acts_on_quoted_words(body.from(1))
       or (body.key(1) == "amend" and questions.starts_with_question(body.from(2)))
-    else => nouns.has(body.key(0))
+    else => amendment_nouns.has(body.key(0))
   }
 }
 
@@ -58,7 +61,7 @@ pub fn resembles_amendment(body: Span) -> Bool {
 fn acts_on_quoted_words(phrase: Span) -> Bool {
   if base_verb(phrase.key(0)) is none { return false }
 
-  at = phrase.size() - phrase.from(1).skip(fillers).size()
+  at = phrase.size() - phrase.from(1).skip(action_fillers).size()
   phrase.quoted(at) is not none or (phrase.key(at) is "'" | "‘" and phrase.key(at - 1) != "the")
 }
 
@@ -92,7 +95,7 @@ fn target(head: Span) -> Naming? {
 // Reads "the motion" from the words before "moved" in "An amendment to the motion was moved".
 pub fn target_in_subject(subject: Span) -> Naming? {
   words = people.without_lead_in(subject).skip(preambles.articles)
-  if nouns.has(words.key(0)) { target(words) } else { none }
+  if amendment_nouns.has(words.key(0)) { target(words) } else { none }
 }
 
 fn read_action(phrase: Span) -> (Action, List<Word>)? {
@@ -101,7 +104,7 @@ fn read_action(phrase: Span) -> (Action, List<Word>)? {
     if phrase.quoted(at) is some(inside) {
       shape.push("_")
       quotations.push(wording.split(inside))
-    } else if not fillers.has(phrase.key(at)) {
+    } else if not action_fillers.has(phrase.key(at)) {
       shape.push(base_verb(phrase.key(at)) else phrase.key(at))
     }
   }

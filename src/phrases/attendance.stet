@@ -11,8 +11,13 @@ const places = vocabulary("meeting room chamber hall building call session")
 const prepositions = vocabulary("to from in with of")
 const noun_ends = vocabulary("as but following having just on prior so until whilst without")
 const doubtful_verbs = vocabulary("excused exited")
-const auxiliaries = vocabulary("was were is are been")
-const determiners = vocabulary("the a an his her their its it this that item")
+
+// These make "excused" passive. Several members can be excused, so the plurals are here.
+const before_excused = vocabulary("was were is are been")
+
+// These begin what someone left or returned to. "Its" and "item" are here for "left its report" and
+// "returned to item 4", which are prose.
+const object_openers = vocabulary("the a an his her their its it this that item")
 
 const circumstances = vocabulary(
   ", ; ( - – — at about around early late before after during for and again briefly shortly"
@@ -80,10 +85,10 @@ fn times_in(list: Span) -> List<Text> {
 
 // Whether these words say that someone came or went, or may have.
 pub fn has_movement(words: Span) -> Bool {
-  find_verb(words) is not none or not maybe_gone(words).is_empty()
+  find_movement(words) is not none or not maybe_gone(words).is_empty()
 }
 
-fn find_verb(sentence: Span) -> (Size, Movement)? {
+fn find_movement(sentence: Span) -> (Size, Movement)? {
   for at in 0..sentence.size() {
     if movement(sentence.key(at), sentence.key(at + 1)) is some(found) { return (at, found) }
   }
@@ -112,18 +117,19 @@ fn maybe_gone(sentence: Span) -> List<Text> {
   }
 
   subject = people.without_adverbs(sentence.before(verb))
-  is_passive = auxiliaries.has(subject.last_key()) and subject.key(subject.size() - 2) != "having"
+  is_passive =
+    before_excused.has(subject.last_key()) and subject.key(subject.size() - 2) != "having"
   if is_passive { people.subjects(subject.before(subject.size() - 1)) } else { [] }
 }
 
 fn read_plain_movement(sentence: Span) -> Statement? {
-  (verb, direction) = try find_verb(sentence)
+  (verb, direction) = try find_movement(sentence)
   names = people.subjects(sentence.before(verb))
   if names.is_empty() { return none }
 
   rest = sentence.from(verb + if sentence.key(verb) is "came" | "stepped" { 2 } else { 1 })
   object = rest.skip(prepositions)
-  noun = noun_phrase(object.skip(determiners))
+  noun = noun_phrase(object.skip(object_openers))
   is_the_room = object.key(0) != "a"
     and places.has(noun.key(0))
     and noun.skip(places).tokens.all(adverb => adverb.key.ends_with("ly"))
@@ -133,7 +139,7 @@ fn read_plain_movement(sentence: Span) -> Statement? {
     or is_the_room
     or (direction is :left and rest.key(0) == "to")
 
-  if find_verb(rest) is not none { return :unclear(:movement) }
+  if find_movement(rest) is not none { return :unclear(:movement) }
   if is_about_the_room {
     return :movement(direction, names, other_words(sentence, names))
   }
@@ -168,14 +174,14 @@ fn may_be_name(sentence: Span, at: Size) -> Bool {
   key = sentence.key(at)
   is_common = phrase_ends.has(key) or sentence.key(at - 1) is "the" | "a"
   not is_initials(key)
-    and not determiners.has(key)
+    and not object_openers.has(key)
     and (is_capitalized(sentence.from(at).written()) or not is_common)
 }
 
 // "Ruiz left the report with the clerk" and "Chen returned to the budget" are ordinary prose.
 fn is_prose(after_verb: Span) -> Bool {
   object = after_verb.skip(prepositions)
-  determiners.has(object.key(0))
+  object_openers.has(object.key(0))
     and not object.up_to(phrase_ends).tokens.any(token => resembles_place(token.key))
     and after_verb.key(0) != "of"
 }

@@ -23,7 +23,7 @@ pub fn read_casting_vote(sentence: Span) -> Statement? {
   }
 
   (favors, name) = try side(try predicate.from(2).after("casting vote"))
-  if not name.is_empty() and not is_name(name) { return none }
+  if not name.is_empty() and not is_question_name(name) { return none }
   :casting_vote(CastingVote { favors, about: naming(name) })
 }
 
@@ -37,7 +37,7 @@ fn side(words: Span) -> (Outcome, Span)? {
 }
 
 // True of "the motion to table" and "it", but not of "the motion to buy a bus" or "her".
-fn is_name(words: Span) -> Bool {
+fn is_question_name(words: Span) -> Bool {
   words.skip(naming_words).is_empty()
     and (naming(words) is not none or words.last_key() is "it" | "question" | "proposal")
 }

@@ -5,13 +5,13 @@ import ../meeting { Proposal, Statement }
 import ../procedure { Procedure }
 import ../sentences { Span, is_capitalized, vocabulary }
 import ../wording
-import ./amendments
+import ./amendments { amendment_nouns }
 import ./attendance
 import ./numbers
 import ./people
-import ./preambles { articles, nouns }
+import ./preambles { articles, motion_nouns }
 import ./procedures
-import ./questions
+import ./questions { question_nouns }
 import ./results
 import ./seconders
 import ./votes
@@ -33,7 +33,7 @@ pub fn read_proposal(sentence: Span) -> Statement? {
   if is_other_sense(subject, preamble, body) { return none }
   if loose_verbs.has(sentence.key(verb)) and not is_formal(preamble, body) { return none }
 
-  other_words = if amendments.nouns.has(body.key(0)) {
+  other_words = if amendment_nouns.has(body.key(0)) {
     none
   } else {
     preambles.find_other_words(preamble)
@@ -42,11 +42,15 @@ pub fn read_proposal(sentence: Span) -> Statement? {
   moved = rest.from(other_words else body_start)
   has_result = results.is_in_proposal(sentence, verb + 1 + body_start)
   var proposal = if amendments.is_amendment(body) {
-    read_amendment(moved, has_result)
+    read_moved_amendment(moved, has_result)
   } else {
     kind = preambles.kind(preamble) else preambles.kind_in_subject(subject)
     motion = read_motion(kind?.normalized() else "", moved, has_clear_start: other_words is none)
-    if is_said_of_amendment(subject, motion) { read_amendment(moved, has_result) } else { motion }
+    if is_said_of_amendment(subject, motion) {
+      read_moved_amendment(moved, has_result)
+    } else {
+      motion
+    }
   }
 
   proposal.about = proposal.about else amendments.target_in_subject(subject)
@@ -57,7 +61,7 @@ pub fn read_proposal(sentence: Span) -> Statement? {
 }
 
 // One that holds a result may have been lost already, so it mustn't change any wording.
-fn read_amendment(moved: Span, has_result: Bool) -> Proposal {
+fn read_moved_amendment(moved: Span, has_result: Bool) -> Proposal {
   words = seconders.without_endings(moved.without_stop())
   if has_result { return amendments.void_amendment(words) }
 
@@ -73,7 +77,7 @@ fn is_said_of_amendment(subject: Span, motion: Proposal) -> Bool {
 
   may_follow = follows_result or motion.kind is :procedural(_) or motion.resembles_setting_aside
   words = if may_follow { people.without_lead_in(subject) } else { subject }
-  words.find(amendments.nouns) is not none
+  words.find(amendment_nouns) is not none
 }
 
 fn find_verb(words: Span) -> Size? { words.find(verbs) else words.find(loose_verbs) }
@@ -95,7 +99,7 @@ fn find_body(after_verb: Span) -> Size? {
     if token.kind is :quotation
         or (token.key == "we" and at == start)
         or body_openers.has(token.key)
-        or amendments.nouns.has(token.key)
+        or amendment_nouns.has(token.key)
         or is_previous_question(after_verb.from(at)) {
       return at
     }
@@ -116,7 +120,7 @@ pub fn read_near_miss(sentence: Span) -> Statement? {
   is_passive = find_verb(words) is some(verb) and people.is_passive(words.before(verb))
   if is_passive and is_previous_question(words) { return :unclear(:proposal) }
 
-  noun = try words.find(questions.nouns)
+  noun = try words.find(question_nouns)
   opening = words.before(noun)
   is_labeled = noun <= 1 and words.key(noun + 1) == "by" and words.has(":")
   is_made = opening.find(making_verbs) is not none
@@ -127,7 +131,7 @@ pub fn read_near_miss(sentence: Span) -> Statement? {
 
 // Tells a motion from "Discussion moved to parking" and "The stop was moved to Elm Street".
 fn is_other_sense(subject: Span, preamble: Span, body: Span) -> Bool {
-  if preamble.find(nouns) is not none or amendments.nouns.has(body.key(0)) { return false }
+  if preamble.find(motion_nouns) is not none or amendment_nouns.has(body.key(0)) { return false }
 
   credits = preamble.skip(articles)
   if body.is_empty() or not (credits.is_empty() or credit_openers.has(credits.key(0))) {
@@ -144,7 +148,7 @@ fn is_other_sense(subject: Span, preamble: Span, body: Span) -> Bool {
 
 fn is_no_mover(subject: Span) -> Bool {
   things_that_move_on.has(subject.last_key())
-    or (people.is_passive(subject) and not subject.has("it") and subject.find(nouns) is none)
+    or (people.is_passive(subject) and not subject.has("it") and subject.find(motion_nouns) is none)
     or (not subject.is_empty()
       and not people.is_passive(subject)
       and people.subjects(subject).is_empty())
@@ -175,7 +179,7 @@ fn is_formal(preamble: Span, body: Span) -> Bool {
   }
 
   articles.has(preamble.key(0))
-    and (preamble.find(nouns) is not none or amendments.is_amendment(body))
+    and (preamble.find(motion_nouns) is not none or amendments.is_amendment(body))
 }
 
 fn mover(subject: Span, preamble: Span) -> Text? {

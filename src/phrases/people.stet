@@ -7,7 +7,10 @@ const separators = vocabulary(", ; and &")
 const closing_parenthesis = vocabulary(")")
 const times_and_bullets = vocabulary("at about then later am pm a.m p.m . , ) [ ] - – — * •")
 const item_marks = vocabulary(". ( ) [ ] - – — * •")
-const adverbs = vocabulary("then also later both all has have had briefly formally")
+
+// What can come between a name and its verb, as in "Lee has then left" and "Lee and Chen both
+// left".
+const after_name = vocabulary("then also later both all has have had briefly formally")
 
 const clause_openers =
   vocabulary("after before during following having on when while with in as who")
@@ -110,7 +113,7 @@ pub fn without_lead_in(sentence: Span) -> Span {
 
 // Returns "Lee" from "Lee has then".
 pub fn without_adverbs(before_verb: Span) -> Span {
-  last = before_verb.tokens.find_last_where(token => not adverbs.has(token.key))
+  last = before_verb.tokens.find_last_where(token => not after_name.has(token.key))
   before_verb.before(last.map(at => at + 1) else 0)
 }
 
@@ -186,7 +189,7 @@ pub fn is_thing(subject: Span) -> Bool {
 }
 
 pub fn is_passive(subject: Span) -> Bool {
-  subject.tokens.last_where(token => not adverbs.has(token.key)) is some(last)
+  subject.tokens.last_where(token => not after_name.has(token.key)) is some(last)
     and last.key is "was" | "were" | "is" | "be" | "been"
 }
 

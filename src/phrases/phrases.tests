@@ -39,3 +39,11 @@ test "a count with more around it is flagged" (numbering: Numbering, number: u8)
     expect statement(line) == :unclear(:vote)
   }
 }
+
+test "a word that one reader's list has isn't read by another's" {
+  expect statement("Lee and Chen were excused.") == :unclear(:movement)
+  expect statement("The motion has been withdrawn.") == :unclear(:withdrawal)
+  expect statement("The recommendation carried 3-1.") == :unclear(:vote)
+  expect statement("Her motions need two thirds.") != statement("All motions need two thirds.")
+  expect helpers.proposal("Lee moved to table a motion.").kind == :motion("")
+}

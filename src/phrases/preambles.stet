@@ -3,27 +3,36 @@ import ../sentences { Span, vocabulary }
 import ./numbers
 import ./people
 
-pub const nouns = vocabulary("motion resolution recommendation recommendations")
+// What a mover calls an ordinary motion. A recommendation can be moved, but a vote can't name one,
+// so `question_nouns` lacks it.
+pub const motion_nouns = vocabulary("motion resolution recommendation recommendations")
+
+// What comes before a motion's kind, as in "as a budget motion" and "the following motion".
 pub const articles = vocabulary("as a an the this another his her their following main ordinary")
 
 // These describe a motion, but name no kind of one.
 pub const adjectives = vocabulary("substantive further second new")
 const before_kind = articles.union(adjectives)
 
-const auxiliaries = vocabulary("was is has had been then also now later duly formally")
+// What can come between a motion and its verb, as in "A budget motion was then duly moved".
+const before_moved = vocabulary("was is has had been then also now later duly formally")
+
 const clause_marks = vocabulary(", ; : ( ) - – —")
 const credits = vocabulary("by moved moves proposed second seconds seconded seconding")
 
-const links = vocabulary(
+// These join the mover, the seconder and the kind, and are no part of the wording.
+const credit_links = vocabulary(
   ", ; : - – — & / and as it was which duly follows reading resolved stating unanimously"
 )
 
 const number_signs = vocabulary("no number . #")
-const negations = vocabulary("no not never")
+
+// "Not" in "seconded by Chen not (to buy)" is wording, and never a name in lower case.
+const wording_negations = vocabulary("no not never")
 
 // Returns "budget" from "as a budget motion" or ", budget motion".
 pub fn kind(words: Span) -> Span? {
-  noun = try words.find(nouns)
+  noun = try words.find(motion_nouns)
   before_noun = words.before(noun)
   if before_noun.find(articles) is none and is_recommendation(words.key(noun)) { return none }
   before_noun.after_last(articles).after_last(clause_marks).skip(adjectives)
@@ -34,13 +43,13 @@ pub fn kind(words: Span) -> Span? {
 // and neither do the headings "Item 4 motion" and "Notice of motion".
 pub fn kind_in_subject(subject: Span) -> Span? {
   words = people.without_lead_in(subject)
-  noun = try words.tokens.find_last_where(token => nouns.has(token.key))
+  noun = try words.tokens.find_last_where(token => motion_nouns.has(token.key))
   clause = words.before(noun + 1).after_last(clause_marks)
   if clause.size() == 3 and clause.key(0) is "item" | "notice" { return none }
 
   rest = words.from(noun + 1)
   stands_alone = clause_marks.has(rest.key(0)) and clause.skip(articles).find(articles) is none
-  if stands_alone or rest.skip(auxiliaries).is_empty() { kind(clause) } else { none }
+  if stands_alone or rest.skip(before_moved).is_empty() { kind(clause) } else { none }
 }
 
 fn is_recommendation(key: Str) -> Bool { key is "recommendation" | "recommendations" }
@@ -48,7 +57,7 @@ fn is_recommendation(key: Str) -> Bool { key is "recommendation" | "recommendati
 // Finds the first words that give neither the kind, the mover nor the seconder. They may be part of
 // the wording, as in "a motion not (to buy a bus)".
 pub fn find_other_words(preamble: Span) -> Size? {
-  noun = preamble.find(nouns) else 0
+  noun = preamble.find(motion_nouns) else 0
   kind_start = noun - (kind(preamble)?.size() else 0)
   var start: Size = 0
   for at in 0..=preamble.size() {
@@ -67,7 +76,7 @@ pub fn find_other_words(preamble: Span) -> Size? {
 fn is_set_word(preamble: Span, at: Size) -> Bool {
   key = preamble.key(at)
   is_in_number = key is "-" and numbers.starts_with_digit(preamble.key(at + 1))
-  nouns.has(key) or credits.has(key) or (links.has(key) and not is_in_number)
+  motion_nouns.has(key) or credits.has(key) or (credit_links.has(key) and not is_in_number)
 }
 
 // Whether the words from `start` to `end` are only an article, a motion's number or its authors.
@@ -75,12 +84,13 @@ fn is_formality(preamble: Span, start: Size, end: Size) -> Bool {
   words = preamble.before(end).from(start)
   (previous, next) = (preamble.key(start - 1), preamble.key(end))
   if words.skip(before_kind).without_stop().is_empty() { return true }
-  if nouns.has(previous) and words.skip(number_signs).tokens.all(token => is_figure(token.key)) {
+  if motion_nouns.has(previous)
+      and words.skip(number_signs).tokens.all(token => is_figure(token.key)) {
     return true
   }
 
   if is_recommendation(next) { return words.normalized() is "staff" | "officer" }
-  if words.find(negations) is not none { return false }
+  if words.find(wording_negations) is not none { return false }
   if previous is "by" | "second" | "seconded" or credits.has(next) {
     return people.names_only_people(words)
   }

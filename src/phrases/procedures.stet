@@ -2,10 +2,12 @@
 import ../procedure { Aim, Procedure, Verb }
 import ../sentences { Span, tokenize, vocabulary }
 import ../wording
-import ./amendments
+import ./amendments { amendment_nouns }
 import ./questions
 
-const determiners = vocabulary("the this his her their main original substantive")
+// What can come before the "motion" that a procedural motion is aimed at. "A" isn't here, since "to
+// table a motion" is aimed at nothing that's pending.
+const before_target = vocabulary("the this his her their main original substantive")
 
 // With no target, "until the next meeting" is as much as can follow a verb that sets aside.
 const max_words_without_target = 4
@@ -95,12 +97,12 @@ fn whole_name(words: Span) -> Aim? {
 
 // Reads "the main motion" or "the amendment to the motion", and returns what follows it.
 fn leading_name(words: Span) -> (Aim, Span)? {
-  name = words.skip(determiners)
+  name = words.skip(before_target)
   if name.key(0) is "motion" | "resolution" {
     return (:the_motion, name.from(1).after("as amended") else name.from(1))
   }
 
-  if not amendments.nouns.has(name.key(0)) { return none }
+  if not amendment_nouns.has(name.key(0)) { return none }
 
   var rest = name.from(1)
   while rest.after("to the amendment") is some(later) { rest = later }

@@ -10,7 +10,8 @@ pub const naming_words = vocabulary(
     + " amendment sub-amendment subamendment to as amended ,"
 ).union(verb_keys)
 
-pub const nouns = vocabulary("motion resolution amendment sub-amendment subamendment")
+// Each of these names a question of a known degree. "Question" and "proposal" could be any.
+pub const question_nouns = vocabulary("motion resolution amendment sub-amendment subamendment")
 
 const verb_keys = Set.of(Verb.all.map(verb => key_of(verb)))
 
@@ -57,7 +58,7 @@ pub fn naming(words: Span) -> Naming? {
   if degree > 0 { return :at_depth(degree) }
   if marked_verb(words) is some((verb, _)) { return :motion_to(verb) }
 
-  adjective = name.key(name.up_to(nouns).size() - 1)
+  adjective = name.key(name.up_to(question_nouns).size() - 1)
   if adjective is "main" | "original" | "substantive" { :main_motion } else { :at_depth(0) }
 }
 
@@ -74,7 +75,7 @@ pub fn named_degree(words: Span) -> Size? {
 
 // True of "The amendment carried and the motion carried".
 pub fn names_two(words: Span) -> Bool {
-  from_noun = words.from(words.find(nouns) else words.size())
+  from_noun = words.from(words.find(question_nouns) else words.size())
   later = naming(from_noun.skip(naming_words)) else return false
   first = leading_naming(from_noun) else return true
   if first is :motion_to(_) or later is :motion_to(_) {

@@ -3,19 +3,32 @@
 import ../sentences { Span, vocabulary }
 import ./casting_votes
 import ./numbers
-import ./questions
+import ./questions { question_nouns }
 import ./votes
 
 // Each of these begins a clause.
-const breaks = vocabulary(", ; : - – — ( [ and but which though although yet after because since")
+const clause_breaks =
+  vocabulary(", ; : - – — ( [ and but which though although yet after because since")
+
 const openers = vocabulary("as when once with on upon following so however whereupon the")
 
+// A result that's found here is only flagged, so this takes any tense. `before_reason` in
+// withdrawals.stet is narrower, since what it reads ends a question.
 const auxiliaries = vocabulary("was were is has had been being having")
+
 const adverbs = vocabulary("not then later also therefore")
-const negations = vocabulary("no not never nobody no-one without lack want")
+
+// These come before the word in "nobody seconded it" and "for want of a seconder".
+const lack_of_seconder = vocabulary("no not never nobody no-one without lack want")
+
 const pronouns = vocabulary("it that this they both")
-const determiners = vocabulary("the a an his her their this that")
-const voters = vocabulary("members committee council all vote")
+
+// What can begin the object in "rejected an amendment" and "withdrew her motion".
+const before_object = vocabulary("the a an his her their this that")
+
+// Who or what can decide a question, as in "the council agreed" and "the vote failed".
+const deciders = vocabulary("members committee council all vote")
+
 const talk = vocabulary("debate debating discussion discussing")
 const endings = vocabulary("withdrawn withdrew lapsed died deferred postponed")
 
@@ -26,14 +39,14 @@ const actions = vocabulary(
 )
 
 // What can follow "lost" in "lost on a show of hands", but not in "lost property".
-const manners =
+const after_result_verb =
   vocabulary("by on in with without after following for to until as when at nem and but")
 
 // Looks everywhere but in the first clause of the wording, which says what's moved.
 pub fn is_in_proposal(sentence: Span, wording_start: Size) -> Bool {
   wording = sentence.from(wording_start)
   is_in(sentence.before(wording_start))
-    or is_in(wording.from(wording.up_to(breaks).size()), wording.has("be"))
+    or is_in(wording.from(wording.up_to(clause_breaks).size()), wording.has("be"))
     or sentence.brackets().any(inside => is_in(inside))
 }
 
@@ -51,9 +64,9 @@ pub fn is_beside_vote(words: Span) -> Bool {
 // False of "a debate on the casting vote" and "On the motion to abolish the casting vote".
 fn gives_casting_vote(words: Span) -> Bool {
   at = casting_votes.find_mention(words) else return false
-  clause = words.before(at).after_last(breaks)
+  clause = words.before(at).after_last(clause_breaks)
   clause.find(talk) is none
-    and not (clause.key(0) == "on" and clause.find(questions.nouns) is not none)
+    and not (clause.key(0) == "on" and clause.find(question_nouns) is not none)
 }
 
 // A word that may give a result, with what's around it. `before` goes back to where its clause
@@ -65,13 +78,14 @@ fn says_how_question_ended(words: Span, has_be: Bool) -> Bool {
   var clause: Size = 0, is_named = false
   for at in 0..words.size() {
     key = words.key(at)
-    if breaks.has(key) { clause = at + 1 }
+    if clause_breaks.has(key) { clause = at + 1 }
 
     // A name can go on past "and", as in "The motion to buy a tram and a boat was lost".
-    is_named = is_question(key) or (is_named and (key == "and" or not breaks.has(key)))
+    is_named =
+      is_any_question_noun(key) or (is_named and (key == "and" or not clause_breaks.has(key)))
     if clause > at { continue }
 
-    is_set_off = words.key(clause - 1) == "and" and breaks.has(words.key(clause - 2))
+    is_set_off = words.key(clause - 1) == "and" and clause_breaks.has(words.key(clause - 2))
     link = if is_set_off { "," } else { words.key(clause - 1) }
     place = Place { link, before: words.before(at).from(clause), key, after: words.from(at + 1) }
     if place.is_result_by_itself()
@@ -87,10 +101,10 @@ fn says_how_question_ended(words: Span, has_be: Bool) -> Bool {
 fn Place.is_result_by_itself(self) -> Bool {
   match @key {
     "unseconded" => true
-    "seconded" | "seconder" => @before.find(negations) is not none
-    "second" => @before.find(negations) is not none and can_follow_verb(@after)
+    "seconded" | "seconder" => @before.find(lack_of_seconder) is not none
+    "second" => @before.find(lack_of_seconder) is not none and can_follow_verb(@after)
     "ruled" => @after.normalized().contains("out of order")
-    else => actions.has(@key) and starts_with_question(@after.after("of") else @after)
+    else => actions.has(@key) and starts_with_object(@after.after("of") else @after)
   }
 }
 
@@ -108,10 +122,11 @@ fn Place.is_result_verb(self) -> Bool {
 fn Place.is_said_of_question(self, is_named: Bool, has_be: Bool) -> Bool {
   end = @before.tokens.find_last_where(token => not is_helper(token.key)).map(at => at + 1) else 0
   if @before.key(end - 1) is "be" | "as" { return false }
-  if starts_with_question(@after) or @is_counted() { return true }
+  if starts_with_object(@after) or @is_counted() { return true }
 
   subject = @before.before(end).skip(openers)
-  if is_question(subject.last_key()) or (subject.size() == 1 and pronouns.has(subject.key(0))) {
+  if is_any_question_noun(subject.last_key())
+      or (subject.size() == 1 and pronouns.has(subject.key(0))) {
     return true
   }
 
@@ -120,7 +135,7 @@ fn Place.is_said_of_question(self, is_named: Bool, has_be: Bool) -> Bool {
   is_date = @key is "approved" | "adopted" | "agreed" and @after.key(0) == "in"
   if not has_auxiliary and (is_date or not can_follow_verb(@after)) { return false }
   if subject.is_empty() { return has_auxiliary or not (has_be and @is_in_list()) }
-  is_named or @link == "which" or voters.has(subject.last_key()) or @key is "carried" | "defeated"
+  is_named or @link == "which" or deciders.has(subject.last_key()) or @key is "carried" | "defeated"
 }
 
 // True of "approved 3-1", "approved by 3 votes to 1" and "unanimously approved".
@@ -141,19 +156,23 @@ fn is_helper(key: Str) -> Bool {
   auxiliaries.has(key) or adverbs.has(key) or key.ends_with("ly")
 }
 
-fn is_question(key: Str) -> Bool { questions.nouns.has(key) or key is "question" | "proposal" }
+// Unlike `question_nouns`, this needn't tell which question is meant.
+fn is_any_question_noun(key: Str) -> Bool {
+  question_nouns.has(key) or key is "question" | "proposal"
+}
 
-// True of "it", "the motion" and "Chen's amendment", but not of "with the motion".
-fn starts_with_question(words: Span) -> Bool {
-  name = words.skip(determiners)
+// Whether a question is the object of the verb before these words. True of "it", "the motion" and
+// "Chen's amendment", but not of "with the motion".
+fn starts_with_object(words: Span) -> Bool {
+  name = words.skip(before_object)
   words.key(0) == "it"
     or (words.key(0) is "that" | "this" and can_follow_verb(words.from(1)))
     or name.key(0) == "vote"
-    or is_question(name.key(0))
-    or is_question(name.key(1))
+    or is_any_question_noun(name.key(0))
+    or is_any_question_noun(name.key(1))
 }
 
 fn can_follow_verb(words: Span) -> Bool {
   next = words.tokens.first() else return true
-  next.kind is :mark or manners.has(next.key) or is_helper(next.key)
+  next.kind is :mark or after_result_verb.has(next.key) or is_helper(next.key)
 }

@@ -3,8 +3,12 @@ import ../sentences { Span, is_initials, vocabulary }
 import ./people
 import ./votes
 
-const links = vocabulary("and , ; ( [")
-const breaks = vocabulary("and , ; .")
+// Each of these can begin a seconder's ending.
+const ending_links = vocabulary("and , ; ( [")
+
+// Where a seconder's name may really have ended. Only here is a full stop a break, since one that
+// was taken for an initial's may end the sentence.
+const name_breaks = vocabulary("and , ; .")
 
 table closing_bracket(link: Str) -> Str? {
   "("  => ")"
@@ -22,7 +26,7 @@ pub fn without_endings(body: Span) -> Span {
 fn ending_start(body: Span) -> Size? {
   verb = try last_verb(body)
   link = try people.without_suffix(body.before(verb)).tokens
-    .find_last_where(token => links.has(token.key))
+    .find_last_where(token => ending_links.has(token.key))
   var clause = body
   if closing_bracket(body.key(link)) is some(bracket) {
     if body.last_key() != bracket { return none }
@@ -61,7 +65,7 @@ fn is_active_clause(subject: Span, predicate: Span) -> Bool {
 
   object = predicate.from(1)
   if subject.key(0) == "which" { return is_name(subject.from(1)) and object.is_empty() }
-  is_name(subject) and (object.is_empty() or is_question(object))
+  is_name(subject) and (object.is_empty() or is_what_was_moved(object))
 }
 
 // True of "was seconded by Chen", "which was seconded by Chen" and "it was seconded by Chen".
@@ -69,14 +73,15 @@ fn is_passive_clause(subject: Span, predicate: Span) -> Bool {
   if subject.last_key() != "was" or not says_seconded_by(predicate) { return false }
 
   (question, name) = (subject.before(subject.size() - 1), predicate.from(2))
-  (question.is_empty() or question.normalized() == "which" or is_question(question))
+  (question.is_empty() or question.normalized() == "which" or is_what_was_moved(question))
     and is_name(name)
     and not hides_vote(name)
 }
 
 fn says_seconded_by(words: Span) -> Bool { words.key(0) == "seconded" and words.key(1) == "by" }
 
-fn is_question(words: Span) -> Bool {
+// An ending is dropped from the wording, so only these exact words will do.
+fn is_what_was_moved(words: Span) -> Bool {
   words.normalized() is "it" | "this" | "the motion" | "the amendment"
 }
 
@@ -84,7 +89,7 @@ fn is_name(words: Span) -> Bool { people.is_capitalized_name(people.without_suff
 
 // "Chen and CARRIED" looks like two names, and "Mei C. Carried" like one.
 fn hides_vote(name: Span) -> Bool {
-  at = name.tokens.find_last_where(token => breaks.has(token.key)) else return false
+  at = name.tokens.find_last_where(token => name_breaks.has(token.key)) else return false
   votes.resembles_vote(name.from(at + 1))
 }
 
@@ -101,7 +106,7 @@ pub fn may_be_in(words: Span) -> Bool {
 // seconded it", what was dropped as the seconder's initial may have been the end of the wording.
 pub fn may_have_lost_label(words: Span, ending: Span) -> Bool {
   verb = ending.tokens.find_where(token => token.key == "seconded") else return false
-  clause = ending.before(verb + 1).skip(breaks)
+  clause = ending.before(verb + 1).skip(name_breaks)
   clause.key(0) is not "which" | "(" | "["
     and clause.may_be_two_sentences()
     and (is_initials(words.last_key()) or not is_initials(clause.key(0)))

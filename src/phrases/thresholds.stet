@@ -8,13 +8,19 @@ import ./people
 import ./preambles
 import ./procedures
 
-const articles = vocabulary("the a an all any other ordinary main")
-const before_kind = articles.union(preambles.adjectives)
-const nouns = vocabulary("motion motions amendment amendments")
+// These begin a rule without naming a kind. A rule is for many motions, so "all", "any" and "other"
+// are here, and `preambles.articles` such as "this" and "her" aren't.
+const rule_openers = vocabulary("the a an all any other ordinary main")
+
+const before_rule_kind = rule_openers.union(preambles.adjectives)
+
+// Only the plurals make a rule. The singulars are here so that "This motion needs…" is flagged.
+const rule_subjects = vocabulary("motion motions amendment amendments")
+
 const needs = vocabulary("need needs require requires :")
 const verb_openers = needs.union(vocabulary("shall must"))
 const quorum_verbs = vocabulary(": = is was shall be")
-const fillers = vocabulary("the a an all those at least simple vote whole")
+const amount_fillers = vocabulary("the a an all those at least simple vote whole")
 const share_words = vocabulary("majority supermajority half unanimity unanimous consensus")
 const never_in_a_kind = vocabulary("that amendments motions resolutions , ; : . ( ) – —")
 
@@ -37,7 +43,7 @@ table base(words: Str) -> Base? {
 }
 
 pub fn read_quorum(sentence: Span) -> Statement? {
-  words = people.without_numbering(sentence).skip(articles)
+  words = people.without_numbering(sentence).skip(rule_openers)
   if words.key(0) != "quorum" { return none }
 
   is_in_full = words.normalized().starts_with("quorum for this committee is ")
@@ -60,7 +66,7 @@ pub fn read_threshold(sentence: Span) -> Statement? {
 
   // "This motion needs…" mustn't be taken as a rule for every motion after it.
   opening = people.without_numbering(sentence.before(noun))
-  kind = opening.skip(before_kind)
+  kind = opening.skip(before_rule_kind)
   purpose = sentence.before(verb).from(noun + 1)
   match (sentence.key(noun), threshold(amount)) {
     ("motions", some(stated)) if not purpose.is_empty() => match purpose_verb(purpose) {
@@ -69,7 +75,8 @@ pub fn read_threshold(sentence: Span) -> Statement? {
       else => :unclear(:threshold)
     }
     ("motions", some(stated)) if could_be_kind(kind) => :rule(:motions(kind.normalized(), stated))
-    ("amendments", some(stated)) if opening.skip(articles).is_empty() => :rule(:amendments(stated))
+    ("amendments", some(stated)) if opening.skip(rule_openers).is_empty() =>
+      :rule(:amendments(stated))
     else => :unclear(:threshold)
   }
 }
@@ -77,9 +84,9 @@ pub fn read_threshold(sentence: Span) -> Statement? {
 // Returns where "motions" or the like is, and where "need", or what stands for it, begins and ends.
 fn find_noun_and_verb(sentence: Span) -> (Size, Size, Size)? {
   for noun in 0..sentence.size() {
-    if not nouns.has(sentence.key(noun)) { continue }
+    if not rule_subjects.has(sentence.key(noun)) { continue }
 
-    at = sentence.size() - after_subject(sentence.from(noun)).size()
+    at = sentence.size() - after_rule_subject(sentence.from(noun)).size()
     if needs.has(sentence.key(at)) { return (noun, at, at + 1) }
     if (sentence.key(at), sentence.key(at + 1)) is ("shall", "require") | ("must", "have") {
       return (noun, at, at + 2)
@@ -90,7 +97,7 @@ fn find_noun_and_verb(sentence: Span) -> (Size, Size, Size)? {
 }
 
 // Drops the noun, and any purpose. All of "motions to table or defer" goes, so that it's flagged.
-fn after_subject(words: Span) -> Span {
+fn after_rule_subject(words: Span) -> Span {
   match (words.key(0), purpose_verb(words.from(1))) {
     ("motions", some((_, rest))) => rest.from(rest.find(verb_openers) else 0)
     ("motion", some((_, rest))) => rest
@@ -102,13 +109,17 @@ fn purpose_verb(words: Span) -> (Verb, Span)? { procedures.leading_verb(try word
 
 // A rule for "Ruiz said that" motions would look recognized, and never apply.
 fn could_be_kind(words: Span) -> Bool {
-  (words.find(articles) else words.find(never_in_a_kind)) is none
+  (words.find(rule_openers) else words.find(never_in_a_kind)) is none
     and words.key(0) is not "and" | "or"
 }
 
 // Turns "at least two-thirds of the members" into "two thirds of members".
 fn plain(words: Span) -> Text {
-  words.normalized().replace("-", " ").words().filter(word => not fillers.has(word)).join(" ")
+  words.normalized()
+    .replace("-", " ")
+    .words()
+    .filter(word => not amount_fillers.has(word))
+    .join(" ")
 }
 
 fn has_quantity(amount: Str) -> Bool {

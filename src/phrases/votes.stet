@@ -31,14 +31,15 @@ const before_outcome = vocabulary("was is has been then duly not as amended ,")
 // What a label can have besides its column, as in "In favor" and "Votes against".
 const label_fillers = vocabulary("in votes voted voting members")
 
-const fillers = vocabulary(
+const vote_fillers = vocabulary(
   "was were is then therefore duly declared put being taken result on by of with in and , ; : ( )"
     + " show hands voice roll call committee members at am pm a.m p.m"
 )
 
-// These fillers can say how a question was decided and by whom, but not what was decided.
-const manners = vocabulary("put show voice call")
-const voters = vocabulary("committee members")
+// These fillers can say how a question was decided and by whom, but not what was decided. Each
+// is in `vote_fillers` too, since a sentence with any other word is no vote at all.
+const voting_methods = vocabulary("put show voice call")
+const whole_meeting = vocabulary("committee members")
 const phrase_breaks = vocabulary("on by with in at and , ; : ( ) - – —")
 
 table outcome(key: Str) -> Outcome? {
@@ -217,7 +218,7 @@ fn can_be_in_tally(key: Str) -> Bool {
     or is_label_word(key)
     or vote_words.has(key)
     or dashes.has(key)
-    or fillers.has(key)
+    or vote_fillers.has(key)
 }
 
 fn Reading.new(words: Span) -> Reading {
@@ -246,7 +247,9 @@ fn Reading.new(words: Span) -> Reading {
   reading
 }
 
-fn is_filler(key: Str) -> Bool { fillers.has(key) or naming_words.has(key) or is_time(key) }
+fn is_filler(key: Str) -> Bool {
+  vote_fillers.has(key) or naming_words.has(key) or is_time(key)
+}
 
 fn has_colon_in_figures(key: Str) -> Bool { numbers.starts_with_digit(key) and key.has(':') }
 
@@ -330,8 +333,11 @@ fn is_only_talk(words: Span, verb: Size) -> Bool {
   subject = words.before(verb).after_last(phrase_breaks)
   rest = words.from(verb + 1)
   object = rest.up_to(phrase_breaks)
-  (subject.find(manners) is not none and named_degree(subject) is none and not subject.has("it"))
-    or (object.find(manners) else object.find(voters) else object.find(vote_words)) is not none
+  (subject.find(voting_methods) is not none
+      and named_degree(subject) is none
+      and not subject.has("it"))
+    or (object.find(voting_methods) else object.find(whole_meeting) else object.find(vote_words))
+      is not none
     or (words.key(verb), rest.key(0)) == ("agreed", "with")
 }
 

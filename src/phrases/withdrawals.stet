@@ -5,10 +5,12 @@ import ./attendance
 import ./numbers
 import ./people
 import ./procedures
-import ./questions { named_degree, naming_words }
+import ./questions { named_degree, naming_words, question_nouns }
 import ./votes
 
-const auxiliaries = vocabulary("was is then")
+// Only these plain forms end a question. Another, such as "has been withdrawn", is flagged.
+const before_reason = vocabulary("was is then")
+
 const dropping_verbs = vocabulary("withdrew ruled")
 const vague_verbs = vocabulary("tabled lapsed")
 const before_vague_verb = vocabulary("was is has had been then therefore also , as amended")
@@ -44,7 +46,7 @@ pub fn read_dropped(sentence: Span) -> Statement? {
 
   // Only a motion can be set aside. An amendment that's deferred is gone.
   if about.degree() == 0
-      and procedures.set_aside_by(after_subject(words).key(0)) is some(verb)
+      and procedures.set_aside_by(after_question(words).key(0)) is some(verb)
       and stated is :deferred {
     :deferral(Deferral { about, verb })
   } else {
@@ -93,13 +95,13 @@ pub fn read_near_miss(sentence: Span) -> Statement? {
 // True of "Chen's amendment" and "the question", but not of "the report on the motion".
 fn ends_with_question(subject: Span) -> Bool {
   if subject.last_key() is "question" | "proposal" { return subject.skip(naming_words).is_empty() }
-  questions.nouns.has(subject.last_key()) and subject.key(subject.size() - 3) is not "on" | "about"
+  question_nouns.has(subject.last_key()) and subject.key(subject.size() - 3) is not "on" | "about"
 }
 
 // True of "The motion to buy a bus", but not of "The motion concerns a permit that".
 fn describes_question(subject: Span) -> Bool {
   name = subject.before(subject.size() - subject.skip(naming_words).size())
-  noun = name.tokens.find_last_where(token => questions.nouns.has(token.key)) else return false
+  noun = name.tokens.find_last_where(token => question_nouns.has(token.key)) else return false
   description_openers.has(subject.from(noun + 1).skip(before_vague_verb).key(0))
 }
 
@@ -109,7 +111,7 @@ fn resembles_dropping(words: Span) -> Bool {
       ("be" | "not", "withdrawn") => false
       (_, "withdrawn") | ("not", "seconded") | ("was" | "been", "deferred" | "postponed") => true
       ("withdrew", _) =>
-        questions.starts_with_question(words.from(at)) or questions.nouns.has(words.key(at + 1))
+        questions.starts_with_question(words.from(at)) or question_nouns.has(words.key(at + 1))
       (_, "ruled") => words.from(at).normalized().contains("out of order")
       else => false
     }
@@ -120,10 +122,10 @@ fn resembles_dropping(words: Span) -> Bool {
   false
 }
 
-fn after_subject(words: Span) -> Span { words.skip(naming_words).skip(auxiliaries) }
+fn after_question(words: Span) -> Span { words.skip(naming_words).skip(before_reason) }
 
 fn passive_reason(words: Span) -> Reason? {
-  predicate = after_subject(words)
+  predicate = after_question(words)
   match predicate.key(0) {
     "withdrawn" => :withdrawn
     "deferred" | "postponed" | "referred" if is_put_off(words, predicate) => :deferred
