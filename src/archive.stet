@@ -1,7 +1,7 @@
 // The ordinary motions that have left the floor, and that a procedural motion may go back to.
 import ./floor { Question }
-import ./meeting { Vote }
 import ./procedure { Procedure, Purpose, Verb }
+import ./settlements { Vote }
 import ./wording { Word }
 
 // How a motion was set aside: by a motion in these words, or as in "The motion was deferred."

@@ -4,9 +4,10 @@ import ./archive { Record }
 import ./describe
 import ./floor { Question }
 import ./guarantees
-import ./meeting { Meeting, Settlement }
+import ./meeting { Meeting }
 import ./paragraphs { Paragraph, blank }
 import ./review { Entry, Review }
+import ./settlements { Settlement }
 
 // Lines count from 1. A flag on anything that's pending with a motion is among its `flagged_lines`,
 // because a doubtful vote on an amendment makes the wording doubtful too.

@@ -2,7 +2,7 @@
 import ./archive { Means }
 import ./flags
 import ./floor { Question }
-import ./meeting { Fate, Settlement }
+import ./settlements { Fate, Settlement }
 import ./voting { Ballot, Threshold }
 import ./wording { Word }
 

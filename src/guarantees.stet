@@ -3,11 +3,12 @@ part proofs/guarantees
 
 import ./archive { Record }
 import ./floor { Kind, Naming, Question }
-import ./meeting { Effect, Meeting }
+import ./meeting { Meeting }
 import ./names { Name }
 import ./procedure
 import ./review { Entry, Review }
 import ./roll { Movement }
+import ./settlements { Effect }
 import ./voting { Ballot, CastingVote, Tally, Verdict }
 
 // A vote is checked against the members who are present after all the statements above it.

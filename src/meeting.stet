@@ -3,90 +3,13 @@ import ./archive { Archive, Record }
 import ./flags { Flag }
 import ./floor { Floor, Kind, Naming, Question, means_innermost }
 import ./names { Name }
-import ./procedure { Procedure, Verb }
+import ./procedure { Procedure }
 import ./roll { Roll }
-import ./standing_orders { Rule, StandingOrders }
-import ./voting { Ballot, CastingVote, Column, House, Tally, Threshold, Verdict, Votes }
-import ./wording { Word }
-
-// What a sentence of the minutes says. `about` is the question that it names. It's none where the
-// sentence leaves that unsaid.
-pub type Statement =
-  // `times` are asides such as "(until 8:15)", which move nobody.
-  | list(roll.Heading, names: List<Text>, times: List<Text>)
-  // `other_words` are those in the rest of the sentence that could be a part of someone's name.
-  | movement(roll.Movement, names: List<Text>, other_words: List<Text>)
-  | rule(Rule)
-  | proposal(Proposal)
-  | vote(about: Naming?, Ballot)
-  // An outcome that's part of the vote in the sentence beside it, and does nothing by itself.
-  | outcome_of_tally
-  // "The chair gave a casting vote for." It's flagged, unless it becomes the next case.
-  | casting_vote(CastingVote)
-  // A casting vote that's part of the vote in the sentence before it, and does nothing by itself.
-  | casting_vote_of_tally
-  // Prose that says "casting vote". It does nothing, and becomes unclear if it follows a tie.
-  | talk_of_casting_vote
-  // A sentence such as "Ayes: 4". It does nothing by itself: a tally's last count becomes its vote.
-  | count(Column, Votes)
-  | dropped(about: Naming?, Reason)
-  | deferral(Deferral)
-  | unclear(flags.Unclear)
-
-pub data Proposal {
-  kind: Kind,
-  words: List<Word>,
-  mover: Text? = none,
-  about: Naming? = none,
-  unclear: flags.Unclear? = none,
-  // True of a motion such as `that "red" be deleted`.
-  resembles_amendment: Bool = false,
-  // True of a motion such as "to defer for one year the rise in fees".
-  resembles_setting_aside: Bool = false,
-}
-
-// "The motion was deferred", or the like. `follows_statement` is false if prose comes just before
-// it.
-pub data Deferral { about: Naming, verb: Verb, follows_statement: Bool = false }
-
-// Why a question left the floor without a vote.
-pub table Reason | label: Str {
-  withdrawn      | "withdrawn"
-  out_of_order   | "ruled out of order"
-  not_seconded   | "not seconded"
-  deferred       | "deferred"
-}
-
-pub data Vote { ballot: Ballot, threshold: Threshold, house: House, verdict: Verdict }
-pub type Fate = voted(Vote) | dropped(Reason) | set_aside(Verb)
-pub data Settlement { question: Question, degree: Size, fate: Fate }
-
-// What came of one statement.
-pub data Effect { flags: List<Flag> = [], settlement: Settlement? = none }
-
-pub fn Settlement.has_carried(self) -> Bool {
-  @fate is :voted(vote) and vote.verdict.outcome is :carried
-}
-
-pub fn Settlement.takes_procedural_effect(self) -> Bool {
-  claim result
-    == (@question.kind is :procedural(_)
-      and @fate is :voted(vote)
-      and vote.verdict.outcome is :carried)
-
-  @question.kind is :procedural(_) and @has_carried()
-}
-
-// Returns none for a question that can never come back.
-fn Settlement.archived_as(self) -> archive.State? {
-  if @question.kind is not :motion(_) { return none }
-
-  match @fate {
-    :voted(vote) => :voted(vote)
-    :set_aside(verb) => :set_aside(:declaration(verb), [])
-    :dropped(_) => none
-  }
-}
+import ./settlements { Effect, Fate, Settlement, Vote, is_archived }
+import ./standing_orders { StandingOrders }
+import ./statements { Deferral, Proposal, Statement }
+import ./voting { Ballot, House, Tally }
+import ./wording
 
 pub type Meeting {
   pub readonly roll: Roll,
@@ -361,24 +284,6 @@ pub spec fn is_opened(
   }
 }
 
-pub spec fn is_archived(
-  before: [Record],
-  settled: Settlement?,
-  offset: Size,
-  after: [Record],
-) -> Bool {
-  settlement = settled else return after == before
-  if settlement.question.kind is not :motion(_) { return after == before }
-
-  (motion, left_at) = (settlement.question, offset)
-  match settlement.fate {
-    :voted(vote) => after == before + [Record { motion, left_at, state: :voted(vote) }]
-    :set_aside(verb) =>
-      after == before + [Record { motion, left_at, state: :set_aside(:declaration(verb), []) }]
-    :dropped(_) => after == before
-  }
-}
-
 pub spec fn is_checked(ballot: Ballot, house: House, raised: [Flag]) -> Bool {
   is_excessive = ballot is :counted(tally, _, _)
     and tally.ayes + tally.noes + (tally.abstentions else 0) > house.present
@@ -537,7 +442,7 @@ fn Meeting.vote(edit self, about: Naming?, ballot: Ballot, offset: Size) -> Effe
     if @lost_target() is some(moved) { raised.push(:no_target(moved)) }
   }
 
-  var effect = @settle(about, :voted(Vote { ballot, threshold, house, verdict }), offset)
+  var effect = @settle(about, :voted(Vote { ballot, verdict }), offset)
   effect.flags += raised
   effect
 }

@@ -1,9 +1,11 @@
 // Reads the minutes from top to bottom. Nothing is carried over from an earlier reading, so a
 // correction anywhere rechecks everything after it.
-import ./meeting { Effect, Meeting, Statement }
+import ./meeting { Meeting }
 import ./phrases/phrases
 import ./sentences { Span }
+import ./settlements { Effect }
 import ./split_votes
+import ./statements { Statement }
 
 // A sentence that was recognized, or that only talks of a casting vote and is shown as plain. Lines
 // count from 0, and the offsets are in the whole text.

@@ -2,10 +2,11 @@
 part proofs/split_votes
 
 import ./floor { Floor, Naming, Question, means_innermost }
-import ./meeting { Meeting, Statement }
+import ./meeting { Meeting }
 import ./phrases/votes
 import ./review { Entry }
 import ./sentences { Span, tokenize }
+import ./statements { Statement }
 import ./voting { Ballot, CastingVote, Column, Outcome, Tally, Votes }
 
 pub spec fn has_blank_between(first: Entry, second: Entry, minutes: Str) -> Bool {

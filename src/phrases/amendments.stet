@@ -1,7 +1,7 @@
 // Reads what follows "moved" in an amendment, such as: to amend the amendment by striking "red".
 import ../floor { Kind, Naming }
-import ../meeting { Proposal }
 import ../sentences { Span, vocabulary }
+import ../statements { Proposal }
 import ../wording { Action, Word }
 import ./people
 import ./preambles

@@ -1,7 +1,7 @@
 // Reads "Present: …", "Ruiz arrived." and "Chen and Lee left at 8."
-import ../meeting { Statement }
 import ../roll { Heading, Movement }
 import ../sentences { Span, is_capitalized, is_initials, tokenize, vocabulary }
+import ../statements { Statement }
 import ./numbers
 import ./people
 

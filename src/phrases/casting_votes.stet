@@ -1,6 +1,6 @@
 // Reads the words for the chair's casting vote.
-import ../meeting { Statement }
 import ../sentences { Span, Token }
+import ../statements { Statement }
 import ../voting { CastingVote, Outcome }
 import ./people
 import ./questions { naming, naming_words }

@@ -1,6 +1,6 @@
-import ../meeting { Proposal, Statement }
 import ../roll { Movement }
 import ../sentences { Span, tokenize }
+import ../statements { Proposal, Statement }
 import ./phrases
 
 pub fn statement(line: Str) -> Statement? {

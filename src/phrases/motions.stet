@@ -1,9 +1,9 @@
 // Reads "Ruiz moved that …", "Moved by Ruiz, seconded by Chen, to …" and "Chen moved to amend …".
 import ../flags { Unclear }
 import ../floor { Kind }
-import ../meeting { Proposal, Statement }
 import ../procedure { Procedure }
 import ../sentences { Span, is_capitalized, vocabulary }
+import ../statements { Proposal, Statement }
 import ../wording
 import ./amendments { amendment_nouns }
 import ./attendance

@@ -1,7 +1,7 @@
 // Recognizes the sentences that matter. One that comes close to a phrase but can't be read is
 // reported as unclear, because passing over it would silently change every later count.
-import ../meeting { Statement }
 import ../sentences { Span }
+import ../statements { Statement }
 import ./attendance
 import ./casting_votes
 import ./motions

@@ -1,5 +1,5 @@
 import ../floor { Naming }
-import ../meeting { Statement }
+import ../statements { Statement }
 import ../wording
 import ./helpers { proposal, statement }
 

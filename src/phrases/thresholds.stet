@@ -1,7 +1,7 @@
 // Reads "Quorum: 5" and "Budget motions need two thirds of those present."
-import ../meeting { Statement }
 import ../procedure { Verb }
 import ../sentences { Span, vocabulary }
+import ../statements { Statement }
 import ../voting { Base, Quorum, Share, Threshold }
 import ./numbers
 import ./people

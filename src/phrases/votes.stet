@@ -1,7 +1,7 @@
 // Reads a vote, such as "Vote: 5 for, 2 against." or "The amendment was lost."
 import ../floor { Naming }
-import ../meeting { Reason, Statement }
 import ../sentences { Span, vocabulary }
+import ../statements { Reason, Statement }
 import ../voting { Ballot, CastingVote, Column, Outcome, Tally, Votes }
 import ./attendance
 import ./casting_votes

@@ -1,6 +1,7 @@
-import ../meeting { Deferral, Effect }
 import ../procedure
 import ../review { Review }
+import ../settlements { Effect }
+import ../statements { Deferral }
 import ./helpers { proposal, statement }
 
 test "a tally can be written in many ways" {

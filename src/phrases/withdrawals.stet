@@ -1,6 +1,6 @@
 // Reads how a question ended without a vote, as in "The amendment was withdrawn."
-import ../meeting { Deferral, Reason, Statement }
 import ../sentences { Span, vocabulary }
+import ../statements { Deferral, Reason, Statement }
 import ./attendance
 import ./numbers
 import ./people
