@@ -1,4 +1,7 @@
-// The state of the meeting at one point in the minutes, and what each statement does to it.
+// The state of the meeting at one point in the minutes. `Meeting.apply` takes it past one
+// statement, by one of the steps in these parts.
+part steps/attendance, steps/endings, steps/proposals, steps/votes
+
 import ./archive { Archive, Record }
 import ./flags { Flag }
 import ./floor { Floor, Kind, Naming, Question, means_innermost }
@@ -229,14 +232,9 @@ pub fn Meeting.apply(edit self, statement: Statement, offset: Size) -> Effect {
   follows_vote = @has_just_set_aside
   if statement is not :outcome_of_tally | :casting_vote_of_tally { @has_just_set_aside = false }
   match statement {
-    :list(heading, names, times) => Effect {
-      flags: @roll.take_list(heading, names).map(problem => Flag.attendance(problem))
-        + times.map(aside => Flag.time_in_list(aside)),
-    }
-    :movement(movement, names, other_words) => {
-      var raised = record_each(edit @roll, movement, names)
-      @roll.check_all_moved(other_words, names) catch problem { raised.push(:attendance(problem)) }
-      Effect { flags: raised }
+    :list(heading, names, times) => Effect { flags: @take_list(heading, names, times) }
+    :movement(movement, names, other_words) => Effect {
+      flags: @move_members(movement, names, other_words),
     }
     :rule(rule) => {
       @orders.adopt(rule)
@@ -250,89 +248,6 @@ pub fn Meeting.apply(edit self, statement: Statement, offset: Size) -> Effect {
     :deferral(deferral) => @defer(deferral, follows_vote, offset)
     :unclear(unclear) => Effect { flags: [:unclear(unclear)] }
   }
-}
-
-// `after` is `before` and then just the question that was moved. An amendment that's out of turn is
-// void, and one with nothing to amend opens nothing.
-pub spec fn is_opened(
-  before: [Question],
-  moved: Proposal,
-  offset: Size,
-  past: Archive,
-  after: [Question],
-) -> Bool {
-  goes_back_to: Size? = if moved.kind is :procedural(stated) and past.find(stated) is some(index) {
-    past.records.get(index)?.motion.moved_at
-  } else {
-    none
-  }
-
-  question = Question {
-    kind: moved.kind,
-    words: moved.words,
-    mover: moved.mover,
-    moved_at: offset,
-    goes_back_to,
-  }
-
-  if moved.kind.is_motion() or means_innermost(before, moved.about) {
-    after == before + [question]
-  } else if before.size > 0 {
-    after == before + [Question { ..question, kind: :void_amendment }]
-  } else {
-    after == before
-  }
-}
-
-pub spec fn is_checked(ballot: Ballot, house: House, raised: [Flag]) -> Bool {
-  is_excessive = ballot is :counted(tally, _, _)
-    and tally.ayes + tally.noes + (tally.abstentions else 0) > house.present
-  is_divided = ballot is :counted(tally, _, true) and tally.ayes > 0 and tally.noes > 0
-  lacks_tie =
-    ballot is :counted(tally, _, _) and tally.casting_vote is not none and tally.ayes != tally.noes
-  raised.any(flag => flag is :exceeds_present(..)) == is_excessive
-    and raised.any(flag => flag is :no_tie) == lacks_tie
-    and raised.any(flag => flag is :not_unanimous(..)) == is_divided
-    and raised.any(flag => flag is :no_quorum(..)) == (house.present < house.quorum)
-    and every flag in raised {
-      match flag {
-        :exceeds_present(total, present) =>
-          present == house.present and ballot is :counted(tally, _, _) and total == tally.total()
-        :no_quorum(present, quorum) => present == house.present and quorum == house.quorum
-        :not_unanimous(ayes, noes) =>
-          ballot is :counted(tally, _, _) and ayes == tally.ayes and noes == tally.noes
-        else => true
-      }
-    }
-}
-
-// Leaves out a casting vote that names any question but the innermost.
-pub fn as_taken(ballot: Ballot, pending: Floor) -> Ballot {
-  claim match ballot {
-    :counted(tally, declared, is_unanimous)
-      if not means_innermost(pending.questions, tally.casting_vote?.about) =>
-        result == :counted(Tally { ..tally, casting_vote: none }, declared, is_unanimous)
-    else => result == ballot
-  }
-
-  :counted(tally, declared, is_unanimous) = ballot else return ballot
-  given = tally.casting_vote else return ballot
-  if pending.is_in_turn(given.about) { return ballot }
-  :counted(Tally { ..tally, casting_vote: none }, declared, is_unanimous)
-}
-
-fn record_each(edit attendance: Roll, movement: roll.Movement, names: [Text]) -> List<Flag> {
-  claim roll.have_moved((old attendance).members, movement, names, attendance.members)
-  claim if result.is_empty() { roll.are_members(attendance.members, names) }
-
-  var raised = List<Flag>()
-  for at, name in names {
-    invariant if raised.is_empty() { roll.are_members(attendance.members, names[..at]) }
-
-    attendance.record(movement, name) catch problem { raised.push(:attendance(problem)) }
-  }
-
-  raised
 }
 
 // Says why a statement that isn't in turn can't be taken now.
@@ -364,111 +279,4 @@ pub fn Meeting.target(self, index: Size) -> read Question? {
 fn Meeting.defect(self) -> Flag? {
   if @floor.misfit() is some(misfit) { return :misfit(misfit) }
   :unknown_category(try @orders.unknown_category(try @floor.questions.last()?.kind))
-}
-
-// Returns the innermost question's procedure, if it had a target when it was moved and now has
-// none.
-fn Meeting.lost_target(self) -> Procedure? {
-  question = try @floor.questions.last()
-  :procedural(moved) = question.kind else return none
-  if question.goes_back_to is not none and @archive.target(question) is none { moved } else { none }
-}
-
-fn Meeting.propose(edit self, proposal: Proposal, offset: Size) -> List<Flag> {
-  var raised = List<Flag>(), kind = proposal.kind
-  if not kind.is_motion() and not @floor.is_in_turn(proposal.about) {
-    raised.push(@turn_flag(proposal.about))
-    if @floor.questions.is_empty() { return raised }
-    kind = :void_amendment
-  }
-
-  if not @floor.questions.is_empty() {
-    if proposal.resembles_amendment { raised.push(:resembles_amendment) }
-    if proposal.resembles_setting_aside { raised.push(:resembles_setting_aside) }
-  }
-
-  if kind is :amendment(_) and @floor.questions.last()?.is_debate_closed == true {
-    raised.push(:debate_closed)
-  }
-
-  var question = Question { kind, words: proposal.words, mover: proposal.mover, moved_at: offset }
-  if kind is :procedural(moved) and procedure.pending_target(moved, @floor.questions) is none {
-    match @archive.find(moved) {
-      some(index) => question.goes_back_to = @archive.records[index].motion.moved_at
-      none => raised.push(:no_target(moved))
-    }
-  }
-
-  @floor.open(question)
-  if proposal.unclear is some(unclear) { raised.push(:unclear(unclear)) }
-  if @defect() is some(defect) { raised.push(defect) }
-  if proposal.mover is some(mover) {
-    @roll.check_present(mover) catch problem { raised.push(:attendance(problem)) }
-  }
-
-  raised
-}
-
-fn Meeting.vote(edit self, about: Naming?, ballot: Ballot, offset: Size) -> Effect {
-  house = @house()
-  threshold = @orders.threshold(@floor.questions.last()?.kind else :motion(""))
-  verdict = voting.judge(as_taken(ballot, @floor), threshold, house)
-
-  // Attendance is checked even for a vote that's out of turn, and so settles nothing.
-  var raised = List<Flag>()
-  if verdict.exceeds_present and ballot is :counted(tally, _, _) {
-    raised.push(:exceeds_present(tally.total(), house.present))
-  }
-
-  if verdict.lacks_quorum { raised.push(:no_quorum(house.present, house.quorum)) }
-  if ballot is :counted(tally, _, true) and min(tally.ayes, tally.noes) > 0 {
-    raised.push(:not_unanimous(tally.ayes, tally.noes))
-  }
-
-  if ballot is :counted(tally, _, _) and tally.casting_vote is not none {
-    if not tally.is_tied() {
-      raised.push(:no_tie)
-    } else if verdict.tie_broken_for is none and @floor.is_in_turn(about) {
-      raised.push(:casting_vote_on_another)
-    }
-  }
-
-  if @floor.is_in_turn(about) {
-    if verdict.is_misdeclared {
-      raised.push(:misdeclared(verdict.outcome, verdict.ayes_needed))
-    }
-
-    if @defect() is some(defect) { raised.push(defect) }
-    if @lost_target() is some(moved) { raised.push(:no_target(moved)) }
-  }
-
-  var effect = @settle(about, :voted(Vote { ballot, verdict }), offset)
-  effect.flags += raised
-  effect
-}
-
-fn Meeting.defer(edit self, deferral: Deferral, follows_vote: Bool, offset: Size) -> Effect {
-  is_repeat = follows_vote and deferral.follows_statement and deferral.about is not :motion_to(_)
-  if is_repeat { return Effect {} }
-
-  // Committees differ on what this means, so it can only repeat a vote.
-  if deferral.verb is :lay_on_table { return Effect { flags: [:unclear(:withdrawal)] } }
-  if not @floor.is_in_turn(:main_motion) { return Effect { flags: [@turn_flag(deferral.about)] } }
-  @settle(deferral.about, :set_aside(deferral.verb), offset)
-}
-
-fn Meeting.settle(edit self, about: Naming?, fate: Fate, offset: Size) -> Effect {
-  if not @floor.is_in_turn(about) { return Effect { flags: [@turn_flag(about)] } }
-
-  degree = @floor.degree(@floor.questions.size - 1)
-  question = @floor.settle(fate is :voted(vote) and vote.verdict.outcome is :carried)
-  settlement = Settlement { question, degree, fate }
-  if settlement.takes_procedural_effect() {
-    done = procedure.carry_out(settlement.question, offset, edit @floor, edit @archive)
-    @has_just_set_aside = done == :set_aside
-  } else if settlement.archived_as() is some(state) {
-    @archive.add(Record { motion: settlement.question, left_at: offset, state })
-  }
-
-  Effect { settlement }
 }

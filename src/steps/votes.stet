@@ -1,0 +1,85 @@
+// What a vote does to the meeting, and what it's checked for.
+part of meeting
+
+fn Meeting.vote(edit self, about: Naming?, ballot: Ballot, offset: Size) -> Effect {
+  house = @house()
+  threshold = @orders.threshold(@floor.questions.last()?.kind else :motion(""))
+  verdict = voting.judge(as_taken(ballot, @floor), threshold, house)
+
+  // Attendance is checked even for a vote that's out of turn, and so settles nothing.
+  var raised = List<Flag>()
+  if verdict.exceeds_present and ballot is :counted(tally, _, _) {
+    raised.push(:exceeds_present(tally.total(), house.present))
+  }
+
+  if verdict.lacks_quorum { raised.push(:no_quorum(house.present, house.quorum)) }
+  if ballot is :counted(tally, _, true) and min(tally.ayes, tally.noes) > 0 {
+    raised.push(:not_unanimous(tally.ayes, tally.noes))
+  }
+
+  if ballot is :counted(tally, _, _) and tally.casting_vote is not none {
+    if not tally.is_tied() {
+      raised.push(:no_tie)
+    } else if verdict.tie_broken_for is none and @floor.is_in_turn(about) {
+      raised.push(:casting_vote_on_another)
+    }
+  }
+
+  if @floor.is_in_turn(about) {
+    if verdict.is_misdeclared {
+      raised.push(:misdeclared(verdict.outcome, verdict.ayes_needed))
+    }
+
+    if @defect() is some(defect) { raised.push(defect) }
+    if @lost_target() is some(moved) { raised.push(:no_target(moved)) }
+  }
+
+  var effect = @settle(about, :voted(Vote { ballot, verdict }), offset)
+  effect.flags += raised
+  effect
+}
+
+// Leaves out a casting vote that names any question but the innermost.
+pub fn as_taken(ballot: Ballot, pending: Floor) -> Ballot {
+  claim match ballot {
+    :counted(tally, declared, is_unanimous)
+      if not means_innermost(pending.questions, tally.casting_vote?.about) =>
+        result == :counted(Tally { ..tally, casting_vote: none }, declared, is_unanimous)
+    else => result == ballot
+  }
+
+  :counted(tally, declared, is_unanimous) = ballot else return ballot
+  given = tally.casting_vote else return ballot
+  if pending.is_in_turn(given.about) { return ballot }
+  :counted(Tally { ..tally, casting_vote: none }, declared, is_unanimous)
+}
+
+// Returns the innermost question's procedure, if it had a target when it was moved and now has
+// none.
+fn Meeting.lost_target(self) -> Procedure? {
+  question = try @floor.questions.last()
+  :procedural(moved) = question.kind else return none
+  if question.goes_back_to is not none and @archive.target(question) is none { moved } else { none }
+}
+
+pub spec fn is_checked(ballot: Ballot, house: House, raised: [Flag]) -> Bool {
+  is_excessive = ballot is :counted(tally, _, _)
+    and tally.ayes + tally.noes + (tally.abstentions else 0) > house.present
+  is_divided = ballot is :counted(tally, _, true) and tally.ayes > 0 and tally.noes > 0
+  lacks_tie =
+    ballot is :counted(tally, _, _) and tally.casting_vote is not none and tally.ayes != tally.noes
+  raised.any(flag => flag is :exceeds_present(..)) == is_excessive
+    and raised.any(flag => flag is :no_tie) == lacks_tie
+    and raised.any(flag => flag is :not_unanimous(..)) == is_divided
+    and raised.any(flag => flag is :no_quorum(..)) == (house.present < house.quorum)
+    and every flag in raised {
+      match flag {
+        :exceeds_present(total, present) =>
+          present == house.present and ballot is :counted(tally, _, _) and total == tally.total()
+        :no_quorum(present, quorum) => present == house.present and quorum == house.quorum
+        :not_unanimous(ayes, noes) =>
+          ballot is :counted(tally, _, _) and ayes == tally.ayes and noes == tally.noes
+        else => true
+      }
+    }
+}
