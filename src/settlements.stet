@@ -1,5 +1,5 @@
 // What comes of a statement: its flags, and how any question left the floor.
-import ./archive { Record }
+import ./archive
 import ./flags { Flag }
 import ./floor { Question }
 import ./procedure { Verb }
@@ -33,23 +33,5 @@ pub fn Settlement.archived_as(self) -> archive.State? {
     :voted(vote) => :voted(vote)
     :set_aside(verb) => :set_aside(:declaration(verb), [])
     :dropped(_) => none
-  }
-}
-
-pub spec fn is_archived(
-  before: [Record],
-  settled: Settlement?,
-  offset: Size,
-  after: [Record],
-) -> Bool {
-  settlement = settled else return after == before
-  if settlement.question.kind is not :motion(_) { return after == before }
-
-  (motion, left_at) = (settlement.question, offset)
-  match settlement.fate {
-    :voted(vote) => after == before + [Record { motion, left_at, state: :voted(vote) }]
-    :set_aside(verb) =>
-      after == before + [Record { motion, left_at, state: :set_aside(:declaration(verb), []) }]
-    :dropped(_) => after == before
   }
 }

@@ -30,3 +30,38 @@ fn record_each(edit attendance: Roll, movement: roll.Movement, names: [Text]) ->
 
   raised
 }
+
+// The roll follows the list, and a time in it is flagged.
+pub spec fn is_listed(
+  before: Roll,
+  heading: roll.Heading,
+  names: [Text],
+  times: [Text],
+  raised: [Flag],
+  after: Roll,
+) -> Bool {
+  roll.follows_list(before, heading, names, raised.any(flag => flag is :attendance(_)), after)
+    and (times.is_empty() or not raised.is_empty())
+}
+
+// Just those who are named have moved. Unless there's a flag, they're all members, and nobody else
+// who is named in the sentence is left on the wrong side of the door.
+pub spec fn are_moved(
+  before: Roll,
+  movement: roll.Movement,
+  names: [Text],
+  other_words: [Text],
+  raised: [Flag],
+  after: Roll,
+) -> Bool {
+  roll.have_moved(before.members, movement, names, after.members)
+    and if raised.is_empty() {
+      roll.are_members(after.members, names)
+        and roll.name_nobody_else(after.members, other_words, names)
+        and every word in other_words {
+          every member in after.members {
+            if Name(word).can_stand_for(member.name) { member.is_present == (movement is :arrived) }
+          }
+        }
+    }
+}

@@ -67,3 +67,23 @@ pub spec fn is_opened(
     after == before
   }
 }
+
+// A proposal is flagged unless all of this holds.
+pub spec fn is_properly_moved(before: Meeting, moved: Proposal) -> Bool {
+  pending = before.floor.questions
+  is_in_turn = moved.kind.is_motion() or means_innermost(pending, moved.about)
+  has_its_target = match moved.kind {
+    :amendment(_) => pending.last()?.is_debate_closed == false
+    :procedural(stated) => procedure.pending_target(stated, pending) is not none
+      or before.archive.find(stated) is not none
+    else => true
+  }
+
+  may_be_meant_otherwise =
+    not pending.is_empty() and (moved.resembles_amendment or moved.resembles_setting_aside)
+  moved.unclear is none
+    and is_in_turn
+    and has_its_target
+    and not may_be_meant_otherwise
+    and if moved.mover is some(mover) { roll.is_here(before.roll.members, mover) }
+}

@@ -83,3 +83,38 @@ pub spec fn is_checked(ballot: Ballot, house: House, raised: [Flag]) -> Bool {
       }
     }
 }
+
+// The vote on record is the one that was taken, judged by the threshold for that question and those
+// now present. It's flagged exactly when the clerk wrote another outcome, and exactly when a
+// casting vote on a tie names another question.
+pub spec fn is_on_record(before: Meeting, ballot: Ballot, effect: Effect) -> Bool {
+  settlement = effect.settlement else return true
+  :voted(vote) = settlement.fate else return false
+  threshold = before.orders.threshold(settlement.question.kind)
+  names_another = ballot is :counted(tally, _, _)
+    and tally.ayes == tally.noes
+    and tally.casting_vote is some(given)
+    and not means_innermost(before.floor.questions, given.about)
+  vote.ballot == ballot
+    and vote.verdict == voting.judge(as_taken(ballot, before.floor), threshold, before.house())
+    and effect.flags.any(flag => flag is :misdeclared(..)) == vote.verdict.is_misdeclared
+    and effect.flags.any(flag => flag is :casting_vote_on_another) == names_another
+}
+
+// A vote is flagged unless an amendment can be applied, a motion of a special kind has its own
+// threshold, and a motion that goes back to another still has its target.
+pub spec fn is_fit_for_a_vote(before: Meeting, settled: Settlement?) -> Bool {
+  fits = if before.floor.questions is [.., target, innermost]
+      and innermost.kind is :amendment(action) {
+    wording.fits(target.words, action, innermost.words)
+  } else {
+    true
+  }
+
+  question = settled?.question else return fits
+  fits and match question.kind {
+    :motion(category) => category.is_empty() or before.orders.by_category.has(category)
+    :procedural(_) => question.goes_back_to is none or before.archive.target(question) is not none
+    else => true
+  }
+}
