@@ -117,8 +117,7 @@ fn recognized(minutes: Str) -> List<Entry> {
         entry.end <= line_start + if at == 0 { 0 } else { on_line[at - 1].end() }
       }
 
-      // "Note:" is the clerk's way to keep the rest of a line from being read.
-      if sentence.without_paragraph_number().after("note :") is not none { break }
+      if phrases.is_note(sentence) { break }
 
       var statement = phrases.recognize(sentence) else continue
       start = line_start + sentence.tokens[0].start

@@ -156,6 +156,12 @@ pub fn Span.skip(self, keys: Set<Text>) -> Span {
   @from(@tokens.find_where(token => not keys.has(token.key)) else @size())
 }
 
+// Returns what `skip` would drop.
+pub fn Span.leading(self, keys: Set<Text>) -> Span { @without_end(@skip(keys)) }
+
+// Returns what comes before `end`, which is the last part of this span.
+pub fn Span.without_end(self, end: Span) -> Span { @before(@size() - end.size()) }
+
 // Returns what follows this phrase, if the span begins with it.
 pub fn Span.after(self, phrase: Str) -> Span? {
   var at: Size = 0
@@ -232,7 +238,7 @@ pub fn Span.quoted(self, at: Int) -> Str? {
 }
 
 // How many tokens make up a paragraph's number at the front, such as "4.", "(4)", "4.2" or "- iv.".
-fn Span.number_size(self) -> Size {
+pub fn Span.paragraph_number_size(self) -> Size {
   at = if @key(0) is "(" | "-" | "–" | "—" | "*" | "•" { 1 } else { 0 }
   number = @key(at)
   is_in_figures = number.get(0) is some('0'..='9')
@@ -243,8 +249,6 @@ fn Span.number_size(self) -> Size {
   if is_in_figures and number.has('.') { at + 1 } else { 0 }
 }
 
-pub fn Span.without_paragraph_number(self) -> Span { @from(@number_size()) }
-
 fn Span.ends_sentence_at(self, at: Size) -> Bool {
   next = @tokens.get(at + 1) else return true
   if next.start == @tokens[at].end { return false }
@@ -254,7 +258,7 @@ fn Span.ends_sentence_at(self, at: Size) -> Bool {
 
   previous = @key(at - 1)
   match @key(at) {
-    "." if titles.has(previous) or at + 1 == @number_size() => false
+    "." if titles.has(previous) or at + 1 == @paragraph_number_size() => false
     "." if abbreviations.has(previous) => is_before_capital
     "." if name_suffixes.has(previous) => is_before_capital or @line[next.start].is_digit()
     "." if (@key(at - 3), @key(at - 2), previous) is ("n", "/", "a") => true

@@ -3,7 +3,7 @@ import ../floor { Kind, Naming }
 import ../sentences { Span, vocabulary }
 import ../statements { Proposal }
 import ../wording { Action, Word }
-import ./people
+import ./fronts
 import ./preambles
 import ./questions
 
@@ -94,7 +94,7 @@ fn target(head: Span) -> Naming? {
 
 // Reads "the motion" from the words before "moved" in "An amendment to the motion was moved".
 pub fn target_in_subject(subject: Span) -> Naming? {
-  words = people.without_lead_in(subject).skip(preambles.articles)
+  words = fronts.without(subject, :lead_in).skip(preambles.articles)
   if amendment_nouns.has(words.key(0)) { target(words) } else { none }
 }
 

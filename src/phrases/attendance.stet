@@ -2,6 +2,7 @@
 import ../roll { Heading, Movement }
 import ../sentences { Span, is_capitalized, is_initials, tokenize, vocabulary }
 import ../statements { Statement }
+import ./fronts
 import ./numbers
 import ./people
 
@@ -45,7 +46,7 @@ table movement(verb: Str, next: Str) -> Movement? {
 }
 
 pub fn read_list(sentence: Span) -> Statement? {
-  words = people.without_bullet(sentence)
+  words = fronts.without(sentence, :bullet)
   colon = try words.tokens.find_where(token => token.key == ":")
   kind = try heading(words.before(colon).normalized())
   list = words.from(colon + 1)

@@ -2,7 +2,7 @@
 import ../sentences { Span, Token }
 import ../statements { Statement }
 import ../voting { CastingVote, Outcome }
-import ./people
+import ./fronts
 import ./questions { naming, naming_words }
 
 // Drops "on the chair's casting vote". Returns none if that isn't there.
@@ -17,7 +17,7 @@ pub fn without_phrase(words: Span) -> List<Token>? {
 // Reads "The chair gave a casting vote for" and "The chair used her casting vote against the
 // amendment".
 pub fn read_casting_vote(sentence: Span) -> Statement? {
-  predicate = try people.without_numbering(sentence).after("the chair")
+  predicate = try fronts.without(sentence, :bullet_or_time).after("the chair")
   if (predicate.key(0), predicate.key(1)) is not ("gave" | "used", "a" | "her" | "his" | "the") {
     return none
   }

@@ -7,6 +7,7 @@ import ../statements { Proposal, Statement }
 import ../wording
 import ./amendments { amendment_nouns }
 import ./attendance
+import ./fronts
 import ./numbers
 import ./people
 import ./preambles { articles, motion_nouns }
@@ -76,7 +77,7 @@ fn is_said_of_amendment(subject: Span, motion: Proposal) -> Bool {
   if follows_result and not people.is_passive(subject) { return false }
 
   may_follow = follows_result or motion.kind is :procedural(_) or motion.resembles_setting_aside
-  words = if may_follow { people.without_lead_in(subject) } else { subject }
+  words = if may_follow { fronts.without(subject, :lead_in) } else { subject }
   words.find(amendment_nouns) is not none
 }
 
@@ -116,7 +117,7 @@ fn is_previous_question(words: Span) -> Bool {
 // Flags "An amendment to strike it was moved", "Amendment by Chen: …" and "Chen made a motion". If
 // one were passed over, its vote would settle the question under it.
 pub fn read_near_miss(sentence: Span) -> Statement? {
-  words = people.without_lead_in(sentence)
+  words = fronts.without(sentence, :lead_in)
   is_passive = find_verb(words) is some(verb) and people.is_passive(words.before(verb))
   if is_passive and is_previous_question(words) { return :unclear(:proposal) }
 
@@ -156,7 +157,7 @@ fn is_no_mover(subject: Span) -> Bool {
 
 // True of "When the depot (moved we lost staff)", but not of "After discussion Chen".
 fn is_subordinate(subject: Span) -> Bool {
-  words = people.without_lead_in(subject)
+  words = fronts.without(subject, :lead_in)
   conjunctions.has(words.key(0)) and articles.has(words.key(1)) and words.size() <= 4
 }
 

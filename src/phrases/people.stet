@@ -1,19 +1,15 @@
 // Finds the names in a sentence. Whether they're members is for the roll to say.
 import ../names { is_title }
 import ../sentences { Span, is_capitalized, name_suffixes, vocabulary }
+import ./fronts { clause_openers }
 import ./numbers
 
 const separators = vocabulary(", ; and &")
 const closing_parenthesis = vocabulary(")")
-const times_and_bullets = vocabulary("at about then later am pm a.m p.m . , ) [ ] - – — * •")
-const item_marks = vocabulary(". ( ) [ ] - – — * •")
 
 // What can come between a name and its verb, as in "Lee has then left" and "Lee and Chen both
 // left".
 const after_name = vocabulary("then also later both all has have had briefly formally")
-
-const clause_openers =
-  vocabulary("after before during following having on when while with in as who")
 
 const particles = vocabulary("van von der den de del della da di du dos la le al bin ibn")
 const chairs = vocabulary("chair chairman chairwoman chairperson president")
@@ -86,31 +82,6 @@ fn run_together(entry: Span) -> Text {
   letters
 }
 
-// Drops a bullet, a paragraph's number or a time, such as "4.2" or "At 7:45 pm,".
-pub fn without_numbering(sentence: Span) -> Span {
-  first = sentence.tokens.find_where(token => {
-    not times_and_bullets.has(token.key) and not numbers.starts_with_digit(token.key)
-  })
-
-  sentence.from(first else sentence.size())
-}
-
-// Drops only a bullet or a number, for phrases whose sense a word such as "Later" would change.
-pub fn without_bullet(sentence: Span) -> Span {
-  first = sentence.tokens.find_where(token => {
-    not item_marks.has(token.key) and not numbers.starts_with_digit(token.key)
-  })
-
-  sentence.from(first else sentence.size())
-}
-
-// Drops the numbering, and an opening such as "After a short debate,".
-pub fn without_lead_in(sentence: Span) -> Span {
-  rest = without_numbering(sentence)
-  comma = rest.tokens.find_where(token => token.key == ",") else return rest
-  if clause_openers.has(rest.key(0)) { rest.from(comma + 1) } else { rest }
-}
-
 // Returns "Lee" from "Lee has then".
 pub fn without_adverbs(before_verb: Span) -> Span {
   last = before_verb.tokens.find_last_where(token => not after_name.has(token.key))
@@ -121,8 +92,9 @@ pub fn without_adverbs(before_verb: Span) -> Span {
 // as in "Residents said that the last bus (left)".
 pub fn subjects(before_verb: Span) -> List<Text> {
   label = before_verb.tokens.find_last_where(token => token.key == ":")
-  var subject =
-    without_adverbs(without_lead_in(before_verb.from(label.map(colon => colon + 1) else 0)))
+  var subject = without_adverbs(
+    fronts.without(before_verb.from(label.map(colon => colon + 1) else 0), :lead_in)
+  )
   if subject.last_key() == "and" { subject = leading_names(subject) }
 
   parts = split_list(subject)
@@ -181,7 +153,7 @@ fn is_name_in_lower_case(words: Span) -> Bool {
 
 // True of "The depot", but not of "The chair", "The deputy mayor" or "Chen".
 pub fn is_thing(subject: Span) -> Bool {
-  words = without_adverbs(without_lead_in(subject))
+  words = without_adverbs(fronts.without(subject, :lead_in))
   words.key(0) == "the"
     and not is_passive(words)
     and not is_office(words.from(1))

@@ -4,6 +4,7 @@ import ../sentences { Span }
 import ../statements { Statement }
 import ./attendance
 import ./casting_votes
+import ./fronts
 import ./motions
 import ./questions
 import ./synonyms
@@ -11,9 +12,14 @@ import ./thresholds
 import ./votes
 import ./withdrawals
 
+// "Note:" is the clerk's way to keep the rest of a line from being read.
+pub fn is_note(sentence: Span) -> Bool {
+  fronts.without(sentence, :paragraph_number).after("note :") is not none
+}
+
 // Returns none for ordinary prose.
 pub fn recognize(sentence: Span) -> Statement? {
-  words = sentence.without_paragraph_number()
+  words = fronts.without(sentence, :paragraph_number)
   tokens = synonyms.respelled(words) else return read_phrase(words)
   read_phrase(Span { line: words.line, tokens })
 }

@@ -1,5 +1,6 @@
 // Reads what comes before the wording, as in "Ruiz moved, seconded by Chen, a budget motion".
 import ../sentences { Span, vocabulary }
+import ./fronts
 import ./numbers
 import ./people
 
@@ -42,7 +43,7 @@ pub fn kind(words: Span) -> Span? {
 // or "Budget motion: Ruiz". Someone who "opposed a budget motion and" moved another names no kind,
 // and neither do the headings "Item 4 motion" and "Notice of motion".
 pub fn kind_in_subject(subject: Span) -> Span? {
-  words = people.without_lead_in(subject)
+  words = fronts.without(subject, :lead_in)
   noun = try words.tokens.find_last_where(token => motion_nouns.has(token.key))
   clause = words.before(noun + 1).after_last(clause_marks)
   if clause.size() == 3 and clause.key(0) is "item" | "notice" { return none }

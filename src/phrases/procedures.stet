@@ -106,6 +106,6 @@ fn leading_name(words: Span) -> (Aim, Span)? {
 
   var rest = name.from(1)
   while rest.after("to the amendment") is some(later) { rest = later }
-  degree = try questions.named_degree(name.before(name.size() - rest.size()))
+  degree = try questions.named_degree(name.without_end(rest))
   (:the_amendment(degree), rest.after("to the motion") else rest)
 }

@@ -86,8 +86,6 @@ pub fn names_two(words: Span) -> Bool {
 }
 
 // The question that these words begin with, whatever others they go on to mention.
-pub fn leading_naming(words: Span) -> Naming? {
-  naming(words.before(words.size() - words.skip(naming_words).size()))
-}
+pub fn leading_naming(words: Span) -> Naming? { naming(words.leading(naming_words)) }
 
 pub fn starts_with_question(words: Span) -> Bool { leading_naming(words) is not none }

@@ -3,8 +3,8 @@ import ../procedure { Verb }
 import ../sentences { Span, vocabulary }
 import ../statements { Statement }
 import ../voting { Base, Quorum, Share, Threshold }
+import ./fronts
 import ./numbers
-import ./people
 import ./preambles
 import ./procedures
 
@@ -43,7 +43,7 @@ table base(words: Str) -> Base? {
 }
 
 pub fn read_quorum(sentence: Span) -> Statement? {
-  words = people.without_numbering(sentence).skip(rule_openers)
+  words = fronts.without(sentence, :bullet_or_time).skip(rule_openers)
   if words.key(0) != "quorum" { return none }
 
   is_in_full = words.normalized().starts_with("quorum for this committee is ")
@@ -65,7 +65,7 @@ pub fn read_threshold(sentence: Span) -> Statement? {
   if not has_quantity(amount) and threshold(amount) is none { return none }
 
   // "This motion needs…" mustn't be taken as a rule for every motion after it.
-  opening = people.without_numbering(sentence.before(noun))
+  opening = fronts.without(sentence.before(noun), :bullet_or_time)
   kind = opening.skip(before_rule_kind)
   purpose = sentence.before(verb).from(noun + 1)
   match (sentence.key(noun), threshold(amount)) {

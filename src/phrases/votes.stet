@@ -5,6 +5,7 @@ import ../statements { Reason, Statement }
 import ../voting { Ballot, CastingVote, Column, Outcome, Tally, Votes }
 import ./attendance
 import ./casting_votes
+import ./fronts
 import ./numbers
 import ./people
 import ./procedures
@@ -94,14 +95,13 @@ pub fn starts_like_tally(words: Span) -> Bool {
 pub fn read_vote(sentence: Span) -> Statement? {
   // A tally begins like a time or an item's number, so the whole sentence is tried first. But "With
   // that carried, it carried" isn't one vote.
-  rest = people.without_lead_in(sentence)
-  has_two_outcomes =
-    has_outcome(sentence.before(sentence.size() - rest.size())) and has_outcome(rest)
+  (opening, rest) = fronts.cut(sentence, :lead_in)
+  has_two_outcomes = has_outcome(opening) and has_outcome(rest)
   for words in [if has_two_outcomes { rest } else { sentence }, rest] {
     if (ballot_on_casting_vote(words) else plain_ballot(words)) is some(ballot) {
       if attendance.has_movement(sentence) { return :unclear(:movement) }
 
-      lead_in = sentence.before(sentence.size() - words.size())
+      lead_in = sentence.without_end(words)
       if gives_another_result(lead_in, ballot) { return :unclear(:second_result) }
       if may_add_to(ballot, lead_in) or settles_another(lead_in) or questions.names_two(words) {
         return :unclear(:vote)
@@ -126,8 +126,7 @@ fn gives_another_result(lead_in: Span, ballot: Ballot) -> Bool {
 
 // Whether a sentence that can't be read is a vote with a result in its opening or its brackets.
 pub fn holds_result(sentence: Span) -> Bool {
-  words = people.without_lead_in(sentence)
-  lead_in = sentence.before(sentence.size() - words.size())
+  (lead_in, words) = fronts.cut(sentence, :lead_in)
   ([lead_in] + words.brackets()).any(part => results.is_beside_vote(part))
     and resembles_vote(words.before_bracket())
 }
@@ -175,8 +174,8 @@ fn is_list_of_counts(sentence: Span) -> Bool {
   if not sentence.tokens.any(token => column(token.key) is not none) { return false }
 
   // In "- 2 abstained", the count begins with what looks like an item's number.
-  start = sentence.size() - people.without_numbering(sentence).size()
-  are_counts(sentence.from(start)) or (start > 0 and are_counts(sentence.from(start - 1)))
+  (front, rest) = fronts.cut(sentence, :bullet_or_time)
+  are_counts(rest) or (not front.is_empty() and are_counts(sentence.from(front.size() - 1)))
 }
 
 fn are_counts(words: Span) -> Bool {
@@ -186,7 +185,7 @@ fn are_counts(words: Span) -> Bool {
 
 // "On the motion to buy a bus, …" names a question, and "After debating the amendment, …" doesn't.
 fn lead_in_naming(sentence: Span) -> Naming? {
-  if people.without_numbering(sentence).key(0) != "on" { return none }
+  if fronts.without(sentence, :bullet_or_time).key(0) != "on" { return none }
 
   named = try naming(sentence)
   (:motion_to(_), some((verb, rest))) = (named, questions.marked_verb(sentence)) else return named
@@ -298,7 +297,7 @@ fn Reading.suggests_vote(self, words: Span) -> Bool {
 // True of "The motion to wait failed" and "Councillors rejected the amendment", but not of "Berg
 // opposed the motion, as the trial had failed".
 fn is_outcome_of_question(words: Span) -> Bool {
-  if questions.starts_with_question(people.without_lead_in(words)) { return true }
+  if questions.starts_with_question(fronts.without(words, :lead_in)) { return true }
 
   for at in 1..words.size() {
     if outcome(words.key(at)) is none { continue }

@@ -2,8 +2,8 @@
 import ../sentences { Span, vocabulary }
 import ../statements { Deferral, Reason, Statement }
 import ./attendance
+import ./fronts
 import ./numbers
-import ./people
 import ./procedures
 import ./questions { named_degree, naming_words, question_nouns }
 import ./votes
@@ -25,7 +25,7 @@ table whole_sentence(words: Str) -> Reason? {
 pub fn read_dropped(sentence: Span) -> Statement? {
   if unnamed_reason(sentence) is some(reason) { return :dropped(none, reason) }
 
-  words = people.without_lead_in(sentence)
+  (lead_in, words) = fronts.cut(sentence, :lead_in)
   reason = active_reason(words) else passive_reason(words)
   if named_degree(sentence) is none or (reason is none and not resembles_dropping(sentence)) {
     return none
@@ -35,7 +35,6 @@ pub fn read_dropped(sentence: Span) -> Statement? {
   if reason is none and votes.holds_result(sentence) { return :unclear(:second_result) }
 
   // "Failed for lack of a second" resembles a vote by itself.
-  lead_in = sentence.before(sentence.size() - words.size())
   if votes.resembles_vote(if reason == :not_seconded { lead_in } else { sentence }) {
     return :unclear(:vote)
   }
@@ -56,16 +55,16 @@ pub fn read_dropped(sentence: Span) -> Statement? {
 
 // Reads "Withdrawn" and "4.2 No seconder", but not "3 withdrawn", which counts something.
 fn unnamed_reason(sentence: Span) -> Reason? {
-  words = people.without_bullet(sentence)
+  (bullet, words) = fronts.cut(sentence, :bullet)
   if words.size() > 4 { return none }
 
-  is_quantity = numbers.count(sentence.key(sentence.size() - words.size() - 1)) is not none
+  is_quantity = numbers.count(bullet.last_key()) is not none
   if is_quantity { none } else { whole_sentence(words.normalized()) }
 }
 
 // Flags "The motion was tabled" and "Chen's amendment lapsed". Committees differ on what they mean.
 pub fn read_near_miss(sentence: Span) -> Statement? {
-  words = people.without_lead_in(sentence)
+  words = fronts.without(sentence, :lead_in)
   verb = try words.find(vague_verbs)
   last =
     try words.before(verb).tokens.find_last_where(token => not before_vague_verb.has(token.key))
@@ -100,7 +99,7 @@ fn ends_with_question(subject: Span) -> Bool {
 
 // True of "The motion to buy a bus", but not of "The motion concerns a permit that".
 fn describes_question(subject: Span) -> Bool {
-  name = subject.before(subject.size() - subject.skip(naming_words).size())
+  name = subject.leading(naming_words)
   noun = name.tokens.find_last_where(token => question_nouns.has(token.key)) else return false
   description_openers.has(subject.from(noun + 1).skip(before_vague_verb).key(0))
 }
@@ -140,7 +139,7 @@ fn passive_reason(words: Span) -> Reason? {
 // Tells "The motion was referred to Finance" and "Motion referred to Finance" from "The motion
 // referred to the report" and "The motion was referred to by Chen".
 fn is_put_off(words: Span, predicate: Span) -> Bool {
-  subject = words.before(words.size() - predicate.size())
+  subject = words.without_end(predicate)
   is_passive = subject.has("was") or subject.has("is")
   is_shorthand = predicate.size() == 1
     or subject.key(0) is not "the" | "a" | "an" | "this" | "his" | "her" | "their"
