@@ -3,7 +3,8 @@ part proofs/split_votes
 
 import ./floor { Floor, Naming, Question, means_innermost }
 import ./meeting { Meeting }
-import ./phrases/votes
+import ./phrases/ballots
+import ./phrases/tallies
 import ./review { Entry }
 import ./sentences { Span, tokenize }
 import ./statements { Statement }
@@ -87,7 +88,7 @@ pub fn join_counts(edit entries: [Entry], minutes: Str) {
       and are_neighbors(entries[at], next, minutes)
     if goes_on { continue }
 
-    entries[at].statement = match votes.tally_of(counts) {
+    entries[at].statement = match tallies.tally_of(counts) {
       some(tally) => :vote(none, :counted(tally, none, false))
       none => :unclear(:vote)
     }
@@ -349,7 +350,7 @@ fn join(edit first: Entry, edit second: Entry, minutes: Str, before: Floor) {
     line = minutes[second.start..second.end]
     tokens = tokenize(line)
     first.statement = :outcome_of_tally
-    ballot = votes.declared_ballot(declared, tally, is_unanimous, Span { line, tokens })
+    ballot = ballots.declared_ballot(declared, tally, is_unanimous, Span { line, tokens })
     second.statement = :vote(second_about else first_about, ballot)
     second.is_joined = true
   }

@@ -7,6 +7,7 @@ import ../statements { Proposal, Statement }
 import ../wording
 import ./amendments { amendment_nouns }
 import ./attendance
+import ./ballots
 import ./fronts
 import ./numbers
 import ./people
@@ -15,7 +16,6 @@ import ./procedures
 import ./questions { question_nouns }
 import ./results
 import ./seconders
-import ./votes
 
 const verbs = vocabulary("moved moves")
 const loose_verbs = vocabulary("proposed proposes offered")
@@ -245,8 +245,8 @@ fn has_clear_end(body: Span, words: Span) -> Bool {
   ending = body.from(words.size())
 
   // The two parts make no vote between them, as in "be approved, the motion was seconded by Chen".
-  has_vote =
-    votes.resembles_vote(body) and (votes.resembles_vote(words) or votes.resembles_vote(ending))
+  has_vote = ballots.resembles_vote(body)
+    and (ballots.resembles_vote(words) or ballots.resembles_vote(ending))
   body.is_finished()
     and not body.may_be_cut_short()
     and not words.may_be_two_sentences()

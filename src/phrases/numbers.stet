@@ -1,4 +1,4 @@
-// Reads a count, in figures or in words.
+// Reads a count, in figures or in words, and tells one from a time.
 import ../sentences { vocabulary }
 import ../voting { Votes }
 
@@ -17,6 +17,15 @@ pub fn count(key: Str) -> Votes? {
 }
 
 pub fn starts_with_digit(key: Str) -> Bool { key.get(0) is some('0'..='9') }
+
+pub fn has_colon_in_figures(key: Str) -> Bool { starts_with_digit(key) and key.has(':') }
+
+// "9:20" is a time, but "9:2" may be a tally.
+pub fn is_time(key: Str) -> Bool {
+  has_colon_in_figures(key)
+    and key.cut(':').1 is some(minutes)
+    and minutes.get(1) is some('0'..='9')
+}
 
 // True of "2 visitors", "twenty-five residents" and "a hundred others".
 pub fn starts_with_number(text: Str) -> Bool {

@@ -4,6 +4,7 @@ import ../sentences { Span }
 import ../statements { Statement }
 import ./attendance
 import ./casting_votes
+import ./counts
 import ./fronts
 import ./motions
 import ./questions
@@ -31,7 +32,7 @@ fn read_phrase(sentence: Span) -> Statement? {
   attendance.read_list(words)
     else motions.read_proposal(sentence)
     else withdrawals.read_dropped(named)
-    else votes.read_count(words)
+    else counts.read_count(words)
     else votes.read_vote(named)
     else thresholds.read_quorum(words)
     else thresholds.read_threshold(words)

@@ -1,7 +1,7 @@
 // Tells the seconder at the end of a motion or an amendment from the words that were moved.
 import ../sentences { Span, is_initials, vocabulary }
+import ./ballots
 import ./people
-import ./votes
 
 // Each of these can begin a seconder's ending.
 const ending_links = vocabulary("and , ; ( [")
@@ -90,7 +90,7 @@ fn is_name(words: Span) -> Bool { people.is_capitalized_name(people.without_suff
 // "Chen and CARRIED" looks like two names, and "Mei C. Carried" like one.
 fn hides_vote(name: Span) -> Bool {
   at = name.tokens.find_last_where(token => name_breaks.has(token.key)) else return false
-  votes.resembles_vote(name.from(at + 1))
+  ballots.resembles_vote(name.from(at + 1))
 }
 
 // Whether a seconder may be left in these words. "That an officer be seconded" names none.

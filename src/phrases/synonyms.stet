@@ -2,7 +2,7 @@
 // Wording and names come from the line itself, so they stay as they were typed.
 import ../sentences { Span, Token }
 import ./numbers
-import ./votes
+import ./tallies
 
 // Returns none if the sentence has no such phrase, as most don't.
 pub fn respelled(sentence: Span) -> List<Token>? {
@@ -31,7 +31,7 @@ fn has_synonym(sentence: Span) -> Bool {
 fn keys_at(sentence: Span, at: Size) -> Str? {
   match (sentence.key(at), sentence.key(at + 1), sentence.key(at + 2)) {
     ("did", "not", "carry" | "pass") | ("failed", "to", "carry") => "was not carried"
-    ("result", ":", _) if votes.starts_like_tally(sentence.from(at + 2)) => "vote"
+    ("result", ":", _) if tallies.starts_like_tally(sentence.from(at + 2)) => "vote"
     ("member", "abstained", _) => "members"
     else => none
   }
@@ -41,7 +41,7 @@ fn keys_at(sentence: Span, at: Size) -> Str? {
 fn count_parts(sentence: Span, at: Size) -> List<Token>? {
   token = sentence.tokens[at]
   (label, some(number)) = token.key.cut('-') else return none
-  if not votes.is_label_word(label) or numbers.count(number) is none { return none }
+  if not tallies.is_label_word(label) or numbers.count(number) is none { return none }
   if token.key == "no-one" and sentence.tokens.get(at + 1)?.kind == :word { return none }
 
   dash = token.start + label.size

@@ -1,7 +1,8 @@
 import ../procedure
 import ../review { Review }
 import ../settlements { Effect }
-import ../statements { Deferral }
+import ../statements { Deferral, Reason }
+import ../voting { Outcome, Tally }
 import ./helpers { proposal, statement }
 
 test "a tally can be written in many ways" {

@@ -2,6 +2,7 @@
 import ../sentences { Span, vocabulary }
 import ../statements { Deferral, Reason, Statement }
 import ./attendance
+import ./ballots
 import ./fronts
 import ./numbers
 import ./procedures
@@ -35,7 +36,7 @@ pub fn read_dropped(sentence: Span) -> Statement? {
   if reason is none and votes.holds_result(sentence) { return :unclear(:second_result) }
 
   // "Failed for lack of a second" resembles a vote by itself.
-  if votes.resembles_vote(if reason == :not_seconded { lead_in } else { sentence }) {
+  if ballots.resembles_vote(if reason == :not_seconded { lead_in } else { sentence }) {
     return :unclear(:vote)
   }
 
