@@ -2,6 +2,7 @@
 import ../floor { Naming }
 import ../procedure { Verb }
 import ../sentences { Span, Token, vocabulary }
+import ./fronts
 import ./procedures
 
 // The words of "the main motion, as amended", "her amendment to the amendment" and the like.
@@ -13,6 +14,7 @@ pub const naming_words = vocabulary(
 // Each of these names a question of a known degree. "Question" and "proposal" could be any.
 pub const question_nouns = vocabulary("motion resolution amendment sub-amendment subamendment")
 
+const comma = vocabulary(",")
 const verb_keys = Set.of(Verb.all.map(verb => key_of(verb)))
 
 // No word that's typed has a space in it, so these keys only come from `with_verbs_marked`.
@@ -60,6 +62,22 @@ pub fn naming(words: Span) -> Naming? {
 
   adjective = name.key(name.up_to(question_nouns).size() - 1)
   if adjective is "main" | "original" | "substantive" { :main_motion } else { :at_depth(0) }
+}
+
+// "On the motion to buy a bus, …" names a question, and "After debating the amendment, …" doesn't.
+pub fn lead_in_naming(sentence: Span) -> Naming? {
+  if fronts.without(sentence, :bullet_or_time).key(0) != "on" { return none }
+
+  named = try naming(sentence)
+  (:motion_to(_), some((verb, rest))) = (named, marked_verb(sentence)) else return named
+
+  // "The motion to defer the audit" is an ordinary one.
+  object = rest.up_to(comma)
+  if object.is_empty() or procedures.read_aim(verb, object) is not none {
+    named
+  } else {
+    :at_depth(0)
+  }
 }
 
 // Returns 0 for "the motion", 1 for "the amendment" and 2 for "the amendment to the amendment".

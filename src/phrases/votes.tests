@@ -1,3 +1,4 @@
+import ../floor { Naming }
 import ../procedure
 import ../review { Review }
 import ../settlements { Effect }
@@ -300,4 +301,10 @@ test "a question that's only said to be tabled or lapsed is flagged" (named: Nam
   expect helpers.moved("After {named.text} {verb}, Lee left.") == (:left, ["Lee"])
   expect statement("{named.text} lapsed for want of a seconder.")
     == :dropped(:at_depth(named.degree), :not_seconded)
+}
+
+test "the advice says whether an opening holds another result, or may hold more of this one" {
+  expect statement("After a 9-2 vote, carried 3-1.") == :unclear(:second_result)
+  expect statement("After a 9-2 vote, carried.") == :unclear(:vote)
+  expect statement("After an amendment on lost property, carried 3-1.") == :unclear(:vote)
 }

@@ -7,7 +7,7 @@ import ./fronts
 import ./numbers
 import ./procedures
 import ./questions { named_degree, naming_words, question_nouns }
-import ./votes
+import ./results
 
 // Only these plain forms end a question. Another, such as "has been withdrawn", is flagged.
 const before_reason = vocabulary("was is then")
@@ -33,7 +33,7 @@ pub fn read_dropped(sentence: Span) -> Statement? {
   }
 
   if attendance.has_movement(sentence) { return :unclear(:movement) }
-  if reason is none and votes.holds_result(sentence) { return :unclear(:second_result) }
+  if reason is none and results.is_beside_unread_vote(sentence) { return :unclear(:second_result) }
 
   // "Failed for lack of a second" resembles a vote by itself.
   if ballots.resembles_vote(if reason == :not_seconded { lead_in } else { sentence }) {
