@@ -56,8 +56,18 @@ pub fn read_proposal(sentence: Span) -> Statement? {
 
   proposal.about = proposal.about else amendments.target_in_subject(subject)
   proposal.mover = mover(subject, preamble)
-  if attendance.has_movement(subject) { proposal.unclear = :movement }
-  if has_result { proposal.unclear = :result }
+
+  // Only one piece of advice is shown. A result comes first, since it decides whether anything is
+  // pending, and then a movement, which changes every later count. A doubt about the wording is
+  // last, since a result in it is often the cause.
+  proposal.unclear = if has_result {
+    :result
+  } else if attendance.has_movement(subject) {
+    :movement
+  } else {
+    proposal.unclear
+  }
+
   :proposal(proposal)
 }
 

@@ -334,3 +334,9 @@ test "other things move too, before “we” or in capitals" {
 test "a label doesn't take its mover from the wording" {
   expect proposal("Motion: that we thank Lee, who moved the stop.").mover is none
 }
+
+test "the advice is about a result, or else a movement, or else the wording" {
+  expect proposal("After Chen left, Lee moved that we walk, which was lost").unclear == :result
+  expect proposal("After Chen left, Lee moved that we walk").unclear == :movement
+  expect proposal("Lee moved that we walk").unclear == :wording_end
+}

@@ -25,6 +25,16 @@ pub fn recognize(sentence: Span) -> Statement? {
   read_phrase(Span { line: words.line, tokens })
 }
 
+// The first reader that knows the sentence has it, so the order matters:
+// - A list's entries and a proposal's wording can hold any other phrase, so those two come first.
+// - "Failed for lack of a second" and "Ayes: 4" would be flagged as votes that can't be read, and
+//   "Amendment: carried 3-1" as a threshold. So an ending and a count come before a vote, and a
+//   vote before a rule.
+// - A movement would drop whatever else its sentence says, so it comes after all of those. An
+//   ending or a vote flags a movement in its own sentence.
+// - Near misses of a proposal or an ending come next, or "Lee left when the motion lapsed" would
+//   move nobody.
+// - A casting vote is last, since any sentence above can have those words in it.
 fn read_phrase(sentence: Span) -> Statement? {
   words = sentence.without_stop()
   marked = questions.with_verbs_marked(words)

@@ -47,3 +47,14 @@ test "a word that one reader's list has isn't read by another's" {
   expect statement("Her motions need two thirds.") != statement("All motions need two thirds.")
   expect helpers.proposal("Lee moved to table a motion.").kind == :motion("")
 }
+
+test "a sentence that two readers know goes to the right one" {
+  expect statement("Absent: Lee (moved a motion to leave), Chen.") is some(:list(..))
+  expect statement("Lee moved that the motion be withdrawn, 3-1.") is some(:proposal(_))
+  expect statement("The motion failed for lack of a second.") is some(:dropped(..))
+  expect statement("Ayes: 4") is some(:count(..))
+  expect statement("Amendment: carried 3-1.") is some(:vote(..))
+  expect statement("After Lee left, the motion carried 3-0.") == :unclear(:movement)
+  expect statement("Lee left when the motion lapsed.") is some(:movement(..))
+  expect statement("Lee left before the casting vote.") is some(:movement(..))
+}
