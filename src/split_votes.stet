@@ -143,14 +143,14 @@ pub fn join_casting_votes(edit entries: [Entry], minutes: Str) {
 
     if entries[at].statement is not :casting_vote(_) | :talk_of_casting_vote { continue }
 
-    :vote(about, :counted(tally, declared, is_unanimous)) = entries[at - 1].statement else continue
+    :vote(about, ballot) = entries[at - 1].statement else continue
+    :counted(tally, _, _) = ballot else continue
     if tally.casting_vote is not none or not are_neighbors(entries[at - 1], entries[at], minutes) {
       continue
     }
 
     if entries[at].statement is :casting_vote(given) {
-      entries[at - 1].statement =
-        :vote(about, :counted(Tally { ..tally, casting_vote: given }, declared, is_unanimous))
+      entries[at - 1].statement = :vote(about, ballot.with_casting_vote(given))
       entries[at].statement = :casting_vote_of_tally
     } else if tally.is_tied() {
       entries[at].statement = :unclear(:casting_vote)

@@ -42,6 +42,13 @@ pub type Ballot =
 
 pub fn Ballot.is_called_unanimous(self) -> Bool { self is :unanimous(_) | :counted(_, _, true) }
 
+// Only a tally can have a casting vote, so any other ballot stays as it is.
+pub fn Ballot.with_casting_vote(take self, given: CastingVote?) -> Ballot {
+  var ballot = self
+  if edit ballot is :counted(tally, _, _) { tally.casting_vote = given }
+  ballot
+}
+
 // The numbers that a vote is checked against.
 pub data House { present: Size, members: Size, quorum: Int }
 

@@ -46,13 +46,9 @@ fn plain_ballot(words: Span) -> Ballot? {
 // In "Carried 2-2 on the chair's casting vote", the outcome tells which side that was given for.
 fn ballot_on_casting_vote(words: Span) -> Ballot? {
   tokens = try casting_votes.without_phrase(words)
-  some(:counted(written, some(declared), is_unanimous)) =
-    plain_ballot(Span { line: words.line, tokens }) else return none
-  :counted(
-    Tally { ..written, casting_vote: CastingVote { favors: declared } },
-    declared,
-    is_unanimous,
-  )
+  ballot = try plain_ballot(Span { line: words.line, tokens })
+  :counted(_, some(declared), _) = ballot else return none
+  ballot.with_casting_vote(CastingVote { favors: declared })
 }
 
 pub fn resembles_vote(words: Span) -> Bool { Reading(words).suggests_vote(words) }

@@ -48,10 +48,10 @@ pub fn as_taken(ballot: Ballot, pending: Floor) -> Ballot {
     else => result == ballot
   }
 
-  :counted(tally, declared, is_unanimous) = ballot else return ballot
-  given = tally.casting_vote else return ballot
-  if pending.is_in_turn(given.about) { return ballot }
-  :counted(Tally { ..tally, casting_vote: none }, declared, is_unanimous)
+  is_misnamed = ballot is :counted(tally, _, _)
+    and tally.casting_vote is some(given)
+    and not pending.is_in_turn(given.about)
+  if is_misnamed { ballot.with_casting_vote(none) } else { ballot }
 }
 
 // Returns the innermost question's procedure, if it had a target when it was moved and now has
