@@ -15,7 +15,7 @@ import ./voting { Ballot, CastingVote, Tally, Verdict }
 pub proof fn every_vote_is_checked(minutes: Review, at: Size) {
   require at < minutes.entries.size
 
-  claim if minutes.entries[at].statement is :vote(_, ballot) {
+  claim if minutes.entries[at].statement is :vote(_, ballot) | :joined(:tally(_, ballot)) {
     meeting.is_checked(ballot, minutes.history[at].house(), minutes.entries[at].effect.flags)
   }
 }

@@ -54,12 +54,14 @@ pub fn Meeting.apply(edit self, statement: Statement, offset: Size) -> Effect {
   // Whatever the statement is, only the innermost question is settled, and only a vote carries it.
   claim is_only_innermost_settled((old @floor).questions, result.settlement, @floor.questions)
   claim is_followed_through(old self, result.settlement, offset, self)
-  claim if result.settlement is some(settled) and settled.has_carried() { statement is :vote(..) }
+  claim if result.settlement is some(settled) and settled.has_carried() {
+    statement is :vote(..) | :joined(:tally(..))
+  }
 
   // Each part of the meeting is changed only by the statements that are about it.
   claim statement is :list(..) | :movement(..) or @roll == old @roll
   claim statement is :rule(_) or identical(@orders, old @orders)
-  claim statement is :proposal(_) | :vote(..) | :dropped(..) | :deferral(_)
+  claim statement is :proposal(_) | :vote(..) | :joined(:tally(..)) | :dropped(..) | :deferral(_)
     or (result.settlement is none and @floor == old @floor)
 
   // Each of these terms stands beside its step.
@@ -71,7 +73,12 @@ pub fn Meeting.apply(edit self, statement: Statement, offset: Size) -> Effect {
     :proposal(proposal) => result.settlement is none
       and is_opened((old @floor).questions, proposal, offset, @archive, @floor.questions)
       and (is_properly_moved(old self, proposal) or not result.flags.is_empty())
-    :vote(about, ballot) => is_ended_in_turn(old @floor, about, result, @floor)
+    :vote(about, ballot) | :joined(:tally(about, ballot)) => is_ended_in_turn(
+      old @floor,
+      about,
+      result,
+      @floor,
+    )
       and is_checked(ballot, (old self).house(), result.flags)
       and is_on_record(old self, ballot, result)
       and (is_fit_for_a_vote(old self, result.settlement) or not result.flags.is_empty())
@@ -79,11 +86,11 @@ pub fn Meeting.apply(edit self, statement: Statement, offset: Size) -> Effect {
       and (result.settlement is none or result.settlement?.fate == :dropped(reason))
     :deferral(deferral) => is_deferred(old self, deferral, result, @floor)
     :casting_vote(_) | :unclear(_) => not result.flags.is_empty()
-    :outcome_of_tally | :casting_vote_of_tally | :talk_of_casting_vote | :count(..) => true
+    :joined(:outcome | :casting_vote) | :talk_of_casting_vote | :count(..) => true
   }
 
   follows_vote = @has_just_set_aside
-  if statement is not :outcome_of_tally | :casting_vote_of_tally { @has_just_set_aside = false }
+  if statement is not :joined(:outcome | :casting_vote) { @has_just_set_aside = false }
   match statement {
     :list(heading, names, times) => Effect { flags: @take_list(heading, names, times) }
     :movement(movement, names, other_words) => Effect {
@@ -94,9 +101,9 @@ pub fn Meeting.apply(edit self, statement: Statement, offset: Size) -> Effect {
       Effect {}
     }
     :proposal(proposal) => Effect { flags: @propose(proposal, offset) }
-    :vote(about, ballot) => @vote(about, ballot, offset)
+    :vote(about, ballot) | :joined(:tally(about, ballot)) => @vote(about, ballot, offset)
     :casting_vote(_) => Effect { flags: [:no_tie] }
-    :outcome_of_tally | :casting_vote_of_tally | :talk_of_casting_vote | :count(..) => Effect {}
+    :joined(:outcome | :casting_vote) | :talk_of_casting_vote | :count(..) => Effect {}
     :dropped(about, reason) => @settle(about, :dropped(reason), offset)
     :deferral(deferral) => @defer(deferral, follows_vote, offset)
     :unclear(unclear) => Effect { flags: [:unclear(unclear)] }

@@ -750,7 +750,7 @@ fn expect_as_modeled(rules: [Rule], steps: [Step]) {
   flagged_lines.dedup()
   expect flagged_lines == model.all_flagged_lines
 
-  votes = minutes.entries.filter(entry => entry.statement is :vote(..))
+  votes = minutes.entries.filter(entry => entry.statement is :vote(..) | :joined(:tally(..)))
   expect model.checks == votes.map(entry => Check {
     line: entry.line,
     has_too_many_votes: entry.effect.flags.any(flag => flag is :exceeds_present(..)),

@@ -9,15 +9,7 @@ import ./statements { Statement }
 
 // A sentence that was recognized, or that only talks of a casting vote and is shown as plain. Lines
 // count from 0, and the offsets are in the whole text.
-pub data Entry {
-  line: Size,
-  start: Size,
-  end: Size,
-  statement: Statement,
-  // It's a tally that has been given the outcome beside it, so it can't pair with another.
-  is_joined: Bool = false,
-  effect: Effect,
-}
+pub data Entry { line: Size, start: Size, end: Size, statement: Statement, effect: Effect }
 
 pub fn Entry.is_flagged(self) -> Bool { not @effect.flags.is_empty() }
 
@@ -104,7 +96,7 @@ fn tallied(minutes: Str) -> List<Entry> {
 
 // Reads each sentence by itself, and leaves its effect to be filled in.
 fn recognized(minutes: Str) -> List<Entry> {
-  claim are_in_order(result) and every entry in result { not entry.is_joined }
+  claim are_in_order(result) and every entry in result { entry.statement is not :joined(_) }
 
   var entries = List<Entry>(), line_start: Size = 0
   for line_index, line in minutes.split_inclusive('\n') {

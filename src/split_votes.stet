@@ -116,7 +116,7 @@ pub spec fn is_cast(before: [Entry], minutes: Str, at: Int, after: Entry) -> Boo
       if follows_tally(before, minutes, at + 1) => after.statement
         == :vote(about, :counted(Tally { ..tally, casting_vote: given }, declared, is_unanimous))
     (:casting_vote(_), _) if follows_tally(before, minutes, at) =>
-      after.statement is :casting_vote_of_tally
+      after.statement is :joined(:casting_vote)
     (:talk_of_casting_vote, _)
       if follows_tally(before, minutes, at)
         and before[at - 1].statement is :vote(_, :counted(tally, _, _))
@@ -151,7 +151,7 @@ pub fn join_casting_votes(edit entries: [Entry], minutes: Str) {
 
     if entries[at].statement is :casting_vote(given) {
       entries[at - 1].statement = :vote(about, ballot.with_casting_vote(given))
-      entries[at].statement = :casting_vote_of_tally
+      entries[at].statement = :joined(:casting_vote)
     } else if tally.is_tied() {
       entries[at].statement = :unclear(:casting_vote)
     }
@@ -182,13 +182,11 @@ pub spec fn are_one_vote(
   (first, second) = (entries[at].statement, entries[partner].statement)
   (:vote(first_about, _), :vote(second_about, _)) = (first, second) else return false
   (are_halves(first, second) or are_halves(second, first))
-    and not entries[at].is_joined
-    and not entries[partner].is_joined
     and has_blank_between(entries[at], entries[at + 1], minutes)
     and every between in at + 1..partner {
       entries[between].statement is :count(..)
         or (between == at + 1
-          and entries[between].statement is :casting_vote_of_tally
+          and entries[between].statement is :joined(:casting_vote)
           and has_blank_between(entries[between], entries[between + 1], minutes))
     }
     and (second_about is none
@@ -211,13 +209,12 @@ pub spec fn are_merged(tally: Statement, outcome: Statement, vote: Entry, rest: 
     ballot else return false
   given: CastingVote? = if ballot is :counted(again, _, _) { again.casting_vote } else { none }
   whole = Tally { ..written, casting_vote: written.casting_vote else given }
-  vote.statement is :vote(about, :counted(counted, some(stated), is_unanimous))
+  vote.statement is :joined(:tally(about, :counted(counted, some(stated), is_unanimous)))
     and about == (tally_about else outcome_about)
     and stated == declared
     and is_unanimous == (was_unanimous or ballot is :unanimous(_) | :counted(_, _, true))
     and (counted == whole or (declared is :lost and counted == whole.as_defeat()))
-    and vote.is_joined
-    and rest.statement is :outcome_of_tally
+    and rest.statement is :joined(:outcome)
 }
 
 pub spec fn are_joined(before: [Entry], at: Int, partner: Int, after: [Entry]) -> Bool {
@@ -230,10 +227,6 @@ pub spec fn are_joined(before: [Entry], at: Int, partner: Int, after: [Entry]) -
 
 pub spec fn is_same_sentence(one: Entry, other: Entry) -> Bool {
   one.line == other.line and one.start == other.start and one.end == other.end
-}
-
-pub spec fn says_the_same(one: Entry, other: Entry) -> Bool {
-  one.statement == other.statement and one.is_joined == other.is_joined
 }
 
 // These two were one vote, and have been joined. Here and below, `history` has the meeting that
@@ -257,7 +250,7 @@ pub spec fn is_pair(
 pub spec fn are_paired(before: [Entry], minutes: Str, history: [Meeting], after: [Entry]) -> Bool {
   after.size == before.size and every at, entry in after {
     is_same_sentence(entry, before[at])
-      and (says_the_same(entry, before[at]) or any other in 0..after.size {
+      and (entry.statement == before[at].statement or any other in 0..after.size {
         is_pair(before, minutes, history, at, other, after)
           or is_pair(before, minutes, history, other, at, after)
       })
@@ -286,7 +279,7 @@ pub spec fn is_paired_at(
       and if are_one_vote(before, minutes, at, other, pending) {
         are_joined(before, at, other, after)
       } else {
-        says_the_same(entry, before[other])
+        entry.statement == before[other].statement
           or (other == at and any partner in 0..before.size {
             are_one_vote(before, minutes, at, partner, pending)
           })
@@ -301,10 +294,10 @@ pub fn join_outcome(edit entries: [Entry], at: Size, minutes: Str, before: Floor
 
   [first, next, ..] = entries[at..] else return
   if first.statement is not :vote(..) { return }
-  if next.statement is not :vote(..) | :count(..) | :casting_vote_of_tally { return }
+  if next.statement is not :vote(..) | :count(..) | :joined(:casting_vote) { return }
   if not are_neighbors(first, next, minutes) { return }
 
-  has_casting_vote = next.statement is :casting_vote_of_tally
+  has_casting_vote = next.statement is :joined(:casting_vote)
   if has_casting_vote {
     later = entries.get(at + 2) else return
     if not are_neighbors(next, later, minutes) { return }
@@ -335,23 +328,20 @@ fn whole_vote(tally: Ballot, outcome: Ballot) -> (Tally, Outcome)? {
 
 // If the two are one vote, gives all of it to the tally's sentence.
 fn join(edit first: Entry, edit second: Entry, minutes: Str, before: Floor) {
-  if first.is_joined or second.is_joined { return }
-
   :vote(first_about, first_ballot) = first.statement else return
   :vote(second_about, second_ballot) = second.statement else return
   if second_about is some(named) and not is_same_question(first_about, named, before) { return }
 
   is_unanimous = first_ballot.is_called_unanimous() or second_ballot.is_called_unanimous()
   if whole_vote(first_ballot, second_ballot) is some((tally, declared)) {
-    first.statement = :vote(first_about else second_about, :counted(tally, declared, is_unanimous))
-    first.is_joined = true
-    second.statement = :outcome_of_tally
+    first.statement =
+      :joined(:tally(first_about else second_about, :counted(tally, declared, is_unanimous)))
+    second.statement = :joined(:outcome)
   } else if whole_vote(second_ballot, first_ballot) is some((tally, declared)) {
     line = minutes[second.start..second.end]
     tokens = tokenize(line)
-    first.statement = :outcome_of_tally
+    first.statement = :joined(:outcome)
     ballot = ballots.declared_ballot(declared, tally, is_unanimous, Span { line, tokens })
-    second.statement = :vote(second_about else first_about, ballot)
-    second.is_joined = true
+    second.statement = :joined(:tally(second_about else first_about, ballot))
   }
 }

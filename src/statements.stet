@@ -16,12 +16,10 @@ pub type Statement =
   | rule(Rule)
   | proposal(Proposal)
   | vote(about: Naming?, Ballot)
-  // An outcome that's part of the vote in the sentence beside it, and does nothing by itself.
-  | outcome_of_tally
-  // "The chair gave a casting vote for." It's flagged, unless it becomes the next case.
+  // One sentence of a vote that's written as several. Only split_votes.stet makes these.
+  | joined(Part)
+  // "The chair gave a casting vote for." It's flagged, unless it's joined to a tally.
   | casting_vote(CastingVote)
-  // A casting vote that's part of the vote in the sentence before it, and does nothing by itself.
-  | casting_vote_of_tally
   // Prose that says "casting vote". It does nothing, and becomes unclear if it follows a tie.
   | talk_of_casting_vote
   // A sentence such as "Ayes: 4". It does nothing by itself: a tally's last count becomes its vote.
@@ -29,6 +27,11 @@ pub type Statement =
   | dropped(about: Naming?, Reason)
   | deferral(Deferral)
   | unclear(flags.Unclear)
+
+// The tally's sentence holds the whole vote, and the others do nothing by themselves. None of them
+// can be joined again. A tally that has only been given its casting vote is still a `vote`, since
+// it may yet get an outcome.
+pub type Part = tally(about: Naming?, Ballot) | outcome | casting_vote
 
 pub data Proposal {
   kind: Kind,

@@ -22,8 +22,8 @@ pub fn of_entry(entry: Entry) -> Style {
     :list(..) | :movement(..) => :yellow
     :rule(_) => :magenta
     :proposal(_) => :cyan
-    :vote(..) | :outcome_of_tally | :count(..) | :dropped(..) | :deferral(_) => :green
-    :casting_vote(_) | :casting_vote_of_tally => :green
+    :vote(..) | :casting_vote(_) | :joined(_) | :count(..) => :green
+    :dropped(..) | :deferral(_) => :green
     :talk_of_casting_vote | :unclear(_) => :usual
   }
 

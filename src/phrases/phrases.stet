@@ -20,6 +20,8 @@ pub fn is_note(sentence: Span) -> Bool {
 
 // Returns none for ordinary prose.
 pub fn recognize(sentence: Span) -> Statement? {
+  claim result is not some(:joined(_))
+
   words = fronts.without(sentence, :paragraph_number)
   tokens = synonyms.respelled(words) else return read_phrase(words)
   read_phrase(Span { line: words.line, tokens })

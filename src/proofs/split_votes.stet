@@ -28,15 +28,12 @@ pub proof fn pairing_goes_on(
 
   // What joining leaves is neither a half nor a count, so any that remain are as they were written.
   prove every other, entry in before {
-    says_the_same(entry, unpaired[other])
-      or entry.statement is :outcome_of_tally
-      or (entry.is_joined and entry.statement is :vote(..))
+    entry.statement == unpaired[other].statement
+      or entry.statement is :joined(:tally(..) | :outcome)
   }
 
   prove every other, entry in after {
-    says_the_same(entry, before[other])
-      or entry.statement is :outcome_of_tally
-      or (entry.is_joined and entry.statement is :vote(..))
+    entry.statement == before[other].statement or entry.statement is :joined(:tally(..) | :outcome)
   }
 
   prove every partner in 0..before.size {

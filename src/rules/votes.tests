@@ -1,8 +1,9 @@
 // What a vote is taken to say, and when it can't be read.
 import ../decisions
 import ../describe
+import ../floor { Naming }
 import ../helpers { after_amendment, after_bus, decided, flags, pending, report, results }
-import ../review { Review }
+import ../review { Entry, Review }
 import ../voting
 
 test "an amendment that was defeated by four votes to one changes nothing" {
@@ -35,6 +36,11 @@ fn written(count: Few, is_in_words: Bool) -> Text {
   if is_in_words { copy ["none", "one", "two", "three", "four", "five"][count] } else { "{count}" }
 }
 
+fn vote_in(entry: Entry) -> (Naming?, voting.Ballot)? {
+  :vote(about, ballot) | :joined(:tally(about, ballot)) = entry.statement else return none
+  (about, ballot)
+}
+
 test "what was defeated by one number to another changes nothing" (
   defeat: Defeat,
   first: Few,
@@ -52,7 +58,8 @@ test "what was defeated by one number to another changes nothing" (
 
   tally = voting.Tally { ayes: min(first, second), noes: max(first, second), abstentions }
   expect minutes.entries.any(
-    entry => entry.statement == :vote(:at_depth(1), :counted(tally, :lost, false))
+    entry => vote_in(entry)
+      == (some(Naming.at_depth(1)), voting.Ballot.counted(tally, :lost, false))
   )
   expect pending(minutes) == ["“that we go now”"]
   expect minutes.flag_count() == 0
@@ -75,7 +82,7 @@ test "every other form gives the votes in favor first" (first: Few, second: Few)
   minutes = Review(form.replace("N", "{first}").replace("M", "{second}"))
   tally = voting.Tally { ayes: first, noes: second }
   expect minutes.entries.any(
-    entry => entry.statement is :vote(_, :counted(found, _, _)) and found == tally
+    entry => vote_in(entry) is some((_, :counted(found, _, _))) and found == tally
   )
 }
 
