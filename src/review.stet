@@ -2,6 +2,7 @@
 // correction anywhere rechecks everything after it.
 import ./meeting { Meeting }
 import ./phrases/phrases
+import ./phrases/tallies
 import ./sentences { Span }
 import ./settlements { Effect }
 import ./split_votes
@@ -9,7 +10,16 @@ import ./statements { Statement }
 
 // A sentence that was recognized, or that only talks of a casting vote and is shown as plain. Lines
 // count from 0, and the offsets are in the whole text.
-pub data Entry { line: Size, start: Size, end: Size, statement: Statement, effect: Effect }
+pub data Entry {
+  line: Size,
+  start: Size,
+  end: Size,
+  statement: Statement,
+  // It's a tally with no outcome that says "by 4 votes to 1". Which side has the four depends on
+  // the outcome in the sentence before, if the two are joined.
+  has_margin: Bool,
+  effect: Effect,
+}
 
 pub fn Entry.is_flagged(self) -> Bool { not @effect.flags.is_empty() }
 
@@ -119,7 +129,8 @@ fn recognized(minutes: Str) -> List<Entry> {
       }
 
       end = start + sentence.written().size
-      entries.push(Entry { line: line_index, start, end, statement, effect: Effect {} })
+      has_margin = statement is :vote(_, :counted(_, none, _)) and tallies.has_margin(sentence)
+      entries.push(Entry { line: line_index, start, end, statement, has_margin, effect: Effect {} })
     }
 
     line_start += line.size

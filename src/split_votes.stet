@@ -3,10 +3,9 @@ part proofs/split_votes
 
 import ./floor { Floor, Naming, Question, means_innermost }
 import ./meeting { Meeting }
-import ./phrases/ballots
 import ./phrases/tallies
 import ./review { Entry }
-import ./sentences { Span, tokenize }
+import ./sentences
 import ./statements { Statement }
 import ./voting { Ballot, CastingVote, Column, Outcome, Tally, Votes }
 
@@ -306,7 +305,7 @@ pub fn join_outcome(edit entries: [Entry], at: Size, minutes: Str, before: Floor
   start = at + if has_casting_vote { 2 } else { 1 }
   counts = entries[start..].find_where(entry => entry.statement is not :count(..))
     else panic("`join_counts` replaces the last count of every tally")
-  entries.edit_two(at, start + counts, (one, other) => join(edit one, edit other, minutes, before))
+  entries.edit_two(at, start + counts, (one, other) => join(edit one, edit other, before))
 }
 
 // "The motion" and "the motion to table" can be one question.
@@ -327,7 +326,7 @@ fn whole_vote(tally: Ballot, outcome: Ballot) -> (Tally, Outcome)? {
 }
 
 // If the two are one vote, gives all of it to the tally's sentence.
-fn join(edit first: Entry, edit second: Entry, minutes: Str, before: Floor) {
+fn join(edit first: Entry, edit second: Entry, before: Floor) {
   :vote(first_about, first_ballot) = first.statement else return
   :vote(second_about, second_ballot) = second.statement else return
   if second_about is some(named) and not is_same_question(first_about, named, before) { return }
@@ -338,10 +337,9 @@ fn join(edit first: Entry, edit second: Entry, minutes: Str, before: Floor) {
       :joined(:tally(first_about else second_about, :counted(tally, declared, is_unanimous)))
     second.statement = :joined(:outcome)
   } else if whole_vote(second_ballot, first_ballot) is some((tally, declared)) {
-    line = minutes[second.start..second.end]
-    tokens = tokenize(line)
+    counted = if declared is :lost and second.has_margin { tally.as_defeat() } else { tally }
     first.statement = :joined(:outcome)
-    ballot = ballots.declared_ballot(declared, tally, is_unanimous, Span { line, tokens })
-    second.statement = :joined(:tally(second_about else first_about, ballot))
+    second.statement =
+      :joined(:tally(second_about else first_about, :counted(counted, declared, is_unanimous)))
   }
 }

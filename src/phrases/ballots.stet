@@ -165,7 +165,10 @@ fn Reading.ballot(self, words: Span) -> Ballot? {
   declared = @outcomes.first() else return :counted(try tally(@items), none, @is_unanimous)
   verb = try words.tokens.find_where(token => outcome(token.key) is not none)
   if not @items.is_empty() {
-    return declared_ballot(declared, try tally(@items), @is_unanimous, words.from(verb + 1))
+    // The votes in favor are written first, except in a defeat "by 4 votes to 1".
+    written = try tally(@items)
+    is_defeat = declared is :lost and has_margin(words.from(verb + 1))
+    return :counted(if is_defeat { written.as_defeat() } else { written }, declared, @is_unanimous)
   }
 
   if is_only_talk(words, verb) { return none }
@@ -184,16 +187,4 @@ fn is_only_talk(words: Span, verb: Size) -> Bool {
     or (object.find(voting_methods) else object.find(whole_meeting) else object.find(vote_words))
       is not none
     or (words.key(verb), rest.key(0)) == ("agreed", "with")
-}
-
-// Puts an outcome together with its tally, whose numbers are in the order that they were written.
-// That's the votes in favor first, except in a defeat "by 4 votes to 1".
-pub fn declared_ballot(
-  declared: Outcome,
-  written: Tally,
-  is_unanimous: Bool,
-  after_outcome: Span,
-) -> Ballot {
-  is_defeat = declared is :lost and has_margin(after_outcome)
-  :counted(if is_defeat { written.as_defeat() } else { written }, declared, is_unanimous)
 }
