@@ -73,15 +73,8 @@ pub fn Meeting.apply(edit self, statement: Statement, offset: Size) -> Effect {
     :proposal(proposal) => result.settlement is none
       and is_opened((old @floor).questions, proposal, offset, @archive, @floor.questions)
       and (is_properly_moved(old self, proposal) or not result.flags.is_empty())
-    :vote(about, ballot) | :joined(:tally(about, ballot)) => is_ended_in_turn(
-      old @floor,
-      about,
-      result,
-      @floor,
-    )
-      and is_checked(ballot, (old self).house(), result.flags)
-      and is_on_record(old self, ballot, result)
-      and (is_fit_for_a_vote(old self, result.settlement) or not result.flags.is_empty())
+    :vote(about, ballot) | :joined(:tally(about, ballot)) =>
+      is_voted_on(old self, about, ballot, result, @floor)
     :dropped(about, reason) => is_ended_in_turn(old @floor, about, result, @floor)
       and (result.settlement is none or result.settlement?.fate == :dropped(reason))
     :deferral(deferral) => is_deferred(old self, deferral, result, @floor)

@@ -62,6 +62,21 @@ fn Meeting.lost_target(self) -> Procedure? {
   if question.goes_back_to is not none and @archive.target(question) is none { moved } else { none }
 }
 
+// All that's claimed of a vote. Its numbers are checked even if it's out of turn.
+pub spec fn is_voted_on(
+  before: Meeting,
+  about: Naming?,
+  ballot: Ballot,
+  effect: Effect,
+  after: Floor,
+) -> Bool {
+  is_ended_in_turn(before.floor, about, effect, after)
+    and is_checked(ballot, before.house(), effect.flags)
+    and is_on_record(before, ballot, effect)
+    and (is_fit_for_a_vote(before, effect.settlement) or not effect.flags.is_empty())
+}
+
+// The flags about a vote's numbers are raised exactly when they're due, and hold the real numbers.
 pub spec fn is_checked(ballot: Ballot, house: House, raised: [Flag]) -> Bool {
   is_excessive = ballot is :counted(tally, _, _)
     and tally.ayes + tally.noes + (tally.abstentions else 0) > house.present
