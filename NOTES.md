@@ -155,6 +155,14 @@ These add to SPEC.md and README.md.
 - "Withdrawn." and the like can follow a bullet or a number, but "3 withdrawn." is prose. So are
   "Tabled." and "It was tabled.", which may be said of a report.
 
+### A result inside another sentence
+- A result is a tally, or a word such as "carried", "lost" or "withdrawn" that stands alone, has a
+  count, or is said of "it", "that", "which", a motion, an amendment, a question or a proposal.
+- A clause begins at a comma, a semicolon, a colon, a dash, a bracket, or "and", "but", "which",
+  "though", "although", "yet", "after", "because" or "since". The wording's first clause isn't
+  searched, and "be received and adopted" and "as agreed" are wording.
+- A vote's opening ends at its first comma. "A debate on the casting vote" gives no casting vote.
+
 ### The list of decisions and the editor
 - A decision's FLAGGED lines include the sentences that bring it on and take it off the floor, any
   time before it was reconsidered, and a motion to go back to it that's then lost.

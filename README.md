@@ -1,19 +1,14 @@
 # Minutes That Follow Motions
 
-A full-screen editor for a committee's clerk. You type ordinary minutes. It follows who is present,
-shows the exact wording of each question that's pending at the caret, checks every vote, and lists
-the decisions in their final wording.
-
-    stet build
-    tmp/main minutes.txt                          # edit, or start, a plain text file
-    tmp/main --decisions examples/transport.txt   # print the decisions
-
-`--decisions` exits with 1 if anything is flagged, as one vote in that example is. Either form exits
-with 2 if it can't read or save the file.
+This is a full-screen editor for a committee's clerk. You type ordinary minutes, and it follows who
+is present, shows the exact wording of each question that's pending at the caret, and checks every
+vote. It flags what looks wrong, and lists the decisions in their final wording.
 
 ## Try it
-Type this, and watch the panel:
+Build the program, write some minutes, and print their decisions:
 
+    stet build
+    cat > minutes.txt <<'END'
     Quorum: 3. Motions need two thirds of those present.
     Present: Ana Ruiz, Mei Chen, Tom Lee and Ida Berg.
     Ruiz moved that we buy a bus.
@@ -22,9 +17,24 @@ Type this, and watch the panel:
     Berg left at 8:15.
     The amendment carried 2-1.
     The motion carried: 3 for, 1 against.
+    END
+    tmp/main --decisions minutes.txt
 
-The decision is “that we buy two trams”, and it's flagged, since four voted and three were present.
-Delete Berg's departure, and the flag goes.
+The last command prints this:
+
+    Decisions
+
+    1. “that we buy two trams”
+       Motion (Ruiz) carried 3–1 (2 needed), line 8
+       FLAGGED: see line 8
+
+    Flags
+    Line 8: Too many votes: 4 counted, but 3 present
+
+It exits with 1, since something is flagged. Now run `tmp/main minutes.txt` to open the same file in
+the editor. Delete Berg's departure, and the flag goes. The editor can also start a new file, and
+either command exits with 2 if it can't read or save one.
+[examples/transport.txt](examples/transport.txt) is a longer meeting.
 
 A sentence turns to color when it's recognized. **One that stays plain has no effect,** so reword it
 if it should have one. F1 shows the phrases, which are also in [src/help.txt](src/help.txt).
@@ -36,12 +46,61 @@ if it should have one. F1 shows the phrases, which are also in [src/help.txt](sr
 | Ctrl-Z, Ctrl-R | Undo and redo |
 | Ctrl-Q | Quits. The minutes are saved then, every second, and at Ctrl-S. |
 
-## Numbering the paragraphs
+## What's proved
+The proofs start from what the program takes each sentence to say, and stop before anything is
+drawn, printed or saved. They don't rule out a crash.
+
+- **Wording.** A proposal opens just the question that was moved, except that an amendment out of
+  turn is flagged and void. Only the innermost question is ever settled. A question's words change
+  only when the amendment to it carries, and then only as that amendment says.
+- **Attendance.** An arrival or a departure moves just the members who were read from it, until the
+  opposite movement or the next list. A roll call marks a member present only if a name in it fits.
+- **Votes.** A vote is flagged for too many votes, or for no quorum, exactly when the members marked
+  present call for that. A tally carries exactly when it reaches the threshold that then applies to
+  its question. A vote that settles a question is flagged if the written outcome isn't the real one.
+- **Casting votes.** On a tie, one counts as one more vote, in either form, unless it names another
+  question. It never changes the result of a tally that isn't tied.
+- **Votes in several sentences.** Neighboring counts, a casting vote and an outcome are joined as
+  the rules below say, so that they settle one question at most.
+- **Procedural motions.** One acts only if it carries, and only on its target and what's on top of
+  that. A motion comes back as it left the floor, and is never in two places at once.
+- **Corrections.** After any edit, every result and flag, and the meeting at the caret, follow from
+  the sentences above as they now stand. So correcting a departure rechecks every later vote.
+- **Decisions.** These are just the ordinary motions that carried and haven't been reconsidered, in
+  the order of their votes, and each has just the FLAGGED lines that the rules below give it.
+
+`stet prove --list-claims` lists every claim.
+
+## What's only tested
+**Where a sentence ends, and what it says, are only tested.** So a sentence can turn to color and
+still be misread, with no flag. Check the wording, the result and who's present on the screen, and
+see [Limits](#limits) for the known cases.
+
+These are only tested too:
+- whether a name fits a member, and which entries of a list become members;
+- splitting wording into words, and joining it again;
+- that votes are paired from the top, which characters count as spaces between them, when a defeat's
+  larger number is the votes against, and that both forms of a casting vote give the same flags;
+- when "The motion was deferred" sets a motion aside, and when it only repeats a vote;
+- the numbers of lines, the RESCINDED mark, the "Set aside" list, the screen and the keys.
+
+The tests compare random meetings with a plain model, from the typed text to the printed decisions.
+They also check that two ways to write one thing come to the same, and that jumbled phrases cause no
+crash. Nothing about saving is proved. It's simulated with crashes, failing disks, two clerks at
+once and a file that's replaced or removed. Each save checks at run time that nobody else has
+changed the file, unless you press Ctrl-O.
+
+## The rules
+[NOTES.md](NOTES.md) has the finer points of each subject.
+
+### Paragraphs and notes
 A line can begin with a number such as "4.", "4)", "(4)", "4.2" or "iv.". The sentence after it is
 read as it would be with no number, and that includes a count and "Note:". A number that's alone on
 its line, or "4." in the middle of one, is a sentence of its own. So is "Item 4."
 
-## Listing who's there
+If a sentence begins with "Note:", the rest of its line isn't read.
+
+### Listing who's there
 A list begins with "Members:", "Present:", "Absent:" or "Apologies:", which can follow a bullet or a
 number.
 - An entry that's only an office or a suffix, and follows a name, belongs to that name, as in
@@ -58,25 +117,27 @@ number.
 **Every other entry counts as a member.** So put staff and visitors on a line of their own, such as
 "In attendance: Pat Day and 2 members of the public."
 
-"Leaves" and "arrives" are read as "left" and "arrived" are. "Lee was excused" and "Lee exited" are
-flagged, and move nobody.
+### Arriving and leaving
+- "Leaves" and "arrives" are read as "left" and "arrived" are. "Lee was excused" and "Lee exited"
+  are flagged, and move nobody. Arriving or leaving twice is flagged.
+- A sentence is flagged if it names a member whom it doesn't move, as "Lee left at 8:15 and Chen at
+  8:30." and "After Chen spoke, Lee left." do. Lee has still left. Any part of a name counts,
+  outside quotes, but not an initial, "he", "the chair" or a word in lower case after "the".
+- A place that only resembles the meeting's is flagged and moves nobody, as "the Council Chambers"
+  does. That takes a word that ends in "room", "rooms", "chamber", "chambers" or "hall", or
+  "meeting", "building", "call" or "session".
 
-An arrival or a departure is flagged if it names a member whom it doesn't move, as "Lee left at 8:15
-and Chen at 8:30." does. Lee has still left. Any part of a name counts, anywhere outside quotes, so
-"After Chen spoke, Lee left." is flagged too, and so is "Lee left for the Hall" if Pat Hall is a
-member. An initial doesn't count, and neither does "the hall" in lower case, "he" or "the chair".
-
-A place that only resembles the meeting's is flagged and moves nobody, as "the Council Chambers" and
-"the boardroom" do. That takes a word that ends in "room", "rooms", "chamber", "chambers" or "hall",
-or "meeting", "building", "call" or "session". "Lee left the library" stays plain.
-
-## Stating the committee's rules
+### The committee's rules
+- If no threshold is stated, a question needs a majority of the votes cast.
 - "Shall require" and "must have" are read as "need" is, and "The quorum for this committee is 6" as
   "Quorum: 6" is.
 - "A unanimous vote" is 100% of votes cast, so it allows abstentions.
 - "Substantive", "further", "second" and "new" name no kind of motion, in a rule or a proposal.
+- "Motions to close debate need…", and so on, sets the threshold for that verb. Failing that,
+  "Procedural motions need…" applies, and then the ordinary threshold.
 
-## Moving and amending
+### Moving and amending
+- A mover who isn't a member in the room is flagged.
 - "Moved we adjourn" moves “we adjourn”. "CHEN MOVED TO ADJOURN", all in capitals, is a motion too.
 - "Remove" and "removing" are read as "delete" and "deleting" are. `Change "…" to "…"`, or
   "changing", is a replacement. "To remove the treasurer" is a motion.
@@ -84,12 +145,24 @@ or "meeting", "building", "call" or "session". "Lee left the library" stays plai
   question is pending, any motion is flagged that has a quotation and, outside quotes, a form of
   amend, strike, delete, omit, remove, insert, add, replace, change or substitute. Putting all of
   its wording in quotes clears the flag.
-- That goes by the words alone. It flags `to change the name to "Metro"` too, and misses an
-  amendment with no double quotes or with another verb, such as `to drop "red"`.
 - Single quotes straight after an amending verb make an amendment that can't be read. It's flagged,
   takes its vote, and changes nothing.
 
-## Procedural motions
+### Naming a seconder
+Outside quotes, these endings are no part of a motion or an amendment. Chen stands for any
+capitalized name, and the ending has to close its sentence.
+- After "and", a comma or a semicolon, or in brackets: "Chen seconded", alone, or with "which"
+  before it, or with "it", "this", "the motion" or "the amendment" after it.
+- In the same places: "was seconded by Chen", alone, or after "which", "it", "this", "the motion" or
+  "the amendment".
+- After a comma or a semicolon, or in brackets: "seconded by Chen", "seconded Chen" and "second by
+  Chen".
+
+A motion that still has the word "seconded" outside quotes, except in "be seconded", keeps all its
+words, and is flagged until you put them in quotes. An amendment with such words left over is
+flagged, and changes nothing. The word "second" alone raises no flag.
+
+### Procedural motions
 These take a mover, a seconder and a checked vote as usual, but are never decisions. Each acts only
 if it carries, and the panel shows its target. "That we" can take the place of "to".
 
@@ -105,12 +178,10 @@ if it carries, and the panel shows its target. "That we" can take the place of "
 follow, and then that has to be the question just beneath.
 
 **Setting aside.** The verb can be followed by "the motion", and then by "indefinitely", "until…",
-"for…" or "to…". "That the motion be deferred", and so on, does the same. "Set aside", after the
+"for…" or "to…". "That the motion be deferred", and so on, does the same. With no target straight
+after the verb, four words at most can follow it. Any more make an ordinary motion, which is flagged
+if another question is pending, unless all of its wording is in quotes. "Set aside", after the
 decisions, lists what hasn't come back.
-
-With no target named, four words at most can follow the verb, as in "to defer until the next
-meeting". Any more make an ordinary motion, such as "to defer for one year the rise in hall fees".
-That's flagged if another question is pending, unless all of its wording is in quotes.
 
 "The motion was deferred", "postponed" or "referred" sets aside an ordinary motion that's innermost,
 and is otherwise out of turn. Straight after a vote that set one aside, those and "The motion was
@@ -118,89 +189,65 @@ tabled" only repeat it.
 
 **Going back.** The verb is followed by "the motion", meaning the one that most lately became a
 possible target, or by a quotation, as in `to reconsider "red bus"`. That has to be whole words, in
-the same case, found in exactly one possible target. A motion that comes back keeps its mover and
-kind, and its vote is checked by the attendance and rules at that vote. A bare "to reconsider" means
-"the motion".
+the same case, found in exactly one possible target. A bare "to reconsider" means "the motion". A
+motion that comes back keeps its mover and kind, and its vote is checked by the attendance and rules
+at that vote.
 
 **For all of them:**
-- One with no single target, when it's moved or at its vote, is flagged, takes its vote and does
-  nothing. So is one that's aimed at "the amendment", except to close debate.
+- The target is fixed when the motion is moved. One with no single target then, or whose target has
+  gone by its vote, is flagged, takes its vote and does nothing. So is one that's aimed at "the
+  amendment", except to close debate.
+- A verb that names anything else, as in "to defer the audit", makes an ordinary motion. So does any
+  other wording, such as a bare "to rescind".
 - Amending one changes its words, but not its effect or target.
 - A vote or a withdrawal can call it "the motion", or "the motion to table" and so on. The wrong
   verb, or "the main motion", is out of turn.
-- "Motions to close debate need…", and so on, sets the threshold for that verb. Failing that,
-  "Procedural motions need…" applies, and then the ordinary threshold.
+
+### Writing a vote
+- A vote or a withdrawal that names any question but the innermost is flagged, and settles nothing.
+- The votes in favor come first, as in "Lost 1-4". But where an outcome that means lost is followed
+  by "by N votes to M" or "by N to M", the larger number is the votes against.
+- "Unanimously" with votes on both sides is flagged, in one sentence or two. The tally decides.
+- "Did not carry", "did not pass" and "failed to carry" are read as "was not carried" is, and
+  "Result: 9-2" as "Vote: 9-2" is.
 - A decision is FLAGGED for flags raised while it, or a motion to resume, reconsider or rescind it,
   was pending, and not for business in between.
 
-## Naming a seconder
-Outside quotes, these endings are no part of a motion or an amendment. So "Ruiz moved that we buy a
-bus and Chen seconded the motion." moves “that we buy a bus”.
-- After "and", a comma or a semicolon, or in brackets: "Chen seconded", alone, or with "which"
-  before it, or with "it", "this", "the motion" or "the amendment" after it.
-- In the same places: "was seconded by Chen", alone, or after "which", "it", "this", "the motion" or
-  "the amendment".
-- After a comma or a semicolon, or in brackets: "seconded by Chen", "seconded Chen" and "second by
-  Chen".
-
-Chen stands for any capitalized name, and the ending has to close its sentence. Wording that only
-happens to end like one needs quotes, as "that we rank bids first by Price, second by Quality" does.
-
-If a motion still has the word "seconded" outside quotes, it keeps all its words and is pending as
-usual, but it's flagged until you put the wording in quotes. The one exception is "be seconded", as
-in "that an officer be seconded". An amendment with such words left over is flagged, and changes
-nothing. The word "second" alone raises no flag.
-
-## Writing a vote
 A tally with no outcome and an outcome with no tally are one vote when they're neighboring
-sentences, in either order, as in "Vote: 3 for, 2 against. Carried."
-- The outcome can repeat the tally's numbers, as "Carried 3-2." would, with or without the
-  abstentions. Any other numbers make two votes, even abstentions that the tally doesn't have.
+sentences, in either order, as in "Vote: 3 for, 2 against. Carried." It's checked and shown on the
+tally's line.
+- The outcome can repeat the tally's numbers, with or without the abstentions. Any other numbers
+  make two votes, as "Lost 3-1." does after "Ayes: 1" and "Noes: 3".
 - Line breaks and blank lines don't part them. Any other sentence does, except the tally's casting
   vote.
-- They're two votes if the second names a question other than the one that the first is about. With
-  an amendment pending, "Vote: 3 for, 2 against. The motion carried." settles both.
+- They're two votes if the second names another question. With an amendment pending, "Vote: 3 for, 2
+  against. The motion carried." settles both.
 - They're paired from the top, each sentence once at most.
-- The one vote is checked and shown as "Carried 3-2." would be, on the tally's line.
 
-"Unanimously" with votes on both sides is flagged, in one sentence or two. The tally decides.
+### Writing a tally in a column
+    Ayes: 4
+    Noes: none
+    Abstentions: one
 
-Where an outcome that means lost is followed by "by N votes to M" or "by N to M", the larger number
-is the votes against. Every other form, such as "Lost 4-1", gives the votes in favor first.
+A count is a sentence that's only a label, a colon and a number. The labels and numbers are those of
+a tally in one sentence, such as "For", "In favor", "Votes against", "Nays", "12", "two" and "nil".
+- A dash, or only spaces, can take the colon's place. Tab types a space.
+- A sentence that's only a number and "abstained", "members abstained" or "abstentions", or the
+  singular, is a count too. So is "No abstentions."
+- Neighboring counts are one tally, in any order, until a kind of count comes again. It takes effect
+  at its last count, and pairs with an outcome as any tally does.
+- Counts that lack the votes for or the votes against get one flag, at the last of them, and settle
+  nothing.
+- A sentence with anything more in it, apart from a paragraph's number, isn't a count. One with a
+  bullet or a closing comma is flagged, and so are "Noes: 1 (Lee)" and "For the motion: 3".
 
-"Did not carry", "did not pass" and "failed to carry" are read as "was not carried" is, and
-"Result: 9-2" as "Vote: 9-2" is.
-
-## A result inside another sentence
-Give each result its own sentence. A proposal is flagged if its opening, a later clause or its
-brackets, outside quotes, say that a question carried, was lost or ended without a vote, as "Lee
-moved that we walk, but there was no seconder." does. It settles nothing, and what it moves is
-pending. Such an amendment takes its vote and changes nothing.
-
-A vote is flagged, and settles nothing, if its opening or brackets give another result, or a casting
-vote in neither form. "After that failed 1-3, the motion carried 3-1." and "Vote: 2 for, 2 against
-(casting vote by Ruiz)." are both flagged.
-
-This goes by the words alone, so it has limits:
-- A result is a tally, or a word such as "carried", "lost" or "withdrawn" that stands alone, has a
-  count, or is said of "it", "that", "which", a motion, an amendment, a question or a proposal.
-  "After the bus was approved," "which went through" and a bare "(3-1)" aren't seen.
-- A clause begins at a comma, a semicolon, a colon, a dash, a bracket, or "and", "but", "which",
-  "though", "although", "yet", "after", "because" or "since". The wording's first clause isn't
-  searched, and "be received and adopted" and "as agreed" are wording.
-- Wording that only sounds like a result is flagged too, as "that we replace the bell, which was
-  lost" is. Put it in quotes.
-- A vote's opening ends at its first comma. An outcome or a tally that can be the vote's own is
-  taken for that, as in "Vote: 3-1 (motion carried)." "A debate on the casting vote" gives none.
-
-## The chair's casting vote
+### The chair's casting vote
 Write it in one of two forms:
 - "Carried 2-2 on the chair's casting vote.", with any outcome and tally in that sentence. It's
   given for that outcome.
 - In the very next sentence after a tally, "The chair gave a casting vote for." That can say "used"
   for "gave", "her", "his" or "the" for "a", and "in favor", "in favour" or "against" for "for", and
-  can go on to name the question. It's one vote with the tally and any outcome just before or after
-  the two, on the tally's line.
+  can go on to name the question. It's one vote with the tally and any outcome beside the two.
 
 It breaks a tie on any kind of question, and the result reads "carried 2–2 on the casting vote". It
 adds nothing to the total that's checked against those present.
@@ -212,151 +259,74 @@ adds nothing to the total that's checked against those present.
 - An otherwise plain sentence that says "casting vote" straight after a tie is flagged, and breaks
   no tie.
 
-## Ending a question without a vote
+### Ending a question without a vote
 Name it, as in "The amendment was withdrawn.", or end the innermost question by one of these whole
 sentences: "Withdrawn.", "Not seconded.", "No seconder." and "There was no seconder." Saying only
-that a question "was tabled" or "lapsed" is flagged, and does nothing, unless it repeats a vote to
-set a motion aside.
+that a question "was tabled" or "lapsed" is flagged, and does nothing, unless it repeats a vote.
 
-## Writing a tally in a column
-    Ayes: 4
-    Noes: none
-    Abstentions: one
+### A result inside another sentence
+Give each result its own sentence.
+- A proposal is flagged if its opening, a later clause or its brackets, outside quotes, say how a
+  question ended, as "Lee moved that we walk, but there was no seconder." does. It settles nothing,
+  and what it moves is pending. Such an amendment takes its vote and changes nothing.
+- A vote is flagged, and settles nothing, if its opening or brackets give another result, or a
+  casting vote in neither form, as "After that failed 1-3, the motion carried 3-1." does. An outcome
+  or a tally that can be the vote's own is taken for that, as in "Vote: 3-1 (motion carried)."
 
-A count is a sentence that's only a label, a colon and a number. The labels and numbers are those of
-a tally in one sentence, such as "For", "In favor", "Votes against", "Nays", "12", "two" and "nil".
-- A dash, or only spaces, can take the colon's place. Tab types a space.
-- A sentence that's only a number and "abstained", "members abstained" or "abstentions", or the
-  singular, is a count too. So is "No abstentions."
-- Neighboring counts are one tally, in any order, read as if commas joined them. Line breaks and
-  blank lines don't part them. Any other sentence does.
-- A count of a kind (for, against or abstaining) that the tally already has begins the next tally.
-- The tally takes effect at its last count, and its result and flags are on that line.
-- It pairs with an outcome just before or after it, as any tally does.
-- Counts that lack the votes for or the votes against get one flag, at the last of them, and settle
-  nothing.
-
-**A sentence with anything more in it isn't a count,** apart from a paragraph's number. That goes
-for a bullet, a closing comma, the voters' names, as in "Noes: 1 (Lee)", and the question's, as in
-"For the motion: 3". Each of those is flagged.
+NOTES.md says what counts as a result, and as a clause.
 
 ## Limits
-- A full stop inside quotes is wording, so `replace "red" with "blue."` gives “a blue. bus”.
-- A procedural verb that names anything else, as in "to defer the audit", makes an ordinary motion,
-  which is listed if it carries. So does any other wording, such as a bare "to rescind".
-- Only the number of words tells "to defer for one year the rise in fees" from setting aside. So "to
-  refer to Finance the fares" still sets aside, and "to defer until the next meeting of the
-  committee" doesn't. A target counts only straight after the verb.
-- A vote names a procedural motion by its verb alone. "The motion to refer to Finance carried" is
-  flagged, and settles nothing.
-- Who chairs isn't checked, so a casting vote counts even if the chair has left.
-- One letter, as in "b." or "(i)", isn't taken for a paragraph's number.
-- "Ruiz, Ana" is two entries.
-- A threshold that's never used isn't flagged.
-- Any other phrase that stays plain has no effect.
+Except in the last list, each of these gives a wrong result **with no flag.**
 
-## What's proved
-The proofs start from what the program takes each sentence to say. **Where a sentence ends, and what
-it says, are only tested.** So a sentence can turn to color and still be misread, or be read only in
-part, with no flag. Check the wording, the result and who's present on the screen.
-[REVIEWS.md](REVIEWS.md) lists the known cases.
+**A sentence ends in the wrong place.**
+- Wording is cut short at "Gov.", "Mt." or another unknown abbreviation, or at "!". It runs on into
+  the next sentence after "Elm Dr.", after `"Ride with us!"` or a quoted question, and after
+  'Central.' in single quotes. Put the wording in double quotes, and end the line after it.
+- A list is cut short at "St.", "Ald." or "Sgt.", and at the end of its line, which lowers the
+  quorum. Leave out those full stops, and keep each list on one line.
 
-The proofs stop before anything is drawn, printed or saved. They don't rule out a crash.
+**Prose is taken for a phrase.** Begin it with "Note:", on each line. That doesn't work after a
+bullet, so leave the bullet out.
+- "Chen reported that the bus was full and left early." and "Lee returned 3 forms by post." move the
+  member. "Mrs Lee arrived." brings in Tom Lee.
+- "Chen recalled that the council moved that we sell the depot." opens a motion.
+- "Agreed." is always a vote. So are "On the minutes of the last meeting, approved unanimously.",
+  "In 2025, the motion was lost." and "Motion carried." inside a quotation of several lines.
 
-**Questions**
-- A proposal opens just the question that was moved, and no other sentence opens a new one. An
-  amendment that's out of turn is flagged and void, or opens nothing if nothing is pending. A mover
-  who isn't a member in the room is flagged.
-- A motion that's taken to resemble an amendment or a setting aside is flagged if another question
-  is pending. Which motions do, and finding a result inside another sentence, are only tested.
-- Only the innermost question is ever settled, in the words that it has at that moment. A vote or a
-  withdrawal that names another is flagged, and settles nothing.
-- A pending question's words change only when the amendment to it carries, and then only as that
-  amendment says. A vote on one that doesn't fit is flagged. Splitting wording into words, and
-  joining it again, are only tested.
+**A phrase or a part of one is missed.**
 
-**Procedural motions**
-- One that didn't carry changes no other question. One that did changes just its target and what's
-  on top of that, as the table above says, or nothing if it has no target.
-- Its target is chosen by the rules above, and it's flagged if it has none when it's moved.
-- A motion to resume, reconsider or rescind keeps the target that it had when it was moved. If that
-  is no longer its target at the vote, it's flagged and does nothing.
-- An amendment is flagged if debate is closed on the question that it amends.
-- A motion that's set aside or decided stays exactly as it left the floor, with any amendments,
-  until a motion to resume, reconsider or rescind it carries. It comes back in those words, with its
-  mover and kind.
-- No motion is at once in two of these, or twice in one: pending, set aside, decided.
-- "The motion was deferred" can set aside only an ordinary motion that's innermost. When it does so,
-  and when it only repeats a vote, are only tested.
+| What goes wrong | The way round |
+|-|-|
+| One letter, as in "b." or "(i)", isn't taken for a paragraph's number, and can hide the phrase after it. | Use figures. |
+| "Mei Chen (left at 7)" in "Present:" stays present. "Lee declared an interest then left the room." stays plain. | Write "Chen left." by itself. |
+| "Ruiz, Ana" is two members, and "Apologies: nobody." is one. | Write "Ana Ruiz" and "none". |
+| Whatever follows "N of" in a quorum is dropped, even a threshold. "Quorum: 2 of 4 present, so not met." sets it to two, and "Quorum: none." to zero. | Write just "Quorum: 3", and put remarks after "Note:". |
+| "Committee motions need…" names a kind of motion, and a threshold that's never used isn't flagged. | Write "Motions need…". |
+| `Amendment: strike "red".`, `moved again to strike "red"` and `moved to drop "red"` aren't amendments, so no vote changes the wording, and the first two leave their vote to the motion. | Write `Chen moved to strike "red".` |
+| `Substitute the words "blue tram"` replaces the whole motion. | Write `replace "…" with "…"`. |
+| `Strike "red" and add "by May"` is a replacement. | Move two amendments. |
+| A full stop inside quotes is wording, so `replace "red" with "blue."` gives “a blue. bus”. | Put it outside. |
+| Adding "on Mondays" to “at 7 p.m.” gives “7 p.m on Mondays.”, and striking every word leaves the decision “”. | Write "pm". Record such a motion as lost or withdrawn. |
+| "…, second by Quality" at the end of a motion is dropped as a seconder. | Put the wording in quotes. |
+| "To table the motion to buy a bus" sets aside the innermost motion, whichever that is, and so does "to refer to Finance the fares". "To rescind the motion to buy a bus" and "to refer the motion back to Finance" are ordinary motions. | Use the forms under "Procedural motions", and settle what's on top first. Write "to refer the fares to Finance". |
+| A bare "to reconsider", after an amendment's vote or a rescission, reopens an earlier motion. | Quote the motion. An amendment or a rescission can't be reconsidered. |
+| Any sentence between a tally and its outcome, even "Total: 4", makes two votes. So does "Carried 3-1. Motion carried." | Keep the two together, and write the outcome once. |
+| Numbers and names in a plain sentence aren't checked, as in "Carried. 5-1.", "There were two abstentions." and "Ayes: Ruiz". | Put all the numbers in the tally. |
+| "After the bus was approved,", "which went through" and a bare "(3-1)" aren't seen as results in a proposal. | Give the result its own sentence. |
+| "The motion did not pass unanimously." is a defeat. | Write the tally. |
+| A casting vote in other words is missed if a sentence parts it from the tie. One counts even if the chair has left. | Use one of the two forms, and check who chairs. |
+| What follows an ending is ignored, as in "…withdrawn, as was the motion." and "…ruled out of order, but the ruling was overturned." | Give each ending its own sentence. Put an overturned ruling after "Note:". |
+| "Ruiz withdrew her motion." ends the innermost motion, whoever moved it. Withdrawing a reconsidered motion leaves no trace of its decision. | Settle what's on top first. To keep a decision, vote on it again. |
 
-**Attendance**
-- An arrival or a departure moves just the members who were read from it, and that lasts until the
-  opposite movement or the next list. A name that doesn't single out one member is flagged.
-- It's flagged if any other word that was taken for a possible name fits a member whom it doesn't
-  move. Picking out those words is only tested.
-- A roll call marks a member present only if a name in it fits them. Unless it's flagged, it marks as
-  many as it lists. No other list raises the number present, and a list of absences or apologies
-  changes nobody who is already on the roll.
-- Outside "Members:", a name that's listed again, whole or in part, adds no member, as with "Ruiz"
-  after "Ana Ruiz". The other order, "Ana Ruiz" after "Ruiz", is only tested.
-- Whether a name fits a member, and which other entries become members, are only tested.
+**The editor has two faults.**
+- Ctrl-Z on the F1 to F3 pages suspends it. `fg` brings it back with nothing lost. Press Esc before
+  you undo.
+- Saving parts a file from its hard links, so its other names keep the old minutes. Use one name.
 
-**Votes**
-- A vote is flagged for too many votes exactly when its total exceeds the members marked present,
-  and for no quorum exactly when too few are marked present. Those flags hold the real numbers.
-- A tally carries exactly when it reaches its threshold, and the number needed is the fewest that
-  would. A vote that settles a question is flagged if the written outcome isn't the real one.
-- A tally that's called unanimous, in its own sentence or its outcome's, is flagged for that exactly
-  when it has votes on both sides.
-- The threshold is the one last stated for that kind of question, or that procedural verb. Failing
-  that, it's the procedural one for a procedural motion, then the ordinary one for any motion, and
-  then a majority of the votes cast.
-
-**Casting votes**
-- On a tie, a casting vote is one more vote on its side, and no part of the total. Where a majority
-  of the votes cast is needed, the tie goes the chair's way, and is lost if there's no casting vote.
-- It never changes the result of a tally that isn't tied. One that has no tie to break, or names
-  another question, is flagged and isn't counted.
-- Both forms give the same result on a tie. That they give the same flags is only tested.
-
-**A vote in several sentences**
-- Sentences are joined only if nothing but spaces and line breaks is between them. That a
-  paragraph's number belongs to its sentence, and so doesn't part them, is only tested.
-- Neighboring counts become one vote with their own numbers, or one flag if a side is missing.
-- "The chair gave a casting vote for" joins the tally just before it, unless that already has a
-  casting vote.
-- A tally and its outcome are joined just as "Writing a vote" says, so they settle one question at
-  most.
-- Three things are only tested: that pairing starts from the top, which characters count as spaces,
-  and when a defeat's larger number is taken as the votes against.
-
-**The whole minutes**
-- After any edit, each sentence's result and flags follow from all the sentences above it, as they
-  now stand. So correcting a departure rechecks every later vote. The questions and the attendance
-  at the caret follow in the same way from the sentences before it.
-- The decisions are just the ordinary motions that carried and haven't since been reconsidered, in
-  the order of their votes. A decision's FLAGGED lines are just those of the sentences that were
-  flagged while it, or a motion to resume, reconsider or rescind it, was pending. Numbering the
-  lines, the RESCINDED mark in the list and the "Set aside" list are only tested.
-
-## What's only tested
-Random meetings are compared with a plain model, from the typed text to the pending questions, the
-flagged lines, what's set aside and the printed decisions with their FLAGGED and RESCINDED lines.
-Their motions leave the floor and come back, their quorums and thresholds change on the way, and
-their votes are written in one sentence or several, may repeat the tally in the outcome, may name
-the wrong question, and may have a casting vote in either form.
-
-Random attendance lists are compared with the people who are really in them, random tallies with the
-sides that they mean, random counts with the same counts in one sentence, and random wording with
-the same wording and each seconder ending. With a near miss instead, it has to be kept and flagged.
-Random minutes have to come to the same with their paragraphs numbered. Random jumbles of the
-phrases have to cause no crash.
-
-Random motions, votes, rules, withdrawals and movements, built from a fixed set of openings and
-phrases, have to be read whole or be flagged, and so does a result or a second member that's put
-inside one. Each phrase that's read as another is compared with that one, in many sentences and
-among random neighbors.
-
-Examples cover matching names to members, the screen and the keys. Nothing about saving is proved.
-It's simulated with crashes, failing disks, two clerks at once and a file that's replaced or removed.
-Each save checks at run time that nobody else has changed the file, unless you press Ctrl-O.
+**Some sound sentences are flagged.**
+- `To change the name to "Metro"`, "that we replace the bell, which was lost" and "to defer for one
+  year the rise in fees" only look like something else. Put the wording in quotes.
+- "To defer until the next meeting of the committee" is too long to set aside. Write "the motion"
+  after the verb.
+- "The motion to refer to Finance carried" settles nothing. Write "The motion to refer carried".
+- "Lee left for the Hall" is flagged if Pat Hall is a member. Write "the hall".

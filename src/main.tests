@@ -99,7 +99,14 @@ const trams_printed = """
 
   """
 
-test "README.md's example is flagged" {
+const readme: Str = embed "../README.md"
+
+fn indented(text: Str) -> Text {
+  text.lines().map(line => if line.is_empty() { "\n" } else { "    {line}\n" }).join("")
+}
+
+test "README.md's example prints what it shows" {
+  expect readme.contains(indented(trams)) and readme.contains(indented(trams_printed))
   Env.arguments = ["--decisions", "minutes.txt"]
   io.save("minutes.txt", trams)
   expect main() == 1 and Stdout.out == trams_printed
