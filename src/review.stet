@@ -69,7 +69,6 @@ pub fn Review.new(minutes: Str) -> Review {
   spec var history: List<Meeting> = [current]
   for at in 0..entries.size {
     invariant history.size == at + 1 and identical(history[at], current)
-    invariant identical(history[0], Meeting.new())
     invariant every done in 0..at { leads_to(history[done], entries[done], history[done + 1]) }
     invariant split_votes.are_paired(unpaired, minutes, history, entries)
     invariant split_votes.has_no_split_vote(entries, minutes, history)
@@ -110,6 +109,7 @@ fn recognized(minutes: Str) -> List<Entry> {
 
   var entries = List<Entry>(), line_start: Size = 0
   for line_index, line in minutes.split_inclusive('\n') {
+    // The entries so far are all on earlier lines.
     invariant are_in_order(entries) and every entry in entries { entry.end <= line_start }
 
     tokens = sentences.tokenize(line)
@@ -160,9 +160,13 @@ proof fn middle_is_filter(above: [Entry], middle: [Entry], below: [Entry], start
 
   claim (above + middle + below).filter(entry => start <= entry.start < end) == middle
 
-  // The filter keeps all of the middle, and none of the rest.
+  // The filter keeps all of the middle.
   filter_all(middle, entry => start <= entry.start < end)
+
+  // It keeps nothing above that.
   filter_none(above, entry => start <= entry.start < end)
+
+  // Nor does it keep anything below.
   filter_none(below, entry => start <= entry.start < end)
 }
 
